@@ -1,0 +1,41 @@
+# Notes
+
+## Open questions
+The brief doesn't settle these. Each says what the app does for now.
+
+- **Are a referee's ticks confidential, as their statement is?** No. The list of what's missing would mostly give them away, so the applicant sees them, and the referee is told so before sending.
+- **May the office read a file that isn't complete?** No, not even after the deadline. It sees who was asked and what's missing, and can extend the deadline.
+- **What makes two referees the same person?** Their email address, ignoring case and any +tag. The app can't tell that two unrelated addresses are one person's, or the applicant's own, so the office is shown each address.
+- **Whose day is the deadline?** Everyone's. A scholarship closes once that date has ended everywhere on Earth, which is noon UTC on the next day.
+
+## Rules that always hold
+Who may see and do what:
+- **A visitor** can only sign in, join or reset a password.
+- **An applicant** is any member who applies. They see their own files, and name, remind and withdraw their own referees.
+- **A referee** is whoever signs in with an address that an applicant named. They see the requests made to them and their own statements, and nothing of the other referees.
+- **The office** is the staff and admins. It sets up scholarships, follows every file, and reads the complete ones. It can't write or change anyone else's statement.
+
+From the brief:
+1. An applicant can see that a statement arrived, but can never read it, even if they later join the office.
+2. One referee fills at most one requirement, and only of a kind that they ticked.
+3. A file is complete whenever some matching fills every requirement.
+4. The order in which statements came makes no difference to whether a file is complete, or to what's missing.
+
+So that those mean something:
+
+5. Nobody is their own referee, and nobody is named twice in one file.
+6. Only the referee who was named can write or change their statement and their ticks, or decline.
+7. A statement that has arrived is never removed, and is never moved to another file.
+8. Nobody but its writer reads a statement until the file is complete.
+9. People apply only for themselves, and once for each scholarship.
+10. After the deadline nobody applies, and no request or statement changes.
+11. Only the office changes a scholarship. Once someone has applied it can't be deleted, and its requirements are fixed.
+
+## Other rules
+- A scholarship requires 1 to 6 kinds of reference, with different names, and 1 to 3 of each. Its deadline can't be set to a day that's over.
+- People in the office can't start an application.
+- A file can name up to 30 addresses, counting those that were withdrawn.
+- A referee gets at most one email a day about each request, however often they're reminded, or withdrawn and asked again.
+- The kind that an applicant asks for is only a suggestion. The referee's ticks decide.
+- Until the deadline, a referee can revise their statement and ticks, or write after declining. Taking a tick away can make a complete file incomplete.
+- A statement has up to 10,000 characters.
