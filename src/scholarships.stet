@@ -1,27 +1,46 @@
 // The scholarships on offer. Every member may read them, and the office sets them up.
-import calls
+import calls { Edit, Seen }
 import server/backend { Now, Staff, Tx, User }
 import ../share/terms { Terms }
+import ./access
 import ./state { State }
 
 pub data Scholarship { key id: Text, terms: Terms, is_open: Bool }
 
+pub fn shown(db: State, id: Str, now: Moment) -> Scholarship {
+  terms = access.terms(db, id)
+  Scholarship { id, terms, is_open: terms.is_open(now) }
+}
+
 // Those that are open come first, with the nearest deadline at the top.
 export query list(_user: User, db: State, now: Now) -> List<Scholarship> {
-  scholarships = db.scholarships.all().map(row => Scholarship {
-    id: row.key(),
-    terms: row.value().terms,
-    is_open: row.value().terms.is_open(now),
+  scholarships = db.scholarships.all().keys().map(id => shown(db, id, now))
+  scholarships.sorted_by(it => {
+    day = it.terms.deadline.day_number()
+    if it.is_open { (0, Int(day)) } else { (1, -day) }
   })
-
-  scholarships.sorted_by(it => (not it.is_open, it.terms.deadline))
 }
+
+export query one(_user: User, db: State, now: Now, id: Text) -> Scholarship { shown(db, id, now) }
 
 export mutation add(_: Staff, edit db: State, edit tx: Tx, terms: Terms) -> Text {
   check_deadline(terms, tx.now)
   id = tx.new_id()
   db.scholarships.insert(id, state.Scholarship { terms })
   id
+}
+
+export mutation update(_: Staff, edit db: State, now: Now, id: Text, change: Edit<Terms>) -> Terms {
+  saved = access.terms(db, id)
+  terms = change.over(saved)
+  if terms.deadline != saved.deadline { check_deadline(terms, now) }
+  db.scholarships.put(id, state.Scholarship { terms })
+  terms
+}
+
+export mutation delete(_: Staff, edit db: State, id: Text, seen: Seen<Terms>) {
+  seen.check_unchanged(access.terms(db, id))
+  db.scholarships.remove(id)
 }
 
 fn check_deadline(terms: Terms, now: Moment) {

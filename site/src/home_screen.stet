@@ -1,15 +1,30 @@
 // The first screen, which lists the scholarships.
+import icons { Icon }
+import ../../src/account
 import ../../src/scholarships
-import ./layout { Layout }
+import ./layout { Shell }
+import ./scholarship_parts { ScholarshipCard }
 
-view HomeScreen() at "/" in Layout {
+view HomeScreen() at "/" in Shell {
+  live me = await Server.account.me()
   live offered = await Server.scholarships.list()
 
-  <header>
-    <h1>"Scholarships"</h1>
-    <button on.click={Server.sign_out("/")}>"Sign out"</button>
-  </header>
-  <ul class="list">
-    for scholarship in @offered { <li>{scholarship.terms.title}</li> }
-  </ul>
+  <main class="flow">
+    <header>
+      <h1>"Scholarships"</h1>
+      if @me.is_office {
+        <a class="button primary" href="/office/new"><Icon name={icons.plus}/>"New scholarship"</a>
+      }
+    </header>
+    if @offered.is_empty() { <p class="empty">"No scholarships are on offer yet."</p> }
+    <ul class="tiles">
+      for scholarship in @offered {
+        <ScholarshipCard scholarship={scholarship}>
+          if @me.is_office {
+            <a class="button" href="/office/{scholarship.id}/edit">"Edit"</a>
+          }
+        </ScholarshipCard>
+      }
+    </ul>
+  </main>
 }

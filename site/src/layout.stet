@@ -1,4 +1,11 @@
 // What the screens share.
+import avatar { Avatar }
+import icons { Icon }
+import router
+import widgets/dialog
+import widgets/menus
+import widgets/toasts
+import ../../src/account
 import ./sign_in { SignInAgain }
 
 // Goes around every screen.
@@ -6,14 +13,59 @@ pub view Layout(children: view()) {
   <title>"The Right Three References"</title>
   if Server.session_ended { <SignInAgain/> }
 
-  // Put any header in here too. An invisible screen keeps its typing and its scroll position.
-  <div class.signed-out={Server.session_ended}>
-    <main class="flow narrow">children()</main>
-  </div>
+  // An invisible screen keeps its typing and its scroll position.
+  <div class.signed-out={Server.session_ended}>children()</div>
+  <dialog.ConfirmDialog/>
+  <toasts.ToastList/>
 
   // The last title wins, and the screen's may be private.
   if Server.session_ended { <title>"Sign in again"</title> }
 }
+
+// Goes around the screens that need an account.
+pub view Shell(children: view()) in Layout {
+  live me = await Server.account.me()
+  live section = Text(router.segments().first() else "")
+
+  task live { await Server.follow_changes() }
+
+  <div class="shell">
+    <header>
+      <Brand/>
+      <nav>
+        <a href="/" aria-current={if @section is not "people" | "account" { "page" }}>
+          <Icon name={icons.graduation_cap}/>"Scholarships"
+        </a>
+        if @me.is_office {
+          <a href="/people" aria-current={if @section == "people" { "page" }}>
+            <Icon name={icons.users}/>"People"
+          </a>
+        }
+      </nav>
+      <div class="row">
+        <menus.Menu class="ghost" aria-label="Account menu">
+          view label() {
+            <Avatar name={@me.name}/> <span class="wide-only">{@me.name}</span>
+          }
+          <menus.MenuLink href="/account">"Your account"</menus.MenuLink>
+          <menus.MenuItem on.click={Server.sign_out("/")}>"Sign out"</menus.MenuItem>
+        </menus.Menu>
+      </div>
+    </header>
+    children()
+  </div>
+}
+
+// Goes around the screens that a visitor can open.
+pub view Lobby(children: view()) in Layout {
+  <main class="flow narrow"><Brand/>children()</main>
+}
+
+pub view Brand() {
+  <a class="brand" href="/"><Icon name={icons.waypoints}/>"The Right Three References"</a>
+}
+
+pub view BackLink(label: Str, ...a) {<a class="back" ...><Icon name={icons.arrow_left}/>{label}</a>}
 
 // An input and its label. If what's typed is refused, Stet puts the reason after the label, inside
 // the div.
