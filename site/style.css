@@ -32,6 +32,16 @@ input.date { max-width: 12rem }
 .kind-fields { display: grid; grid-template-columns: 3fr 5fr 5.5rem auto; gap: 0.6rem; align-items: start }
 .kind-fields > button { margin-top: 1.7rem }
 
+/* How near a file is to complete */
+.standing { --tone: var(--warning); display: flex; flex-wrap: wrap; align-items: center; gap: 0.75rem 1rem; padding: 1.1rem 1.4rem; border-radius: 0.75rem; background: var(--warning-soft) }
+.standing.complete { --tone: var(--success); background: var(--success-soft) }
+.standing > svg { width: 2rem; height: 2rem; color: var(--tone) }
+.standing > div { flex: 1 1 14rem }
+.meter { display: inline-flex; align-items: center; gap: 0.5rem; font-size: 0.875rem; white-space: nowrap }
+.meter > span { display: flex; gap: 2px; width: 5.5rem }
+.meter i { flex: 1; height: 0.5rem; border-radius: 2px; background: color-mix(in srgb, var(--foreground) 15%, transparent) }
+.meter i.filled { background: var(--success-mark) }
+
 @media (width < 40rem) {
   .kind-fields { grid-template-columns: 1fr 5.5rem auto; padding-bottom: 1rem; border-bottom: 1px solid var(--border) }
   .kind-fields > :nth-child(2) { grid-area: 2 / 1 / auto / -1 }

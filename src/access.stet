@@ -4,7 +4,7 @@ import calls
 import server/backend { User }
 import ../share/terms { Terms }
 import ./roles { Role }
-import ./state { State }
+import ./state { Application, State }
 
 pub fn is_office(user: User) -> Bool { user.role >= Role.staff.rank() }
 
@@ -12,4 +12,28 @@ pub fn is_office(user: User) -> Bool { user.role >= Role.staff.rank() }
 pub fn terms(db: State, scholarship_id: Str) -> Terms {
   db.scholarships.get(scholarship_id)?.terms
     else fail calls.not_found("That scholarship is no longer on offer.")
+}
+
+pub fn check_open(db: State, scholarship_id: Str, now: Moment) {
+  if not terms(db, scholarship_id).is_open(now) {
+    fail calls.invalid("The deadline for this scholarship has passed.")
+  }
+}
+
+// ## Applicants
+
+pub fn check_may_apply(user: User) {
+  if is_office(user) { fail calls.forbidden("People in the office can't apply.") }
+}
+
+pub fn own_applications(db: State, user: User) -> List<(Text, Application)> {
+  db.applications.all_with_key(it => it.applicant, user.id).to_list()
+}
+
+pub fn own_application(db: State, user: User, id: Str) -> Application {
+  if db.applications.get(id) is some(application) and application.applicant_id == user.id {
+    return application
+  }
+
+  fail calls.not_found("That isn't one of your files.")
 }

@@ -4,6 +4,8 @@ import server/two_worlds
 import ./account { joined, signed_in }
 import ./main { play }
 import ./people { invited }
+import ./scholarships { usual_terms }
+import ./applications
 
 // This fails if a user can see or change what's another's, or use what's only for staff. It finds
 // each export by itself, so keep it when you replace the example. If the app is meant to share
@@ -15,6 +17,7 @@ test "each route keeps users apart" with scenarios {
     :shared("/_calls/reset/*"),
     :shared("/_calls/scholarships/list"),
     :shared("/_calls/scholarships/one"),
+    :shared_input("/_calls/applications/start", "scholarship_id"),
   ])
 }
 
@@ -47,6 +50,8 @@ fn set_up_users(name: Str) -> Customer {
   expect signed_out.post("/_calls/sign_out", "").status() == 204
   ((clerk, _), (leaver, leaver_id)) =
     (invited("clerk-{name}", :staff), invited("left-{name}", :staff))
+  scholarship_id = admin.send(Server.scholarships.add(usual_terms))
+  _ = user.send(Server.applications.start(scholarship_id))
   Customer {
     people: [user],
     staff: [copy admin, copy clerk],  // They may see every user's data.

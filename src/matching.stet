@@ -31,6 +31,7 @@ pub fn Puzzle.is_complete(self) -> Bool {
 
 // Fills as many places as can be filled. Where there's a choice, the earlier places come first.
 pub fn Puzzle.solve(self) -> Holders {
+  claim terminates
   claim @allows(result)
   claim every other: Holders {
     if @is_filled_by(other) { @is_filled_by(result) }
@@ -62,6 +63,9 @@ pub fn Puzzle.solve(self) -> Holders {
 fn Puzzle.fill(self, place: Int, edit holders: Holders, edit tried: List<Bool>) -> Bool {
   proved require @allows(holders) and tried.size == @ticks.size
   proved require 0 <= place < holders.size and holders[place] is none
+  decreases tried.count(it => not it)
+  claim terminates
+  claim tried.count(it => not it) <= (old tried).count(it => not it)
   claim @allows(holders) and tried.size == @ticks.size
   claim every referee in 0..tried.size {
     if (old tried)[referee] { tried[referee] }
@@ -85,6 +89,7 @@ fn Puzzle.fill(self, place: Int, edit holders: Holders, edit tried: List<Bool>) 
       if (old tried)[other] { tried[other] }
     }
 
+    invariant tried.count(it => not it) <= (old tried).count(it => not it)
     invariant @are_stuck(holders, old tried, tried)
 
     if tried[referee] or not @fits(place, referee) { continue }

@@ -3,9 +3,10 @@ import server/backend
 import server/http
 import ./account
 import ./account_mail
-import ./scholarships
+import ./applications
 import ./people
 import ./reset
+import ./scholarships
 import ./state { database }
 
 // To keep one user from filling the server, add `calls_per_tenant` (`stet doc OVERLOAD`).
@@ -19,6 +20,7 @@ pub fn config() -> http.Config {
 pub fn add(edit router: backend.Router) {
   account.add_routes(edit router)
   scholarships.add_routes(edit router)
+  applications.add_routes(edit router)
   people.add_routes(edit router)
   reset.add_routes(edit router)
   backend.add_sign_out(edit router, database)

@@ -5,11 +5,11 @@ import ../share/terms { Terms }
 import ./access
 import ./state { State }
 
-pub data Scholarship { key id: Text, terms: Terms, is_open: Bool }
+pub data Scholarship { key id: Text, terms: Terms, is_open: Bool, has_applicants: Bool }
 
 pub fn shown(db: State, id: Str, now: Moment) -> Scholarship {
   terms = access.terms(db, id)
-  Scholarship { id, terms, is_open: terms.is_open(now) }
+  Scholarship { id, terms, is_open: terms.is_open(now), has_applicants: db.applicant_count(id) > 0 }
 }
 
 // Those that are open come first, with the nearest deadline at the top.
@@ -34,12 +34,20 @@ export mutation update(_: Staff, edit db: State, now: Now, id: Text, change: Edi
   saved = access.terms(db, id)
   terms = change.over(saved)
   if terms.deadline != saved.deadline { check_deadline(terms, now) }
+  if terms.kinds != saved.kinds and db.applicant_count(id) > 0 {
+    fail calls.invalid("Someone has applied, so the references required can't be changed.")
+  }
+
   db.scholarships.put(id, state.Scholarship { terms })
   terms
 }
 
 export mutation delete(_: Staff, edit db: State, id: Text, seen: Seen<Terms>) {
   seen.check_unchanged(access.terms(db, id))
+  if db.applicant_count(id) > 0 {
+    fail calls.invalid("Someone has applied, so this scholarship can't be deleted.")
+  }
+
   db.scholarships.remove(id)
 }
 

@@ -5,6 +5,7 @@ import server/saved_state
 import server/store
 import ../share/terms { Terms }
 import ./roles { Role }
+import ./rules
 
 // A form shows the message that follows each `where`.
 pub type UserName = Text
@@ -12,13 +13,35 @@ pub type UserName = Text
 
 pub data Scholarship { terms: Terms }
 
+pub data Application { scholarship_id: Text, applicant_id: Text, started_at: Moment }
+
+pub data ApplicationIndexes {
+  scholarship: store.Index<Text>,
+  applicant: store.Index<Text>,
+  pair: store.Index<(Text, Text)>,
+}
+
+pub ApplicationIndexes is store.Indexes<Text, Application> {
+  fn add_keys(edit self, _id: Text, application: Application) {
+    @scholarship.add(application.scholarship_id)
+    @applicant.add(application.applicant_id)
+    @pair.add_unique((application.applicant_id, application.scholarship_id))
+  }
+}
+
 pub type State {
   // By user id. Show these to others, and not email addresses.
   pub names: store.Table<Text, UserName> = store.Table(),
-  pub scholarships: store.Table<Text, Scholarship> = store.Table(),  // by id
+  pub scholarships: store.Table<Text, Scholarship> = store.Table(),
+  pub applications: store.Table<Text, Application, store.InMemory, ApplicationIndexes> =
+    store.Table(),
 }
 
 pub State is store.Tables
+
+pub fn State.applicant_count(self, scholarship_id: Str) -> Int {
+  @applications.count_by(it => it.scholarship, scholarship_id)
+}
 
 pub const database = saved_state.Database<State>.new()
 
@@ -41,8 +64,8 @@ pub State is saved_state.Stored {
   // This runs after every change, whichever mutation, job or sign-up made it. If a rule is broken,
   // nothing is saved.
   fn rules(before: State, after: State, edit tx: saved_state.Tx) {
-    // A new table won't compile until it's listed here. Give it a rule, or write `name: _`.
-    State { names, scholarships } = after
+    // A new table won't compile until it's listed here. Give it a rule too.
+    State { names, scholarships: _, applications: _ } = after
 
     only_own_name = names.all_changes(before.names, (member_id, _, _) => member_id == tx.user_id)
     tx.guard_rule(
@@ -50,9 +73,22 @@ pub State is saved_state.Stored {
       only_own_name or tx.role >= Role.staff.rank(),
     )
 
-    by_office =
-      scholarships.all_changes(before.scholarships, (_, _, _) => tx.role >= Role.staff.rank())
-    kept_by_office = tx.keeps_rule("only the office changes a scholarship", by_office)
-    proved require kept_by_office
+    by_office = tx.keeps_rule(
+      "only the office changes a scholarship",
+      rules.only_office_changes_scholarships(before, after, tx),
+    )
+    proved require by_office
+
+    are_fixed = tx.keeps_rule(
+      "requirements are fixed once someone has applied",
+      rules.requirements_stay_fixed(before, after),
+    )
+    proved require are_fixed
+
+    by_applicant = tx.keeps_rule(
+      "people apply for themselves, in time, and a file stays theirs",
+      rules.people_apply_for_themselves_in_time(before, after, tx),
+    )
+    proved require by_applicant
   }
 }

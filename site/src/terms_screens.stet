@@ -29,7 +29,7 @@ view NewScholarship() at "/office/new" in Shell {
       }
     >
       <TermsFields draft={edit @draft}/>
-      <KindFields draft={edit @draft}/>
+      <KindFields draft={edit @draft} is_locked={false}/>
       <footer>
         <button type="button" on.click={router.push("/")}>"Cancel"</button>
         <button class="primary">"Publish"</button>
@@ -42,6 +42,13 @@ view EditScholarship(id: Text) at "/office/{id}/edit" in Shell {
   live scholarship = await Server.scholarships.one(id)
   live decision = calls.deciding_on(@scholarship.terms)
   var draft = Draft.of(@scholarship.terms)
+
+  // If someone applies meanwhile, the kinds are locked, so what was typed in them has to go.
+  task restore_kinds {
+    restart on @scholarship.has_applicants
+
+    if @scholarship.has_applicants { @draft.kinds.set(@scholarship.terms.kinds) }
+  }
 
   action delete() {
     skip if running
@@ -56,9 +63,11 @@ view EditScholarship(id: Text) at "/office/{id}/edit" in Shell {
   <main class="flow medium">
     <header>
       <h1>"Edit scholarship"</h1>
-      <button class="ghost" on.click={delete()}>
-        <Icon name={icons.trash}/>"Delete this scholarship"
-      </button>
+      if not @scholarship.has_applicants {
+        <button class="ghost" on.click={delete()}>
+          <Icon name={icons.trash}/>"Delete this scholarship"
+        </button>
+      }
     </header>
     <form
       edits={edit @draft}
@@ -69,7 +78,7 @@ view EditScholarship(id: Text) at "/office/{id}/edit" in Shell {
       }
     >
       <TermsFields draft={edit @draft}/>
-      <KindFields draft={edit @draft}/>
+      <KindFields draft={edit @draft} is_locked={@scholarship.has_applicants}/>
       <footer>
         <button type="button" on.click={router.push("/")}>"Cancel"</button>
         <button class="primary">"Save"</button>
@@ -93,8 +102,8 @@ view TermsFields(edit draft: Draft<Terms>) {
   </div>
 }
 
-view KindFields(edit draft: Draft<Terms>) {
-  <fieldset class="stack" form-part={edit @draft.kinds}>
+view KindFields(edit draft: Draft<Terms>, is_locked: Bool) {
+  <fieldset class="stack" disabled={is_locked} form-part={edit @draft.kinds}>
     <legend>"References required"</legend>
     <small class="muted">
       "Each takes a different referee. They're fixed once someone has applied."

@@ -1,0 +1,40 @@
+// How near a file is to complete, in words and as a meter.
+import icons { Icon }
+import locale
+import ../../src/files { ApplicantFile }
+
+pub view Standing(file: ApplicantFile) {
+  live missing = file.coverage.missing
+  live required = file.coverage.places.size
+
+  <div class="standing" class.complete={@missing.is_empty()} role="status">
+    <Icon name={if @missing.is_empty() { icons.badge_check } else { icons.circle_dashed }}/>
+    <div>
+      <h2>{headline(file)}</h2>
+    </div>
+    <Meter filled={@required - @missing.size} required={@required}/>
+  </div>
+}
+
+pub view Meter(filled: Int, required: Int) {
+  <span class="meter">
+    <span aria-hidden="true">
+      for place in 0..required { <i class.filled={place < filled}></i> }
+    </span>
+    "{filled} of {required}"
+  </span>
+}
+
+pub fn headline(file: ApplicantFile) -> Text {
+  missing = file.coverage.missing
+  if missing.is_empty() { return "This file is complete" }
+  lead = if file.scholarship.is_open { "Still missing" } else { "Missing at the deadline" }
+  "{lead}: {all_of(missing)}"
+}
+
+// Names each kind once, as in "Teacher × 2 and Employer".
+pub fn all_of(kinds: [Text]) -> Text {
+  var counts = Map<Text, Int>()
+  for kind in kinds { counts.get_or_insert(kind, 0) += 1 }
+  locale.list(counts.map((kind, count) => if count == 1 { "{kind}" } else { "{kind} × {count}" }))
+}

@@ -1,0 +1,29 @@
+// Applying for a scholarship, and following one's own files.
+import server/backend { Now, Tx, User }
+import ./access
+import ./files { ApplicantFile }
+import ./state { Application, State }
+
+export query mine(user: User, db: State, now: Now) -> List<ApplicantFile> {
+  access.own_applications(db, user)
+    .map(((id, application)) => files.shown(db, id, application, now))
+}
+
+export query one(user: User, db: State, now: Now, id: Text) -> ApplicantFile {
+  files.shown(db, id, access.own_application(db, user, id), now)
+}
+
+// Returns the file's id. Someone who applies again, as from a second tab, gets the one they have.
+export mutation start(user: User, edit db: State, edit tx: Tx, scholarship_id: Text) -> Text {
+  if db.applications.find(it => it.pair, (user.id, scholarship_id)) is some((id, _)) { return id }
+  access.check_may_apply(user)
+  access.check_open(db, scholarship_id, tx.now)
+  id = tx.new_id()
+  db.applications.insert(id, Application {
+    scholarship_id,
+    applicant_id: user.id,
+    started_at: tx.now,
+  })
+
+  id
+}
