@@ -19,6 +19,9 @@ main.medium { width: 100%; max-width: 54rem; margin-inline: auto }
 .back { display: inline-flex; align-items: center; gap: 0.35rem; width: fit-content; color: var(--muted-foreground); text-decoration: none }
 .back:hover { color: var(--foreground) }
 .written { white-space: pre-wrap }
+.with-aside { display: flex; flex-wrap: wrap; align-items: start; gap: 2rem 2.5rem }
+.with-aside > :first-child { flex: 999 1 32rem; min-width: 0; gap: 2rem }
+.with-aside > aside { flex: 1 1 21rem; min-width: 0 }
 
 /* Scholarships */
 .tiles { display: grid; grid-template-columns: repeat(auto-fill, minmax(min(24rem, 100%), 1fr)); gap: 1rem; padding: 0; list-style: none }

@@ -4,7 +4,7 @@ import calls
 import server/backend { User }
 import ../share/terms { Terms }
 import ./roles { Role }
-import ./state { Application, State }
+import ./state { Application, Request, State }
 
 pub fn is_office(user: User) -> Bool { user.role >= Role.staff.rank() }
 
@@ -36,4 +36,10 @@ pub fn own_application(db: State, user: User, id: Str) -> Application {
   }
 
   fail calls.not_found("That isn't one of your files.")
+}
+
+// A request that this user made, and its application.
+pub fn request_by(db: State, user: User, id: Str) -> (Request, Application) {
+  request = db.requests.get(id) else fail calls.not_found("That isn't one of your files.")
+  (request, own_application(db, user, request.file_id))
 }

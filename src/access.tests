@@ -4,6 +4,7 @@ import server/two_worlds
 import ./account { joined, signed_in }
 import ./main { play }
 import ./people { invited }
+import ./referees { nomination_of }
 import ./scholarships { usual_terms }
 import ./applications
 
@@ -51,7 +52,8 @@ fn set_up_users(name: Str) -> Customer {
   ((clerk, _), (leaver, leaver_id)) =
     (invited("clerk-{name}", :staff), invited("left-{name}", :staff))
   scholarship_id = admin.send(Server.scholarships.add(usual_terms))
-  _ = user.send(Server.applications.start(scholarship_id))
+  file_id = user.send(Server.applications.start(scholarship_id))
+  user.send(Server.referees.ask(file_id, nomination_of("slow-{name}")))
   Customer {
     people: [user],
     staff: [copy admin, copy clerk],  // They may see every user's data.

@@ -99,6 +99,8 @@ fn Puzzle.fill(self, place: Int, edit holders: Holders, edit tried: List<Bool>) 
     vacated = former_place else return true
 
     holders[vacated] = none
+
+    // allow(deep-input): Each level moves a different place's holder, and there are few places.
     if @fill(vacated, edit holders, edit tried) { return true }
     holders[vacated] = referee
     holders[place] = none

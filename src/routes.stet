@@ -5,6 +5,7 @@ import ./account
 import ./account_mail
 import ./applications
 import ./people
+import ./referees
 import ./reset
 import ./scholarships
 import ./state { database }
@@ -22,6 +23,7 @@ pub fn add(edit router: backend.Router) {
   scholarships.add_routes(edit router)
   applications.add_routes(edit router)
   people.add_routes(edit router)
+  referees.add_routes(edit router)
   reset.add_routes(edit router)
   backend.add_sign_out(edit router, database)
   router.background(() => account_mail.send_codes(database))

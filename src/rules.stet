@@ -2,7 +2,13 @@
 // one on purpose.
 import server/saved_state { Tx }
 import ./roles { Role }
-import ./state { State }
+import ./state { Request, State }
+
+pub fn profiles_stay_true(before: State, after: State, tx: Tx) -> Bool {
+  after.profiles.all_changes(before.profiles, (id, was, now) => {
+    (id == tx.user_id or is_office(tx)) and (was is none or now is none or was?.email == now?.email)
+  })
+}
 
 pub fn only_office_changes_scholarships(before: State, after: State, tx: Tx) -> Bool {
   after.scholarships.all_changes(before.scholarships, (_, _, _) => is_office(tx))
@@ -22,6 +28,41 @@ pub fn people_apply_for_themselves_in_time(before: State, after: State, tx: Tx) 
       and before.scholarships.get(application.scholarship_id) is some(scholarship)
       and scholarship.terms.is_open(tx.now)
   })
+}
+
+// A request is never removed, and stays in its file.
+pub fn requests_change_by_turns(before: State, after: State, tx: Tx) -> Bool {
+  after.requests.all_changes(before.requests, (_, was, now) => {
+    request = now else return false
+    if was is some(earlier) and earlier.file_id != request.file_id { return false }
+    is_applicant(before, request, tx)
+  })
+}
+
+pub fn nobody_is_their_own_referee(before: State, after: State) -> Bool {
+  after.requests.all_new_values(
+    before.requests,
+    request => (request.file_id, request.email),
+    ((file_id, email)) => {
+      after.applications.get(file_id) is some(application)
+        and not after.is_own_mailbox(application.applicant_id, email)
+    },
+  )
+}
+
+pub fn files_close_at_the_deadline(before: State, after: State, tx: Tx) -> Bool {
+  after.requests.all_changes(before.requests, (id, _, _) => is_in_time(after, id, tx))
+}
+
+fn is_in_time(db: State, request_id: Str, tx: Tx) -> Bool {
+  db.requests.get(request_id) is some(request)
+    and db.applications.get(request.file_id) is some(application)
+    and db.scholarships.get(application.scholarship_id) is some(scholarship)
+    and scholarship.terms.is_open(tx.now)
+}
+
+fn is_applicant(db: State, request: Request, tx: Tx) -> Bool {
+  db.applications.get(request.file_id)?.applicant_id == tx.user_id
 }
 
 fn is_office(tx: Tx) -> Bool { tx.role >= Role.staff.rank() }

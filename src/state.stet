@@ -4,6 +4,7 @@ import server/members
 import server/saved_state
 import server/store
 import ../share/terms { Terms }
+import ./mailbox
 import ./roles { Role }
 import ./rules
 
@@ -11,8 +12,18 @@ import ./rules
 pub type UserName = Text
   where not it.is_blank() and it.char_count() <= 100, "Enter a name of up to 100 characters."
 
+pub type Message = Text where it.char_count() <= 1_000, "Keep your note to 1,000 characters."
+
+// `email` is the confirmed address that they sign in with, in lower case.
+pub data Profile { name: UserName, email: Text }
+
+pub fn Profile.new(name: UserName, email: Str) -> Profile {
+  Profile { name, email: email.lower_ascii() }
+}
+
 pub data Scholarship { terms: Terms }
 
+// An application and the requests that belong to it are a file, which goes by the application's id.
 pub data Application { scholarship_id: Text, applicant_id: Text, started_at: Moment }
 
 pub data ApplicationIndexes {
@@ -29,18 +40,51 @@ pub ApplicationIndexes is store.Indexes<Text, Application> {
   }
 }
 
+pub type Status = waiting | withdrawn
+
+// A request for a reference. It's for whoever signs in with `email`, who may have no account yet.
+pub data Request {
+  file_id: Text,
+  name: UserName,
+  email: Text,
+  asked_as: Text,
+  message: Message,
+  asked_at: Moment,
+  status: Status,
+}
+
+pub data RequestIndexes {
+  file: store.Index<Text>,
+  email: store.Index<Text>,
+  mailbox: store.Index<(Text, Text)>,
+}
+
+pub RequestIndexes is store.Indexes<Text, Request> {
+  fn add_keys(edit self, _id: Text, request: Request) {
+    @file.add(request.file_id)
+    @email.add(request.email)
+
+    // Nobody is named twice in one file, so nobody can fill two of its requirements.
+    @mailbox.add_unique((request.file_id, mailbox.of(request.email)))
+  }
+}
+
 pub type State {
-  // By user id. Show these to others, and not email addresses.
-  pub names: store.Table<Text, UserName> = store.Table(),
+  pub profiles: store.Table<Text, Profile> = store.Table(),  // by user id
   pub scholarships: store.Table<Text, Scholarship> = store.Table(),
   pub applications: store.Table<Text, Application, store.InMemory, ApplicationIndexes> =
     store.Table(),
+  pub requests: store.Table<Text, Request, store.InMemory, RequestIndexes> = store.Table(),
 }
 
 pub State is store.Tables
 
 pub fn State.applicant_count(self, scholarship_id: Str) -> Int {
   @applications.count_by(it => it.scholarship, scholarship_id)
+}
+
+pub fn State.is_own_mailbox(self, user_id: Str, address: Str) -> Bool {
+  @profiles.get(user_id) is some(profile) and mailbox.of(profile.email) == mailbox.of(address)
 }
 
 pub const database = saved_state.Database<State>.new()
@@ -65,12 +109,11 @@ pub State is saved_state.Stored {
   // nothing is saved.
   fn rules(before: State, after: State, edit tx: saved_state.Tx) {
     // A new table won't compile until it's listed here. Give it a rule too.
-    State { names, scholarships: _, applications: _ } = after
+    State { profiles: _, scholarships: _, applications: _, requests: _ } = after
 
-    only_own_name = names.all_changes(before.names, (member_id, _, _) => member_id == tx.user_id)
     tx.guard_rule(
-      "only staff can set someone else's name",
-      only_own_name or tx.role >= Role.staff.rank(),
+      "only staff set someone else's name, and nobody's address changes",
+      rules.profiles_stay_true(before, after, tx),
     )
 
     by_office = tx.keeps_rule(
@@ -90,5 +133,21 @@ pub State is saved_state.Stored {
       rules.people_apply_for_themselves_in_time(before, after, tx),
     )
     proved require by_applicant
+
+    by_the_right_person = tx.keeps_rule(
+      "a request is only changed by the person whose move it is",
+      rules.requests_change_by_turns(before, after, tx),
+    )
+    proved require by_the_right_person
+
+    not_oneself =
+      tx.keeps_rule("nobody is their own referee", rules.nobody_is_their_own_referee(before, after))
+    proved require not_oneself
+
+    by_the_deadline = tx.keeps_rule(
+      "no file changes after its deadline",
+      rules.files_close_at_the_deadline(before, after, tx),
+    )
+    proved require by_the_deadline
   }
 }

@@ -11,9 +11,26 @@ fn application_by(applicant_id: Str) -> Application {
   Application { scholarship_id: "harbor", applicant_id, started_at: in_time }
 }
 
-// Ann has applied for the Harbor Scholarship.
+fn request_to(name: Str, status: Status = :waiting) -> Request {
+  Request {
+    file_id: "anns",
+    name,
+    email: "{name}@example.com",
+    asked_as: "Teacher",
+    message: "",
+    asked_at: in_time,
+    status,
+  }
+}
+
+// Ann has applied for the Harbor Scholarship, and is waiting for Tom.
 fn sample_state() -> State {
   var sample = State {}
+  for id in ["ann", "bo", "dana", "eve", "tom"] {
+    sample.profiles.insert(id, Profile(id, "{id}@example.com"))
+  }
+
+  sample.requests.insert("toms", request_to("tom"))
   sample.scholarships.insert("harbor", harbor)
   sample.applications.insert("anns", application_by("ann"))
   sample
@@ -29,9 +46,14 @@ fn is_allowed(user_id: Str, now: Moment = in_time, make_edit: fn(edit State)) ->
   tx.broken_rule is none
 }
 
-test "only staff can set someone else's name" {
-  expect is_allowed(each("ann", "dana"), db => db.names.put("ann", "Ann"))
-  expect not is_allowed("bo", db => db.names.put("ann", "Ann"))
+test "only staff set someone else's name, and nobody's address changes" {
+  renamed = Profile("Annie", "ann@example.com")
+  expect is_allowed(each("ann", "dana"), db => db.profiles.put("ann", renamed))
+  expect not is_allowed("bo", db => db.profiles.put("ann", renamed))
+  expect not is_allowed(
+    each("ann", "dana"),
+    db => db.profiles.put("ann", Profile("ann", "tom@example.com")),
+  )
 }
 
 test "only the office changes a scholarship" {
@@ -53,4 +75,25 @@ test "people apply for themselves, in time, and a file stays theirs" {
   expect not is_allowed("dana", db => db.applications.put("bos", application_by("bo")))
   expect not is_allowed("bo", db => db.applications.put("anns", application_by("bo")))
   expect not is_allowed("ann", db => db.applications.remove("anns"))
+}
+
+test "only the applicant asks and withdraws" {
+  for user_id in ["ann", "tom", "dana"] {
+    expect is_allowed(user_id, db => db.requests.put("bos", request_to("bo"))) == (user_id == "ann")
+    expect is_allowed(user_id, db => db.requests.put("toms", request_to("tom", :withdrawn)))
+      == (user_id == "ann")
+    expect not is_allowed(user_id, db => db.requests.remove("toms"))
+  }
+}
+
+test "nobody is their own referee" {
+  expect not is_allowed("ann", db => db.requests.put("own", request_to(each("ann", "ann+1"))))
+}
+
+test "nobody is named twice in one file" {
+  expect sample_state().requests.has_conflict("again", request_to(each("tom", "tom+work")))
+}
+
+test "no file changes after its deadline" {
+  expect not is_allowed("ann", too_late, db => db.requests.put("bos", request_to("bo")))
 }

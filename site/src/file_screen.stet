@@ -1,8 +1,12 @@
 // An applicant's own file.
+import widgets/dialog
 import ../../src/applications
+import ../../src/files { ApplicantFile, Referee }
+import ../../src/referees
 import ./layout { BackLink, Shell }
+import ./referee_list { AskForm, RefereeRow }
 import ./scholarship_parts { Deadline }
-import ./standing { Standing }
+import ./standing { Standing, all_of }
 
 view FileScreen(id: Text) at "/files/{id}" in Shell {
   live file = await Server.applications.one(id)
@@ -15,5 +19,49 @@ view FileScreen(id: Text) at "/files/{id}" in Shell {
       <Deadline scholarship={@file.scholarship}/>
     </hgroup>
     <Standing file={@file}/>
+    <div class="with-aside">
+      <div class="stack">
+        <YourReferees file={@file}/>
+      </div>
+      if @file.scholarship.is_open { <aside><AskForm file={@file}/></aside> }
+    </div>
   </main>
+}
+
+view YourReferees(file: ApplicantFile) {
+  live is_open = file.scholarship.is_open
+
+  <section class="stack">
+    <h2>"Your referees"</h2>
+    if file.referees.is_empty() {
+      <p class="empty">"You haven't asked anyone."</p>
+    } else if @is_open and not file.unasked.is_empty() {
+      <p class="alert primary">"You still need to ask someone for: {all_of(file.unasked)}."</p>
+    }
+    <ul class="list">
+      for referee in file.referees {
+        <RefereeRow referee={referee}>
+          if @is_open and referee.status is :waiting { <WaitingButtons referee={referee}/> }
+        </RefereeRow>
+      }
+    </ul>
+  </section>
+}
+
+view WaitingButtons(referee: Referee) {
+  <button
+    class="ghost small"
+    aria-label="Withdraw request to {referee.name}"
+    on.click={
+      if await dialog.confirm(
+        "Withdraw your request to {referee.name}?",
+        detail: "They won't be able to send a statement unless you ask them again.",
+        accept: "Withdraw",
+      ) {
+        await Server.referees.withdraw(referee.id)
+      }
+    }
+  >
+    "Withdraw"
+  </button>
 }

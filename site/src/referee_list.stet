@@ -1,0 +1,64 @@
+// A file's referees, and the form that names another.
+import avatar { Avatar }
+import widgets/relative_time { RelativeTime }
+import widgets/toasts
+import ../../src/files { ApplicantFile, Referee }
+import ../../src/referees
+import ./layout { Field }
+
+// `children` are the row's buttons.
+pub view RefereeRow(referee: Referee, children: view()) {
+  <li class="referee">
+    <Avatar name={referee.name}/>
+    <div>
+      <strong>{referee.name}</strong>
+      <small>{referee.email} " · " <LatestNews referee={referee}/></small>
+    </div>
+    children()
+    <StatusBadge referee={referee}/>
+  </li>
+}
+
+view LatestNews(referee: Referee) {
+  "asked as {referee.asked_as} " <RelativeTime at={referee.asked_at} is_past={true}/>
+}
+
+view StatusBadge(referee: Referee) {
+  match referee.status {
+    :waiting => <span class="badge warning">"Waiting"</span>
+    :withdrawn => <span class="badge">"Withdrawn"</span>
+  }
+}
+
+pub view AskForm(file: ApplicantFile) {
+  live kinds = file.scholarship.terms.kinds
+
+  // allow(unchecked-edit): It only suggests a kind, and replaces nothing.
+  <form
+    class="card"
+    on.submit={
+      await Server.referees.ask(file.id, form)
+      form.reset()
+      toasts.show("Your referee has been asked.", kind: :success)
+    }
+  >
+    <h2>"Ask a referee"</h2>
+    <Field label="Their name" name="name" required autocomplete="off"/>
+    <Field label="Their email" name="email" type="email" required autocomplete="off"/>
+    <div>
+      <label>
+        "Ask them as"
+        <select name="asked_as" value={file.unasked.first() else @kinds[0].name}>
+          for kind in @kinds key kind.name { <option value={kind.name}>{kind.name}</option> }
+        </select>
+      </label>
+      <small class="muted">
+        "They'll tick every way they know you, and count wherever that helps most."
+      </small>
+    </div>
+    <div>
+      <label>"A note to them (optional)" <textarea name="message" rows="2"></textarea></label>
+    </div>
+    <button class="primary">"Send request"</button>
+  </form>
+}

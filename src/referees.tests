@@ -1,0 +1,125 @@
+import tasks
+import test_tabs { css }
+import server/scenarios { wait }
+import ./account { joined }
+import ./applications { Scene, ann_has_applied }
+import ./main { play }
+
+with scenarios
+
+pub fn nomination_of(name: Str, asked_as: Str = "Teacher") -> Nomination {
+  Nomination { name, email: Email.read("{name}@example.com") else never, asked_as }
+}
+
+// Has Ann ask this person, and returns the request's id.
+pub fn ann_asks(scene: Scene, name: Str, asked_as: Str = "Teacher") -> Text {
+  scene.ann.send(Server.referees.ask(scene.file_id, nomination_of(name, asked_as)))
+  copy (scene.file().referees.first_where(referee => referee.name == name) else never).id
+}
+
+test "nobody is their own referee, however they spell their address" {
+  play(() => {
+    scene = ann_has_applied()
+    for spelling in ["ann", "ANN", "ann+teacher"] {
+      expect ann_asks(scene, spelling) fails e and e.message == "You can't be your own referee."
+    }
+  })
+}
+
+test "nobody is named twice, however their address is spelled" {
+  play(() => {
+    scene = ann_has_applied()
+    _ = ann_asks(scene, "tom")
+    for spelling in ["tom", "Tom", "tom+work"] {
+      expect ann_asks(scene, spelling, "Employer") fails e
+        and e.message == "You've already asked tom at tom@example.com."
+    }
+  })
+}
+
+test "of three requests to one person at once, one is saved" {
+  play(() => {
+    scene = ann_has_applied()
+    asking = Server.referees.ask(scene.file_id, nomination_of("tom"))
+    _ = tasks.map_index(3, _ => scene.ann.post_call(asking))
+    expect scene.file().referees.size == 1
+  })
+}
+
+test "only the applicant names and withdraws their referees" {
+  play(() => {
+    scene = ann_has_applied()
+    (tom, id) = (joined("tom"), ann_asks(scene, "tom"))
+    for other in [tom, joined("bo"), copy scene.office] {
+      expect other.send(Server.referees.ask(scene.file_id, nomination_of("eve"))) fails e
+        and e.kind is :not_found
+      expect other.send(Server.referees.withdraw(id)) fails e and e.kind is :not_found
+    }
+  })
+}
+
+test "a request is for a kind that's required, and comes before the deadline" with test_tabs {
+  play(() => {
+    scene = ann_has_applied()
+    expect ann_asks(scene, "tom", "Astronaut") fails e
+      and e.message == "Choose one of the kinds that are required."
+    id = ann_asks(scene, "tom")
+    scene.pass_deadline()
+    expect ann_asks(scene, "eve") fails e and e.message.contains("deadline")
+    expect scene.ann.send(Server.referees.withdraw(id)) fails e and e.message.contains("deadline")
+
+    tab = scene.ann.open_tab("/files/{scene.file_id}")
+    expect tab.is_visible("Missing at the deadline: Teacher, Employer, and Community member")
+    expect not tab.is_visible("Send request") and not tab.is_visible("Withdraw request to tom")
+  })
+}
+
+test "a file names up to 30 people, counting those who were withdrawn" {
+  play(() => {
+    scene = ann_has_applied()
+    for number in 1..=30 {
+      scene.ann.send(Server.referees.withdraw(ann_asks(scene, "r{number}")))
+    }
+
+    expect ann_asks(scene, "r31") fails e and e.message.contains("up to 30 people")
+    _ = ann_asks(scene, "r7")
+    expect scene.file().referees.map(referee => referee.name) == ["r7"]
+  })
+}
+
+// ## Through the page
+
+test "an applicant asks and withdraws, and is told whom they have yet to ask" with test_tabs {
+  play(() => {
+    scene = ann_has_applied()
+    tab = scene.ann.open_tab("/files/{scene.file_id}")
+    tab.type("Their name", "Tom Reyes")
+    tab.type("Their email", "ann@example.com")
+    tab.click("Send request")
+    expect tab.is_visible("You can't be your own referee.")
+      and tab.value("Their name") == "Tom Reyes"
+
+    tab.type("Their email", "tom@example.com")
+    tab.click("Send request")
+    expect tab.texts(css(".referee .badge")) == ["Waiting"] and tab.is_visible("0 of 3")
+    expect tab.is_visible("You still need to ask someone for: Employer and Community member.")
+    expect tab.value("Ask them as") == "Employer"
+
+    tab.click("Withdraw request to Tom Reyes")
+    tab.click("Withdraw")
+    expect tab.count(css(".referee")) == 0
+  })
+}
+
+test "a request is saved once, whatever the network does" with test_tabs {
+  play(() => {
+    scene = ann_has_applied()
+    tab = scene.ann.open_tab("/files/{scene.file_id}")
+    tab.type("Their name", "Tom")
+    tab.type("Their email", "tom@example.com")
+    tab.set_network(each(:lost_request(1), :lost_reply(1)))
+    tab.click("Send request")
+    wait(45s)
+    expect scene.file().referees.size == 1 and tab.value("Their name") == ""
+  })
+}
