@@ -2,9 +2,10 @@
 // test the user themselves.
 import calls
 import server/backend { User }
+import server/private_rows
 import ../share/terms { Terms }
 import ./roles { Role }
-import ./state { Application, Request, State }
+import ./state { Application, Request, State, Statement }
 
 pub fn is_office(user: User) -> Bool { user.role >= Role.staff.rank() }
 
@@ -42,4 +43,39 @@ pub fn own_application(db: State, user: User, id: Str) -> Application {
 pub fn request_by(db: State, user: User, id: Str) -> (Request, Application) {
   request = db.requests.get(id) else fail calls.not_found("That isn't one of your files.")
   (request, own_application(db, user, request.file_id))
+}
+
+// ## Referees
+
+pub fn request_ids_to(db: State, user: User) -> List<Text> {
+  profile = db.profiles.get(user.id) else return []
+  db.requests.all_with_key(it => it.email, profile.email).keys()
+}
+
+// A request that was made to this user's address, and its application.
+pub fn request_to(db: State, user: User, id: Str) -> (Request, Application) {
+  if db.requests.get(id) is some(request)
+      and db.profiles.get(user.id)?.email == request.email
+      and db.applications.get(request.file_id) is some(application) {
+    return (request, application)
+  }
+
+  fail calls.not_found("To open a request, sign in with the email address that it was sent to.")
+}
+
+// ## Statements
+
+// This is the only way to a saved statement, as main.stet claims.
+pub fn statement(db: State, user: User, request_id: Str) -> Statement? {
+  // An applicant can never read a statement in their own file, whatever their role.
+  claim if db.requests.row(request_id) is some(asked)
+      and db.applications.row(asked.file_id)?.applicant_id == user.id {
+    result is none
+  }
+
+  stored = try db.statements.get(request_id)
+  request = try db.requests.get(request_id)
+  application = try db.applications.get(request.file_id)
+  if application.applicant_id == user.id { return none }
+  stored.read(private_rows.read_as(user.id))
 }

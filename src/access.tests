@@ -6,6 +6,7 @@ import ./main { play }
 import ./people { invited }
 import ./referees { nomination_of }
 import ./scholarships { usual_terms }
+import ./statements { Reference }
 import ./applications
 
 // This fails if a user can see or change what's another's, or use what's only for staff. It finds
@@ -53,9 +54,17 @@ fn set_up_users(name: Str) -> Customer {
     (invited("clerk-{name}", :staff), invited("left-{name}", :staff))
   scholarship_id = admin.send(Server.scholarships.add(usual_terms))
   file_id = user.send(Server.applications.start(scholarship_id))
+  (referee, slow) = (joined("ref-{name}"), joined("slow-{name}"))
+  user.send(Server.referees.ask(file_id, nomination_of("ref-{name}")))
   user.send(Server.referees.ask(file_id, nomination_of("slow-{name}")))
+  request_id = copy referee.send(Server.statements.invitations())[0].id
+  referee.send(Server.statements.send(request_id, Reference {
+    ticks: ["Teacher"],
+    text: "About {name}",
+  }))
+
   Customer {
-    people: [user],
+    people: [user, referee, slow],
     staff: [copy admin, copy clerk],  // They may see every user's data.
     staff_only: [
       "/_calls/people/*", "/_calls/scholarships/add", "/_calls/scholarships/update",

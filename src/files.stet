@@ -38,7 +38,7 @@ pub fn shown(db: State, id: Str, application: Application, now: Moment) -> Appli
   ApplicantFile {
     id,
     applicant: account.name_of(db, application.applicant_id),
-    coverage: coverage.of(coverage.puzzle_for(kinds, [])),
+    coverage: coverage.of(coverage.puzzle_for(kinds, referees.map(ticks))),
     unasked: coverage.missing_kinds(coverage.puzzle_for(kinds, referees.map(hoped_for))),
     scholarship,
     referees,
@@ -50,6 +50,10 @@ fn Referee.new(id: Str, request: Request) -> Referee {
   Referee { id, name, email, asked_as, asked_at, status }
 }
 
+fn ticks(referee: Referee) -> List<Text> {
+  if referee.status is :answered(answer) { answer.ticks } else { [] }
+}
+
 fn hoped_for(referee: Referee) -> List<Text> {
-  if referee.status is :waiting { [referee.asked_as] } else { [] }
+  if referee.status is :waiting { [referee.asked_as] } else { ticks(referee) }
 }

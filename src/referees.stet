@@ -71,6 +71,8 @@ fn waiting_request(db: State, user: User, id: Str, now: Moment) -> Request {
   access.check_open(db, application.scholarship_id, now)
   match request.status {
     :waiting => request
+    :answered(_) => fail calls.invalid("The statement from {request.name} has already arrived.")
+    :declined => fail calls.invalid("{request.name} has declined.")
     :withdrawn => fail calls.invalid("You've already withdrawn your request to {request.name}.")
   }
 }

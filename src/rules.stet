@@ -2,7 +2,7 @@
 // one on purpose.
 import server/saved_state { Tx }
 import ./roles { Role }
-import ./state { Request, State }
+import ./state { Request, State, Status }
 
 pub fn profiles_stay_true(before: State, after: State, tx: Tx) -> Bool {
   after.profiles.all_changes(before.profiles, (id, was, now) => {
@@ -34,9 +34,40 @@ pub fn people_apply_for_themselves_in_time(before: State, after: State, tx: Tx) 
 pub fn requests_change_by_turns(before: State, after: State, tx: Tx) -> Bool {
   after.requests.all_changes(before.requests, (_, was, now) => {
     request = now else return false
-    if was is some(earlier) and earlier.file_id != request.file_id { return false }
-    is_applicant(before, request, tx)
+    earlier = was else return request.status is :waiting and is_applicant(before, request, tx)
+    if earlier.file_id != request.file_id { return false }
+
+    by_referee = is_referee(before, earlier, tx) and request.email == earlier.email
+    match mover(earlier.status, request.status) {
+      :applicant => is_applicant(before, request, tx)
+      :referee => by_referee
+      :nobody => false
+    }
   })
+}
+
+type Mover = applicant | referee | nobody
+
+table mover(earlier: Status, later: Status) -> Mover {
+  :waiting or :withdrawn | :waiting or :withdrawn    => :applicant
+  :waiting or :declined  | :declined or :answered(_) => :referee
+  :answered(_)           | :answered(_)              => :referee
+  _                      | _                         => :nobody
+}
+
+pub fn only_referees_write_statements(before: State, after: State, tx: Tx) -> Bool {
+  after.statements.all_changes(before.statements, (id, _, now) => {
+    now?.owner == tx.user_id
+      and before.requests.get(id) is some(request)
+      and is_referee(before, request, tx)
+  })
+}
+
+pub fn answers_have_statements(before: State, after: State) -> Bool {
+  after.requests.all_changes(
+    before.requests,
+    (id, _, now) => now?.status is not some(:answered(_)) or after.statements.has(id),
+  )
 }
 
 pub fn nobody_is_their_own_referee(before: State, after: State) -> Bool {
@@ -52,6 +83,7 @@ pub fn nobody_is_their_own_referee(before: State, after: State) -> Bool {
 
 pub fn files_close_at_the_deadline(before: State, after: State, tx: Tx) -> Bool {
   after.requests.all_changes(before.requests, (id, _, _) => is_in_time(after, id, tx))
+    and after.statements.all_changes(before.statements, (id, _, _) => is_in_time(after, id, tx))
 }
 
 fn is_in_time(db: State, request_id: Str, tx: Tx) -> Bool {
@@ -63,6 +95,10 @@ fn is_in_time(db: State, request_id: Str, tx: Tx) -> Bool {
 
 fn is_applicant(db: State, request: Request, tx: Tx) -> Bool {
   db.applications.get(request.file_id)?.applicant_id == tx.user_id
+}
+
+fn is_referee(db: State, request: Request, tx: Tx) -> Bool {
+  db.profiles.get(tx.user_id)?.email == request.email
 }
 
 fn is_office(tx: Tx) -> Bool { tx.role >= Role.staff.rank() }

@@ -1,6 +1,7 @@
 // What the server saves, and the rules that it follows. Rows are held in memory, and each change is
 // synced to a log on disk before the reply is sent.
 import server/members
+import server/private_rows { Private }
 import server/saved_state
 import server/store
 import ../share/terms { Terms }
@@ -13,6 +14,13 @@ pub type UserName = Text
   where not it.is_blank() and it.char_count() <= 100, "Enter a name of up to 100 characters."
 
 pub type Message = Text where it.char_count() <= 1_000, "Keep your note to 1,000 characters."
+
+pub type StatementText = Text
+  where not it.is_blank() and it.char_count() <= 10_000,
+    "Write a statement of up to 10,000 characters."
+
+// The names of the kinds that a referee ticked.
+pub type Ticks = List<Text> where not it.is_empty(), "Tick at least one way that you know them."
 
 // `email` is the confirmed address that they sign in with, in lower case.
 pub data Profile { name: UserName, email: Text }
@@ -40,7 +48,13 @@ pub ApplicationIndexes is store.Indexes<Text, Application> {
   }
 }
 
-pub type Status = waiting | withdrawn
+// The part of a reference that its applicant may see.
+pub data Answer { ticks: Ticks, arrived_at: Moment }
+
+// The part that they may not.
+pub data Statement { text: StatementText, revised_at: Moment? = none }
+
+pub type Status = waiting | withdrawn | declined | answered(Answer)
 
 // A request for a reference. It's for whoever signs in with `email`, who may have no account yet.
 pub data Request {
@@ -51,6 +65,10 @@ pub data Request {
   message: Message,
   asked_at: Moment,
   status: Status,
+}
+
+pub fn Request.answer(self) -> Answer? {
+  if @status is :answered(answer) { answer } else { none }
 }
 
 pub data RequestIndexes {
@@ -75,6 +93,9 @@ pub type State {
   pub applications: store.Table<Text, Application, store.InMemory, ApplicationIndexes> =
     store.Table(),
   pub requests: store.Table<Text, Request, store.InMemory, RequestIndexes> = store.Table(),
+
+  // By request id. Each is owned by its writer, and only access.statement can look inside.
+  pub statements: store.Table<Text, Private<Statement>> = store.Table(),
 }
 
 pub State is store.Tables
@@ -109,7 +130,7 @@ pub State is saved_state.Stored {
   // nothing is saved.
   fn rules(before: State, after: State, edit tx: saved_state.Tx) {
     // A new table won't compile until it's listed here. Give it a rule too.
-    State { profiles: _, scholarships: _, applications: _, requests: _ } = after
+    State { profiles: _, scholarships: _, applications: _, requests: _, statements: _ } = after
 
     tx.guard_rule(
       "only staff set someone else's name, and nobody's address changes",
@@ -140,6 +161,12 @@ pub State is saved_state.Stored {
     )
     proved require by_the_right_person
 
+    by_the_referee = tx.keeps_rule(
+      "only its referee writes a statement, and nobody removes one",
+      rules.only_referees_write_statements(before, after, tx),
+    )
+    proved require by_the_referee
+
     not_oneself =
       tx.keeps_rule("nobody is their own referee", rules.nobody_is_their_own_referee(before, after))
     proved require not_oneself
@@ -149,5 +176,14 @@ pub State is saved_state.Stored {
       rules.files_close_at_the_deadline(before, after, tx),
     )
     proved require by_the_deadline
+  }
+
+  // This is also tested on all the rows that a new release starts with.
+  fn invariants(before: State, after: State, edit checks: saved_state.Checks) {
+    go_together = checks.keeps_rule(
+      "ticks only count with a statement",
+      rules.answers_have_statements(before, after),
+    )
+    proved require go_together
   }
 }

@@ -23,7 +23,18 @@ fn request_to(name: Str, status: Status = :waiting) -> Request {
   }
 }
 
-// Ann has applied for the Harbor Scholarship, and is waiting for Tom.
+const answered = Status.answered(Answer { ticks: ["Teacher"], arrived_at: in_time })
+
+fn statement_by(writer: Str, text: StatementText) -> Private<Statement> {
+  Private(writer, Statement { text })
+}
+
+fn answer(edit db: State, name: Str, writer: Str) {
+  db.requests.put("{name}s", request_to(name, answered))
+  db.statements.put("{name}s", statement_by(writer, "Excellent."))
+}
+
+// Ann and Cy have applied. Ann has Eve's statement, and is waiting for Tom's.
 fn sample_state() -> State {
   var sample = State {}
   for id in ["ann", "bo", "dana", "eve", "tom"] {
@@ -31,8 +42,10 @@ fn sample_state() -> State {
   }
 
   sample.requests.insert("toms", request_to("tom"))
+  answer(edit sample, "eve", writer: "eve")
   sample.scholarships.insert("harbor", harbor)
   sample.applications.insert("anns", application_by("ann"))
+  sample.applications.insert("cys", application_by("cy"))
   sample
 }
 
@@ -86,6 +99,38 @@ test "only the applicant asks and withdraws" {
   }
 }
 
+test "only the referee answers or declines" {
+  for user_id in ["ann", "tom", "eve", "dana"] {
+    expect is_allowed(user_id, db => answer(edit db, "tom", writer: user_id)) == (user_id == "tom")
+    expect is_allowed(user_id, db => db.requests.put("toms", request_to("tom", :declined)))
+      == (user_id == "tom")
+  }
+}
+
+test "only its writer changes a statement or its ticks" {
+  reticked = request_to("eve", :answered(Answer { ticks: ["Employer"], arrived_at: in_time }))
+  for user_id in ["ann", "tom", "eve", "dana"] {
+    expect is_allowed(user_id, db => db.statements.put("eves", statement_by(user_id, "Poor.")))
+      == (user_id == "eve")
+    expect is_allowed(user_id, db => db.requests.put("eves", reticked)) == (user_id == "eve")
+  }
+}
+
+test "a statement that has arrived stays in its file" {
+  user_id = each("ann", "eve", "dana")
+  expect not is_allowed(user_id, db => db.statements.remove("eves"))
+  expect not is_allowed(
+    user_id,
+    db => db.requests.put("eves", request_to("eve", each(:waiting, :withdrawn, :declined))),
+  )
+  moved = Request { ..request_to("eve", answered), file_id: "cys" }
+  expect not is_allowed(user_id, db => db.requests.put("eves", moved))
+}
+
+test "ticks only count with a statement" {
+  expect not is_allowed("tom", db => db.requests.put("toms", request_to("tom", answered)))
+}
+
 test "nobody is their own referee" {
   expect not is_allowed("ann", db => db.requests.put("own", request_to(each("ann", "ann+1"))))
 }
@@ -95,5 +140,10 @@ test "nobody is named twice in one file" {
 }
 
 test "no file changes after its deadline" {
+  expect not is_allowed(
+    "eve",
+    too_late,
+    db => db.statements.put("eves", statement_by("eve", "Poor.")),
+  )
   expect not is_allowed("ann", too_late, db => db.requests.put("bos", request_to("bo")))
 }

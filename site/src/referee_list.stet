@@ -1,5 +1,6 @@
 // A file's referees, and the form that names another.
 import avatar { Avatar }
+import icons { Icon }
 import widgets/relative_time { RelativeTime }
 import widgets/toasts
 import ../../src/files { ApplicantFile, Referee }
@@ -20,12 +21,18 @@ pub view RefereeRow(referee: Referee, children: view()) {
 }
 
 view LatestNews(referee: Referee) {
-  "asked as {referee.asked_as} " <RelativeTime at={referee.asked_at} is_past={true}/>
+  if referee.status is :answered(answer) {
+    "arrived " <RelativeTime at={answer.arrived_at} is_past={true}/>
+  } else {
+    "asked as {referee.asked_as} " <RelativeTime at={referee.asked_at} is_past={true}/>
+  }
 }
 
 view StatusBadge(referee: Referee) {
   match referee.status {
     :waiting => <span class="badge warning">"Waiting"</span>
+    :answered(_) => <span class="badge success"><Icon name={icons.lock}/>"Received"</span>
+    :declined => <span class="badge">"Declined"</span>
     :withdrawn => <span class="badge">"Withdrawn"</span>
   }
 }

@@ -1,0 +1,115 @@
+// What a referee does: they see who has asked, and write, revise or decline.
+import calls { Edit }
+import server/backend { Now, Tx, User }
+import server/private_rows { Private }
+import ./access
+import ./scholarships { Scholarship }
+import ./state { Answer, Request, State, Statement, StatementText, Status, Ticks }
+
+pub data Reference { ticks: Ticks, text: StatementText }
+
+// A request as its referee sees it, which has nothing about the rest of the file.
+pub data Invitation {
+  key id: Text,
+  applicant: Text,
+  applicant_email: Text,
+  scholarship: Scholarship,
+  asked_as: Text,
+  message: Text,
+  status: Status,
+}
+
+fn shown(db: State, user: User, id: Str, now: Moment) -> Invitation {
+  (request, application) = access.request_to(db, user, id)
+  applicant = db.profiles.get(application.applicant_id) else panic("joining saves a profile")
+  Invitation {
+    id,
+    applicant: applicant.name,
+    applicant_email: applicant.email,
+    scholarship: scholarships.shown(db, application.scholarship_id, now),
+    asked_as: request.asked_as,
+    message: request.message,
+    status: request.status,
+  }
+}
+
+export query invitations(user: User, db: State, now: Now) -> List<Invitation> {
+  access.request_ids_to(db, user)
+    .map(id => shown(db, user, id, now))
+    .sorted_by(it => it.scholarship.terms.deadline)
+}
+
+export query invitation(user: User, db: State, now: Now, id: Text) -> Invitation {
+  shown(db, user, id, now)
+}
+
+// What this referee sent, or none if they haven't yet.
+export query sent(user: User, db: State, id: Text) -> Reference? {
+  (request, _) = access.request_to(db, user, id)
+  Reference { ticks: (try request.answer()).ticks, text: (try access.statement(db, user, id)).text }
+}
+
+export mutation send(user: User, edit db: State, edit tx: Tx, id: Text, reference: Reference) {
+  request = open_request(db, user, id, tx.now)
+  if request.status is :answered(_) or db.statements.has(id) {
+    fail calls.invalid("You've already sent a statement. You can revise that one.")
+  }
+
+  check_ticks(db, request, reference.ticks)
+  answer = Answer { ticks: reference.ticks, arrived_at: tx.now }
+  db.requests.put(id, Request { ..request, status: :answered(answer) })
+  db.statements.put(id, Private(user.id, Statement { text: reference.text }))
+}
+
+export mutation revise(
+  user: User,
+  edit db: State,
+  edit tx: Tx,
+  id: Text,
+  change: Edit<Reference>,
+) -> Reference {
+  request = open_request(db, user, id, tx.now)
+  (some(answer), some(statement)) = (request.answer(), access.statement(db, user, id))
+    else fail calls.invalid("You haven't sent a statement yet.")
+
+  saved = Reference { ticks: answer.ticks, text: statement.text }
+  revised = change.over(saved)
+  if revised == saved { return saved }
+
+  check_ticks(db, request, revised.ticks)
+  db.requests.put(id, Request {
+    ..request,
+    status: :answered(Answer { ..answer, ticks: revised.ticks }),
+  })
+
+  db.statements.put(id, Private(user.id, Statement { text: revised.text, revised_at: tx.now }))
+  revised
+}
+
+export mutation decline(user: User, edit db: State, edit tx: Tx, id: Text) {
+  request = open_request(db, user, id, tx.now)
+  if request.status is :answered(_) {
+    fail calls.invalid("You've already sent a statement, so it's too late to decline.")
+  }
+
+  db.requests.put(id, Request { ..request, status: :declined })
+}
+
+// A request to this user that they can still answer.
+fn open_request(db: State, user: User, id: Str, now: Moment) -> Request {
+  (request, application) = access.request_to(db, user, id)
+  access.check_open(db, application.scholarship_id, now)
+  if request.status is :withdrawn {
+    fail calls.invalid("The applicant has withdrawn this request.")
+  }
+
+  request
+}
+
+fn check_ticks(db: State, request: Request, ticks: [Text]) {
+  application = db.applications.get(request.file_id) else panic("an application is never removed")
+  kinds = access.terms(db, application.scholarship_id).kinds
+  if kinds.count(kind => ticks.has(kind.name)) != ticks.size {
+    fail calls.invalid("Tick only the kinds that are listed, once each.", field: "ticks")
+  }
+}

@@ -1,0 +1,161 @@
+import tasks
+import server/scenarios { TestClient, anonymous, kill, start }
+import ./account { joined }
+import ./applications { Scene, ann_has_applied }
+import ./main { play }
+import ./referees { ann_asks }
+
+with scenarios
+
+// Has Ann ask this person, who joins and sends a statement. Returns them and the request's id.
+pub fn writes(scene: Scene, name: Str, ticks: Ticks) -> (TestClient, Text) {
+  (referee, id) = (joined(name), ann_asks(scene, name, ticks[0]))
+  referee.send(Server.statements.send(id, Reference { ticks, text: "In confidence, from {name}." }))
+  (referee, id)
+}
+
+pub fn revise_to(referee: TestClient, id: Str, reference: Reference) {
+  saved = referee.send(Server.statements.sent(id)) else never
+  _ = referee.send(Server.statements.revise(id, Edit.of(saved, reference)))
+}
+
+pub const as_teacher = Reference { ticks: ["Teacher"], text: "Ann is a fine student." }
+
+test "a file is complete with the third statement, in whatever order they come" {
+  play(() => {
+    scene = ann_has_applied()
+    referees: List<(Text, Ticks)> = [
+      ("tom", ["Teacher"]),
+      ("eve", ["Teacher", "Employer"]),
+      ("cal", ["Employer", "Community member"]),
+    ]
+
+    for i in each([0, 1, 2], [0, 2, 1], [1, 0, 2], [1, 2, 0], [2, 0, 1], [2, 1, 0]) {
+      expect not scene.file().coverage.missing.is_empty()
+      _ = writes(scene, referees[i].0, referees[i].1)
+    }
+
+    file = scene.file()
+    expect file.coverage.places.map(place => file.referees[place.holder else never].name)
+      == ["tom", "eve", "cal"]
+  })
+}
+
+test "only the referee who was named can open, answer or decline a request" {
+  play(() => {
+    scene = ann_has_applied()
+    ((_, toms), (eve, _), cals) = (
+      writes(scene, "tom", ["Teacher"]),
+      writes(scene, "eve", ["Employer"]),
+      ann_asks(scene, "cal"),
+    )
+    for other in [copy scene.ann, copy scene.office, eve, joined("cal+other")] {
+      expect other.send(Server.statements.invitation(cals)) fails e and e.kind is :not_found
+      expect other.send(Server.statements.send(cals, as_teacher)) fails e and e.kind is :not_found
+      expect other.send(Server.statements.decline(cals)) fails e and e.kind is :not_found
+      expect other.send(Server.statements.sent(toms)) fails e and e.kind is :not_found
+      expect other.send(Server.statements.revise(toms, Edit.of(as_teacher, as_teacher))) fails e
+        and e.kind is :not_found
+    }
+
+    expect anonymous().send(Server.statements.sent(toms)) fails e and e.kind is :signed_out
+  })
+}
+
+test "a referee finds their request whatever case either address was typed in" {
+  play(() => {
+    (scene, tom) = (ann_has_applied(), joined("TOM"))
+    tom.send(Server.statements.send(ann_asks(scene, "Tom"), as_teacher))
+  })
+}
+
+test "a statement that has arrived can't be withdrawn, declined or sent over" {
+  play(() => {
+    scene = ann_has_applied()
+    (tom, id) = writes(scene, "tom", ["Teacher"])
+    expect scene.ann.send(Server.referees.withdraw(id)) fails e
+      and e.message == "The statement from tom has already arrived."
+    expect tom.send(Server.statements.decline(id)) fails e
+      and e.message.contains("too late to decline")
+    expect tom.send(Server.statements.send(id, as_teacher)) fails e
+      and e.message.contains("already sent")
+  })
+}
+
+test "a referee ticks only the kinds that are listed, once each" {
+  play(() => {
+    scene = ann_has_applied()
+    wrong: Ticks = each(["Teacher", "Astronaut"], ["Teacher", "Teacher"])
+    expect writes(scene, "eve", wrong) fails e and e.message.contains("Tick only")
+    (tom, id) = writes(scene, "tom", ["Teacher"])
+    expect revise_to(tom, id, Reference { ticks: wrong, text: "Hi" }) fails e
+      and e.message.contains("Tick only")
+  })
+}
+
+test "revised ticks change what's missing" {
+  play(() => {
+    scene = ann_has_applied()
+    (tom, id) = writes(scene, "tom", ["Employer"])
+    expect scene.file().coverage.missing == ["Teacher", "Community member"]
+    revise_to(tom, id, as_teacher)
+    expect scene.file().coverage.missing == ["Employer", "Community member"]
+  })
+}
+
+test "someone who declines is no longer counted on, but can change their mind" {
+  play(() => {
+    scene = ann_has_applied()
+    (tom, id) = (joined("tom"), ann_asks(scene, "tom"))
+    tom.send(Server.statements.decline(id))
+    expect scene.file().unasked == ["Teacher", "Employer", "Community member"]
+    tom.send(Server.statements.send(id, as_teacher))
+    expect scene.file().unasked == ["Employer", "Community member"]
+  })
+}
+
+test "after the deadline a referee can reread their statement, and nothing else" {
+  play(() => {
+    scene = ann_has_applied()
+    ((tom, toms), eve, eves) =
+      (writes(scene, "tom", ["Teacher"]), joined("eve"), ann_asks(scene, "eve"))
+    scene.pass_deadline()
+    expect eve.send(Server.statements.send(eves, as_teacher)) fails e
+      and e.message.contains("deadline")
+    expect eve.send(Server.statements.decline(eves)) fails e and e.message.contains("deadline")
+    expect revise_to(tom, toms, as_teacher) fails e and e.message.contains("deadline")
+    expect tom.send(Server.statements.sent(toms))?.text == "In confidence, from tom."
+  })
+}
+
+test "when a statement races a withdrawal, just one of them wins" {
+  play(() => {
+    scene = ann_has_applied()
+    (tom, id) = (joined("tom"), ann_asks(scene, "tom"))
+    simulate(only: [], () => {
+      replies = tasks.map_index(2, i => if i == 0 {
+        tom.post_call(Server.statements.send(id, as_teacher))
+      } else {
+        scene.ann.post_call(Server.referees.withdraw(id))
+      })
+
+      is_sent = replies[0].status() == 200
+      expect is_sent != (replies[1].status() == 200)
+      expect is_sent != scene.file().coverage.missing.has("Teacher")
+    })
+  })
+}
+
+test "a statement and its ticks are saved, even if the server crashes or its disk fails" {
+  play(() => {
+    scene = ann_has_applied()
+    (tom, id) = (joined("tom"), ann_asks(scene, "tom"))
+    same_call = tom.with_header("idempotency-key", "toms-statement")
+    _ = simulate(() => same_call.post_call(Server.statements.send(id, as_teacher)))
+    same_call.send(Server.statements.send(id, as_teacher))
+    kill()
+    start([])
+    expect tom.send(Server.statements.sent(id)) == as_teacher
+    expect scene.file().coverage.missing == ["Employer", "Community member"]
+  })
+}
