@@ -39,3 +39,4 @@ So that those mean something:
 - The kind that an applicant asks for is only a suggestion. The referee's ticks decide.
 - Until the deadline, a referee can revise their statement and ticks, or write after declining. Taking a tick away can make a complete file incomplete.
 - A statement has up to 10,000 characters.
+- A half-written statement stays on the referee's device until they send it or sign out.

@@ -45,6 +45,18 @@ input.date { max-width: 12rem }
 .meter i { flex: 1; height: 0.5rem; border-radius: 2px; background: color-mix(in srgb, var(--foreground) 15%, transparent) }
 .meter i.filled { background: var(--success-mark) }
 
+/* Statements */
+.statement { font: 1.15rem / 1.6 var(--font-heading) }
+textarea.statement { min-height: 16rem; padding: 1rem 1.25rem }
+.letter { padding: clamp(1rem, 3vw, 2rem) }
+.note { display: flex; gap: 0.5rem; color: var(--muted-foreground); font-size: 0.875rem }
+.note > svg { flex: none; margin-top: 0.15rem }
+.unsaved { width: 100%; max-width: 54rem; margin-inline: auto; padding-inline: 1rem }
+.capacities { display: grid; grid-template-columns: repeat(auto-fit, minmax(13rem, 1fr)); gap: 0.6rem }
+.capacities label { margin: 0; padding: 0.8rem; width: auto; border: 1px solid var(--border); border-radius: 0.6rem; background: var(--card); cursor: pointer }
+.capacities label:has(:checked) { border-color: var(--ring); background: var(--selected) }
+.capacities small { display: block }
+
 @media (width < 40rem) {
   .kind-fields { grid-template-columns: 1fr 5.5rem auto; padding-bottom: 1rem; border-bottom: 1px solid var(--border) }
   .kind-fields > :nth-child(2) { grid-area: 2 / 1 / auto / -1 }

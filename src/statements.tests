@@ -1,6 +1,7 @@
 import tasks
-import server/scenarios { TestClient, anonymous, kill, start }
-import ./account { joined }
+import test_tabs { css }
+import server/scenarios { TestClient, anonymous, becomes_true, kill, start }
+import ./account { joined, sign_in_by_form }
 import ./applications { Scene, ann_has_applied }
 import ./main { play }
 import ./referees { ann_asks }
@@ -157,5 +158,91 @@ test "a statement and its ticks are saved, even if the server crashes or its dis
     start([])
     expect tom.send(Server.statements.sent(id)) == as_teacher
     expect scene.file().coverage.missing == ["Employer", "Community member"]
+  })
+}
+
+// ## Through the page
+
+test "a referee finds a request, writes, and revises" with test_tabs {
+  play(() => {
+    scene = ann_has_applied()
+    _ = ann_asks(scene, "tom")
+    tab = joined("tom").open_tab("/")
+    expect tab.texts(css("nav .badge")) == ["1"]
+    tab.click("Write reference for ann, Harbor Scholarship")
+    tab.type("Your statement", "Ann is superb.")
+    expect tab.is_visible("14 of 10,000 characters")
+    tab.click("Send statement")
+    expect tab.is_visible("Tick at least one way that you know them.")
+
+    tab.click("Teacher")
+    tab.click("Employer")
+    tab.click("Send statement")
+    expect tab.texts(css(".letter .badge")) == ["Teacher", "Employer"]
+    expect tab.is_visible("Ann is superb.") and tab.count(css("nav .badge")) == 0
+
+    tab.click("Revise")
+    tab.click("Teacher")
+    tab.type("Your statement", "Ann is good.")
+    tab.click("Save changes")
+    expect tab.texts(css(".letter .badge")) == ["Employer"] and tab.is_visible("Ann is good.")
+    tab.click("All requests")
+    expect tab.texts(css(".invitation .badge")) == ["Sent"]
+  })
+}
+
+test "a half-written statement lasts through a reload, but not a sign-out" with test_tabs {
+  play(() => {
+    address: Text = "/requests/{ann_asks(ann_has_applied(), "tom")}"
+    tab = joined("tom").open_tab(address)
+    tab.click("Employer")
+    tab.type("Your statement", "Ann has worked")
+    tab.reload()
+    expect tab.value("Your statement") == "Ann has worked" and tab.is_checked("Employer")
+
+    tab.set_allowed(:dialogs, true)
+    tab.click("Account menu")
+    tab.click("Sign out")
+    sign_in_by_form(tab, "tom", "a-password")
+    tab.visit(address)
+    expect tab.value("Your statement") == ""
+  })
+}
+
+test "a referee declines, and the applicant's open page shows it" with test_tabs {
+  play(() => {
+    scene = ann_has_applied()
+    tab = joined("tom").open_tab("/requests/{ann_asks(scene, "tom")}")
+    anns = scene.ann.open_tab("/files/{scene.file_id}")
+    tab.click("I can't give this reference")
+    tab.click("Decline")
+    expect becomes_true(5s, () => anns.texts(css(".referee .badge")) == ["Declined"])
+  })
+}
+
+test "if a request is withdrawn while its referee writes, they're told and keep their words"
+    with test_tabs {
+  play(() => {
+    scene = ann_has_applied()
+    (tom, id) = (joined("tom"), ann_asks(scene, "tom"))
+    tab = tom.open_tab("/requests/{id}")
+    tab.type("Your statement", "Ann has worked")
+    scene.ann.send(Server.referees.withdraw(id))
+    expect becomes_true(5s, () => tab.is_visible("ann has withdrawn this request."))
+    expect tab.screen().contains("Ann has worked")
+    expect tom.send(Server.statements.send(id, as_teacher)) fails e
+      and e.message == "The applicant has withdrawn this request."
+  })
+}
+
+test "a request whose deadline has passed is no longer waiting" with test_tabs {
+  play(() => {
+    scene = ann_has_applied()
+    _ = ann_asks(scene, "tom")
+    scene.pass_deadline()
+    tab = joined("tom").open_tab("/requests")
+    expect tab.texts(css(".badge")) == ["Not sent"]
+    tab.click("Open reference for ann, Harbor Scholarship")
+    expect tab.is_visible("The deadline has passed, so a statement can no longer be sent.")
   })
 }

@@ -6,13 +6,15 @@ import ./layout { Brand, Layout }
 import ./account_screen
 import ./file_screen
 import ./home_screen
+import ./invitations_screen
 import ./people_screen
+import ./reference_screen
 import ./reset_screens
 import ./terms_screens
 import ./sign_in { SignInForm }
 
-// The page's settings, which an ordinary app leaves as they are.
-const config = site.Config {}
+// A teacher may write on a computer that the applicant uses too, so no draft outlasts a sign-out.
+const config = site.Config { erase_unsent_at_sign_out: true }
 
 // This takes a screen's place if there's no such address, or if a query that the screen awaits is
 // refused.

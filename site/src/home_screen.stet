@@ -5,6 +5,8 @@ import ../../src/account
 import ../../src/applications
 import ../../src/files { ApplicantFile }
 import ../../src/scholarships { Scholarship }
+import ../../src/statements
+import ./invitations_screen { InvitationList, needs_answer }
 import ./layout { Shell }
 import ./scholarship_parts { Deadline, ScholarshipCard }
 import ./standing { Meter, headline }
@@ -14,8 +16,16 @@ view HomeScreen() at "/" in Shell {
   live offered = await Server.scholarships.list()
   live my_files = await Server.applications.mine()
   live others = @offered.filter(it => not @my_files.any(file => file.scholarship.id == it.id))
+  live invitations = await Server.statements.invitations()
+  live unanswered = @invitations.filter(needs_answer)
 
   <main class="flow">
+    if not @unanswered.is_empty() {
+      <div class="card stack">
+        <h2>"You've been asked for a reference"</h2>
+        <InvitationList invitations={@unanswered}/>
+      </div>
+    }
     <header>
       <h1>
         if @my_files.is_empty() { "Scholarships" } else { "Your applications" }

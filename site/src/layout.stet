@@ -1,11 +1,14 @@
 // What the screens share.
 import avatar { Avatar }
+import drafts
 import icons { Icon }
 import router
 import widgets/dialog
 import widgets/menus
 import widgets/toasts
 import ../../src/account
+import ../../src/statements
+import ./invitations_screen { needs_answer }
 import ./sign_in { SignInAgain }
 
 // Goes around every screen.
@@ -25,6 +28,8 @@ pub view Layout(children: view()) {
 // Goes around the screens that need an account.
 pub view Shell(children: view()) in Layout {
   live me = await Server.account.me()
+  live invitations = await Server.statements.invitations()
+  live unanswered = @invitations.count(needs_answer)
   live section = Text(router.segments().first() else "")
 
   task live { await Server.follow_changes() }
@@ -33,8 +38,12 @@ pub view Shell(children: view()) in Layout {
     <header>
       <Brand/>
       <nav>
-        <a href="/" aria-current={if @section is not "people" | "account" { "page" }}>
+        <a href="/" aria-current={if @section is not "requests" | "people" | "account" { "page" }}>
           <Icon name={icons.graduation_cap}/>"Scholarships"
+        </a>
+        <a href="/requests" aria-current={if @section == "requests" { "page" }}>
+          <Icon name={icons.pen_line}/>"Requests"
+          if @unanswered > 0 { <span class="badge warning">"{@unanswered}"</span> }
         </a>
         if @me.is_office {
           <a href="/people" aria-current={if @section == "people" { "page" }}>
@@ -53,6 +62,7 @@ pub view Shell(children: view()) in Layout {
       </div>
     </header>
     children()
+    <div class="unsaved"><drafts.UnsavedDrafts/></div>
   </div>
 }
 
