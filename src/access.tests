@@ -1,5 +1,5 @@
 import server/access_test { Customer }
-import server/scenarios { anonymous }
+import server/scenarios { anonymous, wait }
 import server/two_worlds
 import ./account { joined, signed_in }
 import ./main { play }
@@ -63,6 +63,7 @@ fn set_up_users(name: Str) -> Customer {
     text: "About {name}",
   }))
 
+  wait(24h)  // so that a reminder can be sent
   Customer {
     people: [user, referee, slow],
     staff: [copy admin, copy clerk],  // They may see every user's data.

@@ -12,6 +12,7 @@ pub data Referee {
   asked_as: Text,
   asked_at: Moment,
   status: Status,
+  may_be_mailed: Bool,
 }
 
 pub data ApplicantFile {
@@ -32,7 +33,7 @@ pub fn shown(db: State, id: Str, application: Application, now: Moment) -> Appli
   kinds = scholarship.terms.kinds
   referees = db.requests
     .all_with_key(it => it.file, id)
-    .map(row => Referee(row.key(), row.value()))
+    .map(row => Referee(row.key(), row.value(), now))
     .filter(referee => referee.status is not :withdrawn)
 
   ApplicantFile {
@@ -45,9 +46,9 @@ pub fn shown(db: State, id: Str, application: Application, now: Moment) -> Appli
   }
 }
 
-fn Referee.new(id: Str, request: Request) -> Referee {
+fn Referee.new(id: Str, request: Request, now: Moment) -> Referee {
   Request { name, email, asked_as, asked_at, status, .. } = request
-  Referee { id, name, email, asked_as, asked_at, status }
+  Referee { id, name, email, asked_as, asked_at, status, may_be_mailed: request.may_be_mailed(now) }
 }
 
 fn ticks(referee: Referee) -> List<Text> {

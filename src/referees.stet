@@ -4,7 +4,8 @@ import email { Email }
 import server/backend { Tx, User }
 import ./access
 import ./mailbox
-import ./state { Message, Request, State, UserName }
+import ./notices
+import ./state { Application, Message, Request, State, UserName }
 
 // Each request sends mail to an address of the applicant's choosing, so there has to be a limit.
 const max_requests = 30
@@ -20,25 +21,40 @@ export mutation ask(
 ) {
   application = access.own_application(db, user, file_id)
   access.check_open(db, application.scholarship_id, tx.now)
+  check_nomination(db, application, nomination)
+
+  Nomination { name, asked_as, message, .. } = nomination
+  address: Text = "{nomination.email}"
+  id = withdrawn_request_id(db, file_id, address) else new_request_id(db, edit tx, file_id)
+  var request = Request {
+    file_id,
+    name,
+    email: address,
+    asked_as,
+    message,
+    asked_at: tx.now,
+    mailed_at: tx.now,
+    status: :waiting,
+  }
+
+  // Otherwise withdrawing and asking again would get round the limit on reminders.
+  if db.requests.get(id) is some(earlier) and not earlier.may_be_mailed(tx.now) {
+    request.mailed_at = earlier.mailed_at
+  } else {
+    notices.tell_referee(db, edit tx, id, request, is_reminder: false)
+  }
+
+  db.requests.put(id, request)
+}
+
+fn check_nomination(db: State, application: Application, nomination: Nomination) {
   if not access.terms(db, application.scholarship_id).has_kind(nomination.asked_as) {
     fail calls.invalid("Choose one of the kinds that are required.", field: "asked_as")
   }
 
-  address: Text = "{nomination.email}"
-  if db.is_own_mailbox(user.id, address) {
+  if db.is_own_mailbox(application.applicant_id, "{nomination.email}") {
     fail calls.invalid("You can't be your own referee.", field: "email")
   }
-
-  id = withdrawn_request_id(db, file_id, address) else new_request_id(db, edit tx, file_id)
-  db.requests.put(id, Request {
-    file_id,
-    name: nomination.name,
-    email: address,
-    asked_as: nomination.asked_as,
-    message: nomination.message,
-    asked_at: tx.now,
-    status: :waiting,
-  })
 }
 
 // Someone who was withdrawn gets their old request back, so that a file has each person once.
@@ -59,6 +75,16 @@ fn new_request_id(db: State, edit tx: Tx, file_id: Str) -> Text {
   id = tx.new_id()
   if db.requests.has(id) { panic("a new id is unused") }
   id
+}
+
+export mutation remind(user: User, edit db: State, edit tx: Tx, id: Text) {
+  request = waiting_request(db, user, id, tx.now)
+  if not request.may_be_mailed(tx.now) {
+    fail calls.invalid("We emailed {request.name} less than a day ago.")
+  }
+
+  db.requests.put(id, Request { ..request, mailed_at: tx.now })
+  notices.tell_referee(db, edit tx, id, request, is_reminder: true)
 }
 
 export mutation withdraw(user: User, edit db: State, edit tx: Tx, id: Text) {

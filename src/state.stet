@@ -64,12 +64,15 @@ pub data Request {
   asked_as: Text,
   message: Message,
   asked_at: Moment,
+  mailed_at: Moment,
   status: Status,
 }
 
 pub fn Request.answer(self) -> Answer? {
   if @status is :answered(answer) { answer } else { none }
 }
+
+pub fn Request.may_be_mailed(self, now: Moment) -> Bool { now >= @mailed_at + 24h }
 
 pub data RequestIndexes {
   file: store.Index<Text>,
@@ -102,6 +105,14 @@ pub State is store.Tables
 
 pub fn State.applicant_count(self, scholarship_id: Str) -> Int {
   @applications.count_by(it => it.scholarship, scholarship_id)
+}
+
+pub fn State.application_of(self, request: Request) -> Application {
+  @applications.get(request.file_id) else panic("an application is never removed")
+}
+
+pub fn State.applicant_of(self, application: Application) -> Profile {
+  @profiles.get(application.applicant_id) else panic("joining saves a profile")
 }
 
 pub fn State.is_own_mailbox(self, user_id: Str, address: Str) -> Bool {

@@ -19,6 +19,7 @@ fn request_to(name: Str, status: Status = :waiting) -> Request {
     asked_as: "Teacher",
     message: "",
     asked_at: in_time,
+    mailed_at: in_time,
     status,
   }
 }

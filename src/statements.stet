@@ -3,6 +3,7 @@ import calls { Edit }
 import server/backend { Now, Tx, User }
 import server/private_rows { Private }
 import ./access
+import ./notices
 import ./scholarships { Scholarship }
 import ./state { Answer, Request, State, Statement, StatementText, Status, Ticks }
 
@@ -21,7 +22,7 @@ pub data Invitation {
 
 fn shown(db: State, user: User, id: Str, now: Moment) -> Invitation {
   (request, application) = access.request_to(db, user, id)
-  applicant = db.profiles.get(application.applicant_id) else panic("joining saves a profile")
+  applicant = db.applicant_of(application)
   Invitation {
     id,
     applicant: applicant.name,
@@ -59,6 +60,7 @@ export mutation send(user: User, edit db: State, edit tx: Tx, id: Text, referenc
   answer = Answer { ticks: reference.ticks, arrived_at: tx.now }
   db.requests.put(id, Request { ..request, status: :answered(answer) })
   db.statements.put(id, Private(user.id, Statement { text: reference.text }))
+  notices.tell_applicant(db, edit tx, request, :arrived)
 }
 
 export mutation revise(
@@ -83,6 +85,10 @@ export mutation revise(
   })
 
   db.statements.put(id, Private(user.id, Statement { text: revised.text, revised_at: tx.now }))
+  if revised.ticks.sorted() != saved.ticks.sorted() {
+    notices.tell_applicant(db, edit tx, request, :ticks_changed)
+  }
+
   revised
 }
 
@@ -92,7 +98,9 @@ export mutation decline(user: User, edit db: State, edit tx: Tx, id: Text) {
     fail calls.invalid("You've already sent a statement, so it's too late to decline.")
   }
 
+  if request.status is :declined { return }
   db.requests.put(id, Request { ..request, status: :declined })
+  notices.tell_applicant(db, edit tx, request, :declined)
 }
 
 // A request to this user that they can still answer.
@@ -107,8 +115,7 @@ fn open_request(db: State, user: User, id: Str, now: Moment) -> Request {
 }
 
 fn check_ticks(db: State, request: Request, ticks: [Text]) {
-  application = db.applications.get(request.file_id) else panic("an application is never removed")
-  kinds = access.terms(db, application.scholarship_id).kinds
+  kinds = access.terms(db, db.application_of(request).scholarship_id).kinds
   if kinds.count(kind => ticks.has(kind.name)) != ticks.size {
     fail calls.invalid("Tick only the kinds that are listed, once each.", field: "ticks")
   }

@@ -1,5 +1,6 @@
 // An applicant's own file.
 import widgets/dialog
+import widgets/toasts
 import ../../src/applications
 import ../../src/files { ApplicantFile, Referee }
 import ../../src/referees
@@ -49,6 +50,18 @@ view YourReferees(file: ApplicantFile) {
 }
 
 view WaitingButtons(referee: Referee) {
+  if referee.may_be_mailed {
+    <button
+      class="small"
+      aria-label="Remind {referee.name}"
+      on.click={
+        await Server.referees.remind(referee.id)
+        toasts.show("A reminder is on its way to {referee.name}.", kind: :success)
+      }
+    >
+      "Remind"
+    </button>
+  }
   <button
     class="ghost small"
     aria-label="Withdraw request to {referee.name}"

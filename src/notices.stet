@@ -1,0 +1,87 @@
+// The mail to referees and applicants. Each is queued in the change that causes it, so none is lost
+// in a crash. Nothing here is given a statement's text.
+import error
+import json { Json }
+import smtp
+import server/backend { Tx }
+import server/jobs
+import server/mail
+import ./files { ApplicantFile }
+import ./mail_settings { Mailer }
+import ./state { database, Request, State }
+
+// The mail ends with a link to /`screen`/`id`.
+data Notice { to: Text, subject: Text, text: Text, screen: Text, id: Text }
+Notice is Json { is_saved = true }
+
+data Notices {}
+
+Notices is jobs.Queue {
+  name = "notices"
+  Value = Notice
+}
+
+pub fn tell_referee(db: State, edit tx: Tx, request_id: Str, request: Request, is_reminder: Bool) {
+  file = files.shown(db, request.file_id, db.application_of(request), tx.now)
+  terms = file.scholarship.terms
+  note = if request.message.is_blank() { "" } else { "They add: {request.message}\n\n" }
+  text = """
+    Dear {request.name},
+
+    {file.applicant} is applying for {terms.title}, and has named you as a referee.
+    Your statement is due by {terms.deadline}, and they will never be able to read it.
+
+    {note}To write or to decline, open this link and sign in as {request.email}.
+    If you're new, create an account with that address.
+    """
+
+  prefix = if is_reminder { "Reminder: " } else { "" }
+  subject = "{prefix}{file.applicant} has asked you for a reference"
+  Notices {}.add(edit tx, file.id, Notice {
+    to: request.email,
+    subject,
+    text,
+    screen: "requests",
+    id: request_id,
+  })
+}
+
+pub type News = arrived | ticks_changed | declined
+
+// Call this once the request is saved, so that the mail says what's missing now.
+pub fn tell_applicant(db: State, edit tx: Tx, request: Request, news: News) {
+  application = db.application_of(request)
+  file = files.shown(db, request.file_id, application, tx.now)
+  subject = match news {
+    :arrived => "The statement from {request.name} has arrived"
+    :ticks_changed => "{request.name} has changed how they know you"
+    :declined => "{request.name} can't give you a reference"
+  }
+
+  missing = file.coverage.missing
+  standing = if missing.is_empty() { "complete" } else { "still missing: {missing.join(", ")}" }
+  text = "{subject}.\n\nYour file for {file.scholarship.terms.title} is {standing}."
+  to = db.applicant_of(application).email
+  Notices {}.add(edit tx, file.id, Notice { to, subject, text, screen: "files", id: file.id })
+}
+
+// Sends until the server stops. account_mail logs what's wrong with the settings.
+pub fn send_queued() {
+  (mailer, site_url) = (mail_settings.mailer(), mail_settings.site_url()) catch _ { return }
+  Notices {}.run_calls(database, :one_peer, job => send(mailer, site_url, job))
+}
+
+fn send(mailer: Mailer, site_url: Href, job: jobs.Job<Notice>) {
+  notice = job.value
+  address =
+    smtp.Address.parse_international(notice.to) else fail jobs.give_up(error.other("bad address"))
+  link: Href = "{site_url}/{notice.screen}/{notice.id}"
+  message = smtp.Mail {
+    sender: smtp.Mailbox { name: "The Right Three References", address: mailer.sender },
+    to: [smtp.Mailbox { name: "", address }],
+    subject: notice.subject,
+    text: "{notice.text}\n\n{link}\n",
+  }
+
+  jobs.require_sent(mail.try_send_smtp(mailer.relay, job.idempotency_key, message))
+}

@@ -1,0 +1,77 @@
+import test_tabs { open_tab }
+import server/scenarios { Checkpoint, checkpoint, last_as_reply, wait }
+import ./account { join_by_form, joined }
+import ./applications { ann_has_applied }
+import ./main { play }
+import ./referees { Nomination, ann_asks, nomination_of }
+import ./statements { Reference, as_teacher, revise_to, writes }
+
+with scenarios
+
+fn mail_count(name: Str, since: Checkpoint) -> Int {
+  wait(20s)
+  since.outgoing_calls("MAIL {name}@example.com").size
+}
+
+fn last_mail(name: Str, since: Checkpoint) -> Text {
+  wait(20s)
+  copy last_as_reply(since.outgoing_calls("MAIL {name}@example.com")).body
+}
+
+test "a referee with no account follows the mailed link, joins, and is at the form" with test_tabs {
+  play(() => {
+    (scene, since) = (ann_has_applied(), checkpoint())
+    id = ann_asks(scene, "tom")
+    expect last_mail("tom", since).contains("https://app.example/requests/{id}")
+    tab = open_tab("/requests/{id}")
+    join_by_form(tab, "tom")
+    expect tab.is_visible("Send statement")
+  })
+}
+
+test "a line break in a name doesn't stop the mail" {
+  play(() => {
+    (scene, tom, since) = (ann_has_applied(), joined("tom"), checkpoint())
+    nomination = Nomination { ..nomination_of("tom"), name: "Tomás\r\nBcc: mal@example.com" }
+    scene.ann.send(Server.referees.ask(scene.file_id, nomination))
+    tom.send(Server.statements.decline(scene.file().referees[0].id))
+    expect ["tom", "ann", "mal"].map(name => mail_count(name, since)) == [1, 1, 0]
+  })
+}
+
+test "the applicant hears what's missing, and never what was written" {
+  play(() => {
+    (scene, since) = (ann_has_applied(), checkpoint())
+    (tom, id) = writes(scene, "tom", ["Employer"])
+    expect last_mail("ann", since).lines() == [
+      "The statement from tom has arrived.",
+      "",
+      "Your file for Harbor Scholarship is still missing: Teacher, Community member.",
+      "",
+      "https://app.example/files/{scene.file_id}",
+    ]
+
+    revise_to(tom, id, Reference { ticks: ["Employer"], text: "On second thoughts…" })
+    expect mail_count("ann", since) == 1
+    revise_to(tom, id, as_teacher)
+    expect last_mail("ann", since).contains("still missing: Employer, Community member.")
+  })
+}
+
+test "a referee is mailed at most once a day, and only at the applicant's word" with test_tabs {
+  play(() => {
+    (scene, since) = (ann_has_applied(), checkpoint())
+    id = ann_asks(scene, "tom")
+    expect scene.ann.send(Server.referees.remind(id)) fails e
+      and e.message == "We emailed tom less than a day ago."
+    scene.ann.send(Server.referees.withdraw(id))
+    _ = ann_asks(scene, "tom")
+    expect mail_count("tom", since) == 1
+
+    wait(24h)
+    expect scene.office.send(Server.referees.remind(id)) fails e and e.kind is :not_found
+    tab = scene.ann.open_tab("/files/{scene.file_id}")
+    tab.click("Remind tom")
+    expect mail_count("tom", since) == 2 and not tab.is_visible("Remind tom")
+  })
+}
