@@ -31,6 +31,10 @@ main.medium { width: 100%; max-width: 54rem; margin-inline: auto }
 .kinds > li { margin: 0 }
 .deadline { display: inline-flex; align-items: center; gap: 0.35rem; font-size: 0.875rem }
 .deadline:not(.warning) { color: var(--muted-foreground) }
+.who-counts { display: grid; grid-template-columns: 1fr; gap: 0.6rem; padding-inline: 1.25rem; font-size: 0.875rem }
+.who-counts > div { display: block }
+.who-counts dt { color: var(--foreground); font-weight: 600 }
+.who-counts dd { margin: 0; color: var(--muted-foreground) }
 input.date { max-width: 12rem }
 .kind-fields { display: grid; grid-template-columns: 3fr 5fr 5.5rem auto; gap: 0.6rem; align-items: start }
 .kind-fields > button { margin-top: 1.7rem }

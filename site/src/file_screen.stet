@@ -1,10 +1,13 @@
 // An applicant's own file.
+import icons { Icon }
 import widgets/dialog
 import widgets/toasts
+import ../../share/terms { Kind }
 import ../../src/applications
 import ../../src/files { ApplicantFile, Referee }
 import ../../src/referees
 import ./layout { BackLink, Shell }
+import ./matching_diagram { MatchingDiagram, writers_in }
 import ./referee_list { AskForm, RefereeRow }
 import ./scholarship_parts { Deadline }
 import ./standing { Standing, all_of }
@@ -22,9 +25,14 @@ view FileScreen(id: Text) at "/files/{id}" in Shell {
     <Standing file={@file}/>
     <div class="with-aside">
       <div class="stack">
+        <MatchingDiagram writers={writers_in(@file)} places={@file.coverage.places}/>
         <YourReferees file={@file}/>
       </div>
-      if @file.scholarship.is_open { <aside><AskForm file={@file}/></aside> }
+      if @file.scholarship.is_open {
+        <aside class="stack">
+          <AskForm file={@file}/><WhoCounts kinds={@file.scholarship.terms.kinds}/>
+        </aside>
+      }
     </div>
   </main>
 }
@@ -46,6 +54,10 @@ view YourReferees(file: ApplicantFile) {
         </RefereeRow>
       }
     </ul>
+    <p class="note">
+      <Icon name={icons.lock}/>
+      "Statements are confidential. You see that one has arrived, and the office reads them once your file is complete."
+    </p>
   </section>
 }
 
@@ -77,4 +89,12 @@ view WaitingButtons(referee: Referee) {
   >
     "Withdraw"
   </button>
+}
+
+view WhoCounts(kinds: List<Kind>) {
+  <dl class="who-counts">
+    for kind in kinds.filter(it => not it.hint.is_blank()) key kind.name {
+      <div><dt>{kind.name}</dt><dd>{kind.hint}</dd></div>
+    }
+  </dl>
 }

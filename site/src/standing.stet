@@ -1,16 +1,23 @@
 // How near a file is to complete, in words and as a meter.
 import icons { Icon }
 import locale
+import ../../src/coverage { Coverage }
 import ../../src/files { ApplicantFile }
 
 pub view Standing(file: ApplicantFile) {
   live missing = file.coverage.missing
+  live also_helpful = file.coverage.also_helpful
   live required = file.coverage.places.size
 
   <div class="standing" class.complete={@missing.is_empty()} role="status">
     <Icon name={if @missing.is_empty() { icons.badge_check } else { icons.circle_dashed }}/>
     <div>
       <h2>{headline(file)}</h2>
+      if file.scholarship.is_open and not @also_helpful.is_empty() {
+        <p>
+          "Another {one_of(@also_helpful)} would help too, since a referee who fits several kinds can move over."
+        </p>
+      }
     </div>
     <Meter filled={@required - @missing.size} required={@required}/>
   </div>
@@ -26,11 +33,21 @@ pub view Meter(filled: Int, required: Int) {
 }
 
 pub fn headline(file: ApplicantFile) -> Text {
-  missing = file.coverage.missing
-  if missing.is_empty() { return "This file is complete" }
+  if file.coverage.missing.is_empty() { return "This file is complete" }
   lead = if file.scholarship.is_open { "Still missing" } else { "Missing at the deadline" }
-  "{lead}: {all_of(missing)}"
+  "{lead}: {what_is_missing(file.coverage)}"
 }
+
+// With one place left, any kind that helps completes the file, so they're offered as equals.
+pub fn what_is_missing(found: Coverage) -> Text {
+  if found.missing.size == 1 {
+    one_of(found.missing + found.also_helpful)
+  } else {
+    all_of(found.missing)
+  }
+}
+
+fn one_of(kinds: [Text]) -> Text { locale.list(kinds, :disjunction) }
 
 // Names each kind once, as in "Teacher × 2 and Employer".
 pub fn all_of(kinds: [Text]) -> Text {

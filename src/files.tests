@@ -1,0 +1,63 @@
+// These read back what an applicant's file shows, as statements arrive.
+import test_tabs { BrowserTab, css }
+import server/scenarios { becomes_true }
+import ./applications { ann_has_applied }
+import ./main { play }
+import ./referees { ann_asks }
+import ./statements { writes }
+
+with scenarios, test_tabs
+
+// Whether just these lines are drawn in this style. Each is the height of its two ends.
+fn has_lines(tab: BrowserTab, style: Str, lines: [(Int, Int)]) -> Bool {
+  tab.count(css("path.{style}")) == lines.size
+    and lines.all(
+      ((from, to)) => tab.count(css("path.{style}[d='M0 {from} C1 {from} 1 {to} 2 {to}']")) == 1
+    )
+}
+
+test "an open file shows a referee shifting when another statement arrives" {
+  play(() => {
+    scene = ann_has_applied()
+    _ = ann_asks(scene, "slow")
+    _ = writes(scene, "eve", ["Teacher", "Employer"])
+    _ = writes(scene, "cal", ["Community member"])
+    tab = scene.ann.open_tab("/files/{scene.file_id}")
+    expect tab.is_visible("Still missing: Employer or Teacher") and tab.is_visible("2 of 3")
+    expect tab.texts(css(".places small")) == ["eve", "Missing", "cal"]
+    expect has_lines(tab, "counts", [(2, 1), (4, 5)]) and has_lines(tab, "fits", [(2, 3)])
+
+    _ = writes(scene, "tom", ["Teacher"])
+    expect becomes_true(5s, () => tab.is_visible("This file is complete"))
+      and tab.is_visible("3 of 3")
+    expect tab.texts(css(".places small")) == ["tom", "eve", "cal"]
+    expect has_lines(tab, "counts", [(1, 3), (3, 5), (5, 1)]) and has_lines(tab, "fits", [(1, 1)])
+    expect tab.texts(css(".referee .badge")) == ["Waiting", "Received", "Received", "Received"]
+    expect not tab.screen().contains("In confidence")
+  })
+}
+
+test "three statements aren't enough if one of them is spare" {
+  play(() => {
+    scene = ann_has_applied()
+    for name in ["tom", "tia"] { _ = writes(scene, name, ["Teacher"]) }
+    _ = writes(scene, "eve", ["Employer"])
+    tab = scene.ann.open_tab("/files/{scene.file_id}")
+    expect tab.is_visible("Still missing: Community member") and tab.is_visible("2 of 3")
+    expect tab.texts(css(".writers small")) == ["Teacher", "Spare · Teacher", "Employer"]
+    tab.click("All scholarships")
+    expect tab.is_visible("Still missing: Community member") and tab.is_visible("2 of 3")
+  })
+}
+
+test "one referee who ticks everything leaves two missing" {
+  play(() => {
+    scene = ann_has_applied()
+    _ = writes(scene, "eve", ["Teacher", "Employer", "Community member"])
+    tab = scene.ann.open_tab("/files/{scene.file_id}")
+    expect tab.is_visible("Still missing: Employer and Community member")
+      and tab.is_visible("1 of 3")
+    expect tab.texts(css(".standing p"))
+      == ["Another Teacher would help too, since a referee who fits several kinds can move over."]
+  })
+}
