@@ -1,9 +1,10 @@
 // Who may see and do what. Queries and mutations get their rows from these functions, and don't
 // test the user themselves.
 import calls
-import server/backend { User }
+import server/backend { Staff, User }
 import server/private_rows
 import ../share/terms { Terms }
+import ./files
 import ./roles { Role }
 import ./state { Application, Request, State, Statement }
 
@@ -63,7 +64,27 @@ pub fn request_to(db: State, user: User, id: Str) -> (Request, Application) {
   fail calls.not_found("To open a request, sign in with the email address that it was sent to.")
 }
 
+// ## The office
+
+pub fn file_ids_for(db: State, _: Staff, scholarship_id: Str) -> List<Text> {
+  db.applications.all_with_key(it => it.scholarship, scholarship_id).keys()
+}
+
+pub fn any_application(db: State, _: Staff, id: Str) -> Application {
+  db.applications.get(id) else fail calls.not_found("There's no such file.")
+}
+
 // ## Statements
+
+pub type Seal = own_file | not_office | incomplete
+
+// Why this user may not read all of a file's statements, or none if they may.
+pub fn seal(db: State, user: User, file_id: Str) -> Seal? {
+  if db.applications.get(file_id)?.applicant_id == user.id { return :own_file }
+  if not is_office(user) { return :not_office }
+  if not files.is_complete(db, file_id) { return :incomplete }
+  none
+}
 
 // This is the only way to a saved statement, as main.stet claims.
 pub fn statement(db: State, user: User, request_id: Str) -> Statement? {
@@ -73,9 +94,20 @@ pub fn statement(db: State, user: User, request_id: Str) -> Statement? {
     result is none
   }
 
+  // Anyone else can if they wrote it, or if they're in the office and the file is complete.
+  claim if db.requests.row(request_id) is some(asked)
+      and db.applications.row(asked.file_id)?.applicant_id != user.id
+      and db.statements.row(request_id) is some(saved) {
+    (result is not none)
+      == (saved.owner == user.id
+        or (user.role >= Role.staff.rank() and files.is_complete(db, asked.file_id)))
+  }
+
   stored = try db.statements.get(request_id)
   request = try db.requests.get(request_id)
-  application = try db.applications.get(request.file_id)
-  if application.applicant_id == user.id { return none }
-  stored.read(private_rows.read_as(user.id))
+  match seal(db, user, request.file_id) {
+    none => stored.read(private_rows.read_as(stored.owner))
+    some(:own_file) => none
+    some(_) => stored.read(private_rows.read_as(user.id))
+  }
 }

@@ -4,14 +4,13 @@ import server/two_worlds
 import ./account { joined, signed_in }
 import ./main { play }
 import ./people { invited }
-import ./referees { nomination_of }
+import ./referees { ann_asks, nomination_of }
 import ./scholarships { usual_terms }
-import ./statements { Reference }
-import ./applications
+import ./statements { Reference, as_teacher, writes }
+import ./applications { ann_has_applied }
 
 // This fails if a user can see or change what's another's, or use what's only for staff. It finds
-// each export by itself, so keep it when you replace the example. If the app is meant to share
-// something, list that here.
+// each export by itself. What's meant to be shared is listed.
 test "each route keeps users apart" with scenarios {
   set_time_limit(5m)
   access_test.run(play, set_up_users, [
@@ -24,8 +23,7 @@ test "each route keeps users apart" with scenarios {
 }
 
 // The test above lets a `:shared` route send anything. This one plays a scene twice, changing only
-// a secret, and fails if any route then sends an outsider something different. Copy it for each
-// thing that your app hides, such as a private title or a bid.
+// a secret, and fails if any route then sends an outsider something different.
 test "only staff can tell what a member's email address is" with scenarios {
   set_time_limit(5m)
   two_worlds.run(play, worlds => {
@@ -35,6 +33,24 @@ test "only staff can tell what a member's email address is" with scenarios {
       outsiders: [bo, anonymous()],
       () => admin.post_call(Server.people.invite("Ann", "ann@example.com", :member)),
       () => admin.post_call(Server.people.invite("Ann", "amy@example.com", :member)),
+    )
+  })
+}
+
+test "nothing that an applicant or another referee is sent depends on what a statement says"
+    with scenarios {
+  set_time_limit(5m)
+  two_worlds.run(play, worlds => {
+    scene = ann_has_applied()
+    (eve, _) = writes(scene, "eve", ["Employer"])
+    _ = writes(scene, "cal", ["Community member"])
+    (tom, id) = (joined("tom"), ann_asks(scene, "tom"))
+    harsh = Reference { ..as_teacher, text: "I can't recommend her, for several reasons." }
+    _ = worlds.secretly_either(
+      owner: tom,
+      outsiders: [copy scene.ann, eve, anonymous()],
+      () => tom.post_call(Server.statements.send(id, as_teacher)),
+      () => tom.post_call(Server.statements.send(id, harsh)),
     )
   })
 }
@@ -68,8 +84,8 @@ fn set_up_users(name: Str) -> Customer {
     people: [user, referee, slow],
     staff: [copy admin, copy clerk],  // They may see every user's data.
     staff_only: [
-      "/_calls/people/*", "/_calls/scholarships/add", "/_calls/scholarships/update",
-      "/_calls/scholarships/delete",
+      "/_calls/people/*", "/_calls/office/*", "/_calls/scholarships/add",
+      "/_calls/scholarships/update", "/_calls/scholarships/delete",
     ],
     refused: [(signed_out, "/_calls/account/me"), (clerk, only_for_admins)],
     leavers: [(leaver, admin.new_call(Server.people.set_disabled(leaver_id, true)))],

@@ -1,6 +1,6 @@
 // A file as its applicant sees it. The office sees all of this too.
-import ./account
 import ./coverage { Coverage }
+import ./matching { Puzzle }
 import ./scholarships { Scholarship }
 import ./state { Application, Request, State, Status }
 
@@ -29,21 +29,37 @@ pub data ApplicantFile {
 }
 
 pub fn shown(db: State, id: Str, application: Application, now: Moment) -> ApplicantFile {
-  scholarship = scholarships.shown(db, application.scholarship_id, now)
-  kinds = scholarship.terms.kinds
-  referees = db.requests
-    .all_with_key(it => it.file, id)
-    .map(row => Referee(row.key(), row.value(), now))
-    .filter(referee => referee.status is not :withdrawn)
-
+  (requests, actual) = (requests_in(db, id), puzzle(db, id, application))
+  hoped_for = Puzzle { ..actual, ticks: requests.map(((_, request)) => likely_ticks(request)) }
   ApplicantFile {
     id,
-    applicant: account.name_of(db, application.applicant_id),
-    coverage: coverage.of(coverage.puzzle_for(kinds, referees.map(ticks))),
-    unasked: coverage.missing_kinds(coverage.puzzle_for(kinds, referees.map(hoped_for))),
-    scholarship,
-    referees,
+    applicant: db.applicant_of(application).name,
+    scholarship: scholarships.shown(db, application.scholarship_id, now),
+    referees: requests.map(((request_id, request)) => Referee(request_id, request, now)),
+    coverage: coverage.of(actual),
+    unasked: coverage.missing_kinds(hoped_for),
   }
+}
+
+pub fn is_complete(db: State, id: Str) -> Bool {
+  db.applications.get(id) is some(application) and puzzle(db, id, application).is_complete()
+}
+
+// No matching is ever saved. Each is worked out afresh, with the referees in the order that they
+// were named, so the order in which they wrote plays no part.
+pub fn puzzle(db: State, id: Str, application: Application) -> Puzzle {
+  scholarship = db.scholarships.get(application.scholarship_id)
+    else panic("a scholarship with applicants is never removed")
+  coverage.puzzle_for(
+    scholarship.terms.kinds,
+    requests_in(db, id).map(((_, request)) => ticks(request)),
+  )
+}
+
+// The requests that haven't been withdrawn, with their ids.
+pub fn requests_in(db: State, id: Str) -> List<(Text, Request)> {
+  requests = db.requests.all_with_key(it => it.file, id).to_list()
+  requests.filter(((_, request)) => request.status is not :withdrawn)
 }
 
 fn Referee.new(id: Str, request: Request, now: Moment) -> Referee {
@@ -51,10 +67,10 @@ fn Referee.new(id: Str, request: Request, now: Moment) -> Referee {
   Referee { id, name, email, asked_as, asked_at, status, may_be_mailed: request.may_be_mailed(now) }
 }
 
-fn ticks(referee: Referee) -> List<Text> {
-  if referee.status is :answered(answer) { answer.ticks } else { [] }
+fn ticks(request: Request) -> List<Text> {
+  if request.answer() is some(answer) { answer.ticks } else { [] }
 }
 
-fn hoped_for(referee: Referee) -> List<Text> {
-  if referee.status is :waiting { [referee.asked_as] } else { ticks(referee) }
+fn likely_ticks(request: Request) -> List<Text> {
+  if request.status is :waiting { [request.asked_as] } else { ticks(request) }
 }

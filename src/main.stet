@@ -6,7 +6,6 @@ import settings
 import system
 import server/backend
 import server/built_page
-import server/compression
 import server/config
 import server/earlier_pages
 import server/http
@@ -34,6 +33,8 @@ fn main() {
     // Up to four cores serve requests. They share what's provided above, and each has its own
     // copy of anything that's created inside this call (stet doc SERVICE.cores).
     cores.each(config.core_count(port), _ => {
+      // Replies aren't compressed. The office's have an applicant's own words beside the
+      // statements, so their compressed length could help that applicant to guess what's said.
       http.serve(
         host,
         port,
@@ -47,7 +48,6 @@ fn main() {
           router.public_page("GET /*", page)
           router.health("/healthz", () => true)
         },
-        order: compression.Gzipped(),
       )
     })
   }

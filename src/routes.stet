@@ -5,6 +5,7 @@ import ./account
 import ./account_mail
 import ./applications
 import ./notices
+import ./office
 import ./people
 import ./referees
 import ./reset
@@ -24,6 +25,7 @@ pub fn add(edit router: backend.Router) {
   account.add_routes(edit router)
   scholarships.add_routes(edit router)
   applications.add_routes(edit router)
+  office.add_routes(edit router)
   people.add_routes(edit router)
   referees.add_routes(edit router)
   reset.add_routes(edit router)

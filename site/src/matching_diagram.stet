@@ -39,7 +39,7 @@ pub view MatchingDiagram(writers: List<Writer>, places: List<Place>) {
     <Lines writers={writers} places={places}/>
     <ul class="places">
       for i, place in places key i {
-        holder = writers.first_where(writer => place.holder == writer.position)
+        holder: read Writer? = writers.first_where(writer => place.holder == writer.position)
         <li class={if holder is none { "vacant" } else { "filled" }}>
           <Icon name={if holder is none { icons.circle_dashed } else { icons.circle_check }}/>
           <div title={place.kind}>
