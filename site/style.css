@@ -18,6 +18,8 @@ main.medium { width: 100%; max-width: 54rem; margin-inline: auto }
 .brand { display: flex; align-items: center; gap: 0.5rem; font: 700 1.15rem var(--font-heading); text-decoration: none }
 .back { display: inline-flex; align-items: center; gap: 0.35rem; width: fit-content; color: var(--muted-foreground); text-decoration: none }
 .back:hover { color: var(--foreground) }
+.two-lines > * { display: block }
+.two-lines > small { color: var(--muted-foreground); font-weight: 400 }
 .written { white-space: pre-wrap }
 .with-aside { display: flex; flex-wrap: wrap; align-items: start; gap: 2rem 2.5rem }
 .with-aside > :first-child { flex: 999 1 32rem; min-width: 0; gap: 2rem }

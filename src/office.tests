@@ -1,8 +1,13 @@
+import test_tabs { css }
 import server/scenarios
+import ./account { joined }
 import ./applications { Scene, ann_has_applied }
 import ./main { play }
 import ./people { id_of }
+import ./referees { ann_asks }
+import ./scholarships { usual_terms }
 import ./statements { as_teacher, revise_to, writes }
+import ../share/terms { Terms }
 
 with scenarios
 
@@ -42,5 +47,66 @@ test "an applicant can't read their complete file, even after joining the office
     scene.office.send(Server.people.set_role(id_of(scene.office, "ann"), each(:staff, :admin)))
     own = scene.ann.send(Server.office.dossier(scene.file_id))
     expect own.seal == some(:own_file) and own.letters.is_empty()
+  })
+}
+
+// ## Through the page
+
+// The same scene, with someone else in Ann's part.
+fn also_applies(scene: Scene, name: Str) -> Scene {
+  other = joined(name)
+  file_id = other.send(Server.applications.start(scene.scholarship_id))
+  Scene { ..scene, ann: other, file_id }
+}
+
+test "the office sees each scholarship's totals, and how each file stands" with test_tabs {
+  play(() => {
+    scene = ann_is_complete()
+    _ = scene.office.send(Server.scholarships.add(Terms { ..usual_terms, title: "Dock" }))
+    (_, bos) = (also_applies(scene, "abe"), also_applies(scene, "bo"))
+    _ = writes(bos, "tia", ["Teacher", "Community member"])
+    _ = writes(bos, "eli", ["Employer"])
+    for name in ["slow", "slower"] { _ = ann_asks(bos, name) }
+    bos.ann.send(Server.referees.withdraw(ann_asks(bos, "gone")))
+    joined("no").send(Server.statements.decline(ann_asks(bos, "no")))
+
+    tab = scene.office.open_tab("/")
+    expect tab.texts(css(".tally")) == ["3 applicants · 1 complete", "0 applicants · 0 complete"]
+    tab.click("See the files for Harbor Scholarship")
+    expect tab.texts(css(".stats dd")) == ["3", "1", "1", "2"]
+    expect tab.texts(css(".row-link")) == ["ann", "bo", "abe"]
+    expect tab.texts(css("tbody .badge")) == ["Complete", "Incomplete", "Incomplete"]
+    expect tab.texts(css(".meter")) == ["3 of 3", "2 of 3", "0 of 3"]
+    expect tab.texts(css("tbody .wrap"))
+      == ["", "Community member or Teacher", "Teacher, Employer, and Community member"]
+
+    tab.click("All scholarships")
+    tab.click("See the files for Dock")
+    expect tab.is_visible("Nobody has applied yet.")
+  })
+}
+
+test "the office reads each statement under its writer's name, with the spare last" with test_tabs {
+  play(() => {
+    scene = ann_is_complete()
+    _ = writes(scene, "cy", ["Community member"])
+    tab = scene.office.open_tab("/office/{scene.scholarship_id}")
+    tab.click("ann")
+    writers: List<Text> = ["tom", "eve", "cal", "cy"]
+    expect tab.texts(css(".letter h2")) == writers
+    expect tab.texts(css(".statement")) == writers.map(name => "In confidence, from {name}.")
+    expect tab.texts(css(".letter .badge"))
+      == ["Counts as Teacher", "Counts as Employer", "Counts as Community member", "Spare"]
+    expect tab.is_visible("eve@example.com · ticked Teacher and Employer")
+  })
+}
+
+test "an applicant who opens the office's addresses is turned away" with test_tabs {
+  play(() => {
+    scene = ann_is_complete()
+    expect scene.ann.open_tab("/office/new")
+      .is_visible("Only the scholarship office can use this page.")
+    tab = scene.ann.open_tab("/read/{scene.file_id}")
+    expect tab.is_visible("Go to the scholarships") and not tab.screen().contains("In confidence")
   })
 }

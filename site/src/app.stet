@@ -4,6 +4,8 @@ import calls { CallError }
 import site
 import ./layout { Brand, Layout }
 import ./account_screen
+import ./applicants_screen
+import ./dossier_screen
 import ./file_screen
 import ./home_screen
 import ./invitations_screen

@@ -4,6 +4,7 @@ import router
 import ../../src/account
 import ../../src/applications
 import ../../src/files { ApplicantFile }
+import ../../src/office
 import ../../src/scholarships { Scholarship }
 import ../../src/statements
 import ./invitations_screen { InvitationList, needs_answer }
@@ -45,7 +46,7 @@ view HomeScreen() at "/" in Shell {
       for scholarship in @others {
         <ScholarshipCard scholarship={scholarship}>
           if @me.is_office {
-            <a class="button" href="/office/{scholarship.id}/edit">"Edit"</a>
+            <OfficeSummary scholarship={scholarship}/>
           } else if scholarship.is_open {
             <ApplyButton scholarship={scholarship}/>
           }
@@ -88,4 +89,23 @@ view ApplyButton(scholarship: Scholarship) {
   >
     "Apply"
   </button>
+}
+
+// The cards all make the same call, so they share one request.
+view OfficeSummary(scholarship: Scholarship) {
+  live tallies = Server.office.tallies()
+
+  if @tallies is some(tallies)
+      and tallies.first_where(it => it.scholarship_id == scholarship.id) is some(tally) {
+    <span class="tally">
+      "{tally.applicants.with_noun("applicant", "applicants")} · {tally.complete} complete"
+    </span>
+  }
+  <a
+    class="button end"
+    href="/office/{scholarship.id}"
+    aria-label="See the files for {scholarship.terms.title}"
+  >
+    "See the files"
+  </a>
 }

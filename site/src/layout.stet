@@ -66,6 +66,17 @@ pub view Shell(children: view()) in Layout {
   </div>
 }
 
+// Spares other people a form that the server would refuse.
+pub view OfficeOnly(children: view()) in Shell {
+  live me = await Server.account.me()
+
+  if @me.is_office {
+    children()
+  } else {
+    <main class="flow"><p class="empty">"Only the scholarship office can use this page."</p></main>
+  }
+}
+
 // Goes around the screens that a visitor can open.
 pub view Lobby(children: view()) in Layout {
   <main class="flow narrow"><Brand/>children()</main>

@@ -6,7 +6,7 @@ import router
 import widgets/dialog
 import ../../share/terms { Kind, Terms, max_kinds, max_of_a_kind }
 import ../../src/scholarships
-import ./layout { Field, Shell }
+import ./layout { Field, OfficeOnly }
 
 const usual_kinds: List<Kind> = [
   Kind { id: 1, name: "Teacher", hint: "Has taught the applicant in a class" },
@@ -14,7 +14,7 @@ const usual_kinds: List<Kind> = [
   Kind { id: 3, name: "Community member", hint: "Knows them through a club or volunteering" },
 ]
 
-view NewScholarship() at "/office/new" in Shell {
+view NewScholarship() at "/office/new" in OfficeOnly {
   var draft = Draft<Terms>.blank().preset((edit new) => new.kinds.set(usual_kinds))
 
   <title>"New scholarship"</title>
@@ -24,8 +24,8 @@ view NewScholarship() at "/office/new" in Shell {
       edits={edit @draft}
       key={1}
       on.submit={
-        _ = await Server.scholarships.add(form)
-        router.push("/")
+        id = await Server.scholarships.add(form)
+        router.push("/office/{id}")
       }
     >
       <TermsFields draft={edit @draft}/>
@@ -38,7 +38,7 @@ view NewScholarship() at "/office/new" in Shell {
   </main>
 }
 
-view EditScholarship(id: Text) at "/office/{id}/edit" in Shell {
+view EditScholarship(id: Text) at "/office/{id}/edit" in OfficeOnly {
   live scholarship = await Server.scholarships.one(id)
   live decision = calls.deciding_on(@scholarship.terms)
   var draft = Draft.of(@scholarship.terms)
@@ -74,13 +74,13 @@ view EditScholarship(id: Text) at "/office/{id}/edit" in Shell {
       key={id}
       on.submit={
         await Server.scholarships.update(id, form)
-        router.push("/")
+        router.push("/office/{id}")
       }
     >
       <TermsFields draft={edit @draft}/>
       <KindFields draft={edit @draft} is_locked={@scholarship.has_applicants}/>
       <footer>
-        <button type="button" on.click={router.push("/")}>"Cancel"</button>
+        <button type="button" on.click={router.push("/office/{id}")}>"Cancel"</button>
         <button class="primary">"Save"</button>
       </footer>
     </form>

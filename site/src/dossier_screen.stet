@@ -1,0 +1,65 @@
+// Where the office reads a file, or sees why it can't yet.
+import icons { Icon }
+import locale
+import ../../src/office { Letter }
+import ./layout { BackLink, Shell }
+import ./matching_diagram { MatchingDiagram, writers_in }
+import ./referee_list { RefereeRow }
+import ./standing { Standing }
+
+view DossierScreen(id: Text) at "/read/{id}" in Shell {
+  live dossier = await Server.office.dossier(id)
+  live file = @dossier.file
+  live others = @file.referees.filter(it => not @dossier.letters.any(letter => letter.id == it.id))
+
+  <title>"{@file.applicant}'s file"</title>
+  <main class="flow medium">
+    <hgroup>
+      <BackLink href="/office/{@file.scholarship.id}" label={@file.scholarship.terms.title}/>
+      <h1>{@file.applicant}</h1>
+      <p>{@dossier.email}</p>
+    </hgroup>
+    <Standing file={@file}/>
+    <MatchingDiagram writers={writers_in(@file)} places={@file.coverage.places}/>
+    if @dossier.seal is some(seal) {
+      <p class="note">
+        <Icon name={icons.lock}/>
+        if seal is :own_file {
+          "This is your own file, so you can't read its statements."
+        } else {
+          "The statements stay sealed until the file is complete."
+        }
+      </p>
+    }
+    for letter in @dossier.letters { <LetterCard letter={letter}/> }
+    if not @others.is_empty() {
+      <h2>
+        if @dossier.letters.is_empty() { "Referees" } else { "Also asked" }
+      </h2>
+      <ul class="list">
+        for referee in @others { <RefereeRow referee={referee}/> }
+      </ul>
+    }
+  </main>
+}
+
+view LetterCard(letter: Letter) {
+  <article class="card stack letter">
+    <header class="row">
+      <div>
+        <h2>{letter.name}</h2>
+        <small class="muted">"{letter.email} · ticked {locale.list(letter.ticks)}"</small>
+      </div>
+      if letter.counts_as is some(kind) {
+        <span class="badge success end">"Counts as {kind}"</span>
+      } else {
+        <span class="badge end">"Spare"</span>
+      }
+    </header>
+    <p class="written statement">{letter.text}</p>
+    <small class="muted">
+      "Sent {locale.date_time(letter.arrived_at)}"
+      if letter.revised_at is some(moment) { " · revised {locale.date_time(moment)}" }
+    </small>
+  </article>
+}
