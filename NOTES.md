@@ -40,3 +40,6 @@ So that those mean something:
 - Until the deadline, a referee can revise their statement and ticks, or write after declining. Taking a tick away can make a complete file incomplete.
 - A statement has up to 10,000 characters.
 - A half-written statement stays on the referee's device until they send it or sign out.
+- Each person in the office marks files as read for themselves. A new or revised statement clears everyone's marks on that file.
+- An applicant is emailed when a statement arrives, its ticks change or a referee declines, but not when only its text changes.
+- Nobody can change their name or address once they've joined, since referees go by those.

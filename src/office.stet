@@ -1,13 +1,26 @@
 // What the office sees: how every file stands, and the statements in those that are complete.
+import calls { Seen }
 import server/backend { Now, Staff, User }
-import ./access { Seal }
+import ./access
 import ./coverage { Coverage }
 import ./files { ApplicantFile }
+import ./readings
 import ./state { State }
 
-pub data Tally { scholarship_id: Text, applicants: Int, complete: Int }
+// `unread` counts the files that this user could read, and hasn't.
+pub data Tally { scholarship_id: Text, applicants: Int, complete: Int, unread: Int }
 
-pub data ListedFile { key id: Text, applicant: Text, email: Text, coverage: Coverage, awaited: Int }
+// Where a file stands for one reader.
+pub type Stage = ready | done | incomplete | own_file
+
+pub data ListedFile {
+  key id: Text,
+  applicant: Text,
+  email: Text,
+  stage: Stage,
+  coverage: Coverage,
+  awaited: Int,
+}
 
 // `counts_as` is none for a statement that the file is complete without.
 pub data Letter {
@@ -21,8 +34,18 @@ pub data Letter {
   revised_at: Moment?,
 }
 
-// `seal` is why this user can't read the file's statements, in which case there are no letters.
-pub data Dossier { file: ApplicantFile, email: Text, seal: Seal?, letters: List<Letter> }
+// `letters` is empty unless this user may read the file.
+pub data Dossier {
+  file: ApplicantFile,
+  email: Text,
+  stage: Stage,
+  letters: List<Letter>,
+  readers: List<Text>,
+  version: Version,
+}
+
+// When each of the letters was last saved.
+pub type Version = List<Moment>
 
 export query tallies(staff: Staff, db: State) -> List<Tally> {
   db.scholarships.all().keys().map(scholarship_id => {
@@ -31,6 +54,7 @@ export query tallies(staff: Staff, db: State) -> List<Tally> {
       scholarship_id,
       applicants: ids.size,
       complete: ids.count(id => files.is_complete(db, id)),
+      unread: ids.count(id => stage(db, staff, id) is :ready),
     }
   })
 }
@@ -43,6 +67,7 @@ export query list(staff: Staff, db: State, scholarship_id: Text) -> List<ListedF
       id,
       applicant: applicant.name,
       email: applicant.email,
+      stage: stage(db, staff, id),
       coverage: coverage.of(files.puzzle(db, id, application)),
       awaited: files.requests_in(db, id).count(((_, request)) => request.status is :waiting),
     }
@@ -50,13 +75,42 @@ export query list(staff: Staff, db: State, scholarship_id: Text) -> List<ListedF
 }
 
 export query dossier(staff: Staff, db: State, now: Now, id: Text) -> Dossier {
-  (user, application) = (User.of_staff(staff), access.any_application(db, staff, id))
-  file = files.shown(db, id, application, now)
+  shown(db, staff, id, now)
+}
+
+export mutation mark_read(staff: Staff, edit db: State, now: Now, id: Text, seen: Seen<Version>) {
+  current = shown(db, staff, id, now)
+  if current.letters.is_empty() { fail calls.invalid("This file isn't open for you to read.") }
+  seen.check_unchanged(
+    current.version,
+    message: "A statement has just arrived or changed. Read it first.",
+  )
+  db.readings.put((id, staff.id), now)
+}
+
+export mutation mark_unread(staff: Staff, edit db: State, id: Text) {
+  db.readings.remove((id, staff.id))
+}
+
+fn stage(db: State, staff: Staff, id: Str) -> Stage {
+  match access.seal(db, User.of_staff(staff), id) {
+    none => if db.readings.has((id, staff.id)) { :done } else { :ready }
+    some(:own_file) => :own_file
+    some(_) => :incomplete
+  }
+}
+
+fn shown(db: State, staff: Staff, id: Str, now: Moment) -> Dossier {
+  application = access.any_application(db, staff, id)
+  (file, reached) = (files.shown(db, id, application, now), stage(db, staff, id))
+  readable = if reached is :ready | :done { letters(db, User.of_staff(staff), file) } else { [] }
   Dossier {
-    email: db.applicant_of(application).email,
-    seal: access.seal(db, user, id),
-    letters: letters(db, user, file),
     file,
+    email: db.applicant_of(application).email,
+    stage: reached,
+    readers: readings.reader_names(db, id),
+    version: readable.map(letter => letter.revised_at else letter.arrived_at),
+    letters: readable,
   }
 }
 

@@ -1,9 +1,9 @@
 import test_tabs { css }
-import server/scenarios
+import server/scenarios { wait }
 import ./account { joined }
 import ./applications { Scene, ann_has_applied }
 import ./main { play }
-import ./people { id_of }
+import ./people { id_of, invited }
 import ./referees { ann_asks }
 import ./scholarships { usual_terms }
 import ./statements { as_teacher, revise_to, writes }
@@ -27,10 +27,10 @@ test "the office reads a file only while it's complete" {
     scene = ann_has_applied()
     _ = writes(scene, "tom", ["Teacher"])
     _ = writes(scene, "eve", ["Employer", "Community member"])
-    expect dossier_of(scene).seal == some(:incomplete) and dossier_of(scene).letters.is_empty()
+    expect dossier_of(scene).stage is :incomplete and dossier_of(scene).letters.is_empty()
 
     (cal, id) = writes(scene, "cal", ["Employer"])
-    expect dossier_of(scene).seal is none
+    expect dossier_of(scene).stage is :ready
     expect dossier_of(scene).letters.map(letter => letter.name) == ["tom", "cal", "eve"]
 
     revise_to(cal, id, as_teacher)
@@ -46,7 +46,7 @@ test "an applicant can't read their complete file, even after joining the office
     expect scene.ann.send(Server.office.dossier(scene.file_id)) fails e and e.kind is :forbidden
     scene.office.send(Server.people.set_role(id_of(scene.office, "ann"), each(:staff, :admin)))
     own = scene.ann.send(Server.office.dossier(scene.file_id))
-    expect own.seal == some(:own_file) and own.letters.is_empty()
+    expect own.stage is :own_file and own.letters.is_empty()
   })
 }
 
@@ -75,7 +75,7 @@ test "the office sees each scholarship's totals, and how each file stands" with 
     tab.click("See the files for Harbor Scholarship")
     expect tab.texts(css(".stats dd")) == ["3", "1", "1", "2"]
     expect tab.texts(css(".row-link")) == ["ann", "bo", "abe"]
-    expect tab.texts(css("tbody .badge")) == ["Complete", "Incomplete", "Incomplete"]
+    expect tab.texts(css("tbody .badge")) == ["Ready to read", "Incomplete", "Incomplete"]
     expect tab.texts(css(".meter")) == ["3 of 3", "2 of 3", "0 of 3"]
     expect tab.texts(css("tbody .wrap"))
       == ["", "Community member or Teacher", "Teacher, Employer, and Community member"]
@@ -108,5 +108,45 @@ test "an applicant who opens the office's addresses is turned away" with test_ta
       .is_visible("Only the scholarship office can use this page.")
     tab = scene.ann.open_tab("/read/{scene.file_id}")
     expect tab.is_visible("Go to the scholarships") and not tab.screen().contains("In confidence")
+  })
+}
+
+test "each reader marks a file for themselves, until a statement arrives or changes"
+    with test_tabs {
+  play(() => {
+    (scene, (dana, _)) = (ann_is_complete(), invited("dana", :staff))
+    tab = dana.open_tab("/read/{scene.file_id}")
+    tab.click("Mark as read")
+    expect tab.is_visible("Read by dana.")
+    expect scene.office.open_tab("/").is_visible("1 to read")
+    expect dana.send(Server.office.tallies())[0].unread == 0
+
+    (cy, id) = writes(scene, "cy", ["Teacher"])
+    expect dana.send(Server.office.tallies())[0].unread == 1
+    tab.reload()
+    tab.click("Mark as read")
+    expect dossier_of(scene).readers == ["dana"]
+    revise_to(cy, id, as_teacher)
+    expect dossier_of(scene).readers.is_empty()
+
+    tab.reload()
+    tab.click("Mark as read")
+    wait(1s)
+    tab.click("Mark as unread")
+    expect tab.is_visible("Nobody has marked this file as read.")
+  })
+}
+
+test "a file isn't marked as read from a screen that's behind, or while it's sealed" {
+  play(() => {
+    scene = ann_is_complete()
+    (cy, id) = writes(scene, "cy", ["Teacher"])
+    seen = Seen.of(dossier_of(scene).version)
+    revise_to(cy, id, as_teacher)
+    expect scene.office.send(Server.office.mark_read(scene.file_id, seen)) fails e
+      and e.message.contains("Read it first")
+    expect scene.office.send(
+      Server.office.mark_read(also_applies(scene, "bo").file_id, seen)
+    ) fails e and e.message == "This file isn't open for you to read."
   })
 }

@@ -86,6 +86,13 @@ pub fn files_close_at_the_deadline(before: State, after: State, tx: Tx) -> Bool 
     and after.statements.all_changes(before.statements, (id, _, _) => is_in_time(after, id, tx))
 }
 
+pub fn readers_mark_for_themselves(before: State, after: State, tx: Tx) -> Bool {
+  after.readings.all_changes(
+    before.readings,
+    (key, _, now) => now is none or (key.1 == tx.user_id and is_office(tx)),
+  )
+}
+
 fn is_in_time(db: State, request_id: Str, tx: Tx) -> Bool {
   db.requests.get(request_id) is some(request)
     and db.applications.get(request.file_id) is some(application)

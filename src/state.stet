@@ -99,6 +99,9 @@ pub type State {
 
   // By request id. Each is owned by its writer, and only access.statement can look inside.
   pub statements: store.Table<Text, Private<Statement>> = store.Table(),
+
+  // When a file was marked as read, by its id and the reader's.
+  pub readings: store.Table<(Text, Text), Moment> = store.Table(),
 }
 
 pub State is store.Tables
@@ -141,11 +144,23 @@ pub State is saved_state.Stored {
   // nothing is saved.
   fn rules(before: State, after: State, edit tx: saved_state.Tx) {
     // A new table won't compile until it's listed here. Give it a rule too.
-    State { profiles: _, scholarships: _, applications: _, requests: _, statements: _ } = after
+    State {
+      profiles: _,
+      scholarships: _,
+      applications: _,
+      requests: _,
+      statements: _,
+      readings: _,
+    } = after
 
     tx.guard_rule(
       "only staff set someone else's name, and nobody's address changes",
       rules.profiles_stay_true(before, after, tx),
+    )
+
+    tx.guard_rule(
+      "only the office marks a file as read, each for themselves",
+      rules.readers_mark_for_themselves(before, after, tx),
     )
 
     by_office = tx.keeps_rule(

@@ -148,3 +148,8 @@ test "no file changes after its deadline" {
   )
   expect not is_allowed("ann", too_late, db => db.requests.put("bos", request_to("bo")))
 }
+
+test "only the office marks a file as read, each for themselves" {
+  expect is_allowed("dana", db => db.readings.put(("anns", "dana"), in_time))
+  expect not is_allowed(each("dana", "bo"), db => db.readings.put(("anns", "bo"), in_time))
+}

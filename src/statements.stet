@@ -4,6 +4,7 @@ import server/backend { Now, Tx, User }
 import server/private_rows { Private }
 import ./access
 import ./notices
+import ./readings
 import ./scholarships { Scholarship }
 import ./state { Answer, Request, State, Statement, StatementText, Status, Ticks }
 
@@ -60,6 +61,7 @@ export mutation send(user: User, edit db: State, edit tx: Tx, id: Text, referenc
   answer = Answer { ticks: reference.ticks, arrived_at: tx.now }
   db.requests.put(id, Request { ..request, status: :answered(answer) })
   db.statements.put(id, Private(user.id, Statement { text: reference.text }))
+  readings.clear(edit db, request.file_id)
   notices.tell_applicant(db, edit tx, request, :arrived)
 }
 
@@ -85,6 +87,7 @@ export mutation revise(
   })
 
   db.statements.put(id, Private(user.id, Statement { text: revised.text, revised_at: tx.now }))
+  readings.clear(edit db, request.file_id)
   if revised.ticks.sorted() != saved.ticks.sorted() {
     notices.tell_applicant(db, edit tx, request, :ticks_changed)
   }

@@ -2,7 +2,7 @@
 import fields
 import icons { Icon }
 import extra/data_table { DataTable }
-import ../../src/office { ListedFile }
+import ../../src/office { ListedFile, Stage }
 import ../../src/scholarships
 import ./layout { BackLink, Shell }
 import ./scholarship_parts { Deadline }
@@ -40,7 +40,7 @@ data Row {
   id: Text,
   applicant: Text,
   email: Text,
-  stage: Text,
+  stage: Stage,
   filled: Int,
   required: Int,
   missing: Text,
@@ -55,7 +55,7 @@ fn Row.new(file: ListedFile) -> Row {
     id: file.id,
     applicant: file.applicant,
     email: file.email,
-    stage: if missing == 0 { "Complete" } else { "Incomplete" },
+    stage: file.stage,
     filled: required - missing,
     required,
     missing: what_is_missing(file.coverage),
@@ -63,16 +63,26 @@ fn Row.new(file: ListedFile) -> Row {
   }
 }
 
+table label(stage: Stage) -> Str {
+  :ready      => "Ready to read"
+  :done       => "Read"
+  :incomplete => "Incomplete"
+  :own_file   => "Your own"
+}
+
 view FileTable(listed: List<ListedFile>) {
   live rows = listed.map(file => Row(file))
   live columns = [
     data_table.column("applicant", "Applicant", also_shows: ["email"]),
-    data_table.column("stage", "Status", filter: true),
+    data_table.column("stage", "Status", options: Stage.all.map(stage => data_table.FilterOption {
+      value: stage.name,
+      label: label(stage),
+    })),
     data_table.column("filled", "References"),
     data_table.column("missing", "Missing", cell_class: "wrap"),
     data_table.column("awaited", "Unanswered"),
   ]
-  live table = data_table.table(@rows, row => row.id, @columns, default_sort: "-filled,applicant")
+  live table = data_table.table(@rows, row => row.id, @columns, default_sort: "stage,-filled")
 
   <DataTable table={@table} label="Files" empty="Nobody has applied yet.">
     view cell(row, field) {
@@ -80,7 +90,13 @@ view FileTable(listed: List<ListedFile>) {
         "applicant" => <div class="two-lines">
           <a class="row-link" href="/read/{row.id}">{row.applicant}</a><small>{row.email}</small>
         </div>
-        "stage" => <span class="badge" class.success={row.filled == row.required}>{row.stage}</span>
+        "stage" => <span
+          class="badge"
+          class.primary={row.stage is :ready}
+          class.success={row.stage is :done}
+        >
+          {label(row.stage)}
+        </span>
         "filled" => <Meter filled={row.filled} required={row.required}/>
         else => "{@table.cell_text(row, field)}"
       }

@@ -1,7 +1,8 @@
 // Where the office reads a file, or sees why it can't yet.
+import calls
 import icons { Icon }
 import locale
-import ../../src/office { Letter }
+import ../../src/office { Dossier, Letter }
 import ./layout { BackLink, Shell }
 import ./matching_diagram { MatchingDiagram, writers_in }
 import ./referee_list { RefereeRow }
@@ -21,10 +22,10 @@ view DossierScreen(id: Text) at "/read/{id}" in Shell {
     </hgroup>
     <Standing file={@file}/>
     <MatchingDiagram writers={writers_in(@file)} places={@file.coverage.places}/>
-    if @dossier.seal is some(seal) {
+    if @dossier.letters.is_empty() {
       <p class="note">
         <Icon name={icons.lock}/>
-        if seal is :own_file {
+        if @dossier.stage is :own_file {
           "This is your own file, so you can't read its statements."
         } else {
           "The statements stay sealed until the file is complete."
@@ -32,6 +33,7 @@ view DossierScreen(id: Text) at "/read/{id}" in Shell {
       </p>
     }
     for letter in @dossier.letters { <LetterCard letter={letter}/> }
+    if not @dossier.letters.is_empty() { <ReadingMark dossier={@dossier}/> }
     if not @others.is_empty() {
       <h2>
         if @dossier.letters.is_empty() { "Referees" } else { "Also asked" }
@@ -62,4 +64,30 @@ view LetterCard(letter: Letter) {
       if letter.revised_at is some(moment) { " · revised {locale.date_time(moment)}" }
     </small>
   </article>
+}
+
+view ReadingMark(dossier: Dossier) {
+  live decision = calls.deciding_on(dossier.version)
+
+  <div class="row">
+    <p class="muted">
+      if dossier.readers.is_empty() {
+        "Nobody has marked this file as read."
+      } else {
+        "Read by {locale.list(dossier.readers)}."
+      }
+    </p>
+    if dossier.stage is :done {
+      <button class="end" on.click={await Server.office.mark_unread(dossier.file.id)}>
+        "Mark as unread"
+      </button>
+    } else {
+      <button
+        class="primary end"
+        on.click={await Server.office.mark_read(dossier.file.id, @decision.seen)}
+      >
+        <Icon name={icons.check}/>"Mark as read"
+      </button>
+    }
+  </div>
 }

@@ -100,6 +100,7 @@ view OfficeSummary(scholarship: Scholarship) {
     <span class="tally">
       "{tally.applicants.with_noun("applicant", "applicants")} · {tally.complete} complete"
     </span>
+    if tally.unread > 0 { <span class="badge primary">"{tally.unread} to read"</span> }
   }
   <a
     class="button end"

@@ -1,0 +1,12 @@
+// Who in the office has read each file, as it now stands.
+import ./account
+import ./state { State }
+
+pub fn reader_names(db: State, file_id: Str) -> List<Text> {
+  db.readings.all().under(file_id).keys().map(((_, reader_id)) => account.name_of(db, reader_id))
+}
+
+// A new or revised statement makes the file unread again, so that nobody misses it.
+pub fn clear(edit db: State, file_id: Str) {
+  for key in db.readings.all().under(file_id).keys() { db.readings.remove(key) }
+}
