@@ -69,6 +69,15 @@ textarea.statement { min-height: 16rem; padding: 1rem 1.25rem }
 }
 
 /* Signing in */
+.welcome { display: grid; align-content: center; gap: 2rem 5rem; max-width: 70rem; min-height: 100dvh; margin-inline: auto; padding: 2rem 1.25rem }
+.welcome > :first-child h1 { font-size: clamp(2rem, 5vw, 3.2rem); line-height: 1.08 }
+.welcome > :first-child p { color: var(--muted-foreground); font-size: 1.1rem }
+
+@media (width >= 56rem) {
+  .welcome { grid-template-columns: minmax(0, 1fr) 24rem }
+  .welcome > .sign-in { grid-area: 1 / 2 / span 2; align-self: center }
+}
+
 .sign-in { width: 100%; max-width: 24rem; margin-inline: auto }
 .signed-out { visibility: hidden }
 .sign-in-again { width: 26rem; border: 0; background: none; box-shadow: none }

@@ -24,6 +24,7 @@ test "a referee with no account follows the mailed link, joins, and is at the fo
     id = ann_asks(scene, "tom")
     expect last_mail("tom", since).contains("https://app.example/requests/{id}")
     tab = open_tab("/requests/{id}")
+    expect tab.is_visible("You've been asked for a reference")
     join_by_form(tab, "tom")
     expect tab.is_visible("Send statement")
   })

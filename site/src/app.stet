@@ -13,7 +13,7 @@ import ./people_screen
 import ./reference_screen
 import ./reset_screens
 import ./terms_screens
-import ./sign_in { SignInForm }
+import ./welcome { Welcome }
 
 // A teacher may write on a computer that the applicant uses too, so no draft outlasts a sign-out.
 const config = site.Config { erase_unsent_at_sign_out: true }
@@ -23,7 +23,7 @@ const config = site.Config { erase_unsent_at_sign_out: true }
 view ErrorPage(error: CallError) at else in Layout {
   // If a session has just ended, the layout is already offering a sign-in.
   if error.kind is :signed_out and not Server.session_ended {
-    <main class="flow narrow"><SignInForm/></main>
+    <Welcome/>
   } else {
     <main class="flow narrow">
       <Brand/>
