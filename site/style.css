@@ -9,9 +9,13 @@
 }
 
 h1 { font-size: 2.1rem; letter-spacing: -0.01em }
-h2 { font-size: 1.4rem }
-h3 { font-size: 1.25rem }
+h2, h3 { margin-bottom: 0; font-family: var(--font-heading) }
+h2 { font-size: 1.5rem }
+h3 { font-size: 1.35rem }
 main { overflow-wrap: anywhere }
+main.flow > :is(hgroup, .standing, .stats, .card) { margin-bottom: 0.6rem }
+hgroup > .deadline { margin-top: 0.3rem }
+legend { font-weight: 600 }
 main form { max-width: none }
 main.medium { width: 100%; max-width: 54rem; margin-inline: auto }
 
@@ -21,6 +25,9 @@ main.medium { width: 100%; max-width: 54rem; margin-inline: auto }
 .two-lines > * { display: block }
 .two-lines > small { color: var(--muted-foreground); font-weight: 400 }
 .written { white-space: pre-wrap }
+.people > li { flex-wrap: wrap; align-items: center }
+.people > li > div { flex: 1 1 16rem }
+.people small { white-space: normal }
 .with-aside { display: flex; flex-wrap: wrap; align-items: start; gap: 2rem 2.5rem }
 .with-aside > :first-child { flex: 999 1 32rem; min-width: 0; gap: 2rem }
 .with-aside > aside { flex: 1 1 21rem; min-width: 0 }
@@ -29,6 +36,7 @@ main.medium { width: 100%; max-width: 54rem; margin-inline: auto }
 .tiles { display: grid; grid-template-columns: repeat(auto-fill, minmax(min(24rem, 100%), 1fr)); gap: 1rem; padding: 0; list-style: none }
 .tiles > li { display: flex; flex-direction: column; margin: 0 }
 .tiles footer { margin-top: auto }
+h2 + .tiles { margin-top: 0.5rem }
 .kinds { display: flex; flex-wrap: wrap; gap: 0.35rem; padding: 0; list-style: none }
 .kinds > li { margin: 0 }
 .deadline { display: inline-flex; align-items: center; gap: 0.35rem; font-size: 0.875rem }
@@ -54,6 +62,8 @@ input.date { max-width: 12rem }
 /* Statements */
 .statement { font: 1.15rem / 1.6 var(--font-heading) }
 textarea.statement { min-height: 16rem; padding: 1rem 1.25rem }
+.letter > * { margin-block: 0 }
+blockquote { padding-inline-start: 0.9rem; border-inline-start: 3px solid var(--ring); color: var(--foreground) }
 .letter { padding: clamp(1rem, 3vw, 2rem) }
 .note { display: flex; gap: 0.5rem; color: var(--muted-foreground); font-size: 0.875rem }
 .note > svg { flex: none; margin-top: 0.15rem }
@@ -64,6 +74,8 @@ textarea.statement { min-height: 16rem; padding: 1rem 1.25rem }
 .capacities small { display: block }
 
 @media (width < 40rem) {
+  .background { order: -1 }
+  .people > li > .row { margin-inline-start: 3rem }
   .kind-fields { grid-template-columns: 1fr 5.5rem auto; padding-bottom: 1rem; border-bottom: 1px solid var(--border) }
   .kind-fields > :nth-child(2) { grid-area: 2 / 1 / auto / -1 }
 }
@@ -79,6 +91,7 @@ textarea.statement { min-height: 16rem; padding: 1rem 1.25rem }
 }
 
 .sign-in { width: 100%; max-width: 24rem; margin-inline: auto }
+.sign-in button { width: 100% }
 .signed-out { visibility: hidden }
 .sign-in-again { width: 26rem; border: 0; background: none; box-shadow: none }
 .sign-in-again[open] { display: grid; gap: 1rem }

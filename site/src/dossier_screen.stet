@@ -38,7 +38,7 @@ view DossierScreen(id: Text) at "/read/{id}" in Shell {
       <h2>
         if @dossier.letters.is_empty() { "Referees" } else { "Also asked" }
       </h2>
-      <ul class="list">
+      <ul class="list people">
         for referee in @others { <RefereeRow referee={referee}/> }
       </ul>
     }

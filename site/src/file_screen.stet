@@ -20,6 +20,7 @@ view FileScreen(id: Text) at "/files/{id}" in Shell {
     <hgroup>
       <BackLink href="/" label="All scholarships"/>
       <h1>{@file.scholarship.terms.title}</h1>
+      <p class="written">{@file.scholarship.terms.summary}</p>
       <Deadline scholarship={@file.scholarship}/>
     </hgroup>
     <Standing file={@file}/>
@@ -47,7 +48,7 @@ view YourReferees(file: ApplicantFile) {
     } else if @is_open and not file.unasked.is_empty() {
       <p class="alert primary">"You still need to ask someone for: {all_of(file.unasked)}."</p>
     }
-    <ul class="list">
+    <ul class="list people">
       for referee in file.referees {
         <RefereeRow referee={referee}>
           if @is_open and referee.status is :waiting { <WaitingButtons referee={referee}/> }

@@ -25,7 +25,7 @@ view InvitationsScreen() at "/requests" in Shell {
 }
 
 pub view InvitationList(invitations: List<Invitation>) {
-  <ul class="list">
+  <ul class="list people">
     for invitation in invitations {
       title = invitation.scholarship.terms.title
       verb = if needs_answer(invitation) { "Write" } else { "Open" }
@@ -34,16 +34,19 @@ pub view InvitationList(invitations: List<Invitation>) {
         <div>
           <strong>{invitation.applicant}</strong>
           <small>{title}</small>
+          <Deadline scholarship={invitation.scholarship}/>
         </div>
-        <Deadline scholarship={invitation.scholarship}/>
-        <InvitationBadge invitation={invitation}/>
-        <a
-          class="button"
-          href="/requests/{invitation.id}"
-          aria-label="{verb} reference for {invitation.applicant}, {title}"
-        >
-          {verb}
-        </a>
+        <span class="row">
+          <InvitationBadge invitation={invitation}/>
+          <a
+            class="button"
+            class.primary={needs_answer(invitation)}
+            href="/requests/{invitation.id}"
+            aria-label="{verb} reference for {invitation.applicant}, {title}"
+          >
+            {verb}
+          </a>
+        </span>
       </li>
     }
   </ul>

@@ -15,8 +15,7 @@ pub view RefereeRow(referee: Referee, children: view()) {
       <strong>{referee.name}</strong>
       <small>{referee.email} " · " <LatestNews referee={referee}/></small>
     </div>
-    children()
-    <StatusBadge referee={referee}/>
+    <span class="row">children()<StatusBadge referee={referee}/></span>
   </li>
 }
 

@@ -66,7 +66,7 @@ view SentReference(invitation: Invitation, sent: Reference) {
 view Background(invitation: Invitation) {
   live terms = invitation.scholarship.terms
 
-  <aside class="card stack">
+  <aside class="card stack background">
     <div>
       <h3>{invitation.applicant}</h3>
       <small class="muted">{invitation.applicant_email}</small>

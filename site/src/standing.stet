@@ -14,9 +14,12 @@ pub view Standing(file: ApplicantFile) {
     <div>
       <h2>{headline(file)}</h2>
       if file.scholarship.is_open and not @also_helpful.is_empty() {
-        <p>
-          "Another {one_of(@also_helpful)} would help too, since a referee who fits several kinds can move over."
-        </p>
+        lead = if @missing.size == 1 {
+          "Any one of those will do"
+        } else {
+          "Another {one_of(@also_helpful)} would help too"
+        }
+        <p>"{lead}, since a referee who fits several kinds can move over."</p>
       }
     </div>
     <Meter filled={@required - @missing.size} required={@required}/>

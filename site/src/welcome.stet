@@ -33,6 +33,8 @@ pub view Welcome() {
       }
     </div>
     <SignInForm/>
-    <MatchingDiagram writers={example_writers} places={example_places}/>
+    <div class="stack">
+      <h2>"For example"</h2><MatchingDiagram writers={example_writers} places={example_places}/>
+    </div>
   </main>
 }
