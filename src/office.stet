@@ -22,10 +22,12 @@ pub data ListedFile {
   awaited: Int,
 }
 
+// `name` is the writer's own, and `named_as` is what the applicant called them.
 // `counts_as` is none for a statement that the file is complete without.
 pub data Letter {
   key id: Text,
   name: Text,
+  named_as: Text,
   email: Text,
   ticks: List<Text>,
   counts_as: Text?,
@@ -128,7 +130,8 @@ fn letters(db: State, user: User, file: ApplicantFile) -> List<Letter> {
     statement = try access.statement(db, user, referee.id)
     some(Letter {
       id: referee.id,
-      name: referee.name,
+      name: statement.signed,
+      named_as: referee.name,
       email: referee.email,
       ticks: answer.ticks,
       counts_as: places.first_where(place => place.holder == position)?.kind,

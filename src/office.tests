@@ -4,7 +4,7 @@ import ./account { joined }
 import ./applications { Scene, ann_has_applied }
 import ./main { play }
 import ./people { id_of, invited }
-import ./referees { ann_asks }
+import ./referees { Nomination, ann_asks, nomination_of }
 import ./scholarships { usual_terms }
 import ./statements { as_teacher, revise_to, writes }
 import ../share/terms { Terms }
@@ -148,5 +148,20 @@ test "a file isn't marked as read from a screen that's behind, or while it's sea
     expect scene.office.send(
       Server.office.mark_read(also_applies(scene, "bo").file_id, seen)
     ) fails e and e.message == "This file isn't open for you to read."
+  })
+}
+
+test "an applicant can't put a grander name on a statement" with test_tabs {
+  play(() => {
+    (scene, pal) = (ann_is_complete(), joined("pal"))
+    scene.ann.send(Server.referees.ask(scene.file_id, Nomination {
+      ..nomination_of("pal"),
+      name: "The Mayor",
+    }))
+
+    pal.send(Server.statements.send(scene.file().referees[3].id, as_teacher))
+    tab = scene.office.open_tab("/read/{scene.file_id}")
+    expect tab.texts(css(".letter h2")) == ["tom", "eve", "cal", "pal"]
+    expect tab.screen().contains("the applicant named them as “The Mayor”")
   })
 }

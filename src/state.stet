@@ -51,8 +51,9 @@ pub ApplicationIndexes is store.Indexes<Text, Application> {
 // The part of a reference that its applicant may see.
 pub data Answer { ticks: Ticks, arrived_at: Moment }
 
-// The part that they may not.
-pub data Statement { text: StatementText, revised_at: Moment? = none }
+// The part that they may not. `signed` is the writer's own name for themselves, since the one in
+// the request is whatever the applicant typed.
+pub data Statement { text: StatementText, signed: Text, revised_at: Moment? = none }
 
 pub type Status = waiting | withdrawn | declined | answered(Answer)
 

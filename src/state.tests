@@ -27,7 +27,7 @@ fn request_to(name: Str, status: Status = :waiting) -> Request {
 const answered = Status.answered(Answer { ticks: ["Teacher"], arrived_at: in_time })
 
 fn statement_by(writer: Str, text: StatementText) -> Private<Statement> {
-  Private(writer, Statement { text })
+  Private(writer, Statement { text, signed: writer })
 }
 
 fn answer(edit db: State, name: Str, writer: Str) {

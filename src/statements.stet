@@ -3,6 +3,7 @@ import calls { Edit }
 import server/backend { Now, Tx, User }
 import server/private_rows { Private }
 import ./access
+import ./account
 import ./notices
 import ./readings
 import ./scholarships { Scholarship }
@@ -60,7 +61,8 @@ export mutation send(user: User, edit db: State, edit tx: Tx, id: Text, referenc
   check_ticks(db, request, reference.ticks)
   answer = Answer { ticks: reference.ticks, arrived_at: tx.now }
   db.requests.put(id, Request { ..request, status: :answered(answer) })
-  db.statements.put(id, Private(user.id, Statement { text: reference.text }))
+  statement = Statement { text: reference.text, signed: account.name_of(db, user.id) }
+  db.statements.put(id, Private(user.id, statement))
   readings.clear(edit db, request.file_id)
   notices.tell_applicant(db, edit tx, request, :arrived)
 }
@@ -86,7 +88,12 @@ export mutation revise(
     status: :answered(Answer { ..answer, ticks: revised.ticks }),
   })
 
-  db.statements.put(id, Private(user.id, Statement { text: revised.text, revised_at: tx.now }))
+  db.statements.put(id, Private(user.id, Statement {
+    ..statement,
+    text: revised.text,
+    revised_at: tx.now,
+  }))
+
   readings.clear(edit db, request.file_id)
   if revised.ticks.sorted() != saved.ticks.sorted() {
     notices.tell_applicant(db, edit tx, request, :ticks_changed)

@@ -61,6 +61,7 @@ view LetterCard(letter: Letter) {
     <p class="written statement">{letter.text}</p>
     <small class="muted">
       "Sent {locale.date_time(letter.arrived_at)}"
+      if letter.named_as != letter.name { " · the applicant named them as “{letter.named_as}”" }
       if letter.revised_at is some(moment) { " · revised {locale.date_time(moment)}" }
     </small>
   </article>
