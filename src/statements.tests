@@ -246,3 +246,14 @@ test "a request whose deadline has passed is no longer waiting" with test_tabs {
     expect tab.is_visible("The deadline has passed, so a statement can no longer be sent.")
   })
 }
+
+test "a referee who is signed in with another address is told how to get in" with test_tabs {
+  play(() => {
+    (_, id) = (joined("tom"), ann_asks(ann_has_applied(), "tom"))
+    tab = joined("tom-at-home").open_tab("/requests/{id}")
+    expect tab.is_visible("To open a request, sign in with the email address that it was sent to.")
+    tab.click("Sign in as someone else")
+    sign_in_by_form(tab, "tom", "a-password")
+    expect tab.is_visible("Write reference for ann, Harbor Scholarship")
+  })
+}

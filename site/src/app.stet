@@ -28,7 +28,10 @@ view ErrorPage(error: CallError) at else in Layout {
     <main class="flow narrow">
       <Brand/>
       <h1>{error.message}</h1>
-      <a href="/">"Go to the scholarships"</a>
+      <div class="row">
+        <a class="button primary" href="/">"Go to the scholarships"</a>
+        <button on.click={Server.sign_out("/")}>"Sign in as someone else"</button>
+      </div>
     </main>
   }
 }
