@@ -6,6 +6,7 @@ import smtp
 import server/backend { Tx }
 import server/jobs
 import server/mail
+import ./coverage { Coverage }
 import ./files { ApplicantFile }
 import ./mail_settings { Mailer }
 import ./state { database, Request, State }
@@ -58,11 +59,16 @@ pub fn tell_applicant(db: State, edit tx: Tx, request: Request, news: News) {
     :declined => "{request.name} can't give you a reference"
   }
 
-  missing = file.coverage.missing
-  standing = if missing.is_empty() { "complete" } else { "still missing: {missing.join(", ")}" }
-  text = "{subject}.\n\nYour file for {file.scholarship.terms.title} is {standing}."
+  text = "{subject}.\n\nYour file for {file.scholarship.terms.title} is {standing(file.coverage)}."
   to = db.applicant_of(application).email
   Notices {}.add(edit tx, file.id, Notice { to, subject, text, screen: "files", id: file.id })
+}
+
+fn standing(found: Coverage) -> Text {
+  if found.missing.is_empty() { return "complete" }
+  missing: Text = "still missing: {found.missing.join(", ")}"
+  if found.also_helpful.is_empty() { return missing }
+  "{missing}. Another {found.also_helpful.join(" or ")} would help too"
 }
 
 // Sends until the server stops. account_mail logs what's wrong with the settings.

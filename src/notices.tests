@@ -56,6 +56,11 @@ test "the applicant hears what's missing, and never what was written" {
     expect mail_count("ann", since) == 1
     revise_to(tom, id, as_teacher)
     expect last_mail("ann", since).contains("still missing: Employer, Community member.")
+
+    _ = writes(scene, "eve", ["Employer", "Community member"])
+    expect last_mail("ann", since).contains("Community member. Another Employer would help too.")
+    _ = writes(scene, "eli", ["Employer"])
+    expect last_mail("ann", since).contains("Your file for Harbor Scholarship is complete.")
   })
 }
 
