@@ -20,6 +20,9 @@ pub fn puzzle_for(kinds: [Kind], ticks: List<List<Text>>) -> Puzzle {
 }
 
 pub fn of(puzzle: Puzzle) -> Coverage {
+  // Something is named as missing exactly when no matching fills every place.
+  claim result.missing.is_empty() == puzzle.is_complete()
+
   missing = missing_kinds(puzzle)
   var also_helpful = List<Text>()
   for kind in Set.of(puzzle.places) {
