@@ -33,6 +33,7 @@ test "an open file shows a referee shifting when another statement arrives" {
     expect tab.texts(css(".places small")) == ["tom", "eve", "cal"]
     expect has_lines(tab, "counts", [(1, 3), (3, 5), (5, 1)]) and has_lines(tab, "fits", [(1, 1)])
     expect tab.texts(css(".referee .badge")) == ["Waiting", "Received", "Received", "Received"]
+    expect tab.is_visible("Withdraw request to slow") and tab.count(css(".referee button")) == 1
     expect not tab.screen().contains("In confidence")
   })
 }

@@ -40,20 +40,24 @@ test "the office reads a file only while it's complete" {
   })
 }
 
-test "an applicant can't read their complete file, even after joining the office" {
+test "an applicant can't read their complete file, even after joining the office" with test_tabs {
   play(() => {
     scene = ann_is_complete()
     expect scene.ann.send(Server.office.dossier(scene.file_id)) fails e and e.kind is :forbidden
     scene.office.send(Server.people.set_role(id_of(scene.office, "ann"), each(:staff, :admin)))
     own = scene.ann.send(Server.office.dossier(scene.file_id))
     expect own.stage is :own_file and own.letters.is_empty()
+    expect scene.ann.send(Server.office.mark_read(scene.file_id, Seen.of(own.version))) fails e
+      and e.message == "This file isn't open for you to read."
+    tab = scene.ann.open_tab("/read/{scene.file_id}")
+    expect tab.is_visible("This is your own file, so you can't read its statements.")
   })
 }
 
 // ## Through the page
 
 // The same scene, with someone else in Ann's part.
-fn also_applies(scene: Scene, name: Str) -> Scene {
+pub fn also_applies(scene: Scene, name: Str) -> Scene {
   other = joined(name)
   file_id = other.send(Server.applications.start(scene.scholarship_id))
   Scene { ..scene, ann: other, file_id }
@@ -163,5 +167,22 @@ test "an applicant can't put a grander name on a statement" with test_tabs {
     tab = scene.office.open_tab("/read/{scene.file_id}")
     expect tab.texts(css(".letter h2")) == ["tom", "eve", "cal", "pal"]
     expect tab.screen().contains("the applicant named them as “The Mayor”")
+  })
+}
+
+test "an incomplete file shows who was asked, and no statements" with test_tabs {
+  play(() => {
+    scene = ann_has_applied()
+    _ = writes(scene, "tom", ["Teacher"])
+    _ = writes(scene, "eve", ["Employer"])
+    for name in ["slow", "slower", "slowest"] { _ = ann_asks(scene, name) }
+    tab = scene.office.open_tab("/office/{scene.scholarship_id}")
+    expect tab.texts(css(".stats dd")) == ["1", "0", "1", "3"]
+    expect tab.texts(css("tbody td")).last() == "3"
+
+    tab.click("ann")
+    expect tab.is_visible("The statements stay sealed until the file is complete.")
+    expect tab.texts(css(".referee strong")) == ["tom", "eve", "slow", "slower", "slowest"]
+    expect not tab.screen().contains("In confidence") and not tab.is_visible("Mark as read")
   })
 }

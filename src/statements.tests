@@ -4,6 +4,7 @@ import server/scenarios { TestClient, anonymous, becomes_true, kill, start }
 import ./account { joined, sign_in_by_form }
 import ./applications { Scene, ann_has_applied }
 import ./main { play }
+import ./office { also_applies }
 import ./referees { ann_asks }
 
 with scenarios
@@ -255,5 +256,17 @@ test "a referee who is signed in with another address is told how to get in" wit
     tab.click("Sign in as someone else")
     sign_in_by_form(tab, "tom", "a-password")
     expect tab.is_visible("Write reference for ann, Harbor Scholarship")
+  })
+}
+
+test "a referee's list has only their own requests, with the unanswered first" with test_tabs {
+  play(() => {
+    scene = ann_has_applied()
+    (tom, _) = writes(scene, "tom", ["Teacher"])
+    _ = ann_asks(also_applies(scene, "bo"), "tom")
+    _ = ann_asks(also_applies(scene, "cy"), "eve")
+    tab = tom.open_tab("/requests")
+    expect tab.texts(css(".invitation strong")) == ["bo", "ann"]
+    expect tab.texts(css(".invitation .badge")) == ["Waiting for you", "Sent"]
   })
 }
