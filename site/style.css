@@ -13,7 +13,7 @@ h2, h3 { margin-bottom: 0; font-family: var(--font-heading) }
 h2 { font-size: 1.5rem }
 h3 { font-size: 1.35rem }
 main { overflow-wrap: anywhere }
-main.flow > :is(hgroup, .standing, .stats, .card) { margin-bottom: 0.6rem }
+main.flow > :is(hgroup, .standing, .stats, .card, figure) { margin-bottom: 1.75rem }
 hgroup > .deadline { margin-top: 0.3rem }
 legend { font-weight: 600 }
 main form { max-width: none }

@@ -44,7 +44,9 @@ view YourReferees(file: ApplicantFile) {
   <section class="stack">
     <h2>"Your referees"</h2>
     if file.referees.is_empty() {
-      <p class="empty">"You haven't asked anyone."</p>
+      <p class="empty">
+        "You haven't asked anyone. Each reference has to come from a different person."
+      </p>
     } else if @is_open and not file.unasked.is_empty() {
       <p class="alert primary">"You still need to ask someone for: {all_of(file.unasked)}."</p>
     }
