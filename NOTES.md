@@ -7,6 +7,7 @@ The brief doesn't settle these. Each says what the app does for now.
 - **May the office read a file that isn't complete?** No, not even after the deadline. It sees who was asked and what's missing, and can extend the deadline.
 - **What makes two referees the same person?** Their email address, ignoring case and any +tag. The app can't tell that two unrelated addresses are one person's, or the applicant's own, so the office is shown each address.
 - **Whose day is the deadline?** Everyone's. A scholarship closes once that date has ended everywhere on Earth, which is noon UTC on the next day.
+- **Can an applicant take back a whole application?** No. They can only withdraw the requests that haven't been answered.
 
 ## Rules that always hold
 Who may see and do what:
