@@ -17,7 +17,7 @@ Who may see and do what:
 - **The office** is the staff and admins. It sets up scholarships, follows every file, and reads the complete ones. It can't write or change anyone else's statement.
 
 From the brief:
-1. An applicant can see that a statement arrived, but can never read it, even if they later join the office.
+1. An applicant can see that a statement arrived, but can never read it, even if they later join the office, or have an account there under another spelling of their address.
 2. One referee fills at most one requirement, and only of a kind that they ticked.
 3. A file is complete whenever some matching fills every requirement.
 4. The order in which statements came makes no difference to whether a file is complete, or to what's missing.

@@ -5,6 +5,7 @@ import server/backend { Staff, User }
 import server/private_rows
 import ../share/terms { Terms }
 import ./files
+import ./mailbox
 import ./roles { Role }
 import ./state { Application, Request, State, Statement }
 
@@ -80,23 +81,37 @@ pub type Seal = own_file | not_office | incomplete
 
 // Why this user may not read all of a file's statements, or none if they may.
 pub fn seal(db: State, user: User, file_id: Str) -> Seal? {
-  if db.applications.get(file_id)?.applicant_id == user.id { return :own_file }
+  if is_own_file(db, user, file_id) { return :own_file }
   if not is_office(user) { return :not_office }
   if not files.is_complete(db, file_id) { return :incomplete }
   none
 }
 
+// An applicant may have a second account, under another spelling of their address.
+fn is_own_file(db: State, user: User, file_id: Str) -> Bool {
+  applicant_id = db.applications.get(file_id)?.applicant_id else return false
+  applicant_id == user.id
+    or (db.profiles.get(user.id) is some(reader) and db.is_own_mailbox(applicant_id, reader.email))
+}
+
+// For claims: this user made that request, from this account or another that has the same mailbox.
+pub spec fn is_applicant_for(db: State, user_id: Str, request_id: Str) -> Bool {
+  request = db.requests.row(request_id) else return false
+  application = db.applications.row(request.file_id) else return false
+  application.applicant_id == user_id
+    or (db.profiles.row(application.applicant_id) is some(applicant)
+      and db.profiles.row(user_id) is some(reader)
+      and mailbox.of(applicant.email) == mailbox.of(reader.email))
+}
+
 // This is the only way to a saved statement, as main.stet claims.
 pub fn statement(db: State, user: User, request_id: Str) -> Statement? {
   // An applicant can never read a statement in their own file, whatever their role.
-  claim if db.requests.row(request_id) is some(asked)
-      and db.applications.row(asked.file_id)?.applicant_id == user.id {
-    result is none
-  }
+  claim if is_applicant_for(db, user.id, request_id) { result is none }
 
   // Anyone else can if they wrote it, or if they're in the office and the file is complete.
   claim if db.requests.row(request_id) is some(asked)
-      and db.applications.row(asked.file_id)?.applicant_id != user.id
+      and not is_applicant_for(db, user.id, request_id)
       and db.statements.row(request_id) is some(saved) {
     (result is not none)
       == (saved.owner == user.id

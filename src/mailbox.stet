@@ -1,12 +1,22 @@
 // Tells whether two email addresses are the same person's, as far as that can be told.
+import unicode
 
 // Most providers deliver ann+coach@… to ann@…, which would otherwise let one person count as
-// several referees. This only ever refuses a request. To open one takes the exact address.
+// several referees, or read their own file from the office. This is only ever a reason to refuse.
+// To open a request takes the exact address.
 pub fn of(address: Str) -> Text {
   (local_part, domain) = address.cut_last('@')
-  "{local_part.cut('+').0}@{domain else ""}".lower_ascii()
+  unicode.name_key("{local_part.cut('+').0}@{domain else ""}")
 }
 
-expect of("Ann+coach@Example.com") == of("ann@example.com")
+pub proof fn tags_are_ignored(tagged: Str, plain: Str, name: Str, tag: Str, domain: Str) {
+  require tagged == "{name}+{tag}@{domain}", plain == "{name}@{domain}"
+  require not name.has('+'), not domain.has('@')
+
+  claim of(tagged) == of(plain)
+}
+
+expect of("Ann+coach@Example.com") == "ann@example.com"
+expect of("ÅSA+one+two@MÜLLER.example") == of("åsa@müller.example")
 expect of("ann@example.com") != of("ann@example.org")
 expect of("ann@example.com") != of("anna@example.com")

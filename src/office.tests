@@ -54,6 +54,18 @@ test "an applicant can't read their complete file, even after joining the office
   })
 }
 
+test "nor can they read it from an office account with another spelling of their address" {
+  (applicant, in_office) = each(("bo", "bo+office"), ("Bo+me", "bo"), ("åsa+me", "Åsa+office"))
+  play(() => {
+    scene = also_applies(ann_has_applied(), applicant)
+    for kind in usual_terms.kinds { _ = writes(scene, "referee{kind.id}", [kind.name]) }
+    (second_account, _) = invited(in_office, :staff)
+    own = second_account.send(Server.office.dossier(scene.file_id))
+    expect own.stage is :own_file and own.letters.is_empty()
+    expect dossier_of(scene).letters.size == 3
+  })
+}
+
 // ## Through the page
 
 // The same scene, with someone else in Ann's part.
