@@ -104,6 +104,12 @@ pub spec fn is_applicant_for(db: State, user_id: Str, request_id: Str) -> Bool {
       and mailbox.of(applicant.email) == mailbox.of(reader.email))
 }
 
+// For claims. A spec function never runs, so this is no way round `statement`.
+pub spec fn saved_statement(db: State, request_id: Str) -> Statement? {
+  saved = try db.statements.row(request_id)
+  saved.read(private_rows.read_as(saved.owner))
+}
+
 // This is the only way to a saved statement, as main.stet claims.
 pub fn statement(db: State, user: User, request_id: Str) -> Statement? {
   // An applicant can never read a statement in their own file, whatever their role.
@@ -116,6 +122,11 @@ pub fn statement(db: State, user: User, request_id: Str) -> Statement? {
     (result is not none)
       == (saved.owner == user.id
         or (user.role >= Role.staff.rank() and files.is_complete(db, asked.file_id)))
+  }
+
+  // What they get is the statement that's saved for this request, with nothing changed.
+  claim if result is not none {
+    db.requests.row(request_id) is not none and result == saved_statement(db, request_id)
   }
 
   stored = try db.statements.get(request_id)

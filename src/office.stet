@@ -77,6 +77,15 @@ export query list(staff: Staff, db: State, scholarship_id: Text) -> List<ListedF
 }
 
 export query dossier(staff: Staff, db: State, now: Now, id: Text) -> Dossier {
+  // Each letter has the words and the name that are saved for its own request.
+  claim if succeeds {
+    every letter in result.letters {
+      access.saved_statement(db, letter.id) is some(saved)
+        and letter.text == saved.text
+        and letter.name == saved.signed
+    }
+  }
+
   shown(db, staff, id, now)
 }
 

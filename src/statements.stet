@@ -46,13 +46,24 @@ export query invitation(user: User, db: State, now: Now, id: Text) -> Invitation
   shown(db, user, id, now)
 }
 
+spec fn is_saved(db: State, id: Str, reference: Reference) -> Bool {
+  db.requests.row(id)?.status is some(:answered(answer))
+    and answer.ticks == reference.ticks
+    and access.saved_statement(db, id)?.text == reference.text
+}
+
 // What this referee sent, or none if they haven't yet.
 export query sent(user: User, db: State, id: Text) -> Reference? {
+  claim if succeeds and result is some(reference) { is_saved(db, id, reference) }
+
   (request, _) = access.request_to(db, user, id)
   Reference { ticks: (try request.answer()).ticks, text: (try access.statement(db, user, id)).text }
 }
 
 export mutation send(user: User, edit db: State, edit tx: Tx, id: Text, reference: Reference) {
+  claim if succeeds { is_saved(db, id, reference) }
+  claim db.statements.differs_only_at(old db.statements, id)
+
   request = open_request(db, user, id, tx.now)
   if request.status is :answered(_) or db.statements.has(id) {
     fail calls.invalid("You've already sent a statement. You can revise that one.")
@@ -74,6 +85,9 @@ export mutation revise(
   id: Text,
   change: Edit<Reference>,
 ) -> Reference {
+  claim if succeeds { is_saved(db, id, result) }
+  claim db.statements.differs_only_at(old db.statements, id)
+
   request = open_request(db, user, id, tx.now)
   (some(answer), some(statement)) = (request.answer(), access.statement(db, user, id))
     else fail calls.invalid("You haven't sent a statement yet.")
