@@ -31,6 +31,7 @@ So that those mean something:
 9. People apply only for themselves, and once for each scholarship.
 10. After the deadline nobody applies, and no request or statement changes.
 11. Only the office changes a scholarship. Once someone has applied it can't be deleted, and its requirements are fixed.
+12. Nobody's name or address changes once they've joined, since referees go by those.
 
 ## Other rules
 - A scholarship requires 1 to 6 kinds of reference, with different names, and 1 to 3 of each. Its deadline can't be set to a day that's over.
@@ -43,4 +44,4 @@ So that those mean something:
 - A half-written statement stays on the referee's device until they send it or sign out.
 - Each person in the office marks files as read for themselves. A new or revised statement clears everyone's marks on that file.
 - An applicant is emailed when a statement arrives, its ticks change or a referee declines, but not when only its text changes.
-- Nobody can change their name or address once they've joined, since referees go by those.
+- Until someone accepts an invitation, the office can withdraw it, or correct their name by inviting them again.

@@ -9,7 +9,9 @@ import ./state { database, Profile, State }
 
 pub type UserName = state.UserName
 
-pub fn name_of(db: State, user_id: Str) -> Text { db.profiles.get(user_id)?.name else "" }
+pub fn name_of(db: State, user_id: Str) -> Text {
+  db.profiles.get(user_id)?.name else db.invitees.get(user_id) else ""
+}
 
 pub data Me { name: Text, is_office: Bool, is_admin: Bool }
 

@@ -9,6 +9,7 @@ import server/built_page
 import server/config
 import server/earlier_pages
 import server/http
+import server/members
 import server/private_rows
 import server/saved_state
 import ./access
@@ -18,6 +19,11 @@ import ./state { database }
 
 // Only access.statement can look inside a saved statement.
 claim never uses private_rows.read_as except [access.statement]
+
+// An account keeps the address that's in its profile.
+claim never uses members.set_name
+claim never uses members.change_name
+claim never uses backend.change_name
 
 fn main() {
   system.private_file_modes()  // so that this machine's other users can't read what it saves

@@ -66,14 +66,23 @@ Invitation is backend.Change {
     if @role is not :member { roles.check_at_least(staff.role, :admin) }
     member = password_reset.invite(edit tx, @email, members.as_staff(staff), database)
     members.set_role(edit tx, member.id, @role.rank(), members.as_staff(staff), database)
-    db.profiles.put(member.id, Profile(@name, member.name))
+    db.invitees.put(member.id, @name)
   }
+}
+
+// Choosing a password accepts an invitation, if there is one.
+pub fn accept_invitation(edit db: State, user_id: Str, email: Str) {
+  name = db.invitees.get(user_id) else return
+  db.invitees.remove(user_id)
+
+  // Someone who was first invited by an earlier release already has a profile.
+  if not db.profiles.has(user_id) { db.profiles.insert(user_id, Profile(name, email)) }
 }
 
 // Removes someone who hasn't accepted, which ends their link and frees their address.
 export mutation withdraw(staff: Staff, edit db: State, edit tx: Tx, id: Text) {
   members.withdraw_invitation(edit tx, id, members.as_staff(staff), database)
-  db.profiles.remove(id)
+  db.invitees.remove(id)
 }
 
 export mutation set_role(staff: Staff, edit _db: State, edit tx: Tx, id: Text, role: Role) {

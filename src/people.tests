@@ -1,10 +1,13 @@
 import test_tabs { open_tab }
-import server/scenarios { TestClient, anonymous, checkpoint }
+import server/scenarios { TestClient, anonymous, checkpoint, wait }
 import ./account { mailed_code, signed_in }
+import ./applications { ann_has_applied }
 import ./main { play }
 import ./people
+import ./referees { ann_asks }
 import ./reset
 import ./roles { Role }
+import ./statements
 
 // Returns someone whom the admin has invited, and their account's id.
 pub fn invited(name: Str, role: Role = :member) -> (TestClient, Text) {
@@ -40,6 +43,38 @@ test "an admin invites someone as staff, demotes them, and disables them"
     office.click("Disable")
     expect ann.send(Server.people.list()) fails e and e.kind is :signed_out
   })
+}
+
+test "an invitation can be corrected or withdrawn, but only until it's accepted" with scenarios {
+  play(() => {
+    admin = signed_in("admin")
+    admin.send(Server.people.invite("Anne", "anne@example.com", :member))
+    admin.send(Server.people.withdraw(id_of(admin, "anne")))
+    admin.send(Server.people.invite("Anne", "ann@example.com", :member))
+    expect admin.send(Server.people.list()).map(it => it.name) == ["Admin", "Anne"]
+
+    wait(20s)  // so that the first link has been mailed
+    (ann, id) = invited("ann")
+    expect admin.send(Server.people.invite("Annie", "ann@example.com", :member)) fails e
+      and e.code == "taken"
+    expect admin.send(Server.people.withdraw(id)) fails e and e.code == "in_use"
+    expect ann.send(Server.account.me()).name == "ann"
+  })
+}
+
+test "someone who accepts an invitation gets the requests to their address" with scenarios {
+  play(() => {
+    id = ann_asks(ann_has_applied(), "tom")
+    expect invited("tom").0.send(Server.statements.invitations()).map(it => it.id) == [id]
+  })
+}
+
+test "an invitee who has a profile from an earlier release keeps it" {
+  var db = State {}
+  db.profiles.insert("ann", Profile("Ann", "ann@example.com"))
+  db.invitees.insert("ann", "Annie")
+  accept_invitation(edit db, "ann", "ann@example.com")
+  expect account.name_of(db, "ann") == "Ann" and db.invitees.size() == 0
 }
 
 test "staff can't give a role, or change their equals or an admin" with scenarios {

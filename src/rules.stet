@@ -4,10 +4,16 @@ import server/saved_state { Tx }
 import ./roles { Role }
 import ./state { Request, State, Status }
 
+// A profile is never edited or removed, so it can't be put back with another address either.
 pub fn profiles_stay_true(before: State, after: State, tx: Tx) -> Bool {
-  after.profiles.all_changes(before.profiles, (id, was, now) => {
-    (id == tx.user_id or is_office(tx)) and (was is none or now is none or was?.email == now?.email)
-  })
+  after.profiles.all_changes(before.profiles, (id, was, _) => was is none and id == tx.user_id)
+}
+
+pub fn only_office_invites(before: State, after: State, tx: Tx) -> Bool {
+  after.invitees.all_changes(
+    before.invitees,
+    (id, _, now) => is_office(tx) or (now is none and id == tx.user_id),
+  )
 }
 
 pub fn only_office_changes_scholarships(before: State, after: State, tx: Tx) -> Bool {

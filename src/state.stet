@@ -93,6 +93,10 @@ pub RequestIndexes is store.Indexes<Text, Request> {
 
 pub type State {
   pub profiles: store.Table<Text, Profile> = store.Table(),  // by user id
+
+  // The names of those who have been invited, by user id. They get a profile when they accept.
+  pub invitees: store.Table<Text, UserName> = store.Table(),
+
   pub scholarships: store.Table<Text, Scholarship> = store.Table(),
   pub applications: store.Table<Text, Application, store.InMemory, ApplicationIndexes> =
     store.Table(),
@@ -147,6 +151,7 @@ pub State is saved_state.Stored {
     // A new table won't compile until it's listed here. Give it a rule too.
     State {
       profiles: _,
+      invitees: _,
       scholarships: _,
       applications: _,
       requests: _,
@@ -154,10 +159,15 @@ pub State is saved_state.Stored {
       readings: _,
     } = after
 
-    tx.guard_rule(
-      "only staff set someone else's name, and nobody's address changes",
+    stay_true = tx.keeps_rule(
+      "people save their own name and address, once and for good",
       rules.profiles_stay_true(before, after, tx),
     )
+    proved require stay_true
+
+    invited_by_office =
+      tx.keeps_rule("only the office invites people", rules.only_office_invites(before, after, tx))
+    proved require invited_by_office
 
     tx.guard_rule(
       "only the office marks a file as read, each for themselves",

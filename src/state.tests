@@ -42,6 +42,7 @@ fn sample_state() -> State {
     sample.profiles.insert(id, Profile(id, "{id}@example.com"))
   }
 
+  sample.invitees.insert("flo", "Flo")
   sample.requests.insert("toms", request_to("tom"))
   answer(edit sample, "eve", writer: "eve")
   sample.scholarships.insert("harbor", harbor)
@@ -60,14 +61,22 @@ fn is_allowed(user_id: Str, now: Moment = in_time, make_edit: fn(edit State)) ->
   tx.broken_rule is none
 }
 
-test "only staff set someone else's name, and nobody's address changes" {
-  renamed = Profile("Annie", "ann@example.com")
-  expect is_allowed(each("ann", "dana"), db => db.profiles.put("ann", renamed))
-  expect not is_allowed("bo", db => db.profiles.put("ann", renamed))
-  expect not is_allowed(
-    each("ann", "dana"),
-    db => db.profiles.put("ann", Profile("ann", "tom@example.com")),
-  )
+test "people save their own name and address, once and for good" {
+  for user_id in ["cy", "ann", "dana"] {
+    expect is_allowed(user_id, db => db.profiles.put("cy", Profile("cy", "cy@example.com")))
+      == (user_id == "cy")
+    expect not is_allowed(user_id, db => db.profiles.remove("ann"))
+    for changed in [Profile("Annie", "ann@example.com"), Profile("ann", "tom@example.com")] {
+      expect not is_allowed(user_id, db => db.profiles.put("ann", changed))
+    }
+  }
+}
+
+test "only the office invites people" {
+  for user_id in ["flo", "ann", "dana"] {
+    expect is_allowed(user_id, db => db.invitees.put("flo", "Florence")) == (user_id == "dana")
+    expect is_allowed(user_id, db => db.invitees.remove("flo")) == (user_id != "ann")
+  }
 }
 
 test "only the office changes a scholarship" {
