@@ -29,7 +29,20 @@ pub fn Puzzle.is_complete(self) -> Bool {
   @solve().all(holder => holder is not none)
 }
 
-// Fills as many places as can be filled. Where there's a choice, the earlier places come first.
+// How many of the first `count` places are empty.
+pub spec fn gaps(holders: [Int?], count: Int) -> Int {
+  require 0 <= count <= holders.size
+
+  holders[..count].count(holder => holder is none)
+}
+
+// No matching leaves fewer of the first `count` places empty.
+pub spec fn Puzzle.is_best(self, holders: [Int?], count: Int) -> Bool {
+  0 <= count <= holders.size and holders.size == @places.size and every other: Holders {
+    if @allows(other) { gaps(holders, count) <= gaps(other, count) }
+  }
+}
+
 pub fn Puzzle.solve(self) -> Holders {
   claim terminates
   claim @allows(result)
@@ -37,24 +50,36 @@ pub fn Puzzle.solve(self) -> Holders {
     if @is_filled_by(other) { @is_filled_by(result) }
   }
 
+  // It fills as many places as can be filled. Where there's a choice, earlier places come first.
+  claim every count in 0..=@places.size { @is_best(result, count) }
+
   var holders: Holders = List.filled(@places.size, none)
+
+  // A referee whom one search couldn't move can never be moved, so later searches skip them.
+  var stuck = List.filled(@ticks.size, false)
   for place in 0..@places.size {
     invariant @allows(holders)
     invariant every later in place..holders.size { holders[later] is none }
-    invariant every other: Holders {
-      if @is_filled_by(other) {
-        every done in 0..place { holders[done] is not none }
-      }
+    invariant @explains_gaps(holders, stuck, place)
+    invariant every count in 0..=place { @is_best(holders, count) }
+
+    spec earlier = holders
+    var tried = copy stuck
+    if not @fill(place, edit holders, edit tried) { stuck = tried }
+
+    prove every count in 0..=place { gaps(holders, count) == gaps(earlier, count) } by {
+      same_gaps(holders, earlier, count)
     }
 
-    var tried = List.filled(@ticks.size, false)
-    if not @fill(place, edit holders, edit tried) {
-      prove every other: Holders { not @is_filled_by(other) } by {
-        too_few_referees(self, holders, tried, place, other)
-      }
+    prove @explains_gaps(holders, stuck, place + 1)
+    prove every other: Holders {
+      if @allows(other) { gaps(holders, place + 1) <= gaps(other, place + 1) }
+    } by {
+      too_few_referees(self, holders, stuck, place + 1, other)
     }
   }
 
+  prove @is_best(holders, holders.size)
   holders
 }
 
@@ -69,6 +94,13 @@ fn Puzzle.fill(self, place: Int, edit holders: Holders, edit tried: List<Bool>) 
   claim @allows(holders) and tried.size == @ticks.size
   claim every referee in 0..tried.size {
     if (old tried)[referee] { tried[referee] }
+  }
+
+  // Nobody who had already been tried is moved.
+  claim every other in 0..holders.size {
+    if (old holders)[other] is some(referee) and (old tried)[referee] {
+      holders[other] == some(referee)
+    }
   }
 
   claim if result {
@@ -113,7 +145,7 @@ fn Puzzle.fits(self, place: Int, referee: Int) -> Bool {
   @places.get(place) is some(kind) and @ticks.get(referee) is some(ticked) and ticked.has(kind)
 }
 
-// ## Why a failed search means that no matching is complete
+// ## Why a failed search means that no matching does better
 
 // Everyone who fits this place has been tried.
 spec fn Puzzle.is_exhausted(self, place: Int, tried: [Bool]) -> Bool {
@@ -135,27 +167,68 @@ spec fn Puzzle.is_stuck(self, holders: [Int?], referee: Int, tried: [Bool]) -> B
   }
 }
 
-// Only the referees who were tried fit the exhausted places, and each already holds one of them.
-// Since one of those places is still empty, there are more of them than referees to go round.
+// Only `stuck` referees fit the gaps in the first `count` places, and none of them can be moved.
+spec fn Puzzle.explains_gaps(self, holders: [Int?], stuck: [Bool], count: Int) -> Bool {
+  stuck.size == @ticks.size
+    and 0 <= count <= holders.size
+    and every place in 0..count { holders[place] is not none or @is_exhausted(place, stuck) }
+    and every referee in 0..stuck.size { not stuck[referee] or @is_stuck(holders, referee, stuck) }
+}
+
+// Each place that `other` fills can be paired with a different referee whom `holders` uses. That's
+// its holder in `other` if they're stuck. If not, the place isn't exhausted, so it has a holder in
+// `holders`, who isn't stuck either.
 proof fn too_few_referees(
   puzzle: Puzzle,
   holders: [Int?],
-  tried: [Bool],
-  empty: Int,
+  stuck: [Bool],
+  count: Int,
   other: [Int?],
 ) {
-  require puzzle.allows(holders), tried.size == puzzle.ticks.size
-  require 0 <= empty < holders.size, holders[empty] is none, puzzle.is_exhausted(empty, tried)
-  require every referee in 0..tried.size {
-    if tried[referee] { puzzle.is_stuck(holders, referee, tried) }
+  require puzzle.allows(holders), puzzle.allows(other), puzzle.explains_gaps(holders, stuck, count)
+  require every later in count..holders.size { holders[later] is none }
+
+  claim gaps(holders, count) <= gaps(other, count)
+
+  filled = range_list(0, count).filter(place => is_held(other, place))
+  used = holders[..count].filter(holder => holder is not none)
+  prove every place in filled { holders[..count].has(partner(holders, stuck, other, place)) }
+  prove every place in filled { used.has(partner(holders, stuck, other, place)) }
+  prove every a in filled {
+    every b in filled {
+      a == b or partner(holders, stuck, other, a) != partner(holders, stuck, other, b)
+    }
   }
 
-  claim not puzzle.is_filled_by(other)
+  pigeonhole(filled, place => partner(holders, stuck, other, place), used)
+  count_held(other, count)
+  prove used.size == count - gaps(holders, count)
+}
 
-  if puzzle.is_filled_by(other) {
-    exhausted = range_list(0, holders.size).filter(place => puzzle.is_exhausted(place, tried))
-    pigeonhole(exhausted, place => other[place], exhausted.map(place => holders[place]))
-  }
+spec fn is_held(holders: [Int?], place: Int) -> Bool {
+  0 <= place < holders.size and holders[place] is not none
+}
+
+spec fn partner(holders: [Int?], stuck: [Bool], other: [Int?], place: Int) -> Int? {
+  if other.get(place) is some(some(referee)) and stuck.get(referee) == true { return other[place] }
+  try holders.get(place)
+}
+
+proof fn count_held(holders: [Int?], count: Int) {
+  require 0 <= count <= holders.size
+
+  claim range_list(0, count).count(place => is_held(holders, place)) == count - gaps(holders, count)
+
+  if count > 0 { count_held(holders, count - 1) }
+}
+
+proof fn same_gaps(a: [Int?], b: [Int?], count: Int) {
+  require 0 <= count <= a.size, count <= b.size
+  require every place in 0..count { (a[place] is none) == (b[place] is none) }
+
+  claim gaps(a, count) == gaps(b, count)
+
+  if count > 0 { same_gaps(a, b, count - 1) }
 }
 
 // However many boxes they tick, too few referees never make a complete file.
