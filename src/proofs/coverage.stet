@@ -1,0 +1,59 @@
+// The steps behind the claims in coverage.stet.
+part of coverage
+
+// ## The missing kinds are enough
+
+// Everyone keeps their place, and the nth newcomer takes the nth gap.
+proof fn newcomers_fill_the_gaps(puzzle: Puzzle, found: Coverage, later: Puzzle) {
+  require found.describes(puzzle), adds_referees(puzzle, found.missing, later)
+
+  claim any holders: Holders { later.is_filled_by(holders) }
+
+  shown = found.places
+  filled = range_list(0, shown.size).map(i => holder_or_newcomer(shown, puzzle.ticks.size, i))
+  prove every i in 0..shown.size {
+    if shown[i].holder is none {
+      0 <= gaps_before(shown, i) < found.missing.size
+        and found.missing[gaps_before(shown, i)] == shown[i].kind
+    }
+  } by {
+    gap_is_listed(shown, i)
+  }
+
+  prove every j in 0..shown.size {
+    every i in 0..j {
+      if shown[i].holder is none { gaps_before(shown, i) < gaps_before(shown, j) }
+    }
+  } by {
+    gaps_grow(shown, j)
+  }
+
+  prove later.is_filled_by(filled)
+}
+
+spec fn gaps_before(shown: [Place], end: Int) -> Int {
+  shown[..end.clamp(0, shown.size)].count(place => place.holder is none)
+}
+
+spec fn holder_or_newcomer(shown: [Place], first_newcomer: Int, i: Int) -> Int? {
+  some(shown.get(i)?.holder else (first_newcomer + gaps_before(shown, i)))
+}
+
+proof fn gap_is_listed(shown: [Place], i: Int) {
+  require 0 <= i < shown.size, shown[i].holder is none
+
+  claim shown.filter(place => place.holder is none).get(gaps_before(shown, i)) == shown[i]
+
+  filter_join(shown[..i], shown[i..], place => place.holder is none)
+  filter_join([shown[i]], shown[i + 1..], place => place.holder is none)
+}
+
+proof fn gaps_grow(shown: [Place], end: Int) {
+  require 0 <= end <= shown.size
+
+  claim every i in 0..end {
+    if shown[i].holder is none { gaps_before(shown, i) < gaps_before(shown, end) }
+  }
+
+  if end > 0 { gaps_grow(shown, end - 1) }
+}
