@@ -27,16 +27,83 @@ pub fn of(puzzle: Puzzle) -> Coverage {
   // Something is named as missing exactly when no matching fills every place.
   claim result.missing.is_empty() == puzzle.is_complete()
 
+  // A kind is named, as missing or else as helpful, exactly when one more referee of that kind
+  // would leave fewer missing.
+  claim every kind: Text {
+    (result.missing.has(kind) or result.also_helpful.has(kind))
+      == would_help(puzzle, kind, result.missing.size)
+  }
+
+  claim every kind in result.also_helpful { not result.missing.has(kind) }
+
   missing = missing_kinds(puzzle)
   var also_helpful = List<Text>()
-  for kind in Set.of(puzzle.places) {
+  required = Set.of(puzzle.places)
+  for kind in required {
+    invariant every done: Text {
+      also_helpful.has(done)
+        == (puzzle.places.has(done)
+          and not _rest.has(done)
+          and not missing.has(done)
+          and would_help(puzzle, done, missing.size))
+    }
+
     if missing.is_empty() or missing.has(kind) { continue }
     var with_one_more = copy puzzle
     with_one_more.ticks.push([kind])
+    proof helping_leaves_fewer_missing(puzzle, kind, missing.size, with_one_more)
     if missing_kinds(with_one_more).size < missing.size { also_helpful.push(kind) }
   }
 
-  Coverage { places: places(puzzle), missing, also_helpful }
+  found = Coverage { places: places(puzzle), missing, also_helpful }
+  prove found.describes(puzzle)
+  prove every kind in found.missing { would_help(puzzle, kind, found.missing.size) } by {
+    missing_kind_helps(puzzle, found, kind)
+  }
+
+  found
+}
+
+// The referees can be shifted so that no more than `count` places are empty, and one is of `kind`.
+pub spec fn would_help(puzzle: Puzzle, kind: Text, count: Int) -> Bool {
+  any holders: Holders {
+    any place in 0..holders.size { leaves_room(puzzle, holders, place, kind, count) }
+  }
+}
+
+pub spec fn leaves_room(
+  puzzle: Puzzle,
+  holders: [Int?],
+  place: Int,
+  kind: Text,
+  count: Int,
+) -> Bool {
+  puzzle.allows(holders)
+    and gaps(holders, holders.size) <= count
+    and puzzle.places.get(place) == kind
+    and holders[place] is none
+}
+
+pub proof fn helping_leaves_fewer_missing(puzzle: Puzzle, kind: Text, count: Int, later: Puzzle) {
+  require not can_beat(puzzle, count), adds_referees(puzzle, [kind], later)
+
+  claim would_help(puzzle, kind, count) == can_beat(later, count)
+
+  prove every holders: Holders {
+    every place in 0..holders.size {
+      if leaves_room(puzzle, holders, place, kind, count) { can_beat(later, count) }
+    }
+  } by {
+    newcomer_takes_the_place(puzzle, later, holders, place, kind, count)
+  }
+
+  prove every holders: Holders {
+    if later.allows(holders) and gaps(holders, holders.size) < count {
+      would_help(puzzle, kind, count)
+    }
+  } by {
+    newcomer_leaves_a_place(puzzle, later, holders, kind, count)
+  }
 }
 
 // The places shown are a matching, `missing` names its gaps, and no matching has fewer.

@@ -57,3 +57,52 @@ proof fn gaps_grow(shown: [Place], end: Int) {
 
   if end > 0 { gaps_grow(shown, end - 1) }
 }
+
+// ## Which kinds would help
+
+proof fn missing_kind_helps(puzzle: Puzzle, found: Coverage, kind: Text) {
+  require found.describes(puzzle), found.missing.has(kind)
+
+  claim would_help(puzzle, kind, found.missing.size)
+
+  holders = found.places.map(place => place.holder)
+  prove any place in found.places { place.holder is none and place.kind == kind }
+  if found.places.find_where(place => place.holder is none and place.kind == kind) is some(gap) {
+    prove leaves_room(puzzle, holders, gap, kind, found.missing.size)
+  }
+}
+
+proof fn newcomer_takes_the_place(
+  puzzle: Puzzle,
+  later: Puzzle,
+  holders: Holders,
+  place: Int,
+  kind: Text,
+  count: Int,
+) {
+  require adds_referees(puzzle, [kind], later), leaves_room(puzzle, holders, place, kind, count)
+
+  claim can_beat(later, count)
+
+  with_them = holders.with_item_at(place, some(puzzle.ticks.size))
+  prove later.allows(with_them) and gaps(with_them, with_them.size) < count
+}
+
+proof fn newcomer_leaves_a_place(
+  puzzle: Puzzle,
+  later: Puzzle,
+  holders: Holders,
+  kind: Text,
+  count: Int,
+) {
+  require adds_referees(puzzle, [kind], later), not can_beat(puzzle, count)
+  require later.allows(holders), gaps(holders, holders.size) < count
+
+  claim would_help(puzzle, kind, count)
+
+  if holders.find(some(puzzle.ticks.size)) is some(place) {
+    prove leaves_room(puzzle, holders.with_item_at(place, none), place, kind, count)
+  } else {
+    prove puzzle.allows(holders)
+  }
+}
