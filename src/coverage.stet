@@ -23,6 +23,7 @@ pub fn puzzle_for(kinds: [Kind], ticks: List<List<Text>>) -> Puzzle {
 
 pub fn of(puzzle: Puzzle) -> Coverage {
   claim result.describes(puzzle)
+  claim result.places.map(place => place.holder) == puzzle.solve()
 
   // Something is named as missing exactly when no matching fills every place.
   claim result.missing.is_empty() == puzzle.is_complete()
@@ -150,4 +151,21 @@ pub proof fn missing_kinds_are_enough(puzzle: Puzzle, found: Coverage, later: Pu
   claim later.is_complete()
 
   newcomers_fill_the_gaps(puzzle, found, later)
+}
+
+// The referees' order can change who counts as what, but not which kinds are named.
+pub proof fn order_makes_no_difference(a: Puzzle, b: Puzzle) {
+  require a.places == b.places, is_permutation(a.ticks, b.ticks)
+
+  claim of(a).missing == of(b).missing
+  claim every kind: Text { of(a).also_helpful.has(kind) == of(b).also_helpful.has(kind) }
+
+  matching.order_leaves_the_same_gaps(a, b)
+  same_gaps_same_kinds(of(a).places, of(b).places)
+  prove of(a).missing == of(b).missing
+  count = of(a).missing.size
+  prove every kind: Text { would_help(a, kind, count) == would_help(b, kind, count) } by {
+    helps_in_any_order(a, b, kind, count)
+    helps_in_any_order(b, a, kind, count)
+  }
 }

@@ -1,5 +1,6 @@
 // Fits referees to places, by Kuhn's algorithm. A place is one required reference. Places and
 // referees are both known by their positions.
+part proofs/matching
 
 // `places` has the kind that each place requires, and `ticks` the kinds that each referee ticked.
 pub data Puzzle { places: List<Text>, ticks: List<List<Text>> }
@@ -173,62 +174,6 @@ spec fn Puzzle.explains_gaps(self, holders: [Int?], stuck: [Bool], count: Int) -
     and 0 <= count <= holders.size
     and every place in 0..count { holders[place] is not none or @is_exhausted(place, stuck) }
     and every referee in 0..stuck.size { not stuck[referee] or @is_stuck(holders, referee, stuck) }
-}
-
-// Each place that `other` fills can be paired with a different referee whom `holders` uses. That's
-// its holder in `other` if they're stuck. If not, the place isn't exhausted, so it has a holder in
-// `holders`, who isn't stuck either.
-proof fn too_few_referees(
-  puzzle: Puzzle,
-  holders: [Int?],
-  stuck: [Bool],
-  count: Int,
-  other: [Int?],
-) {
-  require puzzle.allows(holders), puzzle.allows(other), puzzle.explains_gaps(holders, stuck, count)
-  require every later in count..holders.size { holders[later] is none }
-
-  claim gaps(holders, count) <= gaps(other, count)
-
-  filled = range_list(0, count).filter(place => is_held(other, place))
-  used = holders[..count].filter(holder => holder is not none)
-  prove every place in filled { holders[..count].has(partner(holders, stuck, other, place)) }
-  prove every place in filled { used.has(partner(holders, stuck, other, place)) }
-  prove every a in filled {
-    every b in filled {
-      a == b or partner(holders, stuck, other, a) != partner(holders, stuck, other, b)
-    }
-  }
-
-  pigeonhole(filled, place => partner(holders, stuck, other, place), used)
-  count_held(other, count)
-  prove used.size == count - gaps(holders, count)
-}
-
-spec fn is_held(holders: [Int?], place: Int) -> Bool {
-  0 <= place < holders.size and holders[place] is not none
-}
-
-spec fn partner(holders: [Int?], stuck: [Bool], other: [Int?], place: Int) -> Int? {
-  if other.get(place) is some(some(referee)) and stuck.get(referee) == true { return other[place] }
-  try holders.get(place)
-}
-
-proof fn count_held(holders: [Int?], count: Int) {
-  require 0 <= count <= holders.size
-
-  claim range_list(0, count).count(place => is_held(holders, place)) == count - gaps(holders, count)
-
-  if count > 0 { count_held(holders, count - 1) }
-}
-
-proof fn same_gaps(a: [Int?], b: [Int?], count: Int) {
-  require 0 <= count <= a.size, count <= b.size
-  require every place in 0..count { (a[place] is none) == (b[place] is none) }
-
-  claim gaps(a, count) == gaps(b, count)
-
-  if count > 0 { same_gaps(a, b, count - 1) }
 }
 
 // However many boxes they tick, too few referees never make a complete file.

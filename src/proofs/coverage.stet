@@ -106,3 +106,32 @@ proof fn newcomer_leaves_a_place(
     prove puzzle.allows(holders)
   }
 }
+
+// ## The referees' order
+
+proof fn same_gaps_same_kinds(a: [Place], b: [Place]) {
+  require a.size == b.size
+  require every i in 0..a.size {
+    a[i].kind == b[i].kind and (a[i].holder is none) == (b[i].holder is none)
+  }
+
+  claim a.filter(place => place.holder is none).map(place => place.kind)
+    == b.filter(place => place.holder is none).map(place => place.kind)
+
+  if a.size > 0 { same_gaps_same_kinds(a[..a.size - 1], b[..b.size - 1]) }
+}
+
+proof fn helps_in_any_order(a: Puzzle, b: Puzzle, kind: Text, count: Int) {
+  require a.places == b.places, is_permutation(a.ticks, b.ticks)
+
+  claim if would_help(a, kind, count) { would_help(b, kind, count) }
+
+  prove every holders: Holders {
+    every place in 0..holders.size {
+      if leaves_room(a, holders, place, kind, count) { would_help(b, kind, count) }
+    }
+  } by {
+    matching.renumbering_keeps_a_matching(a, b, holders, holders.size)
+    prove leaves_room(b, matching.renumbered(a, b, holders), place, kind, count)
+  }
+}
