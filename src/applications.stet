@@ -5,11 +5,17 @@ import ./files { ApplicantFile }
 import ./state { Application, State }
 
 export query mine(user: User, db: State, now: Now) -> List<ApplicantFile> {
+  claim if succeeds {
+    every file in result { file.is_true_to(db) }
+  }
+
   access.own_applications(db, user)
     .map(((id, application)) => files.shown(db, id, application, now))
 }
 
 export query one(user: User, db: State, now: Now, id: Text) -> ApplicantFile {
+  claim if succeeds { result.id == id and result.is_true_to(db) }
+
   files.shown(db, id, access.own_application(db, user, id), now)
 }
 

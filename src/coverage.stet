@@ -18,6 +18,14 @@ pub data Coverage {
 }
 
 pub fn puzzle_for(kinds: [Kind], ticks: List<List<Text>>) -> Puzzle {
+  claim result.ticks == ticks
+
+  // Each kind has as many places as are required, and there are no others.
+  claim every name: Text {
+    result.places.count(place => place == name)
+      == kinds.sum(kind => if kind.name == name { Int(kind.count) } else { 0 })
+  }
+
   Puzzle { places: kinds.flat_map(kind => List.filled(kind.count, Text(kind.name))), ticks }
 }
 

@@ -1,6 +1,6 @@
 // A file as its applicant sees it. The office sees all of this too.
 import ./coverage { Coverage }
-import ./matching { Puzzle }
+import ./matching { Holders, Puzzle }
 import ./scholarships { Scholarship }
 import ./state { Application, Request, State, Status }
 
@@ -29,6 +29,25 @@ pub data ApplicantFile {
 }
 
 pub fn shown(db: State, id: Str, application: Application, now: Moment) -> ApplicantFile {
+  proved require db.applications.row(id) == application
+  claim if succeeds { result.id == id and result.is_true_to(db) }
+
+  // Whoever is shown in a place has sent this file a statement with that tick, and has no other
+  // place.
+  claim if succeeds {
+    every i, place in result.coverage.places {
+      if place.holder is some(holder) {
+        result.referees.get(holder) is some(referee)
+          and has_ticked(db, referee.id, id, place.kind)
+          and every j, other in result.coverage.places {
+            if i != j and other.holder is some(second) {
+              result.referees.get(second)?.id != referee.id
+            }
+          }
+      }
+    }
+  }
+
   (requests, actual) = (requests_in(db, id), puzzle(db, id, application))
   hoped_for = Puzzle { ..actual, ticks: requests.map(((_, request)) => likely_ticks(request)) }
   ApplicantFile {
@@ -41,13 +60,50 @@ pub fn shown(db: State, id: Str, application: Application, now: Moment) -> Appli
   }
 }
 
+pub spec fn ApplicantFile.is_true_to(self, db: State) -> Bool {
+  is_coverage_of(db, @id, @coverage)
+    and @referees.map(it => (it.id, it.status))
+      == requests_in(db, @id).map(((id, request)) => (id, request.status))
+}
+
+pub spec fn is_coverage_of(db: State, id: Str, found: Coverage) -> Bool {
+  db.applications.row(id) is some(application) and found == coverage.of(puzzle(db, id, application))
+}
+
+spec fn has_ticked(db: State, request_id: Str, file_id: Str, kind: Str) -> Bool {
+  db.requests.row(request_id) is some(request)
+    and request.file_id == file_id
+    and request.status is :answered(answer)
+    and answer.ticks.has(kind)
+}
+
 pub fn is_complete(db: State, id: Str) -> Bool {
+  claim result
+    == (db.applications.row(id) is some(application)
+      and any holders: Holders { puzzle(db, id, application).is_filled_by(holders) })
+
   db.applications.get(id) is some(application) and puzzle(db, id, application).is_complete()
 }
 
 // No matching is ever saved. Each is worked out afresh, with the referees in the order that they
 // were named, so the order in which they wrote plays no part.
 pub fn puzzle(db: State, id: Str, application: Application) -> Puzzle {
+  // It has a place for each reference that the scholarship requires.
+  claim db.scholarships.row(application.scholarship_id) is some(offered) and every name: Text {
+    result.places.count(place => place == name)
+      == offered.terms.kinds.sum(kind => if kind.name == name { Int(kind.count) } else { 0 })
+  }
+
+  // It has one row for each referee, which is empty unless their statement has arrived.
+  claim result.ticks.size == requests_in(db, id).size
+  claim every i, (_, request) in requests_in(db, id) {
+    if request.status is :answered(answer) {
+      result.ticks[i] == answer.ticks
+    } else {
+      result.ticks[i].is_empty()
+    }
+  }
+
   scholarship = db.scholarships.get(application.scholarship_id)
     else panic("a scholarship with applicants is never removed")
   coverage.puzzle_for(
@@ -58,6 +114,21 @@ pub fn puzzle(db: State, id: Str, application: Application) -> Puzzle {
 
 // The requests that haven't been withdrawn, with their ids.
 pub fn requests_in(db: State, id: Str) -> List<(Text, Request)> {
+  claim result.all_distinct(it => it.0)
+  claim every (request_id, request) in result {
+    db.requests.row(request_id) == request
+      and request.file_id == id
+      and request.status is not :withdrawn
+  }
+
+  claim every request_id: Text {
+    if db.requests.row(request_id) is some(request)
+        and request.file_id == id
+        and request.status is not :withdrawn {
+      result.any(it => it.0 == request_id)
+    }
+  }
+
   requests = db.requests.all_with_key(it => it.file, id).to_list()
   requests.filter(((_, request)) => request.status is not :withdrawn)
 }

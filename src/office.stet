@@ -62,6 +62,10 @@ export query tallies(staff: Staff, db: State) -> List<Tally> {
 }
 
 export query list(staff: Staff, db: State, scholarship_id: Text) -> List<ListedFile> {
+  claim if succeeds {
+    every file in result { files.is_coverage_of(db, file.id, file.coverage) }
+  }
+
   access.file_ids_for(db, staff, scholarship_id).map(id => {
     application = access.any_application(db, staff, id)
     applicant = db.applicant_of(application)
@@ -77,6 +81,8 @@ export query list(staff: Staff, db: State, scholarship_id: Text) -> List<ListedF
 }
 
 export query dossier(staff: Staff, db: State, now: Now, id: Text) -> Dossier {
+  claim if succeeds { result.file.id == id and result.file.is_true_to(db) }
+
   // Each letter has the words and the name that are saved for its own request.
   claim if succeeds {
     every letter in result.letters {
