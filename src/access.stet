@@ -95,7 +95,7 @@ fn is_own_file(db: State, user: User, file_id: Str) -> Bool {
 }
 
 // For claims: this user made that request, from this account or another that has the same mailbox.
-pub spec fn is_applicant_for(db: State, user_id: Str, request_id: Str) -> Bool {
+spec fn is_applicant_for(db: State, user_id: Str, request_id: Str) -> Bool {
   request = db.requests.row(request_id) else return false
   application = db.applications.row(request.file_id) else return false
   application.applicant_id == user_id

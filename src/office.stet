@@ -5,7 +5,7 @@ import ./access
 import ./coverage { Coverage }
 import ./files { ApplicantFile }
 import ./readings
-import ./state { State }
+import ./state { State, Statement }
 
 // `unread` counts the files that this user could read, and hasn't.
 pub data Tally { scholarship_id: Text, applicants: Int, complete: Int, unread: Int }
@@ -131,8 +131,12 @@ fn shown(db: State, staff: Staff, id: Str, now: Moment) -> Dossier {
   }
 }
 
-// These come in the order of the requirements, and then the spares.
 fn letters(db: State, user: User, file: ApplicantFile) -> List<Letter> {
+  arranged(file, file.referees.map(referee => access.statement(db, user, referee.id)))
+}
+
+// These come in the order of the requirements, and then the spares.
+fn arranged(file: ApplicantFile, statements: [Statement?]) -> List<Letter> {
   places = file.coverage.places
   var positions = places.filter_map(place => place.holder)
   for position in 0..file.referees.size {
@@ -142,7 +146,7 @@ fn letters(db: State, user: User, file: ApplicantFile) -> List<Letter> {
   positions.filter_map(position => {
     referee = file.referees[position]
     :answered(answer) = referee.status else return none
-    statement = try access.statement(db, user, referee.id)
+    statement = try statements[position]
     some(Letter {
       id: referee.id,
       name: statement.signed,
