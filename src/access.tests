@@ -1,13 +1,15 @@
+import calls { Edit, Seen }
 import server/access_test { Customer }
-import server/scenarios { anonymous, wait }
-import server/two_worlds
+import server/scenarios { TestClient, anonymous, wait }
+import server/two_worlds { Worlds }
 import ./account { joined, signed_in }
 import ./main { play }
-import ./people { invited }
+import ./people { id_of, invited }
 import ./referees { ann_asks, nomination_of }
 import ./scholarships { usual_terms }
 import ./statements { Reference, as_teacher, writes }
-import ./applications { ann_has_applied }
+import ./applications { Scene, ann_has_applied }
+import ./office
 
 // This fails if a user can see or change what's another's, or use what's only for staff. It finds
 // each export by itself. What's meant to be shared is listed.
@@ -37,23 +39,86 @@ test "only staff can tell what a member's email address is" with scenarios {
   })
 }
 
-test "nothing that an applicant or another referee is sent depends on what a statement says"
-    with scenarios {
+// ## What a statement says
+
+type Secret = first_statement | revision
+
+test "an applicant and another referee can't tell what a complete file says" with scenarios {
   set_time_limit(5m)
+  secret = each(Secret.all)
   two_worlds.run(play, worlds => {
     scene = ann_has_applied()
-    (eve, _) = writes(scene, "eve", ["Employer"])
-    _ = writes(scene, "cal", ["Community member"])
-    (tom, id) = (joined("tom"), ann_asks(scene, "tom"))
-    harsh = Reference { ..as_teacher, text: "I can't recommend her, for several reasons." }
-    _ = worlds.secretly_either(
+    eve = all_but_a_teacher_write(scene)
+    toms_words_are_hidden(edit worlds, scene, secret, [copy scene.ann, eve, anonymous()])
+  })
+}
+
+test "nor can an applicant who is in the office, by either of their accounts" with scenarios {
+  set_time_limit(5m)
+  secret = each(Secret.all)
+  two_worlds.run(play, worlds => {
+    scene = ann_has_applied()
+    _ = all_but_a_teacher_write(scene)
+    scene.office.send(Server.people.set_role(id_of(scene.office, "ann"), :admin))
+    (second_account, _) = invited("ann+office", :staff)
+    toms_words_are_hidden(edit worlds, scene, secret, [copy scene.ann, second_account])
+  })
+}
+
+test "not even the office can tell what an incomplete file says" with scenarios {
+  set_time_limit(5m)
+  secret = each(Secret.all)
+  two_worlds.run(play, worlds => {
+    scene = ann_has_applied()
+    (eve, _) = writes(scene, "eve", ["Employer", "Community member"])
+    toms_words_are_hidden(edit worlds, scene, secret, [copy scene.ann, copy scene.office, eve])
+  })
+}
+
+// Returns one of the two referees.
+fn all_but_a_teacher_write(scene: Scene) -> TestClient {
+  _ = writes(scene, "cal", ["Community member"])
+  writes(scene, "eve", ["Employer"]).0
+}
+
+// Tom writes as Ann's teacher, kindly in one world and harshly in the other.
+fn toms_words_are_hidden(
+  edit worlds: Worlds,
+  scene: Scene,
+  secret: Secret,
+  outsiders: [TestClient],
+) {
+  (tom, id) = (joined("tom"), ann_asks(scene, "tom"))
+  _ = ann_asks(scene, "slow")
+  wait(24h)  // so that Ann has someone to remind
+  earlier = Reference { ticks: ["Employer"], text: "I hardly know her." }
+  harsh = Reference { ..as_teacher, text: "I can't recommend her, for several reasons." }
+  if secret is :revision { tom.send(Server.statements.send(id, earlier)) }
+  _ = match secret {
+    :first_statement => worlds.secretly_either(
       owner: tom,
-      outsiders: [copy scene.ann, eve, anonymous()],
+      outsiders: outsiders,
       () => tom.post_call(Server.statements.send(id, as_teacher)),
       () => tom.post_call(Server.statements.send(id, harsh)),
     )
-  })
+    :revision => worlds.secretly_either(
+      owner: tom,
+      outsiders: outsiders,
+      () => tom.post_call(Server.statements.revise(id, Edit.of(earlier, as_teacher))),
+      () => tom.post_call(Server.statements.revise(id, Edit.of(earlier, harsh))),
+    )
+  }
+
+  // These refusals are compared too. The first call guesses Tom's words, and is right in one world.
+  for outsider in outsiders {
+    _ = outsider.post_call(Server.statements.revise(id, Edit.of(as_teacher, earlier)))
+    _ = outsider.post_call(Server.office.mark_read(scene.file_id, Seen.of([])))
+    _ = outsider.post_call(Server.referees.remind(id))
+    _ = outsider.post_call(Server.referees.withdraw(id))
+  }
 }
+
+// ## The users whom each route has to keep apart
 
 // List what a lower role may use after `except`, so that a route that's added later is refused too.
 const only_for_admins = """

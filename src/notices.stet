@@ -6,6 +6,7 @@ import smtp
 import server/backend { Tx }
 import server/jobs
 import server/mail
+import server/private_rows
 import ./coverage { Coverage }
 import ./files { ApplicantFile }
 import ./mail_settings { Mailer }
@@ -23,6 +24,8 @@ Notices is jobs.Queue {
 }
 
 pub fn tell_referee(db: State, edit tx: Tx, request_id: Str, request: Request, is_reminder: Bool) {
+  claim never uses private_rows.read_as
+
   file = files.shown(db, request.file_id, db.application_of(request), tx.now)
   terms = file.scholarship.terms
   note = if request.message.is_blank() { "" } else { "They add: {request.message}\n\n" }
@@ -51,6 +54,8 @@ pub type News = arrived | ticks_changed | declined
 
 // Call this once the request is saved, so that the mail says what's missing now.
 pub fn tell_applicant(db: State, edit tx: Tx, request: Request, news: News) {
+  claim never uses private_rows.read_as
+
   application = db.application_of(request)
   file = files.shown(db, request.file_id, application, tx.now)
   subject = match news {

@@ -55,7 +55,13 @@ test "the applicant hears what's missing, and never what was written" {
     revise_to(tom, id, Reference { ticks: ["Employer"], text: "On second thoughts…" })
     expect mail_count("ann", since) == 1
     revise_to(tom, id, as_teacher)
-    expect last_mail("ann", since).contains("still missing: Employer, Community member.")
+    expect last_mail("ann", since).lines() == [
+      "tom has changed how they know you.",
+      "",
+      "Your file for Harbor Scholarship is still missing: Employer, Community member.",
+      "",
+      "https://app.example/files/{scene.file_id}",
+    ]
 
     _ = writes(scene, "eve", ["Employer", "Community member"])
     expect last_mail("ann", since).contains("Community member. Another Employer would help too.")
