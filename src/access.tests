@@ -89,8 +89,8 @@ fn toms_words_are_hidden(
   outsiders: [TestClient],
 ) {
   (tom, id) = (joined("tom"), ann_asks(scene, "tom"))
-  _ = ann_asks(scene, "slow")
-  wait(24h)  // so that Ann has someone to remind
+  slow_id = ann_asks(scene, "slow")
+  wait(24h)  // so that a reminder can be sent
   earlier = Reference { ticks: ["Employer"], text: "I hardly know her." }
   harsh = Reference { ..as_teacher, text: "I can't recommend her, for several reasons." }
   if secret is :revision { tom.send(Server.statements.send(id, earlier)) }
@@ -108,6 +108,9 @@ fn toms_words_are_hidden(
       () => tom.post_call(Server.statements.revise(id, Edit.of(earlier, harsh))),
     )
   }
+
+  scene.ann.send(Server.referees.remind(slow_id))
+  scene.ann.send(Server.referees.withdraw(slow_id))
 
   // These refusals are compared too. The first call guesses Tom's words, and is right in one world.
   for outsider in outsiders {

@@ -52,6 +52,15 @@ spec fn is_saved(db: State, id: Str, reference: Reference) -> Bool {
     and access.saved_statement(db, id)?.text == reference.text
 }
 
+// No other statement changes, and a request, which its applicant sees, gets no copy of the words.
+spec fn only_changes_reference(before: State, after: State, id: Str) -> Bool {
+  after.statements.differs_only_at(before.statements, id)
+    and after.requests.differs_only_at(before.requests, id)
+    and if after.requests.row(id) is some(now) {
+      before.requests.row(id) is some(was) and now == Request { ..was, status: now.status }
+    }
+}
+
 // What this referee sent, or none if they haven't yet.
 export query sent(user: User, db: State, id: Text) -> Reference? {
   claim if succeeds and result is some(reference) { is_saved(db, id, reference) }
@@ -62,7 +71,7 @@ export query sent(user: User, db: State, id: Text) -> Reference? {
 
 export mutation send(user: User, edit db: State, edit tx: Tx, id: Text, reference: Reference) {
   claim if succeeds { is_saved(db, id, reference) }
-  claim db.statements.differs_only_at(old db.statements, id)
+  claim only_changes_reference(old db, db, id)
 
   request = open_request(db, user, id, tx.now)
   if request.status is :answered(_) or db.statements.has(id) {
@@ -86,7 +95,7 @@ export mutation revise(
   change: Edit<Reference>,
 ) -> Reference {
   claim if succeeds { is_saved(db, id, result) }
-  claim db.statements.differs_only_at(old db.statements, id)
+  claim only_changes_reference(old db, db, id)
 
   request = open_request(db, user, id, tx.now)
   (some(answer), some(statement)) = (request.answer(), access.statement(db, user, id))
