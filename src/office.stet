@@ -1,6 +1,6 @@
 // What the office sees: how every file stands, and the statements in those that are complete.
 import calls { Seen }
-import server/backend { Now, Staff, User }
+import server/backend { Now, Staff, Tx, User }
 import ./access
 import ./coverage { Coverage }
 import ./files { ApplicantFile }
@@ -95,14 +95,20 @@ export query dossier(staff: Staff, db: State, now: Now, id: Text) -> Dossier {
   shown(db, staff, id, now)
 }
 
-export mutation mark_read(staff: Staff, edit db: State, now: Now, id: Text, seen: Seen<Version>) {
-  current = shown(db, staff, id, now)
+export mutation mark_read(
+  staff: Staff,
+  edit db: State,
+  edit tx: Tx,
+  id: Text,
+  seen: Seen<Version>,
+) {
+  current = shown(db, staff, id, tx.now)
   if current.letters.is_empty() { fail calls.invalid("This file isn't open for you to read.") }
   seen.check_unchanged(
     current.version,
     message: "A statement has just arrived or changed. Read it first.",
   )
-  db.readings.put((id, staff.id), now)
+  db.readings.put((id, tx.user_id), tx.now)
 }
 
 export mutation mark_unread(staff: Staff, edit db: State, id: Text) {

@@ -8,5 +8,9 @@ pub fn reader_names(db: State, file_id: Str) -> List<Text> {
 
 // A new or revised statement makes the file unread again, so that nobody misses it.
 pub fn clear(edit db: State, file_id: Str) {
-  for key in db.readings.all().under(file_id).keys() { db.readings.remove(key) }
+  claim every key: (Text, Text) {
+    db.readings.row(key) == if key.0 == file_id { none } else { (old db).readings.row(key) }
+  }
+
+  _ = db.readings.remove_range(:under(file_id))
 }

@@ -1,6 +1,7 @@
 // How saved rows may change. state.stet holds every change to these, and state.tests breaks each
 // one on purpose.
 import server/saved_state { Tx }
+import ./mailbox
 import ./roles { Role }
 import ./state { Request, State, Status }
 
@@ -34,6 +35,14 @@ pub fn people_apply_for_themselves_in_time(before: State, after: State, tx: Tx) 
       and before.scholarships.get(application.scholarship_id) is some(scholarship)
       and scholarship.terms.is_open(tx.now)
   })
+}
+
+pub fn nobody_applies_twice(before: State, after: State) -> Bool {
+  after.applications.all_new_values(
+    before.applications,
+    application => (application.applicant_id, application.scholarship_id),
+    pair => after.applications.count_by(it => it.pair, pair) <= 1,
+  )
 }
 
 // A request is never removed, and stays in its file.
@@ -87,6 +96,14 @@ pub fn nobody_is_their_own_referee(before: State, after: State) -> Bool {
   )
 }
 
+pub fn nobody_is_named_twice(before: State, after: State) -> Bool {
+  after.requests.all_new_values(
+    before.requests,
+    request => (request.file_id, mailbox.of(request.email)),
+    named => after.requests.count_by(it => it.mailbox, named) <= 1,
+  )
+}
+
 pub fn files_close_at_the_deadline(before: State, after: State, tx: Tx) -> Bool {
   after.requests.all_changes(before.requests, (id, _, _) => is_in_time(after, id, tx))
     and after.statements.all_changes(before.statements, (id, _, _) => is_in_time(after, id, tx))
@@ -97,6 +114,12 @@ pub fn readers_mark_for_themselves(before: State, after: State, tx: Tx) -> Bool 
     before.readings,
     (key, _, now) => now is none or (key.1 == tx.user_id and is_office(tx)),
   )
+}
+
+pub fn statements_clear_marks(before: State, after: State) -> Bool {
+  after.statements.all_changes(before.statements, (id, _, _) => {
+    after.requests.get(id) is some(request) and after.readings.count_under(request.file_id) == 0
+  })
 }
 
 fn is_in_time(db: State, request_id: Str, tx: Tx) -> Bool {

@@ -169,10 +169,17 @@ pub State is saved_state.Stored {
       tx.keeps_rule("only the office invites people", rules.only_office_invites(before, after, tx))
     proved require invited_by_office
 
-    tx.guard_rule(
+    by_the_reader = tx.keeps_rule(
       "only the office marks a file as read, each for themselves",
       rules.readers_mark_for_themselves(before, after, tx),
     )
+    proved require by_the_reader
+
+    unread_again = tx.keeps_rule(
+      "a new or revised statement makes its file unread",
+      rules.statements_clear_marks(before, after),
+    )
+    proved require unread_again
 
     by_office = tx.keeps_rule(
       "only the office changes a scholarship",
@@ -192,6 +199,9 @@ pub State is saved_state.Stored {
     )
     proved require by_applicant
 
+    applied_once = tx.keeps_rule("nobody applies twice", rules.nobody_applies_twice(before, after))
+    proved require applied_once
+
     by_the_right_person = tx.keeps_rule(
       "a request is only changed by the person whose move it is",
       rules.requests_change_by_turns(before, after, tx),
@@ -207,6 +217,10 @@ pub State is saved_state.Stored {
     not_oneself =
       tx.keeps_rule("nobody is their own referee", rules.nobody_is_their_own_referee(before, after))
     proved require not_oneself
+
+    named_once =
+      tx.keeps_rule("nobody is named twice in one file", rules.nobody_is_named_twice(before, after))
+    proved require named_once
 
     by_the_deadline = tx.keeps_rule(
       "no file changes after its deadline",

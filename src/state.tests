@@ -146,7 +146,13 @@ test "nobody is their own referee" {
 }
 
 test "nobody is named twice in one file" {
-  expect sample_state().requests.has_conflict("again", request_to(each("tom", "tom+work")))
+  again = request_to(each("tom", "tom+work"))
+  expect sample_state().requests.has_conflict("again", again)
+  expect not is_allowed("ann", db => db.requests.put("again", again))
+}
+
+test "nobody applies twice" {
+  expect not is_allowed("ann", db => db.applications.put("again", application_by("ann")))
 }
 
 test "no file changes after its deadline" {
@@ -161,4 +167,16 @@ test "no file changes after its deadline" {
 test "only the office marks a file as read, each for themselves" {
   expect is_allowed("dana", db => db.readings.put(("anns", "dana"), in_time))
   expect not is_allowed(each("dana", "bo"), db => db.readings.put(("anns", "bo"), in_time))
+}
+
+test "a new or revised statement makes its file unread" {
+  var before = sample_state()
+  before.readings.put(("anns", "dana"), in_time)
+  (writer, is_cleared) = (each("tom", "eve"), each(true, false))
+  var after = copy before, tx = saved_state.fake_tx(writer, in_time)
+  after.requests.put("{writer}s", request_to(writer, answered))
+  after.statements.put("{writer}s", statement_by(writer, "Poor."))
+  if is_cleared { after.readings.remove(("anns", "dana")) }
+  saved_state.run_rules(before, after, edit tx)
+  expect (tx.broken_rule is none) == is_cleared
 }
