@@ -31,7 +31,7 @@ fn puzzle_of(required: Capacities, referees: [Capacities]) -> Puzzle {
 fn names(capacities: [Capacity]) -> List<Text> { capacities.map(it => Text(it.name)) }
 
 // Tries each referee in the first place, and also leaves it empty.
-fn most_filled(required: [Text], ticks: List<List<Text>>) -> Int {
+pub fn most_filled(required: [Text], ticks: List<List<Text>>) -> Int {
   kind = required.first() else return 0
   var most = most_filled(required[1..], ticks)
   for referee, ticked in ticks {

@@ -3,9 +3,11 @@ import test_tabs { css }
 import server/scenarios { TestClient, anonymous, becomes_true, kill, start }
 import ./account { joined, sign_in_by_form }
 import ./applications { Scene, ann_has_applied }
+import ./coverage { most_filled }
 import ./main { play }
 import ./office { also_applies }
-import ./referees { ann_asks }
+import ./referees { ann_asks, nomination_of }
+import ./scholarships { usual_terms }
 
 with scenarios
 
@@ -160,6 +162,93 @@ test "a statement and its ticks are saved, even if the server crashes or its dis
     expect tom.send(Server.statements.sent(id)) == as_teacher
     expect scene.file().coverage.missing == ["Employer", "Community member"]
   })
+}
+
+// ## Against a plain model
+
+type Writer = tom | eve | cal | dot
+type Capacities = Int where 1 <= it <= 7  // One bit for each of the usual kinds.
+type Move = ask | withdraw | decline | send(Capacities) | revise(Capacities)
+type Moves = List<(Writer, Move)> where it.size <= 12
+type Standing = unasked | asked | declined | sent(Reference)
+
+fn reference_for(capacities: Capacities, turn: Int) -> Reference {
+  ticked = usual_terms.kinds.filter(kind => ((capacities >> (kind.id - 1)) & 1) == 1)
+  Reference { ticks: ticked.map(kind => Text(kind.name)), text: "Written on turn {turn}." }
+}
+
+// Where NOTES.md says that a move leaves a referee, or none if it's refused.
+fn standing_after(standing: Standing, move: Move, turn: Int) -> Standing? {
+  match (standing, move) {
+    (:unasked, :ask) => Standing.asked
+    (:asked, :withdraw) => Standing.unasked
+    (:asked | :declined, :decline) => Standing.declined
+    (:asked | :declined, :send(ticked)) | (:sent(_), :revise(ticked)) =>
+      Standing.sent(reference_for(ticked, turn))
+    else => none
+  }
+}
+
+// The proofs would pass a server that refused everything. Here each allowed move has to succeed.
+// Three statements come first, so that many of the files are complete at some point.
+test "the server agrees with a plain model of one file" (
+  first: (Capacities, Capacities, Capacities),
+  moves: Moves,
+) {
+  set_time_limit(5m)
+  play(() => {
+    scene = ann_has_applied()
+    referees = Writer.all.map(writer => (joined(writer.name), ann_asks(scene, writer.name)))
+    var model = Writer.all.map(_ => Standing.asked)
+    opening: List<(Writer, Move)> = [
+      (:dot, :send(first.0)),
+      (:tom, :send(first.1)),
+      (:cal, :send(first.2)),
+    ]
+    for turn, (writer, move) in opening + moves {
+      (referee, id) = referees[Int(writer)]
+      reply = match move {
+        :ask => scene.ann.post_call(Server.referees.ask(scene.file_id, nomination_of(writer.name)))
+        :withdraw => scene.ann.post_call(Server.referees.withdraw(id))
+        :decline => referee.post_call(Server.statements.decline(id))
+        :send(ticked) => referee.post_call(Server.statements.send(id, reference_for(ticked, turn)))
+        :revise(ticked) => {
+          saved = referee.send(Server.statements.sent(id)) else as_teacher
+          referee.post_call(
+            Server.statements.revise(id, Edit.of(saved, reference_for(ticked, turn)))
+          )
+        }
+      }
+
+      next = standing_after(model[Int(writer)], move, turn)
+      expect reply.status() == if next is none { 400 } else { 200 }
+      if next is some(standing) { model[Int(writer)] = standing }
+      expect_to_match(scene, model)
+    }
+  })
+}
+
+fn expect_to_match(scene: Scene, model: [Standing]) {
+  arrived = model.filter_map(standing => if standing is :sent(reference) {
+    some(copy reference)
+  } else {
+    none
+  })
+
+  filled = most_filled(["Teacher", "Employer", "Community member"], arrived.map(it => it.ticks))
+  file = scene.file()
+  expect file.referees.size == model.count(standing => standing is not :unasked)
+  expect file.coverage.missing.size == 3 - filled
+
+  letters = scene.office.send(Server.office.dossier(scene.file_id)).letters
+  expect letters.size == if filled == 3 { arrived.size } else { 0 }
+  for writer in Writer.all {
+    if filled == 3 and model[Int(writer)] is :sent(reference) {
+      expect letters.any(
+        it => it.name == writer.name and it.text == reference.text and it.ticks == reference.ticks
+      )
+    }
+  }
 }
 
 // ## Through the page
