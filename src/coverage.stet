@@ -93,6 +93,7 @@ pub spec fn leaves_room(
     and holders[place] is none
 }
 
+// `would_help` means what it says: with one more referee of that kind, fewer would be missing.
 pub proof fn helping_leaves_fewer_missing(puzzle: Puzzle, kind: Text, count: Int, later: Puzzle) {
   require not can_beat(puzzle, count), adds_referees(puzzle, [kind], later)
 
@@ -170,9 +171,9 @@ pub proof fn order_makes_no_difference(a: Puzzle, b: Puzzle) {
 
   matching.order_leaves_the_same_gaps(a, b)
   same_gaps_same_kinds(of(a).places, of(b).places)
-  prove of(a).missing == of(b).missing
   count = of(a).missing.size
   prove every kind: Text { would_help(a, kind, count) == would_help(b, kind, count) } by {
+    // What helps in either order helps in the other.
     helps_in_any_order(a, b, kind, count)
     helps_in_any_order(b, a, kind, count)
   }

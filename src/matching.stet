@@ -59,19 +59,14 @@ pub fn Puzzle.solve(self) -> Holders {
   // A referee whom one search couldn't move can never be moved, so later searches skip them.
   var stuck = List.filled(@ticks.size, false)
   for place in 0..@places.size {
-    invariant @allows(holders)
     invariant every later in place..holders.size { holders[later] is none }
     invariant @explains_gaps(holders, stuck, place)
     invariant every count in 0..=place { @is_best(holders, count) }
 
-    spec earlier = holders
     var tried = copy stuck
     if not @fill(place, edit holders, edit tried) { stuck = tried }
 
-    prove every count in 0..=place { gaps(holders, count) == gaps(earlier, count) } by {
-      same_gaps(holders, earlier, count)
-    }
-
+    // Either this place was filled, or everyone who fits it is now stuck.
     prove @explains_gaps(holders, stuck, place + 1)
     prove every other: Holders {
       if @allows(other) { gaps(holders, place + 1) <= gaps(other, place + 1) }
@@ -114,15 +109,11 @@ fn Puzzle.fill(self, place: Int, edit holders: Holders, edit tried: List<Bool>) 
 
   for referee in 0..@ticks.size {
     invariant holders == old holders and tried.size == @ticks.size
-    invariant every earlier in 0..referee {
-      if @fits(place, earlier) { tried[earlier] }
-    }
 
     invariant every other in 0..tried.size {
       if (old tried)[other] { tried[other] }
     }
 
-    invariant tried.count(it => not it) <= (old tried).count(it => not it)
     invariant @are_stuck(holders, old tried, tried)
 
     if tried[referee] or not @fits(place, referee) { continue }

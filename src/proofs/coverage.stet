@@ -64,12 +64,6 @@ proof fn missing_kind_helps(puzzle: Puzzle, found: Coverage, kind: Text) {
   require found.describes(puzzle), found.missing.has(kind)
 
   claim would_help(puzzle, kind, found.missing.size)
-
-  holders = found.places.map(place => place.holder)
-  prove any place in found.places { place.holder is none and place.kind == kind }
-  if found.places.find_where(place => place.holder is none and place.kind == kind) is some(gap) {
-    prove leaves_room(puzzle, holders, gap, kind, found.missing.size)
-  }
 }
 
 proof fn newcomer_takes_the_place(
@@ -102,8 +96,6 @@ proof fn newcomer_leaves_a_place(
 
   if holders.find(some(puzzle.ticks.size)) is some(place) {
     prove leaves_room(puzzle, holders.with_item_at(place, none), place, kind, count)
-  } else {
-    prove puzzle.allows(holders)
   }
 }
 
@@ -132,6 +124,5 @@ proof fn helps_in_any_order(a: Puzzle, b: Puzzle, kind: Text, count: Int) {
     }
   } by {
     matching.renumbering_keeps_a_matching(a, b, holders, holders.size)
-    prove leaves_room(b, matching.renumbered(a, b, holders), place, kind, count)
   }
 }

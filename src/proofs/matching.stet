@@ -20,7 +20,6 @@ proof fn too_few_referees(
 
   filled = range_list(0, count).filter(place => is_held(other, place))
   used = holders[..count].filter(holder => holder is not none)
-  prove every place in filled { holders[..count].has(partner(holders, stuck, other, place)) }
   prove every place in filled { used.has(partner(holders, stuck, other, place)) }
   prove every a in filled {
     every b in filled {
@@ -30,7 +29,6 @@ proof fn too_few_referees(
 
   pigeonhole(filled, place => partner(holders, stuck, other, place), used)
   count_held(other, count)
-  prove used.size == count - gaps(holders, count)
 }
 
 spec fn is_held(holders: [Int?], place: Int) -> Bool {
@@ -48,15 +46,6 @@ proof fn count_held(holders: [Int?], count: Int) {
   claim range_list(0, count).count(place => is_held(holders, place)) == count - gaps(holders, count)
 
   if count > 0 { count_held(holders, count - 1) }
-}
-
-proof fn same_gaps(a: [Int?], b: [Int?], count: Int) {
-  require 0 <= count <= a.size, count <= b.size
-  require every place in 0..count { (a[place] is none) == (b[place] is none) }
-
-  claim gaps(a, count) == gaps(b, count)
-
-  if count > 0 { same_gaps(a, b, count - 1) }
 }
 
 // ## The referees' order
@@ -107,10 +96,7 @@ proof fn referees_pair_up(from: [List<Text>], to: [List<Text>]) {
     every i in 0..j { new_position(from, to, i) != new_position(from, to, j) }
   }
 
-  prove every i in 0..from.size { 0 <= from[..i].count_of(from[i]) < to.count_of(from[i]) } by {
-    counts_grow(from, i, from.size)
-    permutation_count_of(from, to, from[i])
-  }
+  prove every i in 0..from.size { 0 <= from[..i].count_of(from[i]) < to.count_of(from[i]) }
 
   prove every j in 0..from.size {
     every i in 0..j { new_position(from, to, i) != new_position(from, to, j) }
@@ -127,7 +113,6 @@ pub proof fn renumbering_keeps_a_matching(from: Puzzle, to: Puzzle, holders: [In
   claim gaps(renumbered(from, to, holders), count) == gaps(holders, count)
 
   referees_pair_up(from.ticks, to.ticks)
-  same_gaps(renumbered(from, to, holders), holders, count)
 }
 
 // Each order's matching is the best for every count, so the two agree place by place.
@@ -140,11 +125,9 @@ pub proof fn order_leaves_the_same_gaps(a: Puzzle, b: Puzzle) {
   prove every count in 0..=a.places.size { gaps(first, count) == gaps(second, count) } by {
     renumbering_keeps_a_matching(a, b, first, count)
     renumbering_keeps_a_matching(b, a, second, count)
-    prove a.is_best(first, count) and b.is_best(second, count)
   }
 
   prove every place in 0..a.places.size { (first[place] is none) == (second[place] is none) } by {
-    prove gaps(first, place) == gaps(second, place)
     prove gaps(first, place + 1) == gaps(second, place + 1)
   }
 }
