@@ -17,31 +17,47 @@ Open http://127.0.0.1:8081, sign in as that admin and add a scholarship. Applica
 To check it, run `stet prove --thorough` and `stet test --thorough --scripts`. The tests and `--watch` need Node 22.15 or later, and test/largest_file.py needs Python 3.9 or later.
 
 ## What's proved
-**The matching** (src/matching.stet and src/coverage.stet), for any requirements and any ticks, in any order:
+The proofs cover calls that return, and take the word of Stet's store for what it holds. Two addresses have the same *mailbox* if they differ only in case or a +tag. That a +tag is ignored is proved. That case is ignored, and that nothing else is, is only tested.
+
+**The matching** (src/matching.stet and src/coverage.stet), for any requirements and any ticks:
 - Each referee fills at most one requirement, and only of a kind that they ticked.
-- A file is complete exactly when some matching fills every requirement. Otherwise a kind is named as missing.
+- A file is complete exactly when some matching fills every requirement.
+- No matching leaves fewer missing, and a new referee for each missing kind would complete the file.
+- A kind is named, as missing or as helpful, exactly when one more referee of that kind would leave fewer missing.
+- The referees' order makes no difference to which kinds are named.
 - The search always ends.
 
-**Who can open a statement** (src/access.stet). The compiler checks that only one function looks inside one. That function never gives it to the file's applicant, whatever their role. It gives it to anyone else exactly when they wrote it, or they're in the office and the file is complete.
+**From a saved file to its matching** (src/files.stet):
+- The matching is given as many places of each kind as the scholarship requires, and each of the file's requests once, unless it was withdrawn. It's given just the ticks of the statements that have arrived.
+- The server sends that matching to the applicant and the office. Whoever it names for a place has sent that file a statement with that tick.
 
-**Every change that the server can save** (src/rules.stet):
+**Who can open a statement** (src/access.stet):
+- The compiler checks that only one function looks inside one, and that the code which words the mail about a file never does.
+- That function never gives it to the file's applicant, or to another account with their mailbox, whatever its role. It gives it to anyone else exactly when they wrote it, or they're in the office and the file is complete.
+- What it gives is the statement that's saved for that request, and so are the words that its referee and the office are sent. Sending saves the words and ticks that were sent, and changes no other statement.
+
+**That no query gives a statement away** (src/privacy.stet). Whatever a statement says, someone who may not read it gets the same reply or refusal from every query, apart from the list of accounts, which is only tested. A new query has to be added there by hand. This says nothing of mutations, or of how long a reply takes.
+
+**Every change that the server can save** (src/rules.stet). The store also checks these on every change. They don't cover rows that another release saved.
 - Only the referee who was named writes a statement, ticks or declines, and only the applicant asks or withdraws.
 - A statement is never removed or moved to another file, and ticks are never saved without one.
-- Nobody names themselves as a referee. Telling that two addresses are the same is only tested.
-- People apply only for themselves. Once a scholarship has closed nobody applies, and no request or statement changes. The moment that it closes is only tested.
+- Nobody names their own mailbox as a referee, or one mailbox twice in a file.
+- People apply only for themselves, and once for each scholarship. Once it has closed nobody applies, and no request or statement changes. The moment that it closes is only tested.
 - Only the office changes a scholarship, and once someone has applied, it and its requirements stay.
+- A person's name and address are saved once, from their own account, and are never changed or removed. That joining saves them, with the address that was confirmed, is only tested. The compiler checks that nothing calls Stet's functions that rename an account.
+- Only the office marks a file as read, each for themselves, and a new or revised statement clears those marks.
 
 ## What's only tested
-- Gathering a file's ticks and requirements to give to the matching.
-- Which kinds are named as missing or helpful, and that as few as possible are missing. Tests compare those with trying every matching, and check that the referees' order makes no difference.
-- That nothing else gives a statement away. One test plays a scene with two different statements and compares the applicant's replies, and another reads their mail.
-- That allowed calls succeed, all that the page shows, the mail and its limits, races, lost replies and crashes.
-- That nobody is named twice in a file, nobody applies twice, no account's address changes, and only the office marks files as read. The store also checks these on every change.
+- That allowed calls succeed, that a revision saves what was typed, and that the office gets every statement in a complete file. One test compares the server with a plain model, on generated moves.
+- That no mutation gives a statement away. Tests play a scene with two different statements or revisions, and compare every reply to the applicant and another referee, to an applicant who is in the office, and to the office while the file is incomplete. They can't make those people succeed at marking a file as read, withdrawing an invitation or setting a password, so a leak from those calls would be missed.
+- The office's totals and its "Counts as" labels, and whom an applicant has yet to ask.
+- Who may see a file or a request, signing in and roles.
+- All that the page shows, the mail and its limits, races, lost replies and crashes.
 
-Nothing can tell that two unrelated addresses belong to one person. So an applicant could pose as a referee, or read their file if an admin put their second account in the office. Statements aren't encrypted on the server's disk.
+Nothing can tell that two unrelated addresses belong to one person. So an applicant could pose as a referee, or read their file if an admin put such an account of theirs in the office. Statements aren't encrypted on the server's disk.
 
 ## Reading the code
-Start with src/matching.stet. Then src/state.stet has the data, src/rules.stet says how it may change, and src/access.stet says who may see it. The calls for applicants are in applications.stet and referees.stet, those for referees in statements.stet, and the office's in scholarships.stet and office.stet. The page starts in site/src/app.stet.
+Start with src/matching.stet. Then src/state.stet has the data, src/rules.stet says how it may change, and src/access.stet says who may see it. The calls for applicants are in applications.stet and referees.stet, those for referees in statements.stet, and the office's in scholarships.stet and office.stet. The page starts in site/src/app.stet. The matching's longer proofs are in src/proofs/.
 
 The page uses Stet's look, data table, dialogs, menus, toasts, avatars and icons. The matching diagram and the progress meter are drawn by hand, since Stet has no part for those.
 
