@@ -66,6 +66,18 @@ test "nor can they read it from an office account with another spelling of their
   })
 }
 
+test "nor from one with the ASCII form of their domain" {
+  play(() => {
+    scene = also_applies(ann_has_applied(), "bo@müller.example")
+    for kind in usual_terms.kinds { _ = writes(scene, "referee{kind.id}", [kind.name]) }
+    in_ascii = "bo@xn--mller-kva.example"
+    second_account = joined(in_ascii)
+    scene.office.send(Server.people.set_role(id_of(scene.office, in_ascii), :staff))
+    own = second_account.send(Server.office.dossier(scene.file_id))
+    expect own.stage is :own_file and own.letters.is_empty()
+  })
+}
+
 // ## Through the page
 
 // The same scene, with someone else in Ann's part.

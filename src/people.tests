@@ -1,6 +1,6 @@
 import test_tabs { open_tab }
 import server/scenarios { TestClient, anonymous, checkpoint, wait }
-import ./account { mailed_code, signed_in }
+import ./account { address_of, mailed_code, signed_in }
 import ./applications { ann_has_applied }
 import ./main { play }
 import ./people
@@ -19,7 +19,7 @@ pub fn invited(name: Str, role: Role = :member) -> (TestClient, Text) {
 
 pub fn id_of(staff: TestClient, name: Str) -> Text {
   everyone = staff.send(Server.people.list())
-  copy (everyone.first_where(it => it.email == "{name}@example.com") else panic("not listed")).id
+  copy (everyone.first_where(it => it.email == address_of(name)) else panic("not listed")).id
 }
 
 test "an admin invites someone as staff, demotes them, and disables them"

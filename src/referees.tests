@@ -1,14 +1,15 @@
 import tasks
 import test_tabs { css }
 import server/scenarios { wait }
-import ./account { joined }
+import ./account { address_of, joined }
 import ./applications { Scene, ann_has_applied }
 import ./main { play }
+import ./office { also_applies }
 
 with scenarios
 
 pub fn nomination_of(name: Str, asked_as: Str = "Teacher") -> Nomination {
-  Nomination { name, email: Email.read("{name}@example.com") else never, asked_as }
+  Nomination { name, email: Email.read(address_of(name)) else never, asked_as }
 }
 
 // Has Ann ask this person, and returns the request's id.
@@ -23,6 +24,14 @@ test "nobody is their own referee, however they spell their address" {
     for spelling in ["ann", "ANN", "ann+teacher"] {
       expect ann_asks(scene, spelling) fails e and e.message == "You can't be your own referee."
     }
+  })
+}
+
+test "nor by the ASCII form of their domain" {
+  play(() => {
+    scene = also_applies(ann_has_applied(), "bo@müller.example")
+    expect ann_asks(scene, "bo@xn--mller-kva.example") fails e
+      and e.message == "You can't be your own referee."
   })
 }
 
