@@ -5,7 +5,7 @@ The brief doesn't settle these. Each says what the app does for now.
 
 - **Are a referee's ticks confidential, as their statement is?** No. The list of what's missing would mostly give them away, so the applicant sees them, and the referee is told so before sending.
 - **May the office read a file that isn't complete?** No, not even after the deadline. It sees who was asked and what's missing, and can extend the deadline.
-- **What makes two referees, or a reader and an applicant, the same person?** Their email address, ignoring case and any +tag. The app can't tell that two unrelated addresses are one person's, or the applicant's own, so the office is shown each address.
+- **What makes two referees, or a reader and an applicant, the same person?** Their email address, ignoring case, any +tag and the form of its domain, as in müller.example and xn--mller-kva.example. The app can't tell that two unrelated addresses are one person's, or the applicant's own, so the office is shown each address.
 - **Whose day is the deadline?** Everyone's. A scholarship closes once that date has ended everywhere on Earth, which is noon UTC on the next day.
 - **Can an applicant take back a whole application?** No. They can only withdraw the requests that haven't been answered.
 

@@ -17,7 +17,7 @@ Open http://127.0.0.1:8081, sign in as that admin and add a scholarship. Applica
 To check it, run `stet prove --thorough` and `stet test --thorough --scripts`. The tests and `--watch` need Node 22.15 or later, and test/largest_file.py needs Python 3.9 or later.
 
 ## What's proved
-The proofs cover calls that return, and take the word of Stet's store for what it holds. Two addresses have the same *mailbox* if they differ only in case or a +tag. That a +tag is ignored is proved. That case is ignored, and that nothing else is, is only tested.
+The proofs cover calls that return, and take the word of Stet's store for what it holds. Two addresses have the same *mailbox* if they differ only in case, a +tag or the form of their domain, as müller.example and xn--mller-kva.example do. That a +tag is ignored is proved, and the rest of that is only tested.
 
 **The matching** (src/matching.stet and src/coverage.stet), for any requirements and any ticks:
 - Each referee fills at most one requirement, and only of a kind that they ticked.
