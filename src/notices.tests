@@ -87,3 +87,22 @@ test "a referee is mailed at most once a day, and only at the applicant's word" 
     expect mail_count("tom", since) == 2 and not tab.is_visible("Remind tom")
   })
 }
+
+test "a referee who keeps changing their ticks can't flood the applicant with mail" {
+  play(() => {
+    scene = ann_has_applied()
+    (tom, id) = writes(scene, "tom", ["Teacher"])
+    wait(20s)
+    since = checkpoint()
+    for _ in 0..10 {
+      for kind in ["Employer", "Community member"] {
+        revise_to(tom, id, Reference { ..as_teacher, ticks: [kind] })
+        wait(1s)
+      }
+    }
+
+    expect mail_count("ann", since) == 10
+    expect last_mail("ann", since).contains("We won't email you about their next changes")
+    expect scene.file().coverage.missing == ["Teacher", "Employer"]
+  })
+}
