@@ -1,3 +1,4 @@
+import calls { Edit }
 import test_tabs { open_tab }
 import server/scenarios { Checkpoint, checkpoint, last_as_reply, wait }
 import ./account { join_by_form, joined }
@@ -104,5 +105,44 @@ test "a referee who keeps changing their ticks can't flood the applicant with ma
     expect mail_count("ann", since) == 10
     expect last_mail("ann", since).contains("We won't email you about their next changes")
     expect scene.file().coverage.missing == ["Teacher", "Employer"]
+  })
+}
+
+type Move = ask | ask_with_new_tag | remind | withdraw | decline | send | reword | change_ticks
+
+test "no two moves go on sending mail, however often they're repeated in a day" {
+  set_time_limit(5m)
+  moves = [each(Move.all), each(Move.all)]
+  play(() => {
+    scene = ann_has_applied()
+    (tom, id) = (joined("tom"), ann_asks(scene, "tom"))
+    for round in 1..=12 {
+      since = checkpoint()
+      for move in moves {
+        saved = tom.send(Server.statements.sent(id)) catch _ { none }
+        was = saved else as_teacher
+        _ = match move {
+          :ask => scene.ann.post_call(Server.referees.ask(scene.file_id, nomination_of("tom")))
+          :ask_with_new_tag =>
+            scene.ann.post_call(Server.referees.ask(scene.file_id, nomination_of("tom+{round}")))
+          :remind => scene.ann.post_call(Server.referees.remind(id))
+          :withdraw => scene.ann.post_call(Server.referees.withdraw(id))
+          :decline => tom.post_call(Server.statements.decline(id))
+          :send => tom.post_call(Server.statements.send(id, as_teacher))
+          :reword => {
+            now = Reference { ..was, text: "{was.text} Truly." }
+            tom.post_call(Server.statements.revise(id, Edit.of(was, now)))
+          }
+          :change_ticks => {
+            kind = if was.ticks.has("Teacher") { "Employer" } else { "Teacher" }
+            now = Reference { ..was, ticks: [kind] }
+            tom.post_call(Server.statements.revise(id, Edit.of(was, now)))
+          }
+        }
+      }
+
+      wait(2s)
+      if round == 12 { expect since.outgoing_calls("MAIL").is_empty() }
+    }
   })
 }
