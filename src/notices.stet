@@ -50,21 +50,31 @@ pub fn tell_referee(db: State, edit tx: Tx, request_id: Str, request: Request, i
   })
 }
 
-pub type News = arrived | ticks_changed | declined
+pub type News = arrived | ticks_changed(times: Int) | declined
+
+// A referee can change their ticks any number of times, so the mail about that needs a limit.
+const max_tick_mails = 10
 
 // Call this once the request is saved, so that the mail says what's missing now.
 pub fn tell_applicant(db: State, edit tx: Tx, request: Request, news: News) {
   claim never uses private_rows.read_as
 
+  if news is :ticks_changed(times) and times > max_tick_mails { return }
   application = db.application_of(request)
   file = files.shown(db, request.file_id, application, tx.now)
   subject = match news {
     :arrived => "The statement from {request.name} has arrived"
-    :ticks_changed => "{request.name} has changed how they know you"
+    :ticks_changed(_) => "{request.name} has changed how they know you"
     :declined => "{request.name} can't give you a reference"
   }
 
-  text = "{subject}.\n\nYour file for {file.scholarship.terms.title} is {standing(file.coverage)}."
+  warning = if news == :ticks_changed(max_tick_mails) {
+    " We won't email you about their next changes, so check your file before the deadline."
+  } else {
+    ""
+  }
+
+  text = "{subject}.{warning}\n\nYour file for {file.scholarship.terms.title} is {standing(file.coverage)}."
   to = db.applicant_of(application).email
   Notices {}.add(edit tx, file.id, Notice { to, subject, text, screen: "files", id: file.id })
 }

@@ -49,7 +49,7 @@ pub ApplicationIndexes is store.Indexes<Text, Application> {
 }
 
 // The part of a reference that its applicant may see.
-pub data Answer { ticks: Ticks, arrived_at: Moment }
+pub data Answer { ticks: Ticks, arrived_at: Moment, tick_changes: Int = 0 }
 
 // The part that they may not. `signed` is the writer's own name for themselves, since the one in
 // the request is whatever the applicant typed.

@@ -106,9 +106,11 @@ export mutation revise(
   if revised == saved { return saved }
 
   check_ticks(db, request, revised.ticks)
+  has_new_ticks = revised.ticks.sorted() != saved.ticks.sorted()
+  tick_changes = if has_new_ticks { answer.tick_changes + 1 } else { answer.tick_changes }
   db.requests.put(id, Request {
     ..request,
-    status: :answered(Answer { ..answer, ticks: revised.ticks }),
+    status: :answered(Answer { ..answer, ticks: revised.ticks, tick_changes }),
   })
 
   db.statements.put(id, Private(user.id, Statement {
@@ -118,9 +120,7 @@ export mutation revise(
   }))
 
   readings.clear(edit db, request.file_id)
-  if revised.ticks.sorted() != saved.ticks.sorted() {
-    notices.tell_applicant(db, edit tx, request, :ticks_changed)
-  }
+  if has_new_ticks { notices.tell_applicant(db, edit tx, request, :ticks_changed(tick_changes)) }
 
   revised
 }
