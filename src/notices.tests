@@ -1,6 +1,6 @@
 import calls { Edit }
 import test_tabs { open_tab }
-import server/scenarios { Checkpoint, checkpoint, last_as_reply, wait }
+import server/scenarios { Checkpoint, checkpoint, last_as_reply, set_peer, wait }
 import ./account { join_by_form, joined }
 import ./applications { ann_has_applied }
 import ./main { play }
@@ -144,5 +144,25 @@ test "no two moves go on sending mail, however often they're repeated in a day" 
       wait(2s)
       if round == 12 { expect since.outgoing_calls("MAIL").is_empty() }
     }
+  })
+}
+
+test "a mail that was held up doesn't call a file complete when it no longer is" {
+  play(() => {
+    scene = ann_has_applied()
+    _ = writes(scene, "tom", ["Teacher"])
+    _ = writes(scene, "cal", ["Community member"])
+    (eve, id) = (joined("eve"), ann_asks(scene, "eve"))
+    wait(20s)
+    set_peer("smtp", :down)
+    eve.send(Server.statements.send(id, Reference { ..as_teacher, ticks: ["Employer"] }))
+    wait(10m)
+
+    since = checkpoint()
+    set_peer("smtp", :ok)
+    revise_to(eve, id, as_teacher)
+    wait(20m)
+    expect mail_count("ann", since) == 2
+    expect last_mail("ann", since).contains("is still missing: Employer.")
   })
 }

@@ -120,7 +120,9 @@ export mutation revise(
   }))
 
   readings.clear(edit db, request.file_id)
-  if has_new_ticks { notices.tell_applicant(db, edit tx, request, :ticks_changed(tick_changes)) }
+  if has_new_ticks {
+    notices.tell_applicant(db, edit tx, request, :ticks_changed(tick_changes))
+  }
 
   revised
 }
