@@ -1,6 +1,6 @@
 import calls { Edit }
 import test_tabs { open_tab }
-import server/scenarios { Checkpoint, checkpoint, last_as_reply, set_peer, wait }
+import server/scenarios { Checkpoint, PeerResponse, checkpoint, last_as_reply, set_peer, wait }
 import ./account { join_by_form, joined }
 import ./applications { ann_has_applied }
 import ./main { play }
@@ -164,5 +164,29 @@ test "a mail that was held up doesn't call a file complete when it no longer is"
     wait(20m)
     expect mail_count("ann", since) == 2
     expect last_mail("ann", since).contains("is still missing: Employer.")
+  })
+}
+
+test "whichever mail is held up, and however, the last one says how the file stands" {
+  set_time_limit(5m)
+  held_up = each(0..3)
+  (trouble, duration) = (each(PeerResponse.down, :drop, :stall, :slow(20s)), each(1s, 30s, 10m))
+  play(() => {
+    scene = ann_has_applied()
+    (tom, id, since) = (joined("tom"), ann_asks(scene, "tom"), checkpoint())
+    for turn in 0..=3 {
+      set_peer("smtp", if turn == held_up { trouble } else { :ok }, optional: true)
+      match turn {
+        0 => tom.send(Server.statements.decline(id))
+        1 => tom.send(Server.statements.send(id, as_teacher))
+        2 => revise_to(tom, id, Reference { ..as_teacher, ticks: ["Employer"] })
+        else => revise_to(tom, id, Reference { ..as_teacher, ticks: ["Community member"] })
+      }
+
+      wait(if turn == held_up { duration } else { 10ms })
+    }
+
+    wait(20m)
+    expect last_mail("ann", since).contains("is still missing: Teacher, Employer.")
   })
 }
