@@ -44,4 +44,5 @@ So that those mean something:
 - A half-written statement stays on the referee's device until they send it or sign out.
 - Each person in the office marks files as read for themselves. A new or revised statement clears everyone's marks on that file.
 - An applicant is emailed when a statement arrives, its ticks change or a referee declines, but not when only its text changes. They hear of each referee's first 10 changes of ticks, and the last of those mails says that no more will come.
+- A mail to an applicant says how their file stands when it's sent, even if it was held up.
 - Until someone accepts an invitation, the office can withdraw it, or correct their name by inviting them again.

@@ -12,8 +12,17 @@ import ./files { ApplicantFile }
 import ./mail_settings { Mailer }
 import ./state { database, Request, State }
 
-// The mail ends with a link to /`screen`/`id`.
-data Notice { to: Text, subject: Text, text: Text, screen: Text, id: Text }
+// The mail ends with a link to /`screen`/`id`. With `adds_standing`, it first says how the file
+// `id` stands. That's looked up as it's sent, since a mail that was held up can follow a newer one.
+data Notice {
+  to: Text,
+  subject: Text,
+  text: Text,
+  screen: Text,
+  id: Text,
+  adds_standing: Bool = false,
+}
+
 Notice is Json { is_saved = true }
 
 data Notices {}
@@ -55,13 +64,10 @@ pub type News = arrived | ticks_changed(times: Int) | declined
 // A referee can change their ticks any number of times, so the mail about that needs a limit.
 const max_tick_mails = 10
 
-// Call this once the request is saved, so that the mail says what's missing now.
 pub fn tell_applicant(db: State, edit tx: Tx, request: Request, news: News) {
   claim never uses private_rows.read_as
 
   if news is :ticks_changed(times) and times > max_tick_mails { return }
-  application = db.application_of(request)
-  file = files.shown(db, request.file_id, application, tx.now)
   subject = match news {
     :arrived => "The statement from {request.name} has arrived"
     :ticks_changed(_) => "{request.name} has changed how they know you"
@@ -74,9 +80,26 @@ pub fn tell_applicant(db: State, edit tx: Tx, request: Request, news: News) {
     ""
   }
 
-  text = "{subject}.{warning}\n\nYour file for {file.scholarship.terms.title} is {standing(file.coverage)}."
-  to = db.applicant_of(application).email
-  Notices {}.add(edit tx, file.id, Notice { to, subject, text, screen: "files", id: file.id })
+  Notices {}.add(edit tx, request.file_id, Notice {
+    to: db.applicant_of(db.application_of(request)).email,
+    subject,
+    text: "{subject}.{warning}",
+    screen: "files",
+    id: request.file_id,
+    adds_standing: true,
+  })
+}
+
+fn Notice.worded(self, db: State, now: Moment) -> Text {
+  claim never uses private_rows.read_as
+
+  if not @adds_standing { return @text }
+  application = db.applications.get(@id) else panic("an application is never removed")
+  file = files.shown(db, @id, application, now) catch _ {
+    panic("a scholarship with applicants is never removed")
+  }
+
+  "{@text}\n\nYour file for {file.scholarship.terms.title} is {standing(file.coverage)}."
 }
 
 fn standing(found: Coverage) -> Text {
@@ -89,7 +112,10 @@ fn standing(found: Coverage) -> Text {
 // Sends until the server stops. account_mail logs what's wrong with the settings.
 pub fn send_queued() {
   (mailer, site_url) = (mail_settings.mailer(), mail_settings.site_url()) catch _ { return }
-  Notices {}.run_calls(database, :one_peer, job => send(mailer, site_url, job))
+
+  // A file's mails go one at a time, so that a slow one can't be overtaken once it's worded.
+  options = jobs.Options { max_concurrent_per_owner: 1 }
+  Notices {}.run_calls(database, :one_peer, job => send(mailer, site_url, job), options: options)
 }
 
 fn send(mailer: Mailer, site_url: Href, job: jobs.Job<Notice>) {
@@ -101,7 +127,7 @@ fn send(mailer: Mailer, site_url: Href, job: jobs.Job<Notice>) {
     sender: smtp.Mailbox { name: "The Right Three References", address: mailer.sender },
     to: [smtp.Mailbox { name: "", address }],
     subject: notice.subject,
-    text: "{notice.text}\n\n{link}\n",
+    text: "{notice.worded(database.state(), Clock.now())}\n\n{link}\n",
   }
 
   jobs.require_sent(mail.try_send_smtp(mailer.relay, job.idempotency_key, message))
