@@ -1,15 +1,17 @@
 import calls { Edit, Seen }
 import server/access_test { Customer }
-import server/scenarios { TestClient, anonymous, wait }
+import server/scenarios { TestClient, anonymous, checkpoint, wait }
 import server/two_worlds { Worlds }
-import ./account { joined, signed_in }
+import ../share/terms { Kind, Terms }
+import ./account { address_of, joined, mailed_code, signed_in }
 import ./main { play }
 import ./people { id_of, invited }
 import ./referees { ann_asks, nomination_of }
 import ./scholarships { usual_terms }
 import ./statements { Reference, as_teacher, writes }
 import ./applications { Scene, ann_has_applied }
-import ./office
+import ./office { also_applies }
+import ./reset
 
 // This fails if a user can see or change what's another's, or use what's only for staff. It finds
 // each export by itself. What's meant to be shared is listed.
@@ -89,7 +91,7 @@ fn toms_words_are_hidden(
   outsiders: [TestClient],
 ) {
   (tom, id) = (joined("tom"), ann_asks(scene, "tom"))
-  slow_id = ann_asks(scene, "slow")
+  (slow_id, other_file_id) = (ann_asks(scene, "slow"), another_complete_file(scene))
   wait(24h)  // so that a reminder can be sent
   earlier = Reference { ticks: ["Employer"], text: "I hardly know her." }
   harsh = Reference { ..as_teacher, text: "I can't recommend her, for several reasons." }
@@ -112,6 +114,10 @@ fn toms_words_are_hidden(
   scene.ann.send(Server.referees.remind(slow_id))
   scene.ann.send(Server.referees.withdraw(slow_id))
 
+  for i, outsider in outsiders {
+    tries_office_work(scene, outsider, "guest{i}", other_file_id)
+  }
+
   // These refusals are compared too. The first call guesses Tom's words, and is right in one world.
   for outsider in outsiders {
     _ = outsider.post_call(Server.statements.revise(id, Edit.of(as_teacher, earlier)))
@@ -119,6 +125,30 @@ fn toms_words_are_hidden(
     _ = outsider.post_call(Server.referees.remind(id))
     _ = outsider.post_call(Server.referees.withdraw(id))
   }
+}
+
+// Returns the id of a file that anyone in the office may read.
+fn another_complete_file(scene: Scene) -> Text {
+  terms = Terms { ..usual_terms, kinds: [Kind { id: 1, name: "Teacher" }] }
+  scholarship_id = scene.office.send(Server.scholarships.add(terms))
+  bos = also_applies(Scene { ..scene, scholarship_id }, "bo")
+  _ = writes(bos, "tia", ["Teacher"])
+  bos.file_id
+}
+
+// two_worlds can't make up arguments for these calls. The first two succeed for the office.
+fn tries_office_work(scene: Scene, outsider: TestClient, guest: Str, file_id: Str) {
+  version = scene.office.send(Server.office.dossier(file_id)).version
+  _ = outsider.post_call(Server.office.mark_read(file_id, Seen.of(version)))
+
+  inviting = Server.people.invite(guest, address_of(guest), :member)
+  scene.office.send(inviting)
+  _ = outsider.post_call(Server.people.withdraw(id_of(scene.office, guest)))
+
+  wait(20s)  // so that the first link has been mailed
+  since = checkpoint()
+  scene.office.send(inviting)
+  outsider.send(Server.reset.set_password(mailed_code(guest, since), "a-password"))
 }
 
 // ## The users whom each route has to keep apart
