@@ -42,19 +42,19 @@ The proofs cover calls that return, and take the word of Stet's store for what i
 - Only the referee who was named writes a statement, ticks or declines, and only the applicant asks or withdraws.
 - A statement is never removed or moved to another file, and ticks are never saved without one.
 - Nobody names their own mailbox as a referee, or one mailbox twice in a file.
-- People apply only for themselves, and once for each scholarship. Once it has closed nobody applies, and no request or statement changes. The moment that it closes is only tested.
+- People apply only for themselves, and each account once for each scholarship. Once it has closed nobody applies, and no request or statement changes. The moment that it closes is only tested.
 - Only the office changes a scholarship, and once someone has applied, it and its requirements stay.
-- A person's name and address are saved once, from their own account, and are never changed or removed. That joining saves them, with the address that was confirmed, is only tested. The compiler checks that nothing calls Stet's functions that rename an account.
+- A person's name and address are saved once, from their own account, and are never changed or removed. An invited person's name is the one that the office typed. That joining saves them, with the address that was confirmed, is only tested. The compiler checks that nothing calls Stet's functions that rename an account.
 - Only the office marks a file as read, each for themselves, and a new or revised statement clears those marks.
 
 ## What's only tested
 - That allowed calls succeed, that a revision saves what was typed, and that the office gets every statement in a complete file. One test compares the server with a plain model, on generated moves.
-- That no mutation gives a statement away. Tests play a scene with two different statements or revisions, and compare every reply to the applicant and another referee, to an applicant who is in the office, and to the office while the file is incomplete. They can't make those people succeed at marking a file as read, withdrawing an invitation or setting a password, so a leak from those calls would be missed.
+- That no mutation gives a statement away. Tests play a scene with two different statements or revisions, and compare every reply to the applicant and another referee, to an applicant who is in the office, and to the office while the file is incomplete.
 - The office's totals and its "Counts as" labels, and whom an applicant has yet to ask.
 - Who may see a file or a request, signing in and roles.
 - All that the page shows, the mail and its limits, races, lost replies and crashes.
 
-Nothing can tell that two unrelated addresses belong to one person. So an applicant could pose as a referee, or read their file if an admin put such an account of theirs in the office. Statements aren't encrypted on the server's disk.
+Addresses with different mailboxes count as different people, even Gmail addresses that differ only in dots, or the two forms of a domain that has symbols, such as ☃.net. So an applicant could pose as a referee, or read their file from such an account in the office, which they can arrange themselves if they're made an admin. Statements aren't encrypted on the server's disk.
 
 ## Reading the code
 Start with src/matching.stet. Then src/state.stet has the data, src/rules.stet says how it may change, and src/access.stet says who may see it. The calls for applicants are in applications.stet and referees.stet, those for referees in statements.stet, and the office's in scholarships.stet and office.stet. The page starts in site/src/app.stet. The matching's longer proofs are in src/proofs/.
