@@ -3,19 +3,9 @@
 ## Open questions
 The brief doesn't settle these. Each says what the app does for now.
 
-- **Are a referee's ticks confidential, as their statement is?** No. The list of what's missing would mostly give them away, so the applicant sees them, and the referee is told so before sending.
-- **May the office read a file that isn't complete?** No, not even after the deadline. It sees who was asked and what's missing, and can extend the deadline.
-- **What makes two referees, or a reader and an applicant, the same person?** Their email address, ignoring case, any +tag and the form of its domain, as in müller.example and xn--mller-kva.example. The app can't tell that two unrelated addresses are one person's, or the applicant's own, so the office is shown each address.
-- **Should dots in a Gmail address be ignored too?** They aren't, though Gmail delivers ann.lee@ and annlee@ to one person, who can therefore be their own referee, or count as several. Ignoring them would stop the server from starting if a saved file already named both.
-- **May one person apply twice, from a second account under a +tag?** Yes. Refusing that would also turn away siblings who share a parent's mailbox.
 - **What may an applicant do once they're in the office?** Everything but read their own file. They can read their rivals' statements, disable their rivals and move the deadline. As an admin, they can invite another address of theirs as staff, and read their own file from that. The alternative is to give no role to anyone who has applied.
-- **Who chooses an invited person's name?** Whoever invites them, for good, and it heads their statements. So an applicant in the office can choose their referee's. The first admin is always "Admin". People could instead give their own name as they accept.
-- **Can a referee's address have letters beyond ASCII?** No, though an account's can. So åsa@ can't be asked, and someone at müller.example needs an account at xn--mller-kva.example, as their mail tells them.
 - **Does correcting a +tag send a new mail?** Not within a day of the last, whose link then names the wrong address. Sending one would get round the daily limit.
 - **How much mail may a stranger cause?** Anyone can join, and mail 30 addresses a day for each open scholarship, with a note of their own. There's no limit across accounts. The office could instead approve applicants, or set a daily total.
-- **Should a half-written statement outlast a session that ends by itself?** It's erased if the page is then reloaded, in case the applicant uses that computer too.
-- **Whose day is the deadline?** Everyone's. A scholarship closes once that date has ended everywhere on Earth, which is noon UTC on the next day.
-- **Can an applicant take back a whole application?** No. They can only withdraw the requests that haven't been answered.
 
 ## Rules that always hold
 Who may see and do what:
@@ -25,7 +15,7 @@ Who may see and do what:
 - **The office** is the staff and admins. It sets up scholarships, follows every file, and reads the complete ones. It can't write or change anyone else's statement.
 
 From the brief:
-1. An applicant can see that a statement arrived, but can never read it, even if they later join the office, or have an account there under another spelling of their address, as far as the open questions above allow.
+1. An applicant can see that a statement arrived, but can never read it, even if they later join the office, or have an account there under another spelling of their address, as far as mailboxes can tell.
 2. One referee fills at most one requirement, and only of a kind that they ticked.
 3. A file is complete whenever some matching fills every requirement.
 4. The order in which statements came makes no difference to whether a file is complete, or to what's missing.
@@ -49,8 +39,19 @@ So that those mean something:
 - The kind that an applicant asks for is only a suggestion. The referee's ticks decide.
 - Until the deadline, a referee can revise their statement and ticks, or write after declining. Taking a tick away can make a complete file incomplete.
 - A statement has up to 10,000 characters.
-- A half-written statement stays on the referee's device until they send it, sign out or their session ends.
 - Each person in the office marks files as read for themselves. A new or revised statement clears everyone's marks on that file.
 - An applicant is emailed when a statement arrives, its ticks change or a referee declines, but not when only its text changes. They hear of each referee's first 10 changes of ticks, and the last of those mails says that no more will come.
 - A mail to an applicant says how their file stands when it's sent, even if it was held up.
 - Until someone accepts an invitation, the office can withdraw it, or correct their name by inviting them again.
+
+The owner has decided these:
+- Two addresses are one person's, or one *mailbox*, if they differ only in case, a +tag or the form of their domain, as in müller.example and xn--mller-kva.example. The app can't link unrelated addresses, so the office is shown each address.
+- Dots in a Gmail address make different people, though Gmail delivers ann.lee@ and annlee@ to one.
+- One person may apply twice, from a second account under a +tag, since siblings may share a parent's mailbox.
+- A referee's address has to be ASCII, though an account's needn't be. So åsa@ can't be named, and someone at müller.example needs an account at xn--mller-kva.example, as their mail tells them.
+- A referee's ticks aren't confidential. The applicant sees them, and the referee is told so before sending.
+- The office can't read an incomplete file, even after the deadline. It sees who was asked and what's missing, and can extend the deadline.
+- Whoever invites a person chooses their name, for good, and it heads their statements. The first admin is always "Admin".
+- A half-written statement stays on the referee's device until they send it or their sign-in ends. If the session ends by itself, the next reload erases it, in case the applicant uses that computer too.
+- A scholarship closes once its deadline's date has ended everywhere on Earth, which is noon UTC on the next day.
+- An applicant can't take back an application. They can only withdraw the requests that haven't been answered.
