@@ -1,8 +1,10 @@
+import tasks
 import test_tabs { open_tab }
 import server/scenarios { TestClient, anonymous, checkpoint, wait }
-import ./account { address_of, mailed_code, signed_in }
+import ./account { address_of, joined, mailed_code, signed_in }
 import ./applications { ann_has_applied }
 import ./main { play }
+import ./office { ann_is_complete }
 import ./people
 import ./referees { ann_asks }
 import ./reset
@@ -94,5 +96,85 @@ test "an admin can disable another, even the first, but not themselves" with sce
     ann.send(Server.people.set_disabled(id_of(ann, "admin"), true))
     expect first.send(Server.people.list()) fails e and e.kind is :signed_out
     expect ann.send(Server.people.set_disabled(ann_id, true)) fails e and e.kind is :forbidden
+  })
+}
+
+// ## Applicants and the office
+
+fn role_of(admin: TestClient, name: Str) -> Role? {
+  admin.send(Server.people.list()).first_where(it => it.email == address_of(name))?.role
+}
+
+const has_applied =
+  "Someone with that mailbox has applied for a scholarship, so they can't be staff or an admin."
+
+const is_in_office =
+  "Your mailbox has an account in the office, or an invitation to one, so you can't apply."
+
+test "no address of an applicant's is let into the office, though their referee is" with scenarios {
+  (role, is_closed) = (each(Role.staff, :admin), each(false, true))
+  play(() => {
+    scene = ann_is_complete()
+    admin = scene.office
+    if is_closed { scene.pass_deadline() }
+    expect admin.send(Server.people.set_role(id_of(admin, "ann"), role)) fails e
+      and e.message == has_applied
+    expect role_of(admin, "ann") == Role.member
+
+    since = checkpoint()
+    expect invited("ann+desk", role) fails e and e.message == has_applied
+    wait(20s)
+    expect since.outgoing_calls("MAIL ann+desk@example.com").is_empty()
+    expect role_of(admin, "ann+desk") is none
+
+    (_, desk_id) = invited("ann+desk")
+    expect admin.send(Server.people.set_role(desk_id, role)) fails e and e.message == has_applied
+    admin.send(Server.people.set_role(id_of(admin, "tom"), role))
+    expect role_of(admin, "tom") == role
+  })
+}
+
+test "no address of someone in the office can apply, until they're made a member" with scenarios {
+  play(() => {
+    (scene, since) = (ann_has_applied(), checkpoint())
+    (admin, applying) = (scene.office, Server.applications.start(scene.scholarship_id))
+    admin.send(Server.people.invite("Dana", "dana@example.com", :staff))
+    (at_home, id) = (joined("dana+me"), id_of(admin, "dana"))
+    expect at_home.send(applying) fails e and e.message == is_in_office
+    anonymous().send(Server.reset.set_password(mailed_code("dana", since), "a-password"))
+    expect at_home.send(applying) fails e and e.message == is_in_office
+    admin.send(Server.people.set_disabled(id, true))
+    expect at_home.send(applying) fails e and e.message == is_in_office
+
+    admin.send(Server.people.set_disabled(id, false))
+    admin.send(Server.people.set_role(id, :member))
+    _ = at_home.send(applying)
+    expect admin.send(Server.people.set_role(id, :staff)) fails e and e.message == has_applied
+  })
+}
+
+test "when an application races a promotion or an invitation, just one of them wins"
+    with scenarios {
+  is_invitation = each(false, true)
+  play(() => {
+    (scene, bo) = (ann_has_applied(), joined("bo"))
+    letting_in = if is_invitation {
+      Server.people.invite("Bo", "bo+desk@example.com", :staff)
+    } else {
+      Server.people.set_role(id_of(scene.office, "bo"), :staff)
+    }
+
+    simulate(only: [], () => {
+      replies = tasks.map_index(2, i => if i == 0 {
+        bo.post_call(Server.applications.start(scene.scholarship_id))
+      } else {
+        scene.office.post_call(letting_in)
+      })
+
+      is_applicant = replies[0].status() == 200
+      expect replies.map(it => it.status()) == if is_applicant { [200, 400] } else { [403, 200] }
+      expect is_applicant != bo.send(Server.applications.mine()).is_empty()
+      expect is_applicant != scene.office.send(Server.people.list()).any(it => it.role is :staff)
+    })
   })
 }
