@@ -21,6 +21,9 @@ import ./state { database }
 // Only access.statement can look inside a saved statement.
 claim never uses private_rows.read_as except [access.statement]
 
+// Only people.give_role can change a role.
+claim never uses members.set_role except [people.give_role]
+
 // An account keeps the address that's in its profile.
 claim never uses members.set_name
 claim never uses members.change_name

@@ -65,7 +65,7 @@ Invitation is backend.Change {
   fn save(self, staff: Staff, edit db: State, edit tx: Tx) {
     if @role is not :member { roles.check_at_least(staff.role, :admin) }
     member = password_reset.invite(edit tx, @email, members.as_staff(staff), database)
-    members.set_role(edit tx, member.id, @role.rank(), members.as_staff(staff), database)
+    give_role(db, edit tx, staff, member.id, @role)
     db.invitees.put(member.id, @name)
   }
 }
@@ -85,8 +85,20 @@ export mutation withdraw(staff: Staff, edit db: State, edit tx: Tx, id: Text) {
   db.invitees.remove(id)
 }
 
-export mutation set_role(staff: Staff, edit _db: State, edit tx: Tx, id: Text, role: Role) {
+export mutation set_role(staff: Staff, edit db: State, edit tx: Tx, id: Text, role: Role) {
   roles.check_at_least(staff.role, :admin)
+  give_role(db, edit tx, staff, id, role)
+}
+
+// Apart from ADMIN_EMAIL, this is the only way to a role, as main.stet claims.
+fn give_role(db: State, edit tx: Tx, staff: Staff, id: Str, role: Role) {
+  // An applicant's mailbox gets no role in the office, except as a step down from a higher one.
+  claim before members.set_role(_, given_to, rank, _, _) {
+    if (old tx).members.get(given_to) is some(member) and db.has_applied(member.name) {
+      rank < Role.staff.rank() or rank < member.role
+    }
+  }
+
   members.set_role(edit tx, id, role.rank(), members.as_staff(staff), database)
 }
 

@@ -139,16 +139,16 @@ test "no address of someone in the office can apply, until they're made a member
     (scene, since) = (ann_has_applied(), checkpoint())
     (admin, applying) = (scene.office, Server.applications.start(scene.scholarship_id))
     admin.send(Server.people.invite("Dana", "dana@example.com", :staff))
-    (at_home, id) = (joined("dana+me"), id_of(admin, "dana"))
-    expect at_home.send(applying) fails e and e.message == is_in_office
+    (dana, id) = (joined("dana+me"), id_of(admin, "dana"))
+    expect dana.send(applying) fails e and e.message == is_in_office
     anonymous().send(Server.reset.set_password(mailed_code("dana", since), "a-password"))
-    expect at_home.send(applying) fails e and e.message == is_in_office
+    expect dana.send(applying) fails e and e.message == is_in_office
     admin.send(Server.people.set_disabled(id, true))
-    expect at_home.send(applying) fails e and e.message == is_in_office
+    expect dana.send(applying) fails e and e.message == is_in_office
 
     admin.send(Server.people.set_disabled(id, false))
     admin.send(Server.people.set_role(id, :member))
-    _ = at_home.send(applying)
+    _ = dana.send(applying)
     expect admin.send(Server.people.set_role(id, :staff)) fails e and e.message == has_applied
   })
 }
@@ -176,5 +176,54 @@ test "when an application races a promotion or an invitation, just one of them w
       expect is_applicant != bo.send(Server.applications.mine()).is_empty()
       expect is_applicant != scene.office.send(Server.people.list()).any(it => it.role is :staff)
     })
+  })
+}
+
+// ## Against a plain model
+
+// Bo has two accounts, and may be invited to a third.
+const at_home = "bo@müller.example"
+const at_school = "bo+school@xn--mller-kva.example"
+const at_work = "Bo+desk@müller.example"
+
+type Move = apply | promote | demote | disable | invite | withdraw
+
+// Each move has to succeed exactly when NOTES.md allows it.
+test "in whatever order moves come, no mailbox is both an applicant and in the office"
+    with scenarios {
+  set_time_limit(5m)
+  moves = [each(Move.all), each(Move.all), each(Move.all)]
+  play(() => {
+    (scene, bo, _) = (ann_has_applied(), joined(at_home), joined(at_school))
+    (admin, id) = (scene.office, id_of(scene.office, at_school))
+    var is_applicant = false, is_staff = false, is_invited = false
+    for move in moves {
+      if move is :withdraw and not is_invited { continue }
+      reply = match move {
+        :apply => bo.post_call(Server.applications.start(scene.scholarship_id))
+        :promote => admin.post_call(Server.people.set_role(id, :staff))
+        :demote => admin.post_call(Server.people.set_role(id, :member))
+        :disable => admin.post_call(Server.people.set_disabled(id, true))
+        :invite => admin.post_call(Server.people.invite("Bo", at_work, :admin))
+        :withdraw => admin.post_call(Server.people.withdraw(id_of(admin, at_work)))
+      }
+
+      expect reply.status() == match move {
+        :apply if is_staff or is_invited => 403
+        :promote | :invite if is_applicant => 400
+        else => 200
+      }
+
+      if reply.status() != 200 { continue }
+      match move {
+        :apply => is_applicant = true
+        :promote | :demote => is_staff = move is :promote
+        :invite | :withdraw => is_invited = move is :invite
+        :disable => {}
+      }
+    }
+
+    office = admin.send(Server.people.list()).filter(it => it.role is not :member)
+    expect bo.send(Server.applications.mine()).is_empty() or office.size == 1
   })
 }

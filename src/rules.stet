@@ -45,6 +45,20 @@ pub fn nobody_applies_twice(before: State, after: State) -> Bool {
   )
 }
 
+// The members include those who are disabled, or only invited. For the other way round, see
+// people.give_role, since a rule can't see the role that someone had before.
+pub fn office_never_applies(before: State, after: State, tx: Tx) -> Bool {
+  after.applications.all_new_values(
+    before.applications,
+    it => it.applicant_id,
+    id => {
+      tx.members.list().items.all(member => {
+        member.role < Role.staff.rank() or not after.is_own_mailbox(id, member.name)
+      })
+    },
+  )
+}
+
 // A request is never removed, and stays in its file.
 pub fn requests_change_by_turns(before: State, after: State, tx: Tx) -> Bool {
   after.requests.all_changes(before.requests, (_, was, now) => {

@@ -29,6 +29,12 @@ pub fn Profile.new(name: UserName, email: Str) -> Profile {
   Profile { name, email: email.lower_ascii() }
 }
 
+pub data ProfileIndexes { mailbox: store.Index<Text> }
+
+pub ProfileIndexes is store.Indexes<Text, Profile> {
+  fn add_keys(edit self, _id: Text, profile: Profile) { @mailbox.add(mailbox.of(profile.email)) }
+}
+
 pub data Scholarship { terms: Terms }
 
 // An application and the requests that belong to it are a file, which goes by the application's id.
@@ -92,7 +98,8 @@ pub RequestIndexes is store.Indexes<Text, Request> {
 }
 
 pub type State {
-  pub profiles: store.Table<Text, Profile> = store.Table(),  // by user id
+  // By user id.
+  pub profiles: store.Table<Text, Profile, store.InMemory, ProfileIndexes> = store.Table(),
 
   // The names of those who have been invited, by user id. They get a profile when they accept.
   pub invitees: store.Table<Text, UserName> = store.Table(),
@@ -125,6 +132,37 @@ pub fn State.applicant_of(self, application: Application) -> Profile {
 
 pub fn State.is_own_mailbox(self, user_id: Str, address: Str) -> Bool {
   @profiles.get(user_id) is some(profile) and mailbox.of(profile.email) == mailbox.of(address)
+}
+
+// The ids of the files of every account that has this address's mailbox.
+pub fn State.files_from(self, address: Str) -> List<Text> {
+  claim every id: Text { result.has(id) == @is_file_from(id, address) }
+
+  user_ids = @profiles.all_with_key(it => it.mailbox, mailbox.of(address)).keys()
+  prove every id: Text { @is_own_mailbox(id, address) == user_ids.has(id) }
+  var file_ids = List<Text>()
+  for done, user_id in user_ids {
+    invariant every id: Text {
+      file_ids.has(id)
+        == (@applications.row(id) is some(file) and user_ids[..done].has(file.applicant_id))
+    }
+
+    file_ids += @applications.all_with_key(it => it.applicant, user_id).keys()
+  }
+
+  file_ids
+}
+
+pub fn State.has_applied(self, address: Str) -> Bool {
+  claim result == any id: Text { @is_file_from(id, address) }
+
+  file_ids = @files_from(address)
+  prove if not file_ids.is_empty() { @is_file_from(file_ids[0], address) }
+  not file_ids.is_empty()
+}
+
+spec fn State.is_file_from(self, id: Str, address: Str) -> Bool {
+  @applications.row(id) is some(file) and @is_own_mailbox(file.applicant_id, address)
 }
 
 pub const database = saved_state.Database<State>.new()
@@ -201,6 +239,12 @@ pub State is saved_state.Stored {
 
     applied_once = tx.keeps_rule("nobody applies twice", rules.nobody_applies_twice(before, after))
     proved require applied_once
+
+    from_outside = tx.keeps_rule(
+      "nobody applies from a mailbox that's in the office",
+      rules.office_never_applies(before, after, tx),
+    )
+    proved require from_outside
 
     by_the_right_person = tx.keeps_rule(
       "a request is only changed by the person whose move it is",
