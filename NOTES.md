@@ -3,7 +3,6 @@
 ## Open questions
 The brief doesn't settle these. Each says what the app does for now.
 
-- **What may an applicant do once they're in the office?** Everything but read their own file. They can read their rivals' statements, disable their rivals and move the deadline. As an admin, they can invite another address of theirs as staff, and read their own file from that. The alternative is to give no role to anyone who has applied.
 - **Does correcting a +tag send a new mail?** Not within a day of the last, whose link then names the wrong address. Sending one would get round the daily limit.
 - **How much mail may a stranger cause?** Anyone can join, and mail 30 addresses a day for each open scholarship, with a note of their own. There's no limit across accounts. The office could instead approve applicants, or set a daily total.
 
@@ -15,7 +14,7 @@ Who may see and do what:
 - **The office** is the staff and admins. It sets up scholarships, follows every file, and reads the complete ones. It can't write or change anyone else's statement.
 
 From the brief:
-1. An applicant can see that a statement arrived, but can never read it, even if they later join the office, or have an account there under another spelling of their address, as far as mailboxes can tell.
+1. An applicant can see that a statement arrived, but can never read it, even from an account in the office that has their mailbox.
 2. One referee fills at most one requirement, and only of a kind that they ticked.
 3. A file is complete whenever some matching fills every requirement.
 4. The order in which statements came makes no difference to whether a file is complete, or to what's missing.
@@ -30,10 +29,12 @@ So that those mean something:
 10. After the deadline nobody applies, and no request or statement changes.
 11. Only the office changes a scholarship. Once someone has applied it can't be deleted, and its requirements are fixed.
 12. Nobody's name or address changes once they've joined, since referees go by those.
+13. No role change, invitation or application leaves one mailbox newly both an applicant and in the office. A closed scholarship counts, and so do a disabled account and a pending invitation. Being a referee bars nobody.
 
 ## Other rules
 - A scholarship requires 1 to 6 kinds of reference, with different names, and 1 to 3 of each. Its deadline can't be set to a day that's over.
-- An account in the office can't start an application. If its owner applies from a second one, under a +tag, the statements are sealed from both.
+- A mailbox can apply once its accounts in the office are made members, and its invitations to the office are withdrawn. An invitation whose link has expired counts until then.
+- An applicant who is already in the office can be demoted, even from admin to staff, and disabled or enabled. They can't be promoted or invited to it again, though an invitation that they already hold still works.
 - A file can name up to 30 addresses, counting those that were withdrawn.
 - A referee gets at most one email a day about each request, however often they're reminded, or withdrawn and asked again.
 - The kind that an applicant asks for is only a suggestion. The referee's ticks decide.

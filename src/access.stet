@@ -1,7 +1,7 @@
 // Who may see and do what. Queries and mutations get their rows from these functions, and don't
 // test the user themselves.
 import calls
-import server/backend { Staff, User }
+import server/backend { Staff, Tx, User }
 import server/private_rows
 import ../share/terms { Terms }
 import ./files
@@ -25,8 +25,19 @@ pub fn check_open(db: State, scholarship_id: Str, now: Moment) {
 
 // ## Applicants
 
-pub fn check_may_apply(user: User) {
+pub fn check_may_apply(db: State, tx: Tx, user: User) {
   if is_office(user) { fail calls.forbidden("People in the office can't apply.") }
+
+  // The members include those who are disabled, or only invited.
+  has_office_account = tx.members.list().items.any(member => {
+    member.role >= Role.staff.rank() and db.is_own_mailbox(user.id, member.name)
+  })
+
+  if has_office_account {
+    fail calls.forbidden(
+      "Your mailbox has an account in the office, or an invitation to one, so you can't apply."
+    )
+  }
 }
 
 pub fn own_applications(db: State, user: User) -> List<(Text, Application)> {
@@ -66,6 +77,14 @@ pub fn request_to(db: State, user: User, id: Str) -> (Request, Application) {
 }
 
 // ## The office
+
+pub fn check_may_be_given(db: State, address: Str, role: Role) {
+  if role is not :member and db.has_applied(address) {
+    fail calls.invalid(
+      "Someone with that mailbox has applied for a scholarship, so they can't be staff or an admin."
+    )
+  }
+}
 
 pub fn file_ids_for(db: State, _: Staff, scholarship_id: Str) -> List<Text> {
   db.applications.all_with_key(it => it.scholarship, scholarship_id).keys()

@@ -4,7 +4,7 @@ import server/scenarios { TestClient, anonymous, checkpoint, wait }
 import server/two_worlds { Worlds }
 import ../share/terms { Kind, Terms }
 import ./account { address_of, joined, mailed_code, signed_in }
-import ./main { play }
+import ./main { play, restart_with_role }
 import ./people { id_of, invited }
 import ./referees { ann_asks, nomination_of }
 import ./scholarships { usual_terms }
@@ -61,8 +61,9 @@ test "nor can an applicant who is in the office, by either of their accounts" wi
   two_worlds.run(play, worlds => {
     scene = ann_has_applied()
     _ = all_but_a_teacher_write(scene)
-    scene.office.send(Server.people.set_role(id_of(scene.office, "ann"), :admin))
-    (second_account, _) = invited("ann+office", :staff)
+    (second_account, second_id) = invited("ann+office")
+    restart_with_role(id_of(scene.office, "ann"), :admin)
+    restart_with_role(second_id, :staff)
     toms_words_are_hidden(edit worlds, scene, secret, [copy scene.ann, second_account])
   })
 }
@@ -166,6 +167,12 @@ fn set_up_users(name: Str) -> Customer {
   expect signed_out.post("/_calls/sign_out", "").status() == 204
   ((clerk, _), (leaver, leaver_id)) =
     (invited("clerk-{name}", :staff), invited("left-{name}", :staff))
+
+  // The test would otherwise only try these roles on an applicant, who can't have them.
+  (_, recruit_id) = invited("recruit-{name}")
+  admin.send(Server.people.set_role(recruit_id, :admin))
+  admin.send(Server.people.set_role(recruit_id, :staff))
+
   scholarship_id = admin.send(Server.scholarships.add(usual_terms))
   file_id = user.send(Server.applications.start(scholarship_id))
   (referee, slow) = (joined("ref-{name}"), joined("slow-{name}"))

@@ -22,7 +22,7 @@ export query one(user: User, db: State, now: Now, id: Text) -> ApplicantFile {
 // Returns the file's id. Someone who applies again, as from a second tab, gets the one they have.
 export mutation start(user: User, edit db: State, edit tx: Tx, scholarship_id: Text) -> Text {
   if db.applications.find(it => it.pair, (user.id, scholarship_id)) is some((id, _)) { return id }
-  access.check_may_apply(user)
+  access.check_may_apply(db, tx, user)
   access.check_open(db, scholarship_id, tx.now)
   id = tx.new_id()
   db.applications.insert(id, Application {

@@ -2,7 +2,7 @@ import test_tabs { css }
 import server/scenarios { wait }
 import ./account { joined }
 import ./applications { Scene, ann_has_applied }
-import ./main { play }
+import ./main { play, restart_with_role }
 import ./people { id_of, invited }
 import ./referees { Nomination, ann_asks, nomination_of }
 import ./scholarships { usual_terms }
@@ -40,11 +40,12 @@ test "the office reads a file only while it's complete" {
   })
 }
 
-test "an applicant can't read their complete file, even after joining the office" with test_tabs {
+test "an applicant can't read their complete file, even if older data has them in the office"
+    with test_tabs {
   play(() => {
     scene = ann_is_complete()
     expect scene.ann.send(Server.office.dossier(scene.file_id)) fails e and e.kind is :forbidden
-    scene.office.send(Server.people.set_role(id_of(scene.office, "ann"), each(:staff, :admin)))
+    restart_with_role(id_of(scene.office, "ann"), each(:staff, :admin))
     own = scene.ann.send(Server.office.dossier(scene.file_id))
     expect own.stage is :own_file and own.letters.is_empty()
     expect scene.ann.send(Server.office.mark_read(scene.file_id, Seen.of(own.version))) fails e
@@ -59,7 +60,8 @@ test "nor can they read it from an office account with another spelling of their
   play(() => {
     scene = also_applies(ann_has_applied(), applicant)
     for kind in usual_terms.kinds { _ = writes(scene, "referee{kind.id}", [kind.name]) }
-    (second_account, _) = invited(in_office, :staff)
+    (second_account, id) = invited(in_office)
+    restart_with_role(id, :staff)
     own = second_account.send(Server.office.dossier(scene.file_id))
     expect own.stage is :own_file and own.letters.is_empty()
     expect dossier_of(scene).letters.size == 3
@@ -72,7 +74,7 @@ test "nor from one with the ASCII form of their domain" {
     for kind in usual_terms.kinds { _ = writes(scene, "referee{kind.id}", [kind.name]) }
     in_ascii = "bo@xn--mller-kva.example"
     second_account = joined(in_ascii)
-    scene.office.send(Server.people.set_role(id_of(scene.office, in_ascii), :staff))
+    restart_with_role(id_of(scene.office, in_ascii), :staff)
     own = second_account.send(Server.office.dossier(scene.file_id))
     expect own.stage is :own_file and own.letters.is_empty()
   })

@@ -7,6 +7,7 @@
 import server/backend { After, Staff, Tx }
 import server/members
 import server/password_reset
+import ./access
 import ./account
 import ./account { UserName }
 import ./account_mail
@@ -64,6 +65,7 @@ data Invitation { name: UserName, email: Text, role: Role }
 Invitation is backend.Change {
   fn save(self, staff: Staff, edit db: State, edit tx: Tx) {
     if @role is not :member { roles.check_at_least(staff.role, :admin) }
+    access.check_may_be_given(db, @email, @role)
     member = password_reset.invite(edit tx, @email, members.as_staff(staff), database)
     give_role(db, edit tx, staff, member.id, @role)
     db.invitees.put(member.id, @name)
@@ -97,6 +99,11 @@ fn give_role(db: State, edit tx: Tx, staff: Staff, id: Str, role: Role) {
     if (old tx).members.get(given_to) is some(member) and db.has_applied(member.name) {
       rank < Role.staff.rank() or rank < member.role
     }
+  }
+
+  // Older data or ADMIN_EMAIL may have made an applicant an admin, who can still be demoted.
+  if tx.members.get(id) is some(member) and role.rank() >= member.role {
+    access.check_may_be_given(db, member.name, role)
   }
 
   members.set_role(edit tx, id, role.rank(), members.as_staff(staff), database)

@@ -1,9 +1,9 @@
 import tasks
 import test_tabs { open_tab }
-import server/scenarios { TestClient, anonymous, checkpoint, wait }
+import server/scenarios { TestClient, anonymous, checkpoint, start, wait }
 import ./account { address_of, joined, mailed_code, signed_in }
 import ./applications { ann_has_applied }
-import ./main { play }
+import ./main { play, restart_with_role }
 import ./office { ann_is_complete }
 import ./people
 import ./referees { ann_asks }
@@ -176,6 +176,42 @@ test "when an application races a promotion or an invitation, just one of them w
       expect is_applicant != bo.send(Server.applications.mine()).is_empty()
       expect is_applicant != scene.office.send(Server.people.list()).any(it => it.role is :staff)
     })
+  })
+}
+
+test "an applicant whom older data has in the office can be demoted or disabled, but not raised"
+    with scenarios {
+  play(() => {
+    admin = ann_is_complete().office
+    id = id_of(admin, "ann")
+    restart_with_role(id, :admin)
+    admin.send(Server.people.set_role(id, :staff))
+    expect admin.send(Server.people.set_role(id, :admin)) fails e and e.message == has_applied
+    for is_disabled in [true, false] { admin.send(Server.people.set_disabled(id, is_disabled)) }
+    expect role_of(admin, "ann") == Role.staff
+
+    admin.send(Server.people.set_role(id, :member))
+    expect admin.send(Server.people.set_role(id, :staff)) fails e and e.message == has_applied
+  })
+}
+
+test "an older invitation of an applicant to the office isn't sent again" with scenarios {
+  play(() => {
+    admin = ann_has_applied().office
+    admin.send(Server.people.invite("Ann", "ann+desk@example.com", :member))
+    restart_with_role(id_of(admin, "ann+desk"), :admin)
+    expect invited("ann+desk", each(:staff, :admin)) fails e and e.message == has_applied
+  })
+}
+
+test "ADMIN_EMAIL still adds an admin at an applicant's mailbox, whose own file is sealed"
+    with scenarios {
+  play(() => {
+    scene = ann_is_complete()
+    start(["ADMIN_EMAIL=ann+admin@example.com"])
+    rescuer = signed_in("ann+admin")
+    expect rescuer.send(Server.account.me()).is_admin
+    expect rescuer.send(Server.office.dossier(scene.file_id)).letters.is_empty()
   })
 }
 
