@@ -34,6 +34,7 @@ So that those mean something:
 ## Other rules
 - A scholarship requires 1 to 6 kinds of reference, with different names, and 1 to 3 of each. Its deadline can't be set to a day that's over.
 - A mailbox can apply once its accounts in the office are made members, and its invitations to the office are withdrawn. An invitation whose link has expired counts until then.
+- The People screen marks every account whose mailbox has applied, whichever of them did.
 - An applicant who is already in the office can be demoted, even from admin to staff, and disabled or enabled. They can't be promoted or invited to it again, though an invitation that they already hold still works.
 - A file can name up to 30 addresses, counting those that were withdrawn.
 - A referee gets at most one email a day about each request, however often they're reminded, or withdrawn and asked again.

@@ -11,6 +11,7 @@ import ./access
 import ./account
 import ./account { UserName }
 import ./account_mail
+import ./mailbox
 import ./roles
 import ./roles { Role }
 import ./state { database, Profile, State }
@@ -29,6 +30,7 @@ pub fn add_first_admin() {
   )
 }
 
+// `has_applied` goes by their mailbox, as the bar on joining the office does.
 pub data Person {
   key id: Text,
   name: Text,
@@ -36,17 +38,23 @@ pub data Person {
   role: Role,
   is_invited: Bool,
   is_disabled: Bool,
+  has_applied: Bool,
   may_change: Bool,
 }
 
 export query list(staff: Staff) -> List<Person> {
+  // Asking State.has_applied about each account would be slow if many of them had one mailbox.
+  db = database.state()
+  applicants =
+    Set.of(db.applications.all().map(row => mailbox.of(db.applicant_of(row.value()).email)))
   database.members().list().items.map(member => Person {
     id: member.id,
-    name: account.name_of(database.state(), member.id),
+    name: account.name_of(db, member.id),
     email: member.name,
     role: roles.with_rank(member.role),
     is_invited: member.invited,
     is_disabled: member.disabled,
+    has_applied: applicants.has(mailbox.of(member.name)),
     may_change: member.role < staff.role
       or (member.role == staff.role and staff.role >= Role.admin.rank() and member.id != staff.id),
   })

@@ -1,5 +1,5 @@
 import tasks
-import test_tabs { open_tab }
+import test_tabs { css, open_tab }
 import server/scenarios { TestClient, anonymous, checkpoint, start, wait }
 import ./account { address_of, joined, mailed_code, signed_in }
 import ./applications { ann_has_applied }
@@ -212,6 +212,41 @@ test "ADMIN_EMAIL still adds an admin at an applicant's mailbox, whose own file 
     rescuer = signed_in("ann+admin")
     expect rescuer.send(Server.account.me()).is_admin
     expect rescuer.send(Server.office.dossier(scene.file_id)).letters.is_empty()
+  })
+}
+
+test "the People screen shows who has applied, and says why they can't join the office"
+    with scenarios, test_tabs {
+  play(() => {
+    (scene, _) = (ann_is_complete(), invited("ann+desk"))
+    tab = scene.office.open_tab("/people")
+    expect tab.texts(css("tbody .two-lines span"))
+      == ["Admin", "ann", "ann+desk", "cal", "eve", "tom"]
+    expect tab.texts(css("tbody tr")).map(row => row.contains("Has applied"))
+      == [false, true, true, false, false, false]
+
+    if each(false, true) {
+      tab.type("Their name", "Ann")
+      tab.type("Their email", "ann+office@example.com")
+      tab.type("Their role", "staff")
+      tab.click("Invite")
+    } else {
+      tab.click("Change ann@example.com")
+      tab.click("Make staff")
+      tab.click("Change role")
+    }
+
+    expect tab.is_visible(has_applied)
+  })
+}
+
+test "someone whose mailbox is in the office is told why they can't apply"
+    with scenarios, test_tabs {
+  play(() => {
+    _ = ann_has_applied()
+    tab = joined("admin+me").open_tab("/")
+    tab.click("Apply for Harbor Scholarship")
+    expect tab.is_visible(is_in_office)
   })
 }
 

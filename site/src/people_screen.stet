@@ -11,7 +11,7 @@ import ./layout { Field, Shell }
 
 table powers(role: Role) -> Str {
   :member => "Members can apply, and give references."
-  :staff  => "Staff set up scholarships, and read every complete file but their own."
+  :staff  => "Staff set up scholarships and read the complete files, but can't apply."
   :admin  => "Admins do all that staff do, and can demote or disable any other admin, including you."
 }
 
@@ -24,7 +24,7 @@ view PeopleScreen() at "/people" in Shell {
     <hgroup>
       <h1>"People"</h1>
       <p>
-        "Applicants and referees join by themselves. Staff and admins are the scholarship office."
+        "Applicants and referees join by themselves. Staff and admins are the scholarship office, which nobody who has applied can join."
       </p>
     </hgroup>
     <div class="with-aside">
@@ -59,6 +59,7 @@ view PeopleTable(everyone: List<Person>, is_admin: Bool) {
           {person.role.name}
           if person.is_invited { ", invited" }
           if person.is_disabled { ", disabled" }
+          if person.has_applied { " " <span class="badge">"Has applied"</span> }
         </span>
         else => if person.may_change { <PersonMenu person={person} is_admin={is_admin}/> }
       }
