@@ -1,6 +1,6 @@
 import tasks
 import test_tabs { css }
-import server/scenarios { wait }
+import server/scenarios { Checkpoint, checkpoint, last_as_reply, wait }
 import ./account { address_of, joined }
 import ./applications { Scene, ann_has_applied }
 import ./main { play }
@@ -130,5 +130,44 @@ test "a request is saved once, whatever the network does" with test_tabs {
     tab.click("Send request")
     wait(45s)
     expect scene.file().referees.size == 1 and tab.value("Their name") == ""
+  })
+}
+
+// ## The mail to referees
+
+// Whom the relay has been given mail for, in order.
+fn mailed(since: Checkpoint) -> List<Text> {
+  wait(1s)
+  since.outgoing_calls("MAIL").map(call => Text(call.text.words().list()[1]))
+}
+
+test "a corrected address is mailed at once, but only once a day" with test_tabs {
+  play(() => {
+    (scene, kim) = (ann_has_applied(), joined("kim"))
+    since = checkpoint()
+    id = ann_asks(scene, "kim+wrok")
+    wait(5m)
+    scene.ann.send(Server.referees.withdraw(id))
+    _ = ann_asks(scene, "kim")
+    expect mailed(since) == ["kim+wrok@example.com", "kim@example.com"]
+    mail = last_as_reply(since.outgoing_calls("MAIL kim@example.com"))
+    expect mail.contains("sign in as kim@example.com.")
+    expect mail.contains("https://app.example/requests/{id}")
+    expect kim.open_tab("/requests/{id}").is_visible("Send statement")
+
+    wait(5m)
+    later = checkpoint()
+    scene.ann.send(Server.referees.withdraw(id))
+    expect ann_asks(scene, "kim+work") fails e
+      and e.message
+        == "You can correct an address once a day. Try again in 23 hours and 55 minutes."
+    expect scene.file().referees.is_empty()
+    _ = ann_asks(scene, "kim")
+    expect mailed(later).is_empty()
+
+    wait(23h + 56m)
+    scene.ann.send(Server.referees.withdraw(id))
+    _ = ann_asks(scene, "kim+work")
+    expect mailed(later) == ["kim+work@example.com"]
   })
 }
