@@ -19,6 +19,18 @@ export mutation ask(
   file_id: Text,
   nomination: Nomination,
 ) {
+  // Whenever a request is made, or its address changes, that exact address is mailed.
+  claim if succeeds {
+    every changed: Text {
+      if db.requests.row(changed) is some(saved)
+          and (old db).requests.row(changed)?.email != saved.email {
+        any notices.tell_referee(_, _, linked, mailed, _) returned _ {
+          linked == changed and mailed.email == saved.email
+        }
+      }
+    }
+  }
+
   application = access.own_application(db, user, file_id)
   access.check_open(db, application.scholarship_id, tx.now)
   check_nomination(db, application, nomination)

@@ -1,6 +1,7 @@
+import random
 import tasks
 import test_tabs { css }
-import server/scenarios { Checkpoint, checkpoint, last_as_reply, wait }
+import server/scenarios { Checkpoint, checkpoint, last_as_reply, move_clock, wait }
 import ./account { address_of, joined }
 import ./applications { Scene, ann_has_applied }
 import ./main { play }
@@ -169,5 +170,73 @@ test "a corrected address is mailed at once, but only once a day" with test_tabs
     scene.ann.send(Server.referees.withdraw(id))
     _ = ann_asks(scene, "kim+work")
     expect mailed(later) == ["kim+work@example.com"]
+  })
+}
+
+// ## Against a plain model
+
+// Asking or reminding a referee, at one of their addresses.
+data Move { referee: Int, address: Text, is_reminder: Bool, hour: Int }
+
+type Outcome = refused | accepted | mailed
+
+// What NOTES.md says of a move, given all the earlier ones that sent a mail.
+fn outcome_of(move: Move, sent: [Move]) -> Outcome {
+  theirs = sent.filter(it => it.referee == move.referee)
+  last = theirs.last() else return :mailed
+  if move.address != last.address {
+    for i in 1..theirs.size {
+      is_correction = theirs[i].address != theirs[i - 1].address
+      if is_correction and move.hour - theirs[i].hour < 24 { return :refused }
+    }
+
+    return :mailed
+  }
+
+  if move.hour - last.hour >= 24 {
+    :mailed
+  } else if move.is_reminder {
+    :refused
+  } else {
+    :accepted
+  }
+}
+
+test "over several days, just the mails that NOTES.md calls for are sent" (seed: u16) {
+  set_time_limit(5m)
+  play(() => {
+    scene = ann_has_applied()
+    var rng = random.new(seed), sent = List<Move>(), hour = 0
+    for _ in 0..400 {
+      if rng.below(10) == 0 {
+        hours = 1 + rng.below(12)
+        move_clock(1h * hours)
+        hour += hours
+      }
+
+      referee = rng.below(3)
+      var move = Move {
+        referee,
+        address: "r{referee}+{rng.below(2)}@example.com",
+        is_reminder: false,
+        hour,
+      }
+
+      var call = Server.referees.ask(scene.file_id, nomination_of(move.address))
+      if scene.file().referees.first_where(it => it.email.starts_with("r{referee}+"))
+          is some(waiting) {
+        if rng.below(3) == 0 {
+          move = Move { ..move, address: waiting.email, is_reminder: true }
+          call = Server.referees.remind(waiting.id)
+        } else {
+          scene.ann.send(Server.referees.withdraw(waiting.id))
+        }
+      }
+
+      (since, outcome) = (checkpoint(), outcome_of(move, sent))
+      expect scene.ann.post_call(call).status() == if outcome is :refused { 400 } else { 200 }
+      expect mailed(since) == if outcome is :mailed { [move.address] } else { [] }
+      if outcome is :mailed { sent.push(move) }
+    }
   })
 }
