@@ -3,7 +3,6 @@
 ## Open questions
 The brief doesn't settle these. Each says what the app does for now.
 
-- **Does correcting a +tag send a new mail?** Not within a day of the last, whose link then names the wrong address. Sending one would get round the daily limit.
 - **How much mail may a stranger cause?** Anyone can join, and mail 30 addresses a day for each open scholarship, with a note of their own. There's no limit across accounts. The office could instead approve applicants, or set a daily total.
 
 ## Rules that always hold
@@ -30,6 +29,7 @@ So that those mean something:
 11. Only the office changes a scholarship. Once someone has applied it can't be deleted, and its requirements are fixed.
 12. Nobody's name or address changes once they've joined, since referees go by those.
 13. No role change, invitation or application leaves one mailbox newly both an applicant and in the office. A closed scholarship counts, and so do a disabled account and a pending invitation. Being a referee bars nobody.
+14. Whenever a request is made, or its address changes, that exact address is mailed.
 
 ## Other rules
 - A scholarship requires 1 to 6 kinds of reference, with different names, and 1 to 3 of each. Its deadline can't be set to a day that's over.
@@ -37,7 +37,8 @@ So that those mean something:
 - The People screen marks every account whose mailbox has applied, whichever of them did.
 - An applicant who is already in the office can be demoted, even from admin to staff, and disabled or enabled. They can't be promoted or invited to it again, though an invitation that they already hold still works.
 - A file can name up to 30 addresses, counting those that were withdrawn.
-- A referee gets at most one email a day about each request, however often they're reminded, or withdrawn and asked again.
+- Within 24 hours of a request's last mail, a reminder is refused, and asking the same address again is accepted without a mail.
+- Asking again at another address of the same mailbox is a correction, even if it goes back to an earlier one. A request allows one in any 24 hours. Another is refused, saying how long to wait.
 - The kind that an applicant asks for is only a suggestion. The referee's ticks decide.
 - Until the deadline, a referee can revise their statement and ticks, or write after declining. Taking a tick away can make a complete file incomplete.
 - A statement has up to 10,000 characters.

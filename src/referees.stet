@@ -38,6 +38,7 @@ export mutation ask(
   Nomination { name, asked_as, message, .. } = nomination
   address: Text = "{nomination.email}"
   id = withdrawn_request_id(db, file_id, address) else new_request_id(db, edit tx, file_id)
+  earlier = db.requests.get(id)
   var request = Request {
     file_id,
     name,
@@ -46,12 +47,18 @@ export mutation ask(
     message,
     asked_at: tx.now,
     mailed_at: tx.now,
+    corrected_at: earlier?.corrected_at,
     status: :waiting,
   }
 
+  if earlier is some(was) and was.email != address {
+    check_may_correct(was, tx.now)
+    request.corrected_at = tx.now
+  }
+
   // Otherwise withdrawing and asking again would get round the limit on reminders.
-  if db.requests.get(id) is some(earlier) and not earlier.may_be_mailed(tx.now) {
-    request.mailed_at = earlier.mailed_at
+  if earlier is some(was) and was.email == address and not was.may_be_mailed(tx.now) {
+    request.mailed_at = was.mailed_at
   } else {
     notices.tell_referee(db, edit tx, id, request, is_reminder: false)
   }
@@ -68,6 +75,28 @@ fn check_nomination(db: State, application: Application, nomination: Nomination)
     fail calls.invalid("You can't be your own referee.", field: "email")
   }
 }
+
+fn check_may_correct(request: Request, now: Moment) {
+  if request.corrected_at is some(at) and now < at + 24h {
+    fail calls.invalid(
+      "You can correct an address once a day. {try_again(at + 24h - now)}",
+      field: "email",
+    )
+  }
+}
+
+// This gives the wait and not the time of day, since the server doesn't know the reader's zone.
+fn try_again(wait: Duration) -> Text {
+  total = wait.round_up(1m) / 1m
+  (hours, minutes) =
+    ((total / 60).with_noun("hour", "hours"), (total % 60).with_noun("minute", "minutes"))
+  if total < 60 { return "Try again in {minutes}." }
+  if total % 60 == 0 { "Try again in {hours}." } else { "Try again in {hours} and {minutes}." }
+}
+
+expect try_again(1ms) == "Try again in 1 minute."
+expect try_again(1h + 61s) == "Try again in 1 hour and 2 minutes."
+expect try_again(24h - 1s) == "Try again in 24 hours."
 
 // Someone who was withdrawn gets their old request back, so that a file has each person once.
 fn withdrawn_request_id(db: State, file_id: Str, address: Str) -> Text? {

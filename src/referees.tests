@@ -154,7 +154,9 @@ test "a corrected address is mailed at once, but only once a day" with test_tabs
     mail = last_as_reply(since.outgoing_calls("MAIL kim@example.com"))
     expect mail.contains("sign in as kim@example.com.")
     expect mail.contains("https://app.example/requests/{id}")
-    expect kim.open_tab("/requests/{id}").is_visible("Send statement")
+    tab = kim.open_tab("/requests/{id}")
+    expect tab.is_visible("Send statement")
+    tab.close()  // An open page would make the day's wait slow to simulate.
 
     wait(5m)
     later = checkpoint()

@@ -72,6 +72,7 @@ pub data Request {
   message: Message,
   asked_at: Moment,
   mailed_at: Moment,
+  corrected_at: Moment? = none,  // when `email` last changed
   status: Status,
 }
 
