@@ -1,11 +1,14 @@
 import random
 import tasks
 import test_tabs { css }
-import server/scenarios { Checkpoint, checkpoint, last_as_reply, move_clock, wait }
+import server/scenarios {
+  Checkpoint, TestClient, checkpoint, kill, last_as_reply, move_clock, start, stored_rows, wait,
+}
 import ./account { address_of, joined }
 import ./applications { Scene, ann_has_applied }
 import ./main { play }
 import ./office { also_applies }
+import ./scholarships { usual_terms }
 
 with scenarios
 
@@ -172,6 +175,81 @@ test "a corrected address is mailed at once, but only once a day" with test_tabs
     scene.ann.send(Server.referees.withdraw(id))
     _ = ann_asks(scene, "kim+work")
     expect mailed(later) == ["kim+work@example.com"]
+  })
+}
+
+// The same scene, with this applicant's file for a new scholarship.
+fn another_file(scene: Scene, applicant: TestClient) -> Scene {
+  scholarship_id = scene.office.send(Server.scholarships.add(usual_terms))
+  file_id = applicant.send(Server.applications.start(scholarship_id))
+  Scene { ..scene, scholarship_id, ann: applicant, file_id }
+}
+
+const over_the_limit =
+  "We send up to 60 emails to your referees in 24 hours, and you've reached that."
+
+test "a mailbox causes 60 mails in any 24 hours, over all of its accounts and files" {
+  set_time_limit(2m)
+  play(() => {
+    (scene, eve, eve_again) = (ann_has_applied(), joined("eve"), joined("eve+2"))
+    (first, second) = (another_file(scene, eve), another_file(scene, eve_again))
+    thirds = [another_file(scene, eve), another_file(scene, eve_again)]
+    (bos, since) = (also_applies(scene, "bo"), checkpoint())
+    morning = List.filled_by(30, i => ann_asks(first, "morning{i}"))
+    wait(6h)
+    afternoon = List.filled_by(30, i => ann_asks(second, "afternoon{i}"))
+    expect mailed(since).size == 60
+
+    eve_again.send(Server.referees.withdraw(afternoon[0]))
+    saved = stored_rows("requests")
+    for is_restarted in [false, true] {
+      if is_restarted {
+        kill()
+        start([])
+      }
+
+      for third in thirds {
+        expect ann_asks(third, "extra") fails e
+          and e.message == "{over_the_limit} Try again in 18 hours."
+      }
+    }
+
+    expect ann_asks(second, "afternoon0+work") fails e and e.message.starts_with(over_the_limit)
+    expect stored_rows("requests") == saved
+    _ = ann_asks(second, "afternoon0")
+    _ = ann_asks(bos, "tom")
+    expect mailed(since)[60..] == ["tom@example.com"]
+
+    wait(17h + 59m)
+    next_day = checkpoint()
+    expect ann_asks(thirds[0], "extra") fails e
+      and e.message == "{over_the_limit} Try again in 1 minute."
+    wait(2m)
+    for i in 0..29 { _ = ann_asks(thirds[0], "extra{i}") }
+    eve.send(Server.referees.remind(morning[0]))
+    expect eve.send(Server.referees.remind(morning[1])) fails e
+      and e.message == "{over_the_limit} Try again in 5 hours and 59 minutes."
+    expect mailed(next_day).size == 30
+    wait(6h)
+    eve.send(Server.referees.remind(morning[1]))
+    expect mailed(next_day)[30..] == ["morning1@example.com"]
+  })
+}
+
+test "three accounts with one mailbox that all ask at once get 60 mails between them" {
+  play(() => {
+    scene = ann_has_applied()
+    files = ["eve@müller.example", "eve+1@müller.example", "eve@xn--mller-kva.example"].map(
+      address => also_applies(scene, address)
+    )
+    since = checkpoint()
+    statuses = tasks.map_index(3, i => List.filled_by(30, number => {
+      files[i].ann.post_call(Server.referees.ask(files[i].file_id, nomination_of("r{number}")))
+        .status()
+    }))
+
+    expect [200, 400].map(wanted => statuses.sum(row => row.count(it => it == wanted))) == [60, 30]
+    expect mailed(since).size == 60
   })
 }
 
