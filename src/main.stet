@@ -13,8 +13,10 @@ import server/members
 import server/private_rows
 import server/saved_state
 import ./access
+import ./notices
 import ./people
 import ./privacy
+import ./referees
 import ./routes
 import ./state { database }
 
@@ -23,6 +25,9 @@ claim never uses private_rows.read_as except [access.statement]
 
 // Only people.give_role can change a role.
 claim never uses members.set_role except [people.give_role]
+
+// Every mail to a referee is counted.
+claim never uses notices.tell_referee except [referees.save_and_mail]
 
 // An account keeps the address that's in its profile.
 claim never uses members.set_name

@@ -47,6 +47,7 @@ export mutation ask(
     message,
     asked_at: tx.now,
     mailed_at: tx.now,
+    earlier_mails: [],
     corrected_at: earlier?.corrected_at,
     status: :waiting,
   }
@@ -58,12 +59,28 @@ export mutation ask(
 
   // Otherwise withdrawing and asking again would get round the limit on reminders.
   if earlier is some(was) and was.email == address and not was.may_be_mailed(tx.now) {
-    request.mailed_at = was.mailed_at
+    db.requests.put(id, Request {
+      ..request,
+      mailed_at: was.mailed_at,
+      earlier_mails: was.earlier_mails,
+    })
   } else {
-    notices.tell_referee(db, edit tx, id, request, is_reminder: false)
+    save_and_mail(edit db, edit tx, id, request, is_reminder: false)
+  }
+}
+
+// This is the only way to mail a referee, as main.stet claims.
+fn save_and_mail(edit db: State, edit tx: Tx, id: Str, request: Request, is_reminder: Bool) {
+  // Each mail goes on record, where State.rules holds it to the limit.
+  claim notices.tell_referee.calls.size <= 1
+  claim if succeeds {
+    db.requests.row(id)?.recent_mails(tx.now)
+      == ((old db).requests.row(id)?.recent_mails(tx.now) else []) + [tx.now]
   }
 
-  db.requests.put(id, request)
+  earlier_mails = db.requests.get(id)?.recent_mails(tx.now) else []
+  db.requests.put(id, Request { ..request, mailed_at: tx.now, earlier_mails })
+  notices.tell_referee(db, edit tx, id, request, is_reminder: is_reminder)
 }
 
 fn check_nomination(db: State, application: Application, nomination: Nomination) {
@@ -124,8 +141,7 @@ export mutation remind(user: User, edit db: State, edit tx: Tx, id: Text) {
     fail calls.invalid("We emailed {request.name} less than a day ago.")
   }
 
-  db.requests.put(id, Request { ..request, mailed_at: tx.now })
-  notices.tell_referee(db, edit tx, id, request, is_reminder: true)
+  save_and_mail(edit db, edit tx, id, request, is_reminder: true)
 }
 
 export mutation withdraw(user: User, edit db: State, edit tx: Tx, id: Text) {

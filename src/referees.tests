@@ -255,47 +255,53 @@ test "three accounts with one mailbox that all ask at once get 60 mails between 
 
 // ## Against a plain model
 
-// Asking or reminding a referee, at one of their addresses.
-data Move { referee: Int, address: Text, is_reminder: Bool, hour: Int }
+// Asking or reminding one of a file's referees, at one of their addresses.
+data Move { applicant: Text, file: Int, referee: Int, address: Text, is_reminder: Bool, hour: Int }
 
 type Outcome = refused | accepted | mailed
 
 // What NOTES.md says of a move, given all the earlier ones that sent a mail.
 fn outcome_of(move: Move, sent: [Move]) -> Outcome {
-  theirs = sent.filter(it => it.referee == move.referee)
-  last = theirs.last() else return :mailed
+  outcome = outcome_for_request(move, sent.filter(it => it.file == move.file and it.referee == move.referee))
+  spent = sent.count(it => it.applicant == move.applicant and move.hour - it.hour < 24)
+  if outcome is :mailed and spent >= 60 { :refused } else { outcome }
+}
+
+fn outcome_for_request(move: Move, sent: [Move]) -> Outcome {
+  last = sent.last() else return :mailed
   if move.address != last.address {
-    for i in 1..theirs.size {
-      is_correction = theirs[i].address != theirs[i - 1].address
-      if is_correction and move.hour - theirs[i].hour < 24 { return :refused }
+    for i in 1..sent.size {
+      is_correction = sent[i].address != sent[i - 1].address
+      if is_correction and move.hour - sent[i].hour < 24 { return :refused }
     }
 
     return :mailed
   }
 
-  if move.hour - last.hour >= 24 {
-    :mailed
-  } else if move.is_reminder {
-    :refused
-  } else {
-    :accepted
-  }
+  if move.hour - last.hour >= 24 { return :mailed }
+  if move.is_reminder { :refused } else { :accepted }
 }
 
+// Eve has three of the four files, so she reaches her limit on most days, and Ann never does.
 test "over several days, just the mails that NOTES.md calls for are sent" (seed: u16) {
   set_time_limit(5m)
   play(() => {
-    scene = ann_has_applied()
+    anns = ann_has_applied()
+    eves = also_applies(anns, "eve")
+    files = [copy anns, copy eves, another_file(anns, eves.ann), also_applies(anns, "eve+2")]
     var rng = random.new(seed), sent = List<Move>(), hour = 0
-    for _ in 0..400 {
-      if rng.below(10) == 0 {
+    for _ in 0..600 {
+      if rng.below(50) == 0 {
         hours = 1 + rng.below(12)
         move_clock(1h * hours)
         hour += hours
       }
 
-      referee = rng.below(3)
+      (file, referee) = (rng.below(4), rng.below(15))
+      scene = files[file]
       var move = Move {
+        applicant: if file == 0 { "ann" } else { "eve" },
+        file,
         referee,
         address: "r{referee}+{rng.below(2)}@example.com",
         is_reminder: false,
@@ -303,8 +309,8 @@ test "over several days, just the mails that NOTES.md calls for are sent" (seed:
       }
 
       var call = Server.referees.ask(scene.file_id, nomination_of(move.address))
-      if scene.file().referees.first_where(it => it.email.starts_with("r{referee}+"))
-          is some(waiting) {
+      asked = scene.file().referees
+      if asked.first_where(it => it.email.starts_with("r{referee}+")) is some(waiting) {
         if rng.below(3) == 0 {
           move = Move { ..move, address: waiting.email, is_reminder: true }
           call = Server.referees.remind(waiting.id)

@@ -1,6 +1,7 @@
 // How saved rows may change. state.stet holds every change to these, and state.tests breaks each
 // one on purpose.
 import server/saved_state { Tx }
+import ./allowance
 import ./mailbox
 import ./roles { Role }
 import ./state { Request, State, Status }
@@ -82,6 +83,24 @@ table mover(earlier: Status, later: Status) -> Mover {
   :waiting or :declined  | :declined or :answered(_) => :referee
   :answered(_)           | :answered(_)              => :referee
   _                      | _                         => :nobody
+}
+
+// A change may add one mail, and has to for a new address. So withdrawing gives none back.
+pub fn mails_stay_on_record(before: State, after: State, tx: Tx) -> Bool {
+  after.requests.all_changes(before.requests, (_, was, now) => {
+    (earlier, later) = (was?.recent_mails(tx.now) else [], now?.recent_mails(tx.now) else [])
+    later == earlier + [tx.now] or (later == earlier and now?.email == was?.email)
+  })
+}
+
+// Older data may be over the limit, so this only tests a change that adds a mail.
+pub fn mails_are_within_the_allowance(before: State, after: State, tx: Tx) -> Bool {
+  after.requests.all_changes(before.requests, (_, was, now) => {
+    request = now else return true
+    if was?.recent_mails(tx.now) == request.recent_mails(tx.now) { return true }
+    applicant = after.applicant_of(after.application_of(request))
+    allowance.recent_mails(after, applicant.email, tx.now).size <= 60
+  })
 }
 
 pub fn only_referees_write_statements(before: State, after: State, tx: Tx) -> Bool {

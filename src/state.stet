@@ -72,7 +72,8 @@ pub data Request {
   message: Message,
   asked_at: Moment,
   mailed_at: Moment,
-  corrected_at: Moment? = none,  // when `email` last changed
+  earlier_mails: List<Moment> = [],  // those in the 24 hours before `mailed_at`
+  corrected_at: Moment? = none,      // when `email` last changed
   status: Status,
 }
 
@@ -81,6 +82,11 @@ pub fn Request.answer(self) -> Answer? {
 }
 
 pub fn Request.may_be_mailed(self, now: Moment) -> Bool { now >= @mailed_at + 24h }
+
+// When it was mailed in the last 24 hours.
+pub fn Request.recent_mails(self, now: Moment) -> List<Moment> {
+  (@earlier_mails + [@mailed_at]).filter(at => now < at + 24h)
+}
 
 pub data RequestIndexes {
   file: store.Index<Text>,
@@ -137,12 +143,14 @@ pub fn State.is_own_mailbox(self, user_id: Str, address: Str) -> Bool {
 
 // The ids of the files of every account that has this address's mailbox.
 pub fn State.files_from(self, address: Str) -> List<Text> {
+  claim result.all_distinct(it => it)
   claim every id: Text { result.has(id) == @is_file_from(id, address) }
 
   user_ids = @profiles.all_with_key(it => it.mailbox, mailbox.of(address)).keys()
   prove every id: Text { @is_own_mailbox(id, address) == user_ids.has(id) }
   var file_ids = List<Text>()
   for done, user_id in user_ids {
+    invariant file_ids.all_distinct(it => it)
     invariant every id: Text {
       file_ids.has(id)
         == (@applications.row(id) is some(file) and user_ids[..done].has(file.applicant_id))
@@ -252,6 +260,18 @@ pub State is saved_state.Stored {
       rules.requests_change_by_turns(before, after, tx),
     )
     proved require by_the_right_person
+
+    on_record = tx.keeps_rule(
+      "a request keeps the times of its last day's mails",
+      rules.mails_stay_on_record(before, after, tx),
+    )
+    proved require on_record
+
+    within_allowance = tx.keeps_rule(
+      "a mailbox causes at most 60 mails to referees in 24 hours",
+      rules.mails_are_within_the_allowance(before, after, tx),
+    )
+    proved require within_allowance
 
     by_the_referee = tx.keeps_rule(
       "only its referee writes a statement, and nobody removes one",

@@ -180,3 +180,39 @@ test "a new or revised statement makes its file unread" {
   saved_state.run_rules(before, after, edit tx)
   expect (tx.broken_rule is none) == is_cleared
 }
+
+test "a request's mails stay on record for a day, and a new address adds one" {
+  (toms, soon) = (request_to("tom"), in_time + 1h)
+  corrected = Request { ..toms, email: "tom+work@example.com" }
+  mailed = Request { ..corrected, mailed_at: soon, earlier_mails: [in_time] }
+  expect is_allowed("ann", soon, db => db.requests.put("toms", mailed))
+  for wrong in [
+    corrected,
+    Request { ..mailed, earlier_mails: [] },
+    Request { ..toms, mailed_at: in_time - 24h, status: :withdrawn },
+  ] {
+    expect not is_allowed("ann", soon, db => db.requests.put("toms", wrong))
+  }
+}
+
+test "a mailbox causes at most 60 mails in 24 hours, and can always make a move that sends none" {
+  (count, age, is_mailed) = (each(59, 60, 90), each(24h - 1ms, 24h), each(true, false))
+  var before = sample_state()  // This has two of Ann's mails.
+  before.profiles.insert("cy", Profile("Ann again", "ann+2@example.com"))
+  for number in 2..count {
+    before.requests.insert("{number}", Request {
+      ..request_to("r{number}", :withdrawn),
+      file_id: "cys",
+    })
+  }
+
+  var after = copy before, tx = saved_state.fake_tx("ann", in_time + age)
+  if is_mailed {
+    after.requests.put("bos", Request { ..request_to("bo"), mailed_at: tx.now })
+  } else {
+    after.requests.put("toms", request_to("tom", :withdrawn))
+  }
+
+  saved_state.run_rules(before, after, edit tx)
+  expect (tx.broken_rule is none) == (count < 60 or age == 24h or not is_mailed)
+}
