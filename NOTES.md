@@ -1,9 +1,7 @@
 # Notes
 
 ## Open questions
-The brief doesn't settle these. Each says what the app does for now.
-
-- **How much mail may a stranger cause?** Anyone can join, and mail 30 addresses a day for each open scholarship, with a note of their own. There's no limit across accounts. The office could instead approve applicants, or set a daily total.
+None.
 
 ## Rules that always hold
 Who may see and do what:
@@ -30,6 +28,7 @@ So that those mean something:
 12. Nobody's name or address changes once they've joined, since referees go by those.
 13. No role change, invitation or application leaves one mailbox newly both an applicant and in the office. A closed scholarship counts, and so do a disabled account and a pending invitation. Being a referee bars nobody.
 14. Whenever a request is made, or its address changes, that exact address is mailed.
+15. No applicant's mailbox causes more than 60 mails to referees in any 24 hours, over all its accounts and files.
 
 ## Other rules
 - A scholarship requires 1 to 6 kinds of reference, with different names, and 1 to 3 of each. Its deadline can't be set to a day that's over.
@@ -39,6 +38,8 @@ So that those mean something:
 - A file can name up to 30 addresses, counting those that were withdrawn.
 - Within 24 hours of a request's last mail, a reminder is refused, and asking the same address again is accepted without a mail.
 - Asking again at another address of the same mailbox is a correction, even if it goes back to an earlier one. A request allows one in any 24 hours. Another is refused, saying how long to wait.
+- Requests, corrections and reminders count toward the 60 mails, and withdrawing gives none back. A move that would send the 61st is refused, saying how long to wait. One that sends no mail is neither counted nor refused. There's no limit across mailboxes.
+- A mail counts from the move that causes it. So after a long outage of the relay, more than a day's mail can go out together.
 - The kind that an applicant asks for is only a suggestion. The referee's ticks decide.
 - Until the deadline, a referee can revise their statement and ticks, or write after declining. Taking a tick away can make a complete file incomplete.
 - A statement has up to 10,000 characters.

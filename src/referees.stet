@@ -3,12 +3,14 @@ import calls
 import email { Email }
 import server/backend { Tx, User }
 import ./access
+import ./allowance
 import ./mailbox
 import ./notices
 import ./state { Application, Message, Request, State, UserName }
 
-// Each request sends mail to an address of the applicant's choosing, so there has to be a limit.
-const max_requests = 30
+// Each request sends mail to an address of the applicant's choosing, so there have to be limits.
+const max_requests = 30  // in one file
+const max_mails = 60     // for one applicant's mailbox, in any 24 hours
 
 pub data Nomination { name: UserName, email: Email, asked_as: Text, message: Message = "" }
 
@@ -78,9 +80,21 @@ fn save_and_mail(edit db: State, edit tx: Tx, id: Str, request: Request, is_remi
       == ((old db).requests.row(id)?.recent_mails(tx.now) else []) + [tx.now]
   }
 
+  check_allowance(db, db.application_of(request), tx.now)
   earlier_mails = db.requests.get(id)?.recent_mails(tx.now) else []
   db.requests.put(id, Request { ..request, mailed_at: tx.now, earlier_mails })
   notices.tell_referee(db, edit tx, id, request, is_reminder: is_reminder)
+}
+
+fn check_allowance(db: State, application: Application, now: Moment) {
+  sent = allowance.recent_mails(db, db.applicant_of(application).email, now)
+  if sent.size < max_mails { return }
+
+  // An earlier release may have sent more than the limit, so this isn't always the oldest.
+  free_at = sent.sorted()[sent.size - max_mails] + 24h
+  fail calls.invalid(
+    "We send up to {max_mails} emails to your referees in 24 hours, and you've reached that. {try_again(free_at - now)}"
+  )
 }
 
 fn check_nomination(db: State, application: Application, nomination: Nomination) {

@@ -9,6 +9,7 @@ import ./applications { Scene, ann_has_applied }
 import ./main { play }
 import ./office { also_applies }
 import ./scholarships { usual_terms }
+import ./state { in_time, request_to, sample_state }
 
 with scenarios
 
@@ -253,6 +254,43 @@ test "three accounts with one mailbox that all ask at once get 60 mails between 
   })
 }
 
+test "someone whom older data has over the limit is told when they'll be under it" {
+  var db = sample_state()  // This has two of Ann's mails.
+  for minute in 1..=88 {
+    db.requests.insert("{minute}", Request {
+      ..request_to("r{minute}"),
+      mailed_at: in_time + 1m * minute,
+    })
+  }
+
+  anns = db.applications.get("anns") else never
+  expect check_allowance(db, anns, in_time + 23h) fails e
+    and e.message == "{over_the_limit} Try again in 1 hour and 29 minutes."
+  expect check_allowance(db, anns, in_time + 24h + 29m - 1ms) fails _
+  check_allowance(db, anns, in_time + 24h + 29m)
+}
+
+test "the form says how long to wait, and keeps what was typed" with test_tabs {
+  play(() => {
+    scene = ann_has_applied()
+    for number in 0..30 {
+      for tag in ["wrok", "work"] {
+        scene.ann.send(Server.referees.withdraw(ann_asks(scene, "r{number}+{tag}")))
+      }
+    }
+
+    (file_id, reason) = each(
+      (scene.file_id, "You can correct an address once a day."),
+      (another_file(scene, scene.ann).file_id, over_the_limit),
+    )
+    tab = scene.ann.open_tab("/files/{file_id}")
+    tab.type("Their name", "Kim")
+    tab.type("Their email", "r0@example.com")
+    tab.click("Send request")
+    expect tab.is_visible("{reason} Try again in 24 hours.") and tab.value("Their name") == "Kim"
+  })
+}
+
 // ## Against a plain model
 
 // Asking or reminding one of a file's referees, at one of their addresses.
@@ -262,7 +300,10 @@ type Outcome = refused | accepted | mailed
 
 // What NOTES.md says of a move, given all the earlier ones that sent a mail.
 fn outcome_of(move: Move, sent: [Move]) -> Outcome {
-  outcome = outcome_for_request(move, sent.filter(it => it.file == move.file and it.referee == move.referee))
+  outcome = outcome_for_request(
+    move,
+    sent.filter(it => it.file == move.file and it.referee == move.referee),
+  )
   spent = sent.count(it => it.applicant == move.applicant and move.hour - it.hour < 24)
   if outcome is :mailed and spent >= 60 { :refused } else { outcome }
 }

@@ -4,14 +4,14 @@ import ../share/terms { Kind }
 import ./scholarships { usual_terms }
 
 const harbor = Scholarship { terms: usual_terms }
-const in_time = usual_terms.deadline.start_of_day()
+pub const in_time = usual_terms.deadline.start_of_day()
 const too_late = in_time + 36h
 
 fn application_by(applicant_id: Str) -> Application {
   Application { scholarship_id: "harbor", applicant_id, started_at: in_time }
 }
 
-fn request_to(name: Str, status: Status = :waiting) -> Request {
+pub fn request_to(name: Str, status: Status = :waiting) -> Request {
   Request {
     file_id: "anns",
     name,
@@ -36,7 +36,7 @@ fn answer(edit db: State, name: Str, writer: Str) {
 }
 
 // Ann and Cy have applied. Ann has Eve's statement, and is waiting for Tom's.
-fn sample_state() -> State {
+pub fn sample_state() -> State {
   var sample = State {}
   for id in ["ann", "bo", "dana", "eve", "tom"] {
     sample.profiles.insert(id, Profile(id, "{id}@example.com"))
