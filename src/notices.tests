@@ -1,10 +1,15 @@
 import calls { Edit }
 import test_tabs { open_tab }
-import server/scenarios { Checkpoint, PeerResponse, checkpoint, last_as_reply, set_peer, wait }
-import ./account { join_by_form, joined }
-import ./applications { ann_has_applied }
+import server/scenarios {
+  Checkpoint, PeerResponse, checkpoint, last_as_reply, listen_at, set_peer, start, wait, write,
+  write_bytes,
+}
+import ../share/terms { Kind, Terms }
+import ./account { join_by_form, joined, signed_in }
+import ./applications { Scene, ann_has_applied }
 import ./main { play }
 import ./referees { Nomination, ann_asks, nomination_of }
+import ./scholarships { usual_terms }
 import ./statements { Reference, as_teacher, revise_to, writes }
 
 with scenarios
@@ -188,5 +193,59 @@ test "whichever mail is held up, and however, the last one says how the file sta
 
     wait(20m)
     expect last_mail("ann", since).contains("is still missing: Teacher, Employer.")
+  })
+}
+
+// ## With a relay that's played by hand
+// The scene's own relay lists a mail as soon as it's offered, however slow it then is to answer, so
+// no mail can overtake another there.
+
+const relay_port = 2525
+
+// Greets the server on this connection, if it has made one, and returns the mails that it sends.
+fn take_mails(connection: Str) -> List<Text> {
+  var taken = List<Text>(), answer: Text = "220 relay"
+  loop {
+    heard = write_bytes(connection, "{answer}\r\n", 5s).bytes().utf8_lossy()
+    if heard.is_empty() { return taken }
+    if answer.starts_with("354") { taken.push(heard) }
+    answer = match heard.trim() {
+      "DATA" => "354 go on"
+      "QUIT" => "221 bye"
+      else => "250 ok"
+    }
+  }
+}
+
+test "a mail that the relay is slow to take isn't overtaken by a newer one" {
+  play(() => {
+    (office, ann, tom) = (signed_in("admin"), joined("ann"), joined("tom"))
+    terms = Terms {
+      ..usual_terms,
+      kinds: [Kind { id: 1, name: "Teacher" }, Kind { id: 2, name: "Employer" }],
+    }
+
+    scholarship_id = office.send(Server.scholarships.add(terms))
+    scene = Scene {
+      office,
+      scholarship_id,
+      ann,
+      file_id: ann.send(Server.applications.start(scholarship_id)),
+    }
+
+    (_, id) = (writes(scene, "eve", ["Employer"]), ann_asks(scene, "tom"))
+    wait(20s)
+    start(["SMTP=127.0.0.1:{relay_port}"])
+
+    listen_at("slow", relay_port)
+    tom.send(Server.statements.send(id, as_teacher))
+    _ = write("slow", "", 1s)  // This accepts the connection, and leaves it waiting for a greeting.
+    listen_at("quick", relay_port)
+    revise_to(tom, id, Reference { ..as_teacher, ticks: ["Employer"] })
+
+    taken = take_mails("quick") + take_mails("slow") + take_mails("quick")
+    expect taken.all(mail => mail.contains("To: ann@example.com"))
+    expect taken.size == 2 and taken[1].contains("is still missing: Teacher.")
+    expect taken[0].contains("is complete.")
   })
 }
