@@ -2,19 +2,19 @@
 
 A reference collector for a scholarship office, written in Stet.
 
-- **The office** sets up scholarships, each with a deadline and the kinds of reference that it requires. It follows every file, and reads the complete ones.
+- **The office** sets up scholarships, each with a deadline and the kinds of reference that it requires. It follows every file, and reads the complete ones. Nobody in it can apply, and nobody who has applied can join it.
 - **Applicants** name their referees by email, and see who counts as what and which kind is still missing. They can never read a statement.
 - **Referees** sign in with the address that was named, write in confidence, and tick every way that they know the applicant. One who fits several kinds is shifted to wherever that helps.
 
-NOTES.md has the rules, and the questions that the brief left open.
+NOTES.md has the rules, and the owner's answers to what the brief left open.
 
 ## Starting it
 
     ADMIN_EMAIL=you@example.com ADMIN_PASSWORD=a-long-password stet run --watch
 
-Open http://127.0.0.1:8081, sign in as that admin and add a scholarship. Applicants and referees create their own accounts. Here their mail, with its codes and links, is printed and not sent. On the People screen, admins give colleagues the staff role, and can demote or disable each other.
+Open http://127.0.0.1:8081, sign in as that admin and add a scholarship. Applicants and referees create their own accounts. Here their mail, with its codes and links, is printed and not sent. The People screen shows who has applied. There admins give colleagues the staff role, and can demote or disable each other.
 
-To check it, run `stet prove --thorough` and `stet test --thorough --scripts`. The tests and `--watch` need Node 22.15 or later, and test/largest_file.py needs Python 3.9 or later.
+To check it, run `stet prove --thorough` and `stet test --thorough --scripts`. The tests and `--watch` need Node 22.15 or later, and the scripts in test/ need Python 3.9 or later.
 
 ## What's proved
 The proofs cover calls that return, and take the word of Stet's store for what it holds. Two addresses have the same *mailbox* if they differ only in case, a +tag or the form of their domain, as müller.example and xn--mller-kva.example do. That a +tag is ignored is proved, and the rest of that is only tested.
@@ -47,17 +47,31 @@ The proofs cover calls that return, and take the word of Stet's store for what i
 - A person's name and address are saved once, from their own account, and are never changed or removed. An invited person's name is the one that the office typed. That joining saves them, with the address that was confirmed, is only tested. The compiler checks that nothing calls Stet's functions that rename an account.
 - Only the office marks a file as read, each for themselves, and a new or revised statement clears those marks.
 
+**Applicants and the office** (src/rules.stet and src/people.stet):
+- No application is saved from a mailbox that has a staff or admin account. That disabled and invited accounts count is only tested.
+- No promotion or invitation gives either role to a mailbox that has applied, from any of its accounts, unless it's a step down from admin. The compiler checks that just one function changes roles.
+
+**The mail to referees** (src/rules.stet, src/referees.stet and src/allowance.stet):
+- Whenever asking makes a request or changes its address, the function that mails referees is given that exact address. That it then sends one mail there is only tested.
+- Each such mail's time is saved with its request, and no change removes that within 24 hours.
+- No change that saves one leaves more than 60 from the last 24 hours, over all the accounts and files of the applicant's mailbox. These are the times when the mails were queued, and a relay may take them later.
+
 ## What's only tested
-- That allowed calls succeed, that a revision saves what was typed, and that the office gets every statement in a complete file. One test compares the server with a plain model, on generated moves.
+- That allowed calls succeed, that a revision saves what was typed, and that the office gets every statement in a complete file. Tests compare the server with plain models of one file, of who may apply or join the office, and of the mail to referees.
 - That no mutation gives a statement away. Tests play a scene with two different statements or revisions, and compare every reply to the applicant and another referee, to an applicant who is in the office, and to the office while the file is incomplete.
 - The office's totals and its "Counts as" labels, and whom an applicant has yet to ask.
-- Who may see a file or a request, signing in and roles.
-- All that the page shows, the mail and its limits, races, lost replies and crashes.
+- Who may see a file or a request, signing in, and who may give a role.
+- The limits on one request's reminders and corrections, and all the mail to applicants, including its order.
+- All that the page shows, including who has applied, and races, lost replies and crashes.
 
-Addresses with different mailboxes count as different people, even Gmail addresses that differ only in dots, or the two forms of a domain that has symbols, such as ☃.net. So an applicant could pose as a referee, or read their file from such an account in the office, which they can arrange themselves if they're made an admin. Statements aren't encrypted on the server's disk.
+## Limits
+- Addresses with different mailboxes count as different people, even Gmail addresses that differ only in dots, or the two forms of a domain that has symbols, such as ☃.net. So an applicant could pose as a referee, or read their file if such an account of theirs is let into the office.
+- Data that already has an applicant in the office still starts, and they keep their role until an admin demotes or disables them. Their own statements stay sealed from their mailbox. But until then they can read their rivals', and as an admin they could let in an unrelated address of their own. So after upgrading, look on the People screen for staff and admins marked "Has applied".
+- ADMIN_EMAIL adds an admin without asking whether their mailbox has applied, so it too can put an applicant in the office, under a +tag.
+- Statements aren't encrypted on the server's disk.
 
 ## Reading the code
-Start with src/matching.stet. Then src/state.stet has the data, src/rules.stet says how it may change, and src/access.stet says who may see it. The calls for applicants are in applications.stet and referees.stet, those for referees in statements.stet, and the office's in scholarships.stet and office.stet. The page starts in site/src/app.stet. The matching's longer proofs are in src/proofs/.
+Start with src/matching.stet. Then src/state.stet has the data, src/rules.stet says how it may change, and src/access.stet says who may see it. The calls for applicants are in applications.stet and referees.stet, those for referees in statements.stet, and the office's in scholarships.stet and office.stet. The page starts in site/src/app.stet. The longer proofs are in src/proofs/.
 
 The page uses Stet's look, data table, dialogs, menus, toasts, avatars and icons. The matching diagram and the progress meter are drawn by hand, since Stet has no part for those.
 
