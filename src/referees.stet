@@ -73,11 +73,17 @@ export mutation ask(
 
 // This is the only way to mail a referee, as main.stet claims.
 fn save_and_mail(edit db: State, edit tx: Tx, id: Str, request: Request, is_reminder: Bool) {
-  // Each mail goes on record, where State.rules holds it to the limit.
+  proved require if db.requests.row(id) is some(was) { was.file_id == request.file_id }
+
+  // Each mail goes on record, and is within the limit.
   claim notices.tell_referee.calls.size <= 1
   claim if succeeds {
     db.requests.row(id)?.recent_mails(tx.now)
       == ((old db).requests.row(id)?.recent_mails(tx.now) else []) + [tx.now]
+  }
+
+  claim if succeeds {
+    allowance.mail_count(db, db.applicant_of(db.application_of(request)).email, tx.now) <= 60
   }
 
   check_allowance(db, db.application_of(request), tx.now)
@@ -87,6 +93,8 @@ fn save_and_mail(edit db: State, edit tx: Tx, id: Str, request: Request, is_remi
 }
 
 fn check_allowance(db: State, application: Application, now: Moment) {
+  claim succeeds == (allowance.mail_count(db, db.applicant_of(application).email, now) < 60)
+
   sent = allowance.recent_mails(db, db.applicant_of(application).email, now)
   if sent.size < max_mails { return }
 
