@@ -18,8 +18,6 @@ proof fn sum_of_selection(
 
   if rows.size > 0 {
     if picked.find(rows[0]) is some(at) {
-      distinct_without(picked, at, it => it.0)
-      sum_without(picked, at, amount)
       sum_of_selection(picked.without(at), rows[1..], is_picked, amount)
     } else {
       sum_of_selection(picked, rows[1..], is_picked, amount)
