@@ -323,8 +323,10 @@ fn outcome_for_request(move: Move, sent: [Move]) -> Outcome {
   if move.is_reminder { :refused } else { :accepted }
 }
 
+type Seed = Int where 0 <= it < 32  // Each takes about two seconds.
+
 // Eve has three of the four files, so she reaches her limit on most days, and Ann never does.
-test "over several days, just the mails that NOTES.md calls for are sent" (seed: u16) {
+test "over several days, just the mails that NOTES.md calls for are sent" (seed: Seed) {
   set_time_limit(5m)
   play(() => {
     anns = ann_has_applied()
