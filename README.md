@@ -55,6 +55,8 @@ The proofs cover calls that return, and take the word of Stet's store for what i
 - Whenever asking makes a request or changes its address, the function that mails referees is given that exact address. That it then sends one mail there is only tested.
 - Each such mail's time is saved with its request, and no change removes that within 24 hours.
 - No change that saves one leaves more than 60 from the last 24 hours, over all the accounts and files of the applicant's mailbox. These are the times when the mails were queued, and a relay may take them later.
+- That limit refuses a mail only when there are already 60.
+- The code and these claims share the function that picks a request's mails of the last 24 hours, which is only tested.
 
 ## What's only tested
 - That allowed calls succeed, that a revision saves what was typed, and that the office gets every statement in a complete file. Tests compare the server with plain models of one file, of who may apply or join the office, and of the mail to referees.
