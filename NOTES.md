@@ -1,19 +1,19 @@
 # Notes
 
 ## Open questions
-None.
+- May someone in the office rule on a file in which they're a referee? For now they may, on all but their own statement. So they can strike another referee's tick, or give the file more time and then revise their own statement. The history shows who did.
 
 ## Rules that always hold
 Who may see and do what:
 - **A visitor** can only sign in, join or reset a password.
 - **An applicant** is any member who applies. They see their own files, and name, remind and withdraw their own referees.
 - **A referee** is whoever signs in with an address that an applicant named. They see the requests made to them and their own statements, and nothing of the other referees.
-- **The office** is the staff and admins. It sets up scholarships, follows every file, and reads the complete ones. It can't write or change anyone else's statement.
+- **The office** is the staff and admins. It sets up scholarships, follows every file, and reads the complete ones. It can't write or change anyone else's statement. It makes *rulings* on any file, open or closed, complete or not: it strikes a tick, sets a statement aside, gives more time, or undoes one of those.
 
 From the brief:
 1. An applicant can see that a statement arrived, but can never read it, even from an account in the office that has their mailbox.
-2. One referee fills at most one requirement, and only of a kind that they ticked.
-3. A file is complete whenever some matching fills every requirement.
+2. One referee fills at most one requirement, and only of a kind that they ticked. A struck tick or a statement that's set aside never fills one, whatever its referee does.
+3. A file is complete whenever some matching of the remaining ticks fills every requirement.
 4. The order in which statements came makes no difference to whether a file is complete, or to what's missing.
 
 So that those mean something:
@@ -23,12 +23,18 @@ So that those mean something:
 7. A statement that has arrived is never removed, and is never moved to another file.
 8. Nobody but its writer reads a statement until the file is complete.
 9. People apply only for themselves, and each account once for each scholarship.
-10. After the deadline nobody applies, and no request or statement changes.
+10. After a scholarship's deadline nobody applies. A file closes on the later of that date and its own, and while it's closed no request or statement in it changes. More time for one file opens no other.
 11. Only the office changes a scholarship. Once someone has applied it can't be deleted, and its requirements are fixed.
 12. Nobody's name or address changes once they've joined, since referees go by those.
 13. No role change, invitation or application leaves one mailbox newly both an applicant and in the office. A closed scholarship counts, and so do a disabled account and a pending invitation. Being a referee bars nobody.
 14. Whenever a request is made, or its address changes, that exact address is mailed.
 15. No applicant's mailbox causes more than 60 mails to referees in any 24 hours, over all its accounts and files.
+
+About rulings, which include undoings:
+
+16. Only the office rules. Nobody rules on a statement from their own mailbox, or on a file of their own mailbox.
+17. Every ruling adds an entry to its file's history, with what, who, when and why. No entry is ever changed or removed.
+18. No reason reaches anyone outside the office, or any account with that applicant's mailbox. Nor does who ruled.
 
 ## Other rules
 - A scholarship requires 1 to 6 kinds of reference, with different names, and 1 to 3 of each. Its deadline can't be set to a day that's over.
@@ -41,12 +47,24 @@ So that those mean something:
 - Requests, corrections and reminders count toward the 60 mails, and withdrawing gives none back. A move that would send the 61st is refused, saying how long to wait. One that sends no mail is neither counted nor refused. There's no limit across mailboxes.
 - A mail counts from the move that causes it. So after a long outage of the relay, more than a day's mail can go out together.
 - The kind that an applicant asks for is only a suggestion. The referee's ticks decide.
-- Until the deadline, a referee can revise their statement and ticks, or write after declining. Taking a tick away can make a complete file incomplete.
+- Until the file closes, a referee can revise their statement and ticks, or write after declining. Taking a tick away can make a complete file incomplete.
 - A statement has up to 10,000 characters.
-- Each person in the office marks files as read for themselves. A new or revised statement clears everyone's marks on that file.
+- Each person in the office marks files as read for themselves. A new or revised statement, or a ruling on one, clears everyone's marks on that file, and marking it from an earlier view is refused. A ruling on time does neither.
 - An applicant is emailed when a statement arrives, its ticks change or a referee declines, but not when only its text changes. They hear of each referee's first 10 changes of ticks, and the last of those mails says that no more will come.
 - A mail to an applicant says how their file stands when it's sent, even if it was held up.
 - Until someone accepts an invitation, the office can withdraw it, or correct their name by inviting them again.
+
+Rulings:
+- A reason isn't blank, and has up to 500 characters. The office sees the history, newest first, even while the file is sealed, and so sees whatever a reason quotes.
+- A ruling that's in force is refused, as is undoing one that isn't. A refusal saves and sends nothing.
+- Only a kind that's ticked now can be struck. It stays struck for that referee in that file, and the strike can be undone even while it's unticked.
+- Only a statement that has arrived can be set aside. Striking and setting aside are independent, so undoing one leaves the other.
+- In a complete file, a statement that's set aside is still readable, last and labelled.
+- A file's own date has to be later than the scholarship's deadline, and not yet over. It can be changed to any other such date, even an earlier one. It can be taken away even once it's over, but not from a screen that shows another date.
+- A file keeps its own date if the scholarship's deadline moves. The office's table marks the file while its own date is the later one, even once that's over.
+- Every screen and new mail that gives a file's deadline gives the later date. On a closed, incomplete file, the office is told that the applicant needs more time.
+- The applicant gets one mail for each ruling, with no cap. It says what changed, and then how the file stands and when it closes or closed, as of when it's sent. Their file shows what doesn't count.
+- Referees get no mail about a ruling, and their requests show nothing of it but the date. One who is in the office sees the history there, even about their own statement.
 
 The owner has decided these:
 - Two addresses are one person's, or one *mailbox*, if they differ only in case, a +tag or the form of their domain, as in müller.example and xn--mller-kva.example. The app can't link unrelated addresses, so the office is shown each address.
@@ -54,7 +72,7 @@ The owner has decided these:
 - One person may apply twice, from a second account under a +tag, since siblings may share a parent's mailbox.
 - A referee's address has to be ASCII, though an account's needn't be. So åsa@ can't be named, and someone at müller.example needs an account at xn--mller-kva.example, as their mail tells them.
 - A referee's ticks aren't confidential. The applicant sees them, and the referee is told so before sending.
-- The office can't read an incomplete file, even after the deadline. It sees who was asked and what's missing, and can extend the deadline.
+- The office can't read an incomplete file, even after the deadline. It sees who was asked and what's missing, and can extend the deadline or give that file more time.
 - Whoever invites a person chooses their name, for good, and it heads their statements. The first admin is always "Admin".
 - A half-written statement stays on the referee's device until they send it or their sign-in ends. If the session ends by itself, the next reload erases it, in case the applicant uses that computer too.
 - A scholarship closes once its deadline's date has ended everywhere on Earth, which is noon UTC on the next day.
