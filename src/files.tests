@@ -4,6 +4,7 @@ import server/scenarios { becomes_true }
 import ./applications { ann_has_applied }
 import ./main { play }
 import ./referees { ann_asks }
+import ./state { Ticks }
 import ./statements { writes }
 
 with scenarios, test_tabs
@@ -31,7 +32,7 @@ test "an open file shows a referee shifting when another statement arrives" {
     expect becomes_true(5s, () => tab.is_visible("This file is complete"))
       and tab.is_visible("3 of 3")
     expect tab.texts(css(".places small")) == ["tom", "eve", "cal"]
-    expect has_lines(tab, "counts", [(1, 3), (3, 5), (5, 1)]) and has_lines(tab, "fits", [(1, 1)])
+    expect has_lines(tab, "counts", [(1, 1), (3, 3), (5, 5)]) and has_lines(tab, "fits", [(3, 1)])
     expect tab.texts(css(".referee .badge")) == ["Waiting", "Received", "Received", "Received"]
     expect tab.is_visible("Withdraw request to slow") and tab.count(css(".referee button")) == 1
     expect not tab.screen().contains("In confidence")
@@ -45,7 +46,7 @@ test "three statements aren't enough if one of them is spare" {
     _ = writes(scene, "eve", ["Employer"])
     tab = scene.ann.open_tab("/files/{scene.file_id}")
     expect tab.is_visible("Still missing: Community member") and tab.is_visible("2 of 3")
-    expect tab.texts(css(".writers small")) == ["Teacher", "Spare · Teacher", "Employer"]
+    expect tab.texts(css(".writers small")) == ["Teacher", "Employer", "Spare · Teacher"]
     tab.click("All scholarships")
     expect tab.is_visible("Still missing: Community member") and tab.is_visible("2 of 3")
   })
@@ -60,5 +61,24 @@ test "one referee who ticks everything leaves two missing" {
       and tab.is_visible("1 of 3")
     expect tab.texts(css(".standing p"))
       == ["Another Teacher would help too, since a referee who fits several kinds can move over."]
+  })
+}
+
+test "no two solid lines cross, in whatever order the referees were named" {
+  play(() => {
+    scene = ann_has_applied()
+    referees: List<(Text, Ticks)> = [
+      ("tom", ["Teacher"]),
+      ("eve", ["Teacher", "Employer"]),
+      ("cal", ["Community member"]),
+    ]
+
+    for i in each([0, 1, 2], [0, 2, 1], [1, 0, 2], [1, 2, 0], [2, 0, 1], [2, 1, 0]) {
+      _ = writes(scene, referees[i].0, referees[i].1)
+    }
+
+    tab = scene.ann.open_tab("/files/{scene.file_id}")
+    expect tab.texts(css(".writers strong")) == ["tom", "eve", "cal"]
+    expect has_lines(tab, "counts", [(1, 1), (3, 3), (5, 5)])
   })
 }

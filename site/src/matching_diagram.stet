@@ -17,13 +17,22 @@ pub fn writers_in(file: ApplicantFile) -> List<Writer> {
   writers
 }
 
+// Those who count come in the order of their places, so that no two solid lines cross.
+fn arranged(writers: [Writer], places: [Place]) -> List<Writer> {
+  writers.sorted_by(writer => {
+    places.find_where(place => place.holder == writer.position) else places.size
+  })
+}
+
 pub view MatchingDiagram(writers: List<Writer>, places: List<Place>) {
+  live in_order = arranged(writers, places)
+
   <figure class="matching">
     <div class="column-name">"Statements"</div>
     <div class="column-name last">"Required"</div>
     <ul class="writers">
       if writers.is_empty() { <li class="vacant"><small>"None has arrived"</small></li> }
-      for writer in writers {
+      for writer in @in_order {
         is_counted = places.any(place => place.holder == writer.position)
         <li class.counted={is_counted}>
           <Icon name={icons.mail}/>
@@ -36,7 +45,7 @@ pub view MatchingDiagram(writers: List<Writer>, places: List<Place>) {
         </li>
       }
     </ul>
-    <Lines writers={writers} places={places}/>
+    <Lines writers={@in_order} places={places}/>
     <ul class="places">
       for i, place in places key i {
         holder: read Writer? = writers.first_where(writer => place.holder == writer.position)
