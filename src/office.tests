@@ -116,6 +116,16 @@ test "the office sees each scholarship's totals, and how each file stands" with 
   })
 }
 
+test "with two places empty, the office's table names every kind that would help" with test_tabs {
+  play(() => {
+    scene = ann_is_complete()
+    _ = writes(also_applies(scene, "bo"), "eva", ["Teacher", "Employer"])
+    tab = scene.office.open_tab("/office/{scene.scholarship_id}")
+    expect tab.texts(css("tbody .wrap"))
+      == ["", "Employer and Community member. Another Teacher would help too."]
+  })
+}
+
 test "the office reads each statement under its writer's name, with the spare last" with test_tabs {
   play(() => {
     scene = ann_is_complete()

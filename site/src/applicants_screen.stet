@@ -6,7 +6,7 @@ import ../../src/office { ListedFile, Stage }
 import ../../src/scholarships
 import ./layout { BackLink, Shell }
 import ./scholarship_parts { Deadline }
-import ./standing { Meter, what_is_missing }
+import ./standing { Meter, what_would_help }
 
 view ApplicantsScreen(id: Text) at "/office/{id}" in Shell {
   live scholarship = await Server.scholarships.one(id)
@@ -58,7 +58,7 @@ fn Row.new(file: ListedFile) -> Row {
     stage: file.stage,
     filled: required - missing,
     required,
-    missing: what_is_missing(file.coverage),
+    missing: what_would_help(file.coverage),
     awaited: file.awaited,
   }
 }

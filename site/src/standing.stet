@@ -17,7 +17,7 @@ pub view Standing(file: ApplicantFile) {
         lead = if @missing.size == 1 {
           "Any one of those will do"
         } else {
-          "Another {one_of(@also_helpful)} would help too"
+          also_helps(file.coverage)
         }
         <p>"{lead}, since a referee who fits several kinds can move over."</p>
       }
@@ -42,13 +42,21 @@ pub fn headline(file: ApplicantFile) -> Text {
 }
 
 // With one place left, any kind that helps completes the file, so they're offered as equals.
-pub fn what_is_missing(found: Coverage) -> Text {
+fn what_is_missing(found: Coverage) -> Text {
   if found.missing.size == 1 {
     one_of(found.missing + found.also_helpful)
   } else {
     all_of(found.missing)
   }
 }
+
+// Names every kind that the applicant is told of, in one line.
+pub fn what_would_help(found: Coverage) -> Text {
+  if found.missing.size == 1 or found.also_helpful.is_empty() { return what_is_missing(found) }
+  "{what_is_missing(found)}. {also_helps(found)}."
+}
+
+fn also_helps(found: Coverage) -> Text { "Another {one_of(found.also_helpful)} would help too" }
 
 fn one_of(kinds: [Text]) -> Text { locale.list(kinds, :disjunction) }
 
