@@ -49,6 +49,9 @@ input.date { max-width: 12rem }
 .kind-fields { display: grid; grid-template-columns: 3fr 5fr 5.5rem auto; gap: 0.6rem; align-items: start }
 .kind-fields > button { margin-top: 1.7rem }
 
+/* A table that's sorted by two columns numbers them in its headers. */
+.file-table th small { display: none }
+
 /* How near a file is to complete */
 .standing { --tone: var(--warning); display: flex; flex-wrap: wrap; align-items: center; gap: 0.75rem 1rem; padding: 1.1rem 1.4rem; border-radius: 0.75rem; background: var(--warning-soft) }
 .standing.complete { --tone: var(--success); background: var(--success-soft) }

@@ -104,6 +104,7 @@ test "the office sees each scholarship's totals, and how each file stands" with 
     expect tab.texts(css(".tally")) == ["3 applicants · 1 complete", "0 applicants · 0 complete"]
     tab.click("See the files for Harbor Scholarship")
     expect tab.texts(css(".stats dd")) == ["3", "1", "1", "2"]
+    expect tab.texts(css("th")) == ["Applicant", "Status", "References", "Missing", "Unanswered"]
     expect tab.texts(css(".row-link")) == ["ann", "bo", "abe"]
     expect tab.texts(css("tbody .badge")) == ["Ready to read", "Incomplete", "Incomplete"]
     expect tab.texts(css(".meter")) == ["3 of 3", "2 of 3", "0 of 3"]

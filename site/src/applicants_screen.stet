@@ -84,7 +84,7 @@ view FileTable(listed: List<ListedFile>) {
   ]
   live table = data_table.table(@rows, row => row.id, @columns, default_sort: "stage,-filled")
 
-  <DataTable table={@table} label="Files" empty="Nobody has applied yet.">
+  <DataTable table={@table} class="file-table" label="Files" empty="Nobody has applied yet.">
     view cell(row, field) {
       match field {
         "applicant" => <div class="two-lines">
