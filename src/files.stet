@@ -1,4 +1,5 @@
 // A file as its applicant sees it. The office sees all of this too.
+import ../share/exclusion { Exclusion }
 import ./coverage { Coverage }
 import ./matching { Holders, Puzzle }
 import ./scholarships { Scholarship }
@@ -12,6 +13,7 @@ pub data Referee {
   asked_as: Text,
   asked_at: Moment,
   status: Status,
+  exclusion: Exclusion,
   may_be_mailed: Bool,
 }
 
@@ -32,13 +34,14 @@ pub fn shown(db: State, id: Str, application: Application, now: Moment) -> Appli
   proved require db.applications.row(id) == application
   claim if succeeds { result.id == id and result.is_true_to(db) }
 
-  // Whoever is shown in a place has sent this file a statement with that tick, and has no other
-  // place.
+  // Whoever is shown in a place has sent this file a statement with that tick, which isn't struck
+  // or set aside, and has no other place.
   claim if succeeds {
     every i, place in result.coverage.places {
       if place.holder is some(holder) {
         result.referees.get(holder) is some(referee)
           and has_ticked(db, referee.id, id, place.kind)
+          and not is_excluded(db, referee.id, place.kind)
           and every j, other in result.coverage.places {
             if i != j and other.holder is some(second) {
               result.referees.get(second)?.id != referee.id
@@ -49,12 +52,16 @@ pub fn shown(db: State, id: Str, application: Application, now: Moment) -> Appli
   }
 
   (requests, actual) = (requests_in(db, id), puzzle(db, id, application))
-  hoped_for = Puzzle { ..actual, ticks: requests.map(((_, request)) => likely_ticks(request)) }
+  hoped_for = Puzzle {
+    ..actual,
+    ticks: requests.map(((request_id, request)) => likely_ticks(db, request_id, request)),
+  }
+
   ApplicantFile {
     id,
     applicant: db.applicant_of(application).name,
     scholarship: scholarships.shown(db, application.scholarship_id, now),
-    referees: requests.map(((request_id, request)) => Referee(request_id, request, now)),
+    referees: requests.map(((request_id, request)) => Referee(db, request_id, request, now)),
     coverage: coverage.of(actual),
     unasked: coverage.missing_kinds(hoped_for),
   }
@@ -77,6 +84,10 @@ spec fn has_ticked(db: State, request_id: Str, file_id: Str, kind: Str) -> Bool 
     and answer.ticks.has(kind)
 }
 
+spec fn is_excluded(db: State, request_id: Str, kind: Str) -> Bool {
+  db.exclusions.row(request_id) is some(ruled) and (ruled.is_set_aside or ruled.struck.has(kind))
+}
+
 pub fn is_complete(db: State, id: Str) -> Bool {
   claim result
     == (db.applications.row(id) is some(application)
@@ -94,11 +105,15 @@ pub fn puzzle(db: State, id: Str, application: Application) -> Puzzle {
       == offered.terms.kinds.sum(kind => if kind.name == name { Int(kind.count) } else { 0 })
   }
 
-  // It has one row for each referee, which is empty unless their statement has arrived.
+  // It has one row for each referee, which is empty unless their statement has arrived. Then it has
+  // every tick that isn't struck or set aside, and no other.
   claim result.ticks.size == requests_in(db, id).size
-  claim every i, (_, request) in requests_in(db, id) {
+  claim every i, (request_id, request) in requests_in(db, id) {
     if request.status is :answered(answer) {
-      result.ticks[i] == answer.ticks
+      every kind: Text {
+        result.ticks[i].has(kind)
+          == (answer.ticks.has(kind) and not is_excluded(db, request_id, kind))
+      }
     } else {
       result.ticks[i].is_empty()
     }
@@ -108,7 +123,7 @@ pub fn puzzle(db: State, id: Str, application: Application) -> Puzzle {
     else panic("a scholarship with applicants is never removed")
   coverage.puzzle_for(
     scholarship.terms.kinds,
-    requests_in(db, id).map(((_, request)) => ticks(request)),
+    requests_in(db, id).map(((request_id, request)) => ticks(db, request_id, request)),
   )
 }
 
@@ -133,15 +148,25 @@ pub fn requests_in(db: State, id: Str) -> List<(Text, Request)> {
   requests.filter(((_, request)) => request.status is not :withdrawn)
 }
 
-fn Referee.new(id: Str, request: Request, now: Moment) -> Referee {
+fn Referee.new(db: State, id: Str, request: Request, now: Moment) -> Referee {
   Request { name, email, asked_as, asked_at, status, .. } = request
-  Referee { id, name, email, asked_as, asked_at, status, may_be_mailed: request.may_be_mailed(now) }
+  Referee {
+    id,
+    name,
+    email,
+    asked_as,
+    asked_at,
+    status,
+    exclusion: db.exclusion_of(id),
+    may_be_mailed: request.may_be_mailed(now),
+  }
 }
 
-fn ticks(request: Request) -> List<Text> {
-  if request.answer() is some(answer) { answer.ticks } else { [] }
+// The ticks that count.
+fn ticks(db: State, id: Str, request: Request) -> List<Text> {
+  if request.answer() is some(answer) { db.exclusion_of(id).remaining(answer.ticks) } else { [] }
 }
 
-fn likely_ticks(request: Request) -> List<Text> {
-  if request.status is :waiting { [request.asked_as] } else { ticks(request) }
+fn likely_ticks(db: State, id: Str, request: Request) -> List<Text> {
+  if request.status is :waiting { [request.asked_as] } else { ticks(db, id, request) }
 }

@@ -4,7 +4,7 @@ import server/scenarios { becomes_true }
 import ./applications { ann_has_applied }
 import ./main { play }
 import ./referees { ann_asks }
-import ./state { Ticks }
+import ./state { Ticks, in_time, sample_state }
 import ./statements { writes }
 
 with scenarios, test_tabs
@@ -81,4 +81,17 @@ test "no two solid lines cross, in whatever order the referees were named" {
     expect tab.texts(css(".writers strong")) == ["tom", "eve", "cal"]
     expect has_lines(tab, "counts", [(1, 1), (3, 3), (5, 5)])
   })
+}
+
+test "a tick that's struck or set aside fills nothing" {
+  (exclusion, holder) = each<(Exclusion, Int?)>(
+    (Exclusion { struck: ["Employer"] }, some(0)),
+    (Exclusion { struck: ["Teacher"] }, none),
+    (Exclusion { is_set_aside: true }, none),
+  )
+
+  var db = sample_state()  // Eve has ticked Teacher.
+  db.exclusions.put("eves", exclusion)
+  file = shown(db, "anns", db.applications.get("anns") else never, in_time)
+  expect file.coverage.places[0].holder == holder and file.referees[0].exclusion == exclusion
 }

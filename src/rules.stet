@@ -155,6 +155,28 @@ pub fn statements_clear_marks(before: State, after: State) -> Bool {
   })
 }
 
+pub fn only_others_in_office_exclude(before: State, after: State, tx: Tx) -> Bool {
+  after.exclusions.all_changes(before.exclusions, (id, _, _) => {
+    before.requests.get(id) is some(request)
+      and request.status is :answered(_)
+      and may_rule(before, request.file_id, tx)
+      and not before.is_own_mailbox(tx.user_id, request.email)
+  })
+}
+
+pub fn exclusions_clear_marks(before: State, after: State) -> Bool {
+  after.exclusions.all_changes(before.exclusions, (id, _, _) => {
+    after.requests.get(id) is some(request) and after.readings.count_under(request.file_id) == 0
+  })
+}
+
+fn may_rule(db: State, file_id: Str, tx: Tx) -> Bool {
+  applicant_id = db.applications.get(file_id)?.applicant_id else return false
+  has_same_mailbox =
+    db.profiles.get(tx.user_id) is some(ruler) and db.is_own_mailbox(applicant_id, ruler.email)
+  is_office(tx) and applicant_id != tx.user_id and not has_same_mailbox
+}
+
 fn is_in_time(db: State, request_id: Str, tx: Tx) -> Bool {
   db.requests.get(request_id) is some(request)
     and db.applications.get(request.file_id) is some(application)

@@ -4,6 +4,7 @@ import server/members
 import server/private_rows { Private }
 import server/saved_state
 import server/store
+import ../share/exclusion { Exclusion }
 import ../share/terms { Terms }
 import ./mailbox
 import ./roles { Role }
@@ -121,6 +122,9 @@ pub type State {
 
   // When a file was marked as read, by its id and the reader's.
   pub readings: store.Table<(Text, Text), Moment> = store.Table(),
+
+  // By request id. These are kept apart from the requests, which referees see and change.
+  pub exclusions: store.Table<Text, Exclusion> = store.Table(),
 }
 
 pub State is store.Tables
@@ -135,6 +139,10 @@ pub fn State.application_of(self, request: Request) -> Application {
 
 pub fn State.applicant_of(self, application: Application) -> Profile {
   @profiles.get(application.applicant_id) else panic("joining saves a profile")
+}
+
+pub fn State.exclusion_of(self, request_id: Str) -> Exclusion {
+  @exclusions.get(request_id) else Exclusion {}
 }
 
 pub fn State.is_own_mailbox(self, user_id: Str, address: Str) -> Bool {
@@ -204,6 +212,7 @@ pub State is saved_state.Stored {
       requests: _,
       statements: _,
       readings: _,
+      exclusions: _,
     } = after
 
     stay_true = tx.keeps_rule(
@@ -292,6 +301,18 @@ pub State is saved_state.Stored {
       rules.files_close_at_the_deadline(before, after, tx),
     )
     proved require by_the_deadline
+
+    excluded_by_others = tx.keeps_rule(
+      "only the office rules on a statement, and never its referee or its applicant",
+      rules.only_others_in_office_exclude(before, after, tx),
+    )
+    proved require excluded_by_others
+
+    unread_after_ruling = tx.keeps_rule(
+      "a ruling on a statement makes its file unread",
+      rules.exclusions_clear_marks(before, after),
+    )
+    proved require unread_after_ruling
   }
 
   // This is also tested on all the rows that a new release starts with.

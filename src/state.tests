@@ -216,3 +216,38 @@ test "a mailbox causes at most 60 mails in 24 hours, and can always make a move 
   saved_state.run_rules(before, after, edit tx)
   expect (tx.broken_rule is none) == (count < 60 or age == 24h or not is_mailed)
 }
+
+// ## Rulings
+
+// Returns whether the rules let someone at `name`'s address make this edit, after the deadline and
+// once Dana has read Ann's file.
+fn is_allowed_from(name: Str, role: Role = :staff, make_edit: fn(edit State)) -> Bool {
+  var before = sample_state()
+  before.profiles.insert("ruler", Profile(name, "{name}@example.com"))
+  before.readings.put(("anns", "dana"), in_time)
+  var after = copy before, tx = saved_state.fake_tx("ruler", too_late, role.rank())
+  make_edit(edit after)
+  saved_state.run_rules(before, after, edit tx)
+  tx.broken_rule is none
+}
+
+fn set_aside(edit db: State, request_id: Str) {
+  db.exclusions.put(request_id, Exclusion { is_set_aside: true })
+  db.readings.remove(("anns", "dana"))
+}
+
+test "only the office rules on a statement, and never its referee or its applicant" {
+  for name in ["dana", "tom", "eve", "eve+desk", "ann", "ann+desk"] {
+    expect is_allowed_from(name, db => set_aside(edit db, "eves")) == (name is "dana" | "tom")
+  }
+
+  expect not is_allowed_from("bo", :member, db => set_aside(edit db, "eves"))
+  expect not is_allowed_from("dana", db => set_aside(edit db, "toms"))
+}
+
+test "a ruling on a statement makes its file unread" {
+  expect not is_allowed_from("dana", db => {
+    set_aside(edit db, "eves")
+    db.readings.put(("anns", "dana"), in_time)
+  })
+}
