@@ -7,7 +7,7 @@ import ../share/terms { Terms }
 import ./files
 import ./mailbox
 import ./roles { Role }
-import ./state { Application, Request, State, Statement }
+import ./state { Application, Entry, Request, State, Statement }
 
 pub fn is_office(user: User) -> Bool { user.role >= Role.staff.rank() }
 
@@ -155,4 +155,40 @@ pub fn statement(db: State, user: User, request_id: Str) -> Statement? {
     some(:own_file) => none
     some(_) => stored.read(private_rows.read_as(user.id))
   }
+}
+
+// ## Rulings
+
+pub fn check_may_rule(db: State, staff: Staff, file_id: Str) {
+  _ = any_application(db, staff, file_id)
+  if is_own_file(db, User.of_staff(staff), file_id) {
+    fail calls.forbidden("You can't rule on your own file.")
+  }
+}
+
+pub fn request_to_rule_on(db: State, staff: Staff, file_id: Str, id: Str) -> Request {
+  if db.requests.get(id) is some(request) and request.file_id == file_id {
+    if db.is_own_mailbox(staff.id, request.email) {
+      fail calls.forbidden("You can't rule on your own statement.")
+    }
+
+    return request
+  }
+
+  fail calls.not_found("That referee isn't in this file.")
+}
+
+// For claims, like `saved_statement`.
+pub spec fn saved_entry(db: State, key: (Text, Int)) -> Entry? {
+  saved = try db.history.row(key)
+  saved.read(private_rows.read_as(saved.owner))
+}
+
+// A file's rulings, oldest first. This is the only way to a reason, as main.stet claims.
+pub fn history(db: State, user: User, file_id: Str) -> List<Entry> {
+  if not is_office(user) or is_own_file(db, user, file_id) { return [] }
+  db.history.all()
+    .under(file_id)
+    .values()
+    .filter_map(stored => stored.read(private_rows.read_as(stored.owner)))
 }

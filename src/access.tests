@@ -189,7 +189,7 @@ fn set_up_users(name: Str) -> Customer {
     people: [user, referee, slow],
     staff: [copy admin, copy clerk],  // They may see every user's data.
     staff_only: [
-      "/_calls/people/*", "/_calls/office/*", "/_calls/scholarships/add",
+      "/_calls/people/*", "/_calls/office/*", "/_calls/rulings/*", "/_calls/scholarships/add",
       "/_calls/scholarships/update", "/_calls/scholarships/delete",
     ],
     refused: [(signed_out, "/_calls/account/me"), (clerk, only_for_admins)],

@@ -20,8 +20,8 @@ import ./referees
 import ./routes
 import ./state { database }
 
-// Only access.statement can look inside a saved statement.
-claim never uses private_rows.read_as except [access.statement]
+// Only these can look inside a private row: the first a statement, and the second a file's history.
+claim never uses private_rows.read_as except [access.statement, access.history]
 
 // Only people.give_role can change a role.
 claim never uses members.set_role except [people.give_role]

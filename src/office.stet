@@ -2,10 +2,11 @@
 import calls { Seen }
 import server/backend { Now, Staff, Tx, User }
 import ./access
+import ./account
 import ./coverage { Coverage }
 import ./files { ApplicantFile }
 import ./readings
-import ./state { State, Statement }
+import ./state { Ruling, State, Statement }
 
 // `unread` counts the files that this user could read, and hasn't.
 pub data Tally { scholarship_id: Text, applicants: Int, complete: Int, unread: Int }
@@ -36,7 +37,10 @@ pub data Letter {
   revised_at: Moment?,
 }
 
-// `letters` is empty unless this user may read the file.
+// `ruler` is a name.
+pub data PastRuling { ruling: Ruling, ruler: Text, at: Moment, reason: Text }
+
+// `letters` is empty unless this user may read the file, and `history` is if the file is their own.
 pub data Dossier {
   file: ApplicantFile,
   email: Text,
@@ -44,6 +48,7 @@ pub data Dossier {
   letters: List<Letter>,
   readers: List<Text>,
   version: Version,
+  history: List<PastRuling>,
 }
 
 // When each of the letters was last saved.
@@ -134,7 +139,17 @@ fn shown(db: State, staff: Staff, id: Str, now: Moment) -> Dossier {
     readers: readings.reader_names(db, id),
     version: readable.map(letter => letter.revised_at else letter.arrived_at),
     letters: readable,
+    history: newest_rulings_first(db, User.of_staff(staff), id),
   }
+}
+
+fn newest_rulings_first(db: State, user: User, id: Str) -> List<PastRuling> {
+  access.history(db, user, id).reversed().map(entry => PastRuling {
+    ruling: entry.ruling,
+    ruler: account.name_of(db, entry.ruler_id),
+    at: entry.at,
+    reason: entry.reason,
+  })
 }
 
 fn letters(db: State, user: User, file: ApplicantFile) -> List<Letter> {

@@ -9,6 +9,7 @@ import ./office
 import ./people
 import ./referees
 import ./reset
+import ./rulings
 import ./scholarships
 import ./state { database }
 import ./statements
@@ -29,6 +30,7 @@ pub fn add(edit router: backend.Router) {
   people.add_routes(edit router)
   referees.add_routes(edit router)
   reset.add_routes(edit router)
+  rulings.add_routes(edit router)
   statements.add_routes(edit router)
   backend.add_sign_out(edit router, database)
   router.background(() => account_mail.send_codes(database))

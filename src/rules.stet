@@ -170,6 +170,23 @@ pub fn exclusions_clear_marks(before: State, after: State) -> Bool {
   })
 }
 
+pub fn rulings_are_recorded(before: State, after: State) -> Bool {
+  after.exclusions.all_changes(before.exclusions, (id, _, _) => {
+    after.requests.get(id) is some(request) and has_new_entry(before, after, request.file_id)
+  })
+}
+
+pub fn history_only_grows(before: State, after: State, tx: Tx) -> Bool {
+  after.history.all_changes(
+    before.history,
+    (key, was, _) => was is none and may_rule(before, key.0, tx),
+  )
+}
+
+fn has_new_entry(before: State, after: State, file_id: Str) -> Bool {
+  after.history.count_under(file_id) > before.history.count_under(file_id)
+}
+
 fn may_rule(db: State, file_id: Str, tx: Tx) -> Bool {
   applicant_id = db.applications.get(file_id)?.applicant_id else return false
   has_same_mailbox =

@@ -20,6 +20,9 @@ pub type StatementText = Text
   where not it.is_blank() and it.char_count() <= 10_000,
     "Write a statement of up to 10,000 characters."
 
+pub type Reason = Text
+  where not it.is_blank() and it.char_count() <= 500, "Give a reason of up to 500 characters."
+
 // The names of the kinds that a referee ticked.
 pub type Ticks = List<Text> where not it.is_empty(), "Tick at least one way that you know them."
 
@@ -105,6 +108,13 @@ pub RequestIndexes is store.Indexes<Text, Request> {
   }
 }
 
+pub type Verdict = strike(kind: Text) | undo_strike(kind: Text) | set_aside | undo_set_aside
+
+pub type Ruling = on_statement(request_id: Text, verdict: Verdict)
+
+// One ruling in a file's history. Its reason may quote a statement.
+pub data Entry { ruling: Ruling, ruler_id: Text, at: Moment, reason: Reason }
+
 pub type State {
   // By user id.
   pub profiles: store.Table<Text, Profile, store.InMemory, ProfileIndexes> = store.Table(),
@@ -125,6 +135,10 @@ pub type State {
 
   // By request id. These are kept apart from the requests, which referees see and change.
   pub exclusions: store.Table<Text, Exclusion> = store.Table(),
+
+  // By the file's id and a number that counts up from 0. Only access.history can look inside. Any
+  // code can see a row's owner, so that's the file, and not who ruled.
+  pub history: store.Table<(Text, Int), Private<Entry>> = store.Table(),
 }
 
 pub State is store.Tables
@@ -213,6 +227,7 @@ pub State is saved_state.Stored {
       statements: _,
       readings: _,
       exclusions: _,
+      history: _,
     } = after
 
     stay_true = tx.keeps_rule(
@@ -313,6 +328,18 @@ pub State is saved_state.Stored {
       rules.exclusions_clear_marks(before, after),
     )
     proved require unread_after_ruling
+
+    in_history = tx.keeps_rule(
+      "every ruling adds to its file's history",
+      rules.rulings_are_recorded(before, after),
+    )
+    proved require in_history
+
+    only_grows = tx.keeps_rule(
+      "only the office adds to a history, and no entry is changed or removed",
+      rules.history_only_grows(before, after, tx),
+    )
+    proved require only_grows
   }
 
   // This is also tested on all the rows that a new release starts with.

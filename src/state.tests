@@ -220,9 +220,10 @@ test "a mailbox causes at most 60 mails in 24 hours, and can always make a move 
 // ## Rulings
 
 // Returns whether the rules let someone at `name`'s address make this edit, after the deadline and
-// once Dana has read Ann's file.
+// once Dana has ruled on Ann's file and read it.
 fn is_allowed_from(name: Str, role: Role = :staff, make_edit: fn(edit State)) -> Bool {
   var before = sample_state()
+  record(edit before, "anns")
   before.profiles.insert("ruler", Profile(name, "{name}@example.com"))
   before.readings.put(("anns", "dana"), in_time)
   var after = copy before, tx = saved_state.fake_tx("ruler", too_late, role.rank())
@@ -231,7 +232,21 @@ fn is_allowed_from(name: Str, role: Role = :staff, make_edit: fn(edit State)) ->
   tx.broken_rule is none
 }
 
-fn set_aside(edit db: State, request_id: Str) {
+fn entry_in(file_id: Str, reason: Reason) -> Private<Entry> {
+  Private(file_id, Entry {
+    ruling: :on_statement("eves", :set_aside),
+    ruler_id: "dana",
+    at: in_time,
+    reason,
+  })
+}
+
+fn record(edit db: State, file_id: Str) {
+  db.history.insert((file_id, db.history.count_under(file_id)), entry_in(file_id, "An aunt."))
+}
+
+fn set_aside(edit db: State, request_id: Str, recorded_in: Str = "anns") {
+  record(edit db, recorded_in)
   db.exclusions.put(request_id, Exclusion { is_set_aside: true })
   db.readings.remove(("anns", "dana"))
 }
@@ -250,4 +265,17 @@ test "a ruling on a statement makes its file unread" {
     set_aside(edit db, "eves")
     db.readings.put(("anns", "dana"), in_time)
   })
+}
+
+test "every ruling adds to its own file's history" {
+  expect not is_allowed_from("dana", db => set_aside(edit db, "eves", recorded_in: "cys"))
+}
+
+test "only the office adds to a history, and no entry is changed or removed" {
+  expect is_allowed_from("dana", db => record(edit db, "anns"))
+  expect not is_allowed_from("bo", :member, db => record(edit db, "anns"))
+  expect not is_allowed_from("ann+desk", :admin, db => record(edit db, "anns"))
+  expect not is_allowed_from("dana", :admin, db => db.history.remove(("anns", 0)))
+  reworded = entry_in("anns", "An uncle.")
+  expect not is_allowed_from("dana", :admin, db => db.history.put(("anns", 0), reworded))
 }

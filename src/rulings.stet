@@ -1,0 +1,70 @@
+// The office's rulings on a file.
+import calls
+import server/backend { Staff, Tx }
+import server/private_rows { Private }
+import ../share/exclusion { Exclusion }
+import ./access
+import ./readings
+import ./state { Entry, Reason, Ruling, State, Verdict }
+
+// `id` is the file's.
+export mutation make(
+  staff: Staff,
+  edit db: State,
+  edit tx: Tx,
+  id: Text,
+  ruling: Ruling,
+  reason: Reason,
+) {
+  // The file's history gains one entry, with what, who, when and why.
+  spec next = (id, (old db).history.count_under(id))
+  claim db.history.differs_only_at((old db).history, next)
+  claim if succeeds {
+    access.saved_entry(db, next) == Entry { ruling, ruler_id: tx.user_id, at: tx.now, reason }
+  }
+
+  access.check_may_rule(db, staff, id)
+  match ruling {
+    :on_statement(request_id, verdict) => {
+      request = access.request_to_rule_on(db, staff, id, request_id)
+      answer = request.answer() else fail calls.invalid("{request.name} hasn't sent a statement.")
+      db.exclusions.put(request_id, after(verdict, db.exclusion_of(request_id), answer.ticks))
+      readings.clear(edit db, id)
+    }
+  }
+
+  entry = Entry { ruling, ruler_id: tx.user_id, at: tx.now, reason }
+  db.history.insert((id, db.history.count_under(id)), Private(id, entry))
+}
+
+fn after(verdict: Verdict, was: Exclusion, ticks: [Text]) -> Exclusion {
+  // Each verdict does what it says, and leaves the others as they were.
+  claim if succeeds {
+    result.is_set_aside
+        == (verdict is :set_aside or (was.is_set_aside and verdict is not :undo_set_aside))
+      and every kind: Text {
+        result.struck.has(kind)
+          == (verdict == :strike(kind) or (was.struck.has(kind) and verdict != :undo_strike(kind)))
+      }
+  }
+
+  match verdict {
+    :strike(kind) => {
+      if was.struck.has(kind) { fail calls.invalid("That tick is already struck.") }
+      if not ticks.has(kind) { fail calls.invalid("That statement has no such tick.") }
+      Exclusion { ..was, struck: was.struck + [kind] }
+    }
+    :undo_strike(kind) => {
+      if not was.struck.has(kind) { fail calls.invalid("That tick isn't struck.") }
+      Exclusion { ..was, struck: was.struck.filter(other => other != kind) }
+    }
+    :set_aside => {
+      if was.is_set_aside { fail calls.invalid("That statement is already set aside.") }
+      Exclusion { ..was, is_set_aside: true }
+    }
+    :undo_set_aside => {
+      if not was.is_set_aside { fail calls.invalid("That statement isn't set aside.") }
+      Exclusion { ..was, is_set_aside: false }
+    }
+  }
+}

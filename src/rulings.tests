@@ -1,0 +1,226 @@
+import calls { Seen }
+import json
+import tasks
+import server/scenarios { TestClient, kill, start }
+import ../share/terms { Terms }
+import ./account { joined }
+import ./applications { Scene, ann_has_applied }
+import ./main { play, restart_with_role }
+import ./office { Dossier, also_applies }
+import ./people { id_of, invited }
+import ./referees { ann_asks }
+import ./scholarships { usual_terms }
+import ./statements { Reference, as_teacher, revise_to, writes }
+
+with scenarios
+
+// Ann's file is complete, and Dana is staff. `toms`, `eves` and `cals` are their requests' ids.
+pub data Case {
+  scene: Scene,
+  dana: TestClient,
+  tom: TestClient,
+  toms: Text,
+  eve: TestClient,
+  eves: Text,
+  cal: TestClient,
+  cals: Text,
+}
+
+pub fn usual_case() -> Case {
+  scene = ann_has_applied()
+  (tom, toms) = writes(scene, "tom", ["Teacher"])
+  (eve, eves) = writes(scene, "eve", ["Teacher", "Employer"])
+  (cal, cals) = writes(scene, "cal", ["Community member"])
+  Case { scene, dana: invited("dana", :staff).0, tom, toms, eve, eves, cal, cals }
+}
+
+const usual_reason = "She is Ann's aunt"
+
+pub fn Case.rules(self, ruler: TestClient, ruling: Ruling) {
+  ruler.send(Server.rulings.make(@scene.file_id, ruling, usual_reason))
+}
+
+pub fn Case.dana_rules(self, request_id: Text, verdict: Verdict) {
+  @rules(@dana, :on_statement(request_id, verdict))
+}
+
+pub fn Case.dossier(self) -> Dossier { @dana.send(Server.office.dossier(@scene.file_id)) }
+
+pub fn Case.dana_reads(self) {
+  @dana.send(Server.office.mark_read(@scene.file_id, Seen.of(@dossier().version)))
+}
+
+// ## Statements
+
+test "a strike seals a file, and undoing it leaves the file complete and unread" {
+  play(() => {
+    case = usual_case()
+    case.dana_reads()
+    case.dana_rules(case.eves, :strike("Employer"))
+    (file, sealed) = (case.scene.file(), case.dossier())
+    expect file.coverage.missing == ["Employer"] and file.coverage.also_helpful.is_empty()
+    expect file.unasked == ["Employer"] and file.referees[1].status is :answered(_)
+    expect sealed.stage is :incomplete and sealed.letters.is_empty()
+    expect sealed.history.map(it => (it.ruler, it.reason)) == [("dana", usual_reason)]
+    expect case.dana.send(Server.office.tallies())[0].complete == 0
+
+    case.dana_rules(case.eves, :undo_strike("Employer"))
+    expect case.dossier().stage is :ready and case.dossier().readers.is_empty()
+    expect case.dossier().history.map(it => it.ruling) == [
+      :on_statement(case.eves, :undo_strike("Employer")),
+      :on_statement(case.eves, :strike("Employer")),
+    ]
+  })
+}
+
+test "a ruling doesn't show in the referee's requests, or reach their other files" {
+  play(() => {
+    case = usual_case()
+    scholarship_id = case.dana.send(Server.scholarships.add(Terms { ..usual_terms, title: "Dock" }))
+    file_id = case.scene.ann.send(Server.applications.start(scholarship_id))
+    dock = Scene { ..case.scene, scholarship_id, file_id }
+    as_employer = Reference { ..as_teacher, ticks: ["Employer"] }
+    case.eve.send(Server.statements.send(ann_asks(dock, "eve"), as_employer))
+
+    requests = case.eve.send(Server.statements.invitations())
+    sent = case.eve.send(Server.statements.sent(case.eves))
+    case.dana_rules(case.eves, each(:strike("Employer"), :set_aside))
+    expect case.eve.send(Server.statements.invitations()) == requests
+    expect case.eve.send(Server.statements.sent(case.eves)) == sent
+    expect dock.file().coverage.missing == ["Teacher", "Community member"]
+  })
+}
+
+test "after a strike, a new referee lets another move into the empty place" {
+  play(() => {
+    case = usual_case()
+    case.dana_rules(case.toms, :strike("Teacher"))
+    found = case.scene.file().coverage
+    expect found.missing == ["Employer"] and found.also_helpful == ["Teacher"]
+
+    _ = writes(case.scene, "joe", ["Employer"])
+    letters = case.dossier().letters
+    expect letters.map(it => it.name) == ["eve", "joe", "cal", "tom"]
+    expect letters[0].counts_as == "Teacher" and letters[3].counts_as is none
+  })
+}
+
+test "no revision gets round a ruling, and undoing one leaves the other" {
+  play(() => {
+    case = usual_case()
+    everything = Reference { ..as_teacher, ticks: ["Teacher", "Employer", "Community member"] }
+    for step in 0..7 {
+      match step {
+        0 => case.dana_rules(case.cals, :set_aside)
+        1 | 5 => revise_to(case.cal, case.cals, everything)
+        2 => case.dana_rules(case.cals, :strike("Community member"))
+        3 => case.dana_rules(case.cals, :undo_set_aside)
+        4 => revise_to(case.cal, case.cals, as_teacher)
+        else => {
+          kill()
+          start([])
+        }
+      }
+
+      expect case.scene.file().coverage.missing == ["Community member"]
+    }
+
+    case.dana_rules(case.cals, :undo_strike("Community member"))
+    expect case.dossier().stage is :ready
+  })
+}
+
+// ## Refusals
+
+fn Case.expect_refusal(self, ruler: TestClient, ruling: Ruling, message: Str) {
+  before = @dossier()
+  expect @rules(ruler, ruling) fails e and e.message == message
+  expect @dossier() == before
+}
+
+test "a ruling that's in force is refused, as is one with nothing to rule on or undo" {
+  play(() => {
+    case = usual_case()
+    waiting = ann_asks(case.scene, "joe")
+    (_, in_bos_file) = writes(also_applies(case.scene, "bo"), "tia", ["Teacher"])
+    case.dana_rules(case.eves, :strike("Employer"))
+    case.dana_rules(case.cals, :set_aside)
+    refused: List<(Text, Verdict, Text)> = [
+      (case.toms, :strike("Employer"), "That statement has no such tick."),
+      (case.eves, :strike("Employer"), "That tick is already struck."),
+      (case.eves, :undo_strike("Teacher"), "That tick isn't struck."),
+      (case.cals, :set_aside, "That statement is already set aside."),
+      (case.eves, :undo_set_aside, "That statement isn't set aside."),
+      (waiting, :set_aside, "joe hasn't sent a statement."),
+      (in_bos_file, :set_aside, "That referee isn't in this file."),
+    ]
+
+    for (request_id, verdict, message) in refused {
+      case.expect_refusal(case.dana, :on_statement(request_id, verdict), message)
+    }
+  })
+}
+
+test "a reason can't be blank, or have over 500 characters" {
+  play(() => {
+    case = usual_case()
+    for reason in [Text(""), " \n", "é".repeat(501), "é".repeat(500)] {
+      body = json.fill(
+        `{"id": ?, "ruling": {"on_statement": [?, "set_aside"]}, "reason": ?}`,
+        case.scene.file_id,
+        case.eves,
+        reason,
+      )
+
+      is_valid = reason.char_count() == 500
+      reply = case.dana.post("/_calls/rulings/make", body)
+      expect reply.contains("Give a reason of up to 500 characters.") != is_valid
+      expect case.dossier().history.is_empty() != is_valid
+    }
+  })
+}
+
+test "only the office rules, and never on a statement from their own mailbox" {
+  play(() => {
+    case = usual_case()
+    case.dana_rules(case.toms, :strike("Teacher"))
+    undoing = Ruling.on_statement(case.toms, :undo_strike("Teacher"))
+    for member in [copy case.scene.ann, copy case.eve] {
+      case.expect_refusal(member, undoing, "You don't have permission to do that.")
+    }
+
+    case.scene.office.send(Server.people.set_role(id_of(case.dana, "tom"), :staff))
+    for tom in [copy case.tom, invited("tom+desk", :staff).0] {
+      case.expect_refusal(tom, undoing, "You can't rule on your own statement.")
+    }
+
+    case.rules(case.tom, :on_statement(case.eves, :set_aside))
+  })
+}
+
+test "an applicant in the office can't rule on their own file or see its history" {
+  play(() => {
+    (case, second_account) = (usual_case(), joined("ann+desk"))
+    restart_with_role(id_of(case.dana, "ann"), :staff)
+    restart_with_role(id_of(case.dana, "ann+desk"), :admin)
+    case.dana_rules(case.eves, :strike("Employer"))
+    for ann in [copy case.scene.ann, second_account] {
+      expect ann.send(Server.office.dossier(case.scene.file_id)).history.is_empty()
+      undoing = Ruling.on_statement(case.eves, :undo_strike("Employer"))
+      case.expect_refusal(ann, undoing, "You can't rule on your own file.")
+    }
+  })
+}
+
+test "of two who strike one tick at the same moment, just one succeeds" {
+  play(() => {
+    case = usual_case()
+    rulers = [copy case.dana, copy case.scene.office]
+    ruling = Ruling.on_statement(case.cals, :strike("Community member"))
+    striking = Server.rulings.make(case.scene.file_id, ruling, usual_reason)
+    simulate(only: [], () => {
+      statuses = tasks.map_index(2, i => rulers[i].post_call(striking).status())
+      expect statuses.sorted() == [200, 400] and case.dossier().history.size == 1
+    })
+  })
+}
