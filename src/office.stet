@@ -1,6 +1,7 @@
 // What the office sees: how every file stands, and the statements in those that are complete.
 import calls { Seen }
 import server/backend { Now, Staff, Tx, User }
+import ../share/exclusion { Exclusion }
 import ./access
 import ./account
 import ./coverage { Coverage }
@@ -31,6 +32,7 @@ pub data Letter {
   named_as: Text,
   email: Text,
   ticks: List<Text>,
+  exclusion: Exclusion,
   counts_as: Text?,
   text: Text,
   arrived_at: Moment,
@@ -51,7 +53,7 @@ pub data Dossier {
   history: List<PastRuling>,
 }
 
-// When each of the letters was last saved.
+// When each of the letters was last saved, and then when each ruling on one was made.
 pub type Version = List<Moment>
 
 export query tallies(staff: Staff, db: State) -> List<Tally> {
@@ -111,7 +113,7 @@ export mutation mark_read(
   if current.letters.is_empty() { fail calls.invalid("This file isn't open for you to read.") }
   seen.check_unchanged(
     current.version,
-    message: "A statement has just arrived or changed. Read it first.",
+    message: "A statement has just arrived, changed or been ruled on. Read it first.",
   )
   db.readings.put((id, tx.user_id), tx.now)
 }
@@ -132,14 +134,16 @@ fn shown(db: State, staff: Staff, id: Str, now: Moment) -> Dossier {
   application = access.any_application(db, staff, id)
   (file, reached) = (files.shown(db, id, application, now), stage(db, staff, id))
   readable = if reached is :ready | :done { letters(db, User.of_staff(staff), file) } else { [] }
+  history = newest_rulings_first(db, User.of_staff(staff), id)
+  ruled_at = history.map(it => it.at)
   Dossier {
     file,
     email: db.applicant_of(application).email,
     stage: reached,
     readers: readings.reader_names(db, id),
-    version: readable.map(letter => letter.revised_at else letter.arrived_at),
+    version: readable.map(letter => letter.revised_at else letter.arrived_at) + ruled_at,
     letters: readable,
-    history: newest_rulings_first(db, User.of_staff(staff), id),
+    history,
   }
 }
 
@@ -156,7 +160,7 @@ fn letters(db: State, user: User, file: ApplicantFile) -> List<Letter> {
   arranged(file, file.referees.map(referee => access.statement(db, user, referee.id)))
 }
 
-// These come in the order of the requirements, and then the spares.
+// These come in the order of the requirements, then the spares, and then those that are set aside.
 fn arranged(file: ApplicantFile, statements: [Statement?]) -> List<Letter> {
   places = file.coverage.places
   var positions = places.filter_map(place => place.holder)
@@ -164,6 +168,7 @@ fn arranged(file: ApplicantFile, statements: [Statement?]) -> List<Letter> {
     if not positions.has(position) { positions.push(position) }
   }
 
+  positions.sort_by(position => file.referees[position].exclusion.is_set_aside)
   positions.filter_map(position => {
     referee = file.referees[position]
     :answered(answer) = referee.status else return none
@@ -174,6 +179,7 @@ fn arranged(file: ApplicantFile, statements: [Statement?]) -> List<Letter> {
       named_as: referee.name,
       email: referee.email,
       ticks: answer.ticks,
+      exclusion: referee.exclusion,
       counts_as: places.first_where(place => place.holder == position)?.kind,
       text: statement.text,
       arrived_at: answer.arrived_at,

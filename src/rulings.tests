@@ -102,6 +102,7 @@ test "after a strike, a new referee lets another move into the empty place" {
     letters = case.dossier().letters
     expect letters.map(it => it.name) == ["eve", "joe", "cal", "tom"]
     expect letters[0].counts_as == "Teacher" and letters[3].counts_as is none
+    expect letters[3].ticks == ["Teacher"] and letters[3].exclusion.struck == ["Teacher"]
   })
 }
 
@@ -127,6 +128,49 @@ test "no revision gets round a ruling, and undoing one leaves the other" {
 
     case.dana_rules(case.cals, :undo_strike("Community member"))
     expect case.dossier().stage is :ready
+  })
+}
+
+test "a statement that's set aside stays in its file, and is read last" {
+  play(() => {
+    case = usual_case()
+    for name in ["joe", "jan"] { _ = writes(case.scene, name, ["Employer"]) }
+    case.dana_rules(case.eves, :set_aside)
+    letters = case.dossier().letters
+    expect letters.map(it => it.name) == ["tom", "joe", "cal", "jan", "eve"]
+    expect letters[1].counts_as == "Employer" and letters[4].exclusion.is_set_aside
+    expect letters[4].text == "In confidence, from eve."
+
+    expect case.scene.ann.send(Server.referees.withdraw(case.eves)) fails e
+      and e.message == "The statement from eve has already arrived."
+    expect ann_asks(case.scene, "eve+2") fails e
+      and e.message == "You've already asked eve at eve@example.com."
+  })
+}
+
+test "each ruling on a statement makes the file unread, and outdates every earlier view" {
+  play(() => {
+    case = usual_case()
+    (admin, file_id) = (case.scene.office, case.scene.file_id)
+    _ = writes(case.scene, "joe", ["Employer"])
+    var views = [case.dossier().version].list()
+    for verdict in [
+      Verdict.set_aside,
+      :undo_set_aside,
+      :strike("Teacher"),
+      :undo_strike("Teacher"),
+    ] {
+      case.dana_reads()
+      admin.send(Server.office.mark_read(file_id, Seen.of(case.dossier().version)))
+      case.dana_rules(case.eves, verdict)
+      expect case.dossier().stage is :ready and case.dossier().readers.is_empty()
+      for earlier in views {
+        expect admin.send(Server.office.mark_read(file_id, Seen.of(earlier))) fails e
+          and e.message.contains("Read it first")
+      }
+
+      views.push(case.dossier().version)
+    }
   })
 }
 
