@@ -32,6 +32,8 @@ pub data Terms { title: Title, summary: Summary, deadline: time.Date, kinds: Kin
 
 // The last place on Earth ends a date 36 hours after it began in UTC. So nobody is turned away
 // while their own calendar still shows the deadline.
-pub fn Terms.is_open(self, now: Moment) -> Bool { now < @deadline.start_of_day() + 36h }
+pub fn is_over(deadline: time.Date, now: Moment) -> Bool { now >= deadline.start_of_day() + 36h }
+
+pub fn Terms.is_open(self, now: Moment) -> Bool { not is_over(@deadline, now) }
 
 pub fn Terms.has_kind(self, name: Str) -> Bool { @kinds.any(kind => kind.name == name) }

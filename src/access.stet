@@ -1,6 +1,7 @@
 // Who may see and do what. Queries and mutations get their rows from these functions, and don't
 // test the user themselves.
 import calls
+import time
 import server/backend { Staff, Tx, User }
 import server/private_rows
 import ../share/terms { Terms }
@@ -17,8 +18,20 @@ pub fn terms(db: State, scholarship_id: Str) -> Terms {
     else fail calls.not_found("That scholarship is no longer on offer.")
 }
 
-pub fn check_open(db: State, scholarship_id: Str, now: Moment) {
-  if not terms(db, scholarship_id).is_open(now) {
+// The terms as they apply to one file. Its deadline is the later of the scholarship's and its own.
+pub fn file_terms(db: State, file_id: Str, application: Application) -> Terms {
+  usual = terms(db, application.scholarship_id)
+  Terms { ..usual, deadline: extended_to(db, file_id, usual) else usual.deadline }
+}
+
+// A file's own date, unless the scholarship's deadline has caught up with it.
+pub fn extended_to(db: State, file_id: Str, usual: Terms) -> time.Date? {
+  date = try db.own_dates.get(file_id)
+  if date > usual.deadline { date } else { none }
+}
+
+pub fn check_open(in_force: Terms, now: Moment) {
+  if not in_force.is_open(now) {
     fail calls.invalid("The deadline for this scholarship has passed.")
   }
 }
@@ -159,11 +172,13 @@ pub fn statement(db: State, user: User, request_id: Str) -> Statement? {
 
 // ## Rulings
 
-pub fn check_may_rule(db: State, staff: Staff, file_id: Str) {
-  _ = any_application(db, staff, file_id)
+pub fn application_to_rule_on(db: State, staff: Staff, file_id: Str) -> Application {
+  application = any_application(db, staff, file_id)
   if is_own_file(db, User.of_staff(staff), file_id) {
     fail calls.forbidden("You can't rule on your own file.")
   }
+
+  application
 }
 
 pub fn request_to_rule_on(db: State, staff: Staff, file_id: Str, id: Str) -> Request {

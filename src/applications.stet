@@ -23,7 +23,7 @@ export query one(user: User, db: State, now: Now, id: Text) -> ApplicantFile {
 export mutation start(user: User, edit db: State, edit tx: Tx, scholarship_id: Text) -> Text {
   if db.applications.find(it => it.pair, (user.id, scholarship_id)) is some((id, _)) { return id }
   access.check_may_apply(db, tx, user)
-  access.check_open(db, scholarship_id, tx.now)
+  access.check_open(access.terms(db, scholarship_id), tx.now)
   id = tx.new_id()
   db.applications.insert(id, Application {
     scholarship_id,

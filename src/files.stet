@@ -60,7 +60,7 @@ pub fn shown(db: State, id: Str, application: Application, now: Moment) -> Appli
   ApplicantFile {
     id,
     applicant: db.applicant_of(application).name,
-    scholarship: scholarships.shown(db, application.scholarship_id, now),
+    scholarship: scholarships.shown_for_file(db, id, application, now),
     referees: requests.map(((request_id, request)) => Referee(db, request_id, request, now)),
     coverage: coverage.of(actual),
     unasked: coverage.missing_kinds(hoped_for),

@@ -135,7 +135,7 @@ fn shown(db: State, staff: Staff, id: Str, now: Moment) -> Dossier {
   (file, reached) = (files.shown(db, id, application, now), stage(db, staff, id))
   readable = if reached is :ready | :done { letters(db, User.of_staff(staff), file) } else { [] }
   history = newest_rulings_first(db, User.of_staff(staff), id)
-  ruled_at = history.map(it => it.at)
+  ruled_at = history.filter(it => it.ruling is :on_statement(_, _)).map(it => it.at)
   Dossier {
     file,
     email: db.applicant_of(application).email,

@@ -34,7 +34,7 @@ export mutation ask(
   }
 
   application = access.own_application(db, user, file_id)
-  access.check_open(db, application.scholarship_id, tx.now)
+  access.check_open(access.file_terms(db, file_id, application), tx.now)
   check_nomination(db, application, nomination)
 
   Nomination { name, asked_as, message, .. } = nomination
@@ -173,7 +173,7 @@ export mutation withdraw(user: User, edit db: State, edit tx: Tx, id: Text) {
 
 fn waiting_request(db: State, user: User, id: Str, now: Moment) -> Request {
   (request, application) = access.request_by(db, user, id)
-  access.check_open(db, application.scholarship_id, now)
+  access.check_open(access.file_terms(db, request.file_id, application), now)
   match request.status {
     :waiting => request
     :answered(_) => fail calls.invalid("The statement from {request.name} has already arrived.")

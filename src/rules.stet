@@ -1,6 +1,7 @@
 // How saved rows may change. state.stet holds every change to these, and state.tests breaks each
 // one on purpose.
 import server/saved_state { Tx }
+import ../share/terms { is_over }
 import ./allowance
 import ./mailbox
 import ./roles { Role }
@@ -170,10 +171,25 @@ pub fn exclusions_clear_marks(before: State, after: State) -> Bool {
   })
 }
 
+pub fn only_others_in_office_give_time(before: State, after: State, tx: Tx) -> Bool {
+  after.own_dates.all_changes(before.own_dates, (id, _, now) => {
+    if not may_rule(before, id, tx) { return false }
+    date = now else return true
+    before.applications.get(id) is some(application)
+      and before.scholarships.get(application.scholarship_id) is some(scholarship)
+      and date > scholarship.terms.deadline
+      and not is_over(date, tx.now)
+  })
+}
+
 pub fn rulings_are_recorded(before: State, after: State) -> Bool {
   after.exclusions.all_changes(before.exclusions, (id, _, _) => {
     after.requests.get(id) is some(request) and has_new_entry(before, after, request.file_id)
   })
+    and after.own_dates.all_changes(
+      before.own_dates,
+      (id, _, _) => has_new_entry(before, after, id),
+    )
 }
 
 pub fn history_only_grows(before: State, after: State, tx: Tx) -> Bool {
@@ -198,7 +214,8 @@ fn is_in_time(db: State, request_id: Str, tx: Tx) -> Bool {
   db.requests.get(request_id) is some(request)
     and db.applications.get(request.file_id) is some(application)
     and db.scholarships.get(application.scholarship_id) is some(scholarship)
-    and scholarship.terms.is_open(tx.now)
+    and (scholarship.terms.is_open(tx.now)
+      or (db.own_dates.get(request.file_id) is some(date) and not is_over(date, tx.now)))
 }
 
 fn is_applicant(db: State, request: Request, tx: Tx) -> Bool {

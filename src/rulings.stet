@@ -1,8 +1,10 @@
 // The office's rulings on a file.
 import calls
+import time
 import server/backend { Staff, Tx }
 import server/private_rows { Private }
 import ../share/exclusion { Exclusion }
+import ../share/terms { Terms, is_over }
 import ./access
 import ./readings
 import ./state { Entry, Reason, Ruling, State, Verdict }
@@ -23,7 +25,11 @@ export mutation make(
     access.saved_entry(db, next) == Entry { ruling, ruler_id: tx.user_id, at: tx.now, reason }
   }
 
-  access.check_may_rule(db, staff, id)
+  // No other file gains or loses time.
+  claim db.own_dates.differs_only_at((old db).own_dates, id)
+  claim identical(db.scholarships, (old db).scholarships)
+
+  application = access.application_to_rule_on(db, staff, id)
   match ruling {
     :on_statement(request_id, verdict) => {
       request = access.request_to_rule_on(db, staff, id, request_id)
@@ -31,10 +37,32 @@ export mutation make(
       db.exclusions.put(request_id, after(verdict, db.exclusion_of(request_id), answer.ticks))
       readings.clear(edit db, id)
     }
+    :give_time(until) => {
+      check_date(until, access.terms(db, application.scholarship_id), tx.now)
+      if db.own_dates.get(id) == until {
+        fail calls.invalid("This file already has that date.", field: "until")
+      }
+
+      db.own_dates.put(id, until)
+    }
+    :take_time(until) => {
+      if db.own_dates.get(id) != until { fail calls.invalid("This file doesn't have that date.") }
+      db.own_dates.remove(id)
+    }
   }
 
   entry = Entry { ruling, ruler_id: tx.user_id, at: tx.now, reason }
   db.history.insert((id, db.history.count_under(id)), Private(id, entry))
+}
+
+fn check_date(until: time.Date, usual: Terms, now: Moment) {
+  if until <= usual.deadline {
+    fail calls.invalid("Choose a date after the scholarship's deadline.", field: "until")
+  }
+
+  if is_over(until, now) {
+    fail calls.invalid("That date has already passed.", field: "until")
+  }
 }
 
 fn after(verdict: Verdict, was: Exclusion, ticks: [Text]) -> Exclusion {

@@ -1,9 +1,9 @@
 import calls { Seen }
 import json
 import tasks
-import server/scenarios { TestClient, kill, start }
+import server/scenarios { TestClient, checkpoint, kill, move_clock, start }
 import ../share/terms { Terms }
-import ./account { joined }
+import ./account { joined, signed_in }
 import ./applications { Scene, ann_has_applied }
 import ./main { play, restart_with_role }
 import ./office { Dossier, also_applies }
@@ -174,6 +174,113 @@ test "each ruling on a statement makes the file unread, and outdates every earli
   })
 }
 
+// ## More time
+
+pub fn april(day: Int) -> time.Date { time.Date.of(2027, 4, day) else never }
+
+// `time_of_day` is in UTC.
+fn set_clock(day: time.Date, time_of_day: Duration) {
+  move_clock(Duration.from_ms((day.start_of_day() + time_of_day).ms() - checkpoint().at))
+}
+
+// No session lasts from March 1 into April, so everyone signs in again.
+pub fn Case.on_april(self, day: Int) -> Case {
+  set_clock(april(day), 9h)
+  Case {
+    ..self,
+    scene: Scene { ..@scene, office: signed_in("admin"), ann: signed_in("ann") },
+    dana: signed_in("dana"),
+    tom: signed_in("tom"),
+    eve: signed_in("eve"),
+    cal: signed_in("cal"),
+  }
+}
+
+const too_late = "The deadline for this scholarship has passed."
+
+test "more time opens one file until noon UTC on the day after its date" {
+  play(() => {
+    case = usual_case().on_april(3)
+    case.dana_rules(case.eves, :strike("Employer"))
+    expect ann_asks(case.scene, "joe") fails e and e.message == too_late
+    case.rules(case.dana, :give_time(april(10)))
+    (joe, joes) = (joined("joe"), ann_asks(case.scene, "joe"))
+    expect joe.send(Server.statements.invitation(joes)).scholarship.terms.deadline == april(10)
+    (jan, jans) = (joined("jan"), ann_asks(case.scene, "jan"))
+
+    set_clock(april(11), 11h + 59m)
+    case.scene.ann.send(Server.referees.remind(jans))
+    case.scene.ann.send(Server.referees.withdraw(jans))
+    jan.send(Server.statements.decline(ann_asks(case.scene, "jan")))
+    joe.send(Server.statements.send(joes, Reference { ..as_teacher, ticks: ["Employer"] }))
+    expect case.dossier().stage is :ready
+
+    set_clock(april(11), 12h)
+    expect revise_to(joe, joes, as_teacher) fails e and e.message == too_late
+    expect ann_asks(case.scene, "jim") fails e and e.message == too_late
+  })
+}
+
+test "more time opens no other file, and lets nobody apply" {
+  play(() => {
+    in_march = usual_case()
+    bos = also_applies(in_march.scene, "bo")
+    toms_for_bo = ann_asks(bos, "tom")
+    in_march.tom.send(Server.statements.send(toms_for_bo, as_teacher))
+
+    case = in_march.on_april(3)
+    case.rules(case.dana, :give_time(april(10)))
+    reworded = Reference { ..as_teacher, text: "On second thoughts…" }
+    revise_to(case.tom, case.toms, reworded)
+    expect revise_to(case.tom, toms_for_bo, reworded) fails e and e.message == too_late
+    expect ann_asks(Scene { ..bos, ann: signed_in("bo") }, "joe") fails e and e.message == too_late
+    expect joined("cy").send(Server.applications.start(bos.scholarship_id)) fails e
+      and e.message == too_late
+  })
+}
+
+test "a file is due on the later date, and closes at once when its own is taken away" {
+  play(() => {
+    in_march = usual_case()
+    in_march.dana_reads()
+    too_early = "Choose a date after the scholarship's deadline."
+    in_march.expect_refusal(in_march.dana, :give_time(usual_terms.deadline), too_early)
+
+    case = in_march.on_april(3)
+    version = case.dossier().version
+    case.expect_refusal(case.dana, :give_time(april(1)), "That date has already passed.")
+    case.rules(case.dana, :give_time(april(10)))
+    expect case.dossier().stage is :done and case.dossier().version == version
+    for (deadline, due) in [(20, 20), (5, 10)] {
+      case.scene.set_terms(Terms { ..usual_terms, deadline: april(deadline) })
+      expect case.scene.file().scholarship.terms.deadline == april(due)
+    }
+
+    set_clock(april(8), 9h)
+    revise_to(case.tom, case.toms, as_teacher)
+    case.rules(case.dana, :take_time(april(10)))
+    expect ann_asks(case.scene, "joe") fails e and e.message == too_late
+    expect case.dossier().letters[0].text == as_teacher.text
+  })
+}
+
+test "a file's date can be changed either way, and only the one in force can be taken away" {
+  play(() => {
+    case = usual_case()
+    case.expect_refusal(case.dana, :take_time(april(10)), "This file doesn't have that date.")
+    for date in [april(10), time.Date { year: 9999, month: 12, day: 31 }, april(1)] {
+      case.rules(case.dana, :give_time(date))
+      expect case.scene.file().scholarship.terms.deadline == date
+      case.expect_refusal(case.dana, :give_time(date), "This file already has that date.")
+    }
+
+    later = case.on_april(3)
+    later.expect_refusal(later.dana, :take_time(april(10)), "This file doesn't have that date.")
+    later.rules(later.dana, :take_time(april(1)))
+    expect later.scene.file().scholarship.terms == usual_terms
+  })
+}
+
 // ## Refusals
 
 fn Case.expect_refusal(self, ruler: TestClient, ruling: Ruling, message: Str) {
@@ -230,7 +337,9 @@ test "only the office rules, and never on a statement from their own mailbox" {
     case.dana_rules(case.toms, :strike("Teacher"))
     undoing = Ruling.on_statement(case.toms, :undo_strike("Teacher"))
     for member in [copy case.scene.ann, copy case.eve] {
-      case.expect_refusal(member, undoing, "You don't have permission to do that.")
+      for ruling in [undoing, :on_statement(case.cals, :set_aside), :give_time(april(10))] {
+        case.expect_refusal(member, ruling, "You don't have permission to do that.")
+      }
     }
 
     case.scene.office.send(Server.people.set_role(id_of(case.dana, "tom"), :staff))
@@ -251,7 +360,9 @@ test "an applicant in the office can't rule on their own file or see its history
     for ann in [copy case.scene.ann, second_account] {
       expect ann.send(Server.office.dossier(case.scene.file_id)).history.is_empty()
       undoing = Ruling.on_statement(case.eves, :undo_strike("Employer"))
-      case.expect_refusal(ann, undoing, "You can't rule on your own file.")
+      for ruling in [undoing, :give_time(april(10))] {
+        case.expect_refusal(ann, ruling, "You can't rule on your own file.")
+      }
     }
   })
 }

@@ -3,13 +3,31 @@ import calls { Edit, Seen }
 import server/backend { Now, Staff, Tx, User }
 import ../share/terms { Terms }
 import ./access
-import ./state { State }
+import ./state { Application, State }
 
 pub data Scholarship { key id: Text, terms: Terms, is_open: Bool, has_applicants: Bool }
 
-pub fn shown(db: State, id: Str, now: Moment) -> Scholarship {
+fn shown(db: State, id: Str, now: Moment) -> Scholarship {
   terms = access.terms(db, id)
   Scholarship { id, terms, is_open: terms.is_open(now), has_applicants: db.applicant_count(id) > 0 }
+}
+
+// This has the file's deadline in place of the scholarship's, so no screen or mail about a file can
+// give the wrong one.
+pub fn shown_for_file(
+  db: State,
+  file_id: Str,
+  application: Application,
+  now: Moment,
+) -> Scholarship {
+  claim if succeeds {
+    db.scholarships.row(application.scholarship_id)?.terms.deadline is some(usual)
+      and result.terms.deadline == max(usual, db.own_dates.row(file_id) else usual)
+      and result.is_open == result.terms.is_open(now)
+  }
+
+  terms = access.file_terms(db, file_id, application)
+  Scholarship { ..shown(db, application.scholarship_id, now), terms, is_open: terms.is_open(now) }
 }
 
 // Those that are open come first, with the nearest deadline at the top.

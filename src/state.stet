@@ -1,5 +1,6 @@
 // What the server saves, and the rules that it follows. Rows are held in memory, and each change is
 // synced to a log on disk before the reply is sent.
+import time
 import server/members
 import server/private_rows { Private }
 import server/saved_state
@@ -110,7 +111,10 @@ pub RequestIndexes is store.Indexes<Text, Request> {
 
 pub type Verdict = strike(kind: Text) | undo_strike(kind: Text) | set_aside | undo_set_aside
 
-pub type Ruling = on_statement(request_id: Text, verdict: Verdict)
+pub type Ruling =
+  | on_statement(request_id: Text, verdict: Verdict)
+  | give_time(until: time.Date)
+  | take_time(until: time.Date)
 
 // One ruling in a file's history. Its reason may quote a statement.
 pub data Entry { ruling: Ruling, ruler_id: Text, at: Moment, reason: Reason }
@@ -135,6 +139,9 @@ pub type State {
 
   // By request id. These are kept apart from the requests, which referees see and change.
   pub exclusions: store.Table<Text, Exclusion> = store.Table(),
+
+  // The date that the office has given a file, by its id.
+  pub own_dates: store.Table<Text, time.Date> = store.Table(),
 
   // By the file's id and a number that counts up from 0. Only access.history can look inside. Any
   // code can see a row's owner, so that's the file, and not who ruled.
@@ -227,6 +234,7 @@ pub State is saved_state.Stored {
       statements: _,
       readings: _,
       exclusions: _,
+      own_dates: _,
       history: _,
     } = after
 
@@ -328,6 +336,12 @@ pub State is saved_state.Stored {
       rules.exclusions_clear_marks(before, after),
     )
     proved require unread_after_ruling
+
+    dated_by_others = tx.keeps_rule(
+      "only the office gives more time, never to its own file, and only until a later date",
+      rules.only_others_in_office_give_time(before, after, tx),
+    )
+    proved require dated_by_others
 
     in_history = tx.keeps_rule(
       "every ruling adds to its file's history",

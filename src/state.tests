@@ -267,7 +267,36 @@ test "a ruling on a statement makes its file unread" {
   })
 }
 
+const april_10 = time.Date { year: 2027, month: 4, day: 10 }
+
+fn give_time(edit db: State, until: time.Date = april_10, recorded_in: Str = "anns") {
+  record(edit db, recorded_in)
+  db.own_dates.put("anns", until)
+}
+
+test "only the office gives more time, never to its own file, and only until a later date" {
+  for name in ["dana", "ann", "ann+desk"] {
+    expect is_allowed_from(name, db => give_time(edit db)) == (name == "dana")
+  }
+
+  expect not is_allowed_from("eve", :member, db => give_time(edit db))
+  expect is_allowed("dana", db => give_time(edit db))
+  expect not is_allowed("dana", db => give_time(edit db, usual_terms.deadline))
+  expect not is_allowed("dana", april_10.start_of_day() + 36h, db => give_time(edit db))
+}
+
+test "a file with its own date can change until that's over, and no other can" {
+  (dated, elapsed) = (each("anns", "cys"), each(36h - 1ms, 36h))
+  var before = sample_state()
+  before.own_dates.put(dated, april_10)
+  var after = copy before, tx = saved_state.fake_tx("eve", april_10.start_of_day() + elapsed)
+  after.statements.put("eves", statement_by("eve", "Poor."))
+  saved_state.run_rules(before, after, edit tx)
+  expect (tx.broken_rule is none) == (dated == "anns" and elapsed < 36h)
+}
+
 test "every ruling adds to its own file's history" {
+  expect not is_allowed_from("dana", db => give_time(edit db, recorded_in: "cys"))
   expect not is_allowed_from("dana", db => set_aside(edit db, "eves", recorded_in: "cys"))
 }
 

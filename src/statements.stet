@@ -29,7 +29,7 @@ fn shown(db: State, user: User, id: Str, now: Moment) -> Invitation {
     id,
     applicant: applicant.name,
     applicant_email: applicant.email,
-    scholarship: scholarships.shown(db, application.scholarship_id, now),
+    scholarship: scholarships.shown_for_file(db, request.file_id, application, now),
     asked_as: request.asked_as,
     message: request.message,
     status: request.status,
@@ -141,7 +141,7 @@ export mutation decline(user: User, edit db: State, edit tx: Tx, id: Text) {
 // A request to this user that they can still answer.
 fn open_request(db: State, user: User, id: Str, now: Moment) -> Request {
   (request, application) = access.request_to(db, user, id)
-  access.check_open(db, application.scholarship_id, now)
+  access.check_open(access.file_terms(db, request.file_id, application), now)
   if request.status is :withdrawn {
     fail calls.invalid("The applicant has withdrawn this request.")
   }
