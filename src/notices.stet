@@ -1,5 +1,5 @@
 // The mail to referees and applicants. Each is queued in the change that causes it, so none is lost
-// in a crash. Nothing here is given a statement's text.
+// in a crash. Nothing here is given a statement's text, a ruling's reason or who ruled.
 import error
 import json { Json }
 import smtp
@@ -10,10 +10,12 @@ import server/private_rows
 import ./coverage { Coverage }
 import ./files { ApplicantFile }
 import ./mail_settings { Mailer }
-import ./state { database, Request, State }
+import ./scholarships { Scholarship }
+import ./state { database, Application, Request, Ruling, State }
 
 // The mail ends with a link to /`screen`/`id`. With `adds_standing`, it first says how the file
-// `id` stands. That's looked up as it's sent, since a mail that was held up can follow a newer one.
+// `id` stands, and with `adds_closing` too, when that closes. Those are looked up as it's sent,
+// since a mail that was held up can follow a newer one.
 data Notice {
   to: Text,
   subject: Text,
@@ -21,6 +23,7 @@ data Notice {
   screen: Text,
   id: Text,
   adds_standing: Bool = false,
+  adds_closing: Bool = false,
 }
 
 Notice is Json { is_saved = true }
@@ -90,6 +93,44 @@ pub fn tell_applicant(db: State, edit tx: Tx, request: Request, news: News) {
   })
 }
 
+pub fn tell_of_ruling(
+  db: State,
+  edit tx: Tx,
+  file_id: Str,
+  application: Application,
+  ruling: Ruling,
+) {
+  claim never uses private_rows.read_as
+
+  subject = what_changed(db, ruling)
+  Notices {}.add(edit tx, file_id, Notice {
+    to: db.applicant_of(application).email,
+    subject,
+    text: "{subject}.",
+    screen: "files",
+    id: file_id,
+    adds_standing: true,
+    adds_closing: true,
+  })
+}
+
+// An undoing doesn't say that anything counts again, since another ruling may still be in force.
+fn what_changed(db: State, ruling: Ruling) -> Text {
+  match ruling {
+    :on_statement(request_id, verdict) => {
+      name = db.requests.get(request_id)?.name else panic("a request is never removed")
+      match verdict {
+        :strike(kind) => "The office has struck the {kind} tick from {name}"
+        :undo_strike(kind) => "The {kind} tick from {name} is no longer struck"
+        :set_aside => "The office has set aside the statement from {name}"
+        :undo_set_aside => "The statement from {name} is no longer set aside"
+      }
+    }
+    :give_time(until) => "The office has given you until {until}"
+    :take_time(_) => "The office has taken away the extra time that it gave you"
+  }
+}
+
 fn Notice.worded(self, db: State, now: Moment) -> Text {
   claim never uses private_rows.read_as
 
@@ -99,7 +140,18 @@ fn Notice.worded(self, db: State, now: Moment) -> Text {
     panic("a scholarship with applicants is never removed")
   }
 
-  "{@text}\n\nYour file for {file.scholarship.terms.title} is {standing(file.coverage)}."
+  text: Text =
+    "{@text}\n\nYour file for {file.scholarship.terms.title} is {standing(file.coverage)}."
+  if @adds_closing { "{text}\n\n{closing(file.scholarship)}" } else { text }
+}
+
+fn closing(scholarship: Scholarship) -> Text {
+  date = scholarship.terms.deadline
+  if scholarship.is_open {
+    "It closes once {date} has ended in every time zone."
+  } else {
+    "It has closed, since it was due by {date}."
+  }
 }
 
 fn standing(found: Coverage) -> Text {

@@ -6,6 +6,7 @@ import server/private_rows { Private }
 import ../share/exclusion { Exclusion }
 import ../share/terms { Terms, is_over }
 import ./access
+import ./notices
 import ./readings
 import ./state { Entry, Reason, Ruling, State, Verdict }
 
@@ -24,6 +25,9 @@ export mutation make(
   claim if succeeds {
     access.saved_entry(db, next) == Entry { ruling, ruler_id: tx.user_id, at: tx.now, reason }
   }
+
+  // The applicant is told once, and not of a refusal.
+  claim notices.tell_of_ruling.calls.size == if succeeds { 1 } else { 0 }
 
   // No other file gains or loses time.
   claim db.own_dates.differs_only_at((old db).own_dates, id)
@@ -53,6 +57,7 @@ export mutation make(
 
   entry = Entry { ruling, ruler_id: tx.user_id, at: tx.now, reason }
   db.history.insert((id, db.history.count_under(id)), Private(id, entry))
+  notices.tell_of_ruling(db, edit tx, id, application, ruling)
 }
 
 fn check_date(until: time.Date, usual: Terms, now: Moment) {

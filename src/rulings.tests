@@ -1,7 +1,9 @@
 import calls { Seen }
 import json
 import tasks
-import server/scenarios { TestClient, checkpoint, kill, move_clock, start }
+import server/scenarios {
+  TestClient, checkpoint, kill, last_as_reply, move_clock, set_peer, start, wait,
+}
 import ../share/terms { Terms }
 import ./account { joined, signed_in }
 import ./applications { Scene, ann_has_applied }
@@ -281,12 +283,106 @@ test "a file's date can be changed either way, and only the one in force can be 
   })
 }
 
+// ## The mail
+
+// The text of every mail that `act` causes, all of which have to be to this person.
+fn mail_from(to: Str = "ann", act: fn()) -> List<Text> {
+  wait(20s)
+  since = checkpoint()
+  act()
+  wait(20s)
+  sent = since.outgoing_calls("MAIL {to}@example.com")
+  expect sent.size == since.outgoing_calls("MAIL").size
+  sent.map(call => copy last_as_reply([call]).body)
+}
+
+// This compares the whole mail, so there's no room in it for the reason or for Dana's name.
+fn Case.expect_mail(self, ruling: Ruling, change: Str, standing: Str, closing: Str) {
+  link: Text = "https://app.example/files/{@scene.file_id}"
+  expect mail_from(() => @rules(@dana, ruling)).map(it => it.lines().join("\n"))
+    == ["{change}\n\nYour file for Harbor Scholarship is {standing}.\n\n{closing}\n\n{link}"]
+}
+
+test "the applicant gets one mail for each ruling on a statement, however many there are" {
+  play(() => {
+    case = usual_case()
+    short = "still missing: Employer"
+    mails: List<(Verdict, Text, Text)> = [
+      (:strike("Employer"), "The office has struck the Employer tick from eve.", short),
+      (:undo_strike("Employer"), "The Employer tick from eve is no longer struck.", "complete"),
+      (:set_aside, "The office has set aside the statement from eve.", short),
+      (:undo_set_aside, "The statement from eve is no longer set aside.", "complete"),
+    ]
+
+    // Eve uses up the mails about her ticks.
+    for _ in 0..6 {
+      revise_to(case.eve, case.eves, as_teacher)
+      revise_to(case.eve, case.eves, Reference { ..as_teacher, ticks: ["Teacher", "Employer"] })
+    }
+
+    for has_spare in [false, false, true] {
+      if has_spare { _ = writes(case.scene, "joe", ["Employer"]) }
+      for (verdict, change, standing) in mails {
+        case.expect_mail(
+          :on_statement(case.eves, verdict),
+          change,
+          if has_spare { "complete" } else { standing },
+          "It closes once 2027-03-31 has ended in every time zone.",
+        )
+      }
+    }
+  })
+}
+
+test "the mail to the applicant and to a new referee gives the file's own date" {
+  play(() => {
+    case = usual_case().on_april(3)
+    case.dana_rules(case.toms, :strike("Teacher"))
+    standing = "still missing: Employer. Another Teacher would help too"
+    case.expect_mail(
+      :give_time(april(10)),
+      "The office has given you until 2027-04-10.",
+      standing,
+      "It closes once 2027-04-10 has ended in every time zone.",
+    )
+
+    [to_joe] = mail_from("joe", () => { _ = ann_asks(case.scene, "joe") }) else never
+    expect to_joe.contains("Your statement is due by 2027-04-10,")
+    case.expect_mail(
+      :take_time(april(10)),
+      "The office has taken away the extra time that it gave you.",
+      standing,
+      "It has closed, since it was due by 2027-03-31.",
+    )
+  })
+}
+
+test "a mail that was held up doesn't call a file open when it has closed" {
+  play(() => {
+    case = usual_case().on_april(3)
+    wait(20s)
+    set_peer("smtp", :down)
+    case.rules(case.dana, :give_time(april(10)))
+    wait(10m)
+
+    since = checkpoint()
+    set_peer("smtp", :ok)
+    case.rules(case.dana, :take_time(april(10)))
+    wait(20m)
+    sent = since.outgoing_calls("MAIL ann@example.com")
+    expect sent.size == 2 and last_as_reply(sent).body.contains("It has closed")
+  })
+}
+
 // ## Refusals
 
 fn Case.expect_refusal(self, ruler: TestClient, ruling: Ruling, message: Str) {
   before = @dossier()
-  expect @rules(ruler, ruling) fails e and e.message == message
-  expect @dossier() == before
+  sent = mail_from(() => {
+    expect @rules(ruler, ruling) fails e and e.message == message
+  })
+
+  expect sent.is_empty() and @dossier() == before
 }
 
 test "a ruling that's in force is refused, as is one with nothing to rule on or undo" {
@@ -324,8 +420,12 @@ test "a reason can't be blank, or have over 500 characters" {
       )
 
       is_valid = reason.char_count() == 500
-      reply = case.dana.post("/_calls/rulings/make", body)
-      expect reply.contains("Give a reason of up to 500 characters.") != is_valid
+      sent = mail_from(() => {
+        reply = case.dana.post("/_calls/rulings/make", body)
+        expect reply.contains("Give a reason of up to 500 characters.") != is_valid
+      })
+
+      expect sent.is_empty() != is_valid
       expect case.dossier().history.is_empty() != is_valid
     }
   })
@@ -374,8 +474,12 @@ test "of two who strike one tick at the same moment, just one succeeds" {
     ruling = Ruling.on_statement(case.cals, :strike("Community member"))
     striking = Server.rulings.make(case.scene.file_id, ruling, usual_reason)
     simulate(only: [], () => {
-      statuses = tasks.map_index(2, i => rulers[i].post_call(striking).status())
-      expect statuses.sorted() == [200, 400] and case.dossier().history.size == 1
+      sent = mail_from(() => {
+        statuses = tasks.map_index(2, i => rulers[i].post_call(striking).status())
+        expect statuses.sorted() == [200, 400]
+      })
+
+      expect sent.size == 1 and case.dossier().history.size == 1
     })
   })
 }
