@@ -76,6 +76,9 @@ blockquote { padding-inline-start: 0.9rem; border-inline-start: 3px solid var(--
 .capacities label:has(:checked) { border-color: var(--ring); background: var(--selected) }
 .capacities small { display: block }
 
+/* Rulings */
+small.exclusion { display: block; color: var(--danger) }
+
 @media (width < 40rem) {
   .background { order: -1 }
   .people > li > .row { margin-inline-start: 3rem }

@@ -4,6 +4,7 @@ import server/scenarios { becomes_true }
 import ./applications { ann_has_applied }
 import ./main { play }
 import ./referees { ann_asks }
+import ./rulings { usual_case }
 import ./state { Ticks, in_time, sample_state }
 import ./statements { writes }
 
@@ -94,4 +95,29 @@ test "a tick that's struck or set aside fills nothing" {
   db.exclusions.put("eves", exclusion)
   file = shown(db, "anns", db.applications.get("anns") else never, in_time)
   expect file.coverage.places[0].holder == holder and file.referees[0].exclusion == exclusion
+}
+
+test "an applicant's file shows what doesn't count, and not why or who ruled" {
+  play(() => {
+    case = usual_case()
+    case.dana_rules(case.eves, :strike("Employer"))
+    tab = case.scene.ann.open_tab("/files/{case.scene.file_id}")
+    expect tab.is_visible("Still missing: Employer") and tab.is_visible("2 of 3")
+    expect tab.is_visible("You still need to ask someone for: Employer.")
+    expect tab.texts(css(".referee .badge")) == ["Received", "Received", "Received"]
+    expect tab.texts(css(".exclusion"))
+      == ["The office struck Employer, so that tick doesn't count."]
+    expect tab.texts(css(".writers del")) == ["Employer"]
+    expect has_lines(tab, "counts", [(1, 1), (3, 5)]) and has_lines(tab, "fits", [(5, 1)])
+    expect not tab.screen().contains("aunt") and not tab.screen().contains("dana")
+
+    case.dana_rules(case.eves, :undo_strike("Employer"))
+    case.dana_rules(case.toms, :set_aside)
+    expect becomes_true(5s, () => tab.is_visible("Still missing: Employer or Teacher"))
+    expect tab.texts(css(".writers small"))
+      == ["Teacher, Employer", "Community member", "Set aside · Teacher"]
+    expect tab.texts(css(".exclusion"))
+      == ["The office set this statement aside, so it doesn't count."]
+    expect has_lines(tab, "counts", [(1, 1), (3, 5)]) and has_lines(tab, "fits", [(1, 3)])
+  })
 }

@@ -5,6 +5,7 @@ import ./applications { Scene, ann_has_applied }
 import ./main { play, restart_with_role }
 import ./people { id_of, invited }
 import ./referees { Nomination, ann_asks, nomination_of }
+import ./rulings { usual_case }
 import ./scholarships { usual_terms }
 import ./statements { as_teacher, revise_to, writes }
 import ../share/terms { Terms }
@@ -221,5 +222,23 @@ test "an incomplete file shows who was asked, and no statements" with test_tabs 
     expect tab.is_visible("The statements stay sealed until the file is complete.")
     expect tab.texts(css(".referee strong")) == ["tom", "eve", "slow", "slower", "slowest"]
     expect not tab.screen().contains("In confidence") and not tab.is_visible("Mark as read")
+  })
+}
+
+test "the office sees a statement's struck tick, and one that's set aside is labelled"
+    with test_tabs {
+  play(() => {
+    case = usual_case()
+    _ = writes(case.scene, "joe", ["Employer"])
+    _ = writes(case.scene, "tia", ["Teacher"])
+    case.dana_rules(case.toms, :strike("Teacher"))
+    case.dana_rules(case.eves, :set_aside)
+    tab = case.dana.open_tab("/read/{case.scene.file_id}")
+    expect tab.texts(css(".letter h2")) == ["tia", "joe", "cal", "tom", "eve"]
+    expect tab.texts(css(".letter .badge"))[3..] == ["Doesn't count", "Set aside"]
+    expect tab.texts(css(".letter .exclusion")) == [
+      "The office struck Teacher, so that tick doesn't count.",
+      "The office set this statement aside, so it doesn't count.",
+    ]
   })
 }

@@ -5,7 +5,7 @@ import locale
 import ../../src/office { Dossier, Letter }
 import ./layout { BackLink, Shell }
 import ./matching_diagram { MatchingDiagram, writers_in }
-import ./referee_list { RefereeRow }
+import ./referee_list { RefereeRow, WhatIsExcluded }
 import ./standing { Standing }
 
 view DossierScreen(id: Text) at "/read/{id}" in Shell {
@@ -51,9 +51,14 @@ view LetterCard(letter: Letter) {
       <div>
         <h2>{letter.name}</h2>
         <small class="muted">"{letter.email} · ticked {locale.list(letter.ticks)}"</small>
+        <WhatIsExcluded exclusion={letter.exclusion}/>
       </div>
       if letter.counts_as is some(kind) {
         <span class="badge success end">"Counts as {kind}"</span>
+      } else if letter.exclusion.is_set_aside {
+        <span class="badge danger end">"Set aside"</span>
+      } else if letter.exclusion.remaining(letter.ticks).is_empty() {
+        <span class="badge danger end">"Doesn't count"</span>
       } else {
         <span class="badge end">"Spare"</span>
       }

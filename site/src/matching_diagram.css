@@ -11,7 +11,8 @@ strong, small { display: block; overflow: hidden; text-overflow: ellipsis; white
 small { color: var(--muted-foreground) }
 .counted, .filled { --tone: var(--success); border-color: var(--success-mark) }
 .filled { background: var(--success-soft) }
-.vacant { border: 1px dashed var(--input); background: none }
+del { color: var(--danger) }
+.vacant, .excluded { border: 1px dashed var(--input); background: none }
 .places .vacant { --tone: var(--warning); border-color: var(--warning-mark) }
 .places .vacant small { color: var(--warning) }
 

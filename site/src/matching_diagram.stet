@@ -1,16 +1,30 @@
-// Draws the statements on one side and the requirements on the other, with a line for each tick.
+// Draws the statements on one side and the requirements on the other, with a line for each tick
+// that counts.
 import icons { Icon }
+import ../../share/exclusion { Exclusion }
 import ../../src/coverage { Place }
 import ../../src/files { ApplicantFile }
 
 // `position` is the one by which a Place knows its holder.
-pub data Writer { key position: Int, name: Text, ticks: List<Text> }
+pub data Writer {
+  key position: Int,
+  name: Text,
+  ticks: List<Text>,
+  exclusion: Exclusion = Exclusion {},
+}
+
+fn Writer.remaining(self) -> List<Text> { @exclusion.remaining(@ticks) }
 
 pub fn writers_in(file: ApplicantFile) -> List<Writer> {
   var writers = List<Writer>()
   for position, referee in file.referees {
     if referee.status is :answered(answer) {
-      writers.push(Writer { position, name: referee.name, ticks: answer.ticks })
+      writers.push(Writer {
+        position,
+        name: referee.name,
+        ticks: answer.ticks,
+        exclusion: referee.exclusion,
+      })
     }
   }
 
@@ -33,16 +47,10 @@ pub view MatchingDiagram(writers: List<Writer>, places: List<Place>) {
     <ul class="writers">
       if writers.is_empty() { <li class="vacant"><small>"None has arrived"</small></li> }
       for writer in @in_order {
-        is_counted = places.any(place => place.holder == writer.position)
-        <li class.counted={is_counted}>
-          <Icon name={icons.mail}/>
-          <div title="{writer.name}: {writer.ticks.join(", ")}">
-            <strong>{writer.name}</strong>
-            <small>
-              if not is_counted { "Spare · " } {writer.ticks.join(", ")}
-            </small>
-          </div>
-        </li>
+        <WriterBox
+          writer={writer}
+          is_counted={places.any(place => place.holder == writer.position)}
+        />
       }
     </ul>
     <Lines writers={@in_order} places={places}/>
@@ -59,9 +67,34 @@ pub view MatchingDiagram(writers: List<Writer>, places: List<Place>) {
       }
     </ul>
     if not writers.is_empty() {
-      <figcaption><span class="solid">"Counts as"</span><span>"Also fits"</span></figcaption>
+      <figcaption>
+        <span class="solid">"Counts as"</span><span>"Also fits"</span>
+        if writers.any(writer => writer.remaining() != writer.ticks) { <del>"Doesn't count"</del> }
+      </figcaption>
     }
   </figure>
+}
+
+view WriterBox(writer: Writer, is_counted: Bool) {
+  live remaining = writer.remaining()
+
+  <li class.counted={is_counted} class.excluded={@remaining.is_empty()}>
+    <Icon name={if @remaining.is_empty() { icons.mail_x } else { icons.mail }}/>
+    <div title="{writer.name}: {writer.ticks.join(", ")}">
+      <strong>{writer.name}</strong>
+      <small>
+        if writer.exclusion.is_set_aside {
+          "Set aside · "
+        } else if not is_counted and not @remaining.is_empty() {
+          "Spare · "
+        }
+        for i, kind in writer.ticks key kind {
+          if i > 0 { ", " }
+          if @remaining.has(kind) { "{kind}" } else { <del>{kind}</del> }
+        }
+      </small>
+    </div>
+  </li>
 }
 
 // The drawing is stretched to fit between the columns, and each of their rows is 2 units high.
@@ -71,7 +104,7 @@ view Lines(writers: List<Writer>, places: List<Place>) {
   <svg class="lines" viewBox="0 0 2 {@rows * 2}" preserveAspectRatio="none" aria-hidden="true">
     for i, writer in writers {
       for j, place in places key j {
-        if not writer.ticks.has(place.kind) { continue }
+        if not writer.remaining().has(place.kind) { continue }
         (from, to) = (middle(i, writers.size, @rows), middle(j, places.size, @rows))
         <path
           class={if place.holder == writer.position { "counts" } else { "fits" }}

@@ -1,8 +1,10 @@
 // A file's referees, and the form that names another.
 import avatar { Avatar }
 import icons { Icon }
+import locale
 import widgets/relative_time { RelativeTime }
 import widgets/toasts
+import ../../share/exclusion { Exclusion }
 import ../../src/files { ApplicantFile, Referee }
 import ../../src/referees
 import ./layout { Field }
@@ -14,9 +16,22 @@ pub view RefereeRow(referee: Referee, children: view()) {
     <div>
       <strong>{referee.name}</strong>
       <small>{referee.email} " · " <LatestNews referee={referee}/></small>
+      <WhatIsExcluded exclusion={referee.exclusion}/>
     </div>
     <span class="row">children()<StatusBadge referee={referee}/></span>
   </li>
+}
+
+pub view WhatIsExcluded(exclusion: Exclusion) {
+  if exclusion.is_set_aside {
+    <small class="exclusion">"The office set this statement aside, so it doesn't count."</small>
+  }
+  if not exclusion.struck.is_empty() {
+    outcome = if exclusion.struck.size == 1 { "that tick doesn't" } else { "those ticks don't" }
+    <small class="exclusion">
+      "The office struck {locale.list(exclusion.struck)}, so {outcome} count."
+    </small>
+  }
 }
 
 view LatestNews(referee: Referee) {
