@@ -78,6 +78,8 @@ blockquote { padding-inline-start: 0.9rem; border-inline-start: 3px solid var(--
 
 /* Rulings */
 small.exclusion { display: block; color: var(--danger) }
+dialog.ruling { width: 32rem }
+.history p { margin: 0.25rem 0 0 }
 
 @media (width < 40rem) {
   .background { order: -1 }

@@ -181,6 +181,11 @@ pub fn application_to_rule_on(db: State, staff: Staff, file_id: Str) -> Applicat
   application
 }
 
+// Whether the page should offer rulings on a statement from this address.
+pub fn may_rule_on(db: State, staff: Staff, file_id: Str, address: Str) -> Bool {
+  not is_own_file(db, User.of_staff(staff), file_id) and not db.is_own_mailbox(staff.id, address)
+}
+
 pub fn request_to_rule_on(db: State, staff: Staff, file_id: Str, id: Str) -> Request {
   if db.requests.get(id) is some(request) and request.file_id == file_id {
     if db.is_own_mailbox(staff.id, request.email) {

@@ -51,6 +51,7 @@ pub data Dossier {
   readers: List<Text>,
   version: Version,
   history: List<PastRuling>,
+  may_rule_on: List<Text>,  // the ids of requests
 }
 
 // When each of the letters was last saved, and then when each ruling on one was made.
@@ -144,6 +145,9 @@ fn shown(db: State, staff: Staff, id: Str, now: Moment) -> Dossier {
     version: readable.map(letter => letter.revised_at else letter.arrived_at) + ruled_at,
     letters: readable,
     history,
+    may_rule_on: file.referees
+      .filter(it => it.status is :answered(_) and access.may_rule_on(db, staff, id, it.email))
+      .map(it => it.id),
   }
 }
 

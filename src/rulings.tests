@@ -1,6 +1,7 @@
 import calls { Seen }
 import json
 import tasks
+import test_tabs { BrowserTab, css }
 import server/scenarios {
   TestClient, checkpoint, kill, last_as_reply, move_clock, set_peer, start, wait,
 }
@@ -481,5 +482,76 @@ test "of two who strike one tick at the same moment, just one succeeds" {
 
       expect sent.size == 1 and case.dossier().history.size == 1
     })
+  })
+}
+
+// ## Through the page
+
+fn give_reason(tab: BrowserTab, reason: Str) {
+  tab.type("Reason", reason)
+  tab.click("Make ruling")
+}
+
+fn rule_by_menu(tab: BrowserTab, name: Str, choice: Str, reason: Str) {
+  tab.click("Rule on the statement from {name}@example.com")
+  tab.click(choice)
+  give_reason(tab, reason)
+}
+
+test "the office strikes a tick, reads the history of the sealed file, and undoes it"
+    with test_tabs {
+  play(() => {
+    case = usual_case()
+    tab = case.dana.open_tab("/read/{case.scene.file_id}")
+    expect tab.is_visible("Nobody has ruled on this file.")
+    rule_by_menu(tab, "eve", "Strike Employer", "x".repeat(501))
+    expect tab.is_visible("Give a reason of up to 500 characters.")
+    give_reason(tab, usual_reason)
+    expect tab.is_visible("2 of 3") and not tab.screen().contains("In confidence")
+    expect tab.texts(css(".history p")) == [usual_reason]
+
+    // A strike can be undone even while that kind is unticked.
+    revise_to(case.eve, case.eves, as_teacher)
+    wait(1h)
+    admins = case.scene.office.open_tab("/read/{case.scene.file_id}")
+    rule_by_menu(admins, "eve", "Undo the strike of Employer", "That's another Eve")
+    expect admins.count(css(".exclusion")) == 0
+    expect admins.texts(css(".history strong")) == [
+      "Undo the strike of Employer: eve (eve@example.com)",
+      "Strike Employer: eve (eve@example.com)",
+    ]
+
+    expect admins.texts(css(".history p")) == ["That's another Eve", usual_reason]
+    expect admins.texts(css(".history small"))
+      == ["Admin · Mar 1, 2027, 10:00 AM", "dana · Mar 1, 2027, 9:00 AM"]
+  })
+}
+
+test "whoever sets a statement aside can then mark the file as read" with test_tabs {
+  play(() => {
+    case = usual_case()
+    _ = writes(case.scene, "joe", ["Employer"])
+    tab = case.dana.open_tab("/read/{case.scene.file_id}")
+    rule_by_menu(tab, "eve", "Set aside", usual_reason)
+    tab.click("Mark as read")
+    expect tab.is_visible("Read by dana.")
+    rule_by_menu(tab, "eve", "Undo setting aside", "That's another Eve")
+    expect tab.is_visible("Nobody has marked this file as read.")
+  })
+}
+
+test "the page offers no ruling on a waiting request, one's own statement or one's own file"
+    with test_tabs {
+  play(() => {
+    case = usual_case()
+    _ = ann_asks(case.scene, "joe")
+    for name in ["tom", "ann"] { restart_with_role(id_of(case.dana, name), :staff) }
+    toms = case.tom.open_tab("/read/{case.scene.file_id}")
+    for name in ["tom", "eve", "joe"] {
+      expect toms.is_visible("Rule on the statement from {name}@example.com") == (name == "eve")
+    }
+
+    anns = case.scene.ann.open_tab("/read/{case.scene.file_id}")
+    expect anns.count(css("main button")) == 0 and not anns.is_visible("Rulings")
   })
 }

@@ -1,17 +1,23 @@
-// Where the office reads a file, or sees why it can't yet.
+// Where the office reads a file, or sees why it can't yet, and rules on it.
 import calls
 import icons { Icon }
 import locale
 import ../../src/office { Dossier, Letter }
+import ../../src/state { Ruling }
 import ./layout { BackLink, Shell }
 import ./matching_diagram { MatchingDiagram, writers_in }
 import ./referee_list { RefereeRow, WhatIsExcluded }
+import ./ruling_forms { RulingDialog, VerdictMenu }
+import ./ruling_history { RulingHistory }
 import ./standing { Standing }
 
 view DossierScreen(id: Text) at "/read/{id}" in Shell {
   live dossier = await Server.office.dossier(id)
   live file = @dossier.file
   live others = @file.referees.filter(it => not @dossier.letters.any(letter => letter.id == it.id))
+
+  // This is kept here, since a ruling can seal the statement that it was chosen from.
+  var chosen: Ruling? = none
 
   <title>"{@file.applicant}'s file"</title>
   <main class="flow medium">
@@ -32,20 +38,33 @@ view DossierScreen(id: Text) at "/read/{id}" in Shell {
         }
       </p>
     }
-    for letter in @dossier.letters { <LetterCard letter={letter}/> }
+    for letter in @dossier.letters {
+      <LetterCard letter={letter}>
+        <VerdictMenu dossier={@dossier} request_id={letter.id} on.choose={@chosen = value}/>
+      </LetterCard>
+    }
     if not @dossier.letters.is_empty() { <ReadingMark dossier={@dossier}/> }
     if not @others.is_empty() {
       <h2>
         if @dossier.letters.is_empty() { "Referees" } else { "Also asked" }
       </h2>
       <ul class="list people">
-        for referee in @others { <RefereeRow referee={referee}/> }
+        for referee in @others {
+          <RefereeRow referee={referee}>
+            <VerdictMenu dossier={@dossier} request_id={referee.id} on.choose={@chosen = value}/>
+          </RefereeRow>
+        }
       </ul>
+    }
+    if @dossier.stage is not :own_file { <RulingHistory dossier={@dossier}/> }
+    if @chosen is some(ruling) {
+      <RulingDialog file={@file} ruling={ruling} on.close={@chosen = none}/>
     }
   </main>
 }
 
-view LetterCard(letter: Letter) {
+// `children` are the card's buttons.
+view LetterCard(letter: Letter, children: view()) {
   <article class="card stack letter">
     <header class="row">
       <div>
@@ -62,6 +81,7 @@ view LetterCard(letter: Letter) {
       } else {
         <span class="badge end">"Spare"</span>
       }
+      children()
     </header>
     <p class="written statement">{letter.text}</p>
     <small class="muted">
