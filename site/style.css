@@ -78,6 +78,7 @@ blockquote { padding-inline-start: 0.9rem; border-inline-start: 3px solid var(--
 
 /* Rulings */
 small.exclusion { display: block; color: var(--danger) }
+.more-time { width: fit-content; margin-top: 0.25rem }
 dialog.ruling { width: 32rem }
 .history p { margin: 0.25rem 0 0 }
 

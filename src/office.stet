@@ -1,5 +1,6 @@
 // What the office sees: how every file stands, and the statements in those that are complete.
 import calls { Seen }
+import time
 import server/backend { Now, Staff, Tx, User }
 import ../share/exclusion { Exclusion }
 import ./access
@@ -22,6 +23,7 @@ pub data ListedFile {
   stage: Stage,
   coverage: Coverage,
   awaited: Int,
+  extended_to: time.Date?,
 }
 
 // `name` is the writer's own, and `named_as` is what the applicant called them.
@@ -52,6 +54,8 @@ pub data Dossier {
   version: Version,
   history: List<PastRuling>,
   may_rule_on: List<Text>,  // the ids of requests
+  usual_deadline: time.Date,
+  own_date: time.Date?,
 }
 
 // When each of the letters was last saved, and then when each ruling on one was made.
@@ -84,6 +88,7 @@ export query list(staff: Staff, db: State, scholarship_id: Text) -> List<ListedF
       stage: stage(db, staff, id),
       coverage: coverage.of(files.puzzle(db, id, application)),
       awaited: files.requests_in(db, id).count(((_, request)) => request.status is :waiting),
+      extended_to: access.extended_to(db, id, access.terms(db, scholarship_id)),
     }
   })
 }
@@ -148,6 +153,8 @@ fn shown(db: State, staff: Staff, id: Str, now: Moment) -> Dossier {
     may_rule_on: file.referees
       .filter(it => it.status is :answered(_) and access.may_rule_on(db, staff, id, it.email))
       .map(it => it.id),
+    usual_deadline: access.terms(db, application.scholarship_id).deadline,
+    own_date: db.own_dates.get(id),
   }
 }
 

@@ -555,3 +555,53 @@ test "the page offers no ruling on a waiting request, one's own statement or one
     expect anns.count(css("main button")) == 0 and not anns.is_visible("Rulings")
   })
 }
+
+test "the office is told that a closed file needs more time, gives it, and takes it away"
+    with test_tabs {
+  play(() => {
+    case = usual_case().on_april(3)
+    needs_time = "This file has closed, so ann needs more time to complete it."
+    tab = case.dana.open_tab("/read/{case.scene.file_id}")
+    expect not tab.is_visible(needs_time)
+    rule_by_menu(tab, "eve", "Strike Employer", usual_reason)
+    expect tab.is_visible(needs_time)
+
+    tab.click("Give more time")
+    tab.type("Until", "2027-04-01")
+    give_reason(tab, "To replace Eve")
+    expect tab.is_visible("That date has already passed.")
+    tab.type("Until", "2027-04-10")
+    tab.click("Make ruling")
+    expect tab.is_visible("Due Apr 10, 2027 · 7 days left") and not tab.is_visible(needs_time)
+
+    tab.click("Take the time away")
+    give_reason(tab, "She has withdrawn")
+    expect tab.is_visible("Closed Mar 31, 2027") and tab.is_visible(needs_time)
+    expect tab.texts(css(".history strong"))[..2]
+      == ["Take away the time until Apr 10, 2027", "Give until Apr 10, 2027"]
+  })
+}
+
+test "every screen gives a file's later date, and the office's table marks it" with test_tabs {
+  play(() => {
+    in_march = usual_case()
+    _ = ann_asks(also_applies(in_march.scene, "bo"), "tom")
+    case = in_march.on_april(3)
+    case.rules(case.dana, :give_time(april(10)))
+    (due, closed) = ("Due Apr 10, 2027 · 7 days left", "Closed Mar 31, 2027")
+    expect case.scene.ann.open_tab("/").texts(css(".deadline")) == [due]
+    anns = case.scene.ann.open_tab("/files/{case.scene.file_id}")
+    expect anns.texts(css(".deadline")) == [due] and anns.is_visible("Send request")
+    expect case.tom.open_tab("/requests").texts(css(".deadline")) == [closed, due]
+    toms = case.tom.open_tab("/requests/{case.toms}")
+    expect toms.texts(css(".deadline")) == [due] and toms.is_visible("Revise")
+
+    danas = case.dana.open_tab("/office/{case.scene.scholarship_id}")
+    expect danas.texts(css(".deadline")) == [closed] and danas.count(css(".more-time")) == 1
+    expect danas.texts(css(".row-link")) == ["ann", "bo"]
+    expect danas.texts(css("tbody tr:first-child .more-time")) == ["More time: Apr 10, 2027"]
+    case.scene.set_terms(Terms { ..usual_terms, deadline: april(10) })
+    danas.reload()
+    expect danas.count(css(".more-time")) == 0
+  })
+}

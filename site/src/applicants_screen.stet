@@ -1,6 +1,7 @@
 // The office's view of one scholarship: its totals, and a row for each file.
 import fields
 import icons { Icon }
+import locale
 import extra/data_table { DataTable }
 import ../../src/office { ListedFile, Stage }
 import ../../src/scholarships
@@ -41,6 +42,7 @@ data Row {
   applicant: Text,
   email: Text,
   stage: Stage,
+  more_time: Text,
   filled: Int,
   required: Int,
   missing: Text,
@@ -56,6 +58,7 @@ fn Row.new(file: ListedFile) -> Row {
     applicant: file.applicant,
     email: file.email,
     stage: file.stage,
+    more_time: if file.extended_to is some(date) { "More time: {locale.date(date)}" } else { "" },
     filled: required - missing,
     required,
     missing: what_would_help(file.coverage),
@@ -73,7 +76,7 @@ table label(stage: Stage) -> Str {
 view FileTable(listed: List<ListedFile>) {
   live rows = listed.map(file => Row(file))
   live columns = [
-    data_table.column("applicant", "Applicant", also_shows: ["email"]),
+    data_table.column("applicant", "Applicant", also_shows: ["email", "more_time"]),
     data_table.column("stage", "Status", options: Stage.all.map(stage => data_table.FilterOption {
       value: stage.name,
       label: label(stage),
@@ -89,6 +92,9 @@ view FileTable(listed: List<ListedFile>) {
       match field {
         "applicant" => <div class="two-lines">
           <a class="row-link" href="/read/{row.id}">{row.applicant}</a><small>{row.email}</small>
+          if not row.more_time.is_empty() {
+            <span class="badge warning more-time">{row.more_time}</span>
+          }
         </div>
         "stage" => <span
           class="badge"

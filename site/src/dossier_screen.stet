@@ -7,8 +7,9 @@ import ../../src/state { Ruling }
 import ./layout { BackLink, Shell }
 import ./matching_diagram { MatchingDiagram, writers_in }
 import ./referee_list { RefereeRow, WhatIsExcluded }
-import ./ruling_forms { RulingDialog, VerdictMenu }
+import ./ruling_forms { RulingDialog, TimeButtons, VerdictMenu }
 import ./ruling_history { RulingHistory }
+import ./scholarship_parts { Deadline }
 import ./standing { Standing }
 
 view DossierScreen(id: Text) at "/read/{id}" in Shell {
@@ -21,12 +22,23 @@ view DossierScreen(id: Text) at "/read/{id}" in Shell {
 
   <title>"{@file.applicant}'s file"</title>
   <main class="flow medium">
-    <hgroup>
-      <BackLink href="/office/{@file.scholarship.id}" label={@file.scholarship.terms.title}/>
-      <h1>{@file.applicant}</h1>
-      <p>{@dossier.email}</p>
-    </hgroup>
+    <header>
+      <hgroup>
+        <BackLink href="/office/{@file.scholarship.id}" label={@file.scholarship.terms.title}/>
+        <h1>{@file.applicant}</h1>
+        <p>{@dossier.email}</p>
+        <Deadline scholarship={@file.scholarship}/>
+      </hgroup>
+      if @dossier.stage is not :own_file {
+        <TimeButtons dossier={@dossier} on.choose={@chosen = value}/>
+      }
+    </header>
     <Standing file={@file}/>
+    if not @file.scholarship.is_open and not @file.coverage.missing.is_empty() {
+      <p class="alert warning">
+        "This file has closed, so {@file.applicant} needs more time to complete it."
+      </p>
+    }
     <MatchingDiagram writers={writers_in(@file)} places={@file.coverage.places}/>
     if @dossier.letters.is_empty() {
       <p class="note">

@@ -1,11 +1,14 @@
 // How the office makes a ruling. Each is chosen with a button, and a dialog then asks why.
 import icons { Icon }
+import locale
+import time
 import widgets/dialog
 import widgets/menus
 import ../../src/files { ApplicantFile, Referee }
 import ../../src/office { Dossier }
 import ../../src/rulings
-import ../../src/state { Ruling, Verdict }
+import ../../src/state { Reason, Ruling, Verdict }
+import ./layout { Field }
 import ./ruling_history { command, description }
 
 // Draws nothing unless this user may rule on that request's statement.
@@ -43,6 +46,49 @@ pub view RulingDialog(file: ApplicantFile, ruling: Ruling, on.close) {
     >
       <h2>{description(file, ruling)}</h2>
       <ReasonAndButtons applicant={file.applicant} on.cancel={on.close()}/>
+    </form>
+  </dialog.AlertDialog>
+}
+
+pub view TimeButtons(dossier: Dossier, on.choose: Ruling) {
+  var is_giving = false
+
+  <div class="row">
+    <button on.click={@is_giving = true}>
+      <Icon name={icons.calendar_plus}/>
+      if dossier.own_date is none { "Give more time" } else { "Change the date" }
+    </button>
+    if dossier.own_date is some(date) {
+      <button class="ghost" on.click={on.choose(:take_time(date))}>"Take the time away"</button>
+    }
+  </div>
+  if @is_giving {
+    <TimeDialog dossier={dossier} on.close={@is_giving = false}/>
+  }
+}
+
+view TimeDialog(dossier: Dossier, on.close) {
+  fn give_time(until: time.Date, reason: Reason) {
+    await Server.rulings.make(dossier.file.id, :give_time(until), reason)
+  }
+
+  <dialog.AlertDialog class="ruling" aria-label="More time" on.close={on.close()}>
+    // allow(unchecked-edit): Its fields start empty, and it shows any date that it would replace.
+    <form
+      on.submit={
+        await give_time(form)
+        on.close()
+      }
+    >
+      <h2>"More time for {dossier.file.applicant}"</h2>
+      <div>
+        <Field label="Until" name="until" class="date" type="date" required/>
+        <small class="muted">
+          "The scholarship's deadline is {locale.date(dossier.usual_deadline)}."
+          if dossier.own_date is some(date) { " This file's own date is {locale.date(date)}." }
+        </small>
+      </div>
+      <ReasonAndButtons applicant={dossier.file.applicant} on.cancel={on.close()}/>
     </form>
   </dialog.AlertDialog>
 }
