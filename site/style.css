@@ -13,7 +13,7 @@ h2, h3 { margin-bottom: 0; font-family: var(--font-heading) }
 h2 { font-size: 1.5rem }
 h3 { font-size: 1.35rem }
 main { overflow-wrap: anywhere }
-main.flow > :is(hgroup, .standing, .stats, .card, figure) { margin-bottom: 1.75rem }
+main.flow > :is(hgroup, .standing, .stats, .card, .alert, figure) { margin-bottom: 1.75rem }
 hgroup > .deadline { margin-top: 0.3rem }
 legend { font-weight: 600 }
 main form { max-width: none }
@@ -77,7 +77,7 @@ blockquote { padding-inline-start: 0.9rem; border-inline-start: 3px solid var(--
 .capacities small { display: block }
 
 /* Rulings */
-small.exclusion { display: block; color: var(--danger) }
+small.exclusion { display: block; color: var(--destructive) }
 .more-time { width: fit-content; margin-top: 0.25rem }
 dialog.ruling { width: 32rem }
 .history p { margin: 0.25rem 0 0 }

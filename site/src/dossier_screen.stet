@@ -35,9 +35,9 @@ view DossierScreen(id: Text) at "/read/{id}" in Shell {
     </header>
     <Standing file={@file}/>
     if not @file.scholarship.is_open and not @file.coverage.missing.is_empty() {
-      <p class="alert warning">
+      <div class="alert warning">
         "This file has closed, so {@file.applicant} needs more time to complete it."
-      </p>
+      </div>
     }
     <MatchingDiagram writers={writers_in(@file)} places={@file.coverage.places}/>
     if @dossier.letters.is_empty() {

@@ -11,7 +11,7 @@ strong, small { display: block; overflow: hidden; text-overflow: ellipsis; white
 small { color: var(--muted-foreground) }
 .counted, .filled { --tone: var(--success); border-color: var(--success-mark) }
 .filled { background: var(--success-soft) }
-del { color: var(--danger) }
+del { color: var(--destructive) }
 .vacant, .excluded { border: 1px dashed var(--input); background: none }
 .places .vacant { --tone: var(--warning); border-color: var(--warning-mark) }
 .places .vacant small { color: var(--warning) }
