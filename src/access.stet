@@ -113,23 +113,26 @@ pub type Seal = own_file | not_office | incomplete
 
 // Why this user may not read all of a file's statements, or none if they may.
 pub fn seal(db: State, user: User, file_id: Str) -> Seal? {
-  if is_own_file(db, user, file_id) { return :own_file }
+  if is_own_file(db, user.id, file_id) { return :own_file }
   if not is_office(user) { return :not_office }
   if not files.is_complete(db, file_id) { return :incomplete }
   none
 }
 
 // An applicant may have a second account, under another spelling of their address.
-fn is_own_file(db: State, user: User, file_id: Str) -> Bool {
+fn is_own_file(db: State, user_id: Str, file_id: Str) -> Bool {
   applicant_id = db.applications.get(file_id)?.applicant_id else return false
-  applicant_id == user.id
-    or (db.profiles.get(user.id) is some(reader) and db.is_own_mailbox(applicant_id, reader.email))
+  applicant_id == user_id
+    or (db.profiles.get(user_id) is some(reader) and db.is_own_mailbox(applicant_id, reader.email))
 }
 
 // For claims: this user made that request, from this account or another that has the same mailbox.
 spec fn is_applicant_for(db: State, user_id: Str, request_id: Str) -> Bool {
-  request = db.requests.row(request_id) else return false
-  application = db.applications.row(request.file_id) else return false
+  db.requests.row(request_id) is some(request) and is_applicant_of(db, user_id, request.file_id)
+}
+
+spec fn is_applicant_of(db: State, user_id: Str, file_id: Str) -> Bool {
+  application = db.applications.row(file_id) else return false
   application.applicant_id == user_id
     or (db.profiles.row(application.applicant_id) is some(applicant)
       and db.profiles.row(user_id) is some(reader)
@@ -172,9 +175,9 @@ pub fn statement(db: State, user: User, request_id: Str) -> Statement? {
 
 // ## Rulings
 
-pub fn application_to_rule_on(db: State, staff: Staff, file_id: Str) -> Application {
+pub fn application_to_rule_on(db: State, tx: Tx, staff: Staff, file_id: Str) -> Application {
   application = any_application(db, staff, file_id)
-  if is_own_file(db, User.of_staff(staff), file_id) {
+  if is_own_file(db, tx.user_id, file_id) {
     fail calls.forbidden("You can't rule on your own file.")
   }
 
@@ -183,12 +186,12 @@ pub fn application_to_rule_on(db: State, staff: Staff, file_id: Str) -> Applicat
 
 // Whether the page should offer rulings on a statement from this address.
 pub fn may_rule_on(db: State, staff: Staff, file_id: Str, address: Str) -> Bool {
-  not is_own_file(db, User.of_staff(staff), file_id) and not db.is_own_mailbox(staff.id, address)
+  not is_own_file(db, staff.id, file_id) and not db.is_own_mailbox(staff.id, address)
 }
 
-pub fn request_to_rule_on(db: State, staff: Staff, file_id: Str, id: Str) -> Request {
+pub fn request_to_rule_on(db: State, tx: Tx, _: Staff, file_id: Str, id: Str) -> Request {
   if db.requests.get(id) is some(request) and request.file_id == file_id {
-    if db.is_own_mailbox(staff.id, request.email) {
+    if db.is_own_mailbox(tx.user_id, request.email) {
       fail calls.forbidden("You can't rule on your own statement.")
     }
 
@@ -206,7 +209,11 @@ pub spec fn saved_entry(db: State, key: (Text, Int)) -> Entry? {
 
 // A file's rulings, oldest first. This is the only way to a reason, as main.stet claims.
 pub fn history(db: State, user: User, file_id: Str) -> List<Entry> {
-  if not is_office(user) or is_own_file(db, user, file_id) { return [] }
+  claim if user.role < Role.staff.rank() or is_applicant_of(db, user.id, file_id) {
+    result.is_empty()
+  }
+
+  if not is_office(user) or is_own_file(db, user.id, file_id) { return [] }
   db.history.all()
     .under(file_id)
     .values()

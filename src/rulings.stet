@@ -33,10 +33,10 @@ export mutation make(
   claim db.own_dates.differs_only_at((old db).own_dates, id)
   claim identical(db.scholarships, (old db).scholarships)
 
-  application = access.application_to_rule_on(db, staff, id)
+  application = access.application_to_rule_on(db, tx, staff, id)
   match ruling {
     :on_statement(request_id, verdict) => {
-      request = access.request_to_rule_on(db, staff, id, request_id)
+      request = access.request_to_rule_on(db, tx, staff, id, request_id)
       answer = request.answer() else fail calls.invalid("{request.name} hasn't sent a statement.")
       db.exclusions.put(request_id, after(verdict, db.exclusion_of(request_id), answer.ticks))
       readings.clear(edit db, id)
