@@ -2,7 +2,8 @@
 import json { Json }
 
 // `struck` has the names of kinds, which stay there whether or not they're still ticked.
-pub data Exclusion { struck: List<Text> = [], is_set_aside: Bool = false }
+// `ruling_count` includes undoings, so no later view of a statement is like an earlier one.
+pub data Exclusion { struck: List<Text> = [], is_set_aside: Bool = false, ruling_count: Int = 0 }
 
 pub Exclusion is Json
 

@@ -4,11 +4,10 @@ import time
 import server/backend { Now, Staff, Tx, User }
 import ../share/exclusion { Exclusion }
 import ./access
-import ./account
 import ./coverage { Coverage }
 import ./files { ApplicantFile }
 import ./readings
-import ./state { Ruling, State, Statement }
+import ./state { State, Statement }
 
 // `unread` counts the files that this user could read, and hasn't.
 pub data Tally { scholarship_id: Text, applicants: Int, complete: Int, unread: Int }
@@ -41,10 +40,7 @@ pub data Letter {
   revised_at: Moment?,
 }
 
-// `ruler` is a name.
-pub data PastRuling { ruling: Ruling, ruler: Text, at: Moment, reason: Text }
-
-// `letters` is empty unless this user may read the file, and `history` is if the file is their own.
+// `letters` is empty unless this user may read the file.
 pub data Dossier {
   file: ApplicantFile,
   email: Text,
@@ -52,14 +48,13 @@ pub data Dossier {
   letters: List<Letter>,
   readers: List<Text>,
   version: Version,
-  history: List<PastRuling>,
   may_rule_on: List<Text>,  // the ids of requests
   usual_deadline: time.Date,
   own_date: time.Date?,
 }
 
-// When each of the letters was last saved, and then when each ruling on one was made.
-pub type Version = List<Moment>
+// When each of the letters was last saved, and how often it has been ruled on.
+pub type Version = List<(Moment, Int)>
 
 export query tallies(staff: Staff, db: State) -> List<Tally> {
   db.scholarships.all().keys().map(scholarship_id => {
@@ -140,31 +135,19 @@ fn shown(db: State, staff: Staff, id: Str, now: Moment) -> Dossier {
   application = access.any_application(db, staff, id)
   (file, reached) = (files.shown(db, id, application, now), stage(db, staff, id))
   readable = if reached is :ready | :done { letters(db, User.of_staff(staff), file) } else { [] }
-  history = newest_rulings_first(db, User.of_staff(staff), id)
-  ruled_at = history.filter(it => it.ruling is :on_statement(_, _)).map(it => it.at)
   Dossier {
     file,
     email: db.applicant_of(application).email,
     stage: reached,
     readers: readings.reader_names(db, id),
-    version: readable.map(letter => letter.revised_at else letter.arrived_at) + ruled_at,
+    version: readable.map(it => (it.revised_at else it.arrived_at, it.exclusion.ruling_count)),
     letters: readable,
-    history,
     may_rule_on: file.referees
       .filter(it => it.status is :answered(_) and access.may_rule_on(db, staff, id, it.email))
       .map(it => it.id),
     usual_deadline: access.terms(db, application.scholarship_id).deadline,
     own_date: db.own_dates.get(id),
   }
-}
-
-fn newest_rulings_first(db: State, user: User, id: Str) -> List<PastRuling> {
-  access.history(db, user, id).reversed().map(entry => PastRuling {
-    ruling: entry.ruling,
-    ruler: account.name_of(db, entry.ruler_id),
-    at: entry.at,
-    reason: entry.reason,
-  })
 }
 
 fn letters(db: State, user: User, file: ApplicantFile) -> List<Letter> {

@@ -1,16 +1,31 @@
 // The office's rulings on a file.
 import calls
 import time
-import server/backend { Staff, Tx }
+import server/backend { Staff, Tx, User }
 import server/private_rows { Private }
 import ../share/exclusion { Exclusion }
 import ../share/terms { Terms, is_over }
 import ./access
+import ./account
 import ./notices
 import ./readings
 import ./state { Entry, Reason, Ruling, State, Verdict }
 
-// `id` is the file's.
+// `ruler` is a name.
+pub data PastRuling { ruling: Ruling, ruler: Text, at: Moment, reason: Text }
+
+// The rulings on the file `id`, newest first.
+export query history(staff: Staff, db: State, id: Text) -> List<PastRuling> {
+  newest_first(db, access.history(db, User.of_staff(staff), id))
+}
+
+fn newest_first(db: State, entries: List<Entry>) -> List<PastRuling> {
+  entries.reversed().map(entry => {
+    Entry { ruling, ruler_id, at, reason } = entry
+    PastRuling { ruling, ruler: account.name_of(db, ruler_id), at, reason }
+  })
+}
+
 export mutation make(
   staff: Staff,
   edit db: State,
@@ -38,7 +53,9 @@ export mutation make(
     :on_statement(request_id, verdict) => {
       request = access.request_to_rule_on(db, tx, staff, id, request_id)
       answer = request.answer() else fail calls.invalid("{request.name} hasn't sent a statement.")
-      db.exclusions.put(request_id, after(verdict, db.exclusion_of(request_id), answer.ticks))
+      var exclusion = after(verdict, db.exclusion_of(request_id), answer.ticks)
+      exclusion.ruling_count += 1
+      db.exclusions.put(request_id, exclusion)
       readings.clear(edit db, id)
     }
     :give_time(until) => {

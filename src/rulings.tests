@@ -49,6 +49,8 @@ pub fn Case.dana_rules(self, request_id: Text, verdict: Verdict) {
 
 pub fn Case.dossier(self) -> Dossier { @dana.send(Server.office.dossier(@scene.file_id)) }
 
+fn Case.history(self) -> List<PastRuling> { @dana.send(Server.rulings.history(@scene.file_id)) }
+
 pub fn Case.dana_reads(self) {
   @dana.send(Server.office.mark_read(@scene.file_id, Seen.of(@dossier().version)))
 }
@@ -64,12 +66,12 @@ test "a strike seals a file, and undoing it leaves the file complete and unread"
     expect file.coverage.missing == ["Employer"] and file.coverage.also_helpful.is_empty()
     expect file.unasked == ["Employer"] and file.referees[1].status is :answered(_)
     expect sealed.stage is :incomplete and sealed.letters.is_empty()
-    expect sealed.history.map(it => (it.ruler, it.reason)) == [("dana", usual_reason)]
+    expect case.history().map(it => (it.ruler, it.reason)) == [("dana", usual_reason)]
     expect case.dana.send(Server.office.tallies())[0].complete == 0
 
     case.dana_rules(case.eves, :undo_strike("Employer"))
     expect case.dossier().stage is :ready and case.dossier().readers.is_empty()
-    expect case.dossier().history.map(it => it.ruling) == [
+    expect case.history().map(it => it.ruling) == [
       :on_statement(case.eves, :undo_strike("Employer")),
       :on_statement(case.eves, :strike("Employer")),
     ]
@@ -378,12 +380,12 @@ test "a mail that was held up doesn't call a file open when it has closed" {
 // ## Refusals
 
 fn Case.expect_refusal(self, ruler: TestClient, ruling: Ruling, message: Str) {
-  before = @dossier()
+  before = (@dossier(), @history())
   sent = mail_from(() => {
     expect @rules(ruler, ruling) fails e and e.message == message
   })
 
-  expect sent.is_empty() and @dossier() == before
+  expect sent.is_empty() and (@dossier(), @history()) == before
 }
 
 test "a ruling that's in force is refused, as is one with nothing to rule on or undo" {
@@ -427,7 +429,7 @@ test "a reason can't be blank, or have over 500 characters" {
       })
 
       expect sent.is_empty() != is_valid
-      expect case.dossier().history.is_empty() != is_valid
+      expect case.history().is_empty() != is_valid
     }
   })
 }
@@ -459,7 +461,7 @@ test "an applicant in the office can't rule on their own file or see its history
     restart_with_role(id_of(case.dana, "ann+desk"), :admin)
     case.dana_rules(case.eves, :strike("Employer"))
     for ann in [copy case.scene.ann, second_account] {
-      expect ann.send(Server.office.dossier(case.scene.file_id)).history.is_empty()
+      expect ann.send(Server.rulings.history(case.scene.file_id)).is_empty()
       undoing = Ruling.on_statement(case.eves, :undo_strike("Employer"))
       for ruling in [undoing, :give_time(april(10))] {
         case.expect_refusal(ann, ruling, "You can't rule on your own file.")
@@ -480,7 +482,7 @@ test "of two who strike one tick at the same moment, just one succeeds" {
         expect statuses.sorted() == [200, 400]
       })
 
-      expect sent.size == 1 and case.dossier().history.size == 1
+      expect sent.size == 1 and case.history().size == 1
     })
   })
 }

@@ -3,6 +3,7 @@ import calls
 import icons { Icon }
 import locale
 import ../../src/office { Dossier, Letter }
+import ../../src/rulings
 import ../../src/state { Ruling }
 import ./layout { BackLink, Shell }
 import ./matching_diagram { MatchingDiagram, writers_in }
@@ -14,6 +15,7 @@ import ./standing { Standing }
 
 view DossierScreen(id: Text) at "/read/{id}" in Shell {
   live dossier = await Server.office.dossier(id)
+  live history = await Server.rulings.history(id)
   live file = @dossier.file
   live others = @file.referees.filter(it => not @dossier.letters.any(letter => letter.id == it.id))
 
@@ -68,7 +70,7 @@ view DossierScreen(id: Text) at "/read/{id}" in Shell {
         }
       </ul>
     }
-    if @dossier.stage is not :own_file { <RulingHistory dossier={@dossier}/> }
+    if @dossier.stage is not :own_file { <RulingHistory file={@file} history={@history}/> }
     if @chosen is some(ruling) {
       <RulingDialog file={@file} ruling={ruling} on.close={@chosen = none}/>
     }

@@ -1,7 +1,7 @@
 // Rulings in words, and a file's history of them.
 import locale
 import ../../src/files { ApplicantFile }
-import ../../src/office { Dossier }
+import ../../src/rulings { PastRuling }
 import ../../src/state { Ruling, Verdict }
 
 pub fn command(verdict: Verdict) -> Text {
@@ -17,8 +17,8 @@ pub fn command(verdict: Verdict) -> Text {
 pub fn description(file: ApplicantFile, ruling: Ruling) -> Text {
   match ruling {
     :on_statement(request_id, verdict) => {
-      referee = file.referees.first_where(it => it.id == request_id)
-        else panic("a statement stays in its file")
+      // The file and its history are fetched apart, so the file may be a moment behind.
+      referee = file.referees.first_where(it => it.id == request_id) else return command(verdict)
       "{command(verdict)}: {referee.name} ({referee.email})"
     }
     :give_time(until) => "Give until {locale.date(until)}"
@@ -26,14 +26,14 @@ pub fn description(file: ApplicantFile, ruling: Ruling) -> Text {
   }
 }
 
-pub view RulingHistory(dossier: Dossier) {
+pub view RulingHistory(file: ApplicantFile, history: List<PastRuling>) {
   <h2>"Rulings"</h2>
-  if dossier.history.is_empty() { <p class="muted">"Nobody has ruled on this file."</p> }
+  if history.is_empty() { <p class="muted">"Nobody has ruled on this file."</p> }
   <ul class="list history">
-    for i, past in dossier.history key dossier.history.size - i {
+    for i, past in history key history.size - i {
       <li>
         <div>
-          <strong>{description(dossier.file, past.ruling)}</strong>
+          <strong>{description(file, past.ruling)}</strong>
           <small>"{past.ruler} · {locale.date_time(past.at)}"</small>
           <p class="written">{past.reason}</p>
         </div>
