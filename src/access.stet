@@ -209,13 +209,14 @@ pub spec fn saved_entry(db: State, key: (Text, Int)) -> Entry? {
 
 // A file's rulings, oldest first. This is the only way to a reason, as main.stet claims.
 pub fn history(db: State, user: User, file_id: Str) -> List<Entry> {
-  claim if user.role < Role.staff.rank() or is_applicant_of(db, user.id, file_id) {
-    result.is_empty()
-  }
+  // The office gets every entry, unless the file is their own, and nobody else gets any.
+  spec is_hidden = user.role < Role.staff.rank() or is_applicant_of(db, user.id, file_id)
+  claim result.size == if is_hidden { 0 } else { db.history.count_in(:under(file_id)) }
+  claim every number, entry in result { saved_entry(db, (file_id, number)) == entry }
 
   if not is_office(user) or is_own_file(db, user.id, file_id) { return [] }
-  db.history.all()
-    .under(file_id)
-    .values()
-    .filter_map(stored => stored.read(private_rows.read_as(stored.owner)))
+  List.filled_by(db.history.count_under(file_id), number => {
+    stored = db.history.get((file_id, number)) else panic("an entry is never removed")
+    stored.read(private_rows.read_as(file_id)) else panic("an entry is owned by its file")
+  })
 }

@@ -1,44 +1,83 @@
-// Proves that no query gives away anything of a statement that its caller may not read. Nothing
-// calls this code. Add each new query to it. people.list takes no State, so it's only tested.
+// Proves that no query gives away anything of a statement or a history that its caller may not
+// read. Nothing calls this code. Add each new query to it. people.list takes no State, so it's only
+// tested.
 import server/backend { Now, Staff, User }
 import server/private_rows { Private }
+import ./access
 import ./account
 import ./applications
 import ./files
 import ./mailbox
 import ./office
 import ./roles { Role }
+import ./rulings
 import ./scholarships
-import ./state { State, Statement }
+import ./state { Entry, State, Statement }
 import ./statements
 
-// Any saved data, and anything else that one of its statements might have said.
-pub data Secret { db: State, request_id: Text, other: Statement }
+// Any saved data, and anything else that one of its private rows might have said.
+pub data Secret { db: State, other: Wording }
 
-// Rules 1 and 8 in NOTES.md. This doesn't call access.stet, whose mistakes it would share.
+pub type Wording = statement(request_id: Text, Statement) | entry(file_id: Text, number: Int, Entry)
+
+// Rules 1, 8 and 18 in NOTES.md. This doesn't call access.stet, whose mistakes it would share.
 fn Secret.is_hidden_from(self, user: User) -> Bool {
-  request = @db.requests.get(@request_id) else return true
-  if @db.applications.get(request.file_id) is some(file) {
-    if file.applicant_id == user.id { return true }
-    if @db.profiles.get(file.applicant_id) is some(applicant)
-        and @db.profiles.get(user.id) is some(reader)
-        and mailbox.of(applicant.email) == mailbox.of(reader.email) {
-      return true
+  is_outsider = user.role < Role.staff.rank()
+  match @other {
+    :statement(request_id, _) => {
+      request = @db.requests.get(request_id) else return true
+      if @is_applicant(user, request.file_id) { return true }
+      @db.statements.get(request_id)?.owner != user.id
+        and (is_outsider or not files.is_complete(@db, request.file_id))
+    }
+    :entry(file_id, _, _) => is_outsider or @is_applicant(user, file_id)
+  }
+}
+
+fn Secret.is_applicant(self, user: User, file_id: Str) -> Bool {
+  file = @db.applications.get(file_id) else return false
+  file.applicant_id == user.id
+    or (@db.profiles.get(file.applicant_id) is some(applicant)
+      and @db.profiles.get(user.id) is some(reader)
+      and mailbox.of(applicant.email) == mailbox.of(reader.email))
+}
+
+// Whether `query` replies or refuses in the same way, whatever a hidden row says.
+fn Secret.is_kept<T, E>(self, user: User, query: fn(State) -> T fails E) -> ProofOnly<Bool> {
+  if not @is_hidden_from(user) { return proof_only(true) }
+  var reworded = copy @db
+  match @other {
+    :statement(request_id, statement) => {
+      saved = @db.statements.get(request_id) else return proof_only(true)
+
+      // allow(lost-edit): The copy is only made to be asked the same query.
+      reworded.statements.put(request_id, Private(saved.owner, statement))
+    }
+    :entry(file_id, number, entry) => {
+      reworded.history.put((file_id, number), Private(file_id, entry))
+      prove every id: Text {
+        if id != file_id {
+          @db.history.count_in(:under(id)) == reworded.history.count_in(:under(id))
+        }
+      }
+
+      prove every id: Text {
+        if access.history(@db, user, id) returns actual {
+          if access.history(reworded, user, id) returns other {
+            actual.size == other.size
+              and every i in 0..actual.size { identical(actual[i], other[i]) }
+          }
+        }
+      }
+
+      prove every id: Text {
+        if access.history(@db, user, id) returns actual {
+          if access.history(reworded, user, id) returns other { identical(actual, other) }
+        }
+      }
     }
   }
 
-  @db.statements.get(@request_id)?.owner != user.id
-    and (user.role < Role.staff.rank() or not files.is_complete(@db, request.file_id))
-}
-
-// Whether `query` replies or refuses in the same way, whatever a hidden statement says.
-fn Secret.is_kept<T, E>(self, user: User, query: fn(State) -> T fails E) -> ProofOnly<Bool> {
-  if not @is_hidden_from(user) { return proof_only(true) }
-  saved = @db.statements.get(@request_id) else return proof_only(true)
-  var reworded = copy @db
-
-  // allow(lost-edit): The copy is only made to be asked the same query.
-  reworded.statements.put(@request_id, Private(saved.owner, @other))
   (first, second) = (outcome(() => query(@db)), outcome(() => query(reworded)))
   proof_only(identical(first, second))
 }
@@ -120,4 +159,10 @@ pub fn office_dossier(secret: Secret, staff: Staff, now: Now, id: Text) -> Proof
   claim result
 
   secret.is_kept(User.of_staff(staff), db => office.dossier(staff, db, now, id))
+}
+
+pub fn rulings_history(secret: Secret, staff: Staff, id: Text) -> ProofOnly<Bool> fails nothing {
+  claim result
+
+  secret.is_kept(User.of_staff(staff), db => rulings.history(staff, db, id))
 }
