@@ -12,6 +12,8 @@ import ./statements { Reference, as_teacher, writes }
 import ./applications { Scene, ann_has_applied }
 import ./office { also_applies }
 import ./reset
+import ./rulings { april }
+import ./state { Ruling }
 
 // This fails if a user can see or change what's another's, or use what's only for staff. It finds
 // each export by itself. What's meant to be shared is listed.
@@ -137,10 +139,11 @@ fn another_complete_file(scene: Scene) -> Text {
   bos.file_id
 }
 
-// two_worlds can't make up arguments for these calls. The first two succeed for the office.
+// two_worlds can't make up arguments for these calls. The first three succeed for the office.
 fn tries_office_work(scene: Scene, outsider: TestClient, guest: Str, file_id: Str) {
   version = scene.office.send(Server.office.dossier(file_id)).version
   _ = outsider.post_call(Server.office.mark_read(file_id, Seen.of(version)))
+  _ = outsider.post_call(Server.rulings.make(file_id, :give_time(april(10)), "Illness"))
 
   inviting = Server.people.invite(guest, address_of(guest), :member)
   scene.office.send(inviting)
@@ -150,6 +153,33 @@ fn tries_office_work(scene: Scene, outsider: TestClient, guest: Str, file_id: St
   since = checkpoint()
   scene.office.send(inviting)
   outsider.send(Server.reset.set_password(mailed_code(guest, since), "a-password"))
+}
+
+// ## Why the office ruled
+
+test "no referee can tell a ruling's reason, nor its applicant, even from the office"
+    with scenarios {
+  set_time_limit(5m)
+  two_worlds.run(play, worlds => {
+    scene = ann_has_applied()
+    (eve, eves) = writes(scene, "eve", ["Employer"])
+    (second_account, second_id) = invited("ann+office")
+    restart_with_role(second_id, :admin)
+    (slow_id, other_file_id) = (ann_asks(scene, "slow"), another_complete_file(scene))
+    wait(24h)  // so that a reminder can be sent
+    ruling = Ruling.on_statement(eves, :strike("Employer"))
+    _ = worlds.secretly_either(
+      owner: scene.office,
+      outsiders: [copy scene.ann, copy second_account, eve, anonymous()],
+      () => scene.office.post_call(Server.rulings.make(scene.file_id, ruling, "She is Ann's aunt")),
+      () => scene.office.post_call(Server.rulings.make(scene.file_id, ruling, "Unpaid work")),
+    )
+
+    scene.ann.send(Server.referees.remind(slow_id))
+    scene.ann.send(Server.referees.withdraw(slow_id))
+    tries_office_work(scene, second_account, "guest", other_file_id)
+    _ = second_account.post_call(Server.rulings.make(scene.file_id, ruling, "She is Ann's aunt"))
+  })
 }
 
 // ## The users whom each route has to keep apart
