@@ -7,7 +7,9 @@ import ./coverage { most_filled }
 import ./main { play }
 import ./office { also_applies }
 import ./referees { ann_asks, nomination_of }
+import ./rulings { april }
 import ./scholarships { usual_terms }
+import ./state { Ruling }
 
 with scenarios
 
@@ -189,53 +191,128 @@ fn standing_after(standing: Standing, move: Move, turn: Int) -> Standing? {
   }
 }
 
+type OfficeMove =
+  | strike(Capacity)
+  | undo_strike(Capacity)
+  | set_aside
+  | undo_set_aside
+  | give_time
+  | take_time
+
+type Capacity = Int where 0 <= it <= 2  // The position of one of the usual kinds.
+type Step = move(Move) | rule(OfficeMove) | pass_deadline
+type Steps = List<(Writer, Step)> where it.size <= 20
+
+// A ruling that's in force.
+type InForce = struck(Writer, Text) | set_aside(Writer) | more_time
+
+// Returns the ruling, what it's about, and whether it puts that in force or undoes it.
+fn ruling_for(move: OfficeMove, writer: Writer, id: Text) -> (Ruling, InForce, Bool) {
+  kinds = usual_terms.kinds.map(kind => Text(kind.name))
+  match move {
+    :strike(i) => (:on_statement(id, :strike(kinds[i])), :struck(writer, kinds[i]), true)
+    :undo_strike(i) => (:on_statement(id, :undo_strike(kinds[i])), :struck(writer, kinds[i]), false)
+    :set_aside => (:on_statement(id, :set_aside), :set_aside(writer), true)
+    :undo_set_aside => (:on_statement(id, :undo_set_aside), :set_aside(writer), false)
+    :give_time => (:give_time(april(10)), :more_time, true)
+    :take_time => (:take_time(april(10)), :more_time, false)
+  }
+}
+
+fn has_something_to_rule_on(standing: Standing, subject: InForce) -> Bool {
+  match subject {
+    :struck(_, kind) => standing is :sent(reference) and reference.ticks.has(kind)
+    :set_aside(_) => standing is :sent(_)
+    :more_time => true
+  }
+}
+
 // The proofs would pass a server that refused everything. Here each allowed move has to succeed.
-// Three statements come first, so that many of the files are complete at some point.
 test "the server agrees with a plain model of one file" (
   first: (Capacities, Capacities, Capacities),
   moves: Moves,
 ) {
   set_time_limit(5m)
-  play(() => {
-    scene = ann_has_applied()
-    referees = Writer.all.map(writer => (joined(writer.name), ann_asks(scene, writer.name)))
-    var model = Writer.all.map(_ => Standing.asked)
-    opening: List<(Writer, Move)> = [
-      (:dot, :send(first.0)),
-      (:tom, :send(first.1)),
-      (:cal, :send(first.2)),
-    ]
-    for turn, (writer, move) in opening + moves {
-      (referee, id) = referees[Int(writer)]
-      reply = match move {
-        :ask => scene.ann.post_call(Server.referees.ask(scene.file_id, nomination_of(writer.name)))
-        :withdraw => scene.ann.post_call(Server.referees.withdraw(id))
-        :decline => referee.post_call(Server.statements.decline(id))
-        :send(ticked) => referee.post_call(Server.statements.send(id, reference_for(ticked, turn)))
-        :revise(ticked) => {
-          saved = referee.send(Server.statements.sent(id)) else as_teacher
-          referee.post_call(
-            Server.statements.revise(id, Edit.of(saved, reference_for(ticked, turn)))
-          )
-        }
-      }
-
-      next = standing_after(model[Int(writer)], move, turn)
-      expect reply.status() == if next is none { 400 } else { 200 }
-      if next is some(standing) { model[Int(writer)] = standing }
-      expect_to_match(scene, model)
-    }
-  })
+  play(() => compare_with_model(first, moves.map(((writer, move)) => (writer, Step.move(move)))))
 }
 
-fn expect_to_match(scene: Scene, model: [Standing]) {
-  arrived = model.filter_map(standing => if standing is :sent(reference) {
-    some(copy reference)
-  } else {
-    none
+test "it still agrees when the office rules, and the deadline passes" (
+  first: (Capacities, Capacities, Capacities),
+  steps: Steps,
+) {
+  set_time_limit(5m)
+  play(() => compare_with_model(first, steps))
+}
+
+// Three statements come first, so that many of the files are complete at some point.
+fn compare_with_model(first: (Capacities, Capacities, Capacities), steps: List<(Writer, Step)>) {
+  scene = ann_has_applied()
+  referees = Writer.all.map(writer => (joined(writer.name), ann_asks(scene, writer.name)))
+  var model = Writer.all.map(_ => Standing.asked), in_force = List<InForce>(), is_late = false
+  opening: List<(Writer, Step)> = [
+    (:dot, :move(:send(first.0))),
+    (:tom, :move(:send(first.1))),
+    (:cal, :move(:send(first.2))),
+  ]
+
+  for turn, (writer, step) in opening + steps {
+    (referee, id) = referees[Int(writer)]
+    match step {
+      :move(move) => {
+        reply = match move {
+          :ask =>
+            scene.ann.post_call(Server.referees.ask(scene.file_id, nomination_of(writer.name)))
+          :withdraw => scene.ann.post_call(Server.referees.withdraw(id))
+          :decline => referee.post_call(Server.statements.decline(id))
+          :send(ticked) =>
+            referee.post_call(Server.statements.send(id, reference_for(ticked, turn)))
+          :revise(ticked) => {
+            saved = referee.send(Server.statements.sent(id)) else as_teacher
+            referee.post_call(
+              Server.statements.revise(id, Edit.of(saved, reference_for(ticked, turn)))
+            )
+          }
+        }
+
+        is_closed = is_late and not in_force.has(:more_time)
+        next = if is_closed { none } else { standing_after(model[Int(writer)], move, turn) }
+        expect reply.status() == if next is none { 400 } else { 200 }
+        if next is some(standing) { model[Int(writer)] = standing }
+      }
+      :rule(move) => {
+        (ruling, subject, is_made) = ruling_for(move, writer, id)
+        reply = scene.office.post_call(Server.rulings.make(scene.file_id, ruling, "Turn {turn}"))
+        is_allowed = if is_made {
+          not in_force.has(subject) and has_something_to_rule_on(model[Int(writer)], subject)
+        } else {
+          in_force.has(subject)
+        }
+
+        expect reply.status() == if is_allowed { 200 } else { 400 }
+        if is_allowed and is_made { in_force.push(subject) }
+        if not is_made { in_force.retain(other => other != subject) }
+      }
+      :pass_deadline => {
+        if not is_late { scene.pass_deadline() }
+        is_late = true
+      }
+    }
+
+    expect_to_match(scene, model, in_force)
+  }
+}
+
+fn expect_to_match(scene: Scene, model: [Standing], in_force: [InForce]) {
+  arrived = Writer.all.filter_map(writer => {
+    :sent(reference) = model[Int(writer)] else return none
+    some(
+      reference.ticks.filter(
+        kind => not in_force.has(:set_aside(writer)) and not in_force.has(:struck(writer, kind))
+      )
+    )
   })
 
-  filled = most_filled(["Teacher", "Employer", "Community member"], arrived.map(it => it.ticks))
+  filled = most_filled(["Teacher", "Employer", "Community member"], arrived)
   file = scene.file()
   expect file.referees.size == model.count(standing => standing is not :unasked)
   expect file.coverage.missing.size == 3 - filled
