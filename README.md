@@ -2,7 +2,7 @@
 
 A reference collector for a scholarship office, written in Stet.
 
-- **The office** sets up scholarships, each with a deadline and the kinds of reference that it requires. It follows every file, and reads the complete ones. Nobody in it can apply, and nobody who has applied can join it.
+- **The office** sets up scholarships, each with a deadline and the kinds of reference that it requires. It follows every file, and reads the complete ones. On a file's screen it can strike a wrong tick, set a statement aside or give that applicant more time, and undo each, always with a reason. Nobody in it can apply, and nobody who has applied can join it.
 - **Applicants** name their referees by email, and see who counts as what and which kind is still missing. They can never read a statement.
 - **Referees** sign in with the address that was named, write in confidence, and tick every way that they know the applicant. One who fits several kinds is shifted to wherever that helps.
 
@@ -28,24 +28,33 @@ The proofs cover calls that return, and take the word of Stet's store for what i
 - The search always ends.
 
 **From a saved file to its matching** (src/files.stet):
-- The matching is given as many places of each kind as the scholarship requires, and each of the file's requests once, unless it was withdrawn. It's given just the ticks of the statements that have arrived.
-- The server sends that matching to the applicant and the office. Whoever it names for a place has sent that file a statement with that tick.
+- The matching is given as many places of each kind as the scholarship requires, and each of the file's requests once, unless it was withdrawn. It's given every tick of the statements that have arrived, unless the tick is struck or its statement is set aside, and no others.
+- The server sends that matching to the applicant and the office. Whoever it names for a place has sent that file a statement with that tick, which is neither struck nor set aside.
 
 **Who can open a statement** (src/access.stet):
-- The compiler checks that only one function looks inside one, and that the code which words the mail about a file never does.
-- That function never gives it to the file's applicant, or to another account with their mailbox, whatever its role. It gives it to anyone else exactly when they wrote it, or they're in the office and the file is complete.
+- The compiler checks that only two functions open private rows, one written for statements and one for histories, and that the code which words the mail about a file opens none.
+- The first never gives it to the file's applicant, or to another account with their mailbox, whatever its role. It gives it to anyone else exactly when they wrote it, or they're in the office and the file is complete.
 - What it gives is the statement that's saved for that request, and so are the words that its referee and the office are sent. Sending saves the words and ticks that were sent, and changes no other statement.
 
-**That no query gives a statement away** (src/privacy.stet). Whatever a statement says, someone who may not read it gets the same reply or refusal from every query, apart from the list of accounts, which is only tested. A new query has to be added there by hand. This says nothing of mutations, or of how long a reply takes.
+**That no query gives a statement or a reason away** (src/privacy.stet). Whatever a statement or an entry in a file's history says, including who ruled, someone who may not read it gets the same reply or refusal from every query, apart from the list of accounts, which is only tested. A new query has to be added there by hand. This says nothing of mutations, or of how long a reply takes.
 
 **Every change that the server can save** (src/rules.stet). The store also checks these on every change. They don't cover rows that another release saved.
 - Only the referee who was named writes a statement, ticks or declines, and only the applicant asks or withdraws.
 - A statement is never removed or moved to another file, and ticks are never saved without one.
 - Nobody names their own mailbox as a referee, or one mailbox twice in a file.
-- People apply only for themselves, and each account once for each scholarship. Once it has closed nobody applies, and no request or statement changes. The moment that it closes is only tested.
+- People apply only for themselves, and each account once for each scholarship. Once its deadline is over nobody applies. No request or statement changes then either, unless that file has a date of its own that isn't over. The moment that a date is over is only tested.
 - Only the office changes a scholarship, and once someone has applied, it and its requirements stay.
 - A person's name and address are saved once, from their own account, and are never changed or removed. An invited person's name is the one that the office typed. That joining saves them, with the address that was confirmed, is only tested. The compiler checks that nothing calls Stet's functions that rename an account.
-- Only the office marks a file as read, each for themselves, and a new or revised statement clears those marks.
+- Only the office marks a file as read, each for themselves, and a new or revised statement, or a ruling on one, clears those marks.
+- Only the office changes what's struck or set aside, or a file's own date. Nobody does so for a file of their own mailbox, or for a statement from it. So no revision undoes a ruling.
+- A file is only given a date that's later than its scholarship's deadline, and not yet over.
+- Each of those changes adds to that file's history, and no entry is changed or removed.
+
+**Rulings** (src/rulings.stet, src/access.stet and src/scholarships.stet):
+- A ruling adds just one entry, with what was ruled, by whom, when and why. It changes no scholarship, and no other file's date.
+- The function that opens a history gives every entry to the office, and none to anyone else, or to an account with the applicant's mailbox.
+- A ruling calls the function that mails the applicant once, and a refusal never does. What that mail says is only tested, though the function isn't passed the reason.
+- The function that gives a file's deadline gives the later of its two dates. That every screen and mail uses it is only tested.
 
 **Applicants and the office** (src/rules.stet and src/people.stet):
 - No application is saved from a mailbox that has a staff or admin account. That disabled and invited accounts count is only tested.
@@ -60,22 +69,23 @@ The proofs cover calls that return, and take the word of Stet's store for what i
 
 ## What's only tested
 - That allowed calls succeed, that a revision saves what was typed, and that the office gets every statement in a complete file. Tests compare the server with plain models of one file, of who may apply or join the office, and of the mail to referees.
-- That no mutation gives a statement away. Tests play a scene with two different statements or revisions, and compare every reply to the applicant and another referee, to an applicant who is in the office, and to the office while the file is incomplete.
+- That a ruling takes effect on just what it names, that one already in force is refused, and that a file can't be marked as read from before one. The model of a file has rulings too.
+- That no mutation gives a statement or a reason away. Tests play a scene with two different statements or revisions, and compare every reply to the applicant and another referee, to an applicant who is in the office, and to the office while the file is incomplete. Another does that with two reasons, for the applicant and a referee.
 - The office's totals and its "Counts as" labels, and whom an applicant has yet to ask.
-- Who may see a file or a request, signing in, and who may give a role.
+- Who may see a file or a request, that a request shows nothing of a ruling but the date, signing in, and who may give a role.
 - The limits on one request's reminders and corrections, and all the mail to applicants, including its order.
 - All that the page shows, including who has applied, and races, lost replies and crashes.
 
 ## Limits
 - Addresses with different mailboxes count as different people, even Gmail addresses that differ only in dots, or the two forms of a domain that has symbols, such as ☃.net. So an applicant could pose as a referee, or read their file if such an account of theirs is let into the office.
-- Data that already has an applicant in the office still starts, and they keep their role until an admin demotes or disables them. Their own statements stay sealed from their mailbox. But until then they can read their rivals', and as an admin they could let in an unrelated address of their own. So after upgrading, look on the People screen for staff and admins marked "Has applied".
+- Data that already has an applicant in the office still starts, and they keep their role until an admin demotes or disables them. Their own statements and history stay sealed from their mailbox. But until then they can read and rule on their rivals' files and move a scholarship's deadline, and as an admin they could let in an unrelated address of their own. So after upgrading, look on the People screen for staff and admins marked "Has applied".
 - ADMIN_EMAIL adds an admin without asking whether their mailbox has applied, so it too can put an applicant in the office, under a +tag.
-- Statements aren't encrypted on the server's disk.
+- Statements and reasons aren't encrypted on the server's disk.
 
 ## Reading the code
-Start with src/matching.stet. Then src/state.stet has the data, src/rules.stet says how it may change, and src/access.stet says who may see it. The calls for applicants are in applications.stet and referees.stet, those for referees in statements.stet, and the office's in scholarships.stet and office.stet. The page starts in site/src/app.stet. The longer proofs are in src/proofs/.
+Start with src/matching.stet. Then src/state.stet has the data, src/rules.stet says how it may change, and src/access.stet says who may see it. The calls for applicants are in applications.stet and referees.stet, those for referees in statements.stet, and the office's in scholarships.stet, office.stet and rulings.stet. The page starts in site/src/app.stet. The longer proofs are in src/proofs/.
 
-The page uses Stet's look, data table, dialogs, menus, toasts, avatars and icons. The matching diagram and the progress meter are drawn by hand, since Stet has no part for those.
+The page uses Stet's look, data table, dialogs, menus, toasts, avatars and icons. The matching diagram and the progress meter are drawn by hand, since Stet has no part for those. A file's history is a plain list and not a data table, since it has one order and each entry is a paragraph.
 
 ## Putting it online
 Stet's pages are experimental, and `stet doc KNOWN.pages` lists their known bugs.
