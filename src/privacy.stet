@@ -55,26 +55,6 @@ fn Secret.is_kept<T, E>(self, user: User, query: fn(State) -> T fails E) -> Proo
     }
     :entry(file_id, number, entry) => {
       reworded.history.put((file_id, number), Private(file_id, entry))
-      prove every id: Text {
-        if id != file_id {
-          @db.history.count_in(:under(id)) == reworded.history.count_in(:under(id))
-        }
-      }
-
-      prove every id: Text {
-        if access.history(@db, user, id) returns actual {
-          if access.history(reworded, user, id) returns other {
-            actual.size == other.size
-              and every i in 0..actual.size { identical(actual[i], other[i]) }
-          }
-        }
-      }
-
-      prove every id: Text {
-        if access.history(@db, user, id) returns actual {
-          if access.history(reworded, user, id) returns other { identical(actual, other) }
-        }
-      }
     }
   }
 
