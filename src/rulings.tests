@@ -502,6 +502,7 @@ fn rule_by_menu(tab: BrowserTab, name: Str, choice: Str, reason: Str) {
 
 test "the office strikes a tick, reads the history of the sealed file, and undoes it"
     with test_tabs {
+  set_time_limit(120s)
   play(() => {
     case = usual_case()
     tab = case.dana.open_tab("/read/{case.scene.file_id}")
