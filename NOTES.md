@@ -1,7 +1,7 @@
 # Notes
 
 ## Open questions
-- May someone in the office rule on a file in which they're a referee? For now they may, on all but their own statement. So they can strike another referee's tick, or give the file more time and then revise their own statement. The history shows who did.
+- Should "Find in statements" look in incomplete files too? The ticket says "the statements in that scholarship's files", but an excerpt, or even a count, would break rules 1 and 8. So it only looks in the statements that the person asking may read, and the screen says so. Looking further would take a change to rule 8.
 
 ## Rules that always hold
 Who may see and do what:
@@ -36,6 +36,12 @@ About rulings, which include undoings:
 17. Every ruling adds an entry to its file's history, with what, who, when and why. No entry is ever changed or removed.
 18. No reason reaches anyone outside the office, or any account with that applicant's mailbox. Nor does who ruled.
 
+About finding a phrase:
+
+19. Every result is a statement that contains the phrase as it now stands, under its own applicant and referee, and its excerpt is its own words.
+20. Finding changes nothing, marks nothing as read, and sends no mail.
+21. A statement that someone may not read makes no difference to what they find, or to the counts.
+
 ## Other rules
 - A scholarship requires 1 to 6 kinds of reference, with different names, and 1 to 3 of each. Its deadline can't be set to a day that's over.
 - A mailbox can apply once its accounts in the office are made members, and its invitations to the office are withdrawn. An invitation whose link has expired counts until then.
@@ -53,6 +59,7 @@ About rulings, which include undoings:
 - An applicant is emailed when a statement arrives, its ticks change or a referee declines, but not when only its text changes. They hear of each referee's first 10 changes of ticks, and the last of those mails says that no more will come.
 - A mail to an applicant says how their file stands when it's sent, even if it was held up.
 - Until someone accepts an invitation, the office can withdraw it, or correct their name by inviting them again.
+- A closed, incomplete file is headed "Closed, and missing", whenever it became incomplete.
 
 Rulings:
 - A reason isn't blank, and has up to 500 characters. The office sees the history, newest first, even while the file is sealed, and so sees whatever a reason quotes.
@@ -66,7 +73,17 @@ Rulings:
 - The applicant gets one mail for each ruling, with no cap. It says what changed, and then how the file stands and when it closes or closed, as of when it's sent. Their file shows what doesn't count.
 - Referees get no mail about a ruling, and their requests show nothing of it but the date. One who is in the office sees the history there, even about their own statement.
 
+Finding a phrase:
+- The office finds a phrase in one scholarship at a time, open or closed. It looks in every complete file but the person's own, including spares and what's set aside. In an incomplete file it looks only in a statement that they wrote themselves.
+- A phrase has 2 to 100 characters, once the white space at its ends is dropped. Any other is refused.
+- Case is ignored letter for letter, so É finds é, but SS doesn't find ß, nor i İ. Any run of white space counts as one space, including tabs and no-break spaces. Everything else must match as typed, even whether an accent is a character of its own, and may be part of a word.
+- Each statement is listed once, with its applicant, its writer's own name, a link to the file, and a label if it's set aside. Its excerpt is the first match, with up to 60 of the statement's characters on each side, and "…" where more was left out.
+- Results go by the applicant's name and then the referee's, ignoring case, and a tie in either goes by that person's address. Names are in a reader's order, with Émile among the E's and 2 before 10.
+- The counts of statements and files cover every match, and the first 50 are shown.
+- The results follow later changes, and are still there after opening a file and coming back. A reload clears them, since a phrase may quote a statement, and so is kept out of the address and off the device.
+
 The owner has decided these:
+- Someone in the office who is a referee in a file may rule on the rest of it. The history shows who did.
 - Two addresses are one person's, or one *mailbox*, if they differ only in case, a +tag or the form of their domain, as in müller.example and xn--mller-kva.example. The app can't link unrelated addresses, so the office is shown each address.
 - Dots in a Gmail address make different people, though Gmail delivers ann.lee@ and annlee@ to one.
 - One person may apply twice, from a second account under a +tag, since siblings may share a parent's mailbox.
