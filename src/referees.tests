@@ -83,7 +83,7 @@ test "a request is for a kind that's required, and comes before the deadline" wi
     expect scene.ann.send(Server.referees.withdraw(id)) fails e and e.message.contains("deadline")
 
     tab = scene.ann.open_tab("/files/{scene.file_id}")
-    expect tab.is_visible("Missing at the deadline: Teacher, Employer, and Community member")
+    expect tab.is_visible("Closed, and missing: Teacher, Employer, and Community member")
     expect not tab.is_visible("Send request") and not tab.is_visible("Withdraw request to tom")
   })
 }

@@ -608,3 +608,14 @@ test "every screen gives a file's later date, and the office's table marks it" w
     expect danas.count(css(".more-time")) == 0
   })
 }
+
+test "a file that's struck after it closes isn't said to have missed the deadline" with test_tabs {
+  play(() => {
+    case = usual_case().on_april(3)
+    case.dana_rules(case.eves, :strike("Employer"))
+    (ann, id, heading) = (case.scene.ann, case.scene.file_id, "Closed, and missing: Employer")
+    expect ann.open_tab("/").is_visible(heading)
+    expect ann.open_tab("/files/{id}").texts(css(".standing h2")) == [heading]
+    expect case.dana.open_tab("/read/{id}").texts(css(".standing h2")) == [heading]
+  })
+}

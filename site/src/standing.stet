@@ -37,7 +37,7 @@ pub view Meter(filled: Int, required: Int) {
 
 pub fn headline(file: ApplicantFile) -> Text {
   if file.coverage.missing.is_empty() { return "This file is complete" }
-  lead = if file.scholarship.is_open { "Still missing" } else { "Missing at the deadline" }
+  lead = if file.scholarship.is_open { "Still missing" } else { "Closed, and missing" }
   "{lead}: {what_is_missing(file.coverage)}"
 }
 
