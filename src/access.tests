@@ -4,6 +4,7 @@ import server/scenarios { TestClient, anonymous, checkpoint, wait }
 import server/two_worlds { Worlds }
 import ../share/terms { Kind, Terms }
 import ./account { address_of, joined, mailed_code, signed_in }
+import ./finding
 import ./main { play, restart_with_role }
 import ./people { id_of, invited }
 import ./referees { ann_asks, nomination_of }
@@ -121,6 +122,11 @@ fn toms_words_are_hidden(
     tries_office_work(scene, outsider, "guest{i}", other_file_id)
   }
 
+  // This phrase is in Tom's statement in one world.
+  for outsider in outsiders {
+    _ = outsider.post_call(Server.finding.find(scene.scholarship_id, "can't recommend"))
+  }
+
   // These refusals are compared too. The first call guesses Tom's words, and is right in one world.
   for outsider in outsiders {
     _ = outsider.post_call(Server.statements.revise(id, Edit.of(as_teacher, earlier)))
@@ -220,7 +226,7 @@ fn set_up_users(name: Str) -> Customer {
     staff: [copy admin, copy clerk],  // They may see every user's data.
     staff_only: [
       "/_calls/people/*", "/_calls/office/*", "/_calls/rulings/*", "/_calls/scholarships/add",
-      "/_calls/scholarships/update", "/_calls/scholarships/delete",
+      "/_calls/scholarships/update", "/_calls/scholarships/delete", "/_calls/finding/*",
     ],
     refused: [(signed_out, "/_calls/account/me"), (clerk, only_for_admins)],
     leavers: [(leaver, admin.new_call(Server.people.set_disabled(leaver_id, true)))],

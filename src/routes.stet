@@ -4,6 +4,7 @@ import server/http
 import ./account
 import ./account_mail
 import ./applications
+import ./finding
 import ./notices
 import ./office
 import ./people
@@ -26,6 +27,7 @@ pub fn add(edit router: backend.Router) {
   account.add_routes(edit router)
   scholarships.add_routes(edit router)
   applications.add_routes(edit router)
+  finding.add_routes(edit router)
   office.add_routes(edit router)
   people.add_routes(edit router)
   referees.add_routes(edit router)

@@ -1,0 +1,265 @@
+import server/scenarios { TestClient, anonymous, checkpoint, kill, start, wait }
+import ../share/terms { Kind, Terms }
+import ./account { address_of, joined, mailed_code, signed_in }
+import ./applications { Scene, ann_has_applied }
+import ./main { play, restart_with_role }
+import ./office { also_applies }
+import ./people { id_of, invited }
+import ./phrases { marked }
+import ./referees { Nomination, ann_asks, nomination_of }
+import ./rulings
+import ./scholarships { usual_terms }
+import ./state { StatementText, UserName, Verdict }
+import ./statements { Reference, revise_to }
+
+with scenarios
+
+// Ann's and Bo's files are complete, and Dana is staff. `toms` is Tom's request from Ann.
+data Harbor {
+  anns: Scene,
+  bos: Scene,
+  dana: TestClient,
+  tom: TestClient,
+  toms: Text,
+  eves: Text,
+  kim: TestClient,
+  kims: Text,
+}
+
+// Bo applies first, and nobody's referees are asked in the order of their names.
+fn harbor() -> Harbor {
+  (office, bo) = (signed_in("admin"), joined("bo"))
+  scholarship_id = office.send(Server.scholarships.add(usual_terms))
+  file_id = bo.send(Server.applications.start(scholarship_id))
+  bos = Scene { office, scholarship_id, ann: bo, file_id }
+  (anns, tom, kim) = (also_applies(bos, "ann"), joined("tom"), joined("kim"))
+  toms = says(anns, tom, "tom", "Teacher", "Ann ran our food bank. The food bank grew.")
+  eves = says(anns, joined("eve"), "eve", "Employer", "She worked at the Café Bleu (weekends).")
+  _ = says(anns, joined("cal"), "cal", "Community member", "She gives 100% to the choir.")
+  _ = says(bos, tom, "tom", "Teacher", "Bo is a careful student.")
+  kims = says(bos, kim, "kim", "Community member", "He coaches the juniors.")
+  _ = says(bos, joined("joe"), "joe", "Employer", "Bo drove for the Food\n\nBank.")
+  Harbor { anns, bos, dana: invited("dana", :staff).0, tom, toms, eves, kim, kims }
+}
+
+// Returns the request's id.
+fn says(scene: Scene, referee: TestClient, name: Str, kind: Str, text: StatementText) -> Text {
+  id = ann_asks(scene, name, kind)
+  referee.send(Server.statements.send(id, Reference { ticks: [kind], text }))
+  id
+}
+
+fn findings(reader: TestClient, scene: Scene, phrase: Phrase) -> Findings {
+  reader.send(Server.finding.find(scene.scholarship_id, phrase))
+}
+
+fn listed(found: Findings) -> List<Text> {
+  found.shown.map(hit => "{hit.referee} for {hit.applicant}")
+}
+
+fn Harbor.finds(self, phrase: Phrase) -> List<Text> { listed(findings(@dana, @anns, phrase)) }
+
+fn Harbor.dana_rules(self, request_id: Text, verdict: Verdict) {
+  @dana.send(Server.rulings.make(@anns.file_id, :on_statement(request_id, verdict), "An aunt"))
+}
+
+const nothing_found = Findings { shown: [], statement_count: 0, file_count: 0 }
+
+test "finding lists each statement once, changes nothing and mails nobody" {
+  play(() => {
+    case = harbor()
+    wait(1m)  // so that earlier mail has gone
+    (since, file_ids) = (checkpoint(), [copy case.anns.file_id, copy case.bos.file_id])
+    dossiers = file_ids.map(id => case.dana.send(Server.office.dossier(id)))
+    found = findings(case.dana, case.anns, " food  bank ")
+    expect (found.statement_count, found.file_count) == (2, 2)
+    expect listed(found) == ["tom for ann", "joe for bo"]
+    expect found.shown.map(hit => hit.file_id) == file_ids
+    expect found.shown.map(hit => marked(hit.excerpt))
+      == ["Ann ran our [food bank]. The food bank grew.", "Bo drove for the [Food\n\nBank]."]
+
+    wait(1m)
+    expect since.outgoing_calls("").is_empty()
+    for i, id in file_ids {
+      expect case.dana.send(Server.office.dossier(id)) == dossiers[i]
+      expect dossiers[i].stage is :ready and case.dana.send(Server.rulings.history(id)).is_empty()
+    }
+  })
+}
+
+test "case is ignored, and everything else has to match as typed" {
+  play(() => {
+    case = harbor()
+    expect case.finds("CAFÉ") == ["eve for ann"] and case.finds("(week") == ["eve for ann"]
+    expect case.finds("0%") == ["cal for ann"]
+    for phrase in ["cafe", ".*", "bank food"] {
+      expect findings(case.dana, case.anns, phrase) == nothing_found
+    }
+
+    expect case.finds("the")
+      == ["cal for ann", "eve for ann", "tom for ann", "joe for bo", "kim for bo"]
+  })
+}
+
+test "the server refuses a phrase of the wrong length, and anyone outside the office" {
+  play(() => {
+    case = harbor()
+    for phrase in ["", "  ", " a ", "a".repeat(101)] {
+      body: Text = "\{\"scholarship_id\":\"{case.anns.scholarship_id}\",\"phrase\":\"{phrase}\"}"
+      reply = case.dana.post("/_calls/finding/find", body)
+      expect reply.status() == 400 and reply.contains("Enter a phrase of 2 to 100 characters.")
+    }
+
+    expect case.finds("a".repeat(100)).is_empty()
+    for outsider in [copy case.anns.ann, copy case.tom] {
+      expect findings(outsider, case.anns, "food bank") fails e and e.kind is :forbidden
+    }
+
+    expect findings(anonymous(), case.anns, "food bank") fails e and e.kind is :signed_out
+  })
+}
+
+test "a statement is found as it now stands, after a restart and after the deadline too" {
+  play(() => {
+    case = harbor()
+    expect case.finds("food bank").size == 2
+    revise_to(case.tom, case.toms, Reference { ticks: ["Teacher"], text: "Ann ran our pantry." })
+    for step in 0..3 {
+      if step == 1 {
+        kill()
+        start([])
+      }
+
+      if step == 2 { case.anns.pass_deadline() }
+      expect case.finds("food bank") == ["joe for bo"] and case.finds("pantry") == ["tom for ann"]
+    }
+  })
+}
+
+// Ann names Lee as "My old boss", and Dana sets his statement aside.
+fn Harbor.add_lee(self) {
+  nomination = Nomination { ..nomination_of("lee", "Employer"), name: "My old boss" }
+  @anns.ann.send(Server.referees.ask(@anns.file_id, nomination))
+  id = copy @anns.file().referees[3].id
+  reference = Reference { ticks: ["Employer"], text: "I met her at the food bank." }
+  joined("lee").send(Server.statements.send(id, reference))
+  @dana_rules(id, :set_aside)
+}
+
+// A scholarship that one teacher's statement is enough for. Nobody has applied.
+fn dock(scene: Scene) -> Scene {
+  terms = Terms { ..usual_terms, title: "Dock", kinds: [Kind { id: 1, name: "Teacher" }] }
+  Scene { ..scene, scholarship_id: scene.office.send(Server.scholarships.add(terms)) }
+}
+
+test "a statement that's set aside is found under its writer's name, in its own scholarship" {
+  play(() => {
+    case = harbor()
+    case.add_lee()
+    cys = also_applies(dock(case.anns), "cy")
+    _ = says(cys, case.tom, "tom", "Teacher", "Cy swept the food bank.")
+    found = findings(case.dana, case.anns, "food bank")
+    expect (found.statement_count, found.file_count) == (3, 2)
+    expect listed(found) == ["lee for ann", "tom for ann", "joe for bo"]
+    expect found.shown.map(hit => hit.is_set_aside) == [true, false, false]
+    expect listed(findings(case.dana, cys, "food bank")) == ["tom for cy"]
+  })
+}
+
+// ## Sealed statements
+
+test "an incomplete file is neither listed nor counted, even after the deadline" {
+  play(() => {
+    case = harbor()
+    if each(false, true) { case.anns.pass_deadline() }
+    case.dana_rules(case.eves, :strike("Employer"))
+    found = findings(case.dana, case.anns, "food bank")
+    expect listed(found) == ["joe for bo"] and (found.statement_count, found.file_count) == (1, 1)
+    expect findings(case.dana, case.anns, "café") == nothing_found
+
+    case.dana_rules(case.eves, :undo_strike("Employer"))
+    expect case.finds("food bank") == ["tom for ann", "joe for bo"]
+  })
+}
+
+test "an applicant who is in the office finds nothing in their own file, by either account" {
+  play(() => {
+    case = harbor()
+    (second_account, second_id) = invited("ann+office")
+    restart_with_role(id_of(case.dana, "ann"), :admin)
+    restart_with_role(second_id, :staff)
+    for ann in [copy case.anns.ann, second_account] {
+      found = findings(ann, case.anns, "food bank")
+      expect listed(found) == ["joe for bo"] and (found.statement_count, found.file_count) == (1, 1)
+    }
+  })
+}
+
+test "in an incomplete file, a referee in the office finds only what they wrote" {
+  play(() => {
+    case = harbor()
+    _ = says(case.anns, case.dana, "dana", "Teacher", "I know her from the food bank.")
+    case.dana_rules(case.eves, :set_aside)
+    expect case.finds("food bank") == ["dana for ann", "joe for bo"]
+    expect listed(findings(case.anns.office, case.anns, "food bank")) == ["joe for bo"]
+  })
+}
+
+// ## The order
+
+fn joined_as(name: UserName, local_part: Str) -> TestClient {
+  (address, since) = (address_of(local_part), checkpoint())
+  _ = anonymous().post_call(Server.account.join(name, address, "a-password", none))
+  code = mailed_code(local_part, since)
+  _ = anonymous().post_call(Server.account.join(name, address, "a-password", code))
+  signed_in(local_part)
+}
+
+test "names go in order whatever their case, and a tie in either goes by that person's address" {
+  play(() => {
+    scene = dock(ann_has_applied())
+    people: List<(UserName, Text)> = [
+      ("Zoe", "a"), ("SAM", "z"), ("émile", "b"), ("sam", "m"), ("Emile", "y"), ("al", "x"),
+    ]
+    referees = people.map(((name, local_part)) => joined_as(name, "for-{local_part}"))
+    for (name, local_part) in people[..4] {
+      applicant = joined_as(name, local_part)
+      file_id = applicant.send(Server.applications.start(scene.scholarship_id))
+      theirs = Scene { ..scene, ann: applicant, file_id }
+      for i, referee in referees {
+        _ = says(theirs, referee, "for-{people[i].1}", "Teacher", "Ok")
+      }
+    }
+
+    expect findings(scene.office, scene, "ok").shown
+        .map(it => (it.applicant_email, it.referee_email))
+      == ["b", "m", "z", "a"].flat_map(applicant => {
+        ["x", "y", "b", "m", "z", "a"].map(it => (address_of(applicant), address_of("for-{it}")))
+      })
+  })
+}
+
+// 20 complete files, each with 3 statements that say "without reservation".
+fn crowded() -> Scene {
+  scene = ann_has_applied()
+  referees = usual_terms.kinds.map(kind => joined("referee{kind.id}"))
+  for number in reverse 1..=20 {
+    theirs = also_applies(scene, "applicant{number}")
+    for i, kind in reverse usual_terms.kinds {
+      _ = says(theirs, referees[i], "referee{kind.id}", kind.name, "Yes, without reservation.")
+    }
+  }
+
+  scene
+}
+
+test "every match is counted, and the first 50 are sent" {
+  set_time_limit(120s)
+  play(() => {
+    scene = crowded()
+    found = findings(scene.office, scene, "without reservation")
+    expect (found.statement_count, found.file_count) == (60, 20)
+    expect listed(found) == List.filled_by(50, i => "referee{i % 3 + 1} for applicant{i / 3 + 1}")
+    expect listed(found).last() == "referee2 for applicant17"
+  })
+}
