@@ -76,6 +76,16 @@ blockquote { padding-inline-start: 0.9rem; border-inline-start: 3px solid var(--
 .capacities label:has(:checked) { border-color: var(--ring); background: var(--selected) }
 .capacities small { display: block }
 
+/* Finding a phrase */
+.finder { --gap: 0.6rem }
+.finder > * { margin-block: 0 }
+.finder form { display: flex; flex-flow: row nowrap; align-items: start; gap: 0.6rem }
+.finder form > div { flex: 0 1 32rem; min-width: 0 }
+.finder form > button { flex: none; margin-top: 1.7rem }
+.hits .row { row-gap: 0 }
+.hits a { font-weight: 600 }
+.hits p { margin: 0.25rem 0 0 }
+
 /* Rulings */
 small.exclusion { display: block; color: var(--destructive) }
 .more-time { width: fit-content; margin-top: 0.25rem }

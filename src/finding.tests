@@ -1,4 +1,5 @@
-import server/scenarios { TestClient, anonymous, checkpoint, kill, start, wait }
+import test_tabs { BrowserTab, css }
+import server/scenarios { TestClient, anonymous, becomes_true, checkpoint, kill, start, wait }
 import ../share/terms { Kind, Terms }
 import ./account { address_of, joined, mailed_code, signed_in }
 import ./applications { Scene, ann_has_applied }
@@ -261,5 +262,118 @@ test "every match is counted, and the first 50 are sent" {
     expect (found.statement_count, found.file_count) == (60, 20)
     expect listed(found) == List.filled_by(50, i => "referee{i % 3 + 1} for applicant{i / 3 + 1}")
     expect listed(found).last() == "referee2 for applicant17"
+  })
+}
+
+// ## Through the page
+
+fn Harbor.danas_tab(self) -> BrowserTab { @dana.open_tab("/office/{@anns.scholarship_id}") }
+
+fn look_for(tab: BrowserTab, phrase: Str) {
+  tab.type("Find in statements", phrase)
+  tab.click("Find")
+}
+
+test "the office finds a phrase, opens a file, and comes back to the results" with test_tabs {
+  play(() => {
+    case = harbor()
+    tab = case.danas_tab()
+    look_for(tab, " food  bank ")
+    expect tab.is_visible("“food bank” is in 2 statements in 2 files.")
+    expect tab.texts(css(".hits a")) == ["ann", "bo"]
+    expect tab.texts(css(".hits .writer")) == ["From tom", "From joe"]
+    expect tab.texts(css(".hits p"))
+      == ["Ann ran our food bank. The food bank grew.", "Bo drove for the Food Bank."]
+    expect tab.texts(css("mark")) == ["food bank", "Food Bank"]
+    expect tab.texts(css("tbody .badge")) == ["Ready to read", "Ready to read"]
+    expect tab.address() == "/office/{case.anns.scholarship_id}"
+
+    tab.click(css(".hits a", text: "ann"))
+    expect tab.address() == "/read/{case.anns.file_id}"
+    tab.back()
+    expect tab.count(css(".hits li")) == 2 and tab.value("Find in statements") == " food  bank "
+    tab.click("Clear")
+    expect tab.count(css(".hits li")) == 0 and tab.value("Find in statements") == ""
+
+    look_for(tab, "CAFÉ")
+    expect tab.is_visible("“CAFÉ” is in 1 statement in 1 file.")
+    look_for(tab, "cafe")
+    expect tab.is_visible("“cafe” isn't in any statement that you can read.")
+    expect tab.count(css(".hits li")) == 0
+    tab.reload()
+    expect tab.value("Find in statements") == "" and not tab.screen().contains("cafe")
+  })
+}
+
+test "the box refuses a phrase of the wrong length, and only the office has it" with test_tabs {
+  set_time_limit(120s)
+  play(() => {
+    case = harbor()
+    refusal = "Enter a phrase of 2 to 100 characters."
+    for phrase in ["", " a ", "a".repeat(101)] {
+      tab = case.danas_tab()
+      look_for(tab, phrase)
+      expect tab.is_visible(refusal) and tab.count(css(".finder .note")) == 0
+      look_for(tab, "a".repeat(100))
+      expect not tab.is_visible(refusal) and tab.screen().contains("isn't in any statement")
+      tab.close()
+    }
+
+    for outsider in [copy case.anns.ann, copy case.tom] {
+      for address in ["/", "/office/{case.anns.scholarship_id}"] {
+        expect not outsider.open_tab(address).screen().contains("Find in statements")
+      }
+    }
+  })
+}
+
+test "an excerpt is shown as it was typed, with 60 characters on each side" with test_tabs {
+  play(() => {
+    case = harbor()
+    text: Text = "{"İ".repeat(70)}<b>juniors</b>{"🎓".repeat(70)}"
+    revise_to(case.kim, case.kims, Reference { ticks: ["Community member"], text })
+    tab = case.danas_tab()
+    look_for(tab, "<B>JUNIORS</B>")
+    expect tab.texts(css(".hits p")) == ["…{"İ".repeat(60)}<b>juniors</b>{"🎓".repeat(60)}…"]
+    expect tab.texts(css("mark")) == ["<b>juniors</b>"] and tab.count(css(".hits b")) == 0
+  })
+}
+
+test "the results follow rulings and revisions, and stay on their own screen" with test_tabs {
+  play(() => {
+    case = harbor()
+    _ = dock(case.anns)
+    tab = case.danas_tab()
+    look_for(tab, "food bank")
+    case.add_lee()
+    expect becomes_true(5s, () => tab.is_visible("Set aside"))
+    expect tab.is_visible("“food bank” is in 3 statements in 2 files.")
+    expect tab.texts(css(".hits .writer")) == ["From lee", "From tom", "From joe"]
+    expect tab.count(css(".hits .badge")) == 1 and tab.count(css("li:first-child .badge")) == 1
+
+    revise_to(case.tom, case.toms, Reference { ticks: ["Teacher"], text: "Ann ran our pantry." })
+    expect becomes_true(5s, () => tab.texts(css(".hits .writer")) == ["From lee", "From joe"])
+    case.dana_rules(case.eves, :set_aside)
+    expect becomes_true(5s, () => tab.texts(css(".hits .writer")) == ["From joe"])
+
+    wait(1s)
+    tab.click("All scholarships")
+    tab.click("See the files for Dock")
+    expect tab.value("Find in statements") == "" and not tab.screen().contains("food bank")
+  })
+}
+
+test "the screen says when only the first 50 are shown" with test_tabs {
+  set_time_limit(120s)
+  play(() => {
+    scene = crowded()
+    tab = scene.office.open_tab("/office/{scene.scholarship_id}")
+    look_for(tab, "without reservation")
+    expect tab.is_visible(
+      "“without reservation” is in 60 statements in 20 files. The first 50 are shown."
+    )
+    expect tab.count(css(".hits li")) == 50
+    expect tab.texts(css(".hits li:last-child .muted"))
+      == ["applicant17@example.com", "referee2@example.com"]
   })
 }

@@ -8,6 +8,7 @@ import ../../src/scholarships
 import ./layout { BackLink, Shell }
 import ./scholarship_parts { Deadline }
 import ./standing { Meter, what_would_help }
+import ./statement_finder { StatementFinder }
 
 view ApplicantsScreen(id: Text) at "/office/{id}" in Shell {
   live scholarship = await Server.scholarships.one(id)
@@ -33,6 +34,7 @@ view ApplicantsScreen(id: Text) at "/office/{id}" in Shell {
       </div>
       <div><dt>"Unanswered requests"</dt><dd>"{@listed.sum(file => file.awaited)}"</dd></div>
     </dl>
+    <StatementFinder scholarship_id={id}/>
     <FileTable listed={@listed}/>
   </main>
 }
