@@ -2,7 +2,8 @@
 """Puts the largest file allowed through the built server, and reads it back after a kill.
 
 That's 18 required references and 30 referees, each with 10,000 four-byte characters. The
-office makes every ruling that it can, each with the longest reason, and then undoes them.
+office makes every ruling that it can, each with the longest reason, and then undoes them. It
+looks for the longest phrase too.
 """
 from built_server import PASSWORD, Person, start_server, wait_for_log
 
@@ -46,6 +47,11 @@ def rule_on_everything(office, file_id, is_undoing):
     return rulings
 
 
+def find(office, phrase):
+    [scholarship] = office.call("scholarships/list")
+    return office.call("finding/find", scholarship_id=scholarship["id"], phrase=phrase)
+
+
 server = start_server()
 try:
     wait_for_log("ready")
@@ -59,6 +65,7 @@ try:
     server = start_server()
     wait_for_log("ready")
     assert len(office.call("office/dossier", id=file_id)["file"]["coverage"]["missing"]) == 18
+    assert find(office, STATEMENT[:100])["statement_count"] == 0
     made += rule_on_everything(office, file_id, is_undoing=True)
     history = office.call("rulings/history", id=file_id)
     assert [entry["ruling"] for entry in reversed(history)] == made
@@ -67,6 +74,12 @@ try:
     letters = office.call("office/dossier", id=file_id)["letters"]
     assert [letter["text"] for letter in letters] == [STATEMENT] * 30
     assert [letter.get("counts_as") for letter in letters] == sorted(KINDS * 3) + [None] * 12
+
+    hits = find(office, STATEMENT[:100])["shown"]
+    assert [hit["referee"] for hit in hits] == [f"referee{number}" for number in range(30)]
+    quotes = [[hit["excerpt"][part] for part in ("before", "found", "after")] for hit in hits]
+    assert quotes == [["", STATEMENT[:100], STATEMENT[:60]]] * 30
+    assert find(office, STATEMENT[:99] + "x")["statement_count"] == 0
 finally:
     server.kill()
     server.wait()
