@@ -7,8 +7,10 @@ import ./access
 import ./account
 import ./applications
 import ./files
+import ./finding
 import ./mailbox
 import ./office
+import ./phrases { Phrase }
 import ./roles { Role }
 import ./rulings
 import ./scholarships
@@ -145,4 +147,11 @@ pub fn rulings_history(secret: Secret, staff: Staff, id: Text) -> ProofOnly<Bool
   claim result
 
   secret.is_kept(User.of_staff(staff), db => rulings.history(staff, db, id))
+}
+
+pub fn finding_find(secret: Secret, staff: Staff, id: Text, phrase: Phrase) -> ProofOnly<Bool>
+    fails nothing {
+  claim result
+
+  secret.is_kept(User.of_staff(staff), db => finding.find(staff, db, id, phrase))
 }

@@ -18,12 +18,21 @@ pub view StatementFinder(scholarship_id: Text) {
       <Field label="Find in statements" name="phrase" value={@current else ""} autocomplete="off"/>
       <button><Icon name={icons.text_search}/>"Find"</button>
       if @current is not none {
-        <button type="button" class="ghost" on.click={_ = @asked.swap_remove(scholarship_id); form.reset()}>
+        <button
+          type="button"
+          class="ghost"
+          on.click={
+            _ = @asked.swap_remove(scholarship_id)
+            form.reset()
+          }
+        >
           "Clear"
         </button>
       }
     </form>
-    if @current is some(phrase) { <Results scholarship_id={scholarship_id} phrase={phrase}/> }
+    if @current is some(phrase) {
+      <Results scholarship_id={scholarship_id} phrase={phrase}/>
+    }
   </div>
 }
 
