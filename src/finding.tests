@@ -1,3 +1,4 @@
+import tasks
 import test_tabs { BrowserTab, css }
 import server/scenarios { TestClient, anonymous, becomes_true, checkpoint, kill, start, wait }
 import ../share/terms { Kind, Terms }
@@ -203,6 +204,26 @@ test "in an incomplete file, a referee in the office finds only what they wrote"
     case.dana_rules(case.eves, :set_aside)
     expect case.finds("food bank") == ["dana for ann", "joe for bo"]
     expect listed(findings(case.anns.office, case.anns, "food bank")) == ["joe for bo"]
+  })
+}
+
+test "words that arrive with the tick that seals a file are never found, even in a race" {
+  play(() => {
+    case = harbor()
+    sealing = Reference { ticks: ["Employer"], text: "A food bank thief" }
+    (toms, joes) =
+      ("Ann ran our [food bank]. The food bank grew.", "Bo drove for the [Food\n\nBank].")
+    simulate(only: [], () => {
+      _ = tasks.map_index(3, i => {
+        if i == 1 { return revise_to(case.tom, case.toms, sealing) }
+        for _ in 0..3 {
+          quotes = findings(case.dana, case.anns, "food bank").shown.map(hit => marked(hit.excerpt))
+          expect quotes == [toms, joes] or quotes == [joes]
+        }
+      })
+
+      expect case.finds("food bank") == ["joe for bo"]
+    })
   })
 }
 
