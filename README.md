@@ -2,7 +2,7 @@
 
 A reference collector for a scholarship office, written in Stet.
 
-- **The office** sets up scholarships, each with a deadline and the kinds of reference that it requires. It follows every file, and reads the complete ones. On a file's screen it can strike a wrong tick, set a statement aside or give that applicant more time, and undo each, always with a reason. Nobody in it can apply, and nobody who has applied can join it.
+- **The office** sets up scholarships, each with a deadline and the kinds of reference that it requires. It follows every file, and reads the complete ones, in which it can also find a phrase. On a file's screen it can strike a wrong tick, set a statement aside or give that applicant more time, and undo each, always with a reason. Nobody in it can apply, and nobody who has applied can join it.
 - **Applicants** name their referees by email, and see who counts as what and which kind is still missing. They can never read a statement.
 - **Referees** sign in with the address that was named, write in confidence, and tick every way that they know the applicant. One who fits several kinds is shifted to wherever that helps.
 
@@ -56,6 +56,12 @@ The proofs cover calls that return, and take the word of Stet's store for what i
 - A ruling calls the function that mails the applicant once, and a refusal never does. What that mail says is only tested, though the function isn't passed the reason.
 - The function that gives a file's deadline gives the later of its two dates. That every screen and mail uses it is only tested.
 
+**Finding a phrase** (src/finding.stet and src/phrases.stet), as the server answers it:
+- Every result is a saved statement in that scholarship's files, with its own file, applicant and writer, and says truly whether it's set aside.
+- Its excerpt is the statement's own words: a stretch that matches the phrase, and 60 characters on each side, or all that there are. It says truly whether more was left out. That it's the first such stretch is only tested.
+- A statement is counted exactly when the person may read it and it contains the phrase, and that many results are sent, up to 50. Their order, that none is repeated, and the count of files are only tested.
+- Here case and white space are what Stet's Unicode tables say they are.
+
 **Applicants and the office** (src/rules.stet and src/people.stet):
 - No application is saved from a mailbox that has a staff or admin account. That disabled and invited accounts count is only tested.
 - No promotion or invitation gives either role to a mailbox that has applied, from any of its accounts, unless it's a step down from admin. The compiler checks that just one function changes roles.
@@ -71,6 +77,7 @@ The proofs cover calls that return, and take the word of Stet's store for what i
 - That allowed calls succeed, that a revision saves what was typed, and that the office gets every statement in a complete file. Tests compare the server with plain models of one file, of who may apply or join the office, and of the mail to referees.
 - That a ruling takes effect on just what it names, that one already in force is refused, and that a file can't be marked as read from before one. The model of a file has rulings too.
 - That no mutation gives a statement or a reason away. Tests play a scene with two different statements or revisions, and compare every reply to the applicant and another referee, to an applicant who is in the office, and to the office while the file is incomplete. Another does that with two reasons, for the applicant and a referee.
+- That finding changes nothing and sends no mail, though as a query it's given no way to edit the data or queue a mail. Which phrases are refused is only tested too. Tests compare excerpts with a slow, plain search.
 - The office's totals and its "Counts as" labels, and whom an applicant has yet to ask.
 - Who may see a file or a request, that a request shows nothing of a ruling but the date, signing in, and who may give a role.
 - The limits on one request's reminders and corrections, and all the mail to applicants, including its order.
@@ -80,12 +87,13 @@ The proofs cover calls that return, and take the word of Stet's store for what i
 - Addresses with different mailboxes count as different people, even Gmail addresses that differ only in dots, or the two forms of a domain that has symbols, such as ☃.net. So an applicant could pose as a referee, or read their file if such an account of theirs is let into the office.
 - Data that already has an applicant in the office still starts, and they keep their role until an admin demotes or disables them. Their own statements and history stay sealed from their mailbox. But until then they can read and rule on their rivals' files and move a scholarship's deadline, and as an admin they could let in an unrelated address of their own. So after upgrading, look on the People screen for staff and admins marked "Has applied".
 - ADMIN_EMAIL adds an admin without asking whether their mailbox has applied, so it too can put an applicant in the office, under a +tag.
+- Finding has no index, so it reads all of a scholarship's statements, and does so again after each save while results are on someone's screen. For 150 files that takes about 30 ms with 3 statements of 4,000 characters each, and 1.5 s with 30 of the largest each. The server stops any request after 10 s of CPU time.
 - Statements and reasons aren't encrypted on the server's disk.
 
 ## Reading the code
-Start with src/matching.stet. Then src/state.stet has the data, src/rules.stet says how it may change, and src/access.stet says who may see it. The calls for applicants are in applications.stet and referees.stet, those for referees in statements.stet, and the office's in scholarships.stet, office.stet and rulings.stet. The page starts in site/src/app.stet. The longer proofs are in src/proofs/.
+Start with src/matching.stet. Then src/state.stet has the data, src/rules.stet says how it may change, and src/access.stet says who may see it. The calls for applicants are in applications.stet and referees.stet, those for referees in statements.stet, and the office's in scholarships.stet, office.stet, rulings.stet and finding.stet. The page starts in site/src/app.stet. The longer proofs are in src/proofs/.
 
-The page uses Stet's look, data table, dialogs, menus, toasts, avatars and icons. The matching diagram and the progress meter are drawn by hand, since Stet has no part for those. A file's history is a plain list and not a data table, since it has one order and each entry is a paragraph.
+The page uses Stet's look, data table, dialogs, menus, toasts, avatars and icons. The matching diagram and the progress meter are drawn by hand, since Stet has no part for those. A file's history and the results of finding are plain lists and not data tables, since each has one order and each entry is a paragraph. Finding doesn't use Stet's text_search, which ignores accents.
 
 ## Putting it online
 Stet's pages are experimental, and `stet doc KNOWN.pages` lists their known bugs.
