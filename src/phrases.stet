@@ -109,6 +109,8 @@ fn position(chars: [Char], count: Int) -> Int {
 
   var passed = 0
   for at in 0..chars.size {
+    invariant passed == plain_form(chars[..at]).size and (count < 0 or passed <= count)
+
     if adds_to_a_run(chars, at) { continue }
     if passed == count { return at }
     passed += 1
