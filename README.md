@@ -17,70 +17,72 @@ Open http://127.0.0.1:8081, sign in as that admin and add a scholarship. Applica
 To check it, run `stet prove --thorough` and `stet test --thorough --scripts`. The tests and `--watch` need Node 22.15 or later, and the scripts in test/ need Python 3.9 or later.
 
 ## What's proved
-The proofs cover calls that return, and take the word of Stet's store for what it holds. Two addresses have the same *mailbox* if they differ only in case, a +tag or the form of their domain, as müller.example and xn--mller-kva.example do. That a +tag is ignored is proved, and the rest of that is only tested.
+The proofs are about the server, and not the page. They cover calls that return, and take the word of Stet's store for what it holds. They say when the app asks for a mail, but not what it says or that it's sent. Two addresses have the same *mailbox* if they differ only in case, a +tag or the form of their domain, as müller.example and xn--mller-kva.example do. That a +tag is ignored is proved, and the rest of that is only tested.
 
 **The matching** (src/matching.stet and src/coverage.stet), for any requirements and any ticks:
 - Each referee fills at most one requirement, and only of a kind that they ticked.
 - A file is complete exactly when some matching fills every requirement.
 - No matching leaves fewer missing, and a new referee for each missing kind would complete the file.
-- A kind is named, as missing or as helpful, exactly when one more referee of that kind would leave fewer missing.
-- The referees' order makes no difference to which kinds are named.
-- The search always ends.
+- A kind is listed, as missing or as one that would help, exactly when one more referee of that kind would leave fewer missing.
+- The referees' order makes no difference to which kinds are listed.
+- Working out a matching always ends.
 
 **From a saved file to its matching** (src/files.stet):
-- The matching is given as many places of each kind as the scholarship requires, and each of the file's requests once, unless it was withdrawn. It's given every tick of the statements that have arrived, unless the tick is struck or its statement is set aside, and no others.
-- The server sends that matching to the applicant and the office. Whoever it names for a place has sent that file a statement with that tick, which is neither struck nor set aside.
+- A file needs as many references of each kind as its scholarship requires.
+- Each statement that has arrived is considered once. All of its ticks count, unless they're struck or it's set aside, and nothing else does.
+- The applicant and the office are sent that matching. Whoever fills a requirement in it has sent that file a statement with that tick, which still counts.
 
 **Who can open a statement** (src/access.stet):
-- The compiler checks that only two functions open private rows, one written for statements and one for histories, and that the code which words the mail about a file opens none.
-- The first never gives it to the file's applicant, or to another account with their mailbox, whatever its role. It gives it to anyone else exactly when they wrote it, or they're in the office and the file is complete.
-- What it gives is the statement that's saved for that request, and so are the words that its referee and the office are sent. Sending saves the words and ticks that were sent, and changes no other statement.
+- A file's applicant never can, even from another account with their mailbox, whatever its role.
+- Anyone else can exactly when they wrote it, or they're in the office and the file is complete.
+- The words that its referee and the office read are the saved ones. Sending saves the words and ticks that were sent, and changes no other statement.
+- The compiler checks that only two functions can open saved statements and histories, and that the code which words the mail about a file uses neither.
 
-**That no query gives a statement or a reason away** (src/privacy.stet). Whatever a statement or an entry in a file's history says, including who ruled, someone who may not read it gets the same reply or refusal from every query, apart from the list of accounts, which is only tested. A new query has to be added there by hand. This says nothing of mutations, or of how long a reply takes.
+**That no query gives a statement or a reason away** (src/privacy.stet). A query is a call that only reads. Someone who may not read a statement, or an entry in a file's history, gets the same answers whatever it says and whoever ruled. That covers every query but the list of accounts, and a new one has to be added there by hand. It doesn't cover calls that save something, or how long a reply takes.
 
 **Every change that the server can save** (src/rules.stet). The store also checks these on every change. They don't cover rows that another release saved.
 - Only the referee who was named writes a statement, ticks or declines, and only the applicant asks or withdraws.
 - A statement is never removed or moved to another file, and ticks are never saved without one.
 - Nobody names their own mailbox as a referee, or one mailbox twice in a file.
-- People apply only for themselves, and each account once for each scholarship. Once its deadline is over nobody applies. No request or statement changes then either, unless that file has a date of its own that isn't over. The moment that a date is over is only tested.
-- Only the office changes a scholarship, and once someone has applied, it and its requirements stay.
-- A person's name and address are saved once, from their own account, and are never changed or removed. An invited person's name is the one that the office typed. That joining saves them, with the address that was confirmed, is only tested. The compiler checks that nothing calls Stet's functions that rename an account.
+- People apply only for themselves, and each account once for each scholarship.
+- Once a deadline is over nobody applies. No request or statement changes then either, unless that file was given more time and still has some. The hour at which a date is over is only tested.
+- Only the office changes a scholarship. Once someone has applied it can't be deleted, and its requirements are fixed.
+- A person's name and address are saved once, from their own account, and are never changed or removed. The compiler checks that nothing calls Stet's functions that rename an account.
 - Only the office marks a file as read, each for themselves, and a new or revised statement, or a ruling on one, clears those marks.
 - Only the office changes what's struck or set aside, or a file's own date. Nobody does so for a file of their own mailbox, or for a statement from it. So no revision undoes a ruling.
 - A file is only given a date that's later than its scholarship's deadline, and not yet over.
-- Each of those changes adds to that file's history, and no entry is changed or removed.
+- Every change to what's struck or set aside, or to a file's own date, adds to that file's history, and no entry is changed or removed.
 
 **Rulings** (src/rulings.stet, src/access.stet and src/scholarships.stet):
 - A ruling adds just one entry, with what was ruled, by whom, when and why. It changes no scholarship, and no other file's date.
-- The function that opens a history gives every entry to the office, and none to anyone else, or to an account with the applicant's mailbox.
-- A ruling calls the function that mails the applicant once, and a refusal never does. What that mail says is only tested, though the function isn't passed the reason.
-- The function that gives a file's deadline gives the later of its two dates. That every screen and mail uses it is only tested.
+- The office can open all of a file's history, and nobody else can open any of it. Nor can an office account with the applicant's mailbox.
+- A ruling asks for one mail, and a refused one asks for none. That it goes to the applicant is only tested.
+- A file's deadline is the later of the scholarship's and its own. That every screen and mail gives that date is only tested.
 
-**Finding a phrase** (src/finding.stet and src/phrases.stet), as the server answers it:
-- Every result is a saved statement in that scholarship's files, with its own file, applicant and writer, and says truly whether it's set aside.
+**Finding a phrase** (src/finding.stet and src/phrases.stet):
+- Every result is a saved statement in that scholarship's files. It has the right file and applicant, the name that was saved with the statement, and a true label of whether it's set aside.
 - Its excerpt is the statement's own words: a stretch that matches the phrase, and 60 characters on each side, or all that there are. It says truly whether more was left out. That it's the first such stretch is only tested.
-- A statement is counted exactly when the person may read it and it contains the phrase, and that many results are sent, up to 50. Their order, that none is repeated, and the count of files are only tested.
-- Here case and white space are what Stet's Unicode tables say they are.
+- A statement is counted exactly when it contains the phrase and the person may read it, so a sealed one never is. That many results are sent, up to 50. Their order, that none is counted or listed twice, and the count of files are only tested.
+- Case is ignored letter for letter, by Stet's Unicode tables, and any run of white space is one space. Anything else has to match exactly, so a straight apostrophe doesn't find a curly one.
 
 **Applicants and the office** (src/rules.stet and src/people.stet):
 - No application is saved from a mailbox that has a staff or admin account. That disabled and invited accounts count is only tested.
-- No promotion or invitation gives either role to a mailbox that has applied, from any of its accounts, unless it's a step down from admin. The compiler checks that just one function changes roles.
+- No promotion or invitation gives either role to a mailbox that has applied, from any of its accounts, unless it's a step down from admin. ADMIN_EMAIL isn't covered, as Limits says.
 
 **The mail to referees** (src/rules.stet, src/referees.stet and src/allowance.stet):
-- Whenever asking makes a request or changes its address, the function that mails referees is given that exact address. That it then sends one mail there is only tested.
-- Each such mail's time is saved with its request, and no change removes that within 24 hours.
-- No change that saves one leaves more than 60 from the last 24 hours, over all the accounts and files of the applicant's mailbox. These are the times when the mails were queued, and a relay may take them later.
-- That limit refuses a mail only when there are already 60.
-- The code and these claims share the function that picks a request's mails of the last 24 hours, which is only tested.
+- Whenever a request is made or its address changes, the app asks for a mail to that exact address.
+- An applicant's mailbox causes at most 60 such mails and reminders in 24 hours, over all its accounts and files, and that limit refuses none before then. A mail counts from when it's asked for, and withdrawing gives none back. Picking out the mails of the last 24 hours is only tested.
 
 ## What's only tested
 - That allowed calls succeed, that a revision saves what was typed, and that the office gets every statement in a complete file. Tests compare the server with plain models of one file, of who may apply or join the office, and of the mail to referees.
 - That a ruling takes effect on just what it names, that one already in force is refused, and that a file can't be marked as read from before one. The model of a file has rulings too.
 - That no mutation gives a statement or a reason away. Tests play a scene with two different statements or revisions, and compare every reply to the applicant and another referee, to an applicant who is in the office, and to the office while the file is incomplete. Another does that with two reasons, for the applicant and a referee.
 - That finding changes nothing and sends no mail, though as a query it's given no way to edit the data or queue a mail. Which phrases are refused is only tested too. Tests compare excerpts with a slow, plain search.
+- That the right names and addresses are saved: the address that was confirmed, the name that the office typed in an invitation, and a writer's own name with their statement. Also that a file is sent with the right ones.
+- That the applicant's and the office's lists leave out no file, and that a file's screen has just its own statements, and all of its history.
 - The office's totals and its "Counts as" labels, and whom an applicant has yet to ask.
 - Who may see a file or a request, that a request shows nothing of a ruling but the date, signing in, and who may give a role.
-- The limits on one request's reminders and corrections, and all the mail to applicants, including its order.
+- The limits on one request's reminders and corrections. That each mail is sent, to whom, what it says, and the order of an applicant's mails.
 - All that the page shows, including who has applied, and races, lost replies and crashes.
 
 ## Limits
@@ -88,6 +90,7 @@ The proofs cover calls that return, and take the word of Stet's store for what i
 - Data that already has an applicant in the office still starts, and they keep their role until an admin demotes or disables them. Their own statements and history stay sealed from their mailbox. But until then they can read and rule on their rivals' files and move a scholarship's deadline, and as an admin they could let in an unrelated address of their own. So after upgrading, look on the People screen for staff and admins marked "Has applied".
 - ADMIN_EMAIL adds an admin without asking whether their mailbox has applied, so it too can put an applicant in the office, under a +tag.
 - Finding has no index, so it reads all of a scholarship's statements, and does so again after each save while results are on someone's screen. For 150 files that takes about 30 ms with 3 statements of 4,000 characters each, and 1.5 s with 30 of the largest each. The server stops any request after 10 s of CPU time.
+- A mail is given up if the relay says that its address is bad, or hasn't taken it after three days. Only the server's log says so, and the applicant still sees that referee as "Waiting".
 - Statements and reasons aren't encrypted on the server's disk.
 
 ## Reading the code
