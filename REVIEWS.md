@@ -1,5 +1,36 @@
 # Reviews
 
+## 2027-01-08, at 00d736c
+
+This looked where the review below didn't. **It found two bugs,** both with addresses that aren't ASCII, typed into the page. I saw them on the built server in Chromium 156, the only browser that I had.
+
+### Bugs
+1. **An address with ß in its domain is changed to another domain's, which gets the request or the invitation.** straße.example (xn--strae-oqa.example) and strasse.example can have different owners.
+   - **Input:** Ann types `max@straße.example` in "Ask a referee". On the People screen, the admin invites `gil@straße.example` as staff. Sam types `sam@straße.example` in "Create an account".
+   - **Right answer:** each mail goes to the domain that was typed, or the address is refused. Rule 14 says that the exact address is mailed, and rule 6 that only the referee who was named can write. The server itself treats the two domains as different, and when it's called directly, it refuses Max's address and mails Sam at xn--strae-oqa.example.
+   - **What it did:** it accepted all three, and mailed max@, gil@ and sam@**strasse**.example. The field still showed ß, and only the lists of referees and people showed the change, after the mail had gone. The real Max had no request, and the other Max wrote a statement that completed Ann's file. The other Gil used the invitation, became staff and read that statement. Sam was told "We've emailed you a code", but it went to the other domain.
+2. **An account whose address isn't ASCII can't sign in, even the only admin.**
+   - **Input:** start with `ADMIN_EMAIL=admin@müller.example`, and sign in on the page with that address and the right password. Do the same with `åsa@example.com`.
+   - **Right answer:** they're signed in. NOTES.md says that an account's address needn't be ASCII, and the server accepts both sign-ins when it's called directly.
+   - **What it did:** the first got "Those details don't match an account", as did its xn-- form. "Forgot your password?" sent no mail, and "Create an account" made a second, empty account with no role. The second got "A part followed by '@' should not contain the symbol 'å'", which also stops åsa@ from joining.
+
+### For the owner to decide
+I saw each of these too. The seven in the review below are still open.
+
+1. **An applicant's note can pass for the office's own instructions.** Ann's note was "Thank you so much!", then a copy of the mail's "To write or to decline, open this link and sign in…" with a link to her own site, then 200 line breaks. Tom's mail, from the office's address, had all that, with nothing to show where her words ended, and the real link 200 lines further down. A referee who followed it could give her their password or their statement. Should the note be marked off, or be shown only in the app?
+2. **A deadline can be brought forward, and nobody is told.** Referees had been mailed "due by 2027-03-31". The office changed the scholarship's deadline to today, 8 January, with one Save. There was no warning, no mail and no entry in any history, though shortening one file's own date takes a reason and sends a mail. A referee who goes by their mail will be too late. Should that be refused once someone has applied, or be mailed?
+3. **The name in an invitation from the first release can't be corrected.** After upgrading, inviting "Wrong" again as "Wes Right" succeeded, but he joined as "Wrong", for good. NOTES.md says that inviting again corrects a name, though a test shows that this exception is deliberate. It only matters if such an invitation is still pending.
+
+### What I tried
+- **Upgrading:** data saved by the first release (b1a9cb4), with mail still queued and invitations pending. The statements, sessions and mail all came through, and an old invitation's link worked. That release then refused to start on the newer data.
+- **The disk:** writes failing partway through 25 statements, each of the store's files cut short, emptied, removed or changed by a bit, a second server on the same folder, and a folder reached through a link. A statement was saved exactly when its reply said so. Damage lost nothing, stopped the start, or, for a cut in the last record, was logged.
+- **A shared computer:** drafts for two applicants at once, changing a password mid-statement, signing out offline or in another tab, Back afterwards, and a session ending with a ruling half typed. No statement or reason showed to the next person.
+- **The office's forms:** adding and removing kinds, a reload partway, two people editing one scholarship, years 27, 9999 and 20271, the tables' Search boxes, and marking a file as read just after a revision.
+- **Odd text, through the page:** kinds such as `__proto__`, "A, or B", Arabic, markup and stray spaces. A statement, a note and a reason at their exact limits and full of line breaks, and a statement with a NUL and half an emoji. The applicant's and the office's file screens fit a phone.
+- **Joining and mail:** joining while invited, a wrong code, 19 unusual addresses for a referee, a note that imitates SMTP commands, ADMIN_EMAIL naming a member, another user repeating an admin's call, and calls from another site.
+
+I couldn't try a backup, since this copy of Stet can't run `stet deploy docker`. `stet release --verify` passed, but lacked the tool that verifies.
+
 ## 2027-01-08, at 5e31fbc
 
 **No bug found.**
