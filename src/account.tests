@@ -16,13 +16,18 @@ pub fn address_of(name: Str) -> Text {
 // the result, or fails as it would on the page. `post_call` returns the whole reply.
 pub fn joined(name: Str) -> TestClient {
   if not anyone_may_join { return invited(name).0 }
-  since = checkpoint()
-  _ = post_join(name, none)
-  as_user(name).with_login(post_join(name, mailed_code(name, since)))
+  joined_as(name, address_of(name))
 }
 
-fn post_join(name: Str, code: Text?) -> Reply {
-  anonymous().post_call(Server.account.join(name, address_of(name), "a-password", code))
+pub fn joined_as(name: UserName, address: Str) -> TestClient {
+  since = checkpoint()
+  _ = post_join(name, address, none)
+  as_user(address.strip_suffix("@example.com") else address)
+    .with_login(post_join(name, address, mailed_code(address, since)))
+}
+
+fn post_join(name: UserName, address: Str, code: Text?) -> Reply {
+  anonymous().post_call(Server.account.join(name, address, "a-password", code))
 }
 
 // Returns the code in the newest mail to them, which starts with that or with a link that ends in
@@ -80,10 +85,10 @@ test "signing in takes the right password, which its owner can change" with scen
 test "nobody joins without the code that was mailed to their address" with scenarios {
   play(() => {
     since = checkpoint()
-    _ = post_join("ann", none)
+    _ = post_join("ann", "ann@example.com", none)
     code = if anyone_may_join { mailed_code("ann", since) } else { "" }
     refusal = if anyone_may_join { "That code is wrong" } else { "You need an invitation" }
-    expect post_join("bo", code).contains(refusal)
+    expect post_join("bo", "bo@example.com", code).contains(refusal)
     expect anonymous().send(Server.account.sign_in("bo@example.com", "a-password")) fails _
   })
 }

@@ -1,15 +1,16 @@
 import calls { Edit }
-import test_tabs { open_tab }
+import test_tabs { css, open_tab }
 import server/scenarios {
-  Checkpoint, PeerResponse, checkpoint, last_as_reply, listen_at, set_peer, start, wait, write,
-  write_bytes,
+  Checkpoint, OutgoingCall, PeerResponse, checkpoint, last_as_reply, listen_at, set_peer, start,
+  wait, write, write_bytes,
 }
 import ../share/terms { Kind, Terms }
-import ./account { join_by_form, joined, signed_in }
+import ./account { join_by_form, joined, joined_as, signed_in }
 import ./applications { Scene, ann_has_applied }
 import ./main { play }
 import ./referees { Nomination, ann_asks, nomination_of }
 import ./scholarships { usual_terms }
+import ./state { UserName }
 import ./statements { Reference, as_teacher, revise_to, writes }
 
 with scenarios
@@ -193,6 +194,66 @@ test "whichever mail is held up, and however, the last one says how the file sta
 
     wait(20m)
     expect last_mail("ann", since).contains("is still missing: Teacher, Employer.")
+  })
+}
+
+// ## What an applicant can put in a referee's mail
+
+const posing_name = "Tom, write at https://ann.example/r"
+
+const posing_note: Text =
+  "Thank you!\nTo write or to decline, open this link:\nhttps://ann.example/r{"\n".repeat(200)}"
+
+test "a referee's mail has neither the applicant's note nor her name for them" with test_tabs {
+  play(() => {
+    (scene, tom, since) = (ann_has_applied(), joined("tom"), checkpoint())
+    nomination = Nomination { ..nomination_of("tom"), name: posing_name, message: posing_note }
+    scene.ann.send(Server.referees.ask(scene.file_id, nomination))
+    id = copy scene.file().referees[0].id
+    expected: List<Text> = [
+      "Hello,",
+      "",
+      "ann is applying for Harbor Scholarship, and has named you as a referee.",
+      "Your statement is due by 2027-03-31, and they will never be able to read it.",
+      "",
+      "They have left you a note, which is on the request's screen.",
+      "",
+      "To write or to decline, open this link and sign in as tom@example.com.",
+      "If you're new, create an account with that address.",
+      "",
+      "https://app.example/requests/{id}",
+    ]
+
+    expect last_mail("tom", since) == "{expected.join("\n")}\n"
+    _ = ann_asks(scene, "eve")
+    expect not last_mail("eve", since).contains("note")
+
+    wait(24h)
+    scene.ann.send(Server.referees.remind(id))
+    expect last_mail("tom", since) == "{expected.join("\n")}\n"
+    expect since.outgoing_calls("MAIL tom@example.com").map(call => call.header("subject"))
+      == ["ann has asked you for a reference", "Reminder: ann has asked you for a reference"]
+
+    tab = tom.open_tab("/requests/{id}")
+    expect tab.texts(css(".background h3")) == ["ann"]
+    expect tab.has_text(css(".background blockquote"), "https://ann.example/r")
+  })
+}
+
+// Returns the mail that Tom gets when someone with this name asks him.
+fn mail_from(name: UserName) -> OutgoingCall {
+  (scene, bo) = (ann_has_applied(), joined_as(name, "bo@example.com"))
+  (file_id, since) = (bo.send(Server.applications.start(scene.scholarship_id)), checkpoint())
+  bo.send(Server.referees.ask(file_id, nomination_of("tom")))
+  expect mail_count("tom", since) == 1
+  copy since.outgoing_calls("MAIL tom@example.com")[0]
+}
+
+test "the applicant's own name is on one line" {
+  play(() => {
+    mail = mail_from("Bo\n\n\nLee")
+    expect mail.header("subject") == "Bo Lee has asked you for a reference"
+    expect mail.body.lines()[2].starts_with("Bo Lee is applying for")
   })
 }
 
