@@ -7,11 +7,12 @@ import server/backend { Tx }
 import server/jobs
 import server/mail
 import server/private_rows
+import ./access
 import ./coverage { Coverage }
 import ./files { ApplicantFile }
 import ./mail_settings { Mailer }
 import ./scholarships { Scholarship }
-import ./state { database, Application, Request, Ruling, State }
+import ./state { database, Application, Message, Request, Ruling, State, UserName }
 
 // The mail ends with a link to /`screen`/`id`. With `adds_standing`, it first says how the file
 // `id` stands, and with `adds_closing` too, when that closes. Those are looked up as it's sent,
@@ -38,13 +39,18 @@ Notices is jobs.Queue {
 pub fn tell_referee(db: State, edit tx: Tx, request_id: Str, request: Request, is_reminder: Bool) {
   claim never uses private_rows.read_as
 
-  file = files.shown(db, request.file_id, db.application_of(request), tx.now)
-  terms = file.scholarship.terms
+  Notices {}.add(edit tx, request.file_id, for_referee(db, request_id, request, is_reminder))
+}
+
+fn for_referee(db: State, request_id: Str, request: Request, is_reminder: Bool) -> Notice {
+  application = db.application_of(request)
+  applicant = db.applicant_of(application).name
+  terms = access.file_terms(db, request.file_id, application)
   note = if request.message.is_blank() { "" } else { "They add: {request.message}\n\n" }
   text = """
     Dear {request.name},
 
-    {file.applicant} is applying for {terms.title}, and has named you as a referee.
+    {applicant} is applying for {terms.title}, and has named you as a referee.
     Your statement is due by {terms.deadline}, and they will never be able to read it.
 
     {note}To write or to decline, open this link and sign in as {request.email}.
@@ -52,14 +58,30 @@ pub fn tell_referee(db: State, edit tx: Tx, request_id: Str, request: Request, i
     """
 
   prefix = if is_reminder { "Reminder: " } else { "" }
-  subject = "{prefix}{file.applicant} has asked you for a reference"
-  Notices {}.add(edit tx, file.id, Notice {
-    to: request.email,
-    subject,
-    text,
-    screen: "requests",
-    id: request_id,
-  })
+  subject = "{prefix}{applicant} has asked you for a reference"
+  Notice { to: request.email, subject, text, screen: "requests", id: request_id }
+}
+
+// A referee's mail is the same whatever the applicant's note says, if there is one, and whatever
+// name she gave them. Nothing calls this.
+pub fn mail_ignores_her_words(
+  db: State,
+  id: Text,
+  request: Request,
+  name: UserName,
+  message: Message,
+  is_reminder: Bool,
+) -> ProofOnly<Bool> {
+  claim if succeeds and message.is_blank() == request.message.is_blank() { result }
+
+  retyped = Request { ..request, name, message }
+  var other = copy db
+
+  // allow(lost-edit): The copy is only made to word the same mail.
+  other.requests.put(id, retyped)
+  (first, second) =
+    (for_referee(db, id, request, is_reminder), for_referee(other, id, retyped, is_reminder))
+  proof_only(first == second)
 }
 
 pub type News = arrived | ticks_changed(times: Int) | declined

@@ -1,16 +1,15 @@
 import calls { Edit }
 import test_tabs { css, open_tab }
 import server/scenarios {
-  Checkpoint, OutgoingCall, PeerResponse, checkpoint, last_as_reply, listen_at, set_peer, start,
-  wait, write, write_bytes,
+  Checkpoint, OutgoingCall, PeerResponse, checkpoint, last_as_reply, listen_at, move_clock,
+  set_peer, start, wait, write, write_bytes,
 }
 import ../share/terms { Kind, Terms }
 import ./account { join_by_form, joined, joined_as, signed_in }
 import ./applications { Scene, ann_has_applied }
 import ./main { play }
-import ./referees { Nomination, ann_asks, nomination_of }
+import ./referees { Nomination, ann_asks, another_file, nomination_of }
 import ./scholarships { usual_terms }
-import ./state { UserName }
 import ./statements { Reference, as_teacher, revise_to, writes }
 
 with scenarios
@@ -254,6 +253,68 @@ test "the applicant's own name is on one line" {
     mail = mail_from("Bo\n\n\nLee")
     expect mail.header("subject") == "Bo Lee has asked you for a reference"
     expect mail.body.lines()[2].starts_with("Bo Lee is applying for")
+  })
+}
+
+// A mail's subject and text, without the id in its link.
+fn wording(mail: OutgoingCall) -> (Text, Text) {
+  (mail.header("subject"), Text(mail.body.cut_last('/').0))
+}
+
+test "two requests that differ in their note and their name get the same mails" (
+  name: UserName,
+  message: Message,
+) {
+  play(() => {
+    (scene, since) = (ann_has_applied(), checkpoint())
+    typed = Nomination { ..nomination_of("tom"), name, message }
+    plain = Nomination {
+      ..nomination_of("tom"),
+      message: if message.is_blank() { "" } else { "Hi" },
+    }
+
+    files = [another_file(scene, scene.ann), copy scene]
+    for i, nomination in [typed, plain] {
+      scene.ann.send(Server.referees.ask(files[i].file_id, nomination))
+    }
+
+    wait(20s)
+    move_clock(24h)
+    for file in files {
+      scene.ann.send(Server.referees.remind(file.file().referees[0].id))
+    }
+
+    expect mail_count("tom", since) == 4
+    mails = since.outgoing_calls("MAIL tom@example.com").map(wording)
+    expect mails[0] == mails[1] and mails[2] == mails[3]
+  })
+}
+
+table Gap   | written: Str {
+  space     | " "
+  tab       | "\t"
+  line_feed | "\n"
+  windows   | "\r\n"
+  form_feed | "\u{c}"
+  next_line | "\u{85}"
+  paragraph | "\u{2029}"
+  no_break  | "\u{a0}"
+  wide      | "\u{3000}"
+  null      | "\u{0}"
+  escape    | "\u{1b}"
+  delete    | "\u{7f}"
+  reversing | "\u{202e}"
+}
+
+type Run = List<Gap> where 1 <= it.size <= 8
+
+test "whatever comes between the words of her name, the mail has one space" (runs: [Run; 4]) {
+  [first, second, third, last] =
+    runs.map(run => run.map(it => Text(it.written)).join("")) else never
+  play(() => {
+    mail = mail_from("{first}Bo{second}d’Éa{third}李{last}")
+    expect mail.header("subject") == "Bo d’Éa 李 has asked you for a reference"
+    expect mail.body.starts_with("Hello,\n\nBo d’Éa 李 is applying for Harbor Scholarship,")
   })
 }
 

@@ -180,7 +180,7 @@ test "a corrected address is mailed at once, but only once a day" with test_tabs
 }
 
 // The same scene, with this applicant's file for a new scholarship.
-fn another_file(scene: Scene, applicant: TestClient) -> Scene {
+pub fn another_file(scene: Scene, applicant: TestClient) -> Scene {
   scholarship_id = scene.office.send(Server.scholarships.add(usual_terms))
   file_id = applicant.send(Server.applications.start(scholarship_id))
   Scene { ..scene, scholarship_id, ann: applicant, file_id }
