@@ -42,6 +42,10 @@ About finding a phrase:
 20. Finding changes nothing, marks nothing as read, and sends no mail.
 21. A statement that someone may not read makes no difference to what they find, or to the counts.
 
+About mail and addresses:
+
+22. A referee's mail is the same whatever the applicant's note says, if there is one, and whatever name she gave them.
+
 ## Other rules
 - A scholarship requires 1 to 6 kinds of reference, with different names, and 1 to 3 of each. Its deadline can't be set to a day that's over.
 - A mailbox can apply once its accounts in the office are made members, and its invitations to the office are withdrawn. An invitation whose link has expired counts until then.
@@ -52,6 +56,7 @@ About finding a phrase:
 - Asking again at another address of the same mailbox is a correction, even if it goes back to an earlier one. A request allows one in any 24 hours. Another is refused, saying how long to wait.
 - Requests, corrections and reminders count toward the 60 mails, and withdrawing gives none back. A move that would send the 61st is refused, saying how long to wait. One that sends no mail is neither counted nor refused. There's no limit across mailboxes.
 - A mail counts from the move that causes it. So after a long outage of the relay, more than a day's mail can go out together.
+- A request or a reminder begins "Hello,", even one that an earlier release queued. If there's a note, it says that that's on the request's screen. The applicant's own name has a space for each run of white space or control characters, which include marks that turn text around, and none at its ends.
 - The kind that an applicant asks for is only a suggestion. The referee's ticks decide.
 - Until the file closes, a referee can revise their statement and ticks, or write after declining. Taking a tick away can make a complete file incomplete.
 - A statement has up to 10,000 characters.

@@ -3,6 +3,7 @@
 import error
 import json { Json }
 import smtp
+import unicode
 import server/backend { Tx }
 import server/jobs
 import server/mail
@@ -42,13 +43,19 @@ pub fn tell_referee(db: State, edit tx: Tx, request_id: Str, request: Request, i
   Notices {}.add(edit tx, request.file_id, for_referee(db, request_id, request, is_reminder))
 }
 
+// A referee takes this for the office's words, so the applicant's only ones in it are her name.
 fn for_referee(db: State, request_id: Str, request: Request, is_reminder: Bool) -> Notice {
   application = db.application_of(request)
-  applicant = db.applicant_of(application).name
+  applicant = on_one_line(db.applicant_of(application).name)
   terms = access.file_terms(db, request.file_id, application)
-  note = if request.message.is_blank() { "" } else { "They add: {request.message}\n\n" }
+  note = if request.message.is_blank() {
+    ""
+  } else {
+    "They have left you a note, which is on the request's screen.\n\n"
+  }
+
   text = """
-    Dear {request.name},
+    Hello,
 
     {applicant} is applying for {terms.title}, and has named you as a referee.
     Your statement is due by {terms.deadline}, and they will never be able to read it.
@@ -60,6 +67,11 @@ fn for_referee(db: State, request_id: Str, request: Request, is_reminder: Bool) 
   prefix = if is_reminder { "Reminder: " } else { "" }
   subject = "{prefix}{applicant} has asked you for a reference"
   Notice { to: request.email, subject, text, screen: "requests", id: request_id }
+}
+
+fn on_one_line(name: Str) -> Text {
+  parts = unicode.split_where(name, char => char.is_space() or char.is_unsafe_to_print())
+  parts.filter(part => not part.is_empty()).join(" ")
 }
 
 // A referee's mail is the same whatever the applicant's note says, if there is one, and whatever
@@ -153,6 +165,19 @@ fn what_changed(db: State, ruling: Ruling) -> Text {
   }
 }
 
+// An earlier release began a referee's mail with "Dear", and put the applicant's words in it. One
+// of those may still be waiting for the relay.
+fn Notice.without_her_words(self, db: State) -> Notice {
+  claim never uses private_rows.read_as
+
+  if @screen != "requests" or not @text.starts_with("Dear ") { return self }
+  request = db.requests.get(@id) else panic("a request is never removed")
+  is_reminder = @subject.starts_with("Reminder: ")
+  for_referee(db, @id, Request { ..request, email: @to }, is_reminder) catch _ {
+    panic("a scholarship with applicants is never removed")
+  }
+}
+
 fn Notice.worded(self, db: State, now: Moment) -> Text {
   claim never uses private_rows.read_as
 
@@ -193,7 +218,7 @@ pub fn send_queued() {
 }
 
 fn send(mailer: Mailer, site_url: Href, job: jobs.Job<Notice>) {
-  notice = job.value
+  notice = job.value.without_her_words(database.state())
   address =
     smtp.Address.parse_international(notice.to) else fail jobs.give_up(error.other("bad address"))
   link: Href = "{site_url}/{notice.screen}/{notice.id}"

@@ -10,6 +10,7 @@ import ./applications { Scene, ann_has_applied }
 import ./main { play }
 import ./referees { Nomination, ann_asks, another_file, nomination_of }
 import ./scholarships { usual_terms }
+import ./state { sample_state }
 import ./statements { Reference, as_teacher, revise_to, writes }
 
 with scenarios
@@ -316,6 +317,22 @@ test "whatever comes between the words of her name, the mail has one space" (run
     expect mail.header("subject") == "Bo d’Éa 李 has asked you for a reference"
     expect mail.body.starts_with("Hello,\n\nBo d’Éa 李 is applying for Harbor Scholarship,")
   })
+}
+
+test "a mail that an earlier release queued goes without her words, to the address it was for" {
+  (db, prefix) = (sample_state(), each("", "Reminder: "))
+  queued = Notice {
+    to: "tom+wrok@example.com",
+    subject: "{prefix}ann has asked you for a reference",
+    text: "Dear {posing_name},\n\nThey add: {posing_note}",
+    screen: "requests",
+    id: "toms",
+  }
+
+  sent = queued.without_her_words(db)
+  expect Notice { ..sent, text: queued.text } == queued
+  expect sent.text.starts_with("Hello,") and sent.text.contains("sign in as tom+wrok@example.com.")
+  expect not sent.text.contains("ann.example")
 }
 
 // ## With a relay that's played by hand
