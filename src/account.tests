@@ -1,11 +1,13 @@
 // Scenes get their users from `joined`, `signed_in` and `join_by_form`, and from people.tests.
 import smtp
-import test_tabs { BrowserTab, open_tab }
+import test_tabs { BrowserTab, css, open_tab }
 import server/scenarios {
-  Checkpoint, Reply, TestClient, anonymous, as_user, becomes_true, checkpoint, last_as_reply,
+  Checkpoint, Reply, TestClient, anonymous, as_user, becomes_true, checkpoint, last_as_reply, wait,
 }
+import ./applications { Scene, ann_has_applied }
 import ./main { play }
 import ./people { invited }
+import ./referees { mailed }
 
 // Someone is at example.com, unless their name is a whole address.
 pub fn address_of(name: Str) -> Text {
@@ -53,7 +55,7 @@ pub fn join_by_form(tab: BrowserTab, name: Str) {
   }
 
   tab.click("Create an account")
-  tab.type("Email", "{name}@example.com")
+  tab.type("Email", address_of(name))
   tab.type("Name", name)
   tab.type("Password", "a-password")
   since = checkpoint()
@@ -63,7 +65,7 @@ pub fn join_by_form(tab: BrowserTab, name: Str) {
 }
 
 pub fn sign_in_by_form(tab: BrowserTab, name: Str, password: Str) {
-  tab.type("Email", "{name}@example.com")
+  tab.type("Email", address_of(name))
   tab.type("Password", password)
   tab.click("Sign in")
 }
@@ -90,5 +92,92 @@ test "nobody joins without the code that was mailed to their address" with scena
     refusal = if anyone_may_join { "That code is wrong" } else { "You need an invitation" }
     expect post_join("bo", "bo@example.com", code).contains(refusal)
     expect anonymous().send(Server.account.sign_in("bo@example.com", "a-password")) fails _
+  })
+}
+
+// ## Addresses as people type them
+
+// A real browser can change or refuse what's typed in a field. Asking where something is on the
+// screen moves a test to Chromium.
+fn in_chromium(take tab: BrowserTab) -> BrowserTab {
+  _ = tab.bounding_box(css("body"))
+  tab
+}
+
+fn new_visitor(browser: Str) -> BrowserTab { in_chromium(open_tab("/", browser: browser)) }
+
+fn ask_by_form(scene: Scene, address: Str) -> BrowserTab {
+  tab = in_chromium(scene.ann.open_tab("/files/{scene.file_id}"))
+  tab.type("Their name", "Max")
+  tab.type("Their email", address)
+  tab.click("Send request")
+  tab
+}
+
+fn invite_by_form(admin: TestClient, address: Str) -> BrowserTab {
+  tab = in_chromium(admin.open_tab("/people"))
+  tab.type("Their name", "Gil")
+  tab.type("Their email", address)
+  tab.type("Their role", "staff")
+  tab.click("Invite")
+  tab
+}
+
+fn start_joining(tab: BrowserTab, address: Str) {
+  tab.click("Create an account")
+  tab.type("Email", address)
+  tab.type("Name", "Sam")
+  tab.type("Password", "a-password")
+  tab.click("Join")
+}
+
+fn write_for_ann(tab: BrowserTab) {
+  tab.click("Write reference for ann, Harbor Scholarship")
+  tab.click("Teacher")
+  tab.type("Your statement", "Excellent.")
+  tab.click("Send statement")
+  expect tab.is_visible("Thank you. Your statement is in ann's file.")
+}
+
+test "mail for straße.example goes there, and not to strasse.example" with scenarios, test_tabs {
+  set_time_limit(2m)
+  play(() => {
+    (scene, since) = (ann_has_applied(), checkpoint())
+    _ = ask_by_form(scene, "max@straße.example")
+    _ = invite_by_form(scene.office, "gil@straße.example")
+    start_joining(new_visitor("sam's"), "sam@straße.example")
+    expect mailed(since) == ["max", "gil", "sam"].map(name => "{name}@xn--strae-oqa.example")
+
+    (max, stranger) = (new_visitor("max's"), new_visitor("a stranger's"))
+    join_by_form(stranger, "max@strasse.example")
+    stranger.visit("/requests")
+    expect stranger.is_visible("Nobody has asked you for a reference.")
+    join_by_form(max, "max@straße.example")
+    write_for_ann(max)
+  })
+}
+
+test "a referee at an accented domain is named and joins, each by typing it"
+    with scenarios, test_tabs {
+  set_time_limit(2m)
+  play(() => {
+    (scene, since) = (ann_has_applied(), checkpoint())
+    _ = ask_by_form(scene, "mia@müller.example")
+    expect mailed(since) == ["mia@xn--mller-kva.example"]
+    mia = new_visitor("mia's")
+    join_by_form(mia, "mia@müller.example")
+    write_for_ann(mia)
+  })
+}
+
+test "an address that can't be named is refused beside its field" with scenarios, test_tabs {
+  set_time_limit(2m)
+  address = each("åsa@example.com", "not an address")
+  play(() => {
+    (scene, since) = (ann_has_applied(), checkpoint())
+    tab = ask_by_form(scene, address)
+    expect tab.attribute("Their email", "aria-invalid") == "true"
+    expect tab.count(css(".field-error")) == 1 and tab.value("Their email") == address
+    expect mailed(since).is_empty() and scene.file().referees.is_empty()
   })
 }

@@ -141,7 +141,7 @@ test "a request is saved once, whatever the network does" with test_tabs {
 // ## The mail to referees
 
 // Whom the relay has been given mail for, in order.
-fn mailed(since: Checkpoint) -> List<Text> {
+pub fn mailed(since: Checkpoint) -> List<Text> {
   wait(1s)
   since.outgoing_calls("MAIL").map(call => Text(call.text.words().list()[1]))
 }
