@@ -181,3 +181,56 @@ test "an address that can't be named is refused beside its field" with scenarios
     expect mailed(since).is_empty() and scene.file().referees.is_empty()
   })
 }
+
+// `mailed` is from Python's punycode. Some of these differ in just what a browser may drop.
+table Domain   | typed: Str              | mailed: Str {
+  sharp_s      | "straße.example"        | "xn--strae-oqa.example"
+  double_s     | "strasse.example"       | "strasse.example"
+  final_sigma  | "οδος.example"          | "xn--pxavbm.example"
+  plain_sigma  | "οδοσ.example"          | "xn--pxavbq.example"
+  unjoined     | "\u{646}\u{627}\u{645}\u{647}\u{200c}\u{627}\u{6cc}.example" | "xn--mgba3gch31f060k.example"
+  joined       | "\u{646}\u{627}\u{645}\u{647}\u{627}\u{6cc}.example" | "xn--mgba3gch31f.example"
+  capitals     | "MÜLLER.Example"        | "xn--mller-kva.example"
+  loose_accent | "cafe\u{301}.example"   | "xn--caf-dma.example"
+  full_width   | "ｗｉｄｅ。example"     | "wide.example"
+  symbol       | "☃.example"             | "xn--n3h.example"
+  in_ascii     | "xn--bcher-kva.example" | "xn--bcher-kva.example"
+}
+
+type Form = asking | inviting | joining
+
+test "whichever form an address is typed in, its own domain is saved and mailed"
+    with scenarios, test_tabs {
+  set_time_limit(5m)
+  form = each(Form.all)
+  play(() => {
+    scene = ann_has_applied()
+    for domain in Domain.all {
+      (typed, since) = (" max@{domain.typed} ", checkpoint())
+      tab = match form {
+        :asking => ask_by_form(scene, typed)
+        :inviting => invite_by_form(scene.office, typed)
+        :joining => new_visitor(domain.name)
+      }
+
+      if form is :joining { start_joining(tab, typed) }
+      expect mailed(since) == ["max@{domain.mailed}"]
+      if form is :joining {
+        tab.type("Code", mailed_code("max@{domain.mailed}", since))
+        tab.click("Join")
+      }
+
+      tab.close()
+    }
+
+    saved = if form is :asking {
+      scene.file().referees.map(it => it.email)
+    } else {
+      scene.office.send(Server.people.list())
+        .map(it => it.email)
+        .filter(it => it.starts_with("max"))
+    }
+
+    expect saved.sorted() == Domain.all.map(it => Text("max@{it.mailed}")).sorted()
+  })
+}
