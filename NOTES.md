@@ -45,12 +45,14 @@ About finding a phrase:
 About mail and addresses:
 
 22. A referee's mail is the same whatever the applicant's note says, if there is one, and whatever name she gave them.
+23. An address typed on any screen is never saved, mailed or signed in as another mailbox. So straße.example is xn--strae-oqa.example, and never strasse.example.
 
 ## Other rules
 - A scholarship requires 1 to 6 kinds of reference, with different names, and 1 to 3 of each. Its deadline can't be set to a day that's over.
 - A mailbox can apply once its accounts in the office are made members, and its invitations to the office are withdrawn. An invitation whose link has expired counts until then.
 - The People screen marks every account whose mailbox has applied, whichever of them did.
 - An applicant who is already in the office can be demoted, even from admin to staff, and disabled or enabled. They can't be promoted or invited to it again, though an invitation that they already hold still works.
+- An address that's typed is saved and shown with its domain in ASCII, and without the white space at its ends. What isn't an address is refused beside its field.
 - A file can name up to 30 addresses, counting those that were withdrawn.
 - Within 24 hours of a request's last mail, a reminder is refused, and asking the same address again is accepted without a mail.
 - Asking again at another address of the same mailbox is a correction, even if it goes back to an earlier one. A request allows one in any 24 hours. Another is refused, saying how long to wait.
@@ -92,7 +94,7 @@ The owner has decided these:
 - Two addresses are one person's, or one *mailbox*, if they differ only in case, a +tag or the form of their domain, as in müller.example and xn--mller-kva.example. The app can't link unrelated addresses, so the office is shown each address.
 - Dots in a Gmail address make different people, though Gmail delivers ann.lee@ and annlee@ to one.
 - One person may apply twice, from a second account under a +tag, since siblings may share a parent's mailbox.
-- A referee's address has to be ASCII, though an account's needn't be. So åsa@ can't be named, and someone at müller.example needs an account at xn--mller-kva.example, as their mail tells them.
+- A referee's address has to be ASCII before the @, though an account's needn't be. So åsa@ can't be named, but someone at müller.example can, and can join by typing that.
 - A referee's ticks aren't confidential. The applicant sees them, and the referee is told so before sending.
 - The office can't read an incomplete file, even after the deadline. It sees who was asked and what's missing, and can extend the deadline or give that file more time.
 - Whoever invites a person chooses their name, for good, and it heads their statements. The first admin is always "Admin".

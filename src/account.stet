@@ -1,9 +1,11 @@
 // Joining, signing in, and a user's own account.
 import calls
+import server/account as logins
 import server/backend { Password, Session, User }
 import ../share/joining { anyone_may_join }
 import ./access
 import ./account_mail
+import ./mailbox
 import ./roles { Role }
 import ./state { database, Profile, State }
 
@@ -11,6 +13,16 @@ pub type UserName = state.UserName
 
 pub fn name_of(db: State, user_id: Str) -> Text {
   db.profiles.get(user_id)?.name else db.invitees.get(user_id) else ""
+}
+
+// The address of the account that someone means, given what they typed in a field called "email".
+pub fn address_for(typed: Str) -> Text {
+  address = mailbox.in_ascii_form(typed)
+  if not logins.is_email(address) {
+    fail calls.invalid("Enter an email address, such as ann@example.com.", field: "email")
+  }
+
+  address
 }
 
 pub data Me { name: Text, is_office: Bool, is_admin: Bool }
@@ -38,9 +50,16 @@ export mutation join(
 
   if not anyone_may_join { fail calls.forbidden("You need an invitation to join.") }
   account_mail.check_can_send()
-  backend.sign_up_with_code(edit session, email, password, code, database, (draft, user) => {
-    draft.state.profiles.insert(user.id, Profile(name, user.name))
-  })
+  backend.sign_up_with_code(
+    edit session,
+    address_for(email),
+    password,
+    code,
+    database,
+    (draft, user) => {
+      draft.state.profiles.insert(user.id, Profile(name, user.name))
+    },
+  )
 }
 
 export mutation sign_in(edit session: Session, email: Text, password: Password) by anyone {

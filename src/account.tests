@@ -2,11 +2,12 @@
 import smtp
 import test_tabs { BrowserTab, css, open_tab }
 import server/scenarios {
-  Checkpoint, Reply, TestClient, anonymous, as_user, becomes_true, checkpoint, last_as_reply, wait,
+  Checkpoint, Reply, TestClient, anonymous, as_user, becomes_true, checkpoint, last_as_reply, start,
+  wait,
 }
 import ./applications { Scene, ann_has_applied }
 import ./main { play }
-import ./people { invited }
+import ./people { id_of, invited }
 import ./referees { mailed }
 
 // Someone is at example.com, unless their name is a whole address.
@@ -32,6 +33,15 @@ fn post_join(name: UserName, address: Str, code: Text?) -> Reply {
   anonymous().post_call(Server.account.join(name, address, "a-password", code))
 }
 
+// A member who is saved with just this spelling, as an earlier release would save anyone. Only
+// ADMIN_EMAIL still does, so this restarts the server.
+pub fn saved_as(address: Str) -> TestClient {
+  start(["ADMIN_EMAIL={address}"])
+  admin = signed_in("admin")
+  admin.send(Server.people.set_role(id_of(admin, address), :member))
+  signed_in(address)
+}
+
 // Returns the code in the newest mail to them, which starts with that or with a link that ends in
 // it.
 pub fn mailed_code(name: Str, since: Checkpoint) -> Text {
@@ -44,7 +54,7 @@ pub fn mailed_code(name: Str, since: Checkpoint) -> Text {
 
 // The settings in `play` add an admin, who is `signed_in("admin")`.
 pub fn signed_in(name: Str) -> TestClient {
-  signing_in = Server.account.sign_in("{name}@example.com", "a-password")
+  signing_in = Server.account.sign_in(address_of(name), "a-password")
   as_user(name).with_login(anonymous().post_call(signing_in))
 }
 

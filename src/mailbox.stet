@@ -1,5 +1,5 @@
 // Tells whether two email addresses are the same person's, as far as that can be told.
-import smtp
+import charset
 import unicode
 
 // Most providers deliver ann+coach@… to ann@…, which would otherwise let one person count as
@@ -7,14 +7,20 @@ import unicode
 // To open a request takes the exact address.
 pub fn of(address: Str) -> Text {
   (local_part, domain) = address.cut_last('@')
-  unicode.name_key("{local_part.cut('+').0}@{ascii_domain(domain else "")}")
+  unicode.name_key("{local_part.cut('+').0}@{ascii_domain(unicode.nfkc(domain else ""))}")
+}
+
+// The address that mail goes to, given what someone typed.
+pub fn in_ascii_form(typed: Str) -> Text {
+  address = unicode.trim(typed)
+  (local_part, some(domain)) = address.cut_last('@') else return address
+  "{local_part}@{ascii_domain(domain)}"
 }
 
 // Mail for müller.example goes to xn--mller-kva.example, and an account may be spelled either way.
 fn ascii_domain(domain: Str) -> Text {
-  // smtp only converts a whole address, and only if its local part is ASCII.
-  address = smtp.Address.parse_international("x@{unicode.nfkc(domain)}") else return domain
-  address.with_ascii_domain().as_str().cut('@').1 else panic("an address has an @")
+  if domain.is_ascii() { return domain }
+  if charset.url_host_to_ascii(domain) is :ascii(converted) { converted } else { domain }
 }
 
 pub proof fn tags_are_ignored(tagged: Str, plain: Str, name: Str, tag: Str, domain: Str) {
@@ -28,3 +34,6 @@ expect of("Ann+coach@Example.com") == "ann@example.com"
 expect of("ÅSA+one+two@MÜLLER.example") == of("åsa@müller.example")
 expect of("ann@example.com") != of("ann@example.org")
 expect of("ann@example.com") != of("anna@example.com")
+expect of("ann@☃.example") == of("ann@xn--n3h.example")
+expect of("max@straße.example") != of("max@strasse.example")
+expect in_ascii_form(" Åsa+x@Straße.example\n") == "Åsa+x@xn--strae-oqa.example"

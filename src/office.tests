@@ -1,6 +1,6 @@
 import test_tabs { css }
-import server/scenarios { wait }
-import ./account { joined }
+import server/scenarios { TestClient, wait }
+import ./account { joined, saved_as }
 import ./applications { Scene, ann_has_applied }
 import ./main { play, restart_with_role }
 import ./people { id_of, invited }
@@ -71,10 +71,10 @@ test "nor can they read it from an office account with another spelling of their
 
 test "nor from one with the ASCII form of their domain" {
   play(() => {
-    scene = also_applies(ann_has_applied(), "bo@müller.example")
-    for kind in usual_terms.kinds { _ = writes(scene, "referee{kind.id}", [kind.name]) }
     in_ascii = "bo@xn--mller-kva.example"
-    second_account = joined(in_ascii)
+    (anns, second_account) = (ann_has_applied(), joined(in_ascii))
+    scene = applies(anns, saved_as("bo@müller.example"))
+    for kind in usual_terms.kinds { _ = writes(scene, "referee{kind.id}", [kind.name]) }
     restart_with_role(id_of(scene.office, in_ascii), :staff)
     own = second_account.send(Server.office.dossier(scene.file_id))
     expect own.stage is :own_file and own.letters.is_empty()
@@ -84,8 +84,9 @@ test "nor from one with the ASCII form of their domain" {
 // ## Through the page
 
 // The same scene, with someone else in Ann's part.
-pub fn also_applies(scene: Scene, name: Str) -> Scene {
-  other = joined(name)
+pub fn also_applies(scene: Scene, name: Str) -> Scene { applies(scene, joined(name)) }
+
+pub fn applies(scene: Scene, other: TestClient) -> Scene {
   file_id = other.send(Server.applications.start(scene.scholarship_id))
   Scene { ..scene, ann: other, file_id }
 }

@@ -1,7 +1,7 @@
 import tasks
 import test_tabs { css, open_tab }
 import server/scenarios { TestClient, anonymous, checkpoint, start, wait }
-import ./account { address_of, joined, mailed_code, signed_in }
+import ./account { address_of, joined, mailed_code, saved_as, signed_in }
 import ./applications { ann_has_applied }
 import ./main { play, restart_with_role }
 import ./office { ann_is_complete }
@@ -256,6 +256,7 @@ test "someone whose mailbox is in the office is told why they can't apply"
 const at_home = "bo@müller.example"
 const at_school = "bo+school@xn--mller-kva.example"
 const at_work = "Bo+desk@müller.example"
+const at_work_as_saved = "Bo+desk@xn--mller-kva.example"
 
 type Move = apply | promote | demote | disable | invite | withdraw
 
@@ -265,7 +266,7 @@ test "in whatever order moves come, no mailbox is both an applicant and in the o
   set_time_limit(5m)
   moves = [each(Move.all), each(Move.all), each(Move.all)]
   play(() => {
-    (scene, bo, _) = (ann_has_applied(), joined(at_home), joined(at_school))
+    (scene, bo, _) = (ann_has_applied(), saved_as(at_home), joined(at_school))
     (admin, id) = (scene.office, id_of(scene.office, at_school))
     var is_applicant = false, is_staff = false, is_invited = false
     for move in moves {
@@ -276,7 +277,7 @@ test "in whatever order moves come, no mailbox is both an applicant and in the o
         :demote => admin.post_call(Server.people.set_role(id, :member))
         :disable => admin.post_call(Server.people.set_disabled(id, true))
         :invite => admin.post_call(Server.people.invite("Bo", at_work, :admin))
-        :withdraw => admin.post_call(Server.people.withdraw(id_of(admin, at_work)))
+        :withdraw => admin.post_call(Server.people.withdraw(id_of(admin, at_work_as_saved)))
       }
 
       expect reply.status() == match move {

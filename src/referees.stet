@@ -12,7 +12,7 @@ import ./state { Application, Message, Request, State, UserName }
 const max_requests = 30  // in one file
 const max_mails = 60     // for one applicant's mailbox, in any 24 hours
 
-pub data Nomination { name: UserName, email: Email, asked_as: Text, message: Message = "" }
+pub data Nomination { name: UserName, email: Text, asked_as: Text, message: Message = "" }
 
 export mutation ask(
   user: User,
@@ -35,10 +35,10 @@ export mutation ask(
 
   application = access.own_application(db, user, file_id)
   access.check_open(access.file_terms(db, file_id, application), tx.now)
-  check_nomination(db, application, nomination)
-
   Nomination { name, asked_as, message, .. } = nomination
-  address: Text = "{nomination.email}"
+  address = referee_address(nomination.email)
+  check_nomination(db, application, asked_as, address)
+
   id = withdrawn_request_id(db, file_id, address) else new_request_id(db, edit tx, file_id)
   earlier = db.requests.get(id)
   var request = Request {
@@ -105,12 +105,20 @@ fn check_allowance(db: State, application: Application, now: Moment) {
   )
 }
 
-fn check_nomination(db: State, application: Application, nomination: Nomination) {
-  if not access.terms(db, application.scholarship_id).has_kind(nomination.asked_as) {
+fn referee_address(typed: Str) -> Text {
+  address = Email.read(mailbox.in_ascii_form(typed)) else fail calls.invalid(
+    "Enter an email address, such as ann@example.com, with no accents before the @.",
+    field: "email",
+  )
+  "{address}"
+}
+
+fn check_nomination(db: State, application: Application, asked_as: Str, address: Str) {
+  if not access.terms(db, application.scholarship_id).has_kind(asked_as) {
     fail calls.invalid("Choose one of the kinds that are required.", field: "asked_as")
   }
 
-  if db.is_own_mailbox(application.applicant_id, "{nomination.email}") {
+  if db.is_own_mailbox(application.applicant_id, address) {
     fail calls.invalid("You can't be your own referee.", field: "email")
   }
 }

@@ -4,17 +4,17 @@ import test_tabs { css }
 import server/scenarios {
   Checkpoint, TestClient, checkpoint, kill, last_as_reply, move_clock, start, stored_rows, wait,
 }
-import ./account { address_of, joined }
+import ./account { address_of, joined, saved_as }
 import ./applications { Scene, ann_has_applied }
 import ./main { play }
-import ./office { also_applies }
+import ./office { also_applies, applies }
 import ./scholarships { usual_terms }
 import ./state { in_time, request_to, sample_state }
 
 with scenarios
 
 pub fn nomination_of(name: Str, asked_as: Str = "Teacher") -> Nomination {
-  Nomination { name, email: Email.read(address_of(name)) else never, asked_as }
+  Nomination { name, email: address_of(name), asked_as }
 }
 
 // Has Ann ask this person, and returns the request's id.
@@ -32,11 +32,14 @@ test "nobody is their own referee, however they spell their address" {
   })
 }
 
-test "nor by the ASCII form of their domain" {
+test "nor by either form of their domain" {
+  forms = ["bo@müller.example", "bo@xn--mller-kva.example"]
+  saved = each(forms)
   play(() => {
-    scene = also_applies(ann_has_applied(), "bo@müller.example")
-    expect ann_asks(scene, "bo@xn--mller-kva.example") fails e
-      and e.message == "You can't be your own referee."
+    scene = applies(ann_has_applied(), saved_as(saved))
+    for typed in forms {
+      expect ann_asks(scene, typed) fails e and e.message == "You can't be your own referee."
+    }
   })
 }
 
@@ -241,7 +244,7 @@ test "three accounts with one mailbox that all ask at once get 60 mails between 
   play(() => {
     scene = ann_has_applied()
     files = ["eve@müller.example", "eve+1@müller.example", "eve@xn--mller-kva.example"].map(
-      address => also_applies(scene, address)
+      address => applies(scene, saved_as(address))
     )
     since = checkpoint()
     statuses = tasks.map_index(3, i => List.filled_by(30, number => {

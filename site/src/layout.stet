@@ -91,3 +91,22 @@ pub view BackLink(label: Str, ...a) {<a class="back" ...><Icon name={icons.arrow
 // An input and its label. If what's typed is refused, Stet puts the reason after the label, inside
 // the div.
 pub view Field(label: Str, ...input) {<div><label>{label} <input .../></label></div>}
+
+// This isn't of type "email", since Chromium would then change straße.example to strasse.example,
+// and refuse åsa@. The server checks what's typed.
+pub view EmailField(label: Str, ...input) {
+  <div>
+    <label>
+      {label}
+      <input
+        name="email"
+        inputmode="email"
+        autocapitalize="none"
+        autocorrect="off"
+        spellcheck="false"
+        required
+        ...
+      />
+    </label>
+  </div>
+}

@@ -7,7 +7,7 @@ import widgets/menus
 import ../../src/account
 import ../../src/people { Person }
 import ../../src/roles { Role }
-import ./layout { Field, Shell }
+import ./layout { EmailField, Field, Shell }
 
 table powers(role: Role) -> Str {
   :member => "Members can apply, and give references."
@@ -105,7 +105,7 @@ view InviteForm(is_admin: Bool) {
   >
     <h2>"Invite someone"</h2>
     <Field label="Their name" name="name" required autocomplete="off"/>
-    <Field label="Their email" name="email" type="email" required autocomplete="off"/>
+    <EmailField label="Their email" autocomplete="off"/>
     <label>
       "Their role"
       <select name="role">

@@ -7,7 +7,7 @@ import widgets/toasts
 import ../../share/exclusion { Exclusion }
 import ../../src/files { ApplicantFile, Referee }
 import ../../src/referees
-import ./layout { Field }
+import ./layout { EmailField, Field }
 
 // `children` are the row's buttons.
 pub view RefereeRow(referee: Referee, children: view()) {
@@ -65,7 +65,7 @@ pub view AskForm(file: ApplicantFile) {
   >
     <h2>"Ask a referee"</h2>
     <Field label="Their name" name="name" required autocomplete="off"/>
-    <Field label="Their email" name="email" type="email" required autocomplete="off"/>
+    <EmailField label="Their email" autocomplete="off"/>
     <div>
       <label>
         "Ask them as"
