@@ -8,7 +8,7 @@ import server/scenarios {
 import ./applications { Scene, ann_has_applied }
 import ./main { play }
 import ./people { id_of, invited }
-import ./referees { mailed }
+import ./referees { ann_asks, mailed }
 
 // Someone is at example.com, unless their name is a whole address.
 pub fn address_of(name: Str) -> Text {
@@ -242,5 +242,69 @@ test "whichever form an address is typed in, its own domain is saved and mailed"
     }
 
     expect saved.sorted() == Domain.all.map(it => Text("max@{it.mailed}")).sorted()
+  })
+}
+
+// ## Signing in with either form of a domain
+
+const both_forms: List<Text> = ["admin@müller.example", "admin@xn--mller-kva.example"]
+
+fn me_by_form(address: Str, password: Str) -> BrowserTab {
+  tab = new_visitor("{address} with {password}")
+  sign_in_by_form(tab, address, password)
+  expect tab.is_visible("Account menu")
+  tab
+}
+
+test "an admin at an accented domain signs in and resets, by either form"
+    with scenarios, test_tabs {
+  set_time_limit(2m)
+  typed = each(both_forms)
+  play(() => {
+    start(["ADMIN_EMAIL=admin@müller.example"])
+    expect me_by_form(typed, "a-password").is_visible("People")
+
+    (tab, since) = (new_visitor("forgetful"), checkpoint())
+    tab.click("Forgot your password?")
+    tab.type("Email", typed)
+    tab.click("Send a link")
+    tab.visit("/reset#{mailed_code(typed, since)}")
+    tab.type("Password", "another-password")
+    tab.click("Set password")
+    expect me_by_form(typed, "another-password").is_visible("People")
+  })
+}
+
+test "if each form has an account, the one that was typed wins" with scenarios, test_tabs {
+  set_time_limit(2m)
+  play(() => {
+    _ = joined(both_forms[1])
+    start(["ADMIN_EMAIL=admin@müller.example"])
+    expect both_forms.map(typed => me_by_form(typed, "a-password").is_visible("People"))
+      == [true, false]
+  })
+}
+
+test "åsa@ joins, signs out and signs in" with scenarios, test_tabs {
+  set_time_limit(2m)
+  play(() => {
+    tab = new_visitor("åsa's")
+    join_by_form(tab, "åsa")
+    tab.click("Account menu")
+    tab.click("Sign out")
+    sign_in_by_form(tab, "åsa", "a-password")
+    expect tab.is_visible("Account menu")
+  })
+}
+
+test "a referee signs in by either form and writes, whichever their account was saved with"
+    with scenarios, test_tabs {
+  set_time_limit(2m)
+  forms = ["mia@müller.example", "mia@xn--mller-kva.example"]
+  (saved, typed) = (each(forms), each(forms))
+  play(() => {
+    (scene, _) = (ann_has_applied(), saved_as(saved))
+    _ = ann_asks(scene, "mia@müller.example")
+    write_for_ann(me_by_form(typed, "a-password"))
   })
 }
