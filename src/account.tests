@@ -2,13 +2,15 @@
 import smtp
 import test_tabs { BrowserTab, css, open_tab }
 import server/scenarios {
-  Checkpoint, Reply, TestClient, anonymous, as_user, becomes_true, checkpoint, last_as_reply, start,
-  wait,
+  Checkpoint, Reply, TestClient, anonymous, as_user, becomes_true, checkpoint, last_as_reply,
+  move_clock, start, wait,
 }
 import ./applications { Scene, ann_has_applied }
 import ./main { play }
 import ./people { id_of, invited }
 import ./referees { ann_asks, mailed }
+import ./reset
+import ./statements
 
 // Someone is at example.com, unless their name is a whole address.
 pub fn address_of(name: Str) -> Text {
@@ -306,5 +308,109 @@ test "a referee signs in by either form and writes, whichever their account was 
     (scene, _) = (ann_has_applied(), saved_as(saved))
     _ = ann_asks(scene, "mia@müller.example")
     write_for_ann(me_by_form(typed, "a-password"))
+  })
+}
+
+// ## Against a plain model
+
+// Spellings with the same `inbox` are one address.
+table Spelling   | written: Str                | inbox: Str {
+  accented       | "mia@müller.example"        | "mia@xn--mller-kva.example"
+  encoded        | "mia@xn--mller-kva.example" | "mia@xn--mller-kva.example"
+  tagged         | "mia+work@müller.example"   | "mia+work@xn--mller-kva.example"
+  sharp_s        | "mia@straße.example"        | "mia@xn--strae-oqa.example"
+  encoded_s      | "mia@xn--strae-oqa.example" | "mia@xn--strae-oqa.example"
+  double_s       | "mia@strasse.example"       | "mia@strasse.example"
+  final_sigma    | "mia@οδος.example"          | "mia@xn--pxavbm.example"
+  plain_sigma    | "mia@οδοσ.example"          | "mia@xn--pxavbq.example"
+  symbol         | "mia@☃.example"             | "mia@xn--n3h.example"
+  encoded_symbol | "mia@xn--n3h.example"       | "mia@xn--n3h.example"
+  asa            | "åsa@müller.example"        | "åsa@xn--mller-kva.example"
+  encoded_asa    | "åsa@xn--mller-kva.example" | "åsa@xn--mller-kva.example"
+}
+
+fn inbox_of(address: Str) -> Text {
+  if Spelling.all.first_where(it => it.written == address) is some(it) { it.inbox } else { address }
+}
+
+// What NOTES.md says that typing this means, given the accounts that there are.
+fn meant_by(typed: Spelling, saved: [Spelling]) -> Spelling? {
+  if saved.has(typed) { typed } else { saved.first_where(it => it.inbox == typed.inbox) }
+}
+
+// Saves an account with its own password for each spelling whose domain is in a chosen form. Stet
+// takes the two sigmas for one name, so only the final one is ever saved.
+fn save_all(in_ascii: Bool, accented: Bool) -> List<Spelling> {
+  saved = Spelling.all.filter(it => {
+    it is not :plain_sigma and if it.written == it.inbox { in_ascii } else { accented }
+  })
+
+  for it in saved {
+    start(["ADMIN_EMAIL={it.written}", "ADMIN_PASSWORD={it.name}-password"])
+  }
+
+  saved
+}
+
+fn try_signing_in(address: Str, password: Str) -> Reply {
+  anonymous().post_call(Server.account.sign_in(address, password))
+}
+
+test "an address signs in to, and resets, just the account that it means" with scenarios {
+  set_time_limit(5m)
+  (in_ascii, accented) = (each(true, false), each(true, false))
+  play(() => {
+    saved = save_all(in_ascii, accented)
+    for typed in Spelling.all {
+      address: Text = " {typed.written.replace("mia", "Mia").replace("ü", "Ü")} "
+      opened = saved.filter(it => try_signing_in(address, "{it.name}-password").status() == 200)
+      expect opened == saved.filter(it => it == meant_by(typed, saved))
+    }
+
+    for typed in Spelling.all {
+      (since, meant) = (checkpoint(), meant_by(typed, saved))
+      anonymous().send(Server.reset.send_link(typed.written))
+      inboxes = mailed(since).map(inbox_of)
+      expect inboxes == if meant is none { [] } else { [typed.inbox] }
+      if meant is some(it) {
+        password: Text = "new-{typed.name}-password"
+        anonymous().send(Server.reset.set_password(mailed_code(it.written, since), password))
+        expect try_signing_in(it.written, password).status() == 200
+      }
+
+      move_clock(11m)
+    }
+  })
+}
+
+test "a request is opened by just the account that its address means" with scenarios {
+  set_time_limit(5m)
+  (in_ascii, accented) = (each(true, false), each(true, false))
+  play(() => {
+    (scene, saved) = (ann_has_applied(), save_all(in_ascii, accented))
+    for named in [Spelling.encoded, :encoded_s, :double_s, :plain_sigma, :encoded_symbol] {
+      id = ann_asks(scene, named.written)
+      for it in saved {
+        referee = as_user(it.name).with_login(try_signing_in(it.written, "{it.name}-password"))
+        is_meant = it == meant_by(named, saved)
+        expect referee.send(Server.statements.invitations()).any(listed => listed.id == id)
+          == is_meant
+        expect referee.post_call(Server.statements.decline(id)).status()
+          == if is_meant { 200 } else { 404 }
+      }
+    }
+  })
+}
+
+test "neither joining nor an invitation gives an address a second account" with scenarios {
+  (saved, typed) = (each(Spelling.accented, :encoded), each(Spelling.accented, :encoded))
+  play(() => {
+    (admin, _, since) = (signed_in("admin"), saved_as(saved.written), checkpoint())
+    _ = post_join("Mia", typed.written, none)
+    code = mailed_code(typed.written, since)
+    expect anonymous().send(Server.account.join("Mia", typed.written, "a-password", code)) fails e
+      and e.code == "taken"
+    expect admin.send(Server.people.invite("Mia", typed.written, :member)) fails e
+      and e.code == "taken"
   })
 }
