@@ -53,6 +53,7 @@ About mail and addresses:
 - The People screen marks every account whose mailbox has applied, whichever of them did.
 - An applicant who is already in the office can be demoted, even from admin to staff, and disabled or enabled. They can't be promoted or invited to it again, though an invitation that they already hold still works.
 - An address that's typed is saved and shown with its domain in ASCII, and without the white space at its ends. What isn't an address is refused beside its field.
+- Either form of a domain signs in, resets a password and opens a request, whichever the account was saved with. If each form has an account, the one that was typed wins, and requests are the ASCII one's. Joining and inviting never give an address an account in its other form, though ADMIN_EMAIL can.
 - A file can name up to 30 addresses, counting those that were withdrawn.
 - Within 24 hours of a request's last mail, a reminder is refused, and asking the same address again is accepted without a mail.
 - Asking again at another address of the same mailbox is a correction, even if it goes back to an earlier one. A request allows one in any 24 hours. Another is refused, saying how long to wait.

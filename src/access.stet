@@ -74,14 +74,14 @@ pub fn request_by(db: State, user: User, id: Str) -> (Request, Application) {
 // ## Referees
 
 pub fn request_ids_to(db: State, user: User) -> List<Text> {
-  profile = db.profiles.get(user.id) else return []
-  db.requests.all_with_key(it => it.email, profile.email).keys()
+  address = db.referee_address(user.id) else return []
+  db.requests.all_with_key(it => it.email, address).keys()
 }
 
 // A request that was made to this user's address, and its application.
 pub fn request_to(db: State, user: User, id: Str) -> (Request, Application) {
   if db.requests.get(id) is some(request)
-      and db.profiles.get(user.id)?.email == request.email
+      and db.referee_address(user.id) == request.email
       and db.applications.get(request.file_id) is some(application) {
     return (request, application)
   }

@@ -247,6 +247,24 @@ test "whichever form an address is typed in, its own domain is saved and mailed"
   })
 }
 
+test "every form refuses what isn't an address, beside its field" with scenarios, test_tabs {
+  play(() => {
+    (admin, since) = (signed_in("admin"), checkpoint())
+    tabs = ["first", "second", "third"].map(browser => new_visitor(browser))
+    start_joining(tabs[0], "not an address@")
+    sign_in_by_form(tabs[1], "not an address@", "a-password")
+    tabs[2].click("Forgot your password?")
+    tabs[2].type("Email", "not an address")
+    tabs[2].click("Send a link")
+    for tab in tabs + [invite_by_form(admin, "not an address")] {
+      expect tab.texts(css("label + .field-error"))
+        == ["Enter an email address, such as ann@example.com."]
+    }
+
+    expect mailed(since).is_empty()
+  })
+}
+
 // ## Signing in with either form of a domain
 
 const both_forms: List<Text> = ["admin@müller.example", "admin@xn--mller-kva.example"]

@@ -4,7 +4,7 @@ import unicode
 
 // Most providers deliver ann+coach@… to ann@…, which would otherwise let one person count as
 // several referees, or read their own file from the office. This is only ever a reason to refuse.
-// To open a request takes the exact address.
+// To sign in or open a request takes the exact address, in either form of its domain.
 pub fn of(address: Str) -> Text {
   (local_part, domain) = address.cut_last('@')
   unicode.name_key("{local_part.cut('+').0}@{ascii_domain(unicode.nfkc(domain else ""))}")

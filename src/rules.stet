@@ -223,7 +223,7 @@ fn is_applicant(db: State, request: Request, tx: Tx) -> Bool {
 }
 
 fn is_referee(db: State, request: Request, tx: Tx) -> Bool {
-  db.profiles.get(tx.user_id)?.email == request.email
+  db.referee_address(tx.user_id) == request.email
 }
 
 fn is_office(tx: Tx) -> Bool { tx.role >= Role.staff.rank() }

@@ -13,7 +13,7 @@ pub view SignInForm() {
       <JoinForm/>
     } else {
       <form on.submit={await Server.account.sign_in(form)}>
-        <Field label="Email" name="email" type="email" required autocomplete="username"/>
+        <EmailField label="Email" autocomplete="username"/>
         <Field
           label="Password"
           name="password"
