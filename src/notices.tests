@@ -1,14 +1,15 @@
 import calls { Edit }
 import test_tabs { css, open_tab }
 import server/scenarios {
-  Checkpoint, OutgoingCall, PeerResponse, checkpoint, last_as_reply, listen_at, move_clock,
-  set_peer, start, wait, write, write_bytes,
+  Behavior, Checkpoint, OutgoingCall, PeerResponse, checkpoint, kill, last_as_reply, listen_at,
+  move_clock, set_peer, set_peer_behavior, start, wait, write, write_bytes,
 }
 import ../share/terms { Kind, Terms }
 import ./account { join_by_form, joined, joined_as, signed_in }
 import ./applications { Scene, ann_has_applied }
 import ./main { play }
-import ./referees { Nomination, ann_asks, another_file, nomination_of }
+import ./office { also_applies }
+import ./referees { Nomination, ann_asks, another_file, mailed, nomination_of }
 import ./scholarships { usual_terms }
 import ./state { sample_state }
 import ./statements { Reference, as_teacher, revise_to, writes }
@@ -333,6 +334,98 @@ test "a mail that an earlier release queued goes without her words, to the addre
   expect Notice { ..sent, text: queued.text } == queued
   expect sent.text.starts_with("Hello,") and sent.text.contains("sign in as tom+wrok@example.com.")
   expect not sent.text.contains("ann.example")
+}
+
+// ## Mail that's given up
+
+const not_emailed = "Couldn't be emailed"
+
+// From now on the relay answers mail for this person with this code.
+fn relay_answers(name: Str, code: Int) {
+  response = if code == 250 { PeerResponse.ok } else { :status(code) }
+  set_peer_behavior("smtp", Behavior { response, path: "{name}@example.com" }, optional: true)
+}
+
+// What's said of each request, which has to be the same for the applicant and for the office.
+fn labels(scene: Scene) -> List<Text> {
+  tabs = [
+    scene.ann.open_tab("/files/{scene.file_id}"),
+    scene.office.open_tab("/read/{scene.file_id}"),
+  ]
+  shown = tabs.map(tab => tab.texts(css(".referee .badge")))
+  for tab in tabs { tab.close() }
+  expect shown[0] == shown[1]
+  copy shown[0]
+}
+
+test "a request whose mail is refused says so, until a newer mail goes" with test_tabs {
+  play(() => {
+    (scene, since) = (ann_has_applied(), checkpoint())
+    relay_answers("tmo", 550)
+    (id, _) = (ann_asks(scene, "tmo"), ann_asks(scene, "eve"))
+    wait(20s)
+    expect labels(scene) == [not_emailed, "Waiting"]
+    expect last_mail("ann", since).lines() == [
+      "We couldn't email your request to tmo@example.com. Please check that address, or ask someone else.",
+      "",
+      "Your file for Harbor Scholarship is still missing: Teacher, Employer, Community member.",
+      "",
+      "https://app.example/files/{scene.file_id}",
+    ]
+
+    kill()
+    start([])
+    expect labels(scene) == [not_emailed, "Waiting"] and mail_count("ann", since) == 1
+
+    wait(4m)
+    later = checkpoint()
+    expect scene.ann.send(Server.referees.remind(id)) fails e
+      and e.message == "We emailed tmo less than a day ago."
+    scene.ann.send(Server.referees.withdraw(id))
+    _ = ann_asks(scene, "tmo")
+    expect mailed(later).is_empty() and labels(scene) == [not_emailed, "Waiting"]
+
+    wait(23h + 56m)
+    relay_answers("tmo", 250)
+    scene.ann.send(Server.referees.remind(id))
+    expect mailed(later) == ["tmo@example.com"] and labels(scene) == ["Waiting", "Waiting"]
+  })
+}
+
+test "so does one that a three-day outage drops, whose referee can still write" with test_tabs {
+  set_time_limit(5m)
+  trouble = each(PeerResponse.down, :drop, :stall, :status(451))
+  play(() => {
+    (scene, tom) = (ann_has_applied(), joined("tom"))
+    set_peer("smtp", trouble)
+    id = ann_asks(scene, "tom")
+    wait(71h)
+    expect labels(scene) == ["Waiting"]
+    wait(3h)
+    since = checkpoint()
+    set_peer("smtp", :ok)
+    wait(20m)
+    expect labels(scene) == [not_emailed] and mailed(since) == ["ann@example.com"]
+    expect last_mail("ann", since).contains("tom@example.com")
+    tom.send(Server.statements.send(id, as_teacher))
+    expect labels(scene) == ["Received"]
+  })
+}
+
+test "an older mail's failure changes nothing" with test_tabs {
+  play(() => {
+    (scene, since) = (also_applies(ann_has_applied(), "cy"), checkpoint())
+    relay_answers("kim+wrok", 450)
+    id = ann_asks(scene, "kim+wrok")
+    wait(20s)
+    scene.ann.send(Server.referees.withdraw(id))
+    _ = ann_asks(scene, "kim")
+    expect mail_count("kim", since) == 1
+    relay_answers("kim+wrok", 550)
+    wait(20m)
+    expect since.was_logged("the mail was refused")
+    expect labels(scene) == ["Waiting"] and mail_count("cy", since) == 0
+  })
 }
 
 // ## With a relay that's played by hand
