@@ -1,11 +1,12 @@
 import calls { Edit }
+import random
 import test_tabs { css, open_tab }
 import server/scenarios {
   Behavior, Checkpoint, OutgoingCall, PeerResponse, checkpoint, kill, last_as_reply, listen_at,
   move_clock, set_peer, set_peer_behavior, start, wait, write, write_bytes,
 }
 import ../share/terms { Kind, Terms }
-import ./account { join_by_form, joined, joined_as, signed_in }
+import ./account { address_of, join_by_form, joined, joined_as, signed_in }
 import ./applications { Scene, ann_has_applied }
 import ./main { play }
 import ./office { also_applies }
@@ -425,6 +426,99 @@ test "an older mail's failure changes nothing" with test_tabs {
     wait(20m)
     expect since.was_logged("the mail was refused")
     expect labels(scene) == ["Waiting"] and mail_count("cy", since) == 0
+  })
+}
+
+// ## Against a plain model
+
+// A mail that the relay hasn't taken or refused yet. `number` counts the request's mails.
+data Held { number: Int, to: Text, day: Int }
+
+// What NOTES.md says of one request, which Ann moves between two of Kim's addresses.
+data Model {
+  day: Int = 0,
+  answers: Map<Text, Int> = Map(),
+  latest: Held? = none,
+  held: List<Held> = [],
+  given_up: List<Int> = [],
+  is_waiting: Bool = false,
+}
+
+fn Model.mail(edit self, to: Text) {
+  mail = Held { number: (@latest?.number else 0) + 1, to, day: @day }
+  @held.push(mail)
+  @latest = mail
+}
+
+// Tries each mail that's held, and returns the addresses that Ann is then told of.
+fn Model.try_all(edit self) -> List<Text> {
+  var told = List<Text>()
+  for mail in replace(edit @held, []) {
+    code = @answers.get(mail.to) else 250
+    if code == 550 or (code == 450 and @day - mail.day >= 3) {
+      @given_up.push(mail.number)
+      if @is_waiting and @latest == mail { told.push(mail.to) }
+    } else if code == 450 {
+      @held.push(mail)
+    }
+  }
+
+  told
+}
+
+fn Model.labels(self) -> List<Text> {
+  if not @is_waiting { return [] }
+  if @latest is some(mail) and @given_up.has(mail.number) { [not_emailed] } else { ["Waiting"] }
+}
+
+type Seed = Int where 0 <= it < 24
+
+test "a request says that it couldn't be emailed exactly when its latest mail was given up" (
+  seed: Seed,
+) with test_tabs {
+  set_time_limit(5m)
+  play(() => {
+    scene = ann_has_applied()
+    var rng = random.new(seed), model = Model {}
+    for _ in 0..30 {
+      (name, since) = (if rng.below(2) == 0 { "kim" } else { "kim+work" }, checkpoint())
+      (address, waiting) = (address_of(name), copy scene.file().referees)
+      match rng.below(8) {
+        0 | 1 => {
+          code = [250, 450, 450, 550][rng.below(4)]
+          relay_answers(name, code)
+          model.answers[address] = code
+        }
+        2 | 3 => {
+          move_clock(24h)
+          model.day += 1
+        }
+        4 => {
+          kill()
+          start([])
+        }
+        5 if model.is_waiting => {
+          if scene.ann.post_call(Server.referees.remind(waiting[0].id)).status() == 200 {
+            model.mail(waiting[0].email)
+          }
+        }
+        _ if model.is_waiting => {
+          scene.ann.send(Server.referees.withdraw(waiting[0].id))
+          model.is_waiting = false
+        }
+        else => {
+          asking = Server.referees.ask(scene.file_id, nomination_of(name))
+          model.is_waiting = scene.ann.post_call(asking).status() == 200
+          is_repeat = model.latest is some(last) and last.to == address and last.day == model.day
+          if model.is_waiting and not is_repeat { model.mail(address) }
+        }
+      }
+
+      wait(15m)  // so that each mail is tried again
+      (told, mails) = (model.try_all(), since.outgoing_calls("MAIL ann@example.com"))
+      expect labels(scene) == model.labels()
+      expect mails.size == told.size and told.all(to => mails[0].contains(to))
+    }
   })
 }
 
