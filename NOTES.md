@@ -46,6 +46,7 @@ About mail and addresses:
 
 22. A referee's mail is the same whatever the applicant's note says, if there is one, and whatever name she gave them.
 23. An address typed on any screen is never saved, mailed or signed in as another mailbox. So straße.example is xn--strae-oqa.example, and never strasse.example.
+24. In an open file, no request says "Waiting" once its latest mail has been given up.
 
 ## Other rules
 - A scholarship requires 1 to 6 kinds of reference, with different names, and 1 to 3 of each. Its deadline can't be set to a day that's over.
@@ -60,6 +61,8 @@ About mail and addresses:
 - Requests, corrections and reminders count toward the 60 mails, and withdrawing gives none back. A move that would send the 61st is refused, saying how long to wait. One that sends no mail is neither counted nor refused. There's no limit across mailboxes.
 - A mail counts from the move that causes it. So after a long outage of the relay, more than a day's mail can go out together.
 - A request or a reminder begins "Hello,", even one that an earlier release queued. If there's a note, it says that that's on the request's screen. The applicant's own name has a space for each run of white space or control characters, which include marks that turn text around, and none at its ends.
+- Once a waiting request's latest mail is given up, the applicant and the office see "Couldn't be emailed", and she gets one mail with the address. It's otherwise a waiting request, with the same limits, and its referee still sees "Waiting for you". A newer mail clears the label as soon as it's queued, and an older mail's failure changes nothing.
+- If that mail is given up while the request is withdrawn or the file is closed, the applicant gets no mail. The label shows once she asks again without a new mail, or the file opens again. One that showed before the file closed stays.
 - The kind that an applicant asks for is only a suggestion. The referee's ticks decide.
 - Until the file closes, a referee can revise their statement and ticks, or write after declining. Taking a tick away can make a complete file incomplete.
 - A statement has up to 10,000 characters.

@@ -90,7 +90,7 @@ The proofs are about the server, and not the page. They cover calls that return,
 - Data that already has an applicant in the office still starts, and they keep their role until an admin demotes or disables them. Their own statements and history stay sealed from their mailbox. But until then they can read and rule on their rivals' files and move a scholarship's deadline, and as an admin they could let in an unrelated address of their own. So after upgrading, look on the People screen for staff and admins marked "Has applied".
 - ADMIN_EMAIL adds an admin without asking whether their mailbox has applied, so it too can put an applicant in the office, under a +tag.
 - Finding has no index, so it reads all of a scholarship's statements, and does so again after each save while results are on someone's screen. For 150 files that takes about 30 ms with 3 statements of 4,000 characters each, and 1.5 s with 30 of the largest each. The server stops any request after 10 s of CPU time.
-- A mail is given up if the relay says that its address is bad, or hasn't taken it after three days. Only the server's log says so, and the applicant still sees that referee as "Waiting".
+- A mail is given up if the relay says that its address is bad, or hasn't taken it after three days. For a referee's mail, the applicant is told. For any other, only the server's log says so. A bounce after the relay has taken a mail isn't seen, so that request still says "Waiting".
 - Statements and reasons aren't encrypted on the server's disk.
 
 ## Reading the code

@@ -1,5 +1,6 @@
 // A file as its applicant sees it. The office sees all of this too.
 import ../share/exclusion { Exclusion }
+import ../share/terms { Terms }
 import ./coverage { Coverage }
 import ./matching { Holders, Puzzle }
 import ./scholarships { Scholarship }
@@ -15,6 +16,7 @@ pub data Referee {
   status: Status,
   exclusion: Exclusion,
   may_be_mailed: Bool,
+  has_failed_mail: Bool,
 }
 
 pub data ApplicantFile {
@@ -51,17 +53,25 @@ pub fn shown(db: State, id: Str, application: Application, now: Moment) -> Appli
     }
   }
 
+  // In an open file, a request shows a failure exactly when one is saved for its latest mail.
+  claim if succeeds and result.scholarship.is_open {
+    every referee in result.referees { referee.has_failed_mail == has_failed(db, referee.id) }
+  }
+
   (requests, actual) = (requests_in(db, id), puzzle(db, id, application))
   hoped_for = Puzzle {
     ..actual,
     ticks: requests.map(((request_id, request)) => likely_ticks(db, request_id, request)),
   }
 
+  scholarship = scholarships.shown_for_file(db, id, application, now)
   ApplicantFile {
     id,
     applicant: db.applicant_of(application).name,
-    scholarship: scholarships.shown_for_file(db, id, application, now),
-    referees: requests.map(((request_id, request)) => Referee(db, request_id, request, now)),
+    referees: requests.map(
+      ((request_id, request)) => Referee(db, request_id, request, scholarship.terms, now)
+    ),
+    scholarship,
     coverage: coverage.of(actual),
     unasked: coverage.missing_kinds(hoped_for),
   }
@@ -82,6 +92,12 @@ spec fn has_ticked(db: State, request_id: Str, file_id: Str, kind: Str) -> Bool 
     and request.file_id == file_id
     and request.status is :answered(answer)
     and answer.ticks.has(kind)
+}
+
+pub spec fn has_failed(db: State, request_id: Str) -> Bool {
+  db.requests.row(request_id) is some(request)
+    and db.failed_mails.row(request_id) is some(failed)
+    and (failed.mail.to, failed.mail.queued_at) == (request.email, request.mailed_at)
 }
 
 spec fn is_excluded(db: State, request_id: Str, kind: Str) -> Bool {
@@ -148,7 +164,7 @@ pub fn requests_in(db: State, id: Str) -> List<(Text, Request)> {
   requests.filter(((_, request)) => request.status is not :withdrawn)
 }
 
-fn Referee.new(db: State, id: Str, request: Request, now: Moment) -> Referee {
+fn Referee.new(db: State, id: Str, request: Request, terms: Terms, now: Moment) -> Referee {
   Request { name, email, asked_as, asked_at, status, .. } = request
   Referee {
     id,
@@ -159,6 +175,9 @@ fn Referee.new(db: State, id: Str, request: Request, now: Moment) -> Referee {
     status,
     exclusion: db.exclusion_of(id),
     may_be_mailed: request.may_be_mailed(now),
+
+    // A closed file doesn't change, so a failure that came since only shows if it opens again.
+    has_failed_mail: db.mail_given_up_at(id, request) is some(at) and terms.is_open(min(at, now)),
   }
 }
 

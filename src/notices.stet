@@ -2,6 +2,7 @@
 // in a crash. Nothing here is given a statement's text, a ruling's reason or who ruled.
 import error
 import json { Json }
+import logging
 import smtp
 import unicode
 import server/backend { Tx }
@@ -13,7 +14,9 @@ import ./coverage { Coverage }
 import ./files { ApplicantFile }
 import ./mail_settings { Mailer }
 import ./scholarships { Scholarship }
-import ./state { database, Application, Message, Request, Ruling, State, UserName }
+import ./state {
+  database, Application, FailedMail, Mailing, Message, Request, Ruling, State, UserName,
+}
 
 // The mail ends with a link to /`screen`/`id`. With `adds_standing`, it first says how the file
 // `id` stands, and with `adds_closing` too, when that closes. Those are looked up as it's sent,
@@ -29,6 +32,8 @@ data Notice {
 }
 
 Notice is Json { is_saved = true }
+
+fn Notice.is_for_referee(self) -> Bool { @screen == "requests" }
 
 data Notices {}
 
@@ -165,12 +170,47 @@ fn what_changed(db: State, ruling: Ruling) -> Text {
   }
 }
 
+// Saves that this mail was given up, if it's the request's latest. A withdrawn request or a closed
+// file may come back, so it's saved for those too, but the applicant isn't told.
+fn save_failure(edit db: State, edit tx: Tx, request_id: Str, mailing: Mailing) {
+  spec is_latest = (old db).requests.row(request_id)?.latest_mail() == mailing
+  claim if is_latest { files.has_failed(db, request_id) } else { identical(db, old db) }
+  claim tell_of_failure.calls.size
+    <= if is_latest and not files.has_failed(old db, request_id) { 1 } else { 0 }
+
+  request = db.requests.get(request_id) else panic("a request is never removed")
+  if request.latest_mail() != mailing or db.mail_given_up_at(request_id, request) is not none {
+    return
+  }
+
+  db.failed_mails.put(request_id, FailedMail { mail: mailing, given_up_at: tx.now })
+  terms = access.file_terms(db, request.file_id, db.application_of(request)) catch _ {
+    panic("a scholarship with applicants is never removed")
+  }
+
+  if request.status is :waiting and terms.is_open(tx.now) { tell_of_failure(db, edit tx, request) }
+}
+
+fn tell_of_failure(db: State, edit tx: Tx, request: Request) {
+  claim never uses private_rows.read_as
+
+  subject: Text = "We couldn't email your request to {request.email}"
+  Notices {}.add(edit tx, request.file_id, Notice {
+    to: db.applicant_of(db.application_of(request)).email,
+    subject,
+    text: "{subject}. Please check that address, or ask someone else.",
+    screen: "files",
+    id: request.file_id,
+    adds_standing: true,
+  })
+}
+
 // An earlier release began a referee's mail with "Dear", and put the applicant's words in it. One
 // of those may still be waiting for the relay.
 fn Notice.without_her_words(self, db: State) -> Notice {
   claim never uses private_rows.read_as
 
-  if @screen != "requests" or not @text.starts_with("Dear ") { return self }
+  if not @is_for_referee() or not @text.starts_with("Dear ") { return self }
   request = db.requests.get(@id) else panic("a request is never removed")
   is_reminder = @subject.starts_with("Reminder: ")
   for_referee(db, @id, Request { ..request, email: @to }, is_reminder) catch _ {
@@ -214,10 +254,27 @@ pub fn send_queued() {
 
   // A file's mails go one at a time, so that a slow one can't be overtaken once it's worded.
   options = jobs.Options { max_concurrent_per_owner: 1 }
-  Notices {}.run_calls(database, :one_peer, job => send(mailer, site_url, job), options: options)
+  Notices {}.run(
+    database,
+    :one_peer,
+    job => send(mailer, site_url, job),
+    save_outcome,
+    options: options,
+  )
 }
 
-fn send(mailer: Mailer, site_url: Href, job: jobs.Job<Notice>) {
+// The queue tells nobody when it gives a job up, so a referee's mail ends with an answer instead.
+type Outcome = sent | given_up(Mailing)
+
+fn save_outcome(edit db: State, edit tx: Tx, notice: Notice, outcome: Outcome) {
+  if outcome is :given_up(mailing) { save_failure(edit db, edit tx, notice.id, mailing) }
+}
+
+fn mailing_of(job: jobs.Job<Notice>) -> Mailing {
+  Mailing { to: job.value.to, queued_at: job.added_at }
+}
+
+fn send(mailer: Mailer, site_url: Href, job: jobs.Job<Notice>) -> Outcome {
   notice = job.value.without_her_words(database.state())
   address =
     smtp.Address.parse_international(notice.to) else fail jobs.give_up(error.other("bad address"))
@@ -229,5 +286,13 @@ fn send(mailer: Mailer, site_url: Href, job: jobs.Job<Notice>) {
     text: "{notice.worded(database.state(), Clock.now())}\n\n{link}\n",
   }
 
-  jobs.require_sent(mail.try_send_smtp(mailer.relay, job.idempotency_key, message))
+  verdict = mail.try_send_smtp(mailer.relay, job.idempotency_key, message)
+  jobs.require_sent(verdict) catch e {
+    is_final = job.is_last_try or verdict is :give_up(_, _)
+    if not (is_final and notice.is_for_referee()) { fail e }
+    logging.error("gave up on a mail to a referee: {e}")
+    return :given_up(mailing_of(job))
+  }
+
+  :sent
 }

@@ -429,6 +429,66 @@ test "an older mail's failure changes nothing" with test_tabs {
   })
 }
 
+test "a failure in a closed file sends no mail, and shows once the file opens again"
+    with test_tabs {
+  play(() => {
+    scene = ann_has_applied()
+    relay_answers("tmo", 550)
+    relay_answers("kim", 450)
+    _ = (ann_asks(scene, "tmo"), ann_asks(scene, "kim"))
+    scene.pass_deadline()
+    since = checkpoint()
+    relay_answers("kim", 550)
+    wait(20m)
+    expect labels(scene) == [not_emailed, "Waiting"]
+    scene.set_terms(usual_terms)
+    expect labels(scene) == [not_emailed, not_emailed] and mail_count("ann", since) == 0
+  })
+}
+
+test "a referee who has answered by the time that their mail fails is left as they are"
+    with test_tabs {
+  play(() => {
+    (scene, tom, eve) = (ann_has_applied(), joined("tom"), joined("eve"))
+    for name in ["tom", "eve"] { relay_answers(name, 450) }
+    tom.send(Server.statements.send(ann_asks(scene, "tom"), as_teacher))
+    eve.send(Server.statements.decline(ann_asks(scene, "eve")))
+    wait(20s)
+    since = checkpoint()
+    for name in ["tom", "eve"] { relay_answers(name, 550) }
+    wait(20m)
+    expect since.was_logged("the mail was refused")
+    expect labels(scene) == ["Received", "Declined"] and mail_count("ann", since) == 0
+  })
+}
+
+test "a correction that races the refusal of the first address says Waiting" with test_tabs {
+  play(() => {
+    scene = ann_has_applied()
+    relay_answers("kim+wrok", 550)
+    simulate(only: [], () => {
+      scene.ann.send(Server.referees.withdraw(ann_asks(scene, "kim+wrok")))
+      _ = ann_asks(scene, "kim")
+      wait(20s)
+    })
+
+    expect labels(scene) == ["Waiting"]
+  })
+}
+
+test "a kill at any moment loses neither the failure nor the mail about it" with test_tabs {
+  delay = each(0ms, 2ms, 5ms, 10ms, 20ms, 50ms)
+  play(() => {
+    (scene, since) = (ann_has_applied(), checkpoint())
+    relay_answers("tmo", 550)
+    scene.ann.send(Server.referees.ask(scene.file_id, nomination_of("tmo")))
+    wait(delay)
+    kill()
+    start([])
+    expect last_mail("ann", since).contains("tmo@example.com") and labels(scene) == [not_emailed]
+  })
+}
+
 // ## Against a plain model
 
 // A mail that the relay hasn't taken or refused yet. `number` counts the request's mails.
@@ -516,9 +576,12 @@ test "a request says that it couldn't be emailed exactly when its latest mail wa
 
       wait(15m)  // so that each mail is tried again
       (told, mails) = (model.try_all(), since.outgoing_calls("MAIL ann@example.com"))
-      expect labels(scene) == model.labels()
+      expect scene.file().referees.map(it => it.has_failed_mail)
+        == model.labels().map(it => it == not_emailed)
       expect mails.size == told.size and told.all(to => mails[0].contains(to))
     }
+
+    expect labels(scene) == model.labels()
   })
 }
 

@@ -104,6 +104,12 @@ pub fn mails_are_within_the_allowance(before: State, after: State, tx: Tx) -> Bo
   })
 }
 
+pub fn only_latest_mails_fail(before: State, after: State) -> Bool {
+  after.failed_mails.all_changes(before.failed_mails, (id, _, now) => {
+    now is some(failed) and after.requests.get(id)?.latest_mail() == failed.mail
+  })
+}
+
 pub fn only_referees_write_statements(before: State, after: State, tx: Tx) -> Bool {
   after.statements.all_changes(before.statements, (id, _, now) => {
     now?.owner == tx.user_id

@@ -93,6 +93,14 @@ pub fn Request.recent_mails(self, now: Moment) -> List<Moment> {
   (@earlier_mails + [@mailed_at]).filter(at => now < at + 24h)
 }
 
+// One of a request's mails. It never has two to one address in a day, so this tells them apart.
+pub data Mailing { to: Text, queued_at: Moment }
+
+pub fn Request.latest_mail(self) -> Mailing { Mailing { to: @email, queued_at: @mailed_at } }
+
+// A mail that the relay refused, or hadn't taken after three days.
+pub data FailedMail { mail: Mailing, given_up_at: Moment }
+
 pub data RequestIndexes {
   file: store.Index<Text>,
   email: store.Index<Text>,
@@ -140,6 +148,9 @@ pub type State {
   // By request id. These are kept apart from the requests, which referees see and change.
   pub exclusions: store.Table<Text, Exclusion> = store.Table(),
 
+  // By request id. These are kept apart too, since a mail can fail once its file has closed.
+  pub failed_mails: store.Table<Text, FailedMail> = store.Table(),
+
   // The date that the office has given a file, by its id.
   pub own_dates: store.Table<Text, time.Date> = store.Table(),
 
@@ -164,6 +175,12 @@ pub fn State.applicant_of(self, application: Application) -> Profile {
 
 pub fn State.exclusion_of(self, request_id: Str) -> Exclusion {
   @exclusions.get(request_id) else Exclusion {}
+}
+
+// When this request's latest mail was given up, or none if it hasn't been.
+pub fn State.mail_given_up_at(self, request_id: Str, request: Request) -> Moment? {
+  failed = try @failed_mails.get(request_id)
+  if failed.mail == request.latest_mail() { failed.given_up_at } else { none }
 }
 
 pub fn State.is_own_mailbox(self, user_id: Str, address: Str) -> Bool {
@@ -244,6 +261,7 @@ pub State is saved_state.Stored {
       statements: _,
       readings: _,
       exclusions: _,
+      failed_mails: _,
       own_dates: _,
       history: _,
     } = after
@@ -314,6 +332,12 @@ pub State is saved_state.Stored {
       rules.mails_are_within_the_allowance(before, after, tx),
     )
     proved require within_allowance
+
+    only_the_latest = tx.keeps_rule(
+      "only the failure of a request's latest mail is saved, and none is removed",
+      rules.only_latest_mails_fail(before, after),
+    )
+    proved require only_the_latest
 
     by_the_referee = tx.keeps_rule(
       "only its referee writes a statement, and nobody removes one",

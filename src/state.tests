@@ -217,6 +217,23 @@ test "a mailbox causes at most 60 mails in 24 hours, and can always make a move 
   expect (tx.broken_rule is none) == (count < 60 or age == 24h or not is_mailed)
 }
 
+test "only the failure of a request's latest mail is saved, and none is removed" {
+  latest = request_to("tom").latest_mail()
+  for mail in [
+    latest,
+    Mailing { ..latest, to: "tom+wrok@example.com" },
+    Mailing { ..latest, queued_at: in_time - 24h },
+  ] {
+    failed = FailedMail { mail, given_up_at: too_late }
+    expect is_allowed("", too_late, db => db.failed_mails.put("toms", failed)) == (mail == latest)
+  }
+
+  var before = sample_state(), tx = saved_state.fake_tx("ann", in_time)
+  before.failed_mails.put("toms", FailedMail { mail: latest, given_up_at: in_time })
+  saved_state.run_rules(before, sample_state(), edit tx)
+  expect tx.broken_rule is not none
+}
+
 // ## Rulings
 
 // Returns whether the rules let someone at `name`'s address make this edit, after the deadline and

@@ -44,6 +44,7 @@ view LatestNews(referee: Referee) {
 
 view StatusBadge(referee: Referee) {
   match referee.status {
+    :waiting if referee.has_failed_mail => <span class="badge danger">"Couldn't be emailed"</span>
     :waiting => <span class="badge warning">"Waiting"</span>
     :answered(_) => <span class="badge success"><Icon name={icons.lock}/>"Received"</span>
     :declined => <span class="badge">"Declined"</span>
