@@ -63,6 +63,7 @@ About mail and addresses:
 - A request or a reminder begins "Hello,", even one that an earlier release queued. If there's a note, it says that that's on the request's screen. The applicant's own name has a space for each run of white space or control characters, which include marks that turn text around, and none at its ends.
 - Once a waiting request's latest mail is given up, the applicant and the office see "Couldn't be emailed", and she gets one mail with the address. It's otherwise a waiting request, with the same limits, and its referee still sees "Waiting for you". A newer mail clears the label as soon as it's queued, and an older mail's failure changes nothing.
 - If that mail is given up while the request is withdrawn or the file is closed, the applicant gets no mail. The label shows once she asks again without a new mail, or the file opens again. One that showed before the file closed stays.
+- A mail that an earlier release gave up is treated as given up when this one starts, if that's within 30 days. There's no record of older ones.
 - The kind that an applicant asks for is only a suggestion. The referee's ticks decide.
 - Until the file closes, a referee can revise their statement and ticks, or write after declining. Taking a tick away can make a complete file incomplete.
 - A statement has up to 10,000 characters.

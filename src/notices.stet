@@ -9,6 +9,8 @@ import server/backend { Tx }
 import server/jobs
 import server/mail
 import server/private_rows
+import server/rules { no_caller }
+import server/store
 import ./access
 import ./coverage { Coverage }
 import ./files { ApplicantFile }
@@ -246,6 +248,19 @@ fn standing(found: Coverage) -> Text {
   missing: Text = "still missing: {found.missing.join(", ")}"
   if found.also_helpful.is_empty() { return missing }
   "{missing}. Another {found.also_helpful.join(" or ")} would help too"
+}
+
+// An earlier release left the mails that it gave up in the queue, which keeps them for 30 days.
+pub fn save_earlier_failures() {
+  given_up = store.read_state(database.jobs(), all => {
+    all.stuck(Notices {}, most: all.count(Notices {}) + all.count_given_up(Notices {}))
+      .filter(job => job.is_given_up and job.value.is_for_referee())
+      .map(job => (copy job.value.id, mailing_of(job)))
+  })
+
+  for (request_id, mailing) in given_up {
+    database.change(no_caller(), (db, tx) => save_failure(edit db, edit tx, request_id, mailing))
+  }
 }
 
 // Sends until the server stops. account_mail logs what's wrong with the settings.

@@ -20,8 +20,8 @@ def wait_for_log(pattern):
     raise SystemExit(f"The server never logged {pattern}")
 
 
-def start_server():
-    settings = {"SMTP": "log", "ADMIN_EMAIL": "admin@example.com", "ADMIN_PASSWORD": PASSWORD}
+def start_server(**more):
+    settings = {"SMTP": "log", "ADMIN_EMAIL": "admin@example.com", "ADMIN_PASSWORD": PASSWORD} | more
     with open("server.log", "w") as log:
         return subprocess.Popen(
             [os.environ["PROGRAM"]], env=os.environ | settings, stdout=log, stderr=log
