@@ -103,6 +103,26 @@ test "case is ignored, and everything else has to match as typed" {
   })
 }
 
+test "a straight quote finds a curly one and the other way round, each shown as it was written" {
+  play(() => {
+    (scene, dana) = (ann_has_applied(), invited("dana", :staff).0)
+    _ = says(scene, joined("tom"), "tom", "Teacher", `She’s a “natural” leader.`)
+    _ = says(scene, joined("eve"), "eve", "Employer", `She's a "natural" cook.`)
+    _ = says(scene, joined("cal"), "cal", "Community member", "A good neighbor.")
+    for phrase in [`she's`, `SHE’S`] {
+      expect findings(dana, scene, phrase).shown.map(hit => marked(hit.excerpt))
+        == [`[She's] a "natural" cook.`, `[She’s] a “natural” leader.`]
+    }
+
+    for phrase in [`"natural"`, `“natural”`] {
+      expect findings(dana, scene, phrase).shown.map(hit => marked(hit.excerpt))
+        == [`She's a ["natural"] cook.`, `She’s a [“natural”] leader.`]
+    }
+
+    for phrase in [`shes`, `'natural'`] { expect findings(dana, scene, phrase) == nothing_found }
+  })
+}
+
 test "the server refuses a phrase of the wrong length, and anyone outside the office" {
   play(() => {
     case = harbor()
