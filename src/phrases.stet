@@ -43,13 +43,20 @@ pub spec fn Excerpt.highlights(self, phrase: Str) -> Bool {
   plain_form(@found.char_list()) == plain_form(unicode.trim(phrase).char_list())
 }
 
-// The characters with their case folded, letter for letter, and a space for each run of white
-// space.
+// The characters with their case folded, letter for letter, their quotes straight, and a space for
+// each run of white space.
 spec fn plain_form(chars: [Char]) -> [Char] {
   last = chars.last() else return []
   earlier = plain_form(chars[..chars.size - 1])
   if is_in_a_run(chars, chars.size - 1) { return earlier }
-  earlier + [if last.is_space() { ' ' } else { unicode.fold_char(last) }]
+  earlier + [counts_as(last)]
+}
+
+spec fn counts_as(char: Char) -> Char {
+  if char.is_space() { return ' ' }
+  if char == '‘' or char == '’' { return '\'' }
+  if char == '“' or char == '”' { return '"' }
+  unicode.fold_char(char)
 }
 
 spec fn is_in_a_run(chars: [Char], at: Int) -> Bool {

@@ -45,17 +45,25 @@ test "a phrase has 2 to 100 characters, between the white space at its ends" {
 // ## Against a plain model
 
 // Some of these change their length in bytes when their case is folded.
-table Piece | written: Str | same_as: Str {
-  small_e   | "é"          | "é"
-  capital_e | "É"          | "é"
-  bare_e    | "e"          | "e"
-  k         | "k"          | "k"
-  kelvin    | "\u{212a}"   | "k"
-  dotted_i  | "İ"          | "İ"
-  cap       | "🎓"         | "🎓"
-  space     | " "          | " "
-  line      | "\n"         | " "
-  wide      | "\u{3000}"   | " "
+table Piece    | written: Str | same_as: Str {
+  small_e      | "é"          | "é"
+  capital_e    | "É"          | "é"
+  bare_e       | "e"          | "e"
+  k            | "k"          | "k"
+  kelvin       | "\u{212a}"   | "k"
+  dotted_i     | "İ"          | "İ"
+  cap          | "🎓"         | "🎓"
+  single       | "'"          | "'"
+  left_single  | "‘"          | "'"
+  right_single | "’"          | "'"
+  double       | `"`          | `"`
+  left_double  | "“"          | `"`
+  right_double | "”"          | `"`
+  low_double   | "„"          | "„"
+  prime        | "′"          | "′"
+  space        | " "          | " "
+  line         | "\n"         | " "
+  wide         | "\u{3000}"   | " "
 }
 
 fn written(pieces: [Piece]) -> Text { pieces.map(it => Text(it.written)).join("") }
@@ -83,12 +91,23 @@ fn slow_excerpt(text: [Piece], phrase: [Piece]) -> Excerpt? {
   none
 }
 
+test "one piece finds another exactly when they mean the same" {
+  for piece in Piece.all {
+    for sought in Piece.all {
+      expect excerpt("a{piece.written}b", "a{sought.written}b")?.found
+        == if piece.same_as == sought.same_as { some("a{piece.written}b") } else { none }
+    }
+  }
+}
+
 type Few = List<Piece> where it.size <= 12
 
 test "an excerpt is the one that a plain search gives" (left: Few, phrase: Few, right: Few) {
   if meaning(phrase).is_empty() { return }
   padding = List.filled(each(0, 55), Piece.cap)
-  for middle in [phrase, phrase.reversed()] {
+  respelled =
+    phrase.map(piece => Piece.all.last_where(it => it.same_as == piece.same_as) else never)
+  for middle in [phrase, phrase.reversed(), respelled] {
     text = padding + left + middle + right + padding
     expect excerpt(written(text), written(phrase)) == slow_excerpt(text, phrase)
   }
