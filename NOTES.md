@@ -88,7 +88,7 @@ Rulings:
 Finding a phrase:
 - The office finds a phrase in one scholarship at a time, open or closed. It looks in every complete file but the person's own, including spares and what's set aside. In an incomplete file it looks only in a statement that they wrote themselves.
 - A phrase has 2 to 100 characters, once the white space at its ends is dropped. Any other is refused.
-- Case is ignored letter for letter, so É finds é, but SS doesn't find ß, nor i İ. Any run of white space counts as one space, including tabs and no-break spaces. Everything else must match as typed, even whether an accent is a character of its own, and may be part of a word.
+- Case is ignored letter for letter, so É finds é, but SS doesn't find ß, nor i İ. Any run of white space counts as one space, including tabs and no-break spaces. ‘ and ’ count as ', and “ and ” as ", in both the phrase and the statement, though an excerpt keeps the statement's own. Everything else must match as typed, even whether an accent is a character of its own, and may be part of a word.
 - Each statement is listed once, with its applicant, its writer's own name, a link to the file, and a label if it's set aside. Its excerpt is the first match, with up to 60 of the statement's characters on each side, and "…" where more was left out.
 - Results go by the applicant's name and then the referee's, ignoring case, and a tie in either goes by that person's address. Names are in a reader's order, with Émile among the E's and 2 before 10.
 - The counts of statements and files cover every match, and the first 50 are shown.

@@ -63,7 +63,7 @@ The proofs are about the server, and not the page. They cover calls that return,
 - Every result is a saved statement in that scholarship's files. It has the right file and applicant, the name that was saved with the statement, and a true label of whether it's set aside.
 - Its excerpt is the statement's own words: a stretch that matches the phrase, and 60 characters on each side, or all that there are. It says truly whether more was left out. That it's the first such stretch is only tested.
 - A statement is counted exactly when it contains the phrase and the person may read it, so a sealed one never is. That many results are sent, up to 50. Their order, that none is counted or listed twice, and the count of files are only tested.
-- Case is ignored letter for letter, by Stet's Unicode tables, and any run of white space is one space. Anything else has to match exactly, so a straight apostrophe doesn't find a curly one.
+- Case is ignored letter for letter, by Stet's Unicode tables, any run of white space is one space, ‘ and ’ count as ', and “ and ” as ". Anything else has to match exactly.
 
 **Applicants and the office** (src/rules.stet and src/people.stet):
 - No application is saved from a mailbox that has a staff or admin account. That disabled and invited accounts count is only tested.

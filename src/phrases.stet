@@ -1,4 +1,5 @@
-// Finds a phrase in a text, whatever its case and spacing, and quotes the words around it.
+// Finds a phrase in a text, whatever its case, spacing and curly quotes, and quotes the words
+// around it.
 part proofs/phrases
 
 import unicode
@@ -103,7 +104,11 @@ fn plain(chars: [Char]) -> Text {
     invariant folded.char_list() == plain_form(chars[..at])
 
     if adds_to_a_run(chars, at) { continue }
-    folded.push_char(if char.is_space() { ' ' } else { unicode.fold_char(char) })
+    folded.push_char(match char {
+      '‘' | '’' => '\''
+      '“' | '”' => '"'
+      else => if char.is_space() { ' ' } else { unicode.fold_char(char) }
+    })
   }
 
   folded
