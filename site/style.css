@@ -94,7 +94,7 @@ dialog.ruling { width: 32rem }
 
 @media (width < 40rem) {
   .background { order: -1 }
-  .people > li > .row { margin-inline-start: 3rem }
+  .people > li > .row { flex: 0 1 auto; flex-wrap: wrap; margin-inline-start: 3rem }
   .kind-fields { grid-template-columns: 1fr 5.5rem auto; padding-bottom: 1rem; border-bottom: 1px solid var(--border) }
   .kind-fields > :nth-child(2) { grid-area: 2 / 1 / auto / -1 }
 }

@@ -1,5 +1,6 @@
 import calls { Edit }
 import random
+import tasks
 import test_tabs { css, open_tab }
 import server/scenarios {
   Behavior, Checkpoint, OutgoingCall, PeerResponse, checkpoint, kill, last_as_reply, listen_at,
@@ -410,6 +411,42 @@ test "so does one that a three-day outage drops, whose referee can still write" 
     expect last_mail("ann", since).contains("tom@example.com")
     tom.send(Server.statements.send(id, as_teacher))
     expect labels(scene) == ["Received"]
+  })
+}
+
+test "an outage drops the requests of several files at once, and each applicant hears of hers"
+    with test_tabs {
+  set_time_limit(5m)
+  trouble = each(PeerResponse.down, :stall)
+  play(() => {
+    anns = ann_has_applied()
+    (names, scenes) =
+      (["ann", "bo", "cy"], [copy anns, also_applies(anns, "bo"), also_applies(anns, "cy")])
+    set_peer("smtp", trouble)
+    for referee in ["tom", "eve", "cal"] {
+      _ = tasks.map(scenes, scene => ann_asks(scene, referee))
+      wait(217s)
+    }
+
+    wait(120h)  // The three days count from a mail's first try, which a stalled relay puts off.
+    since = checkpoint()
+    set_peer("smtp", :ok)
+    wait(30m)
+    for scene in scenes { expect labels(scene) == [not_emailed; 3] }
+    expect names.map(name => mail_count(name, since)) == [3, 3, 3] and mailed(since).size == 9
+  })
+}
+
+test "the label fits a narrow phone, beside both buttons" with test_tabs {
+  play(() => {
+    scene = ann_has_applied()
+    relay_answers("tmo", 550)
+    _ = ann_asks(scene, "tmo")
+    wait(24h)
+    tab = scene.ann.open_tab("/files/{scene.file_id}")
+    tab.resize(320, 800)
+    expect tab.is_visible(not_emailed) and tab.is_visible("Remind tmo")
+    expect not tab.overflows_horizontally(css("html"))
   })
 }
 
