@@ -1,13 +1,13 @@
 # Notes
 
 ## Open questions
-- Should "Find in statements" look in incomplete files too? The ticket says "the statements in that scholarship's files", but an excerpt, or even a count, would break rules 1 and 8. So it only looks in the statements that the person asking may read, and the screen says so. Looking further would take a change to rule 8.
+- An applicant's own name is still in a referee's mail, so it can hold up to 100 characters of her choosing, such as a link. It's on one line, at the start of the subject and of our sentence. Should a name that looks like a link be refused?
 
 ## Rules that always hold
 Who may see and do what:
 - **A visitor** can only sign in, join or reset a password.
 - **An applicant** is any member who applies. They see their own files, and name, remind and withdraw their own referees.
-- **A referee** is whoever signs in with an address that an applicant named. They see the requests made to them and their own statements, and nothing of the other referees.
+- **A referee** is whoever signs in with an address that an applicant named, in either form of its domain. They see the requests made to them and their own statements, and nothing of the other referees.
 - **The office** is the staff and admins. It sets up scholarships, follows every file, and reads the complete ones. It can't write or change anyone else's statement. It makes *rulings* on any file, open or closed, complete or not: it strikes a tick, sets a statement aside, gives more time, or undoes one of those.
 
 From the brief:
@@ -101,6 +101,8 @@ The owner has decided these:
 - One person may apply twice, from a second account under a +tag, since siblings may share a parent's mailbox.
 - A referee's address has to be ASCII before the @, though an account's needn't be. So åsa@ can't be named, but someone at müller.example can, and can join by typing that.
 - A referee's ticks aren't confidential. The applicant sees them, and the referee is told so before sending.
+- Finding doesn't look in incomplete files, since an excerpt or a count would break rule 8.
+- Bringing a scholarship's deadline forward tells nobody.
 - The office can't read an incomplete file, even after the deadline. It sees who was asked and what's missing, and can extend the deadline or give that file more time.
 - Whoever invites a person chooses their name, for good, and it heads their statements. The first admin is always "Admin".
 - A half-written statement stays on the referee's device until they send it or their sign-in ends. If the session ends by itself, the next reload erases it, in case the applicant uses that computer too.

@@ -3,7 +3,7 @@
 A reference collector for a scholarship office, written in Stet.
 
 - **The office** sets up scholarships, each with a deadline and the kinds of reference that it requires. It follows every file, and reads the complete ones, in which it can also find a phrase. On a file's screen it can strike a wrong tick, set a statement aside or give that applicant more time, and undo each, always with a reason. Nobody in it can apply, and nobody who has applied can join it.
-- **Applicants** name their referees by email, and see who counts as what and which kind is still missing. They can never read a statement.
+- **Applicants** name their referees by email, and see who counts as what and which kind is still missing, and whom we couldn't email. They can never read a statement.
 - **Referees** sign in with the address that was named, write in confidence, and tick every way that they know the applicant. One who fits several kinds is shifted to wherever that helps.
 
 NOTES.md has the rules, and the owner's answers to what the brief left open.
@@ -14,10 +14,10 @@ NOTES.md has the rules, and the owner's answers to what the brief left open.
 
 Open http://127.0.0.1:8081, sign in as that admin and add a scholarship. Applicants and referees create their own accounts. Here their mail, with its codes and links, is printed and not sent. The People screen shows who has applied. There admins give colleagues the staff role, and can demote or disable each other.
 
-To check it, run `stet prove --thorough` and `stet test --thorough --scripts`. The tests and `--watch` need Node 22.15 or later, and the scripts in test/ need Python 3.9 or later.
+To check it, run `stet prove --thorough` and `stet test --thorough --scripts`. The tests and `--watch` need Node 22.15 or later, the tests that type addresses need Chromium, and the scripts in test/ need Python 3.9 or later.
 
 ## What's proved
-The proofs are about the server, and not the page. They cover calls that return, and take the word of Stet's store for what it holds. They say when the app asks for a mail, but not what it says or that it's sent. Two addresses have the same *mailbox* if they differ only in case, a +tag or the form of their domain, as müller.example and xn--mller-kva.example do. That a +tag is ignored is proved, and the rest of that is only tested.
+The proofs are about the server, and not the page. They cover calls that return, and take the word of Stet's store for what it holds. They say when the app asks for a mail, but not that it's sent, and little of what it says. Two addresses have the same *mailbox* if they differ only in case, a +tag or the form of their domain, as müller.example and xn--mller-kva.example do. That a +tag is ignored is proved, and the rest of that is only tested.
 
 **The matching** (src/matching.stet and src/coverage.stet), for any requirements and any ticks:
 - Each referee fills at most one requirement, and only of a kind that they ticked.
@@ -41,7 +41,7 @@ The proofs are about the server, and not the page. They cover calls that return,
 **That no query gives a statement or a reason away** (src/privacy.stet). A query is a call that only reads. Someone who may not read a statement, or an entry in a file's history, gets the same answers whatever it says and whoever ruled. That covers every query but the list of accounts, and a new one has to be added there by hand. It doesn't cover calls that save something, or how long a reply takes.
 
 **Every change that the server can save** (src/rules.stet). The store also checks these on every change. They don't cover rows that another release saved.
-- Only the referee who was named writes a statement, ticks or declines, and only the applicant asks or withdraws.
+- Only the referee who was named writes a statement, ticks or declines, and only the applicant asks or withdraws. Matching an account to the named address, in either form of its domain, is only tested.
 - A statement is never removed or moved to another file, and ticks are never saved without one.
 - Nobody names their own mailbox as a referee, or one mailbox twice in a file.
 - People apply only for themselves, and each account once for each scholarship.
@@ -69,16 +69,19 @@ The proofs are about the server, and not the page. They cover calls that return,
 - No application is saved from a mailbox that has a staff or admin account. That disabled and invited accounts count is only tested.
 - No promotion or invitation gives either role to a mailbox that has applied, from any of its accounts, unless it's a step down from admin. ADMIN_EMAIL isn't covered, as Limits says.
 
-**The mail to referees** (src/rules.stet, src/referees.stet and src/allowance.stet):
+**The mail to referees** (src/rules.stet, src/referees.stet, src/allowance.stet, src/notices.stet and src/files.stet):
 - Whenever a request is made or its address changes, the app asks for a mail to that exact address.
 - An applicant's mailbox causes at most 60 such mails and reminders in 24 hours, over all its accounts and files, and that limit refuses none before then. A mail counts from when it's asked for, and withdrawing gives none back. Picking out the mails of the last 24 hours is only tested.
+- A request or a reminder is worded the same whatever the applicant's note says, if there is one, and whatever name she gave the referee. That those words are what's sent, and that her own name is on one line, are only tested.
+- When a mail is reported as given up, that's saved if it's the request's latest, and otherwise nothing changes. Reporting it again asks for no second mail to the applicant. In an open file, the applicant and the office are sent that failure exactly while the mail is still the latest. That each mail that's given up is reported, and that she is then mailed, are only tested.
 
 ## What's only tested
-- That allowed calls succeed, that a revision saves what was typed, and that the office gets every statement in a complete file. Tests compare the server with plain models of one file, of who may apply or join the office, and of the mail to referees.
+- That allowed calls succeed, that a revision saves what was typed, and that the office gets every statement in a complete file. Tests compare the server with plain models of one file, of who may apply or join the office, and of the mail to referees and its failures.
 - That a ruling takes effect on just what it names, that one already in force is refused, and that a file can't be marked as read from before one. The model of a file has rulings too.
 - That no mutation gives a statement or a reason away. Tests play a scene with two different statements or revisions, and compare every reply to the applicant and another referee, to an applicant who is in the office, and to the office while the file is incomplete. Another does that with two reasons, for the applicant and a referee.
 - That finding changes nothing and sends no mail, though as a query it's given no way to edit the data or queue a mail. Which phrases are refused is only tested too. Tests compare excerpts with a slow, plain search.
 - That the right names and addresses are saved: the address that was confirmed, the name that the office typed in an invitation, and a writer's own name with their statement. Also that a file is sent with the right ones.
+- That a typed address is saved, mailed and signed in as its own mailbox. Tests type awkward domains into the forms in Chromium, the only real browser tried, and compare signing in, resetting and opening a request with a plain model.
 - That the applicant's and the office's lists leave out no file, and that a file's screen has just its own statements, and all of its history.
 - The office's totals and its "Counts as" labels, and whom an applicant has yet to ask.
 - Who may see a file or a request, that a request shows nothing of a ruling but the date, signing in, and who may give a role.
@@ -86,11 +89,13 @@ The proofs are about the server, and not the page. They cover calls that return,
 - All that the page shows, including who has applied, and races, lost replies and crashes.
 
 ## Limits
-- Addresses with different mailboxes count as different people, even Gmail addresses that differ only in dots, or the two forms of a domain that has symbols, such as ☃.net. So an applicant could pose as a referee, or read their file if such an account of theirs is let into the office.
+- Addresses with different mailboxes count as different people, even Gmail addresses that differ only in dots. So an applicant could pose as a referee, or read their file if such an account of theirs is let into the office.
 - Data that already has an applicant in the office still starts, and they keep their role until an admin demotes or disables them. Their own statements and history stay sealed from their mailbox. But until then they can read and rule on their rivals' files and move a scholarship's deadline, and as an admin they could let in an unrelated address of their own. So after upgrading, look on the People screen for staff and admins marked "Has applied".
 - ADMIN_EMAIL adds an admin without asking whether their mailbox has applied, so it too can put an applicant in the office, under a +tag.
 - Finding has no index, so it reads all of a scholarship's statements, and does so again after each save while results are on someone's screen. For 150 files that takes about 30 ms with 3 statements of 4,000 characters each, and 1.5 s with 30 of the largest each. The server stops any request after 10 s of CPU time.
 - A mail is given up if the relay says that its address is bad, or hasn't taken it after three days. For a referee's mail, the applicant is told. For any other, only the server's log says so. A bounce after the relay has taken a mail isn't seen, so that request still says "Waiting".
+- Bringing a scholarship's deadline forward tells nobody, so a referee who goes by the date in their mail may be too late.
+- An earlier release's page saved straße.example as strasse.example, and changed ς and joiners in a domain too. The app can't tell which addresses those were, so after upgrading, look for any on the People screen and among the referees.
 - Statements and reasons aren't encrypted on the server's disk.
 
 ## Reading the code
