@@ -153,5 +153,7 @@ pub fn finding_find(secret: Secret, staff: Staff, id: Text, phrase: Phrase) -> P
     fails nothing {
   claim result
 
-  secret.is_kept(User.of_staff(staff), db => finding.find(staff, db, id, phrase))
+  is_kept = secret.is_kept(User.of_staff(staff), db => finding.find(staff, db, id, phrase))
+  prove is_kept by { cases secret.other }
+  is_kept
 }

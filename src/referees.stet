@@ -36,7 +36,7 @@ export mutation ask(
   application = access.own_application(db, user, file_id)
   access.check_open(access.file_terms(db, file_id, application), tx.now)
   Nomination { name, asked_as, message, .. } = nomination
-  address = referee_address(nomination.email)
+  address = address_to_ask(nomination.email)
   check_nomination(db, application, asked_as, address)
 
   id = withdrawn_request_id(db, file_id, address) else new_request_id(db, edit tx, file_id)
@@ -105,7 +105,10 @@ fn check_allowance(db: State, application: Application, now: Moment) {
   )
 }
 
-fn referee_address(typed: Str) -> Text {
+fn address_to_ask(typed: Str) -> Text {
+  // With no claim here, the proofs about `ask` get lost in how the address is converted.
+  claim if succeeds { not result.is_empty() }
+
   address = Email.read(mailbox.in_ascii_form(typed)) else fail calls.invalid(
     "Enter an email address, such as ann@example.com, with no accents before the @.",
     field: "email",
