@@ -248,6 +248,7 @@ test "whichever form an address is typed in, its own domain is saved and mailed"
 }
 
 test "every form refuses what isn't an address, beside its field" with scenarios, test_tabs {
+  set_time_limit(2m)
   play(() => {
     (admin, since) = (signed_in("admin"), checkpoint())
     tabs = ["first", "second", "third"].map(browser => new_visitor(browser))

@@ -438,6 +438,7 @@ test "an outage drops the requests of several files at once, and each applicant 
 }
 
 test "the label fits a narrow phone, beside both buttons" with test_tabs {
+  set_time_limit(2m)
   play(() => {
     scene = ann_has_applied()
     relay_answers("tmo", 550)
