@@ -6,7 +6,7 @@ A reference collector for a scholarship office, written in Stet.
 - **Applicants** name their referees by email, and see who counts as what and which kind is still missing, and whom we couldn't email. They can never read a statement.
 - **Referees** sign in with the address that was named, write in confidence, and tick every way that they know the applicant. One who fits several kinds is shifted to wherever that helps.
 
-NOTES.md has the rules, and the owner's answers to what the brief left open.
+NOTES.md has the rules.
 
 ## Starting it
 
@@ -96,6 +96,7 @@ The proofs are about the server, and not the page. They cover calls that return,
 - A mail is given up if the relay says that its address is bad, or hasn't taken it after three days. For a referee's mail, the applicant is told. For any other, only the server's log says so. A bounce after the relay has taken a mail isn't seen, so that request still says "Waiting".
 - Bringing a scholarship's deadline forward tells nobody, so a referee who goes by the date in their mail may be too late.
 - An earlier release's page saved straße.example as strasse.example, and changed ς and joiners in a domain too. The app can't tell which addresses those were, so after upgrading, look for any on the People screen and among the referees.
+- An applicant's name isn't refused for looking like a link. It's in the subject and the first sentence of her referees' mail, so she can put up to 100 characters of her choosing there, on one line.
 - Statements and reasons aren't encrypted on the server's disk.
 
 ## Reading the code

@@ -22,7 +22,7 @@ pub data Secret { db: State, other: Wording }
 
 pub type Wording = statement(request_id: Text, Statement) | entry(file_id: Text, number: Int, Entry)
 
-// Rules 1, 8 and 18 in NOTES.md. This doesn't call access.stet, whose mistakes it would share.
+// Rules 1 to 3 in NOTES.md. This doesn't call access.stet, whose mistakes it would share.
 fn Secret.is_hidden_from(self, user: User) -> Bool {
   is_outsider = user.role < Role.staff.rank()
   match @other {
