@@ -1,8 +1,11 @@
 """Starts the built server and calls it, for the scripts in this folder."""
+import contextlib
 import http.cookiejar
 import json
 import os
+import pathlib
 import re
+import signal
 import subprocess
 import time
 import urllib.request
@@ -20,17 +23,33 @@ def wait_for_log(pattern):
     raise SystemExit(f"The server never logged {pattern}")
 
 
-def start_server(**more):
+def unpack(archive, into="."):
+    """Unpacks the data folder that an earlier release saved."""
+    pathlib.Path("data").mkdir(mode=0o700)
+    subprocess.run(["tar", "-xzf", pathlib.Path(__file__).with_name(archive), "-C", into], check=True)
+
+
+@contextlib.contextmanager
+def running_server(stopped_by=signal.SIGKILL, **more):
+    """Runs the server, with any more settings, until the end of a `with`."""
     settings = {"SMTP": "log", "ADMIN_EMAIL": "admin@example.com", "ADMIN_PASSWORD": PASSWORD} | more
     with open("server.log", "w") as log:
-        return subprocess.Popen(
+        server = subprocess.Popen(
             [os.environ["PROGRAM"]], env=os.environ | settings, stdout=log, stderr=log
         )
+    try:
+        wait_for_log("ready")
+        yield
+    finally:
+        server.send_signal(stopped_by)
+        server.wait()
 
 
 class Person:
+    """Someone is at example.com, unless their name is a whole address."""
+
     def __init__(self, name):
-        self.name, self.email = name, f"{name}@example.com"
+        self.name, self.email = name, name if "@" in name else f"{name}@example.com"
         cookies = urllib.request.HTTPCookieProcessor(http.cookiejar.CookieJar())
         self.opener = urllib.request.build_opener(urllib.request.ProxyHandler({}), cookies)
 
@@ -40,9 +59,17 @@ class Person:
         request = urllib.request.Request(address, json.dumps(arguments).encode(), headers)
         return json.loads(self.opener.open(request, timeout=60).read() or "null")
 
-    def join(self):
-        details = {"name": self.name, "email": self.email, "password": PASSWORD}
-        self.call("account/join", **details, code=None)
-        code = wait_for_log(rf'"{self.email}": "Your code to join"\n.* mail: +(\S+)\n')[1]
-        self.call("account/join", **details, code=code)
-        return self
+
+def joined(name):
+    person = Person(name)
+    details = {"name": name, "email": person.email, "password": PASSWORD}
+    person.call("account/join", **details, code=None)
+    code = wait_for_log(rf'"{person.email}": "Your code to join"\n.* mail: +(\S+)\n')[1]
+    person.call("account/join", **details, code=code)
+    return person
+
+
+def signed_in(name):
+    person = Person(name)
+    person.call("account/sign_in", email=person.email, password=PASSWORD)
+    return person

@@ -6,17 +6,10 @@ that she then corrected. Those to Tom and Lee are still queued, and Tom's has he
 The admin, Mia and Gil's invitation are saved at müller.example, and "second" at the admin's address
 in its other form.
 """
-import pathlib
-import subprocess
+import signal
 
-from built_server import PASSWORD, Person, start_server, wait_for_log
+from built_server import running_server, signed_in, unpack
 from relay import Relay
-
-
-def signed_in(address):
-    person = Person(address)
-    person.call("account/sign_in", email=address, password=PASSWORD)
-    return person
 
 
 def failures(applicant):
@@ -24,14 +17,9 @@ def failures(applicant):
     return [referee["email"] for referee in file["referees"] if referee["has_failed_mail"]]
 
 
-pathlib.Path("data").mkdir(mode=0o700)
-archive = pathlib.Path(__file__).with_name("data_before_failures.tar.gz")
-subprocess.run(["tar", "-xzf", archive], check=True)
-
+unpack("data_before_failures.tar.gz")
 relay = Relay({"lee@example.com": "550 5.1.1 no such user"})
-server = start_server(**relay.settings)
-try:
-    wait_for_log("ready")
+with running_server(stopped_by=signal.SIGTERM, **relay.settings):
     [toms] = relay.mails_to("tom@example.com", 1)
     assert toms.startswith("Hello,") and "left you a note" in toms and "ann.example" not in toms
     first, second = relay.mails_to("ann@example.com", 2)
@@ -45,19 +33,13 @@ try:
     invited = [person for person in admin.call("people/list") if person["is_invited"]]
     assert [(it["name"], it["email"]) for it in invited] == [("Gil", "gil@müller.example")]
 
-    # Another start tells her nothing again, so her next mail is the one about Eve.
-    server.terminate()
-    server.wait()
-    relay.answers["eve@example.com"] = "550 5.1.1 no such user"
-    server = start_server(**relay.settings)
-    wait_for_log("ready")
-    ann = signed_in("ann@example.com")
+# Another start tells her nothing again, so her next mail is the one about Eve.
+relay.answers["eve@example.com"] = "550 5.1.1 no such user"
+with running_server(**relay.settings):
+    ann = signed_in("ann")
     assert failures(ann) == ["tmo@example.com", "lee@example.com"]
     [file] = ann.call("applications/mine")
     nomination = {"name": "Eve", "email": "eve@example.com", "asked_as": "Teacher", "message": ""}
     ann.call("referees/ask", file_id=file["id"], nomination=nomination)
     assert "eve@example.com" in relay.mails_to("ann@example.com", 3)[2]
     assert failures(ann) == ["tmo@example.com", "lee@example.com", "eve@example.com"]
-finally:
-    server.kill()
-    server.wait()

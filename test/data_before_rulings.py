@@ -6,9 +6,8 @@ what that release sent the office for each.
 """
 import json
 import pathlib
-import subprocess
 
-from built_server import PASSWORD, Person, start_server, wait_for_log
+from built_server import running_server, signed_in, unpack, wait_for_log
 
 
 def only_adds_fields(now, was):
@@ -19,16 +18,11 @@ def only_adds_fields(now, was):
     return now == was
 
 
-pathlib.Path("data").mkdir(mode=0o700)
-archive = pathlib.Path(__file__).with_name("data_before_rulings.tar.gz")
-subprocess.run(["tar", "-xzf", archive], check=True)
+unpack("data_before_rulings.tar.gz")
 anns, bos = json.loads(pathlib.Path("dossiers.json").read_text())
 
-server = start_server()
-try:
-    wait_for_log("ready")
-    admin = Person("admin")
-    admin.call("account/sign_in", email=admin.email, password=PASSWORD)
+with running_server():
+    admin = signed_in("admin")
     for was in anns, bos:
         # The first has a new form, and the second depends on today's date.
         del was["version"]
@@ -44,6 +38,3 @@ try:
     assert admin.call("office/dossier", id=file_id)["file"]["coverage"]["missing"] == ["Employer"]
     wait_for_log("The office has struck the Employer tick from eve")
     assert "aunt" not in pathlib.Path("server.log").read_text()
-finally:
-    server.kill()
-    server.wait()

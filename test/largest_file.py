@@ -5,7 +5,7 @@ That's 18 required references and 30 referees, each with 10,000 four-byte charac
 office makes every ruling that it can, each with the longest reason, and then undoes them. It
 looks for the longest phrase too.
 """
-from built_server import PASSWORD, Person, start_server, wait_for_log
+from built_server import joined, running_server, signed_in
 
 KINDS = [f"Kind {number}" for number in range(6)]
 STATEMENT = "\U0001F393" * 10_000
@@ -21,12 +21,12 @@ def fill_file(office):
     kinds = [{"id": id, "name": name, "hint": "", "count": 3} for id, name in enumerate(KINDS)]
     terms = {"title": "Largest", "summary": "", "deadline": "9999-12-30", "kinds": kinds}
     scholarship_id = office.call("scholarships/add", terms=terms)
-    ann = Person("ann").join()
+    ann = joined("ann")
     file_id = ann.call("applications/start", scholarship_id=scholarship_id)
 
     for number in range(30):
         assert ann.call("applications/one", id=file_id)["coverage"]["missing"]
-        referee = Person(f"referee{number}").join()
+        referee = joined(f"referee{number}")
         nomination = {"name": referee.name, "email": referee.email, "asked_as": KINDS[0]}
         ann.call("referees/ask", file_id=file_id, nomination=nomination | {"message": ""})
         [request] = referee.call("statements/invitations")
@@ -52,18 +52,12 @@ def find(office, phrase):
     return office.call("finding/find", scholarship_id=scholarship["id"], phrase=phrase)
 
 
-server = start_server()
-try:
-    wait_for_log("ready")
-    office = Person("admin")
-    office.call("account/sign_in", email=office.email, password=PASSWORD)
+with running_server():
+    office = signed_in("admin")
     file_id = fill_file(office)
     made = rule_on_everything(office, file_id, is_undoing=False)
 
-    server.kill()
-    server.wait()
-    server = start_server()
-    wait_for_log("ready")
+with running_server():
     assert len(office.call("office/dossier", id=file_id)["file"]["coverage"]["missing"]) == 18
     assert find(office, STATEMENT[:100])["statement_count"] == 0
     made += rule_on_everything(office, file_id, is_undoing=True)
@@ -80,6 +74,3 @@ try:
     quotes = [[hit["excerpt"][part] for part in ("before", "found", "after")] for hit in hits]
     assert quotes == [["", STATEMENT[:100], STATEMENT[:60]]] * 30
     assert find(office, STATEMENT[:99] + "x")["statement_count"] == 0
-finally:
-    server.kill()
-    server.wait()

@@ -1,24 +1,13 @@
 #!/usr/bin/env python3
 """Starts the built server on data from the last release that let applicants into the office.
 
-In earlier_data.tar.gz, Ann is staff, and has a file that Tom's statement has completed.
+In data_with_applicant_in_office.tar.gz, Ann is staff, and Tom's statement has completed her file.
 """
-import pathlib
-import subprocess
+from built_server import running_server, signed_in, unpack
 
-from built_server import PASSWORD, Person, start_server, wait_for_log
-
-pathlib.Path("data").mkdir(mode=0o700)
-archive = pathlib.Path(__file__).with_name("earlier_data.tar.gz")
-subprocess.run(["tar", "-xzf", archive, "-C", "data"], check=True)
-
-server = start_server()
-try:
-    wait_for_log("ready")
-    admin, ann = Person("admin"), Person("ann")
-    for person in admin, ann:
-        person.call("account/sign_in", email=person.email, password=PASSWORD)
-
+unpack("data_with_applicant_in_office.tar.gz", into="data")
+with running_server():
+    admin, ann = signed_in("admin"), signed_in("ann")
     [file] = ann.call("applications/mine")
     [letter] = admin.call("office/dossier", id=file["id"])["letters"]
     own = ann.call("office/dossier", id=file["id"])
@@ -28,6 +17,3 @@ try:
     assert (listed["email"], listed["role"]) == (ann.email, "staff")
     admin.call("people/set_role", id=listed["id"], role="member")
     assert not ann.call("account/me")["is_office"]
-finally:
-    server.kill()
-    server.wait()
