@@ -4,7 +4,6 @@ import unicode
 import server/account as logins
 import server/backend { Password, Session, User }
 import server/members { Members }
-import ../share/joining { anyone_may_join }
 import ./access
 import ./account_mail
 import ./mailbox
@@ -55,8 +54,7 @@ export query me(user: User, db: State) -> Me {
 
 // The page calls this twice: the first call mails a code, and the second brings it. Without that, a
 // stranger could take someone's address, and be given their records by staff who go by it. The
-// function that's passed last runs in the transaction that adds the user. It can refuse them or
-// save rows.
+// profile is saved in the transaction that adds the account.
 export mutation join(
   edit session: Session,
   name: UserName,
@@ -66,7 +64,6 @@ export mutation join(
 ) by anyone {
   safe to repeat
 
-  if not anyone_may_join { fail calls.forbidden("You need an invitation to join.") }
   account_mail.check_can_send()
   backend.sign_up_with_code(
     edit session,
