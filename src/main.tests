@@ -4,7 +4,7 @@ import server/scenarios { run_command, send_sigterm, start_build }
 import ./account { joined, signed_in }  // so that stet eval has them
 import ./roles { Role }
 
-// Starts the server and runs a scene. Put any settings that the server needs here, as in "LIMIT=5".
+// Starts the server and runs a scene, with an admin and a relay that takes every mail.
 pub fn play(scene: fn()) {
   settings: [Str] = [
     "ADMIN_EMAIL=admin@example.com",
