@@ -3,18 +3,18 @@ import server/access_test { Customer }
 import server/scenarios { TestClient, anonymous, checkpoint, wait }
 import server/two_worlds { Worlds }
 import ../share/terms { Kind, Terms }
-import ./account { address_of, joined, mailed_code, signed_in }
+import ./applications { Scene, ann_has_applied }
 import ./finding
 import ./main { play, restart_with_role }
-import ./people { id_of, invited }
-import ./referees { ann_asks, nomination_of }
-import ./scholarships { usual_terms }
-import ./statements { Reference, as_teacher, writes }
-import ./applications { Scene, ann_has_applied }
 import ./office { also_applies }
+import ./people
+import ./referees { ann_asks, nomination_of }
 import ./reset
 import ./rulings { april }
+import ./scenes { address_of, id_of, invited, joined, mailed_code, signed_in }
+import ./scholarships { usual_terms }
 import ./state { Ruling }
+import ./statements { Reference, as_teacher, writes }
 
 // This fails if a user can see or change what's another's, or use what's only for staff. It finds
 // each export by itself. What's meant to be shared is listed.

@@ -1,5 +1,3 @@
-// Scenes get their users from `joined`, `signed_in` and `join_by_form`, and from people.tests.
-import smtp
 import test_tabs { BrowserTab, css, open_tab }
 import server/scenarios {
   Checkpoint, Reply, TestClient, anonymous, as_user, becomes_true, checkpoint, last_as_reply,
@@ -7,72 +5,13 @@ import server/scenarios {
 }
 import ./applications { Scene, ann_has_applied }
 import ./main { play }
-import ./people { id_of }
-import ./referees { ann_asks, mailed }
+import ./people
+import ./referees { ann_asks }
 import ./reset
+import ./scenes {
+  join_by_form, joined, mailed_code, post_join, recipients, saved_as, sign_in_by_form, signed_in,
+}
 import ./statements
-
-// Someone is at example.com, unless their name is a whole address.
-pub fn address_of(name: Str) -> Text {
-  if name.has('@') { name } else { "{name}@example.com" }
-}
-
-// `Server.FILE.NAME(…)` makes the call that the page would. A client's `send` sends it and returns
-// the result, or fails as it would on the page. `post_call` returns the whole reply.
-pub fn joined(name: Str) -> TestClient { joined_as(name, address_of(name)) }
-
-pub fn joined_as(name: UserName, address: Str) -> TestClient {
-  since = checkpoint()
-  _ = post_join(name, address, none)
-  as_user(address.strip_suffix("@example.com") else address)
-    .with_login(post_join(name, address, mailed_code(address, since)))
-}
-
-fn post_join(name: UserName, address: Str, code: Text?) -> Reply {
-  anonymous().post_call(Server.account.join(name, address, "a-password", code))
-}
-
-// A member who is saved with just this spelling, as an earlier release would save anyone. Only
-// ADMIN_EMAIL still does, so this restarts the server.
-pub fn saved_as(address: Str) -> TestClient {
-  start(["ADMIN_EMAIL={address}"])
-  admin = signed_in("admin")
-  admin.send(Server.people.set_role(id_of(admin, address), :member))
-  signed_in(address)
-}
-
-// Returns the code in the newest mail to them, which starts with that or with a link that ends in
-// it.
-pub fn mailed_code(name: Str, since: Checkpoint) -> Text {
-  address = smtp.Address.parse_international(address_of(name).lower_ascii()) else never
-  to_them: Text = "MAIL {address.with_ascii_domain().as_str()}"
-  expect becomes_true(20s, () => not since.outgoing_calls(to_them).is_empty())
-  line = copy last_as_reply(since.outgoing_calls(to_them)).body.lines()[0]
-  Text(line.cut('#').1 else line)
-}
-
-// The settings in `play` add an admin, who is `signed_in("admin")`.
-pub fn signed_in(name: Str) -> TestClient {
-  signing_in = Server.account.sign_in(address_of(name), "a-password")
-  as_user(name).with_login(anonymous().post_call(signing_in))
-}
-
-pub fn join_by_form(tab: BrowserTab, name: Str) {
-  tab.click("Create an account")
-  tab.type("Email", address_of(name))
-  tab.type("Name", name)
-  tab.type("Password", "a-password")
-  since = checkpoint()
-  tab.click("Join")
-  tab.type("Code", mailed_code(name, since))
-  tab.click("Join")
-}
-
-pub fn sign_in_by_form(tab: BrowserTab, name: Str, password: Str) {
-  tab.type("Email", address_of(name))
-  tab.type("Password", password)
-  tab.click("Sign in")
-}
 
 test "signing in takes the right password, which its owner can change" with scenarios, test_tabs {
   play(() => {
@@ -149,7 +88,7 @@ test "mail for straße.example goes there, and not to strasse.example" with scen
     _ = ask_by_form(scene, "max@straße.example")
     _ = invite_by_form(scene.office, "gil@straße.example")
     start_joining(new_visitor("sam's"), "sam@straße.example")
-    expect mailed(since) == ["max", "gil", "sam"].map(name => "{name}@xn--strae-oqa.example")
+    expect recipients(since) == ["max", "gil", "sam"].map(name => "{name}@xn--strae-oqa.example")
 
     (max, stranger) = (new_visitor("max's"), new_visitor("a stranger's"))
     join_by_form(stranger, "max@strasse.example")
@@ -166,7 +105,7 @@ test "a referee at an accented domain is named and joins, each by typing it"
   play(() => {
     (scene, since) = (ann_has_applied(), checkpoint())
     _ = ask_by_form(scene, "mia@müller.example")
-    expect mailed(since) == ["mia@xn--mller-kva.example"]
+    expect recipients(since) == ["mia@xn--mller-kva.example"]
     mia = new_visitor("mia's")
     join_by_form(mia, "mia@müller.example")
     write_for_ann(mia)
@@ -181,7 +120,7 @@ test "an address that can't be named is refused beside its field" with scenarios
     tab = ask_by_form(scene, address)
     expect tab.attribute("Their email", "aria-invalid") == "true"
     expect tab.count(css(".field-error")) == 1 and tab.value("Their email") == address
-    expect mailed(since).is_empty() and scene.file().referees.is_empty()
+    expect recipients(since).is_empty() and scene.file().referees.is_empty()
   })
 }
 
@@ -217,7 +156,7 @@ test "whichever form an address is typed in, its own domain is saved and mailed"
       }
 
       if form is :joining { start_joining(tab, typed) }
-      expect mailed(since) == ["max@{domain.mailed}"]
+      expect recipients(since) == ["max@{domain.mailed}"]
       if form is :joining {
         tab.type("Code", mailed_code("max@{domain.mailed}", since))
         tab.click("Join")
@@ -253,7 +192,7 @@ test "every form refuses what isn't an address, beside its field" with scenarios
         == ["Enter an email address, such as ann@example.com."]
     }
 
-    expect mailed(since).is_empty()
+    expect recipients(since).is_empty()
   })
 }
 
@@ -380,7 +319,7 @@ test "an address signs in to, and resets, just the account that it means" with s
     for typed in Spelling.all {
       (since, meant) = (checkpoint(), meant_by(typed, saved))
       anonymous().send(Server.reset.send_link(typed.written))
-      inboxes = mailed(since).map(inbox_of)
+      inboxes = recipients(since).map(inbox_of)
       expect inboxes == if meant is none { [] } else { [typed.inbox] }
       if meant is some(it) {
         password: Text = "new-{typed.name}-password"

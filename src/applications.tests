@@ -4,8 +4,8 @@ import test_tabs { css }
 import time
 import server/scenarios { TestClient, wait }
 import ../share/terms { Kind, Terms }
-import ./account { joined, signed_in }
 import ./main { play }
+import ./scenes { joined, signed_in }
 import ./scholarships { usual_terms }
 
 with scenarios

@@ -2,14 +2,13 @@ import tasks
 import test_tabs { BrowserTab, css }
 import server/scenarios { TestClient, anonymous, becomes_true, checkpoint, kill, start, wait }
 import ../share/terms { Kind, Terms }
-import ./account { address_of, joined, mailed_code, signed_in }
 import ./applications { Scene, ann_has_applied }
 import ./main { play, restart_with_role }
 import ./office { also_applies }
-import ./people { id_of, invited }
 import ./phrases { marked }
 import ./referees { Nomination, ann_asks, nomination_of }
 import ./rulings
+import ./scenes { address_of, id_of, invited, joined, joined_as, signed_in }
 import ./scholarships { usual_terms }
 import ./state { StatementText, UserName, Verdict }
 import ./statements { Reference, revise_to }
@@ -249,23 +248,15 @@ test "words that arrive with the tick that seals a file are never found, even in
 
 // ## The order
 
-fn joined_as(name: UserName, local_part: Str) -> TestClient {
-  (address, since) = (address_of(local_part), checkpoint())
-  _ = anonymous().post_call(Server.account.join(name, address, "a-password", none))
-  code = mailed_code(local_part, since)
-  _ = anonymous().post_call(Server.account.join(name, address, "a-password", code))
-  signed_in(local_part)
-}
-
 test "names go in order whatever their case, and a tie in either goes by that person's address" {
   play(() => {
     scene = dock(ann_has_applied())
     people: List<(UserName, Text)> = [
       ("Zoe", "a"), ("SAM", "z"), ("émile", "b"), ("sam", "m"), ("Emile", "y"), ("al", "x"),
     ]
-    referees = people.map(((name, local_part)) => joined_as(name, "for-{local_part}"))
+    referees = people.map(((name, local_part)) => joined_as(name, address_of("for-{local_part}")))
     for (name, local_part) in people[..4] {
-      applicant = joined_as(name, local_part)
+      applicant = joined_as(name, address_of(local_part))
       file_id = applicant.send(Server.applications.start(scene.scholarship_id))
       theirs = Scene { ..scene, ann: applicant, file_id }
       for i, referee in referees {

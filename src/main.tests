@@ -1,8 +1,8 @@
 // Scenes run the real main on a simulated network, disk and clock.
 import server/rules
 import server/scenarios { run_command, send_sigterm, start_build }
-import ./account { joined, signed_in }  // so that stet eval has them
 import ./roles { Role }
+import ./scenes { joined, signed_in }  // so that stet eval has them
 
 // Starts the server and runs a scene, with an admin and a relay that takes every mail.
 pub fn play(scene: fn()) {

@@ -7,32 +7,24 @@ import server/scenarios {
   move_clock, set_peer, set_peer_behavior, start, wait, write, write_bytes,
 }
 import ../share/terms { Kind, Terms }
-import ./account { address_of, join_by_form, joined, joined_as, signed_in }
 import ./applications { Scene, ann_has_applied }
 import ./main { play }
 import ./office { also_applies }
-import ./referees { Nomination, ann_asks, another_file, mailed, nomination_of }
+import ./referees { Nomination, ann_asks, another_file, nomination_of }
+import ./scenes {
+  address_of, join_by_form, joined, joined_as, last_mail_to, mails_to, recipients, signed_in,
+}
 import ./scholarships { usual_terms }
 import ./state { sample_state }
 import ./statements { Reference, as_teacher, revise_to, writes }
 
 with scenarios
 
-fn mail_count(name: Str, since: Checkpoint) -> Int {
-  wait(20s)
-  since.outgoing_calls("MAIL {name}@example.com").size
-}
-
-fn last_mail(name: Str, since: Checkpoint) -> Text {
-  wait(20s)
-  copy last_as_reply(since.outgoing_calls("MAIL {name}@example.com")).body
-}
-
 test "a referee with no account follows the mailed link, joins, and is at the form" with test_tabs {
   play(() => {
     (scene, since) = (ann_has_applied(), checkpoint())
     id = ann_asks(scene, "tom")
-    expect last_mail("tom", since).contains("https://app.example/requests/{id}")
+    expect last_mail_to("tom", since).contains("https://app.example/requests/{id}")
     tab = open_tab("/requests/{id}")
     expect tab.is_visible("You've been asked for a reference")
     join_by_form(tab, "tom")
@@ -46,7 +38,7 @@ test "a line break in a name doesn't stop the mail" {
     nomination = Nomination { ..nomination_of("tom"), name: "Tomás\r\nBcc: mal@example.com" }
     scene.ann.send(Server.referees.ask(scene.file_id, nomination))
     tom.send(Server.statements.decline(scene.file().referees[0].id))
-    expect ["tom", "ann", "mal"].map(name => mail_count(name, since)) == [1, 1, 0]
+    expect ["tom", "ann", "mal"].map(name => mails_to(name, since).size) == [1, 1, 0]
   })
 }
 
@@ -54,7 +46,7 @@ test "the applicant hears what's missing, and never what was written" {
   play(() => {
     (scene, since) = (ann_has_applied(), checkpoint())
     (tom, id) = writes(scene, "tom", ["Employer"])
-    expect last_mail("ann", since).lines() == [
+    expect last_mail_to("ann", since).lines() == [
       "The statement from tom has arrived.",
       "",
       "Your file for Harbor Scholarship is still missing: Teacher, Community member.",
@@ -63,9 +55,9 @@ test "the applicant hears what's missing, and never what was written" {
     ]
 
     revise_to(tom, id, Reference { ticks: ["Employer"], text: "On second thoughts…" })
-    expect mail_count("ann", since) == 1
+    expect mails_to("ann", since).size == 1
     revise_to(tom, id, as_teacher)
-    expect last_mail("ann", since).lines() == [
+    expect last_mail_to("ann", since).lines() == [
       "tom has changed how they know you.",
       "",
       "Your file for Harbor Scholarship is still missing: Employer, Community member.",
@@ -74,9 +66,9 @@ test "the applicant hears what's missing, and never what was written" {
     ]
 
     _ = writes(scene, "eve", ["Employer", "Community member"])
-    expect last_mail("ann", since).contains("Community member. Another Employer would help too.")
+    expect last_mail_to("ann", since).contains("Community member. Another Employer would help too.")
     _ = writes(scene, "eli", ["Employer"])
-    expect last_mail("ann", since).contains("Your file for Harbor Scholarship is complete.")
+    expect last_mail_to("ann", since).contains("Your file for Harbor Scholarship is complete.")
   })
 }
 
@@ -88,13 +80,13 @@ test "a referee is mailed at most once a day, and only at the applicant's word" 
       and e.message == "We emailed tom less than a day ago."
     scene.ann.send(Server.referees.withdraw(id))
     _ = ann_asks(scene, "tom")
-    expect mail_count("tom", since) == 1
+    expect mails_to("tom", since).size == 1
 
     wait(24h)
     expect scene.office.send(Server.referees.remind(id)) fails e and e.kind is :not_found
     tab = scene.ann.open_tab("/files/{scene.file_id}")
     tab.click("Remind tom")
-    expect mail_count("tom", since) == 2 and not tab.is_visible("Remind tom")
+    expect mails_to("tom", since).size == 2 and not tab.is_visible("Remind tom")
   })
 }
 
@@ -111,8 +103,8 @@ test "a referee who keeps changing their ticks can't flood the applicant with ma
       }
     }
 
-    expect mail_count("ann", since) == 10
-    expect last_mail("ann", since).contains("We won't email you about their next changes")
+    expect mails_to("ann", since).size == 10
+    expect last_mail_to("ann", since).contains("We won't email you about their next changes")
     expect scene.file().coverage.missing == ["Teacher", "Employer"]
   })
 }
@@ -171,8 +163,8 @@ test "a mail that was held up doesn't call a file complete when it no longer is"
     set_peer("smtp", :ok)
     revise_to(eve, id, as_teacher)
     wait(20m)
-    expect mail_count("ann", since) == 2
-    expect last_mail("ann", since).contains("is still missing: Employer.")
+    expect mails_to("ann", since).size == 2
+    expect last_mail_to("ann", since).contains("is still missing: Employer.")
   })
 }
 
@@ -196,7 +188,7 @@ test "whichever mail is held up, and however, the last one says how the file sta
     }
 
     wait(20m)
-    expect last_mail("ann", since).contains("is still missing: Teacher, Employer.")
+    expect last_mail_to("ann", since).contains("is still missing: Teacher, Employer.")
   })
 }
 
@@ -227,13 +219,13 @@ test "a referee's mail has neither the applicant's note nor her name for them" w
       "https://app.example/requests/{id}",
     ]
 
-    expect last_mail("tom", since) == "{expected.join("\n")}\n"
+    expect last_mail_to("tom", since) == "{expected.join("\n")}\n"
     _ = ann_asks(scene, "eve")
-    expect not last_mail("eve", since).contains("note")
+    expect not last_mail_to("eve", since).contains("note")
 
     wait(24h)
     scene.ann.send(Server.referees.remind(id))
-    expect last_mail("tom", since) == "{expected.join("\n")}\n"
+    expect last_mail_to("tom", since) == "{expected.join("\n")}\n"
     expect since.outgoing_calls("MAIL tom@example.com").map(call => call.header("subject"))
       == ["ann has asked you for a reference", "Reminder: ann has asked you for a reference"]
 
@@ -244,17 +236,18 @@ test "a referee's mail has neither the applicant's note nor her name for them" w
 }
 
 // Returns the mail that Tom gets when someone with this name asks him.
-fn mail_from(name: UserName) -> OutgoingCall {
+fn request_mail_from(name: UserName) -> OutgoingCall {
   (scene, bo) = (ann_has_applied(), joined_as(name, "bo@example.com"))
   (file_id, since) = (bo.send(Server.applications.start(scene.scholarship_id)), checkpoint())
   bo.send(Server.referees.ask(file_id, nomination_of("tom")))
-  expect mail_count("tom", since) == 1
-  copy since.outgoing_calls("MAIL tom@example.com")[0]
+  mails = mails_to("tom", since)
+  expect mails.size == 1
+  copy mails[0]
 }
 
 test "the applicant's own name is on one line" {
   play(() => {
-    mail = mail_from("Bo\n\n\nLee")
+    mail = request_mail_from("Bo\n\n\nLee")
     expect mail.header("subject") == "Bo Lee has asked you for a reference"
     expect mail.body.lines()[2].starts_with("Bo Lee is applying for")
   })
@@ -288,9 +281,8 @@ test "two requests that differ in their note and their name get the same mails" 
       scene.ann.send(Server.referees.remind(file.file().referees[0].id))
     }
 
-    expect mail_count("tom", since) == 4
-    mails = since.outgoing_calls("MAIL tom@example.com").map(wording)
-    expect mails[0] == mails[1] and mails[2] == mails[3]
+    mails = mails_to("tom", since).map(wording)
+    expect mails.size == 4 and mails[0] == mails[1] and mails[2] == mails[3]
   })
 }
 
@@ -316,7 +308,7 @@ test "whatever comes between the words of her name, the mail has one space" (run
   [first, second, third, last] =
     runs.map(run => run.map(it => Text(it.written)).join("")) else never
   play(() => {
-    mail = mail_from("{first}Bo{second}d’Éa{third}李{last}")
+    mail = request_mail_from("{first}Bo{second}d’Éa{third}李{last}")
     expect mail.header("subject") == "Bo d’Éa 李 has asked you for a reference"
     expect mail.body.starts_with("Hello,\n\nBo d’Éa 李 is applying for Harbor Scholarship,")
   })
@@ -367,7 +359,7 @@ test "a request whose mail is refused says so, until a newer mail goes" with tes
     (id, _) = (ann_asks(scene, "tmo"), ann_asks(scene, "eve"))
     wait(20s)
     expect labels(scene) == [not_emailed, "Waiting"]
-    expect last_mail("ann", since).lines() == [
+    expect last_mail_to("ann", since).lines() == [
       "We couldn't email your request to tmo@example.com. Please check that address, or ask someone else.",
       "",
       "Your file for Harbor Scholarship is still missing: Teacher, Employer, Community member.",
@@ -377,7 +369,7 @@ test "a request whose mail is refused says so, until a newer mail goes" with tes
 
     kill()
     start([])
-    expect labels(scene) == [not_emailed, "Waiting"] and mail_count("ann", since) == 1
+    expect labels(scene) == [not_emailed, "Waiting"] and mails_to("ann", since).size == 1
 
     wait(4m)
     later = checkpoint()
@@ -385,12 +377,12 @@ test "a request whose mail is refused says so, until a newer mail goes" with tes
       and e.message == "We emailed tmo less than a day ago."
     scene.ann.send(Server.referees.withdraw(id))
     _ = ann_asks(scene, "tmo")
-    expect mailed(later).is_empty() and labels(scene) == [not_emailed, "Waiting"]
+    expect recipients(later).is_empty() and labels(scene) == [not_emailed, "Waiting"]
 
     wait(23h + 56m)
     relay_answers("tmo", 250)
     scene.ann.send(Server.referees.remind(id))
-    expect mailed(later) == ["tmo@example.com"] and labels(scene) == ["Waiting", "Waiting"]
+    expect recipients(later) == ["tmo@example.com"] and labels(scene) == ["Waiting", "Waiting"]
   })
 }
 
@@ -407,8 +399,8 @@ test "so does one that a three-day outage drops, whose referee can still write" 
     since = checkpoint()
     set_peer("smtp", :ok)
     wait(20m)
-    expect labels(scene) == [not_emailed] and mailed(since) == ["ann@example.com"]
-    expect last_mail("ann", since).contains("tom@example.com")
+    expect labels(scene) == [not_emailed] and recipients(since) == ["ann@example.com"]
+    expect last_mail_to("ann", since).contains("tom@example.com")
     tom.send(Server.statements.send(id, as_teacher))
     expect labels(scene) == ["Received"]
   })
@@ -433,7 +425,8 @@ test "an outage drops the requests of several files at once, and each applicant 
     set_peer("smtp", :ok)
     wait(30m)
     for scene in scenes { expect labels(scene) == [not_emailed; 3] }
-    expect names.map(name => mail_count(name, since)) == [3, 3, 3] and mailed(since).size == 9
+    expect names.map(name => mails_to(name, since).size) == [3, 3, 3]
+      and recipients(since).size == 9
   })
 }
 
@@ -459,11 +452,11 @@ test "an older mail's failure changes nothing" with test_tabs {
     wait(20s)
     scene.ann.send(Server.referees.withdraw(id))
     _ = ann_asks(scene, "kim")
-    expect mail_count("kim", since) == 1
+    expect mails_to("kim", since).size == 1
     relay_answers("kim+wrok", 550)
     wait(20m)
     expect since.was_logged("the mail was refused")
-    expect labels(scene) == ["Waiting"] and mail_count("cy", since) == 0
+    expect labels(scene) == ["Waiting"] and mails_to("cy", since).size == 0
   })
 }
 
@@ -480,7 +473,7 @@ test "a failure in a closed file sends no mail, and shows once the file opens ag
     wait(20m)
     expect labels(scene) == [not_emailed, "Waiting"]
     scene.set_terms(usual_terms)
-    expect labels(scene) == [not_emailed, not_emailed] and mail_count("ann", since) == 0
+    expect labels(scene) == [not_emailed, not_emailed] and mails_to("ann", since).size == 0
   })
 }
 
@@ -496,7 +489,7 @@ test "a referee who has answered by the time that their mail fails is left as th
     for name in ["tom", "eve"] { relay_answers(name, 550) }
     wait(20m)
     expect since.was_logged("the mail was refused")
-    expect labels(scene) == ["Received", "Declined"] and mail_count("ann", since) == 0
+    expect labels(scene) == ["Received", "Declined"] and mails_to("ann", since).size == 0
   })
 }
 
@@ -523,7 +516,7 @@ test "a kill at any moment loses neither the failure nor the mail about it" with
     wait(delay)
     kill()
     start([])
-    expect last_mail("ann", since).contains("tmo@example.com") and labels(scene) == [not_emailed]
+    expect last_mail_to("ann", since).contains("tmo@example.com") and labels(scene) == [not_emailed]
   })
 }
 

@@ -1,14 +1,13 @@
 import test_tabs { css }
 import server/scenarios { TestClient, wait }
-import ./account { joined, saved_as }
+import ../share/terms { Terms }
 import ./applications { Scene, ann_has_applied }
 import ./main { play, restart_with_role }
-import ./people { id_of, invited }
 import ./referees { Nomination, ann_asks, nomination_of }
 import ./rulings { usual_case }
+import ./scenes { id_of, invited, joined, saved_as }
 import ./scholarships { usual_terms }
 import ./statements { as_teacher, revise_to, writes }
-import ../share/terms { Terms }
 
 with scenarios
 

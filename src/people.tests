@@ -1,7 +1,6 @@
 import tasks
 import test_tabs { css, open_tab }
 import server/scenarios { TestClient, anonymous, checkpoint, start, wait }
-import ./account { address_of, joined, mailed_code, saved_as, signed_in }
 import ./applications { ann_has_applied }
 import ./main { play, restart_with_role }
 import ./office { ann_is_complete }
@@ -9,20 +8,8 @@ import ./people
 import ./referees { ann_asks }
 import ./reset
 import ./roles { Role }
+import ./scenes { address_of, id_of, invited, joined, mailed_code, mails_to, saved_as, signed_in }
 import ./statements
-
-// Returns someone whom the admin has invited, and their account's id.
-pub fn invited(name: Str, role: Role = :member) -> (TestClient, Text) {
-  (admin, since) = (signed_in("admin"), checkpoint())
-  admin.send(Server.people.invite(name, "{name}@example.com", role))
-  anonymous().send(Server.reset.set_password(mailed_code(name, since), "a-password"))
-  (signed_in(name), id_of(admin, name))
-}
-
-pub fn id_of(staff: TestClient, name: Str) -> Text {
-  everyone = staff.send(Server.people.list())
-  copy (everyone.first_where(it => it.email == address_of(name)) else panic("not listed")).id
-}
 
 test "an admin invites someone as staff, demotes them, and disables them"
     with scenarios, test_tabs {
@@ -123,8 +110,7 @@ test "no address of an applicant's is let into the office, though their referee 
 
     since = checkpoint()
     expect invited("ann+desk", role) fails e and e.message == has_applied
-    wait(20s)
-    expect since.outgoing_calls("MAIL ann+desk@example.com").is_empty()
+    expect mails_to("ann+desk", since).is_empty()
     expect role_of(admin, "ann+desk") is none
 
     (_, desk_id) = invited("ann+desk")

@@ -4,10 +4,10 @@ import test_tabs { css }
 import server/scenarios {
   Checkpoint, TestClient, checkpoint, kill, last_as_reply, move_clock, start, stored_rows, wait,
 }
-import ./account { address_of, joined, saved_as }
 import ./applications { Scene, ann_has_applied }
 import ./main { play }
 import ./office { also_applies, applies }
+import ./scenes { address_of, joined, last_mail_to, recipients, saved_as }
 import ./scholarships { usual_terms }
 import ./state { in_time, request_to, sample_state }
 
@@ -143,12 +143,6 @@ test "a request is saved once, whatever the network does" with test_tabs {
 
 // ## The mail to referees
 
-// Whom the relay has been given mail for, in order.
-pub fn mailed(since: Checkpoint) -> List<Text> {
-  wait(1s)
-  since.outgoing_calls("MAIL").map(call => Text(call.text.words().list()[1]))
-}
-
 test "a corrected address is mailed at once, but only once a day" with test_tabs {
   play(() => {
     (scene, kim) = (ann_has_applied(), joined("kim"))
@@ -157,8 +151,8 @@ test "a corrected address is mailed at once, but only once a day" with test_tabs
     wait(5m)
     scene.ann.send(Server.referees.withdraw(id))
     _ = ann_asks(scene, "kim")
-    expect mailed(since) == ["kim+wrok@example.com", "kim@example.com"]
-    mail = last_as_reply(since.outgoing_calls("MAIL kim@example.com"))
+    expect recipients(since) == ["kim+wrok@example.com", "kim@example.com"]
+    mail = last_mail_to("kim", since)
     expect mail.contains("sign in as kim@example.com.")
     expect mail.contains("https://app.example/requests/{id}")
     tab = kim.open_tab("/requests/{id}")
@@ -173,12 +167,12 @@ test "a corrected address is mailed at once, but only once a day" with test_tabs
         == "You can correct an address once a day. Try again in 23 hours and 55 minutes."
     expect scene.file().referees.is_empty()
     _ = ann_asks(scene, "kim")
-    expect mailed(later).is_empty()
+    expect recipients(later).is_empty()
 
     wait(23h + 56m)
     scene.ann.send(Server.referees.withdraw(id))
     _ = ann_asks(scene, "kim+work")
-    expect mailed(later) == ["kim+work@example.com"]
+    expect recipients(later) == ["kim+work@example.com"]
   })
 }
 
@@ -202,7 +196,7 @@ test "a mailbox causes 60 mails in any 24 hours, over all of its accounts and fi
     morning = List.filled_by(30, i => ann_asks(first, "morning{i}"))
     wait(6h)
     afternoon = List.filled_by(30, i => ann_asks(second, "afternoon{i}"))
-    expect mailed(since).size == 60
+    expect recipients(since).size == 60
 
     eve_again.send(Server.referees.withdraw(afternoon[0]))
     saved = stored_rows("requests")
@@ -222,7 +216,7 @@ test "a mailbox causes 60 mails in any 24 hours, over all of its accounts and fi
     expect stored_rows("requests") == saved
     _ = ann_asks(second, "afternoon0")
     _ = ann_asks(bos, "tom")
-    expect mailed(since)[60..] == ["tom@example.com"]
+    expect recipients(since)[60..] == ["tom@example.com"]
 
     wait(17h + 59m)
     next_day = checkpoint()
@@ -233,10 +227,10 @@ test "a mailbox causes 60 mails in any 24 hours, over all of its accounts and fi
     eve.send(Server.referees.remind(morning[0]))
     expect eve.send(Server.referees.remind(morning[1])) fails e
       and e.message == "{over_the_limit} Try again in 5 hours and 59 minutes."
-    expect mailed(next_day).size == 30
+    expect recipients(next_day).size == 30
     wait(6h)
     eve.send(Server.referees.remind(morning[1]))
-    expect mailed(next_day)[30..] == ["morning1@example.com"]
+    expect recipients(next_day)[30..] == ["morning1@example.com"]
   })
 }
 
@@ -253,7 +247,7 @@ test "three accounts with one mailbox that all ask at once get 60 mails between 
     }))
 
     expect [200, 400].map(wanted => statuses.sum(row => row.count(it => it == wanted))) == [60, 30]
-    expect mailed(since).size == 60
+    expect recipients(since).size == 60
   })
 }
 
@@ -367,7 +361,7 @@ test "over several days, just the mails that NOTES.md calls for are sent" (seed:
 
       (since, outcome) = (checkpoint(), outcome_of(move, sent))
       expect scene.ann.post_call(call).status() == if outcome is :refused { 400 } else { 200 }
-      expect mailed(since) == if outcome is :mailed { [move.address] } else { [] }
+      expect recipients(since) == if outcome is :mailed { [move.address] } else { [] }
       if outcome is :mailed { sent.push(move) }
     }
   })

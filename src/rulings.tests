@@ -6,12 +6,12 @@ import server/scenarios {
   TestClient, checkpoint, kill, last_as_reply, move_clock, set_peer, start, wait,
 }
 import ../share/terms { Terms }
-import ./account { joined, signed_in }
 import ./applications { Scene, ann_has_applied }
 import ./main { play, restart_with_role }
 import ./office { Dossier, also_applies }
-import ./people { id_of, invited }
+import ./people
 import ./referees { ann_asks }
+import ./scenes { id_of, invited, joined, mails_caused, signed_in }
 import ./scholarships { usual_terms }
 import ./statements { Reference, as_teacher, revise_to, writes }
 
@@ -288,21 +288,10 @@ test "a file's date can be changed either way, and only the one in force can be 
 
 // ## The mail
 
-// The text of every mail that `act` causes, all of which have to be to this person.
-fn mail_from(to: Str = "ann", act: fn()) -> List<Text> {
-  wait(20s)
-  since = checkpoint()
-  act()
-  wait(20s)
-  sent = since.outgoing_calls("MAIL {to}@example.com")
-  expect sent.size == since.outgoing_calls("MAIL").size
-  sent.map(call => copy last_as_reply([call]).body)
-}
-
 // This compares the whole mail, so there's no room in it for the reason or for Dana's name.
 fn Case.expect_mail(self, ruling: Ruling, change: Str, standing: Str, closing: Str) {
   link: Text = "https://app.example/files/{@scene.file_id}"
-  expect mail_from(() => @rules(@dana, ruling)).map(it => it.lines().join("\n"))
+  expect mails_caused(() => @rules(@dana, ruling)).map(it => it.body.lines().join("\n"))
     == ["{change}\n\nYour file for Harbor Scholarship is {standing}.\n\n{closing}\n\n{link}"]
 }
 
@@ -349,8 +338,8 @@ test "the mail to the applicant and to a new referee gives the file's own date" 
       "It closes once 2027-04-10 has ended in every time zone.",
     )
 
-    [to_joe] = mail_from("joe", () => { _ = ann_asks(case.scene, "joe") }) else never
-    expect to_joe.contains("Your statement is due by 2027-04-10,")
+    [to_joe] = mails_caused("joe", () => { _ = ann_asks(case.scene, "joe") }) else never
+    expect to_joe.body.contains("Your statement is due by 2027-04-10,")
     case.expect_mail(
       :take_time(april(10)),
       "The office has taken away the extra time that it gave you.",
@@ -381,7 +370,7 @@ test "a mail that was held up doesn't call a file open when it has closed" {
 
 fn Case.expect_refusal(self, ruler: TestClient, ruling: Ruling, message: Str) {
   before = (@dossier(), @history())
-  sent = mail_from(() => {
+  sent = mails_caused(() => {
     expect @rules(ruler, ruling) fails e and e.message == message
   })
 
@@ -423,7 +412,7 @@ test "a reason can't be blank, or have over 500 characters" {
       )
 
       is_valid = reason.char_count() == 500
-      sent = mail_from(() => {
+      sent = mails_caused(() => {
         reply = case.dana.post("/_calls/rulings/make", body)
         expect reply.contains("Give a reason of up to 500 characters.") != is_valid
       })
@@ -477,7 +466,7 @@ test "of two who strike one tick at the same moment, just one succeeds" {
     ruling = Ruling.on_statement(case.cals, :strike("Community member"))
     striking = Server.rulings.make(case.scene.file_id, ruling, usual_reason)
     simulate(only: [], () => {
-      sent = mail_from(() => {
+      sent = mails_caused(() => {
         statuses = tasks.map_index(2, i => rulers[i].post_call(striking).status())
         expect statuses.sorted() == [200, 400]
       })

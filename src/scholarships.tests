@@ -2,8 +2,8 @@ import test_tabs { css }
 import time
 import server/scenarios { anonymous, wait }
 import ../share/terms { Kind }
-import ./account { joined, signed_in }
 import ./main { play }
+import ./scenes { joined, signed_in }
 
 // A scene starts on March 1, so this is open for another 30 days.
 pub const usual_terms = Terms {

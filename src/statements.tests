@@ -1,13 +1,13 @@
 import tasks
 import test_tabs { css }
 import server/scenarios { TestClient, anonymous, becomes_true, kill, start }
-import ./account { joined, sign_in_by_form }
 import ./applications { Scene, ann_has_applied }
 import ./coverage { most_filled }
 import ./main { play }
 import ./office { also_applies }
 import ./referees { ann_asks, nomination_of }
 import ./rulings { april }
+import ./scenes { joined, sign_in_by_form }
 import ./scholarships { usual_terms }
 import ./state { Ruling }
 

@@ -1,0 +1,119 @@
+// The helpers that scenes share. Each is called inside `play`, which is in main.tests.
+//
+// `Server.FILE.NAME(…)` makes the call that the page would. A client's `send` sends it and returns
+// the result, or fails as it would on the page. `post_call` returns the whole reply.
+import smtp
+import test_tabs { BrowserTab }
+import server/scenarios {
+  Checkpoint, OutgoingCall, Reply, TestClient, anonymous, as_user, becomes_true, checkpoint, start,
+  wait,
+}
+import ./account
+import ./people
+import ./reset
+import ./roles { Role }
+import ./state { UserName }
+
+// ## People
+
+// Someone is at example.com, unless their name is a whole address.
+pub fn address_of(name: Str) -> Text {
+  if name.has('@') { name } else { "{name}@example.com" }
+}
+
+pub fn joined(name: Str) -> TestClient { joined_as(name, address_of(name)) }
+
+pub fn joined_as(name: UserName, address: Str) -> TestClient {
+  since = checkpoint()
+  _ = post_join(name, address, none)
+  as_user(address.strip_suffix("@example.com") else address)
+    .with_login(post_join(name, address, mailed_code(address, since)))
+}
+
+pub fn post_join(name: UserName, address: Str, code: Text?) -> Reply {
+  anonymous().post_call(Server.account.join(name, address, "a-password", code))
+}
+
+// Returns someone whom the admin has invited, and their account's id.
+pub fn invited(name: Str, role: Role = :member) -> (TestClient, Text) {
+  (admin, since) = (signed_in("admin"), checkpoint())
+  admin.send(Server.people.invite(name, "{name}@example.com", role))
+  anonymous().send(Server.reset.set_password(mailed_code(name, since), "a-password"))
+  (signed_in(name), id_of(admin, name))
+}
+
+// A member who is saved with just this spelling, as an earlier release would save anyone. Only
+// ADMIN_EMAIL still does, so this restarts the server.
+pub fn saved_as(address: Str) -> TestClient {
+  start(["ADMIN_EMAIL={address}"])
+  admin = signed_in("admin")
+  admin.send(Server.people.set_role(id_of(admin, address), :member))
+  signed_in(address)
+}
+
+// The settings in `play` add an admin, who is `signed_in("admin")`.
+pub fn signed_in(name: Str) -> TestClient {
+  signing_in = Server.account.sign_in(address_of(name), "a-password")
+  as_user(name).with_login(anonymous().post_call(signing_in))
+}
+
+pub fn id_of(staff: TestClient, name: Str) -> Text {
+  everyone = staff.send(Server.people.list())
+  copy (everyone.first_where(it => it.email == address_of(name)) else panic("not listed")).id
+}
+
+pub fn join_by_form(tab: BrowserTab, name: Str) {
+  tab.click("Create an account")
+  tab.type("Email", address_of(name))
+  tab.type("Name", name)
+  tab.type("Password", "a-password")
+  since = checkpoint()
+  tab.click("Join")
+  tab.type("Code", mailed_code(name, since))
+  tab.click("Join")
+}
+
+pub fn sign_in_by_form(tab: BrowserTab, name: Str, password: Str) {
+  tab.type("Email", address_of(name))
+  tab.type("Password", password)
+  tab.click("Sign in")
+}
+
+// ## Mail
+
+// Whom the relay has been given mail for, in order. This waits just a second, so that a test of a
+// limit can call it after every move.
+pub fn recipients(since: Checkpoint) -> List<Text> {
+  wait(1s)
+  since.outgoing_calls("MAIL").map(call => Text(call.text.words().list()[1]))
+}
+
+// The mails to this person, once there has been time for them all to go.
+pub fn mails_to(name: Str, since: Checkpoint) -> List<OutgoingCall> {
+  wait(20s)
+  since.outgoing_calls("MAIL {address_of(name)}")
+}
+
+pub fn last_mail_to(name: Str, since: Checkpoint) -> Text {
+  copy (mails_to(name, since).last() else panic("no mail came")).body
+}
+
+// Every mail that `act` causes, all of which have to be to this person.
+pub fn mails_caused(to: Str = "ann", act: fn()) -> List<OutgoingCall> {
+  wait(20s)  // so that earlier mail has gone
+  since = checkpoint()
+  act()
+  mails = mails_to(to, since)
+  expect mails.size == since.outgoing_calls("MAIL").size
+  mails
+}
+
+// Returns the code in the newest mail to them, which starts with that or with a link that ends in
+// it.
+pub fn mailed_code(name: Str, since: Checkpoint) -> Text {
+  address = smtp.Address.parse_international(address_of(name).lower_ascii()) else never
+  to_them: Text = "MAIL {address.with_ascii_domain().as_str()}"
+  expect becomes_true(20s, () => not since.outgoing_calls(to_them).is_empty())
+  line = copy (since.outgoing_calls(to_them).last() else never).body.lines()[0]
+  Text(line.cut('#').1 else line)
+}
