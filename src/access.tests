@@ -2,19 +2,21 @@ import calls { Edit, Seen }
 import server/access_test { Customer }
 import server/scenarios { TestClient, anonymous, checkpoint, wait }
 import server/two_worlds { Worlds }
-import ../share/terms { Kind, Terms }
-import ./applications { Scene, ann_has_applied }
+import ./applications
 import ./finding
 import ./main { play, restart_with_role }
-import ./office { also_applies }
+import ./office
 import ./people
-import ./referees { ann_asks, nomination_of }
+import ./referees
 import ./reset
-import ./rulings { april }
-import ./scenes { address_of, id_of, invited, joined, mailed_code, signed_in }
-import ./scholarships { usual_terms }
+import ./rulings
+import ./scenes {
+  Scene, address_of, ann_has_applied, april, as_teacher, asks, dock_terms, id_of, invited, joined,
+  mailed_code, new_file, nomination_of, signed_in, usual_terms, writes,
+}
+import ./scholarships
 import ./state { Ruling }
-import ./statements { Reference, as_teacher, writes }
+import ./statements { Reference }
 
 // This fails if a user can see or change what's another's, or use what's only for staff. It finds
 // each export by itself. What's meant to be shared is listed.
@@ -54,7 +56,7 @@ test "an applicant and another referee can't tell what a complete file says" wit
   two_worlds.run(play, worlds => {
     scene = ann_has_applied()
     eve = all_but_a_teacher_write(scene)
-    toms_words_are_hidden(edit worlds, scene, secret, [copy scene.ann, eve, anonymous()])
+    toms_words_are_hidden(edit worlds, scene, secret, [copy scene.applicant, eve, anonymous()])
   })
 }
 
@@ -67,7 +69,7 @@ test "nor can an applicant who is in the office, by either of their accounts" wi
     (second_account, second_id) = invited("ann+office")
     restart_with_role(id_of(scene.office, "ann"), :admin)
     restart_with_role(second_id, :staff)
-    toms_words_are_hidden(edit worlds, scene, secret, [copy scene.ann, second_account])
+    toms_words_are_hidden(edit worlds, scene, secret, [copy scene.applicant, second_account])
   })
 }
 
@@ -77,7 +79,11 @@ test "not even the office can tell what an incomplete file says" with scenarios 
   two_worlds.run(play, worlds => {
     scene = ann_has_applied()
     (eve, _) = writes(scene, "eve", ["Employer", "Community member"])
-    toms_words_are_hidden(edit worlds, scene, secret, [copy scene.ann, copy scene.office, eve])
+    toms_words_are_hidden(edit worlds, scene, secret, [
+      copy scene.applicant,
+      copy scene.office,
+      eve,
+    ])
   })
 }
 
@@ -94,8 +100,8 @@ fn toms_words_are_hidden(
   secret: Secret,
   outsiders: [TestClient],
 ) {
-  (tom, id) = (joined("tom"), ann_asks(scene, "tom"))
-  (slow_id, other_file_id) = (ann_asks(scene, "slow"), another_complete_file(scene))
+  (tom, id) = (joined("tom"), asks(scene, "tom"))
+  (slow_id, other_file_id) = (asks(scene, "slow"), bos_readable_file(scene.office))
   wait(24h)  // so that a reminder can be sent
   earlier = Reference { ticks: ["Employer"], text: "I hardly know her." }
   harsh = Reference { ..as_teacher, text: "I can't recommend her, for several reasons." }
@@ -115,8 +121,8 @@ fn toms_words_are_hidden(
     )
   }
 
-  scene.ann.send(Server.referees.remind(slow_id))
-  scene.ann.send(Server.referees.withdraw(slow_id))
+  scene.applicant.send(Server.referees.remind(slow_id))
+  scene.applicant.send(Server.referees.withdraw(slow_id))
 
   for i, outsider in outsiders {
     tries_office_work(scene, outsider, "guest{i}", other_file_id)
@@ -137,10 +143,8 @@ fn toms_words_are_hidden(
 }
 
 // Returns the id of a file that anyone in the office may read.
-fn another_complete_file(scene: Scene) -> Text {
-  terms = Terms { ..usual_terms, kinds: [Kind { id: 1, name: "Teacher" }] }
-  scholarship_id = scene.office.send(Server.scholarships.add(terms))
-  bos = also_applies(Scene { ..scene, scholarship_id }, "bo")
+fn bos_readable_file(office: TestClient) -> Text {
+  bos = new_file(office, joined("bo"), dock_terms)
   _ = writes(bos, "tia", ["Teacher"])
   bos.file_id
 }
@@ -171,18 +175,18 @@ test "no referee can tell a ruling's reason, nor its applicant, even from the of
     (eve, eves) = writes(scene, "eve", ["Employer"])
     (second_account, second_id) = invited("ann+office")
     restart_with_role(second_id, :admin)
-    (slow_id, other_file_id) = (ann_asks(scene, "slow"), another_complete_file(scene))
+    (slow_id, other_file_id) = (asks(scene, "slow"), bos_readable_file(scene.office))
     wait(24h)  // so that a reminder can be sent
     ruling = Ruling.on_statement(eves, :strike("Employer"))
     _ = worlds.secretly_either(
       owner: scene.office,
-      outsiders: [copy scene.ann, copy second_account, eve, anonymous()],
+      outsiders: [copy scene.applicant, copy second_account, eve, anonymous()],
       () => scene.office.post_call(Server.rulings.make(scene.file_id, ruling, "She is Ann's aunt")),
       () => scene.office.post_call(Server.rulings.make(scene.file_id, ruling, "Unpaid work")),
     )
 
-    scene.ann.send(Server.referees.remind(slow_id))
-    scene.ann.send(Server.referees.withdraw(slow_id))
+    scene.applicant.send(Server.referees.remind(slow_id))
+    scene.applicant.send(Server.referees.withdraw(slow_id))
     tries_office_work(scene, second_account, "guest", other_file_id)
     _ = second_account.post_call(Server.rulings.make(scene.file_id, ruling, "She is Ann's aunt"))
   })

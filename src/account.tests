@@ -1,15 +1,11 @@
 import test_tabs { BrowserTab, css, open_tab }
-import server/scenarios {
-  Checkpoint, Reply, TestClient, anonymous, as_user, becomes_true, checkpoint, last_as_reply,
-  move_clock, start, wait,
-}
-import ./applications { Scene, ann_has_applied }
+import server/scenarios { Reply, TestClient, anonymous, as_user, checkpoint, move_clock, start }
 import ./main { play }
 import ./people
-import ./referees { ann_asks }
 import ./reset
 import ./scenes {
-  join_by_form, joined, mailed_code, post_join, recipients, saved_as, sign_in_by_form, signed_in,
+  Scene, ann_has_applied, asks, join_by_form, joined, mailed_code, post_join, recipients, saved_as,
+  sign_in_by_form, signed_in,
 }
 import ./statements
 
@@ -49,7 +45,7 @@ fn in_chromium(take tab: BrowserTab) -> BrowserTab {
 fn new_visitor(browser: Str) -> BrowserTab { in_chromium(open_tab("/", browser: browser)) }
 
 fn ask_by_form(scene: Scene, address: Str) -> BrowserTab {
-  tab = in_chromium(scene.ann.open_tab("/files/{scene.file_id}"))
+  tab = in_chromium(scene.applicant.open_tab("/files/{scene.file_id}"))
   tab.type("Their name", "Max")
   tab.type("Their email", address)
   tab.click("Send request")
@@ -255,7 +251,7 @@ test "a referee signs in by either form and writes, whichever their account was 
   (saved, typed) = (each(forms), each(forms))
   play(() => {
     (scene, _) = (ann_has_applied(), saved_as(saved))
-    _ = ann_asks(scene, "mia@müller.example")
+    _ = asks(scene, "mia@müller.example")
     write_for_ann(me_by_form(typed, "a-password"))
   })
 }
@@ -338,7 +334,7 @@ test "a request is opened by just the account that its address means" with scena
   play(() => {
     (scene, saved) = (ann_has_applied(), save_all(in_ascii, accented))
     for named in [Spelling.encoded, :encoded_s, :double_s, :plain_sigma, :encoded_symbol] {
-      id = ann_asks(scene, named.written)
+      id = asks(scene, named.written)
       for it in saved {
         referee = as_user(it.name).with_login(try_signing_in(it.written, "{it.name}-password"))
         is_meant = it == meant_by(named, saved)

@@ -1,37 +1,13 @@
-import calls { Edit, Seen }
+import calls { Seen }
 import tasks
-import test_tabs { css }
-import time
-import server/scenarios { TestClient, wait }
+import test_tabs
+import server/scenarios { wait }
 import ../share/terms { Kind, Terms }
 import ./main { play }
-import ./scenes { joined, signed_in }
-import ./scholarships { usual_terms }
+import ./scenes { ann_has_applied, joined, signed_in, usual_terms }
+import ./scholarships
 
 with scenarios
-
-// Most scenes start here, with Ann's empty file for a scholarship on the usual terms.
-pub data Scene { office: TestClient, scholarship_id: Text, ann: TestClient, file_id: Text }
-
-pub fn ann_has_applied() -> Scene {
-  (office, ann) = (signed_in("admin"), joined("ann"))
-  scholarship_id = office.send(Server.scholarships.add(usual_terms))
-  file_id = ann.send(Server.applications.start(scholarship_id))
-  Scene { office, scholarship_id, ann, file_id }
-}
-
-pub fn Scene.file(self) -> ApplicantFile { @ann.send(Server.applications.one(@file_id)) }
-
-pub fn Scene.set_terms(self, terms: Terms) {
-  saved = @office.send(Server.scholarships.one(@scholarship_id)).terms
-  _ = @office.send(Server.scholarships.update(@scholarship_id, Edit.of(saved, terms)))
-}
-
-// This brings the deadline forward first, so that nobody's session ends during the wait.
-pub fn Scene.pass_deadline(self) {
-  @set_terms(Terms { ..usual_terms, deadline: time.Date { year: 2027, month: 3, day: 1 } })
-  wait(27h)
-}
 
 test "applying from three tabs at once makes one file" {
   play(() => {

@@ -1,12 +1,10 @@
 // These read back what an applicant's file shows, as statements arrive.
 import test_tabs { BrowserTab, css }
 import server/scenarios { becomes_true }
-import ./applications { ann_has_applied }
 import ./main { play }
-import ./referees { ann_asks }
 import ./rulings { usual_case }
+import ./scenes { ann_has_applied, asks, writes }
 import ./state { Ticks, in_time, sample_state }
-import ./statements { writes }
 
 with scenarios, test_tabs
 
@@ -21,10 +19,10 @@ fn has_lines(tab: BrowserTab, style: Str, lines: [(Int, Int)]) -> Bool {
 test "an open file shows a referee shifting when another statement arrives" {
   play(() => {
     scene = ann_has_applied()
-    _ = ann_asks(scene, "slow")
+    _ = asks(scene, "slow")
     _ = writes(scene, "eve", ["Teacher", "Employer"])
     _ = writes(scene, "cal", ["Community member"])
-    tab = scene.ann.open_tab("/files/{scene.file_id}")
+    tab = scene.applicant.open_tab("/files/{scene.file_id}")
     expect tab.is_visible("Still missing: Employer or Teacher") and tab.is_visible("2 of 3")
     expect tab.texts(css(".places small")) == ["eve", "Missing", "cal"]
     expect has_lines(tab, "counts", [(2, 1), (4, 5)]) and has_lines(tab, "fits", [(2, 3)])
@@ -45,7 +43,7 @@ test "three statements aren't enough if one of them is spare" {
     scene = ann_has_applied()
     for name in ["tom", "tia"] { _ = writes(scene, name, ["Teacher"]) }
     _ = writes(scene, "eve", ["Employer"])
-    tab = scene.ann.open_tab("/files/{scene.file_id}")
+    tab = scene.applicant.open_tab("/files/{scene.file_id}")
     expect tab.is_visible("Still missing: Community member") and tab.is_visible("2 of 3")
     expect tab.texts(css(".writers small")) == ["Teacher", "Employer", "Spare · Teacher"]
     tab.click("All scholarships")
@@ -57,7 +55,7 @@ test "one referee who ticks everything leaves two missing" {
   play(() => {
     scene = ann_has_applied()
     _ = writes(scene, "eve", ["Teacher", "Employer", "Community member"])
-    tab = scene.ann.open_tab("/files/{scene.file_id}")
+    tab = scene.applicant.open_tab("/files/{scene.file_id}")
     expect tab.is_visible("Still missing: Employer and Community member")
       and tab.is_visible("1 of 3")
     expect tab.texts(css(".standing p"))
@@ -78,7 +76,7 @@ test "no two solid lines cross, in whatever order the referees were named" {
       _ = writes(scene, referees[i].0, referees[i].1)
     }
 
-    tab = scene.ann.open_tab("/files/{scene.file_id}")
+    tab = scene.applicant.open_tab("/files/{scene.file_id}")
     expect tab.texts(css(".writers strong")) == ["tom", "eve", "cal"]
     expect has_lines(tab, "counts", [(1, 1), (3, 3), (5, 5)])
   })
@@ -101,7 +99,7 @@ test "an applicant's file shows what doesn't count, and not why or who ruled" {
   play(() => {
     case = usual_case()
     case.dana_rules(case.eves, :strike("Employer"))
-    tab = case.scene.ann.open_tab("/files/{case.scene.file_id}")
+    tab = case.scene.applicant.open_tab("/files/{case.scene.file_id}")
     expect tab.is_visible("Still missing: Employer") and tab.is_visible("2 of 3")
     expect tab.is_visible("You still need to ask someone for: Employer.")
     expect tab.texts(css(".referee .badge")) == ["Received", "Received", "Received"]

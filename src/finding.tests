@@ -1,17 +1,18 @@
 import tasks
 import test_tabs { BrowserTab, css }
 import server/scenarios { TestClient, anonymous, becomes_true, checkpoint, kill, start, wait }
-import ../share/terms { Kind, Terms }
-import ./applications { Scene, ann_has_applied }
 import ./main { play, restart_with_role }
-import ./office { also_applies }
+import ./office
 import ./phrases { marked }
-import ./referees { Nomination, ann_asks, nomination_of }
+import ./referees { Nomination }
 import ./rulings
-import ./scenes { address_of, id_of, invited, joined, joined_as, signed_in }
-import ./scholarships { usual_terms }
-import ./state { StatementText, UserName, Verdict }
-import ./statements { Reference, revise_to }
+import ./scenes {
+  Scene, address_of, also_applies, ann_has_applied, dock_terms, id_of, invited, joined, joined_as,
+  new_file, nomination_of, revise_to, signed_in, usual_terms, writes,
+}
+import ./scholarships
+import ./state { UserName, Verdict }
+import ./statements { Reference }
 
 with scenarios
 
@@ -29,25 +30,16 @@ data Harbor {
 
 // Bo applies first, and nobody's referees are asked in the order of their names.
 fn harbor() -> Harbor {
-  (office, bo) = (signed_in("admin"), joined("bo"))
-  scholarship_id = office.send(Server.scholarships.add(usual_terms))
-  file_id = bo.send(Server.applications.start(scholarship_id))
-  bos = Scene { office, scholarship_id, ann: bo, file_id }
-  (anns, tom, kim) = (also_applies(bos, "ann"), joined("tom"), joined("kim"))
-  toms = says(anns, tom, "tom", "Teacher", "Ann ran our food bank. The food bank grew.")
-  eves = says(anns, joined("eve"), "eve", "Employer", "She worked at the Café Bleu (weekends).")
-  _ = says(anns, joined("cal"), "cal", "Community member", "She gives 100% to the choir.")
-  _ = says(bos, tom, "tom", "Teacher", "Bo is a careful student.")
-  kims = says(bos, kim, "kim", "Community member", "He coaches the juniors.")
-  _ = says(bos, joined("joe"), "joe", "Employer", "Bo drove for the Food\n\nBank.")
+  bos = new_file(signed_in("admin"), joined("bo"))
+  (anns, tom, kim) = (also_applies(bos, joined("ann")), joined("tom"), joined("kim"))
+  toms =
+    writes(anns, "tom", ["Teacher"], "Ann ran our food bank. The food bank grew.", client: tom).1
+  eves = writes(anns, "eve", ["Employer"], "She worked at the Café Bleu (weekends).").1
+  _ = writes(anns, "cal", ["Community member"], "She gives 100% to the choir.")
+  _ = writes(bos, "tom", ["Teacher"], "Bo is a careful student.", client: tom)
+  kims = writes(bos, "kim", ["Community member"], "He coaches the juniors.", client: kim).1
+  _ = writes(bos, "joe", ["Employer"], "Bo drove for the Food\n\nBank.")
   Harbor { anns, bos, dana: invited("dana", :staff).0, tom, toms, eves, kim, kims }
-}
-
-// Returns the request's id.
-fn says(scene: Scene, referee: TestClient, name: Str, kind: Str, text: StatementText) -> Text {
-  id = ann_asks(scene, name, kind)
-  referee.send(Server.statements.send(id, Reference { ticks: [kind], text }))
-  id
 }
 
 fn findings(reader: TestClient, scene: Scene, phrase: Phrase) -> Findings {
@@ -105,9 +97,9 @@ test "case is ignored, and everything else has to match as typed" {
 test "a straight quote finds a curly one and the other way round, each shown as it was written" {
   play(() => {
     (scene, dana) = (ann_has_applied(), invited("dana", :staff).0)
-    _ = says(scene, joined("tom"), "tom", "Teacher", `She’s a “natural” leader.`)
-    _ = says(scene, joined("eve"), "eve", "Employer", `She's a "natural" cook.`)
-    _ = says(scene, joined("cal"), "cal", "Community member", "A good neighbor.")
+    _ = writes(scene, "tom", ["Teacher"], `She’s a “natural” leader.`)
+    _ = writes(scene, "eve", ["Employer"], `She's a "natural" cook.`)
+    _ = writes(scene, "cal", ["Community member"], "A good neighbor.")
     for phrase in [`she's`, `SHE’S`] {
       expect findings(dana, scene, phrase).shown.map(hit => marked(hit.excerpt))
         == [`[She's] a "natural" cook.`, `[She’s] a “natural” leader.`]
@@ -132,7 +124,7 @@ test "the server refuses a phrase of the wrong length, and anyone outside the of
     }
 
     expect case.finds("a".repeat(100)).is_empty()
-    for outsider in [copy case.anns.ann, copy case.tom] {
+    for outsider in [copy case.anns.applicant, copy case.tom] {
       expect findings(outsider, case.anns, "food bank") fails e and e.kind is :forbidden
     }
 
@@ -160,25 +152,19 @@ test "a statement is found as it now stands, after a restart and after the deadl
 // Ann names Lee as "My old boss", and Dana sets his statement aside.
 fn Harbor.add_lee(self) {
   nomination = Nomination { ..nomination_of("lee", "Employer"), name: "My old boss" }
-  @anns.ann.send(Server.referees.ask(@anns.file_id, nomination))
+  @anns.applicant.send(Server.referees.ask(@anns.file_id, nomination))
   id = copy @anns.file().referees[3].id
   reference = Reference { ticks: ["Employer"], text: "I met her at the food bank." }
   joined("lee").send(Server.statements.send(id, reference))
   @dana_rules(id, :set_aside)
 }
 
-// A scholarship that one teacher's statement is enough for. Nobody has applied.
-fn dock(scene: Scene) -> Scene {
-  terms = Terms { ..usual_terms, title: "Dock", kinds: [Kind { id: 1, name: "Teacher" }] }
-  Scene { ..scene, scholarship_id: scene.office.send(Server.scholarships.add(terms)) }
-}
-
 test "a statement that's set aside is found under its writer's name, in its own scholarship" {
   play(() => {
     case = harbor()
     case.add_lee()
-    cys = also_applies(dock(case.anns), "cy")
-    _ = says(cys, case.tom, "tom", "Teacher", "Cy swept the food bank.")
+    cys = new_file(case.dana, joined("cy"), dock_terms)
+    _ = writes(cys, "tom", ["Teacher"], "Cy swept the food bank.", client: case.tom)
     found = findings(case.dana, case.anns, "food bank")
     expect (found.statement_count, found.file_count) == (3, 2)
     expect listed(found) == ["lee for ann", "tom for ann", "joe for bo"]
@@ -209,7 +195,7 @@ test "an applicant who is in the office finds nothing in their own file, by eith
     (second_account, second_id) = invited("ann+office")
     restart_with_role(id_of(case.dana, "ann"), :admin)
     restart_with_role(second_id, :staff)
-    for ann in [copy case.anns.ann, second_account] {
+    for ann in [copy case.anns.applicant, second_account] {
       found = findings(ann, case.anns, "food bank")
       expect listed(found) == ["joe for bo"] and (found.statement_count, found.file_count) == (1, 1)
     }
@@ -219,7 +205,7 @@ test "an applicant who is in the office finds nothing in their own file, by eith
 test "in an incomplete file, a referee in the office finds only what they wrote" {
   play(() => {
     case = harbor()
-    _ = says(case.anns, case.dana, "dana", "Teacher", "I know her from the food bank.")
+    _ = writes(case.anns, "dana", ["Teacher"], "I know her from the food bank.", client: case.dana)
     case.dana_rules(case.eves, :set_aside)
     expect case.finds("food bank") == ["dana for ann", "joe for bo"]
     expect listed(findings(case.anns.office, case.anns, "food bank")) == ["joe for bo"]
@@ -250,17 +236,15 @@ test "words that arrive with the tick that seals a file are never found, even in
 
 test "names go in order whatever their case, and a tie in either goes by that person's address" {
   play(() => {
-    scene = dock(ann_has_applied())
+    scene = ann_has_applied(dock_terms)
     people: List<(UserName, Text)> = [
       ("Zoe", "a"), ("SAM", "z"), ("émile", "b"), ("sam", "m"), ("Emile", "y"), ("al", "x"),
     ]
     referees = people.map(((name, local_part)) => joined_as(name, address_of("for-{local_part}")))
     for (name, local_part) in people[..4] {
-      applicant = joined_as(name, address_of(local_part))
-      file_id = applicant.send(Server.applications.start(scene.scholarship_id))
-      theirs = Scene { ..scene, ann: applicant, file_id }
+      theirs = also_applies(scene, joined_as(name, address_of(local_part)))
       for i, referee in referees {
-        _ = says(theirs, referee, "for-{people[i].1}", "Teacher", "Ok")
+        _ = writes(theirs, "for-{people[i].1}", ["Teacher"], "Ok", client: referee)
       }
     }
 
@@ -277,9 +261,15 @@ fn crowded() -> Scene {
   scene = ann_has_applied()
   referees = usual_terms.kinds.map(kind => joined("referee{kind.id}"))
   for number in reverse 1..=20 {
-    theirs = also_applies(scene, "applicant{number}")
+    theirs = also_applies(scene, joined("applicant{number}"))
     for i, kind in reverse usual_terms.kinds {
-      _ = says(theirs, referees[i], "referee{kind.id}", kind.name, "Yes, without reservation.")
+      _ = writes(
+        theirs,
+        "referee{kind.id}",
+        [kind.name],
+        "Yes, without reservation.",
+        client: referees[i],
+      )
     }
   }
 
@@ -351,7 +341,7 @@ test "the box refuses a phrase of the wrong length, and only the office has it" 
       tab.close()
     }
 
-    for outsider in [copy case.anns.ann, copy case.tom] {
+    for outsider in [copy case.anns.applicant, copy case.tom] {
       for address in ["/", "/office/{case.anns.scholarship_id}"] {
         expect not outsider.open_tab(address).screen().contains("Find in statements")
       }
@@ -374,7 +364,7 @@ test "an excerpt is shown as it was typed, with 60 characters on each side" with
 test "the results follow rulings and revisions, and stay on their own screen" with test_tabs {
   play(() => {
     case = harbor()
-    _ = dock(case.anns)
+    _ = case.dana.send(Server.scholarships.add(dock_terms))
     tab = case.danas_tab()
     look_for(tab, "food bank")
     case.add_lee()

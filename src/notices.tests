@@ -3,27 +3,26 @@ import random
 import tasks
 import test_tabs { css, open_tab }
 import server/scenarios {
-  Behavior, Checkpoint, OutgoingCall, PeerResponse, checkpoint, kill, last_as_reply, listen_at,
-  move_clock, set_peer, set_peer_behavior, start, wait, write, write_bytes,
+  Behavior, OutgoingCall, PeerResponse, checkpoint, kill, listen_at, move_clock, set_peer,
+  set_peer_behavior, start, wait, write, write_bytes,
 }
 import ../share/terms { Kind, Terms }
-import ./applications { Scene, ann_has_applied }
 import ./main { play }
-import ./office { also_applies }
-import ./referees { Nomination, ann_asks, another_file, nomination_of }
+import ./referees { Nomination }
 import ./scenes {
-  address_of, join_by_form, joined, joined_as, last_mail_to, mails_to, recipients, signed_in,
+  Scene, address_of, also_applies, ann_has_applied, as_teacher, asks, join_by_form, joined,
+  joined_as, last_mail_to, mails_to, new_file, nomination_of, recipients, revise_to, signed_in,
+  usual_terms, writes,
 }
-import ./scholarships { usual_terms }
 import ./state { sample_state }
-import ./statements { Reference, as_teacher, revise_to, writes }
+import ./statements { Reference }
 
 with scenarios
 
 test "a referee with no account follows the mailed link, joins, and is at the form" with test_tabs {
   play(() => {
     (scene, since) = (ann_has_applied(), checkpoint())
-    id = ann_asks(scene, "tom")
+    id = asks(scene, "tom")
     expect last_mail_to("tom", since).contains("https://app.example/requests/{id}")
     tab = open_tab("/requests/{id}")
     expect tab.is_visible("You've been asked for a reference")
@@ -36,7 +35,7 @@ test "a line break in a name doesn't stop the mail" {
   play(() => {
     (scene, tom, since) = (ann_has_applied(), joined("tom"), checkpoint())
     nomination = Nomination { ..nomination_of("tom"), name: "Tomás\r\nBcc: mal@example.com" }
-    scene.ann.send(Server.referees.ask(scene.file_id, nomination))
+    scene.applicant.send(Server.referees.ask(scene.file_id, nomination))
     tom.send(Server.statements.decline(scene.file().referees[0].id))
     expect ["tom", "ann", "mal"].map(name => mails_to(name, since).size) == [1, 1, 0]
   })
@@ -75,16 +74,16 @@ test "the applicant hears what's missing, and never what was written" {
 test "a referee is mailed at most once a day, and only at the applicant's word" with test_tabs {
   play(() => {
     (scene, since) = (ann_has_applied(), checkpoint())
-    id = ann_asks(scene, "tom")
-    expect scene.ann.send(Server.referees.remind(id)) fails e
+    id = asks(scene, "tom")
+    expect scene.applicant.send(Server.referees.remind(id)) fails e
       and e.message == "We emailed tom less than a day ago."
-    scene.ann.send(Server.referees.withdraw(id))
-    _ = ann_asks(scene, "tom")
+    scene.applicant.send(Server.referees.withdraw(id))
+    _ = asks(scene, "tom")
     expect mails_to("tom", since).size == 1
 
     wait(24h)
     expect scene.office.send(Server.referees.remind(id)) fails e and e.kind is :not_found
-    tab = scene.ann.open_tab("/files/{scene.file_id}")
+    tab = scene.applicant.open_tab("/files/{scene.file_id}")
     tab.click("Remind tom")
     expect mails_to("tom", since).size == 2 and not tab.is_visible("Remind tom")
   })
@@ -116,18 +115,20 @@ test "no two moves go on sending mail, however often they're repeated in a day" 
   moves = [each(Move.all), each(Move.all)]
   play(() => {
     scene = ann_has_applied()
-    (tom, id) = (joined("tom"), ann_asks(scene, "tom"))
+    (tom, id) = (joined("tom"), asks(scene, "tom"))
     for round in 1..=12 {
       since = checkpoint()
       for move in moves {
         saved = tom.send(Server.statements.sent(id)) catch _ { none }
         was = saved else as_teacher
         _ = match move {
-          :ask => scene.ann.post_call(Server.referees.ask(scene.file_id, nomination_of("tom")))
-          :ask_with_new_tag =>
-            scene.ann.post_call(Server.referees.ask(scene.file_id, nomination_of("tom+{round}")))
-          :remind => scene.ann.post_call(Server.referees.remind(id))
-          :withdraw => scene.ann.post_call(Server.referees.withdraw(id))
+          :ask =>
+            scene.applicant.post_call(Server.referees.ask(scene.file_id, nomination_of("tom")))
+          :ask_with_new_tag => scene.applicant.post_call(
+            Server.referees.ask(scene.file_id, nomination_of("tom+{round}"))
+          )
+          :remind => scene.applicant.post_call(Server.referees.remind(id))
+          :withdraw => scene.applicant.post_call(Server.referees.withdraw(id))
           :decline => tom.post_call(Server.statements.decline(id))
           :send => tom.post_call(Server.statements.send(id, as_teacher))
           :reword => {
@@ -153,7 +154,7 @@ test "a mail that was held up doesn't call a file complete when it no longer is"
     scene = ann_has_applied()
     _ = writes(scene, "tom", ["Teacher"])
     _ = writes(scene, "cal", ["Community member"])
-    (eve, id) = (joined("eve"), ann_asks(scene, "eve"))
+    (eve, id) = (joined("eve"), asks(scene, "eve"))
     wait(20s)
     set_peer("smtp", :down)
     eve.send(Server.statements.send(id, Reference { ..as_teacher, ticks: ["Employer"] }))
@@ -174,7 +175,7 @@ test "whichever mail is held up, and however, the last one says how the file sta
   (trouble, duration) = (each(PeerResponse.down, :drop, :stall, :slow(20s)), each(1s, 30s, 10m))
   play(() => {
     scene = ann_has_applied()
-    (tom, id, since) = (joined("tom"), ann_asks(scene, "tom"), checkpoint())
+    (tom, id, since) = (joined("tom"), asks(scene, "tom"), checkpoint())
     for turn in 0..=3 {
       set_peer("smtp", if turn == held_up { trouble } else { :ok }, optional: true)
       match turn {
@@ -203,7 +204,7 @@ test "a referee's mail has neither the applicant's note nor her name for them" w
   play(() => {
     (scene, tom, since) = (ann_has_applied(), joined("tom"), checkpoint())
     nomination = Nomination { ..nomination_of("tom"), name: posing_name, message: posing_note }
-    scene.ann.send(Server.referees.ask(scene.file_id, nomination))
+    scene.applicant.send(Server.referees.ask(scene.file_id, nomination))
     id = copy scene.file().referees[0].id
     expected: List<Text> = [
       "Hello,",
@@ -220,11 +221,11 @@ test "a referee's mail has neither the applicant's note nor her name for them" w
     ]
 
     expect last_mail_to("tom", since) == "{expected.join("\n")}\n"
-    _ = ann_asks(scene, "eve")
+    _ = asks(scene, "eve")
     expect not last_mail_to("eve", since).contains("note")
 
     wait(24h)
-    scene.ann.send(Server.referees.remind(id))
+    scene.applicant.send(Server.referees.remind(id))
     expect last_mail_to("tom", since) == "{expected.join("\n")}\n"
     expect since.outgoing_calls("MAIL tom@example.com").map(call => call.header("subject"))
       == ["ann has asked you for a reference", "Reminder: ann has asked you for a reference"]
@@ -237,9 +238,9 @@ test "a referee's mail has neither the applicant's note nor her name for them" w
 
 // Returns the mail that Tom gets when someone with this name asks him.
 fn request_mail_from(name: UserName) -> OutgoingCall {
-  (scene, bo) = (ann_has_applied(), joined_as(name, "bo@example.com"))
-  (file_id, since) = (bo.send(Server.applications.start(scene.scholarship_id)), checkpoint())
-  bo.send(Server.referees.ask(file_id, nomination_of("tom")))
+  bos = new_file(signed_in("admin"), joined_as(name, "bo@example.com"))
+  since = checkpoint()
+  _ = asks(bos, "tom")
   mails = mails_to("tom", since)
   expect mails.size == 1
   copy mails[0]
@@ -270,15 +271,15 @@ test "two requests that differ in their note and their name get the same mails" 
       message: if message.is_blank() { "" } else { "Hi" },
     }
 
-    files = [another_file(scene, scene.ann), copy scene]
+    files = [new_file(scene.office, scene.applicant), copy scene]
     for i, nomination in [typed, plain] {
-      scene.ann.send(Server.referees.ask(files[i].file_id, nomination))
+      scene.applicant.send(Server.referees.ask(files[i].file_id, nomination))
     }
 
     wait(20s)
     move_clock(24h)
     for file in files {
-      scene.ann.send(Server.referees.remind(file.file().referees[0].id))
+      scene.applicant.send(Server.referees.remind(file.file().referees[0].id))
     }
 
     mails = mails_to("tom", since).map(wording)
@@ -343,7 +344,7 @@ fn relay_answers(name: Str, code: Int) {
 // What's said of each request, which has to be the same for the applicant and for the office.
 fn labels(scene: Scene) -> List<Text> {
   tabs = [
-    scene.ann.open_tab("/files/{scene.file_id}"),
+    scene.applicant.open_tab("/files/{scene.file_id}"),
     scene.office.open_tab("/read/{scene.file_id}"),
   ]
   shown = tabs.map(tab => tab.texts(css(".referee .badge")))
@@ -356,7 +357,7 @@ test "a request whose mail is refused says so, until a newer mail goes" with tes
   play(() => {
     (scene, since) = (ann_has_applied(), checkpoint())
     relay_answers("tmo", 550)
-    (id, _) = (ann_asks(scene, "tmo"), ann_asks(scene, "eve"))
+    (id, _) = (asks(scene, "tmo"), asks(scene, "eve"))
     wait(20s)
     expect labels(scene) == [not_emailed, "Waiting"]
     expect last_mail_to("ann", since).lines() == [
@@ -373,15 +374,15 @@ test "a request whose mail is refused says so, until a newer mail goes" with tes
 
     wait(4m)
     later = checkpoint()
-    expect scene.ann.send(Server.referees.remind(id)) fails e
+    expect scene.applicant.send(Server.referees.remind(id)) fails e
       and e.message == "We emailed tmo less than a day ago."
-    scene.ann.send(Server.referees.withdraw(id))
-    _ = ann_asks(scene, "tmo")
+    scene.applicant.send(Server.referees.withdraw(id))
+    _ = asks(scene, "tmo")
     expect recipients(later).is_empty() and labels(scene) == [not_emailed, "Waiting"]
 
     wait(23h + 56m)
     relay_answers("tmo", 250)
-    scene.ann.send(Server.referees.remind(id))
+    scene.applicant.send(Server.referees.remind(id))
     expect recipients(later) == ["tmo@example.com"] and labels(scene) == ["Waiting", "Waiting"]
   })
 }
@@ -392,7 +393,7 @@ test "so does one that a three-day outage drops, whose referee can still write" 
   play(() => {
     (scene, tom) = (ann_has_applied(), joined("tom"))
     set_peer("smtp", trouble)
-    id = ann_asks(scene, "tom")
+    id = asks(scene, "tom")
     wait(71h)
     expect labels(scene) == ["Waiting"]
     wait(3h)
@@ -412,11 +413,13 @@ test "an outage drops the requests of several files at once, and each applicant 
   trouble = each(PeerResponse.down, :stall)
   play(() => {
     anns = ann_has_applied()
-    (names, scenes) =
-      (["ann", "bo", "cy"], [copy anns, also_applies(anns, "bo"), also_applies(anns, "cy")])
+    (names, scenes) = (
+      ["ann", "bo", "cy"],
+      [copy anns, also_applies(anns, joined("bo")), also_applies(anns, joined("cy"))],
+    )
     set_peer("smtp", trouble)
     for referee in ["tom", "eve", "cal"] {
-      _ = tasks.map(scenes, scene => ann_asks(scene, referee))
+      _ = tasks.map(scenes, scene => asks(scene, referee))
       wait(217s)
     }
 
@@ -435,9 +438,9 @@ test "the label fits a narrow phone, beside both buttons" with test_tabs {
   play(() => {
     scene = ann_has_applied()
     relay_answers("tmo", 550)
-    _ = ann_asks(scene, "tmo")
+    _ = asks(scene, "tmo")
     wait(24h)
-    tab = scene.ann.open_tab("/files/{scene.file_id}")
+    tab = scene.applicant.open_tab("/files/{scene.file_id}")
     tab.resize(320, 800)
     expect tab.is_visible(not_emailed) and tab.is_visible("Remind tmo")
     expect not tab.overflows_horizontally(css("html"))
@@ -446,12 +449,12 @@ test "the label fits a narrow phone, beside both buttons" with test_tabs {
 
 test "an older mail's failure changes nothing" with test_tabs {
   play(() => {
-    (scene, since) = (also_applies(ann_has_applied(), "cy"), checkpoint())
+    (scene, since) = (also_applies(ann_has_applied(), joined("cy")), checkpoint())
     relay_answers("kim+wrok", 450)
-    id = ann_asks(scene, "kim+wrok")
+    id = asks(scene, "kim+wrok")
     wait(20s)
-    scene.ann.send(Server.referees.withdraw(id))
-    _ = ann_asks(scene, "kim")
+    scene.applicant.send(Server.referees.withdraw(id))
+    _ = asks(scene, "kim")
     expect mails_to("kim", since).size == 1
     relay_answers("kim+wrok", 550)
     wait(20m)
@@ -466,7 +469,7 @@ test "a failure in a closed file sends no mail, and shows once the file opens ag
     scene = ann_has_applied()
     relay_answers("tmo", 550)
     relay_answers("kim", 450)
-    _ = (ann_asks(scene, "tmo"), ann_asks(scene, "kim"))
+    _ = (asks(scene, "tmo"), asks(scene, "kim"))
     scene.pass_deadline()
     since = checkpoint()
     relay_answers("kim", 550)
@@ -482,8 +485,8 @@ test "a referee who has answered by the time that their mail fails is left as th
   play(() => {
     (scene, tom, eve) = (ann_has_applied(), joined("tom"), joined("eve"))
     for name in ["tom", "eve"] { relay_answers(name, 450) }
-    tom.send(Server.statements.send(ann_asks(scene, "tom"), as_teacher))
-    eve.send(Server.statements.decline(ann_asks(scene, "eve")))
+    tom.send(Server.statements.send(asks(scene, "tom"), as_teacher))
+    eve.send(Server.statements.decline(asks(scene, "eve")))
     wait(20s)
     since = checkpoint()
     for name in ["tom", "eve"] { relay_answers(name, 550) }
@@ -498,8 +501,8 @@ test "a correction that races the refusal of the first address says Waiting" wit
     scene = ann_has_applied()
     relay_answers("kim+wrok", 550)
     simulate(only: [], () => {
-      scene.ann.send(Server.referees.withdraw(ann_asks(scene, "kim+wrok")))
-      _ = ann_asks(scene, "kim")
+      scene.applicant.send(Server.referees.withdraw(asks(scene, "kim+wrok")))
+      _ = asks(scene, "kim")
       wait(20s)
     })
 
@@ -512,7 +515,7 @@ test "a kill at any moment loses neither the failure nor the mail about it" with
   play(() => {
     (scene, since) = (ann_has_applied(), checkpoint())
     relay_answers("tmo", 550)
-    scene.ann.send(Server.referees.ask(scene.file_id, nomination_of("tmo")))
+    scene.applicant.send(Server.referees.ask(scene.file_id, nomination_of("tmo")))
     wait(delay)
     kill()
     start([])
@@ -589,17 +592,17 @@ test "a request says that it couldn't be emailed exactly when its latest mail wa
           start([])
         }
         5 if model.is_waiting => {
-          if scene.ann.post_call(Server.referees.remind(waiting[0].id)).status() == 200 {
+          if scene.applicant.post_call(Server.referees.remind(waiting[0].id)).status() == 200 {
             model.mail(waiting[0].email)
           }
         }
         _ if model.is_waiting => {
-          scene.ann.send(Server.referees.withdraw(waiting[0].id))
+          scene.applicant.send(Server.referees.withdraw(waiting[0].id))
           model.is_waiting = false
         }
         else => {
           asking = Server.referees.ask(scene.file_id, nomination_of(name))
-          model.is_waiting = scene.ann.post_call(asking).status() == 200
+          model.is_waiting = scene.applicant.post_call(asking).status() == 200
           is_repeat = model.latest is some(last) and last.to == address and last.day == model.day
           if model.is_waiting and not is_repeat { model.mail(address) }
         }
@@ -639,21 +642,9 @@ fn take_mails(connection: Str) -> List<Text> {
 
 test "a mail that the relay is slow to take isn't overtaken by a newer one" {
   play(() => {
-    (office, ann, tom) = (signed_in("admin"), joined("ann"), joined("tom"))
-    terms = Terms {
-      ..usual_terms,
-      kinds: [Kind { id: 1, name: "Teacher" }, Kind { id: 2, name: "Employer" }],
-    }
-
-    scholarship_id = office.send(Server.scholarships.add(terms))
-    scene = Scene {
-      office,
-      scholarship_id,
-      ann,
-      file_id: ann.send(Server.applications.start(scholarship_id)),
-    }
-
-    (_, id) = (writes(scene, "eve", ["Employer"]), ann_asks(scene, "tom"))
+    kinds: List<Kind> = [Kind { id: 1, name: "Teacher" }, Kind { id: 2, name: "Employer" }]
+    (scene, tom) = (ann_has_applied(Terms { ..usual_terms, kinds }), joined("tom"))
+    (_, id) = (writes(scene, "eve", ["Employer"]), asks(scene, "tom"))
     wait(20s)
     start(["SMTP=127.0.0.1:{relay_port}"])
 

@@ -1,13 +1,15 @@
 import test_tabs { css }
-import server/scenarios { TestClient, wait }
+import server/scenarios { wait }
 import ../share/terms { Terms }
-import ./applications { Scene, ann_has_applied }
 import ./main { play, restart_with_role }
-import ./referees { Nomination, ann_asks, nomination_of }
+import ./referees { Nomination }
 import ./rulings { usual_case }
-import ./scenes { id_of, invited, joined, saved_as }
-import ./scholarships { usual_terms }
-import ./statements { as_teacher, revise_to, writes }
+import ./scenes {
+  Scene, also_applies, ann_has_applied, as_teacher, asks, id_of, invited, joined, nomination_of,
+  revise_to, saved_as, usual_terms, writes,
+}
+import ./scholarships
+import ./statements
 
 with scenarios
 
@@ -44,13 +46,15 @@ test "an applicant can't read their complete file, even if older data has them i
     with test_tabs {
   play(() => {
     scene = ann_is_complete()
-    expect scene.ann.send(Server.office.dossier(scene.file_id)) fails e and e.kind is :forbidden
+    expect scene.applicant.send(Server.office.dossier(scene.file_id)) fails e
+      and e.kind is :forbidden
     restart_with_role(id_of(scene.office, "ann"), each(:staff, :admin))
-    own = scene.ann.send(Server.office.dossier(scene.file_id))
+    own = scene.applicant.send(Server.office.dossier(scene.file_id))
     expect own.stage is :own_file and own.letters.is_empty()
-    expect scene.ann.send(Server.office.mark_read(scene.file_id, Seen.of(own.version))) fails e
-      and e.message == "This file isn't open for you to read."
-    tab = scene.ann.open_tab("/read/{scene.file_id}")
+    expect scene.applicant.send(
+      Server.office.mark_read(scene.file_id, Seen.of(own.version))
+    ) fails e and e.message == "This file isn't open for you to read."
+    tab = scene.applicant.open_tab("/read/{scene.file_id}")
     expect tab.is_visible("This is your own file, so you can't read its statements.")
   })
 }
@@ -58,7 +62,7 @@ test "an applicant can't read their complete file, even if older data has them i
 test "nor can they read it from an office account with another spelling of their address" {
   (applicant, in_office) = each(("bo", "bo+office"), ("Bo+me", "bo"), ("åsa+me", "Åsa+office"))
   play(() => {
-    scene = also_applies(ann_has_applied(), applicant)
+    scene = also_applies(ann_has_applied(), joined(applicant))
     for kind in usual_terms.kinds { _ = writes(scene, "referee{kind.id}", [kind.name]) }
     (second_account, id) = invited(in_office)
     restart_with_role(id, :staff)
@@ -72,7 +76,7 @@ test "nor from one with the ASCII form of their domain" {
   play(() => {
     in_ascii = "bo@xn--mller-kva.example"
     (anns, second_account) = (ann_has_applied(), joined(in_ascii))
-    scene = applies(anns, saved_as("bo@müller.example"))
+    scene = also_applies(anns, saved_as("bo@müller.example"))
     for kind in usual_terms.kinds { _ = writes(scene, "referee{kind.id}", [kind.name]) }
     restart_with_role(id_of(scene.office, in_ascii), :staff)
     own = second_account.send(Server.office.dossier(scene.file_id))
@@ -82,24 +86,16 @@ test "nor from one with the ASCII form of their domain" {
 
 // ## Through the page
 
-// The same scene, with someone else in Ann's part.
-pub fn also_applies(scene: Scene, name: Str) -> Scene { applies(scene, joined(name)) }
-
-pub fn applies(scene: Scene, other: TestClient) -> Scene {
-  file_id = other.send(Server.applications.start(scene.scholarship_id))
-  Scene { ..scene, ann: other, file_id }
-}
-
 test "the office sees each scholarship's totals, and how each file stands" with test_tabs {
   play(() => {
     scene = ann_is_complete()
     _ = scene.office.send(Server.scholarships.add(Terms { ..usual_terms, title: "Dock" }))
-    (_, bos) = (also_applies(scene, "abe"), also_applies(scene, "bo"))
+    (_, bos) = (also_applies(scene, joined("abe")), also_applies(scene, joined("bo")))
     _ = writes(bos, "tia", ["Teacher", "Community member"])
     _ = writes(bos, "eli", ["Employer"])
-    for name in ["slow", "slower"] { _ = ann_asks(bos, name) }
-    bos.ann.send(Server.referees.withdraw(ann_asks(bos, "gone")))
-    joined("no").send(Server.statements.decline(ann_asks(bos, "no")))
+    for name in ["slow", "slower"] { _ = asks(bos, name) }
+    bos.applicant.send(Server.referees.withdraw(asks(bos, "gone")))
+    joined("no").send(Server.statements.decline(asks(bos, "no")))
 
     tab = scene.office.open_tab("/")
     expect tab.texts(css(".tally")) == ["3 applicants · 1 complete", "0 applicants · 0 complete"]
@@ -121,7 +117,7 @@ test "the office sees each scholarship's totals, and how each file stands" with 
 test "with two places empty, the office's table names every kind that would help" with test_tabs {
   play(() => {
     scene = ann_is_complete()
-    _ = writes(also_applies(scene, "bo"), "eva", ["Teacher", "Employer"])
+    _ = writes(also_applies(scene, joined("bo")), "eva", ["Teacher", "Employer"])
     tab = scene.office.open_tab("/office/{scene.scholarship_id}")
     expect tab.texts(css("tbody .wrap"))
       == ["", "Employer and Community member. Another Teacher would help too."]
@@ -146,9 +142,9 @@ test "the office reads each statement under its writer's name, with the spare la
 test "an applicant who opens the office's addresses is turned away" with test_tabs {
   play(() => {
     scene = ann_is_complete()
-    expect scene.ann.open_tab("/office/new")
+    expect scene.applicant.open_tab("/office/new")
       .is_visible("Only the scholarship office can use this page.")
-    tab = scene.ann.open_tab("/read/{scene.file_id}")
+    tab = scene.applicant.open_tab("/read/{scene.file_id}")
     expect tab.is_visible("Go to the scholarships") and not tab.screen().contains("In confidence")
   })
 }
@@ -188,7 +184,7 @@ test "a file isn't marked as read from a screen that's behind, or while it's sea
     expect scene.office.send(Server.office.mark_read(scene.file_id, seen)) fails e
       and e.message.contains("Read it first")
     expect scene.office.send(
-      Server.office.mark_read(also_applies(scene, "bo").file_id, seen)
+      Server.office.mark_read(also_applies(scene, joined("bo")).file_id, seen)
     ) fails e and e.message == "This file isn't open for you to read."
   })
 }
@@ -196,7 +192,7 @@ test "a file isn't marked as read from a screen that's behind, or while it's sea
 test "an applicant can't put a grander name on a statement" with test_tabs {
   play(() => {
     (scene, pal) = (ann_is_complete(), joined("pal"))
-    scene.ann.send(Server.referees.ask(scene.file_id, Nomination {
+    scene.applicant.send(Server.referees.ask(scene.file_id, Nomination {
       ..nomination_of("pal"),
       name: "The Mayor",
     }))
@@ -213,7 +209,7 @@ test "an incomplete file shows who was asked, and no statements" with test_tabs 
     scene = ann_has_applied()
     _ = writes(scene, "tom", ["Teacher"])
     _ = writes(scene, "eve", ["Employer"])
-    for name in ["slow", "slower", "slowest"] { _ = ann_asks(scene, name) }
+    for name in ["slow", "slower", "slowest"] { _ = asks(scene, name) }
     tab = scene.office.open_tab("/office/{scene.scholarship_id}")
     expect tab.texts(css(".stats dd")) == ["1", "0", "1", "3"]
     expect tab.texts(css("tbody td")).last() == "3"

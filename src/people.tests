@@ -1,14 +1,16 @@
 import tasks
-import test_tabs { css, open_tab }
+import test_tabs { css }
 import server/scenarios { TestClient, anonymous, checkpoint, start, wait }
-import ./applications { ann_has_applied }
+import ./applications
 import ./main { play, restart_with_role }
 import ./office { ann_is_complete }
 import ./people
-import ./referees { ann_asks }
 import ./reset
 import ./roles { Role }
-import ./scenes { address_of, id_of, invited, joined, mailed_code, mails_to, saved_as, signed_in }
+import ./scenes {
+  address_of, ann_has_applied, asks, id_of, invited, joined, mailed_code, mails_to, saved_as,
+  signed_in,
+}
 import ./statements
 
 test "an admin invites someone as staff, demotes them, and disables them"
@@ -53,7 +55,7 @@ test "an invitation can be corrected or withdrawn, but only until it's accepted"
 
 test "someone who accepts an invitation gets the requests to their address" with scenarios {
   play(() => {
-    id = ann_asks(ann_has_applied(), "tom")
+    id = asks(ann_has_applied(), "tom")
     expect invited("tom").0.send(Server.statements.invitations()).map(it => it.id) == [id]
   })
 }

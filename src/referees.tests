@@ -1,33 +1,21 @@
 import random
 import tasks
 import test_tabs { css }
-import server/scenarios {
-  Checkpoint, TestClient, checkpoint, kill, last_as_reply, move_clock, start, stored_rows, wait,
-}
-import ./applications { Scene, ann_has_applied }
+import server/scenarios { checkpoint, kill, move_clock, start, stored_rows, wait }
 import ./main { play }
-import ./office { also_applies, applies }
-import ./scenes { address_of, joined, last_mail_to, recipients, saved_as }
-import ./scholarships { usual_terms }
+import ./scenes {
+  also_applies, ann_has_applied, asks, joined, last_mail_to, new_file, nomination_of, recipients,
+  saved_as,
+}
 import ./state { in_time, request_to, sample_state }
 
 with scenarios
-
-pub fn nomination_of(name: Str, asked_as: Str = "Teacher") -> Nomination {
-  Nomination { name, email: address_of(name), asked_as }
-}
-
-// Has Ann ask this person, and returns the request's id.
-pub fn ann_asks(scene: Scene, name: Str, asked_as: Str = "Teacher") -> Text {
-  scene.ann.send(Server.referees.ask(scene.file_id, nomination_of(name, asked_as)))
-  copy (scene.file().referees.first_where(referee => referee.name == name) else never).id
-}
 
 test "nobody is their own referee, however they spell their address" {
   play(() => {
     scene = ann_has_applied()
     for spelling in ["ann", "ANN", "ann+teacher"] {
-      expect ann_asks(scene, spelling) fails e and e.message == "You can't be your own referee."
+      expect asks(scene, spelling) fails e and e.message == "You can't be your own referee."
     }
   })
 }
@@ -36,9 +24,9 @@ test "nor by either form of their domain" {
   forms = ["bo@müller.example", "bo@xn--mller-kva.example"]
   saved = each(forms)
   play(() => {
-    scene = applies(ann_has_applied(), saved_as(saved))
+    scene = also_applies(ann_has_applied(), saved_as(saved))
     for typed in forms {
-      expect ann_asks(scene, typed) fails e and e.message == "You can't be your own referee."
+      expect asks(scene, typed) fails e and e.message == "You can't be your own referee."
     }
   })
 }
@@ -46,9 +34,9 @@ test "nor by either form of their domain" {
 test "nobody is named twice, however their address is spelled" {
   play(() => {
     scene = ann_has_applied()
-    _ = ann_asks(scene, "tom")
+    _ = asks(scene, "tom")
     for spelling in ["tom", "Tom", "tom+work"] {
-      expect ann_asks(scene, spelling, "Employer") fails e
+      expect asks(scene, spelling, "Employer") fails e
         and e.message == "You've already asked tom at tom@example.com."
     }
   })
@@ -58,7 +46,7 @@ test "of three requests to one person at once, one is saved" {
   play(() => {
     scene = ann_has_applied()
     asking = Server.referees.ask(scene.file_id, nomination_of("tom"))
-    _ = tasks.map_index(3, _ => scene.ann.post_call(asking))
+    _ = tasks.map_index(3, _ => scene.applicant.post_call(asking))
     expect scene.file().referees.size == 1
   })
 }
@@ -66,7 +54,7 @@ test "of three requests to one person at once, one is saved" {
 test "only the applicant names and withdraws their referees" {
   play(() => {
     scene = ann_has_applied()
-    (tom, id) = (joined("tom"), ann_asks(scene, "tom"))
+    (tom, id) = (joined("tom"), asks(scene, "tom"))
     for other in [tom, joined("bo"), copy scene.office] {
       expect other.send(Server.referees.ask(scene.file_id, nomination_of("eve"))) fails e
         and e.kind is :not_found
@@ -78,14 +66,15 @@ test "only the applicant names and withdraws their referees" {
 test "a request is for a kind that's required, and comes before the deadline" with test_tabs {
   play(() => {
     scene = ann_has_applied()
-    expect ann_asks(scene, "tom", "Astronaut") fails e
+    expect asks(scene, "tom", "Astronaut") fails e
       and e.message == "Choose one of the kinds that are required."
-    id = ann_asks(scene, "tom")
+    id = asks(scene, "tom")
     scene.pass_deadline()
-    expect ann_asks(scene, "eve") fails e and e.message.contains("deadline")
-    expect scene.ann.send(Server.referees.withdraw(id)) fails e and e.message.contains("deadline")
+    expect asks(scene, "eve") fails e and e.message.contains("deadline")
+    expect scene.applicant.send(Server.referees.withdraw(id)) fails e
+      and e.message.contains("deadline")
 
-    tab = scene.ann.open_tab("/files/{scene.file_id}")
+    tab = scene.applicant.open_tab("/files/{scene.file_id}")
     expect tab.is_visible("Closed, and missing: Teacher, Employer, and Community member")
     expect not tab.is_visible("Send request") and not tab.is_visible("Withdraw request to tom")
   })
@@ -95,11 +84,11 @@ test "a file names up to 30 people, counting those who were withdrawn" {
   play(() => {
     scene = ann_has_applied()
     for number in 1..=30 {
-      scene.ann.send(Server.referees.withdraw(ann_asks(scene, "r{number}")))
+      scene.applicant.send(Server.referees.withdraw(asks(scene, "r{number}")))
     }
 
-    expect ann_asks(scene, "r31") fails e and e.message.contains("up to 30 people")
-    _ = ann_asks(scene, "r7")
+    expect asks(scene, "r31") fails e and e.message.contains("up to 30 people")
+    _ = asks(scene, "r7")
     expect scene.file().referees.map(referee => referee.name) == ["r7"]
   })
 }
@@ -109,7 +98,7 @@ test "a file names up to 30 people, counting those who were withdrawn" {
 test "an applicant asks and withdraws, and is told whom they have yet to ask" with test_tabs {
   play(() => {
     scene = ann_has_applied()
-    tab = scene.ann.open_tab("/files/{scene.file_id}")
+    tab = scene.applicant.open_tab("/files/{scene.file_id}")
     tab.type("Their name", "Tom Reyes")
     tab.type("Their email", "ann@example.com")
     tab.click("Send request")
@@ -131,7 +120,7 @@ test "an applicant asks and withdraws, and is told whom they have yet to ask" wi
 test "a request is saved once, whatever the network does" with test_tabs {
   play(() => {
     scene = ann_has_applied()
-    tab = scene.ann.open_tab("/files/{scene.file_id}")
+    tab = scene.applicant.open_tab("/files/{scene.file_id}")
     tab.type("Their name", "Tom")
     tab.type("Their email", "tom@example.com")
     tab.set_network(each(:lost_request(1), :lost_reply(1)))
@@ -147,10 +136,10 @@ test "a corrected address is mailed at once, but only once a day" with test_tabs
   play(() => {
     (scene, kim) = (ann_has_applied(), joined("kim"))
     since = checkpoint()
-    id = ann_asks(scene, "kim+wrok")
+    id = asks(scene, "kim+wrok")
     wait(5m)
-    scene.ann.send(Server.referees.withdraw(id))
-    _ = ann_asks(scene, "kim")
+    scene.applicant.send(Server.referees.withdraw(id))
+    _ = asks(scene, "kim")
     expect recipients(since) == ["kim+wrok@example.com", "kim@example.com"]
     mail = last_mail_to("kim", since)
     expect mail.contains("sign in as kim@example.com.")
@@ -161,26 +150,19 @@ test "a corrected address is mailed at once, but only once a day" with test_tabs
 
     wait(5m)
     later = checkpoint()
-    scene.ann.send(Server.referees.withdraw(id))
-    expect ann_asks(scene, "kim+work") fails e
+    scene.applicant.send(Server.referees.withdraw(id))
+    expect asks(scene, "kim+work") fails e
       and e.message
         == "You can correct an address once a day. Try again in 23 hours and 55 minutes."
     expect scene.file().referees.is_empty()
-    _ = ann_asks(scene, "kim")
+    _ = asks(scene, "kim")
     expect recipients(later).is_empty()
 
     wait(23h + 56m)
-    scene.ann.send(Server.referees.withdraw(id))
-    _ = ann_asks(scene, "kim+work")
+    scene.applicant.send(Server.referees.withdraw(id))
+    _ = asks(scene, "kim+work")
     expect recipients(later) == ["kim+work@example.com"]
   })
-}
-
-// The same scene, with this applicant's file for a new scholarship.
-pub fn another_file(scene: Scene, applicant: TestClient) -> Scene {
-  scholarship_id = scene.office.send(Server.scholarships.add(usual_terms))
-  file_id = applicant.send(Server.applications.start(scholarship_id))
-  Scene { ..scene, scholarship_id, ann: applicant, file_id }
 }
 
 const over_the_limit =
@@ -190,12 +172,12 @@ test "a mailbox causes 60 mails in any 24 hours, over all of its accounts and fi
   set_time_limit(2m)
   play(() => {
     (scene, eve, eve_again) = (ann_has_applied(), joined("eve"), joined("eve+2"))
-    (first, second) = (another_file(scene, eve), another_file(scene, eve_again))
-    thirds = [another_file(scene, eve), another_file(scene, eve_again)]
-    (bos, since) = (also_applies(scene, "bo"), checkpoint())
-    morning = List.filled_by(30, i => ann_asks(first, "morning{i}"))
+    (first, second) = (new_file(scene.office, eve), new_file(scene.office, eve_again))
+    thirds = [new_file(scene.office, eve), new_file(scene.office, eve_again)]
+    (bos, since) = (also_applies(scene, joined("bo")), checkpoint())
+    morning = List.filled_by(30, i => asks(first, "morning{i}"))
     wait(6h)
-    afternoon = List.filled_by(30, i => ann_asks(second, "afternoon{i}"))
+    afternoon = List.filled_by(30, i => asks(second, "afternoon{i}"))
     expect recipients(since).size == 60
 
     eve_again.send(Server.referees.withdraw(afternoon[0]))
@@ -207,23 +189,23 @@ test "a mailbox causes 60 mails in any 24 hours, over all of its accounts and fi
       }
 
       for third in thirds {
-        expect ann_asks(third, "extra") fails e
+        expect asks(third, "extra") fails e
           and e.message == "{over_the_limit} Try again in 18 hours."
       }
     }
 
-    expect ann_asks(second, "afternoon0+work") fails e and e.message.starts_with(over_the_limit)
+    expect asks(second, "afternoon0+work") fails e and e.message.starts_with(over_the_limit)
     expect stored_rows("requests") == saved
-    _ = ann_asks(second, "afternoon0")
-    _ = ann_asks(bos, "tom")
+    _ = asks(second, "afternoon0")
+    _ = asks(bos, "tom")
     expect recipients(since)[60..] == ["tom@example.com"]
 
     wait(17h + 59m)
     next_day = checkpoint()
-    expect ann_asks(thirds[0], "extra") fails e
+    expect asks(thirds[0], "extra") fails e
       and e.message == "{over_the_limit} Try again in 1 minute."
     wait(2m)
-    for i in 0..29 { _ = ann_asks(thirds[0], "extra{i}") }
+    for i in 0..29 { _ = asks(thirds[0], "extra{i}") }
     eve.send(Server.referees.remind(morning[0]))
     expect eve.send(Server.referees.remind(morning[1])) fails e
       and e.message == "{over_the_limit} Try again in 5 hours and 59 minutes."
@@ -238,12 +220,13 @@ test "three accounts with one mailbox that all ask at once get 60 mails between 
   play(() => {
     scene = ann_has_applied()
     files = ["eve@müller.example", "eve+1@müller.example", "eve@xn--mller-kva.example"].map(
-      address => applies(scene, saved_as(address))
+      address => also_applies(scene, saved_as(address))
     )
     since = checkpoint()
     statuses = tasks.map_index(3, i => List.filled_by(30, number => {
-      files[i].ann.post_call(Server.referees.ask(files[i].file_id, nomination_of("r{number}")))
-        .status()
+      files[i].applicant.post_call(
+        Server.referees.ask(files[i].file_id, nomination_of("r{number}"))
+      ).status()
     }))
 
     expect [200, 400].map(wanted => statuses.sum(row => row.count(it => it == wanted))) == [60, 30]
@@ -272,15 +255,15 @@ test "the form says how long to wait, and keeps what was typed" with test_tabs {
     scene = ann_has_applied()
     for number in 0..30 {
       for tag in ["wrok", "work"] {
-        scene.ann.send(Server.referees.withdraw(ann_asks(scene, "r{number}+{tag}")))
+        scene.applicant.send(Server.referees.withdraw(asks(scene, "r{number}+{tag}")))
       }
     }
 
     (file_id, reason) = each(
       (scene.file_id, "You can correct an address once a day."),
-      (another_file(scene, scene.ann).file_id, over_the_limit),
+      (new_file(scene.office, scene.applicant).file_id, over_the_limit),
     )
-    tab = scene.ann.open_tab("/files/{file_id}")
+    tab = scene.applicant.open_tab("/files/{file_id}")
     tab.type("Their name", "Kim")
     tab.type("Their email", "r0@example.com")
     tab.click("Send request")
@@ -327,8 +310,13 @@ test "over several days, just the mails that NOTES.md calls for are sent" (seed:
   set_time_limit(5m)
   play(() => {
     anns = ann_has_applied()
-    eves = also_applies(anns, "eve")
-    files = [copy anns, copy eves, another_file(anns, eves.ann), also_applies(anns, "eve+2")]
+    eves = also_applies(anns, joined("eve"))
+    files = [
+      copy anns,
+      copy eves,
+      new_file(anns.office, eves.applicant),
+      also_applies(anns, joined("eve+2")),
+    ]
     var rng = random.new(seed), sent = List<Move>(), hour = 0
     for _ in 0..600 {
       if rng.below(50) == 0 {
@@ -355,12 +343,12 @@ test "over several days, just the mails that NOTES.md calls for are sent" (seed:
           move = Move { ..move, address: waiting.email, is_reminder: true }
           call = Server.referees.remind(waiting.id)
         } else {
-          scene.ann.send(Server.referees.withdraw(waiting.id))
+          scene.applicant.send(Server.referees.withdraw(waiting.id))
         }
       }
 
       (since, outcome) = (checkpoint(), outcome_of(move, sent))
-      expect scene.ann.post_call(call).status() == if outcome is :refused { 400 } else { 200 }
+      expect scene.applicant.post_call(call).status() == if outcome is :refused { 400 } else { 200 }
       expect recipients(since) == if outcome is :mailed { [move.address] } else { [] }
       if outcome is :mailed { sent.push(move) }
     }

@@ -6,14 +6,16 @@ import server/scenarios {
   TestClient, checkpoint, kill, last_as_reply, move_clock, set_peer, start, wait,
 }
 import ../share/terms { Terms }
-import ./applications { Scene, ann_has_applied }
+import ./applications
 import ./main { play, restart_with_role }
-import ./office { Dossier, also_applies }
+import ./office { Dossier }
 import ./people
-import ./referees { ann_asks }
-import ./scenes { id_of, invited, joined, mails_caused, signed_in }
-import ./scholarships { usual_terms }
-import ./statements { Reference, as_teacher, revise_to, writes }
+import ./referees
+import ./scenes {
+  Scene, also_applies, ann_has_applied, april, as_teacher, asks, id_of, invited, joined,
+  mails_caused, new_file, revise_to, signed_in, usual_terms, writes,
+}
+import ./statements { Reference }
 
 with scenarios
 
@@ -81,11 +83,9 @@ test "a strike seals a file, and undoing it leaves the file complete and unread"
 test "a ruling doesn't show in the referee's requests, or reach their other files" {
   play(() => {
     case = usual_case()
-    scholarship_id = case.dana.send(Server.scholarships.add(Terms { ..usual_terms, title: "Dock" }))
-    file_id = case.scene.ann.send(Server.applications.start(scholarship_id))
-    dock = Scene { ..case.scene, scholarship_id, file_id }
+    dock = new_file(case.dana, case.scene.applicant, Terms { ..usual_terms, title: "Dock" })
     as_employer = Reference { ..as_teacher, ticks: ["Employer"] }
-    case.eve.send(Server.statements.send(ann_asks(dock, "eve"), as_employer))
+    case.eve.send(Server.statements.send(asks(dock, "eve"), as_employer))
 
     requests = case.eve.send(Server.statements.invitations())
     sent = case.eve.send(Server.statements.sent(case.eves))
@@ -146,9 +146,9 @@ test "a statement that's set aside stays in its file, and is read last" {
     expect letters[1].counts_as == "Employer" and letters[4].exclusion.is_set_aside
     expect letters[4].text == "In confidence, from eve."
 
-    expect case.scene.ann.send(Server.referees.withdraw(case.eves)) fails e
+    expect case.scene.applicant.send(Server.referees.withdraw(case.eves)) fails e
       and e.message == "The statement from eve has already arrived."
-    expect ann_asks(case.scene, "eve+2") fails e
+    expect asks(case.scene, "eve+2") fails e
       and e.message == "You've already asked eve at eve@example.com."
   })
 }
@@ -181,8 +181,6 @@ test "each ruling on a statement makes the file unread, and outdates every earli
 
 // ## More time
 
-pub fn april(day: Int) -> time.Date { time.Date.of(2027, 4, day) else never }
-
 // `time_of_day` is in UTC.
 fn set_clock(day: time.Date, time_of_day: Duration) {
   move_clock(Duration.from_ms((day.start_of_day() + time_of_day).ms() - checkpoint().at))
@@ -193,7 +191,7 @@ pub fn Case.on_april(self, day: Int) -> Case {
   set_clock(april(day), 9h)
   Case {
     ..self,
-    scene: Scene { ..@scene, office: signed_in("admin"), ann: signed_in("ann") },
+    scene: Scene { ..@scene, office: signed_in("admin"), applicant: signed_in("ann") },
     dana: signed_in("dana"),
     tom: signed_in("tom"),
     eve: signed_in("eve"),
@@ -207,30 +205,30 @@ test "more time opens one file until noon UTC on the day after its date" {
   play(() => {
     case = usual_case().on_april(3)
     case.dana_rules(case.eves, :strike("Employer"))
-    expect ann_asks(case.scene, "joe") fails e and e.message == too_late
+    expect asks(case.scene, "joe") fails e and e.message == too_late
     case.rules(case.dana, :give_time(april(10)))
-    (joe, joes) = (joined("joe"), ann_asks(case.scene, "joe"))
+    (joe, joes) = (joined("joe"), asks(case.scene, "joe"))
     expect joe.send(Server.statements.invitation(joes)).scholarship.terms.deadline == april(10)
-    (jan, jans) = (joined("jan"), ann_asks(case.scene, "jan"))
+    (jan, jans) = (joined("jan"), asks(case.scene, "jan"))
 
     set_clock(april(11), 11h + 59m)
-    case.scene.ann.send(Server.referees.remind(jans))
-    case.scene.ann.send(Server.referees.withdraw(jans))
-    jan.send(Server.statements.decline(ann_asks(case.scene, "jan")))
+    case.scene.applicant.send(Server.referees.remind(jans))
+    case.scene.applicant.send(Server.referees.withdraw(jans))
+    jan.send(Server.statements.decline(asks(case.scene, "jan")))
     joe.send(Server.statements.send(joes, Reference { ..as_teacher, ticks: ["Employer"] }))
     expect case.dossier().stage is :ready
 
     set_clock(april(11), 12h)
     expect revise_to(joe, joes, as_teacher) fails e and e.message == too_late
-    expect ann_asks(case.scene, "jim") fails e and e.message == too_late
+    expect asks(case.scene, "jim") fails e and e.message == too_late
   })
 }
 
 test "more time opens no other file, and lets nobody apply" {
   play(() => {
     in_march = usual_case()
-    bos = also_applies(in_march.scene, "bo")
-    toms_for_bo = ann_asks(bos, "tom")
+    bos = also_applies(in_march.scene, joined("bo"))
+    toms_for_bo = asks(bos, "tom")
     in_march.tom.send(Server.statements.send(toms_for_bo, as_teacher))
 
     case = in_march.on_april(3)
@@ -238,7 +236,8 @@ test "more time opens no other file, and lets nobody apply" {
     reworded = Reference { ..as_teacher, text: "On second thoughts…" }
     revise_to(case.tom, case.toms, reworded)
     expect revise_to(case.tom, toms_for_bo, reworded) fails e and e.message == too_late
-    expect ann_asks(Scene { ..bos, ann: signed_in("bo") }, "joe") fails e and e.message == too_late
+    expect asks(Scene { ..bos, applicant: signed_in("bo") }, "joe") fails e
+      and e.message == too_late
     expect joined("cy").send(Server.applications.start(bos.scholarship_id)) fails e
       and e.message == too_late
   })
@@ -264,7 +263,7 @@ test "a file is due on the later date, and closes at once when its own is taken 
     set_clock(april(8), 9h)
     revise_to(case.tom, case.toms, as_teacher)
     case.rules(case.dana, :take_time(april(10)))
-    expect ann_asks(case.scene, "joe") fails e and e.message == too_late
+    expect asks(case.scene, "joe") fails e and e.message == too_late
     expect case.dossier().letters[0].text == as_teacher.text
   })
 }
@@ -338,7 +337,7 @@ test "the mail to the applicant and to a new referee gives the file's own date" 
       "It closes once 2027-04-10 has ended in every time zone.",
     )
 
-    [to_joe] = mails_caused("joe", () => { _ = ann_asks(case.scene, "joe") }) else never
+    [to_joe] = mails_caused("joe", () => { _ = asks(case.scene, "joe") }) else never
     expect to_joe.body.contains("Your statement is due by 2027-04-10,")
     case.expect_mail(
       :take_time(april(10)),
@@ -380,8 +379,8 @@ fn Case.expect_refusal(self, ruler: TestClient, ruling: Ruling, message: Str) {
 test "a ruling that's in force is refused, as is one with nothing to rule on or undo" {
   play(() => {
     case = usual_case()
-    waiting = ann_asks(case.scene, "joe")
-    (_, in_bos_file) = writes(also_applies(case.scene, "bo"), "tia", ["Teacher"])
+    waiting = asks(case.scene, "joe")
+    (_, in_bos_file) = writes(also_applies(case.scene, joined("bo")), "tia", ["Teacher"])
     case.dana_rules(case.eves, :strike("Employer"))
     case.dana_rules(case.cals, :set_aside)
     refused: List<(Text, Verdict, Text)> = [
@@ -428,7 +427,7 @@ test "only the office rules, and never on a statement from their own mailbox" {
     case = usual_case()
     case.dana_rules(case.toms, :strike("Teacher"))
     undoing = Ruling.on_statement(case.toms, :undo_strike("Teacher"))
-    for member in [copy case.scene.ann, copy case.eve] {
+    for member in [copy case.scene.applicant, copy case.eve] {
       for ruling in [undoing, :on_statement(case.cals, :set_aside), :give_time(april(10))] {
         case.expect_refusal(member, ruling, "You don't have permission to do that.")
       }
@@ -449,7 +448,7 @@ test "an applicant in the office can't rule on their own file or see its history
     restart_with_role(id_of(case.dana, "ann"), :staff)
     restart_with_role(id_of(case.dana, "ann+desk"), :admin)
     case.dana_rules(case.eves, :strike("Employer"))
-    for ann in [copy case.scene.ann, second_account] {
+    for ann in [copy case.scene.applicant, second_account] {
       expect ann.send(Server.rulings.history(case.scene.file_id)).is_empty()
       undoing = Ruling.on_statement(case.eves, :undo_strike("Employer"))
       for ruling in [undoing, :give_time(april(10))] {
@@ -536,14 +535,14 @@ test "the page offers no ruling on a waiting request, one's own statement or one
     with test_tabs {
   play(() => {
     case = usual_case()
-    _ = ann_asks(case.scene, "joe")
+    _ = asks(case.scene, "joe")
     for name in ["tom", "ann"] { restart_with_role(id_of(case.dana, name), :staff) }
     toms = case.tom.open_tab("/read/{case.scene.file_id}")
     for name in ["tom", "eve", "joe"] {
       expect toms.is_visible("Rule on the statement from {name}@example.com") == (name == "eve")
     }
 
-    anns = case.scene.ann.open_tab("/read/{case.scene.file_id}")
+    anns = case.scene.applicant.open_tab("/read/{case.scene.file_id}")
     expect anns.count(css("main button")) == 0 and not anns.is_visible("Rulings")
   })
 }
@@ -577,12 +576,12 @@ test "the office is told that a closed file needs more time, gives it, and takes
 test "every screen gives a file's later date, and the office's table marks it" with test_tabs {
   play(() => {
     in_march = usual_case()
-    _ = ann_asks(also_applies(in_march.scene, "bo"), "tom")
+    _ = asks(also_applies(in_march.scene, joined("bo")), "tom")
     case = in_march.on_april(3)
     case.rules(case.dana, :give_time(april(10)))
     (due, closed) = ("Due Apr 10, 2027 · 7 days left", "Closed Mar 31, 2027")
-    expect case.scene.ann.open_tab("/").texts(css(".deadline")) == [due]
-    anns = case.scene.ann.open_tab("/files/{case.scene.file_id}")
+    expect case.scene.applicant.open_tab("/").texts(css(".deadline")) == [due]
+    anns = case.scene.applicant.open_tab("/files/{case.scene.file_id}")
     expect anns.texts(css(".deadline")) == [due] and anns.is_visible("Send request")
     expect case.tom.open_tab("/requests").texts(css(".deadline")) == [closed, due]
     toms = case.tom.open_tab("/requests/{case.toms}")
@@ -602,7 +601,7 @@ test "a file that's struck after it closes isn't said to have missed the deadlin
   play(() => {
     case = usual_case().on_april(3)
     case.dana_rules(case.eves, :strike("Employer"))
-    (ann, id, heading) = (case.scene.ann, case.scene.file_id, "Closed, and missing: Employer")
+    (ann, id, heading) = (case.scene.applicant, case.scene.file_id, "Closed, and missing: Employer")
     expect ann.open_tab("/").is_visible(heading)
     expect ann.open_tab("/files/{id}").texts(css(".standing h2")) == [heading]
     expect case.dana.open_tab("/read/{id}").texts(css(".standing h2")) == [heading]

@@ -2,17 +2,25 @@
 //
 // `Server.FILE.NAME(…)` makes the call that the page would. A client's `send` sends it and returns
 // the result, or fails as it would on the page. `post_call` returns the whole reply.
+import calls { Edit }
 import smtp
 import test_tabs { BrowserTab }
+import time
 import server/scenarios {
   Checkpoint, OutgoingCall, Reply, TestClient, anonymous, as_user, becomes_true, checkpoint, start,
   wait,
 }
+import ../share/terms { Kind, Terms }
 import ./account
+import ./applications
+import ./files { ApplicantFile }
 import ./people
+import ./referees { Nomination }
 import ./reset
 import ./roles { Role }
-import ./state { UserName }
+import ./scholarships
+import ./state { StatementText, Ticks, UserName }
+import ./statements { Reference }
 
 // ## People
 
@@ -78,6 +86,97 @@ pub fn sign_in_by_form(tab: BrowserTab, name: Str, password: Str) {
   tab.type("Password", password)
   tab.click("Sign in")
 }
+
+// ## Files
+
+// A scene starts on March 1, so this is open for another 30 days.
+pub const usual_terms = Terms {
+  title: "Harbor Scholarship",
+  summary: "$5,000 toward a first year of college.",
+  deadline: time.Date { year: 2027, month: 3, day: 31 },
+  kinds: [
+    Kind { id: 1, name: "Teacher", hint: "Taught the applicant in the last two years" },
+    Kind { id: 2, name: "Employer", hint: "Supervised their paid work" },
+    Kind { id: 3, name: "Community member", hint: "Knows them through a club or volunteering" },
+  ],
+}
+
+// One teacher's statement is enough for this one.
+pub const dock_terms = Terms {
+  ..usual_terms,
+  title: "Dock",
+  kinds: [Kind { id: 1, name: "Teacher" }],
+}
+
+pub fn april(day: Int) -> time.Date { time.Date.of(2027, 4, day) else never }
+
+// One applicant's file, and an admin.
+pub data Scene { office: TestClient, scholarship_id: Text, applicant: TestClient, file_id: Text }
+
+// Most scenes start here, with Ann's empty file.
+pub fn ann_has_applied(terms: Terms = usual_terms) -> Scene {
+  new_file(signed_in("admin"), joined("ann"), terms)
+}
+
+// The office adds a scholarship, and this person applies for it.
+pub fn new_file(office: TestClient, applicant: TestClient, terms: Terms = usual_terms) -> Scene {
+  scholarship_id = office.send(Server.scholarships.add(terms))
+  file_id = applicant.send(Server.applications.start(scholarship_id))
+  Scene { office, scholarship_id, applicant, file_id }
+}
+
+// This person's file, for the same scholarship.
+pub fn also_applies(scene: Scene, applicant: TestClient) -> Scene {
+  file_id = applicant.send(Server.applications.start(scene.scholarship_id))
+  Scene { ..scene, applicant, file_id }
+}
+
+pub fn Scene.file(self) -> ApplicantFile { @applicant.send(Server.applications.one(@file_id)) }
+
+pub fn Scene.set_terms(self, terms: Terms) {
+  saved = @office.send(Server.scholarships.one(@scholarship_id)).terms
+  _ = @office.send(Server.scholarships.update(@scholarship_id, Edit.of(saved, terms)))
+}
+
+// This brings the deadline forward first, so that nobody's session ends during the wait.
+pub fn Scene.pass_deadline(self) {
+  @set_terms(Terms { ..usual_terms, deadline: time.Date { year: 2027, month: 3, day: 1 } })
+  wait(27h)
+}
+
+// ## Referees
+
+pub fn nomination_of(name: Str, asked_as: Str = "Teacher") -> Nomination {
+  Nomination { name, email: address_of(name), asked_as }
+}
+
+// The applicant asks this person. Returns the request's id.
+pub fn asks(scene: Scene, name: Str, asked_as: Str = "Teacher") -> Text {
+  scene.applicant.send(Server.referees.ask(scene.file_id, nomination_of(name, asked_as)))
+  copy (scene.file().referees.first_where(referee => referee.name == name) else never).id
+}
+
+// The applicant asks this person, who sends a statement. They join first, unless you pass
+// their `client`. Returns them and the request's id.
+pub fn writes(
+  scene: Scene,
+  name: Str,
+  ticks: Ticks,
+  text: StatementText? = none,
+  client: TestClient? = none,
+) -> (TestClient, Text) {
+  (referee, id) = (client else joined(name), asks(scene, name, ticks[0]))
+  reference = Reference { ticks, text: text else "In confidence, from {name}." }
+  referee.send(Server.statements.send(id, reference))
+  (referee, id)
+}
+
+pub fn revise_to(referee: TestClient, id: Str, reference: Reference) {
+  saved = referee.send(Server.statements.sent(id)) else never
+  _ = referee.send(Server.statements.revise(id, Edit.of(saved, reference)))
+}
+
+pub const as_teacher = Reference { ticks: ["Teacher"], text: "Ann is a fine student." }
 
 // ## Mail
 

@@ -1,21 +1,8 @@
 import test_tabs { css }
 import time
 import server/scenarios { anonymous, wait }
-import ../share/terms { Kind }
 import ./main { play }
-import ./scenes { joined, signed_in }
-
-// A scene starts on March 1, so this is open for another 30 days.
-pub const usual_terms = Terms {
-  title: "Harbor Scholarship",
-  summary: "$5,000 toward a first year of college.",
-  deadline: time.Date { year: 2027, month: 3, day: 31 },
-  kinds: [
-    Kind { id: 1, name: "Teacher", hint: "Taught the applicant in the last two years" },
-    Kind { id: 2, name: "Employer", hint: "Supervised their paid work" },
-    Kind { id: 3, name: "Community member", hint: "Knows them through a club or volunteering" },
-  ],
-}
+import ./scenes { joined, signed_in, usual_terms }
 
 test "the office adds a scholarship, and members can see it" with scenarios {
   play(() => {

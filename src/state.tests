@@ -1,7 +1,7 @@
 // These tests break each rule on purpose. The mutations never do, so nothing else would notice if a
 // rule were weakened or removed.
 import ../share/terms { Kind }
-import ./scholarships { usual_terms }
+import ./scenes { usual_terms }
 
 const harbor = Scholarship { terms: usual_terms }
 pub const in_time = usual_terms.deadline.start_of_day()

@@ -1,31 +1,18 @@
 import tasks
 import test_tabs { css }
-import server/scenarios { TestClient, anonymous, becomes_true, kill, start }
-import ./applications { Scene, ann_has_applied }
+import server/scenarios { anonymous, becomes_true, kill, start }
 import ./coverage { most_filled }
 import ./main { play }
-import ./office { also_applies }
-import ./referees { ann_asks, nomination_of }
-import ./rulings { april }
-import ./scenes { joined, sign_in_by_form }
-import ./scholarships { usual_terms }
+import ./office
+import ./referees
+import ./rulings
+import ./scenes {
+  Scene, also_applies, ann_has_applied, april, as_teacher, asks, joined, nomination_of, revise_to,
+  sign_in_by_form, usual_terms, writes,
+}
 import ./state { Ruling }
 
 with scenarios
-
-// Has Ann ask this person, who joins and sends a statement. Returns them and the request's id.
-pub fn writes(scene: Scene, name: Str, ticks: Ticks) -> (TestClient, Text) {
-  (referee, id) = (joined(name), ann_asks(scene, name, ticks[0]))
-  referee.send(Server.statements.send(id, Reference { ticks, text: "In confidence, from {name}." }))
-  (referee, id)
-}
-
-pub fn revise_to(referee: TestClient, id: Str, reference: Reference) {
-  saved = referee.send(Server.statements.sent(id)) else never
-  _ = referee.send(Server.statements.revise(id, Edit.of(saved, reference)))
-}
-
-pub const as_teacher = Reference { ticks: ["Teacher"], text: "Ann is a fine student." }
 
 test "a file is complete with the third statement, in whatever order they come" {
   play(() => {
@@ -50,12 +37,9 @@ test "a file is complete with the third statement, in whatever order they come" 
 test "only the referee who was named can open, answer or decline a request" {
   play(() => {
     scene = ann_has_applied()
-    ((_, toms), (eve, _), cals) = (
-      writes(scene, "tom", ["Teacher"]),
-      writes(scene, "eve", ["Employer"]),
-      ann_asks(scene, "cal"),
-    )
-    for other in [copy scene.ann, copy scene.office, eve, joined("cal+other")] {
+    ((_, toms), (eve, _), cals) =
+      (writes(scene, "tom", ["Teacher"]), writes(scene, "eve", ["Employer"]), asks(scene, "cal"))
+    for other in [copy scene.applicant, copy scene.office, eve, joined("cal+other")] {
       expect other.send(Server.statements.invitation(cals)) fails e and e.kind is :not_found
       expect other.send(Server.statements.send(cals, as_teacher)) fails e and e.kind is :not_found
       expect other.send(Server.statements.decline(cals)) fails e and e.kind is :not_found
@@ -71,7 +55,7 @@ test "only the referee who was named can open, answer or decline a request" {
 test "a referee finds their request whatever case either address was typed in" {
   play(() => {
     (scene, tom) = (ann_has_applied(), joined("TOM"))
-    tom.send(Server.statements.send(ann_asks(scene, "Tom"), as_teacher))
+    tom.send(Server.statements.send(asks(scene, "Tom"), as_teacher))
   })
 }
 
@@ -79,7 +63,7 @@ test "a statement that has arrived can't be withdrawn, declined or sent over" {
   play(() => {
     scene = ann_has_applied()
     (tom, id) = writes(scene, "tom", ["Teacher"])
-    expect scene.ann.send(Server.referees.withdraw(id)) fails e
+    expect scene.applicant.send(Server.referees.withdraw(id)) fails e
       and e.message == "The statement from tom has already arrived."
     expect tom.send(Server.statements.decline(id)) fails e
       and e.message.contains("too late to decline")
@@ -112,7 +96,7 @@ test "revised ticks change what's missing" {
 test "someone who declines is no longer counted on, but can change their mind" {
   play(() => {
     scene = ann_has_applied()
-    (tom, id) = (joined("tom"), ann_asks(scene, "tom"))
+    (tom, id) = (joined("tom"), asks(scene, "tom"))
     tom.send(Server.statements.decline(id))
     expect scene.file().unasked == ["Teacher", "Employer", "Community member"]
     tom.send(Server.statements.send(id, as_teacher))
@@ -124,7 +108,7 @@ test "after the deadline a referee can reread their statement, and nothing else"
   play(() => {
     scene = ann_has_applied()
     ((tom, toms), eve, eves) =
-      (writes(scene, "tom", ["Teacher"]), joined("eve"), ann_asks(scene, "eve"))
+      (writes(scene, "tom", ["Teacher"]), joined("eve"), asks(scene, "eve"))
     scene.pass_deadline()
     expect eve.send(Server.statements.send(eves, as_teacher)) fails e
       and e.message.contains("deadline")
@@ -137,12 +121,12 @@ test "after the deadline a referee can reread their statement, and nothing else"
 test "when a statement races a withdrawal, just one of them wins" {
   play(() => {
     scene = ann_has_applied()
-    (tom, id) = (joined("tom"), ann_asks(scene, "tom"))
+    (tom, id) = (joined("tom"), asks(scene, "tom"))
     simulate(only: [], () => {
       replies = tasks.map_index(2, i => if i == 0 {
         tom.post_call(Server.statements.send(id, as_teacher))
       } else {
-        scene.ann.post_call(Server.referees.withdraw(id))
+        scene.applicant.post_call(Server.referees.withdraw(id))
       })
 
       is_sent = replies[0].status() == 200
@@ -155,7 +139,7 @@ test "when a statement races a withdrawal, just one of them wins" {
 test "a statement and its ticks are saved, even if the server crashes or its disk fails" {
   play(() => {
     scene = ann_has_applied()
-    (tom, id) = (joined("tom"), ann_asks(scene, "tom"))
+    (tom, id) = (joined("tom"), asks(scene, "tom"))
     same_call = tom.with_header("idempotency-key", "toms-statement")
     _ = simulate(() => same_call.post_call(Server.statements.send(id, as_teacher)))
     same_call.send(Server.statements.send(id, as_teacher))
@@ -247,7 +231,7 @@ test "it still agrees when the office rules, and the deadline passes" (
 // Three statements come first, so that many of the files are complete at some point.
 fn compare_with_model(first: (Capacities, Capacities, Capacities), steps: List<(Writer, Step)>) {
   scene = ann_has_applied()
-  referees = Writer.all.map(writer => (joined(writer.name), ann_asks(scene, writer.name)))
+  referees = Writer.all.map(writer => (joined(writer.name), asks(scene, writer.name)))
   var model = Writer.all.map(_ => Standing.asked), in_force = List<InForce>(), is_late = false
   opening: List<(Writer, Step)> = [
     (:dot, :move(:send(first.0))),
@@ -260,9 +244,10 @@ fn compare_with_model(first: (Capacities, Capacities, Capacities), steps: List<(
     match step {
       :move(move) => {
         reply = match move {
-          :ask =>
-            scene.ann.post_call(Server.referees.ask(scene.file_id, nomination_of(writer.name)))
-          :withdraw => scene.ann.post_call(Server.referees.withdraw(id))
+          :ask => scene.applicant.post_call(
+            Server.referees.ask(scene.file_id, nomination_of(writer.name))
+          )
+          :withdraw => scene.applicant.post_call(Server.referees.withdraw(id))
           :decline => referee.post_call(Server.statements.decline(id))
           :send(ticked) =>
             referee.post_call(Server.statements.send(id, reference_for(ticked, turn)))
@@ -333,7 +318,7 @@ fn expect_to_match(scene: Scene, model: [Standing], in_force: [InForce]) {
 test "a referee finds a request, writes, and revises" with test_tabs {
   play(() => {
     scene = ann_has_applied()
-    _ = ann_asks(scene, "tom")
+    _ = asks(scene, "tom")
     tab = joined("tom").open_tab("/")
     expect tab.texts(css("nav .badge")) == ["1"]
     tab.click("Write reference for ann, Harbor Scholarship")
@@ -360,7 +345,7 @@ test "a referee finds a request, writes, and revises" with test_tabs {
 
 test "a half-written statement lasts through a reload, but not a sign-out" with test_tabs {
   play(() => {
-    address: Text = "/requests/{ann_asks(ann_has_applied(), "tom")}"
+    address: Text = "/requests/{asks(ann_has_applied(), "tom")}"
     tab = joined("tom").open_tab(address)
     tab.click("Employer")
     tab.type("Your statement", "Ann has worked")
@@ -379,8 +364,8 @@ test "a half-written statement lasts through a reload, but not a sign-out" with 
 test "a referee declines, and the applicant's open page shows it" with test_tabs {
   play(() => {
     scene = ann_has_applied()
-    tab = joined("tom").open_tab("/requests/{ann_asks(scene, "tom")}")
-    anns = scene.ann.open_tab("/files/{scene.file_id}")
+    tab = joined("tom").open_tab("/requests/{asks(scene, "tom")}")
+    anns = scene.applicant.open_tab("/files/{scene.file_id}")
     tab.click("I can't give this reference")
     tab.click("Decline")
     expect becomes_true(5s, () => anns.texts(css(".referee .badge")) == ["Declined"])
@@ -391,10 +376,10 @@ test "if a request is withdrawn while its referee writes, they're told and keep 
     with test_tabs {
   play(() => {
     scene = ann_has_applied()
-    (tom, id) = (joined("tom"), ann_asks(scene, "tom"))
+    (tom, id) = (joined("tom"), asks(scene, "tom"))
     tab = tom.open_tab("/requests/{id}")
     tab.type("Your statement", "Ann has worked")
-    scene.ann.send(Server.referees.withdraw(id))
+    scene.applicant.send(Server.referees.withdraw(id))
     expect becomes_true(5s, () => tab.is_visible("ann has withdrawn this request."))
     expect tab.screen().contains("Ann has worked")
     expect tom.send(Server.statements.send(id, as_teacher)) fails e
@@ -405,7 +390,7 @@ test "if a request is withdrawn while its referee writes, they're told and keep 
 test "a request whose deadline has passed is no longer waiting" with test_tabs {
   play(() => {
     scene = ann_has_applied()
-    _ = ann_asks(scene, "tom")
+    _ = asks(scene, "tom")
     scene.pass_deadline()
     tab = joined("tom").open_tab("/requests")
     expect tab.texts(css(".badge")) == ["Not sent"]
@@ -416,7 +401,7 @@ test "a request whose deadline has passed is no longer waiting" with test_tabs {
 
 test "a referee who is signed in with another address is told how to get in" with test_tabs {
   play(() => {
-    (_, id) = (joined("tom"), ann_asks(ann_has_applied(), "tom"))
+    (_, id) = (joined("tom"), asks(ann_has_applied(), "tom"))
     tab = joined("tom-at-home").open_tab("/requests/{id}")
     expect tab.is_visible("To open a request, sign in with the email address that it was sent to.")
     tab.click("Sign in as someone else")
@@ -429,8 +414,8 @@ test "a referee's list has only their own requests, with the unanswered first" w
   play(() => {
     scene = ann_has_applied()
     (tom, _) = writes(scene, "tom", ["Teacher"])
-    _ = ann_asks(also_applies(scene, "bo"), "tom")
-    _ = ann_asks(also_applies(scene, "cy"), "eve")
+    _ = asks(also_applies(scene, joined("bo")), "tom")
+    _ = asks(also_applies(scene, joined("cy")), "eve")
     tab = tom.open_tab("/requests")
     expect tab.texts(css(".invitation strong")) == ["bo", "ann"]
     expect tab.texts(css(".invitation .badge")) == ["Waiting for you", "Sent"]
