@@ -2,8 +2,7 @@
 import test_tabs { BrowserTab, css }
 import server/scenarios { becomes_true }
 import ./main { play }
-import ./rulings { usual_case }
-import ./scenes { ann_has_applied, asks, writes }
+import ./scenes { ann_has_applied, asks, usual_case, writes }
 import ./state { Ticks, in_time, sample_state }
 
 with scenarios, test_tabs

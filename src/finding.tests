@@ -1,14 +1,15 @@
 import tasks
 import test_tabs { BrowserTab, css }
 import server/scenarios { TestClient, anonymous, becomes_true, checkpoint, kill, start, wait }
+import ./applications
 import ./main { play, restart_with_role }
 import ./office
 import ./phrases { marked }
 import ./referees { Nomination }
 import ./rulings
 import ./scenes {
-  Scene, address_of, also_applies, ann_has_applied, dock_terms, id_of, invited, joined, joined_as,
-  new_file, nomination_of, revise_to, signed_in, usual_terms, writes,
+  Case, Scene, address_of, also_applies, ann_has_applied, completed, dock_terms, id_of, invited,
+  joined, joined_as, new_file, nomination_of, revise_to, signed_in, usual_terms, writes,
 }
 import ./scholarships
 import ./state { UserName, Verdict }
@@ -16,30 +17,20 @@ import ./statements { Reference }
 
 with scenarios
 
-// Ann's and Bo's files are complete, and Dana is staff. `toms` is Tom's request from Ann.
-data Harbor {
-  anns: Scene,
-  bos: Scene,
-  dana: TestClient,
-  tom: TestClient,
-  toms: Text,
-  eves: Text,
-  kim: TestClient,
-  kims: Text,
-}
-
-// Bo applies first, and nobody's referees are asked in the order of their names.
-fn harbor() -> Harbor {
+// Ann's and Bo's files are complete. Bo applies first, and nobody's referees are asked in the order
+// of their names.
+fn harbor() -> Case {
   bos = new_file(signed_in("admin"), joined("bo"))
-  (anns, tom, kim) = (also_applies(bos, joined("ann")), joined("tom"), joined("kim"))
-  toms =
-    writes(anns, "tom", ["Teacher"], "Ann ran our food bank. The food bank grew.", client: tom).1
-  eves = writes(anns, "eve", ["Employer"], "She worked at the Café Bleu (weekends).").1
-  _ = writes(anns, "cal", ["Community member"], "She gives 100% to the choir.")
-  _ = writes(bos, "tom", ["Teacher"], "Bo is a careful student.", client: tom)
-  kims = writes(bos, "kim", ["Community member"], "He coaches the juniors.", client: kim).1
+  case = completed(also_applies(bos, joined("ann")), [
+    ("tom", ["Teacher"], "Ann ran our food bank. The food bank grew."),
+    ("eve", ["Employer"], "She worked at the Café Bleu (weekends)."),
+    ("cal", ["Community member"], "She gives 100% to the choir."),
+  ])
+
+  _ = writes(bos, "tom", ["Teacher"], "Bo is a careful student.", client: case.tom)
+  _ = writes(bos, "kim", ["Community member"], "He coaches the juniors.")
   _ = writes(bos, "joe", ["Employer"], "Bo drove for the Food\n\nBank.")
-  Harbor { anns, bos, dana: invited("dana", :staff).0, tom, toms, eves, kim, kims }
+  case
 }
 
 fn findings(reader: TestClient, scene: Scene, phrase: Phrase) -> Findings {
@@ -50,21 +41,18 @@ fn listed(found: Findings) -> List<Text> {
   found.shown.map(hit => "{hit.referee} for {hit.applicant}")
 }
 
-fn Harbor.finds(self, phrase: Phrase) -> List<Text> { listed(findings(@dana, @anns, phrase)) }
-
-fn Harbor.dana_rules(self, request_id: Text, verdict: Verdict) {
-  @dana.send(Server.rulings.make(@anns.file_id, :on_statement(request_id, verdict), "An aunt"))
-}
+fn Case.finds(self, phrase: Phrase) -> List<Text> { listed(findings(@dana, @scene, phrase)) }
 
 const nothing_found = Findings { shown: [], statement_count: 0, file_count: 0 }
 
 test "finding lists each statement once, changes nothing and mails nobody" {
   play(() => {
     case = harbor()
+    [bos] = signed_in("bo").send(Server.applications.mine()) else never
     wait(1m)  // so that earlier mail has gone
-    (since, file_ids) = (checkpoint(), [copy case.anns.file_id, copy case.bos.file_id])
+    (since, file_ids) = (checkpoint(), [copy case.scene.file_id, copy bos.id])
     dossiers = file_ids.map(id => case.dana.send(Server.office.dossier(id)))
-    found = findings(case.dana, case.anns, " food  bank ")
+    found = findings(case.dana, case.scene, " food  bank ")
     expect (found.statement_count, found.file_count) == (2, 2)
     expect listed(found) == ["tom for ann", "joe for bo"]
     expect found.shown.map(hit => hit.file_id) == file_ids
@@ -86,7 +74,7 @@ test "case is ignored, and everything else has to match as typed" {
     expect case.finds("CAFÉ") == ["eve for ann"] and case.finds("(week") == ["eve for ann"]
     expect case.finds("0%") == ["cal for ann"]
     for phrase in ["cafe", ".*", "bank food"] {
-      expect findings(case.dana, case.anns, phrase) == nothing_found
+      expect findings(case.dana, case.scene, phrase) == nothing_found
     }
 
     expect case.finds("the")
@@ -118,17 +106,17 @@ test "the server refuses a phrase of the wrong length, and anyone outside the of
   play(() => {
     case = harbor()
     for phrase in ["", "  ", " a ", "a".repeat(101)] {
-      body: Text = "\{\"scholarship_id\":\"{case.anns.scholarship_id}\",\"phrase\":\"{phrase}\"}"
+      body: Text = "\{\"scholarship_id\":\"{case.scene.scholarship_id}\",\"phrase\":\"{phrase}\"}"
       reply = case.dana.post("/_calls/finding/find", body)
       expect reply.status() == 400 and reply.contains("Enter a phrase of 2 to 100 characters.")
     }
 
     expect case.finds("a".repeat(100)).is_empty()
-    for outsider in [copy case.anns.applicant, copy case.tom] {
-      expect findings(outsider, case.anns, "food bank") fails e and e.kind is :forbidden
+    for outsider in [copy case.scene.applicant, copy case.tom] {
+      expect findings(outsider, case.scene, "food bank") fails e and e.kind is :forbidden
     }
 
-    expect findings(anonymous(), case.anns, "food bank") fails e and e.kind is :signed_out
+    expect findings(anonymous(), case.scene, "food bank") fails e and e.kind is :signed_out
   })
 }
 
@@ -143,17 +131,17 @@ test "a statement is found as it now stands, after a restart and after the deadl
         start([])
       }
 
-      if step == 2 { case.anns.pass_deadline() }
+      if step == 2 { case.scene.pass_deadline() }
       expect case.finds("food bank") == ["joe for bo"] and case.finds("pantry") == ["tom for ann"]
     }
   })
 }
 
 // Ann names Lee as "My old boss", and Dana sets his statement aside.
-fn Harbor.add_lee(self) {
+fn Case.add_lee(self) {
   nomination = Nomination { ..nomination_of("lee", "Employer"), name: "My old boss" }
-  @anns.applicant.send(Server.referees.ask(@anns.file_id, nomination))
-  id = copy @anns.file().referees[3].id
+  @scene.applicant.send(Server.referees.ask(@scene.file_id, nomination))
+  id = copy @scene.file().referees[3].id
   reference = Reference { ticks: ["Employer"], text: "I met her at the food bank." }
   joined("lee").send(Server.statements.send(id, reference))
   @dana_rules(id, :set_aside)
@@ -165,7 +153,7 @@ test "a statement that's set aside is found under its writer's name, in its own 
     case.add_lee()
     cys = new_file(case.dana, joined("cy"), dock_terms)
     _ = writes(cys, "tom", ["Teacher"], "Cy swept the food bank.", client: case.tom)
-    found = findings(case.dana, case.anns, "food bank")
+    found = findings(case.dana, case.scene, "food bank")
     expect (found.statement_count, found.file_count) == (3, 2)
     expect listed(found) == ["lee for ann", "tom for ann", "joe for bo"]
     expect found.shown.map(hit => hit.is_set_aside) == [true, false, false]
@@ -178,11 +166,11 @@ test "a statement that's set aside is found under its writer's name, in its own 
 test "an incomplete file is neither listed nor counted, even after the deadline" {
   play(() => {
     case = harbor()
-    if each(false, true) { case.anns.pass_deadline() }
+    if each(false, true) { case.scene.pass_deadline() }
     case.dana_rules(case.eves, :strike("Employer"))
-    found = findings(case.dana, case.anns, "food bank")
+    found = findings(case.dana, case.scene, "food bank")
     expect listed(found) == ["joe for bo"] and (found.statement_count, found.file_count) == (1, 1)
-    expect findings(case.dana, case.anns, "café") == nothing_found
+    expect findings(case.dana, case.scene, "café") == nothing_found
 
     case.dana_rules(case.eves, :undo_strike("Employer"))
     expect case.finds("food bank") == ["tom for ann", "joe for bo"]
@@ -195,8 +183,8 @@ test "an applicant who is in the office finds nothing in their own file, by eith
     (second_account, second_id) = invited("ann+office")
     restart_with_role(id_of(case.dana, "ann"), :admin)
     restart_with_role(second_id, :staff)
-    for ann in [copy case.anns.applicant, second_account] {
-      found = findings(ann, case.anns, "food bank")
+    for ann in [copy case.scene.applicant, second_account] {
+      found = findings(ann, case.scene, "food bank")
       expect listed(found) == ["joe for bo"] and (found.statement_count, found.file_count) == (1, 1)
     }
   })
@@ -205,10 +193,10 @@ test "an applicant who is in the office finds nothing in their own file, by eith
 test "in an incomplete file, a referee in the office finds only what they wrote" {
   play(() => {
     case = harbor()
-    _ = writes(case.anns, "dana", ["Teacher"], "I know her from the food bank.", client: case.dana)
+    _ = writes(case.scene, "dana", ["Teacher"], "I know her from the food bank.", client: case.dana)
     case.dana_rules(case.eves, :set_aside)
     expect case.finds("food bank") == ["dana for ann", "joe for bo"]
-    expect listed(findings(case.anns.office, case.anns, "food bank")) == ["joe for bo"]
+    expect listed(findings(case.scene.office, case.scene, "food bank")) == ["joe for bo"]
   })
 }
 
@@ -222,7 +210,8 @@ test "words that arrive with the tick that seals a file are never found, even in
       _ = tasks.map_index(3, i => {
         if i == 1 { return revise_to(case.tom, case.toms, sealing) }
         for _ in 0..3 {
-          quotes = findings(case.dana, case.anns, "food bank").shown.map(hit => marked(hit.excerpt))
+          quotes =
+            findings(case.dana, case.scene, "food bank").shown.map(hit => marked(hit.excerpt))
           expect quotes == [toms, joes] or quotes == [joes]
         }
       })
@@ -258,18 +247,12 @@ test "names go in order whatever their case, and a tie in either goes by that pe
 
 // 20 complete files, each with 3 statements that say "without reservation".
 fn crowded() -> Scene {
-  scene = ann_has_applied()
+  (scene, text) = (ann_has_applied(), "Yes, without reservation.")
   referees = usual_terms.kinds.map(kind => joined("referee{kind.id}"))
   for number in reverse 1..=20 {
     theirs = also_applies(scene, joined("applicant{number}"))
     for i, kind in reverse usual_terms.kinds {
-      _ = writes(
-        theirs,
-        "referee{kind.id}",
-        [kind.name],
-        "Yes, without reservation.",
-        client: referees[i],
-      )
+      _ = writes(theirs, "referee{kind.id}", [kind.name], text, client: referees[i])
     }
   }
 
@@ -289,7 +272,7 @@ test "every match is counted, and the first 50 are sent" {
 
 // ## Through the page
 
-fn Harbor.danas_tab(self) -> BrowserTab { @dana.open_tab("/office/{@anns.scholarship_id}") }
+fn Case.danas_tab(self) -> BrowserTab { @dana.open_tab("/office/{@scene.scholarship_id}") }
 
 fn look_for(tab: BrowserTab, phrase: Str) {
   tab.type("Find in statements", phrase)
@@ -308,10 +291,10 @@ test "the office finds a phrase, opens a file, and comes back to the results" wi
       == ["Ann ran our food bank. The food bank grew.", "Bo drove for the Food Bank."]
     expect tab.texts(css("mark")) == ["food bank", "Food Bank"]
     expect tab.texts(css("tbody .badge")) == ["Ready to read", "Ready to read"]
-    expect tab.address() == "/office/{case.anns.scholarship_id}"
+    expect tab.address() == "/office/{case.scene.scholarship_id}"
 
     tab.click(css(".hits a", text: "ann"))
-    expect tab.address() == "/read/{case.anns.file_id}"
+    expect tab.address() == "/read/{case.scene.file_id}"
     tab.back()
     expect tab.count(css(".hits li")) == 2 and tab.value("Find in statements") == " food  bank "
     tab.click("Clear")
@@ -341,8 +324,8 @@ test "the box refuses a phrase of the wrong length, and only the office has it" 
       tab.close()
     }
 
-    for outsider in [copy case.anns.applicant, copy case.tom] {
-      for address in ["/", "/office/{case.anns.scholarship_id}"] {
+    for outsider in [copy case.scene.applicant, copy case.tom] {
+      for address in ["/", "/office/{case.scene.scholarship_id}"] {
         expect not outsider.open_tab(address).screen().contains("Find in statements")
       }
     }
@@ -353,7 +336,7 @@ test "an excerpt is shown as it was typed, with 60 characters on each side" with
   play(() => {
     case = harbor()
     text: Text = "{"İ".repeat(70)}<b>juniors</b>{"🎓".repeat(70)}"
-    revise_to(case.kim, case.kims, Reference { ticks: ["Community member"], text })
+    revise_to(case.cal, case.cals, Reference { ticks: ["Community member"], text })
     tab = case.danas_tab()
     look_for(tab, "<B>JUNIORS</B>")
     expect tab.texts(css(".hits p")) == ["…{"İ".repeat(60)}<b>juniors</b>{"🎓".repeat(60)}…"]

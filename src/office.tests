@@ -3,10 +3,9 @@ import server/scenarios { wait }
 import ../share/terms { Terms }
 import ./main { play, restart_with_role }
 import ./referees { Nomination }
-import ./rulings { usual_case }
 import ./scenes {
-  Scene, also_applies, ann_has_applied, as_teacher, asks, id_of, invited, joined, nomination_of,
-  revise_to, saved_as, usual_terms, writes,
+  Case, Scene, also_applies, ann_has_applied, as_teacher, asks, id_of, invited, joined,
+  nomination_of, revise_to, saved_as, usual_case, usual_terms, writes,
 }
 import ./scholarships
 import ./statements
@@ -14,15 +13,6 @@ import ./statements
 with scenarios
 
 fn dossier_of(scene: Scene) -> Dossier { scene.office.send(Server.office.dossier(scene.file_id)) }
-
-// Ann's file is complete, as long as Eve counts as her employer.
-pub fn ann_is_complete() -> Scene {
-  scene = ann_has_applied()
-  _ = writes(scene, "cal", ["Community member"])
-  _ = writes(scene, "eve", ["Teacher", "Employer"])
-  _ = writes(scene, "tom", ["Teacher"])
-  scene
-}
 
 test "the office reads a file only while it's complete" {
   play(() => {
@@ -45,7 +35,7 @@ test "the office reads a file only while it's complete" {
 test "an applicant can't read their complete file, even if older data has them in the office"
     with test_tabs {
   play(() => {
-    scene = ann_is_complete()
+    scene = usual_case().scene
     expect scene.applicant.send(Server.office.dossier(scene.file_id)) fails e
       and e.kind is :forbidden
     restart_with_role(id_of(scene.office, "ann"), each(:staff, :admin))
@@ -88,7 +78,7 @@ test "nor from one with the ASCII form of their domain" {
 
 test "the office sees each scholarship's totals, and how each file stands" with test_tabs {
   play(() => {
-    scene = ann_is_complete()
+    scene = usual_case().scene
     _ = scene.office.send(Server.scholarships.add(Terms { ..usual_terms, title: "Dock" }))
     (_, bos) = (also_applies(scene, joined("abe")), also_applies(scene, joined("bo")))
     _ = writes(bos, "tia", ["Teacher", "Community member"])
@@ -116,7 +106,7 @@ test "the office sees each scholarship's totals, and how each file stands" with 
 
 test "with two places empty, the office's table names every kind that would help" with test_tabs {
   play(() => {
-    scene = ann_is_complete()
+    scene = usual_case().scene
     _ = writes(also_applies(scene, joined("bo")), "eva", ["Teacher", "Employer"])
     tab = scene.office.open_tab("/office/{scene.scholarship_id}")
     expect tab.texts(css("tbody .wrap"))
@@ -126,7 +116,7 @@ test "with two places empty, the office's table names every kind that would help
 
 test "the office reads each statement under its writer's name, with the spare last" with test_tabs {
   play(() => {
-    scene = ann_is_complete()
+    scene = usual_case().scene
     _ = writes(scene, "cy", ["Community member"])
     tab = scene.office.open_tab("/office/{scene.scholarship_id}")
     tab.click("ann")
@@ -141,7 +131,7 @@ test "the office reads each statement under its writer's name, with the spare la
 
 test "an applicant who opens the office's addresses is turned away" with test_tabs {
   play(() => {
-    scene = ann_is_complete()
+    scene = usual_case().scene
     expect scene.applicant.open_tab("/office/new")
       .is_visible("Only the scholarship office can use this page.")
     tab = scene.applicant.open_tab("/read/{scene.file_id}")
@@ -152,7 +142,7 @@ test "an applicant who opens the office's addresses is turned away" with test_ta
 test "each reader marks a file for themselves, until a statement arrives or changes"
     with test_tabs {
   play(() => {
-    (scene, (dana, _)) = (ann_is_complete(), invited("dana", :staff))
+    Case { scene, dana, .. } = usual_case()
     tab = dana.open_tab("/read/{scene.file_id}")
     tab.click("Mark as read")
     expect tab.is_visible("Read by dana.")
@@ -177,7 +167,7 @@ test "each reader marks a file for themselves, until a statement arrives or chan
 
 test "a file isn't marked as read from a screen that's behind, or while it's sealed" {
   play(() => {
-    scene = ann_is_complete()
+    scene = usual_case().scene
     (cy, id) = writes(scene, "cy", ["Teacher"])
     seen = Seen.of(dossier_of(scene).version)
     revise_to(cy, id, as_teacher)
@@ -191,7 +181,7 @@ test "a file isn't marked as read from a screen that's behind, or while it's sea
 
 test "an applicant can't put a grander name on a statement" with test_tabs {
   play(() => {
-    (scene, pal) = (ann_is_complete(), joined("pal"))
+    (scene, pal) = (usual_case().scene, joined("pal"))
     scene.applicant.send(Server.referees.ask(scene.file_id, Nomination {
       ..nomination_of("pal"),
       name: "The Mayor",

@@ -3,13 +3,13 @@ import test_tabs { css }
 import server/scenarios { TestClient, anonymous, checkpoint, start, wait }
 import ./applications
 import ./main { play, restart_with_role }
-import ./office { ann_is_complete }
+import ./office
 import ./people
 import ./reset
 import ./roles { Role }
 import ./scenes {
   address_of, ann_has_applied, asks, id_of, invited, joined, mailed_code, mails_to, saved_as,
-  signed_in,
+  signed_in, usual_case,
 }
 import ./statements
 
@@ -103,7 +103,7 @@ const is_in_office =
 test "no address of an applicant's is let into the office, though their referee is" with scenarios {
   (role, is_closed) = (each(Role.staff, :admin), each(false, true))
   play(() => {
-    scene = ann_is_complete()
+    scene = usual_case().scene
     admin = scene.office
     if is_closed { scene.pass_deadline() }
     expect admin.send(Server.people.set_role(id_of(admin, "ann"), role)) fails e
@@ -170,7 +170,7 @@ test "when an application races a promotion or an invitation, just one of them w
 test "an applicant whom older data has in the office can be demoted or disabled, but not raised"
     with scenarios {
   play(() => {
-    admin = ann_is_complete().office
+    admin = usual_case().scene.office
     id = id_of(admin, "ann")
     restart_with_role(id, :admin)
     admin.send(Server.people.set_role(id, :staff))
@@ -195,7 +195,7 @@ test "an older invitation of an applicant to the office isn't sent again" with s
 test "ADMIN_EMAIL still adds an admin at an applicant's mailbox, whose own file is sealed"
     with scenarios {
   play(() => {
-    scene = ann_is_complete()
+    scene = usual_case().scene
     start(["ADMIN_EMAIL=ann+admin@example.com"])
     rescuer = signed_in("ann+admin")
     expect rescuer.send(Server.account.me()).is_admin
@@ -206,12 +206,12 @@ test "ADMIN_EMAIL still adds an admin at an applicant's mailbox, whose own file 
 test "the People screen shows who has applied, and says why they can't join the office"
     with scenarios, test_tabs {
   play(() => {
-    (scene, _) = (ann_is_complete(), invited("ann+desk"))
+    (scene, _) = (usual_case().scene, invited("ann+desk"))
     tab = scene.office.open_tab("/people")
     expect tab.texts(css("tbody .two-lines span"))
-      == ["Admin", "ann", "ann+desk", "cal", "eve", "tom"]
+      == ["Admin", "ann", "ann+desk", "cal", "dana", "eve", "tom"]
     expect tab.texts(css("tbody tr")).map(row => row.contains("Has applied"))
-      == [false, true, true, false, false, false]
+      == [false, true, true, false, false, false, false]
 
     if each(false, true) {
       tab.type("Their name", "Ann")

@@ -12,50 +12,14 @@ import ./office { Dossier }
 import ./people
 import ./referees
 import ./scenes {
-  Scene, also_applies, ann_has_applied, april, as_teacher, asks, id_of, invited, joined,
-  mails_caused, new_file, revise_to, signed_in, usual_terms, writes,
+  Case, Scene, also_applies, april, as_teacher, asks, id_of, invited, joined, mails_caused,
+  new_file, revise_to, signed_in, usual_case, usual_reason, usual_terms, writes,
 }
 import ./statements { Reference }
 
 with scenarios
 
-// Ann's file is complete, and Dana is staff. `toms`, `eves` and `cals` are their requests' ids.
-pub data Case {
-  scene: Scene,
-  dana: TestClient,
-  tom: TestClient,
-  toms: Text,
-  eve: TestClient,
-  eves: Text,
-  cal: TestClient,
-  cals: Text,
-}
-
-pub fn usual_case() -> Case {
-  scene = ann_has_applied()
-  (tom, toms) = writes(scene, "tom", ["Teacher"])
-  (eve, eves) = writes(scene, "eve", ["Teacher", "Employer"])
-  (cal, cals) = writes(scene, "cal", ["Community member"])
-  Case { scene, dana: invited("dana", :staff).0, tom, toms, eve, eves, cal, cals }
-}
-
-const usual_reason = "She is Ann's aunt"
-
-pub fn Case.rules(self, ruler: TestClient, ruling: Ruling) {
-  ruler.send(Server.rulings.make(@scene.file_id, ruling, usual_reason))
-}
-
-pub fn Case.dana_rules(self, request_id: Text, verdict: Verdict) {
-  @rules(@dana, :on_statement(request_id, verdict))
-}
-
-pub fn Case.dossier(self) -> Dossier { @dana.send(Server.office.dossier(@scene.file_id)) }
-
 fn Case.history(self) -> List<PastRuling> { @dana.send(Server.rulings.history(@scene.file_id)) }
-
-pub fn Case.dana_reads(self) {
-  @dana.send(Server.office.mark_read(@scene.file_id, Seen.of(@dossier().version)))
-}
 
 // ## Statements
 
@@ -187,7 +151,7 @@ fn set_clock(day: time.Date, time_of_day: Duration) {
 }
 
 // No session lasts from March 1 into April, so everyone signs in again.
-pub fn Case.on_april(self, day: Int) -> Case {
+fn Case.on_april(self, day: Int) -> Case {
   set_clock(april(day), 9h)
   Case {
     ..self,

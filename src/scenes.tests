@@ -2,7 +2,7 @@
 //
 // `Server.FILE.NAME(…)` makes the call that the page would. A client's `send` sends it and returns
 // the result, or fails as it would on the page. `post_call` returns the whole reply.
-import calls { Edit }
+import calls { Edit, Seen }
 import smtp
 import test_tabs { BrowserTab }
 import time
@@ -14,12 +14,14 @@ import ../share/terms { Kind, Terms }
 import ./account
 import ./applications
 import ./files { ApplicantFile }
+import ./office { Dossier }
 import ./people
 import ./referees { Nomination }
 import ./reset
 import ./roles { Role }
+import ./rulings
 import ./scholarships
-import ./state { StatementText, Ticks, UserName }
+import ./state { Ruling, StatementText, Ticks, UserName, Verdict }
 import ./statements { Reference }
 
 // ## People
@@ -177,6 +179,53 @@ pub fn revise_to(referee: TestClient, id: Str, reference: Reference) {
 }
 
 pub const as_teacher = Reference { ticks: ["Teacher"], text: "Ann is a fine student." }
+
+// ## A complete file
+
+// Ann's file is complete, and Dana is staff. `toms`, `eves` and `cals` are their requests' ids.
+pub data Case {
+  scene: Scene,
+  dana: TestClient,
+  tom: TestClient,
+  toms: Text,
+  eve: TestClient,
+  eves: Text,
+  cal: TestClient,
+  cals: Text,
+}
+
+// Eve has to count as the employer, and the three aren't asked in the order of the requirements.
+pub fn usual_case() -> Case {
+  completed(ann_has_applied(), [
+    ("cal", ["Community member"], none),
+    ("eve", ["Teacher", "Employer"], none),
+    ("tom", ["Teacher"], none),
+  ])
+}
+
+// Tom, Eve and Cal write in the order given, each with these ticks and any words of their own.
+pub fn completed(scene: Scene, references: List<(Text, Ticks, StatementText?)>) -> Case {
+  written = Map.of(references, ((name, ticks, text)) => (name, writes(scene, name, ticks, text)))
+  [(tom, toms), (eve, eves), (cal, cals)] =
+    ["tom", "eve", "cal"].map(name => copy written.get(name) else never) else never
+  Case { scene, dana: invited("dana", :staff).0, tom, toms, eve, eves, cal, cals }
+}
+
+pub const usual_reason = "She is Ann's aunt"
+
+pub fn Case.rules(self, ruler: TestClient, ruling: Ruling) {
+  ruler.send(Server.rulings.make(@scene.file_id, ruling, usual_reason))
+}
+
+pub fn Case.dana_rules(self, request_id: Text, verdict: Verdict) {
+  @rules(@dana, :on_statement(request_id, verdict))
+}
+
+pub fn Case.dana_reads(self) {
+  @dana.send(Server.office.mark_read(@scene.file_id, Seen.of(@dossier().version)))
+}
+
+pub fn Case.dossier(self) -> Dossier { @dana.send(Server.office.dossier(@scene.file_id)) }
 
 // ## Mail
 
