@@ -51,14 +51,24 @@ pub fn sample_state() -> State {
   sample
 }
 
-// Returns whether the rules let `user_id` make this edit. Dana is the one who is in the office.
-fn is_allowed(user_id: Str, now: Moment = in_time, make_edit: fn(edit State)) -> Bool {
-  before = sample_state()
-  role = if user_id == "dana" { Role.staff } else { Role.member }
+// Returns whether the rules let `user_id` make this edit to `before`.
+fn rules_allow(
+  before: State,
+  user_id: Str,
+  now: Moment,
+  role: Role = :member,
+  make_edit: fn(edit State),
+) -> Bool {
   var after = copy before, tx = saved_state.fake_tx(user_id, now, role.rank())
   make_edit(edit after)
   saved_state.run_rules(before, after, edit tx)
   tx.broken_rule is none
+}
+
+// The same for the sample, where Dana is the one who is in the office.
+fn is_allowed(user_id: Str, now: Moment = in_time, make_edit: fn(edit State)) -> Bool {
+  role = if user_id == "dana" { Role.staff } else { Role.member }
+  rules_allow(sample_state(), user_id, now, role, make_edit)
 }
 
 test "people save their own name and address, once and for good" {
@@ -173,12 +183,11 @@ test "a new or revised statement makes its file unread" {
   var before = sample_state()
   before.readings.put(("anns", "dana"), in_time)
   (writer, is_cleared) = (each("tom", "eve"), each(true, false))
-  var after = copy before, tx = saved_state.fake_tx(writer, in_time)
-  after.requests.put("{writer}s", request_to(writer, answered))
-  after.statements.put("{writer}s", statement_by(writer, "Poor."))
-  if is_cleared { after.readings.remove(("anns", "dana")) }
-  saved_state.run_rules(before, after, edit tx)
-  expect (tx.broken_rule is none) == is_cleared
+  expect is_cleared == rules_allow(before, writer, in_time, db => {
+    db.requests.put("{writer}s", request_to(writer, answered))
+    db.statements.put("{writer}s", statement_by(writer, "Poor."))
+    if is_cleared { db.readings.remove(("anns", "dana")) }
+  })
 }
 
 test "a request's mails stay on record for a day, and a new address adds one" {
@@ -206,15 +215,15 @@ test "a mailbox causes at most 60 mails in 24 hours, and can always make a move 
     })
   }
 
-  var after = copy before, tx = saved_state.fake_tx("ann", in_time + age)
-  if is_mailed {
-    after.requests.put("bos", Request { ..request_to("bo"), mailed_at: tx.now })
+  now = in_time + age
+  (id, request) = if is_mailed {
+    ("bos", Request { ..request_to("bo"), mailed_at: now })
   } else {
-    after.requests.put("toms", request_to("tom", :withdrawn))
+    ("toms", request_to("tom", :withdrawn))
   }
 
-  saved_state.run_rules(before, after, edit tx)
-  expect (tx.broken_rule is none) == (count < 60 or age == 24h or not is_mailed)
+  expect rules_allow(before, "ann", now, db => db.requests.put(id, request))
+    == (count < 60 or age == 24h or not is_mailed)
 }
 
 test "only the failure of a request's latest mail is saved, and none is removed" {
@@ -228,10 +237,9 @@ test "only the failure of a request's latest mail is saved, and none is removed"
     expect is_allowed("", too_late, db => db.failed_mails.put("toms", failed)) == (mail == latest)
   }
 
-  var before = sample_state(), tx = saved_state.fake_tx("ann", in_time)
+  var before = sample_state()
   before.failed_mails.put("toms", FailedMail { mail: latest, given_up_at: in_time })
-  saved_state.run_rules(before, sample_state(), edit tx)
-  expect tx.broken_rule is not none
+  expect not rules_allow(before, "ann", in_time, db => db.failed_mails.remove("toms"))
 }
 
 // ## Rulings
@@ -243,10 +251,7 @@ fn is_allowed_from(name: Str, role: Role = :staff, make_edit: fn(edit State)) ->
   record(edit before, "anns")
   before.profiles.insert("ruler", Profile(name, "{name}@example.com"))
   before.readings.put(("anns", "dana"), in_time)
-  var after = copy before, tx = saved_state.fake_tx("ruler", too_late, role.rank())
-  make_edit(edit after)
-  saved_state.run_rules(before, after, edit tx)
-  tx.broken_rule is none
+  rules_allow(before, "ruler", too_late, role, make_edit)
 }
 
 fn entry_in(file_id: Str, reason: Reason) -> Private<Entry> {
@@ -306,10 +311,9 @@ test "a file with its own date can change until that's over, and no other can" {
   (dated, elapsed) = (each("anns", "cys"), each(36h - 1ms, 36h))
   var before = sample_state()
   before.own_dates.put(dated, april_10)
-  var after = copy before, tx = saved_state.fake_tx("eve", april_10.start_of_day() + elapsed)
-  after.statements.put("eves", statement_by("eve", "Poor."))
-  saved_state.run_rules(before, after, edit tx)
-  expect (tx.broken_rule is none) == (dated == "anns" and elapsed < 36h)
+  (now, revised) = (april_10.start_of_day() + elapsed, statement_by("eve", "Poor."))
+  expect rules_allow(before, "eve", now, db => db.statements.put("eves", revised))
+    == (dated == "anns" and elapsed < 36h)
 }
 
 test "every ruling adds to its own file's history" {
