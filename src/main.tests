@@ -1,11 +1,14 @@
 // Scenes run the real main on a simulated network, disk and clock.
 import server/rules
-import server/scenarios { run_command, send_sigterm, start_build }
+import server/scenarios { anonymous, run_command, send_sigterm, start_build }
+import ./account
+import ./reset
 import ./roles { Role }
-import ./scenes { joined, signed_in }  // so that stet eval has them
+import ./scenes { joined, signed_in }  // `joined` is here so that stet eval has it.
 
-// Starts the server and runs a scene, with an admin and a relay that takes every mail.
-pub fn play(scene: fn()) {
+// Starts the server and runs a scene, with an admin and a relay that takes every mail. `unset`
+// names a setting to leave out.
+pub fn play(unset: Str = "", scene: fn()) {
   settings: [Str] = [
     "ADMIN_EMAIL=admin@example.com",
     "ADMIN_PASSWORD=a-password",
@@ -16,7 +19,7 @@ pub fn play(scene: fn()) {
 
   scenarios.run(
     main,
-    settings: settings,
+    settings: settings.filter(it => it.cut('=').0 != unset),
     other_programs: _ => save_role_unchecked() catch _ { 1 },
     scene,
   )
@@ -42,4 +45,17 @@ fn save_role_unchecked() -> u8 {
   }
 
   0
+}
+
+test "without MAIL_FROM the admin can sign in, and what needs a mail is refused" with scenarios {
+  play(unset: "MAIL_FROM", () => {
+    (admin, refusal) = (signed_in("admin"), "This site can't send email yet.")
+    expect admin.send(Server.account.me()).is_admin
+    joining = Server.account.join("Ann", "ann@example.com", "a-password", none)
+    expect anonymous().send(joining) fails e and e.message == refusal
+    expect admin.send(Server.people.invite("Ann", "ann@example.com", :member)) fails e
+      and e.message == refusal
+    expect anonymous().send(Server.reset.send_link("admin@example.com")) fails e
+      and e.message == refusal
+  })
 }

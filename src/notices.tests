@@ -254,6 +254,13 @@ test "the applicant's own name is on one line" {
   })
 }
 
+test "a name that looks like a link isn't refused" {
+  play(() => {
+    expect request_mail_from("Bo https://bo.example").header("subject")
+      == "Bo https://bo.example has asked you for a reference"
+  })
+}
+
 // A mail's subject and text, without the id in its link.
 fn wording(mail: OutgoingCall) -> (Text, Text) {
   (mail.header("subject"), Text(mail.body.cut_last('/').0))

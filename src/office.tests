@@ -4,7 +4,7 @@ import ../share/terms { Terms }
 import ./main { play, restart_with_role }
 import ./referees { Nomination }
 import ./scenes {
-  Case, Scene, also_applies, ann_has_applied, as_teacher, asks, id_of, invited, joined,
+  Case, Scene, also_applies, ann_has_applied, april, as_teacher, asks, id_of, invited, joined,
   nomination_of, revise_to, saved_as, usual_case, usual_terms, writes,
 }
 import ./scholarships
@@ -226,5 +226,23 @@ test "the office sees a statement's struck tick, and one that's set aside is lab
       "The office struck Teacher, so that tick doesn't count.",
       "The office set this statement aside, so it doesn't count.",
     ]
+  })
+}
+
+test "a file with two struck ticks, more time and a request still waiting says so" with test_tabs {
+  play(() => {
+    case = usual_case()
+    _ = (writes(case.scene, "joe", ["Employer"]), asks(case.scene, "kim"))
+    for kind in ["Teacher", "Employer"] { case.dana_rules(case.eves, :strike(kind)) }
+    case.rules(case.dana, :give_time(april(10)))
+
+    tab = case.dana.open_tab("/read/{case.scene.file_id}")
+    expect tab.is_visible("This file is complete")
+    expect tab.texts(css(".letter h2")) == ["tom", "joe", "cal", "eve"]
+    expect tab.texts(css(".letter .badge"))[3] == "Doesn't count"
+    expect tab.texts(css(".letter .exclusion"))
+      == ["The office struck Teacher and Employer, so those ticks don't count."]
+    expect tab.is_visible("Also asked") and tab.texts(css(".referee strong")) == ["kim"]
+    expect tab.texts(css("main > header button")) == ["Change the date", "Take the time away"]
   })
 }

@@ -1,11 +1,12 @@
+import json
 import random
 import tasks
 import test_tabs { css }
 import server/scenarios { checkpoint, kill, move_clock, start, stored_rows, wait }
 import ./main { play }
 import ./scenes {
-  also_applies, ann_has_applied, asks, joined, last_mail_to, new_file, nomination_of, recipients,
-  saved_as,
+  address_of, also_applies, ann_has_applied, asks, joined, last_mail_to, new_file, nomination_of,
+  recipients, saved_as,
 }
 import ./state { in_time, request_to, sample_state }
 
@@ -77,6 +78,35 @@ test "a request is for a kind that's required, and comes before the deadline" wi
     tab = scene.applicant.open_tab("/files/{scene.file_id}")
     expect tab.is_visible("Closed, and missing: Teacher, Employer, and Community member")
     expect not tab.is_visible("Send request") and not tab.is_visible("Withdraw request to tom")
+  })
+}
+
+test "a request is only withdrawn once" {
+  play(() => {
+    scene = ann_has_applied()
+    id = asks(scene, "Joe")
+    scene.applicant.send(Server.referees.withdraw(id))
+    expect scene.applicant.send(Server.referees.withdraw(id)) fails e
+      and e.message == "You've already withdrawn your request to Joe."
+  })
+}
+
+test "a note has up to 1,000 characters" {
+  play(() => {
+    scene = ann_has_applied()
+    for count in [1_001, 1_000] {
+      body = json.fill(
+        `{"file_id": ?, "nomination": {"name": "Tom", "email": ?, "asked_as": "Teacher", "message": ?}}`,
+        scene.file_id,
+        address_of("tom"),
+        "é".repeat(count),
+      )
+
+      (reply, is_valid) = (scene.applicant.post("/_calls/referees/ask", body), count == 1_000)
+      expect reply.status() == if is_valid { 200 } else { 400 }
+      expect reply.contains("Keep your note to 1,000 characters.") != is_valid
+      expect scene.file().referees.is_empty() != is_valid
+    }
   })
 }
 

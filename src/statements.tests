@@ -1,3 +1,4 @@
+import json
 import tasks
 import test_tabs { css }
 import server/scenarios { anonymous, becomes_true, kill, start }
@@ -7,8 +8,8 @@ import ./office
 import ./referees
 import ./rulings
 import ./scenes {
-  Scene, also_applies, ann_has_applied, april, as_teacher, asks, joined, nomination_of, revise_to,
-  sign_in_by_form, usual_terms, writes,
+  Scene, also_applies, ann_has_applied, april, as_teacher, asks, joined, mails_caused,
+  nomination_of, revise_to, sign_in_by_form, usual_case, usual_terms, writes,
 }
 import ./state { Ruling }
 
@@ -101,6 +102,52 @@ test "someone who declines is no longer counted on, but can change their mind" {
     expect scene.file().unasked == ["Teacher", "Employer", "Community member"]
     tom.send(Server.statements.send(id, as_teacher))
     expect scene.file().unasked == ["Employer", "Community member"]
+  })
+}
+
+test "declining mails the applicant once, and the request then can't be withdrawn" with test_tabs {
+  play(() => {
+    (scene, tom) = (ann_has_applied(), joined("tom"))
+    id = asks(scene, "Tom")
+    expect mails_caused(() => tom.send(Server.statements.decline(id)))
+        .map(it => it.header("subject"))
+      == ["Tom can't give you a reference"]
+    expect mails_caused(() => tom.send(Server.statements.decline(id))).is_empty()
+    expect tom.open_tab("/requests/{id}")
+      .is_visible("You declined. If you change your mind, you can write until the deadline.")
+    expect scene.applicant.send(Server.referees.withdraw(id)) fails e
+      and e.message == "Tom has declined."
+  })
+}
+
+test "a statement has up to 10,000 characters" {
+  play(() => {
+    (tom, id) = (joined("tom"), asks(ann_has_applied(), "tom"))
+    for count in [10_001, 10_000] {
+      text = "é".repeat(count)
+      body = json.fill(`{"id": ?, "reference": {"ticks": ["Teacher"], "text": ?}}`, id, text)
+      reply = tom.post("/_calls/statements/send", body)
+      if count == 10_000 {
+        expect reply.status() == 200 and tom.send(Server.statements.sent(id))?.text == text
+      } else {
+        expect reply.contains("Write a statement of up to 10,000 characters.")
+        expect reply.status() == 400 and tom.send(Server.statements.sent(id)) is none
+      }
+    }
+  })
+}
+
+test "a revision that changes nothing sends no mail, and leaves the file read" with test_tabs {
+  play(() => {
+    case = usual_case()
+    case.dana_reads()
+    same = case.eve.send(Server.statements.sent(case.eves)) else never
+    expect mails_caused(() => revise_to(case.eve, case.eves, same)).is_empty()
+    tab = case.dana.open_tab("/read/{case.scene.file_id}")
+    expect tab.is_visible("Read by dana.") and not tab.screen().contains("revised")
+
+    revise_to(case.eve, case.eves, Reference { ..same, text: "On second thoughts…" })
+    expect becomes_true(5s, () => tab.screen().contains("revised"))
   })
 }
 
