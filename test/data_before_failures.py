@@ -20,9 +20,9 @@ def failures(applicant):
 unpack("data_before_failures.tar.gz")
 relay = Relay({"lee@example.com": "550 5.1.1 no such user"})
 with running_server(stopped_by=signal.SIGTERM, **relay.settings):
-    [toms] = relay.mails_to("tom@example.com", 1)
+    [(_, toms)] = relay.mails_to("tom@example.com", 1)
     assert toms.startswith("Hello,") and "left you a note" in toms and "ann.example" not in toms
-    first, second = relay.mails_to("ann@example.com", 2)
+    (_, first), (_, second) = relay.mails_to("ann@example.com", 2)
     assert "tmo@example.com" in first + second and "lee@example.com" in first + second
 
     admin = signed_in("admin@müller.example")
@@ -41,5 +41,5 @@ with running_server(**relay.settings):
     [file] = ann.call("applications/mine")
     nomination = {"name": "Eve", "email": "eve@example.com", "asked_as": "Teacher", "message": ""}
     ann.call("referees/ask", file_id=file["id"], nomination=nomination)
-    assert "eve@example.com" in relay.mails_to("ann@example.com", 3)[2]
+    assert "eve@example.com" in relay.mails_to("ann@example.com", 3)[2].text
     assert failures(ann) == ["tmo@example.com", "lee@example.com", "eve@example.com"]

@@ -1,4 +1,5 @@
 """A mail relay on this machine, for the scripts in this folder."""
+import collections
 import email
 import email.policy
 import itertools
@@ -6,6 +7,8 @@ import re
 import socketserver
 import threading
 import time
+
+Mail = collections.namedtuple("Mail", "subject text")
 
 
 class Session(socketserver.StreamRequestHandler):
@@ -23,7 +26,8 @@ class Session(socketserver.StreamRequestHandler):
                 lines = iter(self.rfile.readline, b"")
                 data = b"".join(itertools.takewhile(lambda it: it != b".\r\n", lines))
                 mail = email.message_from_bytes(data, policy=email.policy.default)
-                self.server.taken.append((address, mail.get_content()))
+                text = mail.get_content().replace("\r\n", "\n")
+                self.server.taken.append((address, Mail(mail["subject"], text)))
                 self.say("250 ok")
             else:
                 self.say("221 bye" if line.startswith(b"QUIT") else "250 ok")
@@ -45,10 +49,10 @@ class Relay(socketserver.ThreadingTCPServer):
         threading.Thread(target=self.serve_forever, daemon=True).start()
 
     def mails_to(self, address, count):
-        """Waits until there are at least `count`, and returns their texts."""
+        """Waits until there are at least `count`, and returns them."""
         for _ in range(600):
-            texts = [text for to, text in self.taken if to == address]
-            if len(texts) >= count:
-                return texts
+            mails = [mail for to, mail in self.taken if to == address]
+            if len(mails) >= count:
+                return mails
             time.sleep(0.1)
-        raise SystemExit(f"{address} got {len(texts)} mails, and not {count}")
+        raise SystemExit(f"{address} got {len(mails)} mails, and not {count}")
