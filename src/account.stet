@@ -8,9 +8,7 @@ import ./access
 import ./account_mail
 import ./mailbox
 import ./roles { Role }
-import ./state { database, Profile, State }
-
-pub type UserName = state.UserName
+import ./state { database, Profile, State, UserName }
 
 pub fn name_of(db: State, user_id: Str) -> Text {
   db.profiles.get(user_id)?.name else db.invitees.get(user_id) else ""

@@ -3,7 +3,7 @@ import ../share/exclusion { Exclusion }
 import ../share/terms { Terms }
 import ./coverage { Coverage }
 import ./matching { Holders, Puzzle }
-import ./scholarships { Scholarship }
+import ./scholarships { ShownScholarship }
 import ./state { Application, Request, State, Status }
 
 // `id` is the request's.
@@ -22,7 +22,7 @@ pub data Referee {
 pub data ApplicantFile {
   key id: Text,
   applicant: Text,
-  scholarship: Scholarship,
+  scholarship: ShownScholarship,
   referees: List<Referee>,
 
   // A place's holder is a position in `referees`.

@@ -15,7 +15,7 @@ import ./access
 import ./coverage { Coverage }
 import ./files { ApplicantFile }
 import ./mail_settings { Mailer }
-import ./scholarships { Scholarship }
+import ./scholarships { ShownScholarship }
 import ./state {
   database, Application, FailedMail, Mailing, Message, Request, Ruling, State, UserName,
 }
@@ -234,7 +234,7 @@ fn Notice.worded(self, db: State, now: Moment) -> Text {
   if @adds_closing { "{text}\n\n{closing(file.scholarship)}" } else { text }
 }
 
-fn closing(scholarship: Scholarship) -> Text {
+fn closing(scholarship: ShownScholarship) -> Text {
   date = scholarship.terms.deadline
   if scholarship.is_open {
     "It closes once {date} has ended in every time zone."

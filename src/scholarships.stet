@@ -3,13 +3,19 @@ import calls { Edit, Seen }
 import server/backend { Now, Staff, Tx, User }
 import ../share/terms { Terms }
 import ./access
-import ./state { Application, State }
+import ./state { Application, Scholarship, State }
 
-pub data Scholarship { key id: Text, terms: Terms, is_open: Bool, has_applicants: Bool }
+// A scholarship as the page is sent it.
+pub data ShownScholarship { key id: Text, terms: Terms, is_open: Bool, has_applicants: Bool }
 
-fn shown(db: State, id: Str, now: Moment) -> Scholarship {
+fn shown(db: State, id: Str, now: Moment) -> ShownScholarship {
   terms = access.terms(db, id)
-  Scholarship { id, terms, is_open: terms.is_open(now), has_applicants: db.applicant_count(id) > 0 }
+  ShownScholarship {
+    id,
+    terms,
+    is_open: terms.is_open(now),
+    has_applicants: db.applicant_count(id) > 0,
+  }
 }
 
 // This has the file's deadline in place of the scholarship's, so no screen or mail about a file can
@@ -19,7 +25,7 @@ pub fn shown_for_file(
   file_id: Str,
   application: Application,
   now: Moment,
-) -> Scholarship {
+) -> ShownScholarship {
   claim if succeeds {
     db.scholarships.row(application.scholarship_id)?.terms.deadline is some(usual)
       and result.terms.deadline == max(usual, db.own_dates.row(file_id) else usual)
@@ -27,11 +33,15 @@ pub fn shown_for_file(
   }
 
   terms = access.file_terms(db, file_id, application)
-  Scholarship { ..shown(db, application.scholarship_id, now), terms, is_open: terms.is_open(now) }
+  ShownScholarship {
+    ..shown(db, application.scholarship_id, now),
+    terms,
+    is_open: terms.is_open(now),
+  }
 }
 
 // Those that are open come first, with the nearest deadline at the top.
-export query list(_user: User, db: State, now: Now) -> List<Scholarship> {
+export query list(_user: User, db: State, now: Now) -> List<ShownScholarship> {
   scholarships = db.scholarships.all().keys().map(id => shown(db, id, now))
   scholarships.sorted_by(it => {
     day = it.terms.deadline.day_number()
@@ -39,12 +49,14 @@ export query list(_user: User, db: State, now: Now) -> List<Scholarship> {
   })
 }
 
-export query one(_user: User, db: State, now: Now, id: Text) -> Scholarship { shown(db, id, now) }
+export query one(_user: User, db: State, now: Now, id: Text) -> ShownScholarship {
+  shown(db, id, now)
+}
 
 export mutation add(_: Staff, edit db: State, edit tx: Tx, terms: Terms) -> Text {
   check_deadline(terms, tx.now)
   id = tx.new_id()
-  db.scholarships.insert(id, state.Scholarship { terms })
+  db.scholarships.insert(id, Scholarship { terms })
   id
 }
 
@@ -56,7 +68,7 @@ export mutation update(_: Staff, edit db: State, now: Now, id: Text, change: Edi
     fail calls.invalid("Someone has applied, so the references required can't be changed.")
   }
 
-  db.scholarships.put(id, state.Scholarship { terms })
+  db.scholarships.put(id, Scholarship { terms })
   terms
 }
 

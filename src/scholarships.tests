@@ -9,7 +9,7 @@ test "the office adds a scholarship, and members can see it" with scenarios {
     (office, ann) = (signed_in("admin"), joined("ann"))
     id = office.send(Server.scholarships.add(usual_terms))
     expect ann.send(Server.scholarships.list())
-      == [Scholarship { id, terms: usual_terms, is_open: true, has_applicants: false }]
+      == [ShownScholarship { id, terms: usual_terms, is_open: true, has_applicants: false }]
     expect ann.send(Server.scholarships.add(usual_terms)) fails e and e.kind is :forbidden
     expect anonymous().send(Server.scholarships.list()) fails e and e.kind is :signed_out
   })

@@ -6,26 +6,26 @@ import ./access
 import ./account
 import ./notices
 import ./readings
-import ./scholarships { Scholarship }
+import ./scholarships { ShownScholarship }
 import ./state { Answer, Request, State, Statement, StatementText, Status, Ticks }
 
 pub data Reference { ticks: Ticks, text: StatementText }
 
 // A request as its referee sees it, which has nothing about the rest of the file.
-pub data Invitation {
+pub data ShownRequest {
   key id: Text,
   applicant: Text,
   applicant_email: Text,
-  scholarship: Scholarship,
+  scholarship: ShownScholarship,
   asked_as: Text,
   message: Text,
   status: Status,
 }
 
-fn shown(db: State, user: User, id: Str, now: Moment) -> Invitation {
+fn shown(db: State, user: User, id: Str, now: Moment) -> ShownRequest {
   (request, application) = access.request_to(db, user, id)
   applicant = db.applicant_of(application)
-  Invitation {
+  ShownRequest {
     id,
     applicant: applicant.name,
     applicant_email: applicant.email,
@@ -36,13 +36,15 @@ fn shown(db: State, user: User, id: Str, now: Moment) -> Invitation {
   }
 }
 
-export query invitations(user: User, db: State, now: Now) -> List<Invitation> {
+// This call and the next say "invitation" for a request. Their names are in the addresses that open
+// pages call, so they stay. Everywhere else, an invitation is to an account.
+export query invitations(user: User, db: State, now: Now) -> List<ShownRequest> {
   access.request_ids_to(db, user)
     .map(id => shown(db, user, id, now))
     .sorted_by(it => it.scholarship.terms.deadline)
 }
 
-export query invitation(user: User, db: State, now: Now, id: Text) -> Invitation {
+export query invitation(user: User, db: State, now: Now, id: Text) -> ShownRequest {
   shown(db, user, id, now)
 }
 

@@ -386,7 +386,7 @@ test "a referee finds a request, writes, and revises" with test_tabs {
     tab.click("Save changes")
     expect tab.texts(css(".letter .badge")) == ["Employer"] and tab.is_visible("Ann is good.")
     tab.click("All requests")
-    expect tab.texts(css(".invitation .badge")) == ["Sent"]
+    expect tab.texts(css(".request .badge")) == ["Sent"]
   })
 }
 
@@ -464,7 +464,7 @@ test "a referee's list has only their own requests, with the unanswered first" w
     _ = asks(also_applies(scene, joined("bo")), "tom")
     _ = asks(also_applies(scene, joined("cy")), "eve")
     tab = tom.open_tab("/requests")
-    expect tab.texts(css(".invitation strong")) == ["bo", "ann"]
-    expect tab.texts(css(".invitation .badge")) == ["Waiting for you", "Sent"]
+    expect tab.texts(css(".request strong")) == ["bo", "ann"]
+    expect tab.texts(css(".request .badge")) == ["Waiting for you", "Sent"]
   })
 }

@@ -8,9 +8,9 @@ import ./applicants_screen
 import ./dossier_screen
 import ./file_screen
 import ./home_screen
-import ./invitations_screen
 import ./people_screen
 import ./reference_screen
+import ./requests_screen
 import ./reset_screens
 import ./terms_screens
 import ./welcome { Welcome }

@@ -5,10 +5,10 @@ import ../../src/account
 import ../../src/applications
 import ../../src/files { ApplicantFile }
 import ../../src/office
-import ../../src/scholarships { Scholarship }
+import ../../src/scholarships { ShownScholarship }
 import ../../src/statements
-import ./invitations_screen { InvitationList, needs_answer }
 import ./layout { Shell }
+import ./requests_screen { RequestList, needs_answer }
 import ./scholarship_parts { Deadline, ScholarshipCard }
 import ./standing { Meter, headline }
 
@@ -17,14 +17,14 @@ view HomeScreen() at "/" in Shell {
   live offered = await Server.scholarships.list()
   live my_files = await Server.applications.mine()
   live others = @offered.filter(it => not @my_files.any(file => file.scholarship.id == it.id))
-  live invitations = await Server.statements.invitations()
-  live unanswered = @invitations.filter(needs_answer)
+  live requests = await Server.statements.invitations()
+  live unanswered = @requests.filter(needs_answer)
 
   <main class="flow">
     if not @unanswered.is_empty() {
       <div class="card stack">
         <h2>"You've been asked for a reference"</h2>
-        <InvitationList invitations={@unanswered}/>
+        <RequestList requests={@unanswered}/>
       </div>
     }
     <header>
@@ -78,7 +78,7 @@ view FileCard(file: ApplicantFile) {
   </li>
 }
 
-view ApplyButton(scholarship: Scholarship) {
+view ApplyButton(scholarship: ShownScholarship) {
   <button
     class="primary end"
     aria-label="Apply for {scholarship.terms.title}"
@@ -92,7 +92,7 @@ view ApplyButton(scholarship: Scholarship) {
 }
 
 // The cards all make the same call, so they share one request.
-view OfficeSummary(scholarship: Scholarship) {
+view OfficeSummary(scholarship: ShownScholarship) {
   live tallies = Server.office.tallies()
 
   if @tallies is some(tallies)

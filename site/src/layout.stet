@@ -8,7 +8,7 @@ import widgets/menus
 import widgets/toasts
 import ../../src/account
 import ../../src/statements
-import ./invitations_screen { needs_answer }
+import ./requests_screen { needs_answer }
 import ./sign_in { SignInAgain }
 
 // Goes around every screen.
@@ -28,8 +28,8 @@ pub view Layout(children: view()) {
 // Goes around the screens that need an account.
 pub view Shell(children: view()) in Layout {
   live me = await Server.account.me()
-  live invitations = await Server.statements.invitations()
-  live unanswered = @invitations.count(needs_answer)
+  live requests = await Server.statements.invitations()
+  live unanswered = @requests.count(needs_answer)
   live section = Text(router.segments().first() else "")
 
   task live { await Server.follow_changes() }

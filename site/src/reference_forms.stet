@@ -2,35 +2,35 @@
 import drafts
 import editing { Draft }
 import icons { Icon }
-import ../../src/statements { Invitation, Reference }
+import ../../src/statements { Reference, ShownRequest }
 
 // Nothing is ticked to begin with, since a tick is the referee's word and not the applicant's.
-pub view NewReference(invitation: Invitation) {
+pub view NewReference(request: ShownRequest) {
   var draft = Draft<Reference>.blank()
 
   <form
     edits={edit @draft}
-    key={invitation.id}
-    on.submit={await Server.statements.send(invitation.id, form)}
+    key={request.id}
+    on.submit={await Server.statements.send(request.id, form)}
   >
-    <ReferenceFields invitation={invitation} draft={edit @draft}/>
+    <ReferenceFields request={request} draft={edit @draft}/>
     <drafts.Autosave name="statement"/>
     <footer><button class="primary">"Send statement"</button></footer>
   </form>
 }
 
-pub view ReferenceEditor(invitation: Invitation, sent: Reference, on.close) {
+pub view ReferenceEditor(request: ShownRequest, sent: Reference, on.close) {
   var draft = Draft.of(sent)
 
   <form
     edits={edit @draft}
-    key={invitation.id}
+    key={request.id}
     on.submit={
-      await Server.statements.revise(invitation.id, form)
+      await Server.statements.revise(request.id, form)
       on.close()
     }
   >
-    <ReferenceFields invitation={invitation} draft={edit @draft}/>
+    <ReferenceFields request={request} draft={edit @draft}/>
     <drafts.Autosave name="revision"/>
     <footer>
       <button
@@ -47,14 +47,14 @@ pub view ReferenceEditor(invitation: Invitation, sent: Reference, on.close) {
   </form>
 }
 
-view ReferenceFields(invitation: Invitation, edit draft: Draft<Reference>) {
+view ReferenceFields(request: ShownRequest, edit draft: Draft<Reference>) {
   <fieldset class="stack" form-part={edit @draft.ticks}>
-    <legend>"How do you know {invitation.applicant}?"</legend>
+    <legend>"How do you know {request.applicant}?"</legend>
     <small class="muted">
-      "You were asked as {invitation.asked_as}, but tick every one that's true. You'll count once, wherever it helps most."
+      "You were asked as {request.asked_as}, but tick every one that's true. You'll count once, wherever it helps most."
     </small>
     <div class="capacities">
-      for kind in invitation.scholarship.terms.kinds key kind.name {
+      for kind in request.scholarship.terms.kinds key kind.name {
         <label>
           <input
             type="checkbox"
@@ -83,6 +83,6 @@ view ReferenceFields(invitation: Invitation, edit draft: Draft<Reference>) {
   </div>
   <p class="note">
     <Icon name={icons.lock}/>
-    "{invitation.applicant} will see that it arrived and what you ticked, but can never read it. The scholarship office reads it once the file is complete."
+    "{request.applicant} will see that it arrived and what you ticked, but can never read it. The scholarship office reads it once the file is complete."
   </p>
 }

@@ -2,9 +2,9 @@
 import icons { Icon }
 import locale
 import time
-import ../../src/scholarships { Scholarship }
+import ../../src/scholarships { ShownScholarship }
 
-pub view ScholarshipCard(scholarship: Scholarship, children: view()) {
+pub view ScholarshipCard(scholarship: ShownScholarship, children: view()) {
   <li class="card stack scholarship">
     <div>
       <h3>{scholarship.terms.title}</h3>
@@ -22,7 +22,7 @@ pub view ScholarshipCard(scholarship: Scholarship, children: view()) {
   </li>
 }
 
-pub view Deadline(scholarship: Scholarship) {
+pub view Deadline(scholarship: ShownScholarship) {
   var now = Clock.now()
   live today = locale.local_date(@now) else time.date(@now)
   live days_left = time.days_between(@today, scholarship.terms.deadline)
