@@ -5,6 +5,7 @@ import time
 import server/backend { Staff, Tx, User }
 import server/private_rows
 import ../share/terms { Terms }
+import ./addresses
 import ./files
 import ./mailbox
 import ./roles { Role }
@@ -74,14 +75,14 @@ pub fn request_by(db: State, user: User, id: Str) -> (Request, Application) {
 // ## Referees
 
 pub fn request_ids_to(db: State, user: User) -> List<Text> {
-  address = db.referee_address(user.id) else return []
+  address = addresses.opened_by(db, user.id) else return []
   db.requests.all_with_key(it => it.email, address).keys()
 }
 
 // A request that was made to this user's address, and its application.
 pub fn request_to(db: State, user: User, id: Str) -> (Request, Application) {
   if db.requests.get(id) is some(request)
-      and db.referee_address(user.id) == request.email
+      and addresses.opened_by(db, user.id) == request.email
       and db.applications.get(request.file_id) is some(application) {
     return (request, application)
   }

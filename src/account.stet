@@ -1,43 +1,13 @@
 // Joining, signing in, and a user's own account.
-import calls
-import unicode
-import server/account as logins
 import server/backend { Password, Session, User }
-import server/members { Members }
 import ./access
 import ./account_mail
-import ./mailbox
+import ./addresses
 import ./roles { Role }
 import ./state { database, Profile, State, UserName }
 
 pub fn name_of(db: State, user_id: Str) -> Text {
   db.profiles.get(user_id)?.name else db.invitees.get(user_id) else ""
-}
-
-// The address of the account that someone means, given what they typed in a field called "email".
-// ADMIN_EMAIL and earlier releases may have saved either form of its domain, or both, and then the
-// one that was typed wins. If it has no account yet, this is the address for one.
-pub fn address_for(db: State, accounts: Members, typed: Str) -> Text {
-  address = mailbox.in_ascii_form(typed)
-  ids = db.profiles.all_with_key(it => it.mailbox, mailbox.of(address)).keys()
-    + db.invitees.all().keys()
-  saved = ids
-    .filter_map(id => accounts.get(id)?.name)
-    .filter(name => unicode.equals_no_case(mailbox.in_ascii_form(name), address))
-  if saved.max_by(name => unicode.name_key(name) == unicode.name_key(typed)) is some(name) {
-    return name
-  }
-
-  if not logins.is_email(address) {
-    fail calls.invalid("Enter an email address, such as ann@example.com.", field: "email")
-  }
-
-  address
-}
-
-// The same, outside a transaction.
-pub fn current_address_for(typed: Str) -> Text {
-  address_for(database.state(), database.members(), typed)
 }
 
 pub data Me { name: Text, is_office: Bool, is_admin: Bool }
@@ -65,7 +35,7 @@ export mutation join(
   account_mail.check_can_send()
   backend.sign_up_with_code(
     edit session,
-    current_address_for(email),
+    addresses.for_account_now(email),
     password,
     code,
     database,
@@ -78,7 +48,7 @@ export mutation join(
 export mutation sign_in(edit session: Session, email: Text, password: Password) by anyone {
   safe to repeat
 
-  backend.sign_in(edit session, current_address_for(email), password, database)
+  backend.sign_in(edit session, addresses.for_account_now(email), password, database)
 }
 
 export mutation change_password(

@@ -10,6 +10,7 @@ import server/password_reset
 import ./access
 import ./account
 import ./account_mail
+import ./addresses
 import ./mailbox
 import ./roles { Role }
 import ./state { database, Profile, State, UserName }
@@ -71,7 +72,7 @@ data Invitation { name: UserName, email: Text, role: Role }
 Invitation is backend.Change {
   fn save(self, staff: Staff, edit db: State, edit tx: Tx) {
     if @role is not :member { roles.check_at_least(staff.role, :admin) }
-    address = account.address_for(db, tx.members, @email)
+    address = addresses.for_account(db, tx.members, @email)
     access.check_may_be_given(db, address, @role)
     member = password_reset.invite(edit tx, address, members.as_staff(staff), database)
     give_role(db, edit tx, staff, member.id, @role)

@@ -1,8 +1,8 @@
 // What an applicant does about their referees.
 import calls
-import email { Email }
 import server/backend { Tx, User }
 import ./access
+import ./addresses
 import ./allowance
 import ./mailbox
 import ./notices
@@ -36,7 +36,7 @@ export mutation ask(
   application = access.own_application(db, user, file_id)
   access.check_open(access.file_terms(db, file_id, application), tx.now)
   Nomination { name, asked_as, message, .. } = nomination
-  address = address_to_ask(nomination.email)
+  address = addresses.for_request(nomination.email)
   check_nomination(db, application, asked_as, address)
 
   id = withdrawn_request_id(db, file_id, address) else new_request_id(db, edit tx, file_id)
@@ -103,17 +103,6 @@ fn check_allowance(db: State, application: Application, now: Moment) {
   fail calls.invalid(
     "We send up to {max_mails} emails to your referees in 24 hours, and you've reached that. {try_again(free_at - now)}"
   )
-}
-
-fn address_to_ask(typed: Str) -> Text {
-  // With no claim here, the proofs about `ask` get lost in how the address is converted.
-  claim if succeeds { not result.is_empty() }
-
-  address = Email.read(mailbox.in_ascii_form(typed)) else fail calls.invalid(
-    "Enter an email address, such as ann@example.com, with no accents before the @.",
-    field: "email",
-  )
-  "{address}"
 }
 
 fn check_nomination(db: State, application: Application, asked_as: Str, address: Str) {

@@ -1,5 +1,6 @@
 import test_tabs { open_tab }
 import server/scenarios { anonymous, checkpoint }
+import ./account
 import ./main { play }
 import ./scenes { joined, mailed_code, sign_in_by_form }
 

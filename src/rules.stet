@@ -2,6 +2,7 @@
 // one on purpose.
 import server/saved_state { Tx }
 import ../share/terms { is_over }
+import ./addresses
 import ./allowance
 import ./mailbox
 import ./roles { Role }
@@ -229,7 +230,7 @@ fn is_applicant(db: State, request: Request, tx: Tx) -> Bool {
 }
 
 fn is_referee(db: State, request: Request, tx: Tx) -> Bool {
-  db.referee_address(tx.user_id) == request.email
+  addresses.opened_by(db, tx.user_id) == request.email
 }
 
 fn is_office(tx: Tx) -> Bool { tx.role >= Role.staff.rank() }

@@ -187,16 +187,6 @@ pub fn State.is_own_mailbox(self, user_id: Str, address: Str) -> Bool {
   @profiles.get(user_id) is some(profile) and mailbox.of(profile.email) == mailbox.of(address)
 }
 
-// The address whose requests this account opens. A request's domain is in ASCII, so an account that
-// was saved with an accented one stands in for that form, unless it has an account of its own.
-pub fn State.referee_address(self, user_id: Str) -> Text? {
-  own = (try @profiles.get(user_id)).email
-  in_ascii = mailbox.in_ascii_form(own)
-  if in_ascii == own { return own }
-  others = @profiles.all_with_key(it => it.mailbox, mailbox.of(own)).values()
-  if others.any(it => it.email == in_ascii) { own } else { in_ascii }
-}
-
 // The ids of the files of every account that has this address's mailbox.
 pub fn State.files_from(self, address: Str) -> List<Text> {
   claim result.all_distinct(it => it)
