@@ -35,43 +35,74 @@ export mutation ask(
 
   application = access.own_application(db, user, file_id)
   access.check_open(access.file_terms(db, file_id, application), tx.now)
-  Nomination { name, asked_as, message, .. } = nomination
   address = addresses.for_request(nomination.email)
-  check_nomination(db, application, asked_as, address)
+  check_nomination(db, application, nomination.asked_as, address)
 
-  id = withdrawn_request_id(db, file_id, address) else new_request_id(db, edit tx, file_id)
-  earlier = db.requests.get(id)
-  var request = Request {
+  // A file has each mailbox once, so someone who was withdrawn gets their old request back.
+  (id, earlier) = db.requests.find(it => it.mailbox, (file_id, mailbox.of(address)))
+    else return ask_someone_new(edit db, edit tx, file_id, nomination, address)
+  if earlier.status is not :withdrawn {
+    fail calls.invalid("You've already asked {earlier.name} at {earlier.email}.", field: "email")
+  }
+
+  Nomination { name, asked_as, message, .. } = nomination
+  renewed = Request { ..earlier, name, asked_as, message, asked_at: tx.now, status: :waiting }
+  if address == earlier.email {
+    ask_again(edit db, edit tx, id, renewed)
+  } else {
+    correct_address(edit db, edit tx, id, renewed, address)
+  }
+}
+
+fn ask_someone_new(edit db: State, edit tx: Tx, file_id: Str, nomination: Nomination, email: Str) {
+  if db.requests.count_by(it => it.file, file_id) >= max_requests {
+    fail calls.invalid("A file can name up to {max_requests} people, and yours has reached that.")
+  }
+
+  id = tx.new_id()
+  if db.requests.has(id) { panic("a new id is unused") }
+  Nomination { name, asked_as, message, .. } = nomination
+  request = Request {
     file_id,
     name,
-    email: address,
+    email,
     asked_as,
     message,
     asked_at: tx.now,
     mailed_at: tx.now,
-    earlier_mails: [],
-    corrected_at: earlier?.corrected_at,
     status: :waiting,
   }
 
-  if earlier is some(was) and was.email != address {
-    check_may_correct(was, tx.now)
-    request.corrected_at = tx.now
-  }
+  save_and_mail(edit db, edit tx, id, request, is_reminder: false)
+}
 
-  // Otherwise withdrawing and asking again would get round the limit on reminders.
-  if earlier is some(was) and was.email == address and not was.may_be_mailed(tx.now) {
-    db.requests.put(id, Request {
-      ..request,
-      mailed_at: was.mailed_at,
-      earlier_mails: was.earlier_mails,
-    })
-  } else {
+fn ask_again(edit db: State, edit tx: Tx, id: Str, request: Request) {
+  proved require db.requests.row(id)?.file_id == request.file_id
+
+  // If this always mailed, withdrawing and asking again would get round the limit on reminders.
+  if request.may_be_mailed(tx.now) {
     save_and_mail(edit db, edit tx, id, request, is_reminder: false)
+  } else {
+    db.requests.put(id, request)
   }
 }
 
-// This is the only way to mail a referee, as main.stet claims.
+fn correct_address(edit db: State, edit tx: Tx, id: Str, request: Request, email: Str) {
+  proved require db.requests.row(id)?.file_id == request.file_id
+
+  if request.corrected_at is some(at) and tx.now < at + 24h {
+    fail calls.invalid(
+      "You can correct an address once a day. {try_again(at + 24h - tx.now)}",
+      field: "email",
+    )
+  }
+
+  corrected = Request { ..request, email, corrected_at: tx.now }
+  save_and_mail(edit db, edit tx, id, corrected, is_reminder: false)
+}
+
+// Saves the request with this mail on record. This is the only way to mail a referee, as main.stet
+// claims.
 fn save_and_mail(edit db: State, edit tx: Tx, id: Str, request: Request, is_reminder: Bool) {
   proved require if db.requests.row(id) is some(was) { was.file_id == request.file_id }
 
@@ -115,15 +146,6 @@ fn check_nomination(db: State, application: Application, asked_as: Str, address:
   }
 }
 
-fn check_may_correct(request: Request, now: Moment) {
-  if request.corrected_at is some(at) and now < at + 24h {
-    fail calls.invalid(
-      "You can correct an address once a day. {try_again(at + 24h - now)}",
-      field: "email",
-    )
-  }
-}
-
 // This gives the wait and not the time of day, since the server doesn't know the reader's zone.
 fn try_again(wait: Duration) -> Text {
   total = wait.round_up(1m) / 1m
@@ -136,26 +158,6 @@ fn try_again(wait: Duration) -> Text {
 expect try_again(1ms) == "Try again in 1 minute."
 expect try_again(1h + 61s) == "Try again in 1 hour and 2 minutes."
 expect try_again(24h - 1s) == "Try again in 24 hours."
-
-// Someone who was withdrawn gets their old request back, so that a file has each person once.
-fn withdrawn_request_id(db: State, file_id: Str, address: Str) -> Text? {
-  (id, request) = try db.requests.find(it => it.mailbox, (file_id, mailbox.of(address)))
-  if request.status is not :withdrawn {
-    fail calls.invalid("You've already asked {request.name} at {request.email}.", field: "email")
-  }
-
-  id
-}
-
-fn new_request_id(db: State, edit tx: Tx, file_id: Str) -> Text {
-  if db.requests.count_by(it => it.file, file_id) >= max_requests {
-    fail calls.invalid("A file can name up to {max_requests} people, and yours has reached that.")
-  }
-
-  id = tx.new_id()
-  if db.requests.has(id) { panic("a new id is unused") }
-  id
-}
 
 export mutation remind(user: User, edit db: State, edit tx: Tx, id: Text) {
   request = waiting_request(db, user, id, tx.now)
