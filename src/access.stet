@@ -21,7 +21,7 @@ pub fn terms(db: State, scholarship_id: Str) -> Terms {
 
 // The terms as they apply to one file. Its deadline is the later of the scholarship's and its own.
 pub fn file_terms(db: State, file_id: Str, application: Application) -> Terms {
-  usual = terms(db, application.scholarship_id)
+  usual = db.terms_of(application)
   Terms { ..usual, deadline: extended_to(db, file_id, usual) else usual.deadline }
 }
 

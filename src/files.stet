@@ -135,10 +135,8 @@ pub fn puzzle(db: State, id: Str, application: Application) -> Puzzle {
     }
   }
 
-  scholarship = db.scholarships.get(application.scholarship_id)
-    else panic("a scholarship with applicants is never removed")
   coverage.puzzle_for(
-    scholarship.terms.kinds,
+    db.terms_of(application).kinds,
     requests_in(db, id).map(((request_id, request)) => ticks(db, request_id, request)),
   )
 }

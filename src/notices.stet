@@ -186,10 +186,7 @@ fn save_failure(edit db: State, edit tx: Tx, request_id: Str, mailing: Mailing) 
   }
 
   db.failed_mails.put(request_id, FailedMail { mail: mailing, given_up_at: tx.now })
-  terms = access.file_terms(db, request.file_id, db.application_of(request)) catch _ {
-    panic("a scholarship with applicants is never removed")
-  }
-
+  terms = access.file_terms(db, request.file_id, db.application_of(request))
   if request.status is :waiting and terms.is_open(tx.now) { tell_of_failure(db, edit tx, request) }
 }
 
@@ -215,9 +212,7 @@ fn Notice.without_her_words(self, db: State) -> Notice {
   if not @is_for_referee() or not @text.starts_with("Dear ") { return self }
   request = db.requests.get(@id) else panic("a request is never removed")
   is_reminder = @subject.starts_with("Reminder: ")
-  for_referee(db, @id, Request { ..request, email: @to }, is_reminder) catch _ {
-    panic("a scholarship with applicants is never removed")
-  }
+  for_referee(db, @id, Request { ..request, email: @to }, is_reminder)
 }
 
 fn Notice.worded(self, db: State, now: Moment) -> Text {
@@ -225,10 +220,7 @@ fn Notice.worded(self, db: State, now: Moment) -> Text {
 
   if not @adds_standing { return @text }
   application = db.applications.get(@id) else panic("an application is never removed")
-  file = files.shown(db, @id, application, now) catch _ {
-    panic("a scholarship with applicants is never removed")
-  }
-
+  file = files.shown(db, @id, application, now)
   text: Text =
     "{@text}\n\nYour file for {file.scholarship.terms.title} is {standing(file.coverage)}."
   if @adds_closing { "{text}\n\n{closing(file.scholarship)}" } else { text }

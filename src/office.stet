@@ -145,7 +145,7 @@ fn shown(db: State, staff: Staff, id: Str, now: Moment) -> Dossier {
     may_rule_on: file.referees
       .filter(it => it.status is :answered(_) and access.may_rule_on(db, staff, id, it.email))
       .map(it => it.id),
-    usual_deadline: access.terms(db, application.scholarship_id).deadline,
+    usual_deadline: db.terms_of(application).deadline,
     own_date: db.own_dates.get(id),
   }
 }

@@ -137,7 +137,7 @@ fn check_allowance(db: State, application: Application, now: Moment) {
 }
 
 fn check_nomination(db: State, application: Application, asked_as: Str, address: Str) {
-  if not access.terms(db, application.scholarship_id).has_kind(asked_as) {
+  if not db.terms_of(application).has_kind(asked_as) {
     fail calls.invalid("Choose one of the kinds that are required.", field: "asked_as")
   }
 

@@ -59,7 +59,7 @@ export mutation make(
       readings.clear(edit db, id)
     }
     :give_time(until) => {
-      check_date(until, access.terms(db, application.scholarship_id), tx.now)
+      check_date(until, db.terms_of(application), tx.now)
       if db.own_dates.get(id) == until {
         fail calls.invalid("This file already has that date.", field: "until")
       }

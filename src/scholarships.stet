@@ -8,8 +8,7 @@ import ./state { Application, Scholarship, State }
 // A scholarship as the page is sent it.
 pub data ShownScholarship { key id: Text, terms: Terms, is_open: Bool, has_applicants: Bool }
 
-fn shown(db: State, id: Str, now: Moment) -> ShownScholarship {
-  terms = access.terms(db, id)
+fn shown(db: State, id: Str, take terms: Terms, now: Moment) -> ShownScholarship {
   ShownScholarship {
     id,
     terms,
@@ -32,17 +31,12 @@ pub fn shown_for_file(
       and result.is_open == result.terms.is_open(now)
   }
 
-  terms = access.file_terms(db, file_id, application)
-  ShownScholarship {
-    ..shown(db, application.scholarship_id, now),
-    terms,
-    is_open: terms.is_open(now),
-  }
+  shown(db, application.scholarship_id, access.file_terms(db, file_id, application), now)
 }
 
 // Those that are open come first, with the nearest deadline at the top.
 export query list(_user: User, db: State, now: Now) -> List<ShownScholarship> {
-  scholarships = db.scholarships.all().keys().map(id => shown(db, id, now))
+  scholarships = db.scholarships.all().keys().map(id => shown(db, id, access.terms(db, id), now))
   scholarships.sorted_by(it => {
     day = it.terms.deadline.day_number()
     if it.is_open { (0, Int(day)) } else { (1, -day) }
@@ -50,7 +44,7 @@ export query list(_user: User, db: State, now: Now) -> List<ShownScholarship> {
 }
 
 export query one(_user: User, db: State, now: Now, id: Text) -> ShownScholarship {
-  shown(db, id, now)
+  shown(db, id, access.terms(db, id), now)
 }
 
 export mutation add(_: Staff, edit db: State, edit tx: Tx, terms: Terms) -> Text {

@@ -173,6 +173,12 @@ pub fn State.applicant_of(self, application: Application) -> Profile {
   @profiles.get(application.applicant_id) else panic("joining saves a profile")
 }
 
+// The scholarship's own terms. For the deadline of this one file, see access.file_terms.
+pub fn State.terms_of(self, application: Application) -> Terms {
+  @scholarships.get(application.scholarship_id)?.terms
+    else panic("a scholarship with applicants is never removed")
+}
+
 pub fn State.exclusion_of(self, request_id: Str) -> Exclusion {
   @exclusions.get(request_id) else Exclusion {}
 }

@@ -152,7 +152,7 @@ fn open_request(db: State, user: User, id: Str, now: Moment) -> Request {
 }
 
 fn check_ticks(db: State, request: Request, ticks: [Text]) {
-  kinds = access.terms(db, db.application_of(request).scholarship_id).kinds
+  kinds = db.terms_of(db.application_of(request)).kinds
   if kinds.count(kind => ticks.has(kind.name)) != ticks.size {
     fail calls.invalid("Tick only the kinds that are listed, once each.", field: "ticks")
   }
