@@ -17,29 +17,31 @@ import server/rules { no_caller }
 import server/store
 import ./access
 import ./coverage { Coverage }
-import ./files { ApplicantFile }
+import ./files
 import ./mail_settings { Mailer }
 import ./scholarships { ShownScholarship }
-import ./state {
-  database, Application, FailedMail, Mailing, Message, Request, Ruling, State, UserName,
+import ./state { database, FailedMail, Mailing, Message, Request, Ruling, State, UserName }
+
+type Topic =
+  | request       // to a referee
+  | news          // to an applicant, about a referee
+  | ruling        // to an applicant
+  | earlier_news  // from an earlier release, whose text already says how the file stood
+
+Topic is Json
+
+// `id` is the request's in a notice to a referee, and otherwise the file's. `text` is how the mail
+// begins, and `Notice.worded` adds the rest as it's sent.
+data Notice { topic: Topic, id: Text, to: Text, subject: Text, text: Text }
+
+Notice is Json {
+  is_saved = true
+  version = 2
+
+  fn upgrade(take old: NoticeV1) -> Notice {
+    Notice { topic: old.topic(), id: old.id, to: old.to, subject: old.subject, text: old.text }
+  }
 }
-
-// The mail ends with a link to /`screen`/`id`. With `adds_standing`, it first says how the file
-// `id` stands, and with `adds_closing` too, when that closes. Those are looked up as it's sent,
-// since a mail that was held up can follow a newer one.
-data Notice {
-  to: Text,
-  subject: Text,
-  text: Text,
-  screen: Text,
-  id: Text,
-  adds_standing: Bool = false,
-  adds_closing: Bool = false,
-}
-
-Notice is Json { is_saved = true }
-
-fn Notice.is_for_referee(self) -> Bool { @screen == "requests" }
 
 data Notices {}
 
@@ -63,59 +65,31 @@ pub fn tell_applicant(db: State, edit tx: Tx, request: Request, news: News) {
   claim never uses private_rows.read_as
 
   if news is :ticks_changed(times) and times > max_tick_mails { return }
-  subject = match news {
-    :arrived => "The statement from {request.name} has arrived"
-    :ticks_changed(_) => "{request.name} has changed how they know you"
-    :declined => "{request.name} can't give you a reference"
-  }
-
-  warning = if news == :ticks_changed(max_tick_mails) {
-    " We won't email you about their next changes, so check your file before the deadline."
-  } else {
-    ""
-  }
-
-  Notices {}.add(edit tx, request.file_id, Notice {
-    to: db.applicant_of(db.application_of(request)).email,
-    subject,
-    text: "{subject}.{warning}",
-    screen: "files",
-    id: request.file_id,
-    adds_standing: true,
-  })
+  warning = if news == :ticks_changed(max_tick_mails) { last_tick_mail_warning } else { "" }
+  queue_for_applicant(db, edit tx, request.file_id, :news, what_happened(request, news), warning)
 }
 
-pub fn tell_of_ruling(
-  db: State,
-  edit tx: Tx,
-  file_id: Str,
-  application: Application,
-  ruling: Ruling,
-) {
+pub fn tell_of_ruling(db: State, edit tx: Tx, file_id: Str, ruling: Ruling) {
   claim never uses private_rows.read_as
 
-  subject = what_changed(db, ruling)
-  Notices {}.add(edit tx, file_id, Notice {
-    to: db.applicant_of(application).email,
-    subject,
-    text: "{subject}.",
-    screen: "files",
-    id: file_id,
-    adds_standing: true,
-    adds_closing: true,
-  })
+  queue_for_applicant(db, edit tx, file_id, :ruling, what_changed(db, ruling))
 }
 
 fn tell_of_failure(db: State, edit tx: Tx, request: Request) {
   claim never uses private_rows.read_as
 
-  subject: Text = "We couldn't email your request to {request.email}"
-  Notices {}.add(edit tx, request.file_id, Notice {
-    to: db.applicant_of(db.application_of(request)).email,
-    subject,
-    text: "{subject}. Please check that address, or ask someone else.",
-    screen: "files",
-    id: request.file_id,
-    adds_standing: true,
-  })
+  queue_for_applicant(db, edit tx, request.file_id, :news, what_failed(request), failure_advice)
+}
+
+fn queue_for_applicant(
+  db: State,
+  edit tx: Tx,
+  file_id: Str,
+  topic: Topic,
+  subject: Str,
+  advice: Str = "",
+) {
+  to = db.applicant_of(db.application(file_id)).email
+  text: Text = if advice.is_empty() { "{subject}." } else { "{subject}. {advice}" }
+  Notices {}.add(edit tx, file_id, Notice { topic, id: file_id, to, subject, text })
 }

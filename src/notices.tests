@@ -55,7 +55,9 @@ test "a referee who keeps changing their ticks can't flood the applicant with ma
     }
 
     expect mails_to("ann", since).size == 10
-    expect last_mail_to("ann", since).contains("We won't email you about their next changes")
+    expect last_mail_to("ann", since).starts_with(
+      "tom has changed how they know you. We won't email you about their next changes, so check your file before the deadline."
+    )
     expect scene.file().coverage.missing == ["Teacher", "Employer"]
   })
 }

@@ -74,7 +74,7 @@ export mutation make(
 
   entry = Entry { ruling, ruler_id: tx.user_id, at: tx.now, reason }
   db.history.insert((id, db.history.count_under(id)), Private(id, entry))
-  notices.tell_of_ruling(db, edit tx, id, application, ruling)
+  notices.tell_of_ruling(db, edit tx, id, ruling)
 }
 
 fn check_date(until: time.Date, usual: Terms, now: Moment) {

@@ -165,9 +165,12 @@ pub fn State.applicant_count(self, scholarship_id: Str) -> Int {
   @applications.count_by(it => it.scholarship, scholarship_id)
 }
 
-pub fn State.application_of(self, request: Request) -> Application {
-  @applications.get(request.file_id) else panic("an application is never removed")
+// For an id that was saved. One that a caller sent goes through access.stet.
+pub fn State.application(self, file_id: Str) -> Application {
+  @applications.get(file_id) else panic("an application is never removed")
 }
+
+pub fn State.application_of(self, request: Request) -> Application { @application(request.file_id) }
 
 pub fn State.applicant_of(self, application: Application) -> Profile {
   @profiles.get(application.applicant_id) else panic("joining saves a profile")

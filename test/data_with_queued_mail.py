@@ -1,5 +1,5 @@
 #!/usr/bin/env python3
-"""Starts the built server on mail that was queued by the last release whose notices had no occasion.
+"""Starts the built server on mail queued by the last release whose notices had no topic.
 
 In data_with_queued_mail.tar.gz, Ann's request to Tom has been mailed. Then, while MAIL_FROM wasn't
 set, she asked Eve and typo@, Tom wrote, and the office gave her more time. The mails below are what

@@ -20,18 +20,17 @@ fn send(mailer: Mailer, site_url: Href, job: jobs.Job<Notice>) -> Outcome {
   notice = job.value.without_her_words(database.state())
   address =
     smtp.Address.parse_international(notice.to) else fail jobs.give_up(error.other("bad address"))
-  link: Href = "{site_url}/{notice.screen}/{notice.id}"
   message = smtp.Mail {
     sender: smtp.Mailbox { name: "The Right Three References", address: mailer.sender },
     to: [smtp.Mailbox { name: "", address }],
     subject: notice.subject,
-    text: "{notice.worded(database.state(), Clock.now())}\n\n{link}\n",
+    text: "{notice.worded(database.state(), Clock.now())}\n\n{notice.link(site_url)}\n",
   }
 
   verdict = mail.try_send_smtp(mailer.relay, job.idempotency_key, message)
   jobs.require_sent(verdict) catch e {
     is_final = job.is_last_try or verdict is :give_up(_, _)
-    if not (is_final and notice.is_for_referee()) { fail e }
+    if not (is_final and notice.topic is :request) { fail e }
     logging.error("gave up on a mail to a referee: {e}")
     return :given_up(mailing_of(job))
   }

@@ -26,7 +26,7 @@ fn for_referee(db: State, request_id: Str, request: Request, is_reminder: Bool) 
 
   prefix = if is_reminder { "Reminder: " } else { "" }
   subject = "{prefix}{applicant} has asked you for a reference"
-  Notice { to: request.email, subject, text, screen: "requests", id: request_id }
+  Notice { topic: :request, id: request_id, to: request.email, subject, text }
 }
 
 fn on_one_line(name: Str) -> Text {
@@ -58,6 +58,21 @@ pub fn mail_ignores_her_words(
 
 // ## To an applicant
 
+fn what_happened(request: Request, news: News) -> Text {
+  match news {
+    :arrived => "The statement from {request.name} has arrived"
+    :ticks_changed(_) => "{request.name} has changed how they know you"
+    :declined => "{request.name} can't give you a reference"
+  }
+}
+
+const last_tick_mail_warning =
+  "We won't email you about their next changes, so check your file before the deadline."
+
+fn what_failed(request: Request) -> Text { "We couldn't email your request to {request.email}" }
+
+const failure_advice = "Please check that address, or ask someone else."
+
 // An undoing doesn't say that anything counts again, since another ruling may still be in force.
 fn what_changed(db: State, ruling: Ruling) -> Text {
   match ruling {
@@ -75,15 +90,21 @@ fn what_changed(db: State, ruling: Ruling) -> Text {
   }
 }
 
+// ## As it's sent
+
+// A mail that was held up can follow a newer one, so how the file stands is only looked up now.
 fn Notice.worded(self, db: State, now: Moment) -> Text {
   claim never uses private_rows.read_as
 
-  if not @adds_standing { return @text }
-  application = db.applications.get(@id) else panic("an application is never removed")
-  file = files.shown(db, @id, application, now)
+  if @topic is :request | :earlier_news { return @text }
+  file = files.shown(db, @id, db.application(@id), now)
   text: Text =
     "{@text}\n\nYour file for {file.scholarship.terms.title} is {standing(file.coverage)}."
-  if @adds_closing { "{text}\n\n{closing(file.scholarship)}" } else { text }
+  if @topic is :ruling { "{text}\n\n{closing(file.scholarship)}" } else { text }
+}
+
+fn Notice.link(self, site_url: Href) -> Href {
+  if @topic is :request { "{site_url}/requests/{@id}" } else { "{site_url}/files/{@id}" }
 }
 
 fn closing(scholarship: ShownScholarship) -> Text {
