@@ -53,6 +53,9 @@ Notices is jobs.Queue {
 pub fn tell_referee(db: State, edit tx: Tx, request_id: Str, request: Request, is_reminder: Bool) {
   claim never uses private_rows.read_as
 
+  // The limit on mail goes by the time, and with this its proof needn't look at the wording.
+  claim tx.now == (old tx).now
+
   Notices {}.add(edit tx, request.file_id, for_referee(db, request_id, request, is_reminder))
 }
 

@@ -178,6 +178,8 @@ pub fn State.applicant_of(self, application: Application) -> Profile {
 
 // The scholarship's own terms. For the deadline of this one file, see access.file_terms.
 pub fn State.terms_of(self, application: Application) -> Terms {
+  claim @scholarships.row(application.scholarship_id)?.terms == result
+
   @scholarships.get(application.scholarship_id)?.terms
     else panic("a scholarship with applicants is never removed")
 }
