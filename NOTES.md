@@ -1,9 +1,6 @@
 # Notes
-There are no open questions about the spec. README.md says who applicants, referees and the office are, and lists the limits.
-
-The rules use three more words.
+README.md says what applicants, referees, the office, files and rulings are, and lists the limits. The rules also use these words:
 - Two addresses are one person's, or one *mailbox*, if they differ only in case, a +tag or the form of their domain, as müller.example and xn--mller-kva.example do.
-- A *ruling* is the office striking a tick, setting a statement aside, giving a file more time, or undoing one of those.
 - A file is *open* until the later of its scholarship's deadline and any date of its own, and *closed* from then on. A date is over once it has ended everywhere on Earth, which is noon UTC on the next day.
 
 ## Rules that always hold
@@ -51,6 +48,7 @@ The rules use three more words.
 - An address that's typed is saved and shown with its domain in ASCII, and without the white space at its ends. What isn't an address is refused beside its field.
 - Either form of a domain signs in, resets a password and opens a request, whichever the account was saved with. If each form has an account, the one that was typed wins, and requests are the ASCII one's. Joining and inviting never give an address an account in its other form, though ADMIN_EMAIL can.
 - A referee's address has to be ASCII before the @, though an account's needn't be. So åsa@ can't be named, but someone at müller.example can.
+- The office is shown each applicant's and referee's address, since the app can't link unrelated ones.
 - Whoever invites a person chooses their name, and it heads their statements. Until they accept, the office can withdraw the invitation, or correct the name by inviting them again. The first admin is always "Admin".
 - A mailbox can apply once its accounts in the office are made members, and its invitations to the office are withdrawn. An invitation whose link has expired counts until then.
 - The People screen marks every account whose mailbox has applied, whichever of them did.
