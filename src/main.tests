@@ -6,9 +6,11 @@ import ./reset
 import ./roles { Role }
 import ./scenes { joined, signed_in }  // `joined` is here so that stet eval has it.
 
-// Starts the server and runs a scene, with an admin and a relay that takes every mail. `unset`
-// names a setting to leave out.
-pub fn play(unset: Str = "", scene: fn()) {
+// Starts the server and runs a scene, with an admin and a relay that takes every mail. stet eval
+// uses this too, as long as the scene is its only parameter.
+pub fn play(scene: fn()) { play_without([], scene) }
+
+fn play_without(unset: [Str], scene: fn()) {
   settings: [Str] = [
     "ADMIN_EMAIL=admin@example.com",
     "ADMIN_PASSWORD=a-password",
@@ -19,7 +21,7 @@ pub fn play(unset: Str = "", scene: fn()) {
 
   scenarios.run(
     main,
-    settings: settings.filter(it => it.cut('=').0 != unset),
+    settings: settings.filter(it => not unset.has(it.cut('=').0)),
     other_programs: _ => save_role_unchecked() catch _ { 1 },
     scene,
   )
@@ -48,7 +50,7 @@ fn save_role_unchecked() -> u8 {
 }
 
 test "without MAIL_FROM the admin can sign in, and what needs a mail is refused" with scenarios {
-  play(unset: "MAIL_FROM", () => {
+  play_without(["MAIL_FROM"], () => {
     (admin, refusal) = (signed_in("admin"), "This site can't send email yet.")
     expect admin.send(Server.account.me()).is_admin
     joining = Server.account.join("Ann", "ann@example.com", "a-password", none)
