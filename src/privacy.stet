@@ -153,9 +153,5 @@ pub fn finding_find(secret: Secret, staff: Staff, id: Text, phrase: Phrase) -> P
     fails nothing {
   claim result
 
-  // Taking a hidden statement and a hidden entry together is near the prover's limit for this
-  // query, and can then fail after an unrelated change. So each is proved by itself.
-  is_kept = secret.is_kept(User.of_staff(staff), db => finding.find(staff, db, id, phrase))
-  prove is_kept by { cases secret.other }
-  is_kept
+  secret.is_kept(User.of_staff(staff), db => finding.find(staff, db, id, phrase))
 }
